@@ -1,0 +1,25 @@
+expect feet(0) == "0 ft"
+expect feet(1000) == "10 ft"
+expect feet(999) == "9.99 ft"
+expect feet(120_450) == "1,204.5 ft"
+expect feet(-5) == "−0.05 ft"
+
+test "a hair over the limit is shown as over it" {
+  expect percent(share_of(30_000_000, 100_000_000)) == "30%"
+  expect percent(share_of(30_000_001, 100_000_000)) == "30.01%"
+}
+
+test "areas are rounded against the applicant" {
+  expect built_area(1) == "0.01 sq ft"
+  expect land_area(10_099) == "1 sq ft"
+}
+
+test "the largest measurements are still exact" {
+  expect share_of(4 * longest * longest - 1, longest * longest) == 40_000
+  expect share_of(3 * longest * longest + 1, longest * longest) == 30_001
+}
+
+test "a length is never rounded" (length: Distance) {
+  (whole, fraction) = number(length).replace(",", "").cut('.')
+  expect "{whole}{(fraction else "").pad_end(2, '0')}".to_int() == length
+}
