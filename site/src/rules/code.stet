@@ -1,0 +1,45 @@
+// The zoning code: the standards that a project is held to, and each district's limits.
+import json { Json }
+import ./units { Distance, Share }
+
+pub table Standard | title: Str           | clause: Str {
+  front            | "Front setback"      | "§ 4.1"
+  left             | "Left side setback"  | "§ 4.2"
+  right            | "Right side setback" | "§ 4.2"
+  rear             | "Rear setback"       | "§ 4.3"
+  height           | "Height"             | "§ 4.4"
+  coverage         | "Lot coverage"       | "§ 4.5"
+}
+
+pub data District is Json {
+  name: Text,
+  front: Distance,
+  side: Distance,
+  rear: Distance,
+  height: Distance,
+  coverage: Share,
+}
+
+pub fn District.limit(self, standard: Standard) -> Int {
+  match standard {
+    :front => @front
+    :left | :right => @side
+    :rear => @rear
+    :height => @height
+    :coverage => @coverage
+  }
+}
+
+// A setback's limit is a minimum, and the others are maximums.
+pub fn Standard.is_setback(self) -> Bool { self != :height and self != :coverage }
+
+// Returns how far a figure is on the wrong side of the limit, or 0 if it complies.
+pub fn Standard.miss(self, figure: Int, limit: Int) -> Int {
+  max(0, if @is_setback() { limit - figure } else { figure - limit })
+}
+
+// The text, the table and the drawing all write a standard's figures with this.
+pub fn Standard.show(self, figure: Int?) -> Text {
+  amount = figure else return "none"
+  if self == :coverage { units.percent(amount) } else { units.feet(amount) }
+}

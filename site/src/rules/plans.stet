@@ -1,0 +1,45 @@
+// What the applicant submits: a rectangular lot, and the structures on it.
+import json { Json }
+import ./ground { Rect }
+import ./units { Distance, Extent }
+
+pub table Fate | label: Str {
+  kept         | "Existing"
+  added        | "New"
+  removed      | "To be removed"
+}
+
+pub data Lot is Json { width: Extent, depth: Extent }
+
+// `handle` names the structure in references. It stays the same when the structure is renamed, and
+// from one set of plans to the next. `left` and `front` are its distances from those lot lines.
+pub data Structure is Json {
+  key handle: Text,
+  name: Text,
+  fate: Fate,
+  left: Distance,
+  front: Distance,
+  width: Extent,
+  depth: Extent,
+  height: Extent,
+}
+
+pub data Plans is Json { lot: Lot, structures: List<Structure> }
+
+pub fn Lot.area(self) -> Int { @width * @depth }
+
+pub fn Structure.footprint(self) -> Rect {
+  Rect { left: @left, right: @left + @width, front: @front, rear: @front + @depth }
+}
+
+// These stand on the lot today.
+pub fn Plans.existing(self) -> List<Structure> { @structures.filter(it => it.fate != :added) }
+
+// These will stand on the lot once the project is built.
+pub fn Plans.proposed(self) -> List<Structure> { @structures.filter(it => it.fate != :removed) }
+
+pub fn Plans.new_work(self) -> List<Structure> { @structures.filter(it => it.fate == :added) }
+
+pub fn covered_area(structures: [Structure]) -> Int {
+  ground.area_under(structures.map(it => it.footprint()))
+}
