@@ -41,8 +41,14 @@ pub fn new_ground(site: Site, standard: Standard) -> List<Rect> {
   site.plans.new_work().flat_map(it => site.new_crossing(it, standard))
 }
 
-pub fn added_coverage(site: Site) -> Int {
+fn added_coverage(site: Site) -> Int {
   covered_area(site.plans.proposed()) - covered_area(site.plans.existing())
+}
+
+// Returns the ground that's newly in a yard, newly over the height limit or newly covered.
+pub fn new_area(site: Site, standard: Standard) -> Int {
+  if standard == :coverage { return max(0, added_coverage(site)) }
+  ground.area_under(new_ground(site, standard))
 }
 
 fn is_worsened(site: Site, standard: Standard) -> Bool {

@@ -1,0 +1,37 @@
+import ./fixtures { house, site_with, wing }
+
+fn texts(structures: List<Structure>, prefix: Str) -> List<Text> {
+  all = of(site_with(structures)).values()
+  all.filter_map(it => "{try it.name.strip_prefix(prefix)} {it.value.text}")
+}
+
+test "a standard's figures" {
+  expect texts([house, wing], "rear.") == [
+    "limit 25 ft", "existing 38 ft", "proposed 20 ft", "sought 20 ft", "relief 5 ft",
+    "new_area 100 sq ft",
+  ]
+  expect texts([house, wing], "coverage.") == [
+    "limit 30%", "existing 20%", "proposed 26%", "sought none", "relief 0%", "new_area 360 sq ft",
+  ]
+}
+
+test "the lot's figures, and a structure's" {
+  expect texts([house, wing], "lot.") == [
+    "width 60 ft",
+    "depth 100 ft",
+    "area 6,000 sq ft",
+    "covered_now 1,200 sq ft",
+    "covered 1,560 sq ft",
+  ]
+  expect texts([house, wing], "wing.") == [
+    "width 20 ft", "depth 18 ft", "height 14 ft", "area 360 sq ft", "front 62 ft", "left 10 ft",
+    "right 30 ft", "rear 20 ft",
+  ]
+}
+
+test "a change too small to show is still a change" {
+  before = of(site_with([house, Structure { ..wing, depth: 1801 }])).get("coverage.proposed")?.value
+  after = of(site_with([house, Structure { ..wing, depth: 1802 }])).get("coverage.proposed")?.value
+  expect before?.text == "26.01%" and after?.text == "26.01%"
+  expect before != after
+}
