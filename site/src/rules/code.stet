@@ -43,3 +43,10 @@ pub fn Standard.show(self, figure: Int?) -> Text {
   amount = figure else return "none"
   if self == :coverage { units.percent(amount) } else { units.feet(amount) }
 }
+
+// The board has to find all three of these before it grants a variance.
+pub table Criterion | title: Str     | clause: Str | question: Str {
+  hardship          | "Hardship"     | "§ 9.1"     | "What about this lot makes the standard a hardship?"
+  character         | "Character"    | "§ 9.2"     | "How would the neighbors and the street be affected?"
+  minimum           | "Least relief" | "§ 9.3"     | "Is this the least relief that would serve?"
+}

@@ -18,6 +18,10 @@ pub fn of(site: Site) -> Figures {
   Map.of(all, figure => (figure.name, figure))
 }
 
+pub fn reading_as(text: Str, among: Figures) -> List<Figure> {
+  among.values().filter(figure => figure.value.text == text)
+}
+
 // No structure may take one of these as its handle.
 pub fn is_reserved(word: Str) -> Bool {
   word is "lot" | "district" or Standard.from_name(word) is not none

@@ -43,6 +43,10 @@ pub fn references(text: Str) -> List<Text> {
   parse(text).filter_map(piece => if piece is :reference(name) { some(name) } else { none })
 }
 
+pub fn typed_measurements(text: Str) -> List<Text> {
+  parse(text).filter_map(piece => if piece is :typed(_, usual) { some(usual) } else { none })
+}
+
 // Nothing begins in the middle of a word, so an email address isn't a reference.
 fn piece_at(text: Str, at: Int) -> Piece? {
   if at > 0 and name_letters.has(text[at - 1]) { return none }

@@ -1,0 +1,100 @@
+// A paragraph remembers the value of each figure that it relied on when it was written. It's
+// flagged for as long as any of them differs, so no kind of revision can forget to raise a flag.
+import json { Json }
+import unicode
+import ./code { Criterion, Standard }
+import ./figures { Figures, Value }
+import ./prose
+
+pub type Place = section(Int) | finding(Standard, Criterion) | condition(Standard)
+
+// `value` is none if there was no such figure.
+pub data Reading is Json { name: Text, value: Value? }
+
+pub data Paragraph is Json {
+  key id: Int,
+  place: Place,
+  text: Text = "",
+  readings: List<Reading> = [],
+}
+
+pub fn Place.standard(self) -> Standard? {
+  match self {
+    :section(_) => none
+    :finding(standard, _) | :condition(standard) => standard
+  }
+}
+
+fn value_of(name: Str, now: Figures) -> Value? { now.get(name)?.value }
+
+pub fn Reading.is_stale(self, now: Figures) -> Bool { @value != value_of(@name, now) }
+
+pub fn Paragraph.is_written(self) -> Bool { not unicode.trim(@text).is_empty() }
+
+pub fn Paragraph.is_stale(self, now: Figures) -> Bool { @readings.any(it => it.is_stale(now)) }
+
+pub fn Paragraph.stale_readings(self, now: Figures) -> List<Reading> {
+  @readings.filter(it => it.is_stale(now))
+}
+
+pub fn Paragraph.broken_references(self, now: Figures) -> List<Text> {
+  prose.references(@text).filter(name => not now.has(name))
+}
+
+// Rereading clears a stale figure, but a broken reference has to be mended.
+pub fn Paragraph.is_flagged(self, now: Figures) -> Bool {
+  @is_stale(now) or not @broken_references(now).is_empty()
+}
+
+spec fn Paragraph.relies_on(self, name: Str, now: Figures) -> Bool {
+  any reading in @readings {
+    reading.name == name and reading.value == now.get(name)?.value
+  }
+}
+
+// `basis` names the figures that the paragraph rests on whether or not it cites them.
+pub fn Paragraph.reread(edit self, basis: [Text], now: Figures) {
+  claim identical(self, Paragraph { ..old self, readings: @readings })
+  claim not @is_stale(now)
+  claim every name in prose.references(@text) { @relies_on(name, now) }
+  claim if @is_written() {
+    every name in basis { @relies_on(name, now) }
+  }
+
+  var names = prose.references(@text) + typed_matches(@text, now)
+  if @is_written() { names.extend(basis) }
+  @readings = names.map(name => Reading { name, value: value_of(name, now) })
+}
+
+// Typing never clears a flag, since fixing a comma isn't rereading.
+pub fn Paragraph.write(edit self, text: Str, basis: [Text], now: Figures) {
+  claim identical(self, Paragraph { ..old self, text, readings: @readings })
+  claim @is_stale(now) == old @is_stale(now)
+  claim every name in prose.references(text) { @relies_on(name, now) }
+  claim if @is_written() {
+    every name in basis { @relies_on(name, now) }
+  }
+
+  stale = @stale_readings(now)
+  @text = text
+  @reread(basis, now)
+  @readings = stale + @readings
+}
+
+// A measurement that was typed out may have been copied from any figure that reads the same.
+fn typed_matches(text: Str, now: Figures) -> List<Text> {
+  prose.typed_measurements(text)
+    .flat_map(usual => figures.reading_as(usual, now))
+    .map(it => it.name)
+}
+
+pub proof fn a_revision_flags_what_relied_on_it(
+  paragraph: Paragraph,
+  name: Text,
+  before: Figures,
+  after: Figures,
+) {
+  require paragraph.relies_on(name, before)
+  require before.get(name)?.value != after.get(name)?.value
+  claim paragraph.is_flagged(after)
+}
