@@ -1,6 +1,7 @@
 // A site for the rules' tests: a 60 by 100 foot lot, whose house is 2 feet into the left yard.
 import ./code { District }
 import ./envelope { Site }
+import ./facts { Facts, PlanSet }
 import ./plans { Lot, Plans, Structure }
 
 pub const district = District {
@@ -37,4 +38,13 @@ pub const wing = Structure {
 
 pub fn site_with(structures: List<Structure>) -> Site {
   Site { plans: Plans { lot: Lot { width: 6000, depth: 10_000 }, structures }, district }
+}
+
+pub fn facts_with(structures: List<Structure>) -> Facts {
+  Facts {
+    districts: [district],
+    zoned: 0,
+    plan_sets: [PlanSet { note: "", plans: site_with(structures).plans }],
+    in_force: 0,
+  }
 }
