@@ -1,0 +1,67 @@
+// One case's staff report, and whether it's final.
+import json { Json }
+import time
+import ./facts { Facts }
+import ./readiness { has_every_finding, has_no_flag, is_ready }
+import ./writing { Writing }
+
+pub data Details is Json {
+  number: Text = "",
+  address: Text = "",
+  applicant: Text = "",
+  project: Text = "",
+  planner: Text = "",
+  hearing: time.Date? = none,
+}
+
+pub type Report {
+  pub readonly details: Details,
+  pub readonly facts: Facts,
+  pub readonly writing: Writing,
+  pub readonly is_final: Bool = false,
+}
+  // This is also tested as a report is read from a file.
+  where not is_final or is_ready(facts.site(), writing)
+
+pub Report is Json
+
+pub fn Report.new(details: Details, facts: Facts, writing: Writing) -> Report {
+  Report { details, facts, writing }
+}
+
+pub fn Report.mark_final(edit self) {
+  spec site = old @facts.site()
+  claim @is_final == (has_every_finding(site, @writing) and has_no_flag(site, @writing))
+  claim identical(self, Report { ..old self, is_final: @is_final })
+
+  @is_final = is_ready(@facts.site(), @writing)
+}
+
+pub fn Report.reopen(edit self) { @is_final = false }
+
+// This and the two below return a final report to draft, if they change anything.
+pub fn Report.revise(edit self, facts: Facts) {
+  claim identical(@writing, old @writing) and @facts == facts
+  claim @is_final == (old @is_final and facts == old @facts)
+
+  if facts == @facts { return }
+  @is_final = false
+  @facts = facts
+}
+
+pub fn Report.rewrite(edit self, writing: Writing) {
+  claim identical(@facts, old @facts) and @writing == writing
+  claim @is_final == (old @is_final and writing == old @writing)
+
+  if writing == @writing { return }
+  @is_final = false
+  @writing = writing
+}
+
+pub fn Report.describe(edit self, details: Details) {
+  claim @is_final == (old @is_final and details == old @details)
+
+  if details == @details { return }
+  @is_final = false
+  @details = details
+}

@@ -1,0 +1,65 @@
+import ./code { Criterion }
+import ./fixtures { facts_with, house, wing }
+import ./plans { Structure }
+import ./units
+
+fn wing_of(depth: units.Extent) -> Facts { facts_with([house, Structure { ..wing, depth }]) }
+
+// The rear setback is argued, in words that cite no figure.
+fn argued(words: Str = "It is so.") -> Report {
+  facts = wing_of(1800)
+  var writing = Writing()
+  _ = writing.add(:condition(:rear))
+  for paragraph in copy writing.paragraphs {
+    if paragraph.place.standard() == :rear { writing.write(paragraph.id, words, facts.site()) }
+  }
+
+  Report(Details {}, facts, writing)
+}
+
+fn can_be_final(take report: Report) -> Bool {
+  report.mark_final()
+  report.is_final
+}
+
+test "a variance needs its findings, and an old breach needs none" {
+  expect can_be_final(argued())
+  expect not can_be_final(argued(words: " \n\u{a0}"))
+  expect can_be_final(Report(Details {}, facts_with([house]), Writing()))
+}
+
+test "a changed breach flags its findings and its condition, and reopens the report" {
+  var report = argued()
+  report.mark_final()
+  report.revise(wing_of(1700))
+  site = report.facts.site()
+  flags = readiness.flagged(site, report.writing)
+  expect flags.size == 4 and not report.is_final
+
+  for flag in flags {
+    expect not can_be_final(report)
+    var writing = copy report.writing
+    writing.reread(flag.id, site)
+    report.rewrite(writing)
+  }
+
+  expect can_be_final(report)
+}
+
+test "findings are set aside with their breach, and come back with it" {
+  var report = argued()
+  report.revise(wing_of(1300))
+  expect readiness.is_set_aside(report.facts.site(), :condition(:rear)) and can_be_final(report)
+  report.revise(wing_of(1800))
+  expect report == argued()
+}
+
+test "findings and generated sections can't be removed" {
+  var writing = Writing()
+  for paragraph in Writing().paragraphs { writing.remove(paragraph.id) }
+  _ = writing.add_section()
+  for section in copy writing.sections { writing.remove_section(section.id) }
+  expect writing.paragraphs == Writing().paragraphs
+  expect writing.sections.map(it => it.kind)
+    == [:summary, :compliance, :existing, :findings, :revisions]
+}

@@ -1,0 +1,98 @@
+// The planner's words. There's a blank finding for every standard from the start, and the verdicts
+// alone decide which are in the report. So setting findings aside moves and deletes nothing.
+import json { Json }
+import ./code { Criterion, Standard }
+import ./compliance
+import ./envelope { Site }
+import ./figures
+import ./paragraph { Paragraph, Place }
+
+// Any kind but `prose` opens with matter that's generated from the measurements.
+pub type Kind = prose | summary | compliance | existing | findings | revisions
+
+pub data Section is Json { key id: Int, title: Text, kind: Kind }
+pub data Writing is Json { sections: List<Section>, paragraphs: List<Paragraph> }
+
+const usual_sections: List<(Text, Kind)> = [
+  ("Request", :summary),
+  ("Site and compliance", :compliance),
+  ("Analysis", :prose),
+  ("Existing breaches", :existing),
+  ("Findings", :findings),
+  ("Recommendation", :prose),
+  ("Record of revisions", :revisions),
+]
+
+pub fn Writing.new() -> Writing {
+  var writing = Writing { sections: [], paragraphs: [] }
+  for at, (title, kind) in usual_sections {
+    writing.sections.push(Section { id: at + 1, title, kind })
+  }
+
+  for standard in Standard.all {
+    for criterion in Criterion.all { _ = writing.add(:finding(standard, criterion)) }
+  }
+
+  writing
+}
+
+pub fn Writing.at(self, place: Place) -> List<Paragraph> {
+  @paragraphs.filter(it => it.place == place)
+}
+
+// Returns the findings and conditions that have been written for a standard.
+pub fn Writing.about(self, standard: Standard) -> List<Paragraph> {
+  @paragraphs.filter(it => it.place.standard() == standard and it.is_written())
+}
+
+// Returns the new paragraph's id.
+pub fn Writing.add(edit self, place: Place) -> Int {
+  id = (@paragraphs.map(it => it.id).max() else 0) + 1
+  @paragraphs.push(Paragraph { id, place })
+  id
+}
+
+pub fn Writing.write(edit self, id: Int, text: Str, site: Site) {
+  if edit @paragraphs.first_where(it => it.id == id) is some(paragraph) {
+    paragraph.write(text, basis(site, paragraph.place), figures.of(site))
+  }
+}
+
+pub fn Writing.reread(edit self, id: Int, site: Site) {
+  if edit @paragraphs.first_where(it => it.id == id) is some(paragraph) {
+    paragraph.reread(basis(site, paragraph.place), figures.of(site))
+  }
+}
+
+// A finding can be emptied, but it always has its place.
+pub fn Writing.remove(edit self, id: Int) {
+  @paragraphs.retain(it => it.id != id or it.place is :finding(_, _))
+}
+
+// The section goes just before the findings. Returns its id.
+pub fn Writing.add_section(edit self) -> Int {
+  id = (@sections.map(it => it.id).max() else 0) + 1
+  position = @sections.find_where(it => it.kind == :findings) else @sections.size
+  @sections.insert(position, Section { id, title: "New section", kind: :prose })
+  _ = @add(:section(id))
+  id
+}
+
+// The generated sections stay, so a report can't leave out its table or a breach.
+pub fn Writing.remove_section(edit self, id: Int) {
+  if not @sections.any(it => it.id == id and it.kind == :prose) { return }
+  @sections.retain(it => it.id != id)
+  @paragraphs.retain(it => it.place != :section(id))
+}
+
+// A finding argues for one particular breach, so it rests on that breach's measurements even if it
+// cites none. The same goes for a condition.
+fn basis(site: Site, place: Place) -> List<Text> {
+  standard = place.standard() else return []
+  var names = ["limit", "existing", "proposed", "new_area"].map(it => "{standard.name}.{it}")
+  for offender in compliance.offenders(site, standard) {
+    names.append(["left", "front", "width", "depth", "height"].map(it => "{offender.handle}.{it}"))
+  }
+
+  names
+}
