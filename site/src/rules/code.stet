@@ -44,6 +44,14 @@ pub fn Standard.show(self, figure: Int?) -> Text {
   if self == :coverage { units.percent(amount) } else { units.feet(amount) }
 }
 
+// Gives a phrase such as "the rear setback and height standards".
+pub fn name_all(standards: [Standard]) -> Text {
+  var titles = standards.map(it => it.title.lower_ascii())
+  last = titles.pop() else return "no standard"
+  if titles.is_empty() { return "the {last} standard" }
+  "the {titles.join(", ")} and {last} standards"
+}
+
 // The board has to find all three of these before it grants a variance.
 pub table Criterion | title: Str     | clause: Str | question: Str {
   hardship          | "Hardship"     | "§ 9.1"     | "What about this lot makes the standard a hardship?"

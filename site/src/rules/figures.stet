@@ -24,7 +24,7 @@ pub fn reading_as(text: Str, among: Figures) -> List<Figure> {
 
 // No structure may take one of these as its handle.
 pub fn is_reserved(word: Str) -> Bool {
-  word is "lot" | "district" or Standard.from_name(word) is not none
+  word is "lot" | "district" | "report" or Standard.from_name(word) is not none
 }
 
 fn Figure.new(name: Str, label: Str, text: Str, exact: List<Int> = []) -> Figure {
@@ -44,6 +44,11 @@ fn of_lot(site: Site) -> List<Figure> {
     built_area("lot.covered_now", "Ground covered now", covered_area(site.plans.existing())),
     built_area("lot.covered", "Ground covered, proposed", covered_area(site.plans.proposed())),
     Figure("district.name", "District", site.district.name),
+    Figure(
+      "report.variances",
+      "Variances needed",
+      code.name_all(compliance.standards_with(site, :variance)),
+    ),
   ]
 }
 

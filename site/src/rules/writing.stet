@@ -23,6 +23,10 @@ const usual_sections: List<(Text, Kind)> = [
   ("Record of revisions", :revisions),
 ]
 
+pub const analysis = Place.section(3)
+pub const existing_breaches = Place.section(4)
+pub const recommendation = Place.section(6)
+
 pub fn Writing.new() -> Writing {
   var writing = Writing { sections: [], paragraphs: [] }
   for at, (title, kind) in usual_sections {

@@ -1,0 +1,202 @@
+// An invented town's code, and three cases to try the editor on.
+import time
+import ./code { District }
+import ./facts { Facts, PlanSet }
+import ./paragraph { Place }
+import ./plans { Fate, Lot, Plans, Structure }
+import ./report { Details, Report }
+import ./writing { Writing, analysis, existing_breaches, recommendation }
+
+pub const districts: List<District> = [
+  District {
+    name: "R-1 Village",
+    front: 20_00,
+    side: 8_00,
+    rear: 25_00,
+    height: 30_00,
+    coverage: 30_00,
+  },
+  District {
+    name: "R-2 Orchard",
+    front: 30_00,
+    side: 12_00,
+    rear: 35_00,
+    height: 32_00,
+    coverage: 22_00,
+  },
+  District {
+    name: "M-1 Millrace",
+    front: 5_00,
+    side: 4_00,
+    rear: 15_00,
+    height: 40_00,
+    coverage: 55_00,
+  },
+]
+
+pub fn all() -> List<Report> { [quince_lane(), tannery_row(), orchard_road()] }
+
+// The plans shrink until a breach goes away, and then trade their last one for another.
+pub fn quince_lane() -> Report {
+  lot = Lot { width: 64_00, depth: 110_00 }
+  standing: List<Structure> = [
+    structure("House", :kept, (5_50, 22_00), (30_00, 38_00, 27_00)),
+    structure("Garage", :kept, (42_00, 44_00), (13_00, 22_00, 13_00)),
+    structure("Shed", :removed, (52_00, 74_00), (10_00, 8_00, 9_00)),
+  ]
+  addition = structure("Addition", :added, (11_00, 60_00), (24_00, 31_50, 16_00))
+  sets: List<PlanSet> = [
+    plan_set("As first filed", lot, standing + [addition]),
+    plan_set(
+      "Addition shortened after the neighbors' meeting",
+      lot,
+      standing + [Structure { ..addition, depth: 27_00 }],
+    ),
+    plan_set(
+      "Addition pulled out of the rear yard and built upward",
+      lot,
+      standing + [Structure { ..addition, depth: 22_00, height: 32_50 }],
+    ),
+  ]
+  details = Details {
+    number: "V-27-004",
+    address: "14 Quince Lane",
+    applicant: "Marit and Owen Adeyemi",
+    project: "A bedroom and bath at the rear of the house",
+    planner: "R. Castellano",
+    hearing: time.Date.parse("2027-02-09"),
+  }
+
+  written_up(details, Facts { districts, zoned: 0, plan_sets: sets, in_force: 0 }, quince_words)
+}
+
+const quince_words: List<(Place, Text)> = [
+  (
+    analysis,
+    "The lot is @lot.width wide and @lot.depth deep, on a street of houses built in the 1920s. It backs onto the town's drainage reserve.",
+  ),
+  (
+    analysis,
+    "The addition would measure @addition.width by @addition.depth and stand @addition.rear from the rear line, where the code asks for @rear.limit.",
+  ),
+  (
+    analysis,
+    "With the shed gone, buildings would cover @lot.covered of the lot's @lot.area, or @coverage.proposed.",
+  ),
+  (
+    existing_breaches,
+    "The house has stood @house.left from the left line since before the code was adopted.",
+  ),
+  (
+    :finding(:rear, :hardship),
+    "Ledge rises to the surface between the house and the garage, so the rear is the only place to build without blasting.",
+  ),
+  (
+    :finding(:rear, :character),
+    "The @rear.new_area that would enter the rear yard face the reserve, where no house can be built.",
+  ),
+  (
+    :finding(:rear, :minimum),
+    "Relief of @rear.relief leaves just enough room to turn a wheelchair in both the bedroom and the bath.",
+  ),
+  (
+    :condition(:rear),
+    "No part of the addition shall stand nearer than @rear.sought to the rear line, as certified by a surveyor.",
+  ),
+  (
+    :finding(:coverage, :hardship),
+    "The old stair is too narrow for a lift, so accessible rooms have to be on the ground.",
+  ),
+  (
+    :finding(:coverage, :character),
+    "Coverage of @coverage.proposed is within the range of the other lots on the lane.",
+  ),
+  (
+    :finding(:coverage, :minimum),
+    "Removing the shed gives back @shed.area, and nothing else on the lot can be spared.",
+  ),
+  (:condition(:coverage), "Water from the new roof shall drain to a dry well on the lot."),
+  (
+    recommendation,
+    "Staff recommends that the board grant relief from @report.variances, subject to the conditions above.",
+  ),
+]
+
+// Both breaches are so small that ordinary rounding would hide them.
+pub fn tannery_row() -> Report {
+  filed = plan_set("As first filed", Lot { width: 45_00, depth: 80_00 }, [
+    structure("Workshop", :kept, (4_00, 2_00), (36_00, 40_00, 24_00)),
+    structure("Lofts", :added, (4_00, 20_00), (36_00, 22_00, 40_25)),
+    structure("Stair hall", :added, (4_00, 42_00), (23_48, 23_00, 36_00)),
+  ])
+  details = Details {
+    number: "V-27-005",
+    address: "3 Tannery Row",
+    applicant: "Millrace Bindery",
+    project: "Two lofts above the workshop, and a stair hall behind it",
+    planner: "R. Castellano",
+    hearing: time.Date.parse("2027-02-09"),
+  }
+
+  written_up(details, Facts { districts, zoned: 2, plan_sets: [filed], in_force: 0 }, [
+    (
+      analysis,
+      "The application rounds the coverage down to 55%. In fact buildings would cover @lot.covered of @lot.area, which is @coverage.proposed.",
+    ),
+  ])
+}
+
+// Rebuilding in place needs no variance, until the new roof is higher than the old one.
+pub fn orchard_road() -> Report {
+  lot = Lot { width: 120_00, depth: 130_00 }
+  standing: List<Structure> = [
+    structure("Farmhouse", :kept, (22_00, 24_00), (42_00, 34_00, 29_00)),
+    structure("Barn", :removed, (88_00, 74_00), (26_00, 40_00, 20_00)),
+  ]
+  studio = structure("Studio", :added, (88_00, 88_00), (26_00, 26_00, 20_00))
+  sets: List<PlanSet> = [
+    plan_set("As first filed", lot, standing + [studio]),
+    plan_set(
+      "Studio roof raised for a north light",
+      lot,
+      standing + [Structure { ..studio, height: 24_00 }],
+    ),
+  ]
+  details = Details {
+    number: "V-27-006",
+    address: "220 Orchard Road",
+    applicant: "Tomas Lindqvist",
+    project: "A studio on the footings of the old barn",
+    planner: "R. Castellano",
+    hearing: time.Date.parse("2027-03-09"),
+  }
+
+  written_up(details, Facts { districts, zoned: 1, plan_sets: sets, in_force: 0 }, [
+    (
+      analysis,
+      "The barn is @barn.height high and beyond repair. The studio would reuse its footings, and be @studio.height high.",
+    ),
+  ])
+}
+
+// `corner` is from the left and front lines, and `size` is the width, depth and height.
+fn structure(name: Str, fate: Fate, corner: (Int, Int), size: (Int, Int, Int)) -> Structure {
+  (left, front) = corner
+  (width, depth, height) = size
+  handle = name.lower_ascii().replace(" ", "_")
+  Structure { handle, name, fate, left, front, width, depth, height }
+}
+
+fn plan_set(note: Str, lot: Lot, structures: List<Structure>) -> PlanSet {
+  PlanSet { note, plans: Plans { lot, structures } }
+}
+
+fn written_up(details: Details, facts: Facts, words: [(Place, Text)]) -> Report {
+  var writing = Writing()
+  for (place, text) in words {
+    id = if place is :finding(_, _) { writing.at(place)[0].id } else { writing.add(place) }
+    writing.write(id, text, facts.site())
+  }
+
+  Report(details, facts, writing)
+}
