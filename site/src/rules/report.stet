@@ -14,6 +14,10 @@ pub data Details is Json {
   hearing: time.Date? = none,
 }
 
+pub fn Details.title(self) -> Str {
+  if @address.is_blank() { "Untitled case" } else { @address }
+}
+
 pub type Report {
   pub readonly details: Details,
   pub readonly facts: Facts,

@@ -1,4 +1,3 @@
-import ./code { Criterion }
 import ./fixtures { facts_with, house, wing }
 import ./plans { Structure }
 import ./units

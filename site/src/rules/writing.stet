@@ -44,6 +44,10 @@ pub fn Writing.at(self, place: Place) -> List<Paragraph> {
   @paragraphs.filter(it => it.place == place)
 }
 
+pub fn Writing.findings(self, standard: Standard) -> List<Paragraph> {
+  Criterion.all.flat_map(criterion => @at(:finding(standard, criterion)))
+}
+
 // Returns the findings and conditions that have been written for a standard.
 pub fn Writing.about(self, standard: Standard) -> List<Paragraph> {
   @paragraphs.filter(it => it.place.standard() == standard and it.is_written())

@@ -1,0 +1,54 @@
+.sheet {
+  container-type: inline-size;
+  max-width: 52rem;
+  margin-inline: auto;
+  color: var(--ink);
+  font: 1rem/1.45 var(--font-serif);
+  overflow-wrap: break-word;
+  print-color-adjust: exact;
+}
+
+@media screen {
+  .sheet {
+    padding: clamp(1rem, 3vw, 2.5rem);
+    background: var(--paper);
+    box-shadow: 0 1px 2px #0003, 0 8px 28px #0002;
+  }
+}
+
+p, h1, h2, dl, dd { margin: 0; }
+
+.masthead, dt { font: var(--caption); letter-spacing: 0.1em; text-transform: uppercase; }
+.masthead { display: flex; justify-content: space-between; gap: 1rem; padding: 0.45rem 0.7rem; color: var(--paper); background: var(--ink); }
+
+.subject { display: flex; align-items: center; justify-content: space-between; gap: 1rem; padding-block: 0.9rem; }
+.subject hgroup { min-width: 0; }
+.subject hgroup p { color: inherit; font-size: 1.05rem; }
+h1 { font: 700 clamp(1.5rem, 6cqi, 2.4rem)/1.05 var(--font-manual); text-transform: uppercase; letter-spacing: 0; }
+
+.stamp {
+  flex: none;
+  padding: 0.1rem 0.7rem;
+  border: 4px double;
+  color: var(--breach);
+  font: 700 1.4rem/1.3 var(--font-manual);
+  letter-spacing: 0.12em;
+  text-transform: uppercase;
+  rotate: -5deg;
+}
+.stamp.final { color: var(--settled); }
+
+dl { display: grid; grid-template-columns: 1fr 2fr 2fr; gap: 1px; border: 2px solid var(--ink); background: var(--ink); }
+dl > div { display: block; min-width: 0; padding: 0.3rem 0.6rem; background: var(--paper); }
+dt { color: var(--faint-ink); }
+dd { font: 0.875rem/1.4 var(--font-sans); }
+
+section { margin-top: 1.5rem; }
+h2 { margin-bottom: 0.6rem; border-bottom: 2px solid; font: 700 1.15rem/1.6 var(--font-manual); letter-spacing: 0.04em; text-transform: uppercase; break-after: avoid; }
+.chapter-number { display: inline-block; width: 2rem; margin-right: 0.45rem; color: var(--paper); background: var(--ink); text-align: center; }
+
+.clause { display: grid; grid-template-columns: 2.75rem minmax(0, 1fr); align-items: baseline; margin-top: 0.45rem; break-inside: avoid; }
+.clause-number, .lead { font: 700 0.95rem var(--font-manual); }
+.exhibit { grid-column: 1 / -1; margin-block: 0.5rem; }
+.written { white-space: pre-line; }
+.gap { color: var(--breach); }

@@ -1,0 +1,63 @@
+// The sentences that the report writes for itself.
+import ./code { Standard }
+import ./compliance
+import ./envelope { Site }
+import ./units
+
+pub fn request(site: Site) -> List<Text> {
+  needed = compliance.standards_with(site, :variance)
+  need: Text = if needed.is_empty() {
+    "no variance"
+  } else {
+    needed.size.with_noun("variance", "variances")
+  }
+
+  opening = "The lot is zoned {site.district.name}. The project needs {need}."
+  [opening] + needed.map(standard => relief(site, standard))
+}
+
+fn relief(site: Site, standard: Standard) -> Text {
+  sought = standard.show(compliance.sought(site, standard))
+  "{standard.title}: to allow {sought}, where {rule(site, standard)}."
+}
+
+// This opens a standard's findings.
+pub fn breach(site: Site, standard: Standard) -> Text {
+  sought = standard.show(compliance.sought(site, standard))
+  area = units.built_area(compliance.new_area(site, standard))
+  (fact, extent) = match standard {
+    :coverage => ("Buildings would cover {sought} of the lot", "to the ground that is covered")
+    :height => ("The new work would be {sought} high", "of building that is too high")
+    else => (
+      "The new work would stand {sought} from the {standard.name} line",
+      "of building in the required yard",
+    )
+  }
+
+  "{fact}, where {rule(site, standard)}. The project adds {area} {extent}."
+}
+
+pub fn existing_breaches(site: Site) -> List<Text> {
+  standing = compliance.standards_with(site, :existing)
+  if standing.is_empty() { return ["There is no existing breach to report separately."] }
+  standing.map(standard => existing_breach(site, standard))
+}
+
+fn existing_breach(site: Site, standard: Standard) -> Text {
+  before = standard.show(compliance.existing(site, standard))
+  after = standard.show(compliance.proposed(site, standard))
+  "{standard.title}: {before} today and {after} as proposed, where {rule(site, standard)}. "
+    + "The project does not worsen this, so it needs no variance."
+}
+
+fn rule(site: Site, standard: Standard) -> Text {
+  verb = if standard.is_setback() { "requires at least" } else { "allows at most" }
+  "{standard.clause} {verb} {standard.show(site.district.limit(standard))}"
+}
+
+// Says how far the project is from meeting the standard, as in "2.5 ft short".
+pub fn miss(site: Site, standard: Standard) -> Text {
+  amount = compliance.miss(site, standard)
+  if amount == 0 { return "—" }
+  "{standard.show(amount)} {if standard.is_setback() { "short" } else { "over" }}"
+}
