@@ -1,4 +1,5 @@
 @import "stet/look";
+@import "./styles/drawing.css";
 
 @palette { color: #1f4e8c; gray: warm; buttons: ink }
 

@@ -1,5 +1,5 @@
 import test_tabs { css, open_tab }
-import ./reading { clauses, headings, table_rows }
+import ./reading { clauses, ground_of, headings, table_rows }
 
 with test_tabs
 
@@ -48,4 +48,22 @@ test "each new breach has its findings, and the old one is reported apart" {
   expect clauses(tab, 8)[2]
     .ends_with("Addition depth 27 ft → 22 ft. Addition height 16 ft → 32.5 ft.")
   expect tab.texts(css(".clause-number"))[..6] == ["1.1", "1.2", "1.3", "2.1", "2.2", "3.1"]
+}
+
+test "the drawing has the table's figures" {
+  tab = open_tab("/")
+  expect tab.texts(css(".plan .dimension text"))
+    == ["64 ft", "110 ft", "22 ft", "5.5 ft", "9 ft", "18.5 ft"]
+  expect tab.texts(css(".plan .dimension.variance text")) == ["18.5 ft"]
+  expect tab.texts(css(".key li"))[3] == "Addition, new 24 ft × 31.5 ft, 16 ft high"
+  expect tab.texts(css(".legend li"))[2] == "Setbacks: front 20 ft, sides 8 ft, rear 25 ft"
+}
+
+test "the hatching is on the ground that crosses a setback" {
+  tab = open_tab("/")
+  expect ground_of(tab, ".limit") == [8.0, 56.0, 20.0, 85.0]
+  expect ground_of(tab, ".structure.added") == [11.0, 35.0, 60.0, 91.5]
+  expect ground_of(tab, ".hatch.new") == [11.0, 35.0, 85.0, 91.5]
+  expect ground_of(tab, ".hatch.left") == [5.5, 8.0, 22.0, 60.0]
+  expect tab.count(css(".hatch.right, .hatch.front, .hatch.height")) == 0
 }

@@ -1,5 +1,6 @@
 // Helpers that read the report back from the page.
 import test_tabs { BrowserTab, css }
+import ./rules/drawing { Frame }
 
 pub fn headings(tab: BrowserTab) -> List<Text> { tab.texts(css(".sheet h2")) }
 
@@ -10,4 +11,20 @@ pub fn clauses(tab: BrowserTab, chapter: Int) -> List<Text> {
 pub fn table_rows(tab: BrowserTab) -> List<Text> {
   cells = tab.texts(css(".compliance tbody td"))
   List.filled_by(cells.size / 6, row => cells[row * 6..row * 6 + 6].join(" | "))
+}
+
+// Measures a rectangle on the drawing of Quince Lane, whose lot is 64 feet wide. Returns its left,
+// right, front and rear in feet.
+pub fn ground_of(tab: BrowserTab, selector: Str) -> List<F64> {
+  (lot, rect) = (frame_of(tab, ".lot"), frame_of(tab, selector))
+  (left, rear) = (rect.x - lot.x, lot.y + lot.height - rect.y)
+  edges = [left, left + rect.width, rear - rect.height, rear]
+  edges.map(it => (it * 6400.0 / lot.width).round() / 100.0)
+}
+
+fn frame_of(tab: BrowserTab, selector: Str) -> Frame {
+  sizes = ["x", "y", "width", "height"].filter_map(
+    name => tab.attribute(css(".plan {selector}"), name)?.to_float()
+  )
+  Frame { x: sizes[0], y: sizes[1], width: sizes[2], height: sizes[3] }
 }

@@ -1,6 +1,7 @@
-.compliance { border-block: 2px solid var(--ink); font-family: var(--font-sans); --radius: 0px; }
+.compliance { overflow: clip; border-block: 2px solid var(--ink); font-family: var(--font-sans); --radius: 0px; }
 .compliance :global(table) { font-size: 0.8125rem; }
-.compliance :global(th), .compliance :global(td) { padding-inline: 0.5rem; }
+.compliance :global(th), .compliance :global(td) { height: auto; padding: 0.4rem 0.6rem; }
+.compliance :global(tr) { height: auto; --row-background: var(--paper); }
 .compliance :global(th) { font: var(--caption); letter-spacing: 0.07em; text-transform: uppercase; color: var(--ink); }
 .compliance :global(tr:has(.variance)) { --row-background: var(--breach-wash); }
 

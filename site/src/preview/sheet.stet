@@ -7,6 +7,7 @@ import ../rules/figures { Figures }
 import ../rules/paragraph { Paragraph }
 import ../rules/report { Report }
 import ./compliance_table { ComplianceTable }
+import ./lot_drawing { LotDrawing }
 import ./prose_view { Prose }
 
 pub view Sheet(report: Report) {
@@ -69,10 +70,13 @@ view Clause(number: Str, matter: Matter, site: Site, now: Figures) {
     match matter {
       :generated(text) => <p>{text}</p>
       :written(paragraph) => <Written paragraph={paragraph} now={now}/>
-      :drawing => <p>
-        <b class="lead">"Lot drawing."</b>
-        " Whatever crosses a setback or the height limit is hatched."
-      </p>
+      :drawing => {
+        <p>
+          <b class="lead">"Lot drawing."</b>
+          " Whatever crosses a setback or the height limit is hatched."
+        </p>
+        <div class="exhibit"><LotDrawing site={site}/></div>
+      }
       :compliance_table => {
         <p>
           <b class="lead">"Compliance table."</b>" Lengths are exact, and coverage is rounded up."

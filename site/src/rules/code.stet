@@ -11,6 +11,8 @@ pub table Standard | title: Str           | clause: Str {
   coverage         | "Lot coverage"       | "§ 4.5"
 }
 
+pub const setbacks: List<Standard> = [:front, :left, :right, :rear]
+
 pub data District is Json {
   name: Text,
   front: Distance,

@@ -6,6 +6,16 @@ import ./plans { Lot, Plans, Structure }
 // Everything that a verdict depends on.
 pub data Site { plans: Plans, district: District }
 
+// Returns the ground that's clear of every required yard. A small lot may have none.
+pub fn Site.buildable(self) -> Rect {
+  Rect {
+    left: @district.side,
+    right: @plans.lot.width - @district.side,
+    front: @district.front,
+    rear: @plans.lot.depth - @district.rear,
+  }
+}
+
 // Returns the structure's distance from a lot line, or its height. Coverage belongs to the whole
 // lot, so one structure has no figure for it.
 pub fn measure(structure: Structure, standard: Standard, lot: Lot) -> Int? {

@@ -89,7 +89,7 @@ fn of_structure(site: Site, structure: Structure) -> List<Figure> {
     Figure("{handle}.height", "{name}, height", units.feet(structure.height)),
     built_area("{handle}.area", "{name}, footprint", structure.footprint().area()),
   ]
-  for side in Standard.all.filter(it => it.is_setback()) {
+  for side in code.setbacks {
     distance = side.show(measure(structure, side, site.plans.lot))
     figures.push(Figure("{handle}.{side.name}", "{name}, to {side.name} line", distance))
   }

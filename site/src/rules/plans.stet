@@ -28,6 +28,8 @@ pub data Plans is Json { lot: Lot, structures: List<Structure> }
 
 pub fn Lot.area(self) -> Int { @width * @depth }
 
+pub fn Lot.ground(self) -> Rect { Rect { left: 0, right: @width, front: 0, rear: @depth } }
+
 pub fn Structure.footprint(self) -> Rect {
   Rect { left: @left, right: @left + @width, front: @front, rear: @front + @depth }
 }

@@ -1,0 +1,106 @@
+// The lot from above.
+import ../rules/drawing { Dimension, Frame, Point, Scale, paper_width }
+import ../rules/envelope { Site }
+import ../rules/plans { Lot }
+import ../rules/units
+
+pub view LotPlan(site: Site) {
+  scale = Scale(site)
+  lot = scale.frame(site.plans.lot.ground())
+
+  <svg
+    class="plan"
+    viewBox="0 0 {paper_width} {scale.paper_height()}"
+    role="img"
+    aria-label="The lot from above. The compliance table has the same figures."
+  >
+    <Hatching/>
+    <Rectangle frame={lot} class="lot"/>
+    for structure in site.plans.structures.sorted_by(it => (Int(it.fate), it.height)) {
+      <Rectangle
+        frame={scale.frame(structure.footprint())}
+        class="structure {structure.fate.name}"
+      />
+    }
+    for at, hatch in drawing.hatches(site) key at {
+      <Rectangle frame={hatch.frame} class="hatch {hatch.standard.name}" class.new={hatch.is_new}/>
+    }
+    if not site.buildable().is_empty() {
+      <Rectangle frame={scale.frame(site.buildable())} class="limit"/>
+    }
+    <LotDimensions lot={site.plans.lot} frame={lot}/>
+    for at, dimension in drawing.dimensions(site) key at { <Setback dimension={dimension}/> }
+    for at, point in drawing.balloons(site) key at { <Balloon at={point} number={at + 1}/> }
+    <Street y={scale.origin.y + 24.0}/>
+  </svg>
+}
+
+// The two hatchings lean opposite ways, so that they can be told apart on a photocopy.
+view Hatching() {
+  <defs>
+    <pattern
+      id="old-hatch"
+      width="5"
+      height="5"
+      patternUnits="userSpaceOnUse"
+      patternTransform="rotate(-45)"
+    >
+      <line x1="2" y1="0" x2="2" y2="5"/>
+    </pattern>
+    <pattern
+      id="new-hatch"
+      width="5"
+      height="5"
+      patternUnits="userSpaceOnUse"
+      patternTransform="rotate(45)"
+    >
+      <rect width="5" height="5"/>
+      <line x1="2" y1="0" x2="2" y2="5"/>
+    </pattern>
+  </defs>
+}
+
+view Rectangle(frame: Frame, ...rect) {
+  <rect x={frame.x} y={frame.y} width={frame.width} height={frame.height} .../>
+}
+
+view LotDimensions(lot: Lot, frame: Frame) {
+  (top, right, bottom) = (frame.y - 32.0, frame.x + frame.width, frame.y + frame.height)
+  side = frame.x - 72.0
+  middle = frame.middle()
+
+  <g class="dimension overall">
+    <path class="leader" d="M{frame.x} {top - 4.0}v32 M{right} {top - 4.0}v32"/>
+    <path class="leader" d="M{side - 4.0} {frame.y}h72 M{side - 4.0} {bottom}h72"/>
+    <Span from={Point { x: frame.x, y: top }} to={Point { x: right, y: top }}/>
+    <Span from={Point { x: side, y: frame.y }} to={Point { x: side, y: bottom }}/>
+    <text x={middle.x} y={top}>{units.feet(lot.width)}</text>
+    <text transform="translate({side} {middle.y}) rotate(-90)">{units.feet(lot.depth)}</text>
+  </g>
+}
+
+view Setback(dimension: Dimension) {
+  <g class="dimension {dimension.standard.name} {dimension.verdict.name}">
+    <Span from={dimension.wall} to={dimension.line}/>
+    <text x={dimension.label_at.x} y={dimension.label_at.y}>{dimension.label}</text>
+  </g>
+}
+
+// Draws a line with an architect's tick at each end.
+view Span(from: Point, to: Point) {
+  <path d="M{from.x} {from.y}L{to.x} {to.y} m-3 3l6 -6 M{from.x} {from.y} m-3 3l6 -6"/>
+}
+
+pub view Balloon(at: Point, number: Int) {
+  <g class="balloon">
+    <circle cx={at.x} cy={at.y} r="9"/>
+    <text x={at.x} y={at.y}>"{number}"</text>
+  </g>
+}
+
+view Street(y: F64) {
+  <g class="street">
+    <path d="M0 {y}h{paper_width}"/>
+    <text x={paper_width / 2.0} y={y + 12.0}>"STREET"</text>
+  </g>
+}

@@ -1,0 +1,165 @@
+// Lays the lot drawing out on paper, with the street at the bottom. Only positions are floats. The
+// labels and the hatching come from the same exact figures as the table.
+import ./code { Standard }
+import ./compliance { Verdict }
+import ./envelope { Site, measure }
+import ./ground { Rect }
+import ./plans { Structure }
+
+pub const paper_width = 470.0
+const side_margin = 84.0
+const end_margin = 46.0
+const tallest_lot = 370.0
+const balloon_width = 20.0
+const line_height = 15.0
+
+pub data Point { x: F64, y: F64 }
+pub data Frame { x: F64, y: F64, width: F64, height: F64 }
+
+// `origin` is where the lot's front left corner is on the paper.
+pub data Scale { factor: F64, origin: Point }
+
+pub data Hatch { standard: Standard, frame: Frame, is_new: Bool }
+
+// A dimension runs from a wall to a lot line.
+pub data Dimension {
+  standard: Standard,
+  wall: Point,
+  line: Point,
+  label: Text,
+  label_at: Point,
+  verdict: Verdict,
+}
+
+// The scale leaves room for a structure that runs over a lot line.
+pub fn Scale.new(site: Site) -> Scale {
+  var width: Int = site.plans.lot.width, depth: Int = site.plans.lot.depth
+  for structure in site.plans.structures {
+    width = max(width, structure.footprint().right)
+    depth = max(depth, structure.footprint().rear)
+  }
+
+  factor = min((paper_width - 2.0 * side_margin) / F64(width), tallest_lot / F64(depth))
+  x = (paper_width - F64(width) * factor) / 2.0
+  Scale { factor, origin: Point { x, y: end_margin + F64(depth) * factor } }
+}
+
+pub fn Scale.paper_height(self) -> F64 { @origin.y + end_margin }
+
+pub fn Scale.frame(self, rect: Rect) -> Frame {
+  Frame {
+    x: @origin.x + F64(rect.left) * @factor,
+    y: @origin.y - F64(rect.rear) * @factor,
+    width: F64(rect.right - rect.left) * @factor,
+    height: F64(rect.rear - rect.front) * @factor,
+  }
+}
+
+pub fn Frame.middle(self) -> Point { Point { x: @x + @width / 2.0, y: @y + @height / 2.0 } }
+
+// Returns the point on one of the frame's sides that's in line with `across`.
+fn Frame.edge(self, side: Standard, across: Point) -> Point {
+  match side {
+    :left => Point { ..across, x: @x }
+    :right => Point { ..across, x: @x + @width }
+    :rear => Point { ..across, y: @y }
+    else => Point { ..across, y: @y + @height }
+  }
+}
+
+// The new crossings come last, so they're drawn over the old.
+pub fn hatches(site: Site) -> List<Hatch> {
+  scale = Scale(site)
+  var found = List<Hatch>()
+  for standard in code.setbacks {
+    crossings = site.plans.proposed().map(it => site.crossing(it, standard))
+    for rect in crossings.filter(it => not it.is_empty()) {
+      found.push(Hatch { standard, frame: scale.frame(rect), is_new: false })
+    }
+
+    for rect in compliance.new_ground(site, standard) {
+      found.push(Hatch { standard, frame: scale.frame(rect), is_new: true })
+    }
+  }
+
+  found.sorted_by(it => it.is_new)
+}
+
+// Each setback is dimensioned to the nearest wall, and to the new work if that needs a variance.
+pub fn dimensions(site: Site) -> List<Dimension> {
+  var found = List<Dimension>()
+  for side in code.setbacks {
+    nearest = compliance.proposed(site, side) else continue
+    sought = compliance.sought(site, side) else nearest
+    main = dimension(site, side, sought, compliance.verdict(site, side))
+    found.push(main)
+    if nearest != sought {
+      found.push(dimension(site, side, nearest, :existing).clear_of(main))
+    }
+  }
+
+  found
+}
+
+fn dimension(site: Site, side: Standard, distance: Int, verdict: Verdict) -> Dimension {
+  scale = Scale(site)
+  among = if verdict == :variance {
+    compliance.offenders(site, side)
+  } else {
+    site.plans.proposed()
+  }
+
+  structure = among.first_where(it => measure(it, side, site.plans.lot) == distance)
+    else panic("a setback is always some structure's")
+  frame = scale.frame(structure.footprint())
+  wall = frame.edge(side, frame.middle())
+  line = scale.frame(site.plans.lot.ground()).edge(side, wall)
+  Dimension {
+    standard: side,
+    wall,
+    line,
+    label: side.show(distance),
+    label_at: label_point(side, wall, line),
+    verdict,
+  }
+}
+
+// A label goes outside the lot, unless it fits in a front or rear yard.
+fn label_point(side: Standard, wall: Point, line: Point) -> Point {
+  has_room = (wall.y - line.y).abs() > 2.0 * line_height
+  match side {
+    :left => Point { ..line, x: line.x - 7.0 }
+    :right => Point { ..line, x: max(line.x, wall.x) + 7.0 }
+    _ if has_room => Point { ..line, y: (wall.y + line.y) / 2.0 }
+    :rear => Point { ..line, y: min(line.y, wall.y) - 11.0 }
+    else => Point { ..line, y: line.y + 12.0 }
+  }
+}
+
+fn Dimension.clear_of(take self, other: Dimension) -> Dimension {
+  if (@label_at.x - other.label_at.x).abs() < 4.0 * line_height
+      and (@label_at.y - other.label_at.y).abs() < line_height {
+    @label_at.y = other.label_at.y + (if @standard == :rear { -line_height } else { line_height })
+  }
+
+  self
+}
+
+// Returns a place for each structure's number, on the part that no later structure hides.
+pub fn balloons(site: Site) -> List<Point> {
+  footprints = site.plans.structures.map(it => it.footprint())
+  var points = List<Point>()
+  for at, footprint in footprints {
+    in_view = footprint.without(footprints[at + 1..]).max_by(it => it.area()) else footprint
+    var point = Scale(site).frame(in_view).middle()
+    while points.any(
+      it => max((it.x - point.x).abs(), (it.y - point.y).abs()) < balloon_width - 1.0
+    ) {
+      point.x += balloon_width
+    }
+
+    points.push(point)
+  }
+
+  points
+}
