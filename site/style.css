@@ -1,5 +1,6 @@
 @import "stet/look";
 @import "./styles/drawing.css";
+@import "./styles/editor.css";
 
 @palette { color: #1f4e8c; gray: warm; buttons: ink }
 
@@ -23,4 +24,8 @@
   --flag-edge: #e8a900;
   --flag-wash: light-dark(#fff3c9, #3a2f10);
   --settled: light-dark(#1d6b3f, #7fd6a2);
+}
+
+@media screen {
+  .page { display: flex; flex-direction: column; height: 100dvh; }
 }

@@ -1,6 +1,36 @@
-import ./preview/sheet { Sheet }
-import ./rules/samples
+import widgets/shortcuts { Command }
+import widgets/toasts
+import widgets/tooltips
+import ./desk
+import ./top_bar { TopBar }
+import ./workspace { Workspace }
+
+type Shortcut = undo | redo
+
+const commands = [
+  Command { id: Shortcut.undo, label: "Undo", keys: "mod+z" },
+  Command { id: Shortcut.redo, label: "Redo", keys: "mod+shift+z" },
+]
 
 view Page() {
-  <main><Sheet report={samples.quince_lane()}/></main>
+  var listener = shortcuts.Listener()
+
+  fn press(key: KeyEvent) {
+    match @listener.press(key, commands) else return {
+      :undo => desk.step_back()
+      :redo => desk.step_forward()
+    }
+  }
+
+  <div class="page" on.keydown={press(event)}>
+    <TopBar/>
+    if desk.is_unreadable {
+      <p class="alert warning" role="alert">
+        "The cases saved in this browser couldn't be read, so these are the samples."
+      </p>
+    }
+    <Workspace/>
+    <toasts.ToastList/>
+    <tooltips.Tooltips/>
+  </div>
 }

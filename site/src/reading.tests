@@ -1,4 +1,4 @@
-// Helpers that read the report back from the page.
+// Helpers for the page tests, most of which read the report back.
 import test_tabs { BrowserTab, css }
 import ./rules/drawing { Frame }
 
@@ -27,4 +27,9 @@ fn frame_of(tab: BrowserTab, selector: Str) -> Frame {
     name => tab.attribute(css(".plan {selector}"), name)?.to_float()
   )
   Frame { x: sizes[0], y: sizes[1], width: sizes[2], height: sizes[3] }
+}
+
+pub fn enter(tab: BrowserTab, field: Str, text: Str) {
+  tab.type(field, text)
+  tab.press("enter")
 }

@@ -1,0 +1,63 @@
+// The open report, and every way to change it. Each change is saved at once, and can be undone.
+import storage
+import extra/undo
+import ./rules/cabinet { Cabinet }
+import ./rules/facts { Facts }
+import ./rules/report { Report }
+import ./rules/samples
+
+var history = undo.History<Cabinet>.new(max_steps: 100)
+
+// This names the field that the last change was typed in, so a run of typing is one step to undo.
+var typing_in = ""
+
+live saved = storage.slot(
+  "cabinet",
+  Cabinet { reports: samples.all(), open: 0 },
+  area: :unsent,
+  on.outside_change: forget_history(),
+)
+
+pub live report: Report = @saved.value.report()
+pub live site = @report.facts.site()
+pub live is_unreadable = @saved.is_unreadable
+pub live can_undo = @history.can_undo()
+pub live can_redo = @history.can_redo()
+
+pub fn change(make_change: fn(edit Cabinet), field: Str = "") {
+  before = copy @saved.value
+  var after = copy before
+  make_change(edit after)
+  if after == before { return }
+
+  if field.is_empty() or field != @typing_in { @history.record(before) }
+  @typing_in = field
+  @saved.set(after)
+}
+
+pub fn revise(make_change: fn(edit Facts), field: Str = "") {
+  var facts = copy @report.facts
+  make_change(edit facts)
+  change(it => it.report().revise(facts), field: field)
+}
+
+pub fn step_back() {
+  var cabinet = copy @saved.value
+  if @history.undo(edit cabinet) { show(cabinet) }
+}
+
+pub fn step_forward() {
+  var cabinet = copy @saved.value
+  if @history.redo(edit cabinet) { show(cabinet) }
+}
+
+fn show(cabinet: Cabinet) {
+  @typing_in = ""
+  @saved.set(cabinet)
+}
+
+// Undo would otherwise erase what another tab has saved.
+fn forget_history() {
+  @history.clear()
+  @typing_in = ""
+}

@@ -1,0 +1,139 @@
+// The measurements of the lot and its structures, in the plans that are in force.
+import icons { Icon }
+import ../desk
+import ../rules/code
+import ../rules/envelope { measure }
+import ../rules/plans { Fate, Structure }
+import ./amount_field { AmountField }
+
+pub view PlansPanel() {
+  lot = desk.site.plans.lot
+
+  <section class="group">
+    <h2>"Lot"</h2>
+    <div class="amounts">
+      <AmountField
+        owner="Lot"
+        label="Width"
+        least={1}
+        amount={lot.width}
+        on.set={desk.revise(it => it.plans().lot.width = value)}
+      />
+      <AmountField
+        owner="Lot"
+        label="Depth"
+        least={1}
+        amount={lot.depth}
+        on.set={desk.revise(it => it.plans().lot.depth = value)}
+      />
+      <p class="hint">
+        "Left and right are as seen from the street. Enter applies a figure, and ↑ ↓ move it by a foot."
+      </p>
+    </div>
+  </section>
+  <section class="group">
+    <h2>"Structures"</h2>
+    for at, structure in desk.site.plans.structures {
+      <StructureCard at={at} structure={structure}/>
+    }
+    if desk.site.plans.structures.is_empty() {
+      <p class="hint">"The lot is empty. Add what stands on it today, and then the new work."</p>
+    }
+    <NewStructure/>
+  </section>
+}
+
+view StructureCard(at: Int, structure: Structure) {
+  live name = structure.name
+
+  fn change(make_change: fn(edit Structure)) {
+    desk.revise(it => make_change(edit it.plans().structures[at]))
+  }
+
+  <div class="slip">
+    <div class="slip-head">
+      <span class="part-number">"{at + 1}"</span>
+      <input
+        class="title"
+        aria-label="Name of structure {at + 1}"
+        value={@name}
+        on.change={if not value.is_blank() { change(it => it.name = value.trim()) }}
+      />
+      <select
+        aria-label="{@name} status"
+        value={structure.fate}
+        on.change={change(it => it.fate = value)}
+      >
+        for fate in Fate.all { <option value={fate.name}>{fate.label}</option> }
+      </select>
+      <button
+        class="ghost icon small"
+        aria-label="Delete {@name}"
+        data-tip="Delete from these plans"
+        on.click={desk.revise(it => _ = it.plans().structures.remove(at))}
+      >
+        <Icon name={icons.trash_2}/>
+      </button>
+    </div>
+    <div class="amounts">
+      <AmountField
+        owner={@name}
+        label="Width"
+        least={1}
+        amount={structure.width}
+        on.set={change(it => it.width = value)}
+      />
+      <AmountField
+        owner={@name}
+        label="Depth"
+        least={1}
+        amount={structure.depth}
+        on.set={change(it => it.depth = value)}
+      />
+      <AmountField
+        owner={@name}
+        label="Height"
+        least={1}
+        amount={structure.height}
+        on.set={change(it => it.height = value)}
+      />
+      <AmountField
+        owner={@name}
+        label="From left"
+        amount={structure.left}
+        on.set={change(it => it.left = value)}
+      />
+      <AmountField
+        owner={@name}
+        label="From front"
+        amount={structure.front}
+        on.set={change(it => it.front = value)}
+      />
+    </div>
+    for side in code.setbacks {
+      if measure(structure, side, desk.site.plans.lot) is some(distance) and distance < 0 {
+        <p class="problem">
+          "This runs {side.show(-distance)} over the {side.name} lot line. Check the measurements."
+        </p>
+      }
+    }
+  </div>
+}
+
+view NewStructure() {
+  var name = ""
+
+  fn add() {
+    desk.revise(it => it.add_structure(@name.trim()))
+    @name = ""
+  }
+
+  <form class="adder" on.submit={add()}>
+    <input
+      aria-label="Name of a new structure"
+      placeholder="Porch, deck, upper story…"
+      value={edit @name}
+    />
+    <button disabled={@name.is_blank()}><Icon name={icons.plus}/>"Add structure"</button>
+  </form>
+}

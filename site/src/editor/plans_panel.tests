@@ -1,0 +1,51 @@
+import test_tabs { css, open_tab }
+import ../reading { clauses, enter, ground_of, table_rows }
+
+with test_tabs
+
+test "one measurement moves the text, the table and the drawing together" {
+  tab = open_tab("/")
+  enter(tab, "Addition depth", "25.01")
+  expect clauses(tab, 3)[1].contains("24 ft by 25.01 ft and stand 24.99 ft from the rear line")
+  expect table_rows(tab)[3].ends_with("24.99 ft | 0.01 ft short | Variance needed")
+  expect tab.texts(css(".dimension.rear text")) == ["24.99 ft"]
+  expect ground_of(tab, ".hatch.new") == [11.0, 35.0, 85.0, 85.01]
+
+  enter(tab, "Addition depth", "25")
+  expect table_rows(tab)[3].ends_with("25 ft | — | Complies")
+  expect tab.count(css(".plan .hatch.new")) == 0
+}
+
+test "each field sets its own measurement" {
+  tab = open_tab("/")
+  enter(tab, "Addition width", "20")
+  enter(tab, "Addition from left", "12")
+  tab.press_in("Addition from front", "up")
+  tab.press_in("Addition height", "down")
+  expect ground_of(tab, ".structure.added") == [12.0, 32.0, 61.0, 92.5]
+  expect tab.texts(css(".key li"))[3].ends_with("15 ft high")
+  enter(tab, "Lot width", "70")
+  enter(tab, "Lot depth", "90")
+  expect tab.texts(css(".overall text")) == ["70 ft", "90 ft"]
+  expect tab.is_visible("This runs 2.5 ft over the rear lot line. Check the measurements.")
+}
+
+test "an entry that's too fine, out of range or no number changes nothing" {
+  tab = open_tab("/")
+  enter(tab, "Addition depth", each("25.004", "0", "-3", "10001", "deep", ""))
+  tab.focus("Lot width")
+  expect tab.value("Addition depth") == "31.5" and tab.is_disabled("Undo")
+  expect tab.has_text(css(".toast"), "Addition depth wasn't changed.")
+}
+
+test "structures are added, renamed, demolished and deleted" {
+  tab = open_tab("/")
+  enter(tab, "Name of a new structure", "Porch")
+  enter(tab, "Porch from front", "12")
+  expect table_rows(tab)[0].ends_with("12 ft | 8 ft short | Variance needed")
+  tab.click("Delete Porch")
+  tab.type("House status", "To be removed")
+  expect table_rows(tab)[..2].all(row => row.ends_with("Complies"))
+  enter(tab, "Name of structure 4", "Wing")
+  expect tab.value("Wing width") == "24" and clauses(tab, 3)[1].contains("24 ft by 31.5 ft")
+}

@@ -1,0 +1,18 @@
+/* These are the pieces that the editor's panels share. */
+.panel { position: relative; display: flex; flex: 1; flex-direction: column; gap: 1.4rem; margin: 0; padding: 1rem 1rem 3rem; overflow: auto; }
+.group { display: flex; flex-direction: column; gap: 0.6rem; }
+.group h2 { margin: 0; font: 700 1rem/1.3 var(--font-manual); letter-spacing: 0.06em; text-transform: uppercase; }
+.group > button { align-self: start; }
+.hint, .problem { margin: 0; color: var(--muted-foreground); font-size: 0.8125rem; line-height: 1.4; }
+.problem { color: var(--breach); }
+
+.slip { display: flex; flex-direction: column; gap: 0.4rem; padding: 0.55rem 0.7rem 0.7rem; border: 1px solid var(--border); border-radius: var(--radius); background: var(--card); }
+.slip-head, .adder { display: flex; flex-direction: row; align-items: center; gap: 0.5rem; max-width: none; }
+.slip-head select { flex: none; width: auto; }
+.adder input, input.title { flex: 1; width: 0; }
+input.title { padding-inline: 0.35rem; background: none; box-shadow: none; font-weight: 700; }
+input.title:not(:hover, :focus) { border-color: transparent; }
+.part-number { flex: none; width: 1.4rem; border: 1px solid; border-radius: 50%; font: 700 0.75rem/calc(1.4rem - 2px) var(--font-sans); text-align: center; }
+
+.amounts { display: grid; grid-template-columns: repeat(auto-fit, minmax(4.8rem, 1fr)); align-items: end; gap: 0.5rem; }
+.amounts .hint { grid-column: span 3; font-size: 0.75rem; }
