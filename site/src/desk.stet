@@ -3,7 +3,7 @@ import storage
 import extra/undo
 import ./rules/cabinet { Cabinet }
 import ./rules/facts { Facts }
-import ./rules/report { Report }
+import ./rules/report { Details, Report }
 import ./rules/samples
 
 var history = undo.History<Cabinet>.new(max_steps: 100)
@@ -39,6 +39,12 @@ pub fn revise(make_change: fn(edit Facts), field: Str = "") {
   var facts = copy @report.facts
   make_change(edit facts)
   change(it => it.report().revise(facts), field: field)
+}
+
+pub fn describe(make_change: fn(edit Details), field: Str) {
+  var details = copy @report.details
+  make_change(edit details)
+  change(it => it.report().describe(details), field: field)
 }
 
 pub fn step_back() {

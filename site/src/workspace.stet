@@ -1,7 +1,7 @@
 // The editor beside the report. A narrow screen shows one at a time, and paper only the report.
 import extra/panes/divider { Divider }
 import ./desk
-import ./editor/plans_panel { PlansPanel }
+import ./editor/editor { Editor }
 import ./preview/sheet { Sheet }
 
 const narrowest = 420
@@ -13,7 +13,7 @@ pub view Workspace() {
   var shows_report = false
 
   <main class.shows-report={@shows_report}>
-    <div class="editor" style.flex-basis="{@width}px"><div class="panel"><PlansPanel/></div></div>
+    <div class="editor" style.flex-basis="{@width}px"><Editor/></div>
     <Divider
       class="divider"
       label="Editor"

@@ -1,4 +1,5 @@
 /* These are the pieces that the editor's panels share. */
+.panel-tabs { flex: none; padding-inline: 1rem; }
 .panel { position: relative; display: flex; flex: 1; flex-direction: column; gap: 1.4rem; margin: 0; padding: 1rem 1rem 3rem; overflow: auto; }
 .group { display: flex; flex-direction: column; gap: 0.6rem; }
 .group h2 { margin: 0; font: 700 1rem/1.3 var(--font-manual); letter-spacing: 0.06em; text-transform: uppercase; }
@@ -7,6 +8,7 @@
 .problem { color: var(--breach); }
 
 .slip { display: flex; flex-direction: column; gap: 0.4rem; padding: 0.55rem 0.7rem 0.7rem; border: 1px solid var(--border); border-radius: var(--radius); background: var(--card); }
+.slip.chosen { border-color: var(--cited); }
 .slip-head, .adder { display: flex; flex-direction: row; align-items: center; gap: 0.5rem; max-width: none; }
 .slip-head select { flex: none; width: auto; }
 .adder input, input.title { flex: 1; width: 0; }

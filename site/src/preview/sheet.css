@@ -38,8 +38,8 @@ h1 { font: 700 clamp(1.5rem, 6cqi, 2.4rem)/1.05 var(--font-manual); text-transfo
 }
 .stamp.final { color: var(--settled); }
 
-dl { display: grid; grid-template-columns: 1fr 2fr 2fr; gap: 1px; border: 2px solid var(--ink); background: var(--ink); }
-dl > div { display: block; min-width: 0; padding: 0.3rem 0.6rem; background: var(--paper); }
+dl { display: grid; grid-template-columns: 1fr 2fr 2fr; gap: 0; border: solid; border-width: 2px 1px 1px 2px; }
+dl > div { display: block; min-width: 0; padding: 0.3rem 0.6rem; border: solid; border-width: 0 1px 1px 0; }
 dt { color: var(--faint-ink); }
 dd { font: 0.875rem/1.4 var(--font-sans); }
 

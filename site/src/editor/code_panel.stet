@@ -1,0 +1,93 @@
+// The districts of the code, and which of them the lot is in.
+import icons { Icon }
+import ../desk
+import ../rules/code { District }
+import ../rules/units
+import ./amount_field { AmountField }
+
+pub view CodePanel() {
+  <section class="group">
+    <h2>"Districts"</h2>
+    <p class="hint">
+      "Pick the lot's district, or amend its limits. Each case has its own copy of the code, so this alters no other report."
+    </p>
+    for at, district in desk.report.facts.districts key at {
+      <DistrictCard at={at} district={district}/>
+    }
+    <button on.click={desk.revise(it => it.add_district())}>
+      <Icon name={icons.plus}/>"Add district"
+    </button>
+  </section>
+}
+
+view DistrictCard(at: Size, district: District) {
+  live name = district.name
+  live is_zoned = at == desk.report.facts.zoned
+
+  fn change(make_change: fn(edit District)) {
+    desk.revise(it => make_change(edit it.districts[at]))
+  }
+
+  <div class="slip" class.chosen={@is_zoned}>
+    <div class="slip-head">
+      <input
+        type="radio"
+        name="district"
+        aria-label="Zone the lot {@name}"
+        checked={@is_zoned}
+        on.change={desk.revise(it => it.zoned = at)}
+      />
+      <input
+        class="title"
+        aria-label="Name of district {at + 1}"
+        value={@name}
+        on.change={if not value.is_blank() { change(it => it.name = value.trim()) }}
+      />
+      if @is_zoned {
+        <span class="badge primary">"This lot"</span>
+      } else {
+        <button
+          class="ghost icon small"
+          aria-label="Delete {@name}"
+          on.click={desk.revise(it => it.remove_district(at))}
+        >
+          <Icon name={icons.trash_2}/>
+        </button>
+      }
+    </div>
+    <div class="amounts">
+      <AmountField
+        owner={@name}
+        label="Min front"
+        amount={district.front}
+        on.set={change(it => it.front = value)}
+      />
+      <AmountField
+        owner={@name}
+        label="Min side"
+        amount={district.side}
+        on.set={change(it => it.side = value)}
+      />
+      <AmountField
+        owner={@name}
+        label="Min rear"
+        amount={district.rear}
+        on.set={change(it => it.rear = value)}
+      />
+      <AmountField
+        owner={@name}
+        label="Max height"
+        amount={district.height}
+        on.set={change(it => it.height = value)}
+      />
+      <AmountField
+        owner={@name}
+        label="Max coverage"
+        unit="%"
+        most={units.whole_share}
+        amount={district.coverage}
+        on.set={change(it => it.coverage = value)}
+      />
+    </div>
+  </div>
+}

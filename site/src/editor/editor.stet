@@ -1,0 +1,25 @@
+import widgets/tabs
+import ../navigation { Panel }
+import ./case_panel { CasePanel }
+import ./code_panel { CodePanel }
+import ./plans_panel { PlansPanel }
+
+pub view Editor() {
+  <tabs.Tabs
+    id="panels"
+    class="panel-tabs"
+    aria-label="Editor"
+    items={Panel.all}
+    selected={navigation.panel}
+    on.select={navigation.show(value)}
+  >
+    view label(panel) { {panel.label} }
+  </tabs.Tabs>
+  <tabs.Panel id="panels" class="panel" key={navigation.panel}>
+    match navigation.panel {
+      :case => <CasePanel/>
+      :plans => <PlansPanel/>
+      :code => <CodePanel/>
+    }
+  </tabs.Panel>
+}
