@@ -3,8 +3,11 @@ import storage
 import extra/undo
 import ./rules/cabinet { Cabinet }
 import ./rules/facts { Facts }
+import ./rules/figures
+import ./rules/paragraph { Place }
 import ./rules/report { Details, Report }
 import ./rules/samples
+import ./rules/writing { Writing }
 
 var history = undo.History<Cabinet>.new(max_steps: 100)
 
@@ -20,6 +23,7 @@ live saved = storage.slot(
 
 pub live report: Report = @saved.value.report()
 pub live site = @report.facts.site()
+pub live now = figures.of(@site)
 pub live is_unreadable = @saved.is_unreadable
 pub live can_undo = @history.can_undo()
 pub live can_redo = @history.can_redo()
@@ -39,6 +43,23 @@ pub fn revise(make_change: fn(edit Facts), field: Str = "") {
   var facts = copy @report.facts
   make_change(edit facts)
   change(it => it.report().revise(facts), field: field)
+}
+
+pub fn rewrite(make_change: fn(edit Writing), field: Str = "") {
+  var writing = copy @report.writing
+  make_change(edit writing)
+  change(it => it.report().rewrite(writing), field: field)
+}
+
+pub fn write(id: Int, text: Str) {
+  rewrite(it => it.write(id, text, @site), field: "paragraph {id}")
+}
+
+// Returns the new paragraph's id.
+pub fn add_paragraph(place: Place) -> Int {
+  var id = 0
+  rewrite(it => id = it.add(place))
+  id
 }
 
 pub fn describe(make_change: fn(edit Details), field: Str) {

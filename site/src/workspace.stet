@@ -2,6 +2,7 @@
 import extra/panes/divider { Divider }
 import ./desk
 import ./editor/editor { Editor }
+import ./navigation
 import ./preview/sheet { Sheet }
 
 const narrowest = 420
@@ -10,9 +11,8 @@ const widest = 800
 pub view Workspace() {
   var width = 540
   var width_when_grabbed = 0
-  var shows_report = false
 
-  <main class.shows-report={@shows_report}>
+  <main class.shows-report={navigation.shows_report}>
     <div class="editor" style.flex-basis="{@width}px"><Editor/></div>
     <Divider
       class="divider"
@@ -25,8 +25,15 @@ pub view Workspace() {
     />
     <div class="preview"><Sheet report={desk.report}/></div>
     <div class="switch segmented" role="group" aria-label="Show">
-      <button aria-pressed={not @shows_report} on.click={@shows_report = false}>"Edit"</button>
-      <button aria-pressed={@shows_report} on.click={@shows_report = true}>"Preview"</button>
+      <button
+        aria-pressed={not navigation.shows_report}
+        on.click={navigation.show(navigation.panel)}
+      >
+        "Edit"
+      </button>
+      <button aria-pressed={navigation.shows_report} on.click={navigation.show_report()}>
+        "Preview"
+      </button>
     </div>
   </main>
 }

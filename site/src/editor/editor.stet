@@ -3,6 +3,7 @@ import ../navigation { Panel }
 import ./case_panel { CasePanel }
 import ./code_panel { CodePanel }
 import ./plans_panel { PlansPanel }
+import ./text_panel { TextPanel }
 
 pub view Editor() {
   <tabs.Tabs
@@ -20,6 +21,7 @@ pub view Editor() {
       :case => <CasePanel/>
       :plans => <PlansPanel/>
       :code => <CodePanel/>
+      :text => <TextPanel/>
     }
   </tabs.Panel>
 }

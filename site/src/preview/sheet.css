@@ -52,3 +52,12 @@ h2 { margin-bottom: 0.6rem; border-bottom: 2px solid; font: 700 1.15rem/1.6 var(
 .exhibit { grid-column: 1 / -1; margin-block: 0.5rem; }
 .written { white-space: pre-line; }
 .gap { color: var(--breach); }
+
+.flagged { background: var(--flag-wash); box-shadow: 0 0 0 2px var(--flag-wash); }
+.flagged::before { content: "Reread"; float: right; margin: 0.15rem 0 0 0.5rem; padding: 0.05rem 0.4rem; background: var(--flag-edge); font: var(--caption); letter-spacing: 0.08em; text-transform: uppercase; }
+
+@media screen {
+  .written { border-radius: 2px; outline-offset: 3px; cursor: pointer; scroll-margin-block: 6rem; }
+  .written:hover { outline: 1px dashed var(--faint-ink); }
+  .written.followed { outline: 2px solid var(--cited); }
+}

@@ -1,5 +1,6 @@
 // The report as the board will read it.
 import locale
+import ../navigation
 import ../rules/document { Matter }
 import ../rules/envelope { Site }
 import ../rules/facts { letter }
@@ -88,7 +89,13 @@ view Clause(number: Str, matter: Matter, site: Site, now: Figures) {
 }
 
 view Written(paragraph: Paragraph, now: Figures) {
-  <p class="written">
+  <p
+    id="clause-{paragraph.id}"
+    class="written"
+    class.flagged={paragraph.is_flagged(now)}
+    class.followed={navigation.followed == paragraph.id}
+    on.click={navigation.go_to(paragraph)}
+  >
     match paragraph.place {
       :finding(_, criterion) => <b class="lead">"{criterion.title} ({criterion.clause}). "</b>
       :condition(_) => <b class="lead">"Condition of approval. "</b>

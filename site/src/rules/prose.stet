@@ -47,6 +47,17 @@ pub fn typed_measurements(text: Str) -> List<Text> {
   parse(text).filter_map(piece => if piece is :typed(_, usual) { some(usual) } else { none })
 }
 
+// Returns the text with a reference in place of the piece at `position`.
+pub fn link(text: Str, position: Int, name: Str) -> Text {
+  sources = parse(text).map(piece => piece.source())
+  "{sources[..position].join("")}@{name}{after_reference(sources[position + 1..].join(""))}"
+}
+
+// Adds a space if the text would otherwise run into the name before it.
+pub fn after_reference(text: Str) -> Text {
+  if not text.is_empty() and name_letters.has(text[0]) { " {text}" } else { text }
+}
+
 // Nothing begins in the middle of a word, so an email address isn't a reference.
 fn piece_at(text: Str, at: Int) -> Piece? {
   if at > 0 and name_letters.has(text[at - 1]) { return none }

@@ -1,4 +1,6 @@
-// What one set of plans changes from another.
+// What a revision changes, in the plans and in a paragraph.
+import ./figures { Figures }
+import ./paragraph { Paragraph }
 import ./plans { Plans, Structure }
 import ./units
 
@@ -43,4 +45,23 @@ fn lengths_changed(owner: Str, lengths: [(Str, Int, Int)]) -> List<Text> {
   changed.map(
     ((what, before, after)) => "{owner} {what} {units.feet(before)} → {units.feet(after)}"
   )
+}
+
+pub data Change { key name: Text, label: Text, before: Text, after: Text }
+
+// Returns each figure that has changed since the paragraph was last read, once.
+pub fn since_read(paragraph: Paragraph, now: Figures) -> List<Change> {
+  var found = List<Change>()
+  for reading in paragraph.stale_readings(now) {
+    if found.any(it => it.name == reading.name) { continue }
+    figure = now.get(reading.name)
+    found.push(Change {
+      name: reading.name,
+      label: figure?.label else "@{reading.name}",
+      before: reading.value?.text else "not in the plans",
+      after: figure?.value.text else "not in the plans",
+    })
+  }
+
+  found
 }

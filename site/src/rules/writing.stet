@@ -53,6 +53,16 @@ pub fn Writing.about(self, standard: Standard) -> List<Paragraph> {
   @paragraphs.filter(it => it.place.standard() == standard and it.is_written())
 }
 
+// Gives a name such as "Analysis, paragraph 2".
+pub fn Writing.label(self, paragraph: Paragraph) -> Text {
+  number = (@at(paragraph.place).find_where(it => it.id == paragraph.id) else 0) + 1
+  match paragraph.place {
+    :section(id) => "{@sections.first_where(it => it.id == id)?.title else ""}, paragraph {number}"
+    :finding(standard, criterion) => "{standard.title}, {criterion.title.lower_ascii()}"
+    :condition(standard) => "{standard.title}, condition {number}"
+  }
+}
+
 // Returns the new paragraph's id.
 pub fn Writing.add(edit self, place: Place) -> Int {
   id = (@paragraphs.map(it => it.id).max() else 0) + 1

@@ -1,0 +1,88 @@
+// One paragraph, with whatever needs attention in it.
+import icons { Icon }
+import ../desk
+import ../rules/figures
+import ../rules/paragraph { Paragraph }
+import ../rules/prose
+import ../rules/revision
+import ./citing_field { CitingField }
+
+pub view ParagraphEditor(paragraph: Paragraph) {
+  live label = desk.report.writing.label(paragraph)
+
+  <div class="paragraph" class.removable={paragraph.place is not :finding(_, _)}>
+    <CitingField paragraph={paragraph} label={@label} placeholder={prompt(paragraph)}/>
+    if paragraph.place is not :finding(_, _) {
+      <button
+        class="remove ghost icon small"
+        aria-label="Delete {@label}"
+        on.click={desk.rewrite(it => it.remove(paragraph.id))}
+      >
+        <Icon name={icons.x}/>
+      </button>
+    }
+    if paragraph.is_stale(desk.now) { <Flag paragraph={paragraph} label={@label}/> }
+    for at, piece in prose.parse(paragraph.text) key at {
+      match piece {
+        :reference(name) if not desk.now.has(name) => <p class="problem">
+          "There's no figure @{name}. Mend it or take it out."
+        </p>
+        :typed(written, usual) => <TypedOut
+          paragraph={paragraph}
+          at={at}
+          written={written}
+          usual={usual}
+        />
+        else => {}
+      }
+    }
+  </div>
+}
+
+fn prompt(paragraph: Paragraph) -> Text {
+  match paragraph.place {
+    :section(_) => "Write here. Type @ to cite a figure."
+    :finding(_, criterion) => criterion.question
+    :condition(_) => "What must the applicant do? Type @ to cite a figure."
+  }
+}
+
+view Flag(paragraph: Paragraph, label: Str) {
+  <div class="flag">
+    <ul>
+      for change in revision.since_read(paragraph, desk.now) {
+        <li>
+          "{change.label}: "
+          if change.before == change.after {
+            "still shown as {change.after}, but from changed measurements"
+          } else {
+            <del>{change.before}</del>" → "<b>{change.after}</b>
+          }
+        </li>
+      }
+    </ul>
+    <button
+      class="small"
+      aria-label="Mark reread: {label}"
+      on.click={desk.rewrite(it => it.reread(paragraph.id, desk.site))}
+    >
+      <Icon name={icons.check}/>"Mark reread"
+    </button>
+  </div>
+}
+
+// `at` is the measurement's position among the paragraph's pieces.
+view TypedOut(paragraph: Paragraph, at: Int, written: Str, usual: Str) {
+  <p class="hint typed-out">
+    "“{written}” is typed out, so it won't follow a revision. "
+    for figure in figures.reading_as(usual, desk.now) {
+      <button
+        class="link"
+        data-tip={figure.label}
+        on.click={desk.write(paragraph.id, prose.link(paragraph.text, at, figure.name))}
+      >
+        "Cite @{figure.name}"
+      </button>
+    }
+  </p>
+}
