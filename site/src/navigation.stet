@@ -6,6 +6,7 @@ pub table Panel | label: Str {
   plans         | "Plans"
   code          | "Code"
   text          | "Text"
+  findings      | "Findings"
 }
 
 pub var panel = Panel.plans
@@ -31,6 +32,6 @@ pub fn follow(id: Int) {
 pub fn focus(id: Int) { Window.focus("field-{id}") }
 
 pub fn go_to(paragraph: Paragraph) {
-  show(if paragraph.place is :section(_) { :text } else { :plans })
+  show(if paragraph.place is :section(_) { :text } else { :findings })
   focus(paragraph.id)
 }

@@ -3,6 +3,8 @@
 .panel { position: relative; display: flex; flex: 1; flex-direction: column; gap: 1.4rem; margin: 0; padding: 1rem 1rem 3rem; overflow: auto; }
 .group { display: flex; flex-direction: column; gap: 0.6rem; }
 .group h2 { margin: 0; font: 700 1rem/1.3 var(--font-manual); letter-spacing: 0.06em; text-transform: uppercase; }
+.group h3 { margin: 0.2rem 0 -0.35rem; font-size: 0.8125rem; }
+.group > header { display: flex; align-items: center; justify-content: space-between; gap: 0.5rem; }
 .group > button { align-self: start; }
 .hint, .problem { margin: 0; color: var(--muted-foreground); font-size: 0.8125rem; line-height: 1.4; }
 .problem { color: var(--breach); }

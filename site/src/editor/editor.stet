@@ -2,6 +2,7 @@ import widgets/tabs
 import ../navigation { Panel }
 import ./case_panel { CasePanel }
 import ./code_panel { CodePanel }
+import ./findings_panel { FindingsPanel }
 import ./plans_panel { PlansPanel }
 import ./text_panel { TextPanel }
 
@@ -22,6 +23,7 @@ pub view Editor() {
       :plans => <PlansPanel/>
       :code => <CodePanel/>
       :text => <TextPanel/>
+      :findings => <FindingsPanel/>
     }
   </tabs.Panel>
 }

@@ -96,11 +96,7 @@ view Written(paragraph: Paragraph, now: Figures) {
     class.followed={navigation.followed == paragraph.id}
     on.click={navigation.go_to(paragraph)}
   >
-    match paragraph.place {
-      :finding(_, criterion) => <b class="lead">"{criterion.title} ({criterion.clause}). "</b>
-      :condition(_) => <b class="lead">"Condition of approval. "</b>
-      :section(_) => {}
-    }
+    if paragraph.place is not :section(_) { <b class="lead">"{paragraph.place.heading()}. "</b> }
     if paragraph.is_written() {
       <Prose text={paragraph.text} now={now}/>
     } else {

@@ -25,6 +25,14 @@ pub fn Place.standard(self) -> Standard? {
   }
 }
 
+pub fn Place.heading(self) -> Text {
+  match self {
+    :section(_) => ""
+    :finding(_, criterion) => "{criterion.title} ({criterion.clause})"
+    :condition(_) => "Condition of approval"
+  }
+}
+
 fn value_of(name: Str, now: Figures) -> Value? { now.get(name)?.value }
 
 pub fn Reading.is_stale(self, now: Figures) -> Bool { @value != value_of(@name, now) }
@@ -44,6 +52,16 @@ pub fn Paragraph.broken_references(self, now: Figures) -> List<Text> {
 // Rereading clears a stale figure, but a broken reference has to be mended.
 pub fn Paragraph.is_flagged(self, now: Figures) -> Bool {
   @is_stale(now) or not @broken_references(now).is_empty()
+}
+
+// Returns the text with the figures that it had when it was last written or reread.
+pub fn Paragraph.as_last_read(self) -> Text {
+  pieces = prose.parse(@text).map(piece => {
+    :reference(name) = piece else return piece.source()
+    @readings.last_where(it => it.name == name)?.value?.text else piece.source()
+  })
+
+  pieces.join("")
 }
 
 spec fn Paragraph.relies_on(self, name: Str, now: Figures) -> Bool {

@@ -11,6 +11,13 @@ pub fn is_set_aside(site: Site, place: Place) -> Bool {
   compliance.verdict(site, standard) != :variance
 }
 
+// Returns the standards that have words written for them, and need none.
+pub fn set_aside(site: Site, writing: Writing) -> List<Standard> {
+  Standard.all.filter(
+    it => compliance.verdict(site, it) != :variance and not writing.about(it).is_empty()
+  )
+}
+
 // Returns the findings that a standard needs and doesn't have.
 pub fn unwritten(site: Site, writing: Writing, standard: Standard) -> List<Criterion> {
   claim every criterion: Criterion {

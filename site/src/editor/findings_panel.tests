@@ -1,0 +1,37 @@
+import test_tabs { css, open_tab }
+import ../reading { clauses, enter, headings }
+
+with test_tabs
+
+test "findings leave with their breach, and return word for word" {
+  tab = open_tab("/")
+  argued = clauses(tab, 5)
+  enter(tab, "Addition depth", "20")
+  expect not headings(tab).any(it => it.contains("Findings"))
+  tab.reload()
+  tab.click("Findings")
+  expect tab.texts(css(".set-aside h2")) == ["Rear setback", "Lot coverage"]
+  expect tab.texts(css(".kept-words"))[2].contains("Relief of 6.5 ft")
+
+  tab.click("Plans")
+  enter(tab, "Addition depth", "31.5")
+  expect clauses(tab, 5) == argued and tab.count(css(".flagged")) == 0
+}
+
+test "worsening an old breach opens findings for it" {
+  tab = open_tab("/")
+  enter(tab, "Addition from left", "7")
+  expect clauses(tab, 4)[0] == "There is no existing breach to report separately."
+  expect headings(tab)[4] == "5 Findings: Left side setback"
+  tab.click("Findings")
+  tab.type("Left side setback, character", "Just @left.relief, over @left.new_area.")
+  tab.click("Add a condition to Left side setback")
+  tab.type("Left side setback, condition 1", "Plant a hedge.")
+  expect tab.is_visible("2 to write")
+  expect clauses(tab, 5)[1..] == [
+    "Hardship (§ 9.1). Not yet written.",
+    "Character (§ 9.2). Just 1 ft, over 31.5 sq ft.",
+    "Least relief (§ 9.3). Not yet written.",
+    "Condition of approval. Plant a hedge.",
+  ]
+}
