@@ -3,10 +3,12 @@ import ../navigation { Panel }
 import ./case_panel { CasePanel }
 import ./code_panel { CodePanel }
 import ./findings_panel { FindingsPanel }
+import ./plan_sets { PlanSets }
 import ./plans_panel { PlansPanel }
 import ./text_panel { TextPanel }
 
 pub view Editor() {
+  <PlanSets/>
   <tabs.Tabs
     id="panels"
     class="panel-tabs"

@@ -5,10 +5,12 @@ import ../rules/code
 import ../rules/envelope { measure }
 import ../rules/plans { Fate, Structure }
 import ./amount_field { AmountField }
+import ./plan_sets { PlansNote }
 
 pub view PlansPanel() {
   lot = desk.site.plans.lot
 
+  <PlansNote/>
   <section class="group">
     <h2>"Lot"</h2>
     <div class="amounts">

@@ -1,7 +1,12 @@
 // What a revision changes, in the plans and in a paragraph.
+import ./code { Standard }
+import ./compliance
+import ./facts { Facts }
 import ./figures { Figures }
 import ./paragraph { Paragraph }
 import ./plans { Plans, Structure }
+import ./readiness
+import ./report { Report }
 import ./units
 
 pub fn changes(before: Plans, after: Plans) -> List<Text> {
@@ -61,6 +66,24 @@ pub fn since_read(paragraph: Paragraph, now: Figures) -> List<Change> {
       before: reading.value?.text else "not in the plans",
       after: figure?.value.text else "not in the plans",
     })
+  }
+
+  found
+}
+
+// Says what would happen to the report if another set of plans were put in force.
+pub fn consequences(report: Report, in_force: Size) -> List<Text> {
+  (before, after) = (report.facts.site(), Facts { ..report.facts, in_force }.site())
+  flagged = readiness.flagged(before, report.writing)
+  new_flags = readiness.flagged(after, report.writing).count(it => not flagged.has(it))
+  var found: List<Text> = ["Flags {new_flags.with_noun("paragraph", "paragraphs")}"]
+  for standard in Standard.all {
+    was_needed = compliance.verdict(before, standard) == :variance
+    is_needed = compliance.verdict(after, standard) == :variance
+    if was_needed == is_needed { continue }
+    found.push(
+      "{if is_needed { "Opens" } else { "Sets aside" }} the {standard.title.lower_ascii()} findings"
+    )
   }
 
   found

@@ -1,0 +1,33 @@
+import test_tabs { css, open_tab }
+import ../reading { clauses, enter, headings }
+
+with test_tabs
+
+test "revised plans do what their notice says" {
+  tab = open_tab("/")
+  expect tab.is_visible("Flags 7 paragraphs. Sets aside the lot coverage findings.")
+  tab.click("Apply plans B")
+  expect tab.texts(css(".clause:has(.flagged) .clause-number"))
+    == ["3.2", "3.3", "5.2", "5.3", "5.4", "5.5", "6.1"]
+  expect tab.has_text(
+    css(".later"),
+    "Sets aside the rear setback findings. Opens the height findings.",
+  )
+  tab.click("Apply plans C")
+  expect headings(tab)[4..6] == ["5 Findings: Height", "6 Recommendation"]
+  tab.click("Plans A")
+  expect tab.count(css(".flagged")) == 0
+}
+
+test "a new revision is recorded with what it changed, and can be withdrawn" {
+  tab = open_tab("/")
+  tab.click("Plans C")
+  tab.click("New revision")
+  tab.type("Note on these plans", "Resurveyed.")
+  enter(tab, "Lot width", "63.9")
+  tab.click("Delete Shed")
+  expect clauses(tab, 7)[3]
+    == "Plans D, on which this report rests. Resurveyed. Lot width 64 ft → 63.9 ft. Shed dropped from the plans."
+  tab.click("Withdraw")
+  expect clauses(tab, 7).size == 3 and tab.value("Lot width") == "64"
+}
