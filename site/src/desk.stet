@@ -1,10 +1,12 @@
 // The open report, and every way to change it. Each change is saved at once, and can be undone.
 import storage
 import extra/undo
+import widgets/toasts
 import ./rules/cabinet { Cabinet }
 import ./rules/facts { Facts }
 import ./rules/figures
 import ./rules/paragraph { Place }
+import ./rules/readiness
 import ./rules/report { Details, Report }
 import ./rules/samples
 import ./rules/writing { Writing }
@@ -24,6 +26,10 @@ live saved = storage.slot(
 pub live report: Report = @saved.value.report()
 pub live site = @report.facts.site()
 pub live now = figures.of(@site)
+pub live flagged = readiness.flagged(@site, @report.writing)
+pub live unwritten = readiness.blank_findings(@site, @report.writing)
+pub live left_to_do = @flagged.size + @unwritten.size
+pub live is_ready = readiness.is_ready(@site, @report.writing)
 pub live is_unreadable = @saved.is_unreadable
 pub live can_undo = @history.can_undo()
 pub live can_redo = @history.can_redo()
@@ -39,16 +45,28 @@ pub fn change(make_change: fn(edit Cabinet), field: Str = "") {
   @saved.set(after)
 }
 
+fn change_report(make_change: fn(edit Report), field: Str = "") {
+  was_final = @report.is_final
+  change(it => make_change(edit it.report()), field: field)
+  if was_final and not @report.is_final {
+    toasts.show("The report has changed, so it's a draft again.")
+  }
+}
+
+pub fn set_final(is_final: Bool) {
+  change(it => if is_final { it.report().mark_final() } else { it.report().reopen() })
+}
+
 pub fn revise(make_change: fn(edit Facts), field: Str = "") {
   var facts = copy @report.facts
   make_change(edit facts)
-  change(it => it.report().revise(facts), field: field)
+  change_report(it => it.revise(facts), field: field)
 }
 
 pub fn rewrite(make_change: fn(edit Writing), field: Str = "") {
   var writing = copy @report.writing
   make_change(edit writing)
-  change(it => it.report().rewrite(writing), field: field)
+  change_report(it => it.rewrite(writing), field: field)
 }
 
 pub fn write(id: Int, text: Str) {
@@ -65,7 +83,7 @@ pub fn add_paragraph(place: Place) -> Int {
 pub fn describe(make_change: fn(edit Details), field: Str) {
   var details = copy @report.details
   make_change(edit details)
-  change(it => it.report().describe(details), field: field)
+  change_report(it => it.describe(details), field: field)
 }
 
 pub fn step_back() {

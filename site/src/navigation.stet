@@ -7,6 +7,7 @@ pub table Panel | label: Str {
   code          | "Code"
   text          | "Text"
   findings      | "Findings"
+  review        | "Review"
 }
 
 pub var panel = Panel.plans

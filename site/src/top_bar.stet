@@ -1,5 +1,6 @@
 import icons { Icon }
 import ./desk
+import ./navigation
 
 pub view TopBar() {
   <header class="top-bar dark">
@@ -33,6 +34,24 @@ pub view TopBar() {
       >
         <Icon name={icons.printer}/>
       </button>
+      <Finality/>
     </div>
   </header>
+}
+
+view Finality() {
+  if desk.left_to_do > 0 {
+    <button class="ghost to-do" on.click={navigation.show(:review)}>
+      <Icon name={icons.flag}/>"{desk.left_to_do} to do"
+    </button>
+  }
+
+  // The second half of a double click would take back the first.
+  <button
+    class.primary={not desk.report.is_final}
+    disabled={not desk.is_ready}
+    on.click={if event.click_count <= 1 { desk.set_final(not desk.report.is_final) }}
+  >
+    if desk.report.is_final { "Reopen" } else { "Mark final" }
+  </button>
 }

@@ -1,10 +1,12 @@
 import widgets/tabs
+import ../desk
 import ../navigation { Panel }
 import ./case_panel { CasePanel }
 import ./code_panel { CodePanel }
 import ./findings_panel { FindingsPanel }
 import ./plan_sets { PlanSets }
 import ./plans_panel { PlansPanel }
+import ./review_panel { ReviewPanel }
 import ./text_panel { TextPanel }
 
 pub view Editor() {
@@ -17,7 +19,12 @@ pub view Editor() {
     selected={navigation.panel}
     on.select={navigation.show(value)}
   >
-    view label(panel) { {panel.label} }
+    view label(panel) {
+      {panel.label}
+      if panel == :review and desk.left_to_do > 0 {
+        " "<span class="badge warning">"{desk.left_to_do}"</span>
+      }
+    }
   </tabs.Tabs>
   <tabs.Panel id="panels" class="panel" key={navigation.panel}>
     match navigation.panel {
@@ -26,6 +33,7 @@ pub view Editor() {
       :code => <CodePanel/>
       :text => <TextPanel/>
       :findings => <FindingsPanel/>
+      :review => <ReviewPanel/>
     }
   </tabs.Panel>
 }

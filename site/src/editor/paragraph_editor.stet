@@ -21,19 +21,10 @@ pub view ParagraphEditor(paragraph: Paragraph) {
         <Icon name={icons.x}/>
       </button>
     }
-    if paragraph.is_stale(desk.now) { <Flag paragraph={paragraph} label={@label}/> }
+    <Flag paragraph={paragraph} label={@label}/>
     for at, piece in prose.parse(paragraph.text) key at {
-      match piece {
-        :reference(name) if not desk.now.has(name) => <p class="problem">
-          "There's no figure @{name}. Mend it or take it out."
-        </p>
-        :typed(written, usual) => <TypedOut
-          paragraph={paragraph}
-          at={at}
-          written={written}
-          usual={usual}
-        />
-        else => {}
+      if piece is :typed(written, usual) {
+        <TypedOut paragraph={paragraph} at={at} written={written} usual={usual}/>
       }
     }
   </div>
@@ -47,7 +38,24 @@ fn prompt(paragraph: Paragraph) -> Text {
   }
 }
 
-view Flag(paragraph: Paragraph, label: Str) {
+// Says why the paragraph is flagged, if it is.
+pub view Flag(paragraph: Paragraph, label: Str) {
+  broken = paragraph.broken_references(desk.now)
+
+  for at, name in broken key at {
+    <p class="problem">"There's no figure @{name}. Mend it or take it out."</p>
+  }
+  if broken.is_empty() and paragraph.is_stale(desk.now) {
+    <Changes paragraph={paragraph} label={label}/>
+  }
+}
+
+view Changes(paragraph: Paragraph, label: Str) {
+  // The second half of a double click could land on the next flag, which hasn't been read.
+  fn clear(click: PointerEvent) {
+    if click.click_count <= 1 { desk.rewrite(it => it.reread(paragraph.id, desk.site)) }
+  }
+
   <div class="flag">
     <ul>
       for change in revision.since_read(paragraph, desk.now) {
@@ -61,11 +69,7 @@ view Flag(paragraph: Paragraph, label: Str) {
         </li>
       }
     </ul>
-    <button
-      class="small"
-      aria-label="Mark reread: {label}"
-      on.click={desk.rewrite(it => it.reread(paragraph.id, desk.site))}
-    >
+    <button class="small" aria-label="Mark reread: {label}" on.click={clear(event)}>
       <Icon name={icons.check}/>"Mark reread"
     </button>
   </div>

@@ -30,6 +30,13 @@ pub fn unwritten(site: Site, writing: Writing, standard: Standard) -> List<Crite
   Criterion.all.filter(criterion => not is_argued(writing, standard, criterion))
 }
 
+// Returns the paragraphs in which the missing findings are to be written.
+pub fn blank_findings(site: Site, writing: Writing) -> List<Paragraph> {
+  Standard.all.flat_map(standard => {
+    unwritten(site, writing, standard).flat_map(it => writing.at(:finding(standard, it)))
+  })
+}
+
 fn is_argued(writing: Writing, standard: Standard, criterion: Criterion) -> Bool {
   writing.paragraphs.any(it => it.place == :finding(standard, criterion) and it.is_written())
 }
