@@ -51,11 +51,6 @@ pub view Flag(paragraph: Paragraph, label: Str) {
 }
 
 view Changes(paragraph: Paragraph, label: Str) {
-  // The second half of a double click could land on the next flag, which hasn't been read.
-  fn clear(click: PointerEvent) {
-    if click.click_count <= 1 { desk.rewrite(it => it.reread(paragraph.id, desk.site)) }
-  }
-
   <div class="flag">
     <ul>
       for change in revision.since_read(paragraph, desk.now) {
@@ -69,7 +64,11 @@ view Changes(paragraph: Paragraph, label: Str) {
         </li>
       }
     </ul>
-    <button class="small" aria-label="Mark reread: {label}" on.click={clear(event)}>
+    <button
+      class="small"
+      aria-label="Mark reread: {label}"
+      on.click={desk.rewrite(it => it.reread(paragraph.id, desk.site))}
+    >
       <Icon name={icons.check}/>"Mark reread"
     </button>
   </div>

@@ -52,7 +52,6 @@ test "a paragraph that cites a deleted structure has to be rewritten" {
 }
 
 test "a double click doesn't also clear the flag that moves up under the pointer" {
-  test_tabs.browser_only()
   tab = open_tab("/")
   tab.resize(1440, 900)
   tab.click("Text")
@@ -63,6 +62,8 @@ test "a double click doesn't also clear the flag that moves up under the pointer
   tab.click("Plans")
   enter(tab, "Garage height", "14")
   tab.click("2 to do")
+  under_pointer = tab.bounding_box("Mark reread: Analysis, paragraph 1")
   tab.double_click("Mark reread: Analysis, paragraph 1")
+  expect tab.bounding_box("Mark reread: Analysis, paragraph 2") == under_pointer
   expect tab.is_visible("1 to do")
 }
