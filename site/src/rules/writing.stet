@@ -96,6 +96,12 @@ pub fn Writing.add_section(edit self) -> Int {
   id
 }
 
+pub fn Writing.rename_section(edit self, id: Int, title: Str) {
+  for edit section in @sections {
+    if section.id == id and not title.is_blank() { section.title = title.trim() }
+  }
+}
+
 // The generated sections stay, so a report can't leave out its table or a breach.
 pub fn Writing.remove_section(edit self, id: Int) {
   if not @sections.any(it => it.id == id and it.kind == :prose) { return }
