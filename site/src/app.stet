@@ -1,3 +1,4 @@
+import widgets/dialog
 import widgets/shortcuts { Command }
 import widgets/toasts
 import widgets/tooltips
@@ -30,6 +31,7 @@ view Page() {
       </p>
     }
     <Workspace/>
+    <dialog.ConfirmDialog/>
     <toasts.ToastList/>
     <tooltips.Tooltips/>
   </div>

@@ -23,7 +23,8 @@ live saved = storage.slot(
   on.outside_change: forget_history(),
 )
 
-pub live report: Report = @saved.value.report()
+pub live cases = @saved.value
+pub live report: Report = @cases.report()
 pub live site = @report.facts.site()
 pub live now = figures.of(@site)
 pub live flagged = readiness.flagged(@site, @report.writing)
@@ -85,6 +86,9 @@ pub fn describe(make_change: fn(edit Details), field: Str) {
   make_change(edit details)
   change_report(it => it.describe(details), field: field)
 }
+
+// Looking at another case isn't a step to undo.
+pub fn open_case(position: Size) { show(Cabinet { ..@cases, open: position }) }
 
 pub fn step_back() {
   var cabinet = copy @saved.value

@@ -1,4 +1,5 @@
 import icons { Icon }
+import ./case_menu { CaseMenu }
 import ./desk
 import ./navigation
 
@@ -7,6 +8,7 @@ pub view TopBar() {
     <span class="name">
       <Icon name={icons.land_plot}/><span class="wide-only">"Variance Report Editor"</span>
     </span>
+    <CaseMenu/>
     <div class="tools">
       <button
         class="ghost icon"

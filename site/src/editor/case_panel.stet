@@ -1,4 +1,5 @@
 import ../desk
+import ./case_file { CaseFile }
 
 pub view CasePanel() {
   details = desk.report.details
@@ -37,4 +38,5 @@ pub view CasePanel() {
       />
     </label>
   </section>
+  <CaseFile/>
 }

@@ -1,7 +1,45 @@
 // Everything that's kept in the browser.
 import json { Json }
-import ./report { Report }
+import ./facts { Facts, PlanSet }
+import ./plans { Lot, Plans }
+import ./report { Details, Report }
+import ./writing { Writing, analysis, recommendation }
 
 pub data Cabinet is Json { reports: List<Report>, open: Size } where open < reports.size
 
 pub fn Cabinet.report(self) -> edit Report { @reports[@open] }
+
+pub fn Cabinet.add(edit self, report: Report) {
+  @reports.push(report)
+  @open = @reports.size - 1
+}
+
+// A new case takes its code and its planner from the one that's open.
+pub fn Cabinet.add_blank(edit self) {
+  plans = Plans { lot: Lot { width: 60_00, depth: 100_00 }, structures: [] }
+  facts = Facts {
+    ..@report().facts,
+    plan_sets: [PlanSet { note: "As first filed", plans }],
+    in_force: 0,
+  }
+
+  var writing = Writing()
+  for place in [analysis, recommendation] { _ = writing.add(place) }
+  @add(Report(Details { planner: @report().details.planner }, facts, writing))
+}
+
+// A blank case takes the place of the last one.
+pub fn Cabinet.remove_open(edit self) {
+  position = @open
+  if @reports.size == 1 { @add_blank() }
+  @open = max(0, position - 1)
+  _ = @reports.remove(position)
+}
+
+pub fn write_file(report: Report) -> Text { json.encode(report) }
+
+// A file may have been edited by hand, so this refuses one that the editor couldn't have written.
+pub fn read_file(text: Str) -> Report? {
+  report = try json.try_decode<Report>(text)
+  if report.facts.is_sound() and report.writing.is_sound() { report } else { none }
+}

@@ -120,3 +120,16 @@ fn basis(site: Site, place: Place) -> List<Text> {
 
   names
 }
+
+// No id is shared, no paragraph is without its section, and nothing that can't be removed is gone.
+pub fn Writing.is_sound(self) -> Bool {
+  section_ids = Set.of(@sections.map(it => it.id))
+  blank = Writing()
+  section_ids.size == @sections.size
+    and Set.of(@paragraphs.map(it => it.id)).size == @paragraphs.size
+    and @paragraphs.all(it => if it.place is :section(id) { section_ids.has(id) } else { true })
+    and blank.paragraphs.all(finding => @at(finding.place).size == 1)
+    and blank.sections.all(
+      usual => usual.kind == :prose or @sections.count(it => it.kind == usual.kind) == 1
+    )
+}

@@ -1,0 +1,30 @@
+import test_tabs { css, open_tab, role }
+import ../rules/samples
+
+with test_tabs
+
+test "a case file is downloaded and opened, and any other file is refused" {
+  tab = open_tab("/")
+  tab.click(role(:tab, "Case"))
+  tab.click("Download")
+  expect cabinet.read_file(tab.downloads()[0].body.utf8_lossy()) == samples.quince_lane()
+
+  tab.add_file("notes.json", "application/json", "[]".bytes)
+  tab.type(css("input[type=file]"), "notes.json")
+  expect tab.has_text(css(".toast"), "isn't a case file")
+  tab.add_file("case.json", "application/json", cabinet.write_file(samples.tannery_row()).bytes)
+  tab.type(css("input[type=file]"), "case.json")
+  expect tab.texts(css("h1")) == ["3 Tannery Row"]
+}
+
+test "deleting every case leaves a blank one" {
+  tab = open_tab("/")
+  tab.click(role(:tab, "Case"))
+  tab.click("Delete case")
+  tab.click("Cancel")
+  for next in ["3 Tannery Row", "220 Orchard Road", "Untitled case"] {
+    tab.click("Delete case")
+    tab.click("Delete")
+    expect tab.texts(css("h1")) == [next]
+  }
+}
