@@ -29,3 +29,5 @@
 @media screen {
   .page { display: flex; flex-direction: column; height: 100dvh; }
 }
+
+@page { margin: 16mm; }

@@ -30,6 +30,8 @@ pub fn follow(id: Int) {
   Window.scroll_into_view("clause-{id}")
 }
 
+pub fn reveal_drawing() { Window.scroll_into_view("drawing") }
+
 pub fn focus(id: Int) { Window.focus("field-{id}") }
 
 pub fn go_to(paragraph: Paragraph) {

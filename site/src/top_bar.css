@@ -3,6 +3,10 @@
 .tools { display: flex; align-items: center; gap: 0.25rem; margin-inline-start: auto; }
 .to-do { color: var(--flag); }
 
+@media (width < 34rem) {
+  .name, .to-do { display: none; }
+}
+
 @media print {
   .top-bar { display: none; }
 }

@@ -9,7 +9,7 @@ const narrowest = 420
 const widest = 800
 
 pub view Workspace() {
-  var width = 540
+  var width = 500
   var width_when_grabbed = 0
 
   <main class.shows-report={navigation.shows_report}>

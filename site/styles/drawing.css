@@ -2,6 +2,11 @@
 .drawing { display: grid; grid-template-columns: minmax(0, 1fr) 15rem; align-items: center; margin: 0; border: 2px solid var(--ink); font: 0.8125rem/1.3 var(--font-sans); }
 .drawing svg.plan, .drawing svg.heights { display: block; width: 100%; height: auto; }
 .drawing .zoomable-frame { border: 0; border-radius: 0; background: none; }
+
+/* The zoom buttons stand in the margin, clear of the lot. */
+.drawing :has(> button) { inset: auto 0.25rem 2rem auto; flex-direction: column; }
+.drawing button { width: 1.6rem; min-width: 0; height: 1.6rem; min-height: 0; padding: 0; }
+
 .drawing figcaption { display: flex; flex-direction: column; align-self: stretch; justify-content: space-between; gap: 0.9rem; margin: 0; padding: 0.75rem; border-left: 1px solid; color: var(--ink); font: inherit; }
 
 @container (width < 36rem) {
@@ -16,7 +21,7 @@
 .drawing .key li::before { content: counter(part); grid-row: span 2; width: 1.25rem; height: 1.25rem; border: 1px solid; border-radius: 50%; font: 700 0.75rem/1.15rem var(--font-sans); text-align: center; }
 .drawing .legend { font-size: 0.75rem; }
 
-.drawing text { fill: currentColor; font: 12.5px var(--font-sans); text-anchor: middle; dominant-baseline: central; }
+.drawing text { fill: currentColor; font: 13.5px var(--font-sans); text-anchor: middle; dominant-baseline: central; }
 .drawing .lot { fill: #f5f2e4; stroke: var(--ink); stroke-width: 2; }
 .drawing .limit { fill: none; stroke: var(--cited); stroke-dasharray: 9 3 2 3; }
 .drawing .limit-label { fill: var(--cited); text-anchor: start; }
@@ -42,3 +47,7 @@
 .balloon circle { fill: white; stroke: var(--ink); }
 .street { color: var(--faint-ink); letter-spacing: 0.5em; }
 .street path { stroke: currentColor; }
+
+@media print {
+  .drawing button { display: none; }
+}

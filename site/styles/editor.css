@@ -21,4 +21,8 @@ input.title:not(:hover, :focus) { border-color: transparent; }
 .amounts { display: grid; grid-template-columns: repeat(auto-fit, minmax(4.8rem, 1fr)); align-items: end; gap: 0.5rem; }
 .amounts .hint { grid-column: span 3; font-size: 0.75rem; }
 
-.figure-list { width: min(28rem, 92vw); max-height: 17rem; }
+.figure-list { width: min(28rem, 92vw); }
+
+@media (width < 30rem) {
+  .amounts { grid-template-columns: repeat(3, 1fr); }
+}

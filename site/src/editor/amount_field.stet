@@ -1,4 +1,5 @@
 import widgets/toasts
+import ../navigation
 import ../rules/units
 
 type Amount = Decimal(2)
@@ -41,6 +42,7 @@ pub view AmountField(
         autocomplete="off"
         aria-label="{owner} {label.lower_ascii()}"
         value={plain(amount)}
+        on.focus={navigation.reveal_drawing()}
         on.change={set(value)}
         on.keydown.up.prevent={nudge(value, 100)}
         on.keydown.down.prevent={nudge(value, -100)}

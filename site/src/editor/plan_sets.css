@@ -6,6 +6,6 @@
 
 .later { display: flex; align-items: center; gap: 0.75rem; margin: 0 1rem 0.3rem; padding: 0.5rem 0.7rem; border-radius: var(--radius); background: var(--cited-wash); font-size: 0.8125rem; }
 .later p { display: grid; flex: 1; margin: 0; }
-.later button { flex: none; }
+.later button { flex: none; color: var(--background); background: var(--cited); }
 
 input { flex: 1; width: 0; }

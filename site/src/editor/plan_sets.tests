@@ -5,13 +5,13 @@ with test_tabs
 
 test "revised plans do what their notice says" {
   tab = open_tab("/")
-  expect tab.is_visible("Flags 7 paragraphs. Sets aside the lot coverage findings.")
+  expect tab.is_visible("Leaves 7 paragraphs to reread. Sets aside the lot coverage findings.")
   tab.click("Apply plans B")
   expect tab.texts(css(".clause:has(.flagged) .clause-number"))
     == ["3.2", "3.3", "5.2", "5.3", "5.4", "5.5", "6.1"]
   expect tab.has_text(
     css(".later"),
-    "Sets aside the rear setback findings. Opens the height findings.",
+    "Leaves 3 paragraphs to reread. Sets aside the rear setback findings. Opens the height findings.",
   )
   tab.click("Apply plans C")
   expect headings(tab)[4..6] == ["5 Findings: Height", "6 Recommendation"]

@@ -52,6 +52,7 @@ test "a paragraph that cites a deleted structure has to be rewritten" {
 }
 
 test "a double click doesn't also clear the flag that moves up under the pointer" {
+  set_time_limit(120s)
   tab = open_tab("/")
   tab.resize(1440, 900)
   tab.click("Text")

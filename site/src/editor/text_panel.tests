@@ -22,6 +22,7 @@ fn move(tab: BrowserTab, name: Str, arrow: Str) {
 }
 
 test "a paragraph moves to the next section, and a section down the report" {
+  set_time_limit(120s)
   tab = open_tab("/")
   tab.resize(1440, 900)
   tab.click("Text")

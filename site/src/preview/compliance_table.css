@@ -7,3 +7,7 @@
 
 .verdict.variance { color: var(--breach); font-weight: 700; }
 .verdict.existing { font-style: italic; }
+
+@container (width < 38rem) {
+  .compliance :global(th), .compliance :global(td) { min-width: 0; padding: 0.3rem 0.15rem; font-size: 0.6875rem; letter-spacing: 0; white-space: normal; }
+}

@@ -42,7 +42,7 @@ pub view ComplianceTable(site: Site) {
   live table = data_table.table(@rows, row => row.standard, columns)
 
   <div class="compliance">
-    <data_table.Table table={@table} label="Compliance">
+    <data_table.Table table={@table} label="Compliance" cards={false}>
       view cell(row, field) {
         if field == "verdict" {
           <span class="verdict {row.verdict.name}">{row.verdict.label}</span>

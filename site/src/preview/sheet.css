@@ -43,6 +43,10 @@ dl > div { display: block; min-width: 0; padding: 0.3rem 0.6rem; border: solid; 
 dt { color: var(--faint-ink); }
 dd { font: 0.875rem/1.4 var(--font-sans); }
 
+@container (width < 28rem) {
+  dl { grid-template-columns: 1fr 1fr; }
+}
+
 section { margin-top: 1.5rem; }
 h2 { margin-bottom: 0.6rem; border-bottom: 2px solid; font: 700 1.15rem/1.6 var(--font-manual); letter-spacing: 0.04em; text-transform: uppercase; break-after: avoid; }
 .chapter-number { display: inline-block; width: 2rem; margin-right: 0.45rem; color: var(--paper); background: var(--ink); text-align: center; }
@@ -50,6 +54,9 @@ h2 { margin-bottom: 0.6rem; border-bottom: 2px solid; font: 700 1.15rem/1.6 var(
 .clause { display: grid; grid-template-columns: 2.75rem minmax(0, 1fr); align-items: baseline; margin-top: 0.45rem; break-inside: avoid; }
 .clause-number, .lead { font: 700 0.95rem var(--font-manual); }
 .exhibit { grid-column: 1 / -1; margin-block: 0.5rem; }
+
+/* This brings the table into view along with the drawing, if the window has room. */
+#drawing { scroll-margin-block: 0.5rem clamp(0px, 100dvh - 38rem, 19rem); }
 .written { white-space: pre-line; }
 .gap { color: var(--breach); }
 

@@ -76,7 +76,7 @@ view Clause(number: Str, matter: Matter, site: Site, now: Figures) {
           <b class="lead">"Lot drawing."</b>
           " Whatever crosses a setback or the height limit is hatched."
         </p>
-        <div class="exhibit"><LotDrawing site={site}/></div>
+        <div id="drawing" class="exhibit"><LotDrawing site={site}/></div>
       }
       :compliance_table => {
         <p>
@@ -88,10 +88,12 @@ view Clause(number: Str, matter: Matter, site: Site, now: Figures) {
   </div>
 }
 
+// The click is only a short cut to the paragraph's field, which the keyboard reaches directly.
 view Written(paragraph: Paragraph, now: Figures) {
   <p
     id="clause-{paragraph.id}"
     class="written"
+    role="presentation"
     class.flagged={paragraph.is_flagged(now)}
     class.followed={navigation.followed == paragraph.id}
     on.click={navigation.go_to(paragraph)}

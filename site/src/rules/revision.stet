@@ -2,7 +2,7 @@
 import ./code { Standard }
 import ./compliance
 import ./facts { Facts }
-import ./figures { Figures }
+import ./figures { Figure, Figures }
 import ./paragraph { Paragraph }
 import ./plans { Plans, Structure }
 import ./readiness
@@ -59,7 +59,7 @@ pub fn since_read(paragraph: Paragraph, now: Figures) -> List<Change> {
   var found = List<Change>()
   for reading in paragraph.stale_readings(now) {
     if found.any(it => it.name == reading.name) { continue }
-    figure = now.get(reading.name)
+    figure: read Figure? = now.get(reading.name)
     found.push(Change {
       name: reading.name,
       label: figure?.label else "@{reading.name}",
@@ -74,9 +74,8 @@ pub fn since_read(paragraph: Paragraph, now: Figures) -> List<Change> {
 // Says what would happen to the report if another set of plans were put in force.
 pub fn consequences(report: Report, in_force: Size) -> List<Text> {
   (before, after) = (report.facts.site(), Facts { ..report.facts, in_force }.site())
-  flagged = readiness.flagged(before, report.writing)
-  new_flags = readiness.flagged(after, report.writing).count(it => not flagged.has(it))
-  var found: List<Text> = ["Flags {new_flags.with_noun("paragraph", "paragraphs")}"]
+  flags = readiness.flagged(after, report.writing).size
+  var found: List<Text> = ["Leaves {flags.with_noun("paragraph", "paragraphs")} to reread"]
   for standard in Standard.all {
     was_needed = compliance.verdict(before, standard) == :variance
     is_needed = compliance.verdict(after, standard) == :variance
