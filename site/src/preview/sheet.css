@@ -28,6 +28,7 @@ h1 { font: 700 clamp(1.5rem, 6cqi, 2.4rem)/1.05 var(--font-manual); text-transfo
 
 .stamp {
   flex: none;
+  margin-right: 0.25rem;
   padding: 0.1rem 0.7rem;
   border: 4px double;
   color: var(--breach);
