@@ -26,3 +26,18 @@ test "damaged storage is reported" {
   tab.store(:unsent, "cabinet", `{"reports":[],"open":0}`)
   expect tab.has_text(role(:alert), "couldn't be read")
 }
+
+test "a save that fails is reported" {
+  tab = open_tab("/")
+  tab.set_storage_full(true)
+  enter(tab, "Lot width", "70")
+  expect tab.value("Lot width") == "70"
+  expect tab.has_text(role(:alert), "couldn't be saved")
+}
+
+test "random use never breaks the page" {
+  set_time_limit(180s)
+  tab = open_tab("/")
+  tab.click(role(:tab, each("Case", "Plans", "Code", "Text", "Findings")))
+  tab.run_random_steps(40)
+}

@@ -49,3 +49,15 @@ test "structures are added, renamed, demolished and deleted" {
   enter(tab, "Name of structure 4", "Wing")
   expect tab.value("Wing width") == "24" and clauses(tab, 3)[1].contains("24 ft by 31.5 ft")
 }
+
+test "the largest and the smallest lots are still judged exactly" {
+  tab = open_tab("/")
+  for field in ["Lot width", "Lot depth", "House width", "House depth"] {
+    enter(tab, field, "10000")
+  }
+
+  enter(tab, "Addition from left", "5.49")
+  expect table_rows(tab)[5].ends_with("100% | 100.01% | 70.01% over | Variance needed")
+  for field in ["Lot width", "Lot depth"] { enter(tab, field, "0.01") }
+  expect table_rows(tab)[5].contains("| 100,000,000,315,000% |")
+}

@@ -4,7 +4,6 @@ import ./code { Standard }
 import ./compliance { Verdict }
 import ./envelope { Site, measure }
 import ./ground { Rect }
-import ./plans { Structure }
 
 pub const paper_width = 470.0
 const side_margin = 84.0

@@ -1,5 +1,5 @@
 import ./fixtures { house, site_with, wing }
-import ./plans { Fate }
+import ./plans { Fate, Structure }
 
 test "new work behind an old wall gets its own dimension" {
   left = dimensions(site_with([house, Structure { ..wing, left: 700 }]))
