@@ -1,5 +1,5 @@
 import test_tabs { css, open_tab }
-import ./reading { clauses, ground_of, headings, table_rows }
+import ./reading { clauses, enter, ground_of, headings, table_rows }
 
 with test_tabs
 
@@ -66,4 +66,32 @@ test "the hatching is on the ground that crosses a setback" {
   expect ground_of(tab, ".hatch.new") == [11.0, 35.0, 85.0, 91.5]
   expect ground_of(tab, ".hatch.left") == [5.5, 8.0, 22.0, 60.0]
   expect tab.count(css(".hatch.right, .hatch.front, .hatch.height")) == 0
+}
+
+test "only what's above the height limit is hatched" {
+  tab = open_tab("/")
+  tab.click("Plans C")
+  heights =
+    [".hatch", ".added"].filter_map(it => tab.attribute(css(".heights {it}"), "height")?.to_float())
+  expect (heights[0] / heights[1] * 32.5).to_fixed(2) == "2.50"
+}
+
+test "an old breach that the project eases is reported with both figures" {
+  tab = open_tab("/")
+  enter(tab, "Garage from left", "45")
+  expect clauses(tab, 4)[1].starts_with("Right side setback: 2 ft today and 6 ft as proposed")
+}
+
+test "the variance that's asked for is the new work's, and not the old wall's" {
+  tab = open_tab("/")
+  enter(tab, "Addition from left", "7")
+  expect clauses(tab, 1)[1].starts_with("Left side setback: to allow 7 ft,")
+  expect clauses(tab, 5)[0].starts_with("The new work would stand 7 ft from the left line")
+  expect tab.texts(css(".dimension.left text")) == ["7 ft", "5.5 ft"]
+}
+
+test "raising what stands in a yard flags that yard's findings, though none cites its height" {
+  tab = open_tab("/")
+  enter(tab, "Addition height", "24")
+  expect tab.texts(css(".clause:has(.flagged) .clause-number")) == ["5.2", "5.3", "5.4", "5.5"]
 }
