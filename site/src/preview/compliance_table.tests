@@ -1,0 +1,124 @@
+// An old breach and new work under one standard, in the table and in Existing breaches.
+import test_tabs { BrowserTab, css, open_tab }
+import ../reading { clauses, enter, table_rows }
+
+with test_tabs
+
+const left_clause = "Left side setback: 5.5 ft today and 5.5 ft as proposed, where § 4.2 requires "
+  + "at least 8 ft. The project does not worsen this, so it needs no variance."
+
+const rear_rows: List<Text> = [
+  "Rear setback, new work | min 25 ft | — | 18.5 ft | 6.5 ft short | Variance needed",
+  "Rear setback, existing | min 25 ft | 3 ft | 3 ft | 22 ft short | Existing, not worsened",
+]
+
+fn rows_of(tab: BrowserTab, title: Str) -> List<Text> {
+  table_rows(tab).filter(it => it.starts_with(title))
+}
+
+// The chapter ends with a paragraph of the planner's, which is left out.
+fn old_breaches(tab: BrowserTab) -> List<Text> {
+  all = clauses(tab, 4)
+  all[..all.size - 1]
+}
+
+fn move(tab: BrowserTab, name: Str, left: Str, front: Str) {
+  enter(tab, "{name} from left", left)
+  enter(tab, "{name} from front", front)
+}
+
+fn add(tab: BrowserTab, name: Str, width: Str, depth: Str, height: Str) {
+  enter(tab, "Name of a new structure", name)
+  enter(tab, "{name} width", width)
+  enter(tab, "{name} depth", depth)
+  enter(tab, "{name} height", height)
+}
+
+test "an old shed that's nearer the line is no part of the addition's variance" {
+  tab = open_tab("/")
+  tab.type("Shed status", "Existing")
+  move(tab, "Shed", "44", "99")
+  expect rows_of(tab, "Rear") == rear_rows
+  expect clauses(tab, 1)[1].starts_with("Rear setback: to allow 18.5 ft,")
+  expect clauses(tab, 5)[3].contains("Relief of 6.5 ft")
+  expect tab.texts(css(".dimension.variance text")) == ["18.5 ft"]
+  expect old_breaches(tab) == [
+    left_clause,
+    "Rear setback: Shed at 3 ft, where § 4.3 requires at least 25 ft. "
+      + "This is no worse than today, and is no part of the variance.",
+  ]
+
+  enter(tab, "Garage from front", "68")
+  expect rows_of(tab, "Rear") == rear_rows
+  expect old_breaches(tab)[1].starts_with("Rear setback: Garage at 20 ft and Shed at 3 ft, where")
+}
+
+test "an old breach that's the smaller has its own row, which is the only one once the variance goes" {
+  tab = open_tab("/")
+  enter(tab, "Garage from front", "68")
+  figures = "min 25 ft | 20 ft | 20 ft | 5 ft short | Existing, not worsened"
+  expect rows_of(tab, "Rear") == [rear_rows[0], "Rear setback, existing | {figures}"]
+
+  enter(tab, "Addition depth", "25")
+  expect rows_of(tab, "Rear") == ["Rear setback | {figures}"]
+  expect old_breaches(tab) == [
+    left_clause,
+    "Rear setback: 20 ft today and 20 ft as proposed, where § 4.3 requires at least 25 ft. "
+      + "The project does not worsen this, so it needs no variance.",
+  ]
+}
+
+test "the house's old breach is still reported when the addition enters the same yard" {
+  tab = open_tab("/")
+  enter(tab, "Addition from left", "7")
+  expect rows_of(tab, "Left") == [
+    "Left side setback, new work | min 8 ft | — | 7 ft | 1 ft short | Variance needed",
+    "Left side setback, existing | min 8 ft | 5.5 ft | 5.5 ft | 2.5 ft short | Existing, not worsened",
+  ]
+  expect old_breaches(tab) == [
+    "Left side setback: House at 5.5 ft, where § 4.2 requires at least 8 ft. "
+      + "This is no worse than today, and is no part of the variance.",
+  ]
+}
+
+test "an old roof that's higher is no part of the height variance" {
+  tab = open_tab("/")
+  tab.click("Plans C")
+  enter(tab, "House height", "35")
+  expect rows_of(tab, "Height") == [
+    "Height, new work | max 30 ft | — | 32.5 ft | 2.5 ft over | Variance needed",
+    "Height, existing | max 30 ft | 35 ft | 35 ft | 5 ft over | Existing, not worsened",
+  ]
+  expect old_breaches(tab)[1]
+    .starts_with("Height: House at 35 ft, where § 4.4 allows at most 30 ft.")
+}
+
+test "an old crossing is reported apart only while some of it isn't raised" {
+  tab = open_tab("/")
+  add(tab, "Upper", "30", "38", "29")
+  move(tab, "Upper", "5.5", "22")
+  expect rows_of(tab, "Left")
+    == ["Left side setback | min 8 ft | 5.5 ft | 5.5 ft | 2.5 ft short | Variance needed"]
+  expect old_breaches(tab) == ["There is no existing breach to report separately."]
+
+  enter(tab, "Upper depth", "20")
+  expect rows_of(tab, "Left") == [
+    "Left side setback, new work | min 8 ft | — | 5.5 ft | 2.5 ft short | Variance needed",
+    "Left side setback, existing | min 8 ft | 5.5 ft | 5.5 ft | 2.5 ft short | Existing, not worsened",
+  ]
+  expect old_breaches(tab)[0].starts_with("Left side setback: House at 5.5 ft, where")
+}
+
+test "what's rebuilt in place is reported apart, until it's any taller" {
+  tab = open_tab("/")
+  move(tab, "Shed", "44", "99")
+  add(tab, "Studio", "10", "8", "9")
+  move(tab, "Studio", "44", "99")
+  expect rows_of(tab, "Rear") == rear_rows
+  expect old_breaches(tab)[1].starts_with("Rear setback: Studio at 3 ft, where")
+
+  enter(tab, "Studio height", "9.01")
+  expect rows_of(tab, "Rear")
+    == ["Rear setback | min 25 ft | 3 ft | 3 ft | 22 ft short | Variance needed"]
+  expect old_breaches(tab) == [left_clause]
+}
