@@ -3,6 +3,7 @@ import extra/data_table
 import ../rules/code { Standard }
 import ../rules/compliance { Verdict }
 import ../rules/envelope { Site }
+import ../rules/tabulation
 import ../rules/wording
 
 data Row {
@@ -25,20 +26,21 @@ const columns = [
   data_table.column("verdict", "Result", sortable: false, cell_class: "wrap"),
 ]
 
-fn row_for(site: Site, standard: Standard) -> Row {
+fn shown(row: tabulation.Row) -> Row {
+  standard = row.standard
   bound = if standard.is_setback() { "min" } else { "max" }
   Row {
     standard: standard.title,
-    limit: "{bound} {standard.show(site.district.limit(standard))}",
-    existing: standard.show(compliance.existing(site, standard)),
-    proposed: standard.show(compliance.proposed(site, standard)),
-    miss: wording.miss(site, standard),
-    verdict: compliance.verdict(site, standard),
+    limit: "{bound} {standard.show(row.limit)}",
+    existing: standard.show(row.existing),
+    proposed: standard.show(row.proposed),
+    miss: wording.miss(row),
+    verdict: row.verdict,
   }
 }
 
 pub view ComplianceTable(site: Site) {
-  live rows = Standard.all.map(standard => row_for(site, standard))
+  live rows = Standard.all.flat_map(standard => tabulation.rows(site, standard)).map(shown)
   live table = data_table.table(@rows, row => row.standard, columns)
 
   <div class="compliance">

@@ -37,6 +37,15 @@ pub fn offenders(site: Site, standard: Standard) -> List<Structure> {
   site.plans.new_work().filter(it => not site.new_crossing(it, standard).is_empty())
 }
 
+// New work breaks the standard on this spot, and nothing as tall stands there today.
+pub spec fn needs_variance_at(site: Site, standard: Standard, spot: Spot) -> Bool {
+  any work in site.plans.structures {
+    work.fate == :added
+      and offends_at(site, work, standard, spot)
+      and not is_built_up(site, spot, work.height)
+  }
+}
+
 pub fn new_ground(site: Site, standard: Standard) -> List<Rect> {
   site.plans.new_work().flat_map(it => site.new_crossing(it, standard))
 }

@@ -2,6 +2,7 @@
 import ./code { Standard }
 import ./compliance
 import ./envelope { Site }
+import ./tabulation { Row }
 import ./units
 
 pub fn request(site: Site) -> List<Text> {
@@ -55,9 +56,8 @@ fn rule(site: Site, standard: Standard) -> Text {
   "{standard.clause} {verb} {standard.show(site.district.limit(standard))}"
 }
 
-// Says how far the project is from meeting the standard, as in "2.5 ft short".
-pub fn miss(site: Site, standard: Standard) -> Text {
-  amount = compliance.miss(site, standard)
-  if amount == 0 { return "—" }
-  "{standard.show(amount)} {if standard.is_setback() { "short" } else { "over" }}"
+// Says how far a row is from meeting its standard, as in "2.5 ft short".
+pub fn miss(row: Row) -> Text {
+  if row.miss() == 0 { return "—" }
+  "{row.standard.show(row.miss())} {if row.standard.is_setback() { "short" } else { "over" }}"
 }

@@ -1,0 +1,112 @@
+// Compares the table and Existing breaches with a survey of a tiny lot, made one spot at a time.
+import ./code { District }
+import ./drawing
+import ./plans { Fate, Lot, Plans }
+import ./wording
+
+const district = District { name: "Tiny", front: 2, side: 2, rear: 2, height: 1, coverage: 3000 }
+
+// With so few sizes, structures often tie, touch and cover each other.
+type Step = Int where 0 <= it <= 3
+data Shape { fate: Fate, left: Step, front: Step, width: Step, depth: Step, height: Step }
+
+fn site_of(shapes: [Shape]) -> Site {
+  structures = List.filled_by(shapes.size, at => Structure {
+    handle: "s{at}",
+    name: "S{at}",
+    fate: shapes[at].fate,
+    left: shapes[at].left,
+    front: shapes[at].front,
+    width: shapes[at].width + 1,
+    depth: shapes[at].depth + 1,
+    height: shapes[at].height + 1,
+  })
+
+  Site { plans: Plans { lot: Lot { width: 5, depth: 5 }, structures }, district }
+}
+
+fn spots_under(it: Structure) -> List<Spot> {
+  List.filled_by(it.width * it.depth, at => Spot {
+    x: it.left + at % it.width,
+    y: it.front + at / it.width,
+  })
+}
+
+fn crossing(it: Structure, standard: Standard) -> List<Spot> {
+  spots_under(it).filter(spot => match standard {
+    :front => spot.y < 2
+    :left => spot.x < 2
+    :right => spot.x >= 3
+    :rear => spot.y >= 3
+    else => it.height > 1
+  })
+}
+
+fn figure(it: Structure, standard: Standard) -> Int {
+  match standard {
+    :front => it.front
+    :left => it.left
+    :right => 5 - it.left - it.width
+    :rear => 5 - it.front - it.depth
+    else => it.height
+  }
+}
+
+// Returns the worst figure, and how far it is from the limit.
+fn worst(among: [Structure], standard: Standard) -> (Int?, Int) {
+  figures = among.map(it => figure(it, standard)).sorted()
+  (least, most) = (figures[0], figures[figures.size - 1])
+  if standard == :height { (some(most), most - 1) } else { (some(least), 2 - least) }
+}
+
+fn worsened(it: Structure, all: [Structure], standard: Standard) -> List<Spot> {
+  if it.fate != :added { return [] }
+  as_tall = all.filter(other => other.fate != :added and other.height >= it.height)
+  built_up = as_tall.flat_map(other => spots_under(other))
+  crossing(it, standard).filter(spot => not built_up.has(spot))
+}
+
+test "each variance has its own figures, and every old breach beside it is named" (
+  shapes: [Shape; 6],
+) {
+  site = site_of(shapes)
+  all = site.plans.structures
+  expect rows(site, :coverage).size == 1
+
+  for standard in Standard.all.filter(it => it != :coverage) {
+    found = rows(site, standard)
+    offenders = all.filter(it => not worsened(it, all, standard).is_empty())
+    if offenders.is_empty() {
+      expect found.size == 1 and found[0].verdict != :variance
+      continue
+    }
+
+    asked = worst(offenders, standard)
+    sought = standard.show(asked.0)
+    expect found[0].verdict == :variance and (found[0].proposed, found[0].miss()) == asked
+    expect wording.request(site).any(it => it.starts_with("{standard.title}: to allow {sought},"))
+    if standard.is_setback() {
+      drawn =
+        drawing.dimensions(site).filter(it => it.standard == standard and it.verdict == :variance)
+      expect drawn.map(it => it.label) == [sought]
+    }
+
+    needy = all.flat_map(it => worsened(it, all, standard))
+    apart = all
+      .filter(it => it.fate != :removed and not offenders.has(it))
+      .filter(it => crossing(it, standard).any(spot => not needy.has(spot)))
+    clauses = wording.existing_breaches(site).filter(it => it.starts_with(standard.title))
+    if apart.is_empty() {
+      expect found.size == 1 and clauses.is_empty()
+      continue
+    }
+
+    expect found.size == 2 and clauses.size == 1
+    expect found[1].verdict == :existing
+    expect (found[1].proposed, found[1].miss()) == worst(apart, standard)
+    expect all.filter(it => clauses[0].contains(it.name)) == apart
+    expect apart.all(
+      it => clauses[0].contains("{it.name} at {standard.show(figure(it, standard))}")
+    )
+  }
+}
