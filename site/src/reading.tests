@@ -13,6 +13,10 @@ pub fn table_rows(tab: BrowserTab) -> List<Text> {
   List.filled_by(cells.size / 6, row => cells[row * 6..row * 6 + 6].join(" | "))
 }
 
+pub fn rows_of(tab: BrowserTab, title: Str) -> List<Text> {
+  table_rows(tab).filter(it => it.starts_with(title))
+}
+
 // Measures a rectangle on the drawing of Quince Lane, whose lot is 64 feet wide. Returns its left,
 // right, front and rear in feet.
 pub fn ground_of(tab: BrowserTab, selector: Str) -> List<F64> {

@@ -21,7 +21,9 @@ test "findings leave with their breach, and return word for word" {
 test "worsening an old breach opens findings for it" {
   tab = open_tab("/")
   enter(tab, "Addition from left", "7")
-  expect clauses(tab, 4)[0] == "There is no existing breach to report separately."
+  expect clauses(tab, 4)[0]
+    == "Left side setback: House at 5.5 ft, where § 4.2 requires at least "
+      + "8 ft. This is no worse than today, and is no part of the variance."
   expect headings(tab)[4] == "5 Findings: Left side setback"
   tab.click("Findings")
   tab.type("Left side setback, character", "Just @left.relief, over @left.new_area.")

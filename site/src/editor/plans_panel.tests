@@ -1,5 +1,5 @@
 import test_tabs { css, open_tab }
-import ../reading { clauses, enter, ground_of, table_rows }
+import ../reading { clauses, enter, ground_of, rows_of, table_rows }
 
 with test_tabs
 
@@ -57,7 +57,7 @@ test "the largest and the smallest lots are still judged exactly" {
   }
 
   enter(tab, "Addition from left", "5.49")
-  expect table_rows(tab)[5].ends_with("100% | 100.01% | 70.01% over | Variance needed")
+  expect rows_of(tab, "Lot coverage")[0].ends_with("100% | 100.01% | 70.01% over | Variance needed")
   for field in ["Lot width", "Lot depth"] { enter(tab, field, "0.01") }
-  expect table_rows(tab)[5].contains("| 100,000,000,315,000% |")
+  expect rows_of(tab, "Lot coverage")[0].contains("| 100,000,000,315,000% |")
 }

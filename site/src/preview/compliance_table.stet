@@ -18,7 +18,7 @@ data Row {
 pub Row is fields.Fields
 
 const columns = [
-  data_table.column("standard", "Standard", sortable: false),
+  data_table.column("standard", "Standard", sortable: false, cell_class: "wrap"),
   data_table.column("limit", "Limit", sortable: false, numeric: true),
   data_table.column("existing", "Existing", sortable: false, numeric: true),
   data_table.column("proposed", "Proposed", sortable: false, numeric: true),
@@ -30,9 +30,9 @@ fn shown(row: tabulation.Row) -> Row {
   standard = row.standard
   bound = if standard.is_setback() { "min" } else { "max" }
   Row {
-    standard: standard.title,
+    standard: "{standard.title}{row.part.suffix}",
     limit: "{bound} {standard.show(row.limit)}",
-    existing: standard.show(row.existing),
+    existing: if row.part == :new_work { "—" } else { standard.show(row.existing) },
     proposed: standard.show(row.proposed),
     miss: wording.miss(row),
     verdict: row.verdict,

@@ -1,6 +1,6 @@
 // An old breach and new work under one standard, in the table and in Existing breaches.
 import test_tabs { BrowserTab, css, open_tab }
-import ../reading { clauses, enter, table_rows }
+import ../reading { clauses, enter, rows_of, table_rows }
 
 with test_tabs
 
@@ -11,10 +11,6 @@ const rear_rows: List<Text> = [
   "Rear setback, new work | min 25 ft | — | 18.5 ft | 6.5 ft short | Variance needed",
   "Rear setback, existing | min 25 ft | 3 ft | 3 ft | 22 ft short | Existing, not worsened",
 ]
-
-fn rows_of(tab: BrowserTab, title: Str) -> List<Text> {
-  table_rows(tab).filter(it => it.starts_with(title))
-}
 
 // The chapter ends with a paragraph of the planner's, which is left out.
 fn old_breaches(tab: BrowserTab) -> List<Text> {
@@ -51,6 +47,10 @@ test "an old shed that's nearer the line is no part of the addition's variance" 
   enter(tab, "Garage from front", "68")
   expect rows_of(tab, "Rear") == rear_rows
   expect old_breaches(tab)[1].starts_with("Rear setback: Garage at 20 ft and Shed at 3 ft, where")
+
+  enter(tab, "House from front", "48")
+  expect old_breaches(tab)[1]
+    .starts_with("Rear setback: House at 24 ft, Garage at 20 ft and Shed at 3 ft, where")
 }
 
 test "an old breach that's the smaller has its own row, which is the only one once the variance goes" {
@@ -121,4 +121,29 @@ test "what's rebuilt in place is reported apart, until it's any taller" {
   expect rows_of(tab, "Rear")
     == ["Rear setback | min 25 ft | 3 ft | 3 ft | 22 ft short | Variance needed"]
   expect old_breaches(tab) == [left_clause]
+}
+
+test "today's figure counts what's to be removed, and the clauses keep the table's order" {
+  tab = open_tab("/")
+  enter(tab, "Shed from front", "4")
+  enter(tab, "Garage from front", "15")
+  add(tab, "Porch", "10", "5", "9")
+  move(tab, "Porch", "12", "17")
+  expect table_rows(tab)[..2] == [
+    "Front setback, new work | min 20 ft | — | 17 ft | 3 ft short | Variance needed",
+    "Front setback, existing | min 20 ft | 4 ft | 15 ft | 5 ft short | Existing, not worsened",
+  ]
+  expect old_breaches(tab)[0].starts_with("Front setback: Garage at 15 ft, where")
+  expect old_breaches(tab)[1..] == [left_clause]
+}
+
+test "the longest title doesn't push the table off the sheet" {
+  set_time_limit(120s)
+  tab = open_tab("/")
+  tab.resize(1240, 900)
+  tab.type("Shed status", "Existing")
+  enter(tab, "Addition from left", "33.25")
+  expect rows_of(tab, "Right side setback, new work").size == 1
+  expect tab.bounding_box(css(".compliance table")).width
+    <= tab.bounding_box(css(".compliance")).width
 }

@@ -47,6 +47,10 @@ pub spec fn needs_variance_at(site: Site, standard: Standard, spot: Spot) -> Boo
 }
 
 pub fn new_ground(site: Site, standard: Standard) -> List<Rect> {
+  claim every spot: Spot {
+    ground.covers(result, spot) == needs_variance_at(site, standard, spot)
+  }
+
   site.plans.new_work().flat_map(it => site.new_crossing(it, standard))
 }
 
@@ -84,6 +88,17 @@ pub fn sought(site: Site, standard: Standard) -> Int? {
 
 pub fn relief(site: Site, standard: Standard) -> Int {
   standard.miss(sought(site, standard) else return 0, site.district.limit(standard))
+}
+
+// Returns the structures whose old breaches are reported beside a standard's variance. One that's
+// wholly under ground that needs the variance has nothing left to report.
+pub fn reported_apart(site: Site, standard: Standard) -> List<Structure> {
+  if verdict(site, standard) != :variance { return [] }
+  worsened = new_ground(site, standard)
+  blamed = offenders(site, standard)
+  site.plans.proposed().filter(it => {
+    not blamed.has(it) and not site.crossing(it, standard).without(worsened).is_empty()
+  })
 }
 
 // The table reports a breach exactly when the drawing has something to hatch.

@@ -5,7 +5,21 @@ import ./envelope { Site, measure, offends_at }
 import ./ground { Spot }
 import ./plans { Structure }
 
-pub data Row { standard: Standard, limit: Int, existing: Int?, proposed: Int?, verdict: Verdict }
+// A standard has one row, unless an old breach is reported beside its variance.
+pub table Part | suffix: Str {
+  whole        | ""
+  new_work     | ", new work"
+  existing     | ", existing"
+}
+
+pub data Row {
+  standard: Standard,
+  part: Part,
+  limit: Int,
+  existing: Int?,
+  proposed: Int?,
+  verdict: Verdict,
+}
 
 // Returns how far the proposed figure is from meeting the standard.
 pub fn Row.miss(self) -> Int { @standard.miss(@proposed else return 0, @limit) }
@@ -21,15 +35,31 @@ pub fn rows(site: Site, standard: Standard) -> List<Row> {
     }
   }
 
+  verdict = compliance.verdict(site, standard)
   whole = Row {
     standard,
+    part: :whole,
     limit: site.district.limit(standard),
     existing: compliance.existing(site, standard),
-    proposed: compliance.proposed(site, standard),
-    verdict: compliance.verdict(site, standard),
+    proposed: if verdict == :variance {
+      compliance.sought(site, standard)
+    } else {
+      compliance.proposed(site, standard)
+    },
+    verdict,
   }
 
-  [whole]
+  apart = compliance.reported_apart(site, standard)
+  if apart.is_empty() { return [whole] }
+  [
+    Row { ..whole, part: :new_work, existing: none },
+    Row {
+      ..whole,
+      part: :existing,
+      proposed: compliance.figure(site, apart, standard),
+      verdict: :existing,
+    },
+  ]
 }
 
 // Where the project leaves an old crossing alone, the table has an existing breach that's at least
@@ -46,5 +76,9 @@ pub proof fn old_breaches_are_never_hidden(
   spec own = measure(standing, standard, site.plans.lot) else 0
   claim any row in rows(site, standard) {
     row.verdict == :existing and row.miss() >= standard.miss(own, site.district.limit(standard))
+  }
+
+  if compliance.verdict(site, standard) == :variance {
+    prove compliance.reported_apart(site, standard).has(standing)
   }
 }

@@ -98,6 +98,7 @@ test "each variance has its own figures, and every old breach beside it is named
     clauses = wording.existing_breaches(site).filter(it => it.starts_with(standard.title))
     if apart.is_empty() {
       expect found.size == 1 and clauses.is_empty()
+      expect asked == worst(all.filter(it => it.fate != :removed), standard)
       continue
     }
 

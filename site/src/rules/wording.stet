@@ -1,7 +1,7 @@
 // The sentences that the report writes for itself.
 import ./code { Standard }
 import ./compliance
-import ./envelope { Site }
+import ./envelope { Site, measure }
 import ./tabulation { Row }
 import ./units
 
@@ -39,9 +39,23 @@ pub fn breach(site: Site, standard: Standard) -> Text {
 }
 
 pub fn existing_breaches(site: Site) -> List<Text> {
-  standing = compliance.standards_with(site, :existing)
-  if standing.is_empty() { return ["There is no existing breach to report separately."] }
-  standing.map(standard => existing_breach(site, standard))
+  clauses = Standard.all.filter_map(standard => match compliance.verdict(site, standard) {
+    :complies => none
+    :existing => some(existing_breach(site, standard))
+    :variance => breach_beside_variance(site, standard)
+  })
+
+  if clauses.is_empty() { return ["There is no existing breach to report separately."] }
+  clauses
+}
+
+fn breach_beside_variance(site: Site, standard: Standard) -> Text? {
+  var named = compliance.reported_apart(site, standard)
+    .map(it => "{it.name} at {standard.show(measure(it, standard, site.plans.lot))}")
+  last = try named.pop()
+  all: Text = if named.is_empty() { last } else { "{named.join(", ")} and {last}" }
+  "{standard.title}: {all}, where {rule(site, standard)}. "
+    + "This is no worse than today, and is no part of the variance."
 }
 
 fn existing_breach(site: Site, standard: Standard) -> Text {
