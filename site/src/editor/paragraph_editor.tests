@@ -40,6 +40,40 @@ test "a measurement that's typed out can be made a reference" {
   expect tab.value(first) == "A 3 ft fence runs for @lot.depth."
 }
 
+fn as_planners_write() -> Text {
+  (area, distance) = each(("756 sf", "18.5'"), ("756 SF", "18.5’"), ("756 sq.ft.", "18.5 Feet"))
+  "The addition covers {area} and stands {distance} from the rear line."
+}
+
+test "measurements in a planner's shorthand get hints, and are flagged by a revision" {
+  tab = open_text()
+  text = as_planners_write()
+  tab.type(first, text)
+  hints = tab.texts(css(".typed-out"))
+  expect hints.size == 2
+  expect hints[0].contains("Cite @addition.area") and hints[1].contains("Cite @addition.rear")
+  tab.click("Apply plans B")
+  expect tab.texts(css(".sheet .flagged")).has(text)
+}
+
+test "measurements in a planner's shorthand can be made references" {
+  tab = open_text()
+  tab.type(first, as_planners_write())
+  tab.click("Cite @addition.area")
+  tab.click("Cite @addition.rear")
+  tab.click("Apply plans B")
+  expect clauses(tab, 3)[0] == "The addition covers 648 sq ft and stands 23 ft from the rear line."
+}
+
+test "a decade and a word that begins like a unit get no hint and no flag" {
+  tab = open_text()
+  text = "Built in the 1920's on 12 Footings."
+  tab.type(first, text)
+  expect tab.count(css(".typed-out")) == 0
+  tab.click("Apply plans B")
+  expect clauses(tab, 3)[0] == text and not tab.texts(css(".sheet .flagged")).has(text)
+}
+
 test "a misspelled reference shows no number, and is flagged" {
   tab = open_text()
   tab.type(first, "It is @lot.widht.")
