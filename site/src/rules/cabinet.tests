@@ -1,4 +1,9 @@
+import ./readiness
 import ./samples
+
+// An earlier version wrote this file. Its paragraph 19 has "1,140 sf" and "50'", and watches
+// neither.
+const earlier_file: [u8] = embed "golden/final_case.json"
 
 expect samples.all().all(report => read_file(write_file(report)) == report)
 
@@ -13,4 +18,26 @@ test "a file that breaks the editor's rules is refused" {
     (`"in_force":0`, `"in_force":1`),
   )
   expect read_file(write_file(samples.tannery_row()).replace(part, forged)) is none
+}
+
+test "an earlier file opens as it was, final or draft" {
+  text = earlier_file.utf8_lossy()
+    .trim()
+    .replace(`"is_final":true`, each(`"is_final":true`, `"is_final":false`))
+  report = read_file(text) else panic("the file was refused")
+  expect write_file(report) == text
+  expect readiness.flagged(report.facts.site(), report.writing).is_empty()
+}
+
+test "an earlier paragraph's shorthand is watched from its next edit or rereading" {
+  report = read_file(earlier_file.utf8_lossy()) else panic("the file was refused")
+  var writing = copy report.writing, site = report.facts.site()
+  if each(true, false) {
+    writing.reread(19, site)
+  } else {
+    writing.write(19, "{report.writing.at(analysis)[0].text} So it is.", site)
+  }
+
+  site.plans.structures[0].depth = 3700
+  expect readiness.flagged(site, writing).map(it => it.id) == [19]
 }

@@ -1,5 +1,6 @@
 import ./fixtures { house, site_with, wing }
 import ./plans { Structure }
+import ./units
 
 fn first() -> Figures { figures.of(site_with([house, wing])) }
 
@@ -42,4 +43,51 @@ test "a broken reference can't be cleared by rereading" {
   without_wing = figures.of(site_with([house]))
   paragraph.reread([], without_wing)
   expect paragraph.is_flagged(without_wing) and paragraph.is_flagged(first())
+}
+
+// These are the forms that README.md lists, each with a figure that's in its unit.
+fn forms(gap: Str) -> List<(Text, Text)> {
+  lengths: List<Text> = ["'", "’", "′", "{gap}feet", "{gap}foot", "{gap}ft"]
+  areas = [
+    "square feet", "square foot", "square-foot", "sq ft", "sq. ft", "sq.ft.", "sqft", "sf", "s.f.",
+  ]
+  var all = List<(Text, Text)>()
+  for unit in lengths { all.push((unit, "wing.depth")) }
+  for unit in areas { all.push(("{gap}{unit}", "wing.area")) }
+  for unit in ["percent", "%"] { all.push(("{gap}{unit}", "coverage.proposed")) }
+  all
+}
+
+// Each bit of `capitals` says whether one character is a capital.
+fn in_mixed_case(text: Str, capitals: u16) -> Text {
+  var mixed = ""
+  for at, c in text.char_list() {
+    mixed.push_char(if (capitals >> at) % 2 == 1 { unicode.upper_char(c) } else { c })
+  }
+
+  mixed
+}
+
+test "a figure that's typed out in any listed form can be cited, and is flagged when it changes" (
+  depth: u16,
+  capitals: u16,
+  gap: u8,
+  space: u8,
+  has_commas: Bool,
+) {
+  before = figures.of(site_with([house, Structure { ..wing, depth: Int(depth) + 1 }]))
+  after = figures.of(site_with([house, Structure { ..wing, depth: Int(depth) + 2 }]))
+  for (unit, name) in forms([" ", "", "-"][gap % 3]) {
+    shown = before.get(name)?.value.text else panic("no such figure")
+    number = shown.cut(' ').0.trim_suffix("%").replace(",", if has_commas { "," } else { "" })
+    typed =
+      number + in_mixed_case(unit, capitals).replace(" ", [" ", "\u{a0}", "\u{202f}"][space % 3])
+    text = "It is {typed} in all."
+    expect prose.parse(text) == [:words("It is "), :typed(typed, shown), :words(" in all.")]
+    expect prose.link(text, 1, name) == "It is @{name} in all."
+
+    var paragraph = Paragraph { id: 1, place: :section(1) }
+    paragraph.write(text, [], before)
+    expect not paragraph.is_flagged(before) and paragraph.is_flagged(after)
+  }
 }

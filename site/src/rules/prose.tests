@@ -18,6 +18,26 @@ test "other numbers are only words" {
   expect parse(text) == [:words(text)]
 }
 
+test "a foot mark has to touch its number, and no unit runs into a letter" {
+  text =
+    each("1920's", "1920’S", "5′é", "18 '", "18-'", "18\u{a0}'", "12 Footings", "3 SFRs", "5 sq")
+  expect parse(text) == [:words(text)]
+}
+
+// A saved report stays final only while its references are found as they were when it was saved.
+test "no measurement hides a reference or makes one" (picks: [u8; 12]) {
+  hooks = ["@", "@a.b", "7", "7'", "7’", "7 s.f.", "7\u{a0}SQ.FT.", "7 sf", "7%", ".", " ", "é"]
+  text = picks.map(pick => hooks[pick % 12]).join("")
+  var expected = List<Text>()
+  for at, byte in text.bytes {
+    if byte != '@' or (at > 0 and name_letters.has(text[at - 1])) { continue }
+    expected.push(joined_runs(text[at + 1..], name_letters, "."))
+  }
+
+  expect references(text) == expected.filter(name => not name.is_empty())
+  expect parse(text).map(piece => piece.source()).join("") == text
+}
+
 test "no text is lost" (parts: List<(Text, u8)>) {
   hooks = ["@", "@lot.area", ".", "7", " ft", ",", "%", " "]
   text = parts.map(((words, pick)) => "{words}{hooks[pick % 8]}").join("")
