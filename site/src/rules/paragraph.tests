@@ -1,6 +1,5 @@
 import ./fixtures { house, site_with, wing }
 import ./plans { Structure }
-import ./units
 
 fn first() -> Figures { figures.of(site_with([house, wing])) }
 

@@ -1,4 +1,5 @@
 // Finds the references in a paragraph, and any measurements that were typed out instead.
+import unicode
 
 // A `typed` piece is a measurement as it was written, such as "12.50 feet", and then as the report
 // would write it, "12.5 ft".
@@ -7,9 +8,14 @@ pub type Piece = words(Text) | reference(Text) | typed(written: Text, usual: Tex
 const name_letters = ascii_set_where(c => c is 'a'..='z' | 'A'..='Z' | '0'..='9' | '_')
 const digits = ascii_set("0123456789")
 
-// Each way to write a unit, and the report's own.
+const foot_marks = ['\'', '’', '′']
+const spaces = [' ', '\u{a0}', '\u{202f}']  // The last two are no-break spaces.
+
+// Each way to spell a unit, and the report's own.
 const spellings: List<(Text, Text)> = [
-  ("square feet", " sq ft"), ("square-foot", " sq ft"), ("sq ft", " sq ft"), ("sq. ft", " sq ft"),
+  ("square feet", " sq ft"), ("square foot", " sq ft"), ("square-foot", " sq ft"),
+  ("sq ft", " sq ft"), ("sq. ft", " sq ft"), ("sq.ft.", " sq ft"), ("sqft", " sq ft"),
+  ("sf", " sq ft"), ("s.f.", " sq ft"),
   ("feet", " ft"), ("foot", " ft"), ("ft", " ft"),
   ("percent", "%"), ("%", "%"),
 ]
@@ -50,7 +56,17 @@ pub fn typed_measurements(text: Str) -> List<Text> {
 // Returns the text with a reference in place of the piece at `position`.
 pub fn link(text: Str, position: Int, name: Str) -> Text {
   sources = parse(text).map(piece => piece.source())
-  "{sources[..position].join("")}@{name}{after_reference(sources[position + 1..].join(""))}"
+  rest = sources[position + 1..].join("")
+
+  // The last dot of "756 s.f." may be the sentence's full stop too, and then it has to stay.
+  stop = if sources[position].ends_with(".") and follows_full_stop(rest) { "." } else { "" }
+  "{sources[..position].join("")}@{name}{stop}{after_reference(rest)}"
+}
+
+// A dot is taken to end its sentence if it ends the line, or if the next word has a capital.
+fn follows_full_stop(text: Str) -> Bool {
+  next = first_char(unicode.trim(text.cut('\n').0)) else return true
+  unicode.is_upper(next)
 }
 
 // Adds a space if the text would otherwise run into the name before it.
@@ -69,16 +85,49 @@ fn piece_at(text: Str, at: Int) -> Piece? {
 
 fn typed_measurement(text: Str) -> Piece? {
   number = joined_runs(text, digits, ".,")
-  rest = text[number.size..].trim_prefix(" ").trim_prefix("-")
-  (spelling, unit) = try spellings.first_where(it => starts_with_word(rest, it.0))
+  (unit, rest) = try read_unit(text[number.size..])
   usual = number.replace(",", "").without_trailing_zeros().with_commas()
-  Piece.typed(text[..text.size - rest.size + spelling.size], "{usual}{unit}")
+  Piece.typed(text[..text.size - rest.size], "{usual}{unit}")
 }
 
-fn starts_with_word(text: Str, word: Str) -> Bool {
-  after = text.strip_prefix(word) else return false
-  after.is_empty() or not name_letters.has(after[0])
+// Reads the unit that follows a number. Returns it as the report writes it, and the text after it.
+fn read_unit(text: Str) -> (Text, Str)? {
+  if after_one_of(text, foot_marks) is some(rest) {
+    // In "the 1920's" the mark is an apostrophe.
+    if first_char(rest) is some(next) and unicode.is_letter(next) { return none }
+    return (" ft", rest)
+  }
+
+  word = (after_one_of(text, spaces) else text).trim_prefix("-")
+  for (spelling, unit) in spellings {
+    if after_word(word, spelling) is some(rest) { return (unit, rest) }
+  }
+
+  none
 }
+
+// Returns what follows `word`, if the text begins with it in any case and with any kind of space.
+fn after_word(text: Str, word: Str) -> Str? {
+  var rest = text
+  for c in word.chars {
+    invariant rest.size <= text.size  // So no piece is empty, and `parse` ends.
+
+    rest = try if c == ' ' {
+      after_one_of(rest, spaces)
+    } else {
+      after_one_of(rest, [c, unicode.upper_char(c)])
+    }
+  }
+
+  if rest.is_empty() or not name_letters.has(rest[0]) { rest } else { none }
+}
+
+fn after_one_of(text: Str, choices: [Char]) -> Str? {
+  var rest = text
+  if choices.has(try rest.next_char()) { rest } else { none }
+}
+
+fn first_char(take text: Str) -> Char? { text.next_char() }
 
 // Returns the runs of `letters` that begin the text, with one of `joiners` between each two. The
 // full stop that ends a sentence has no run after it, so it's left out.

@@ -24,6 +24,16 @@ test "a foot mark has to touch its number, and no unit runs into a letter" {
   expect parse(text) == [:words(text)]
 }
 
+test "citing an abbreviation keeps its last dot only where that ends the sentence" {
+  expect link("756 s.f. of it", 0, "a.b") == "@a.b of it"
+  expect link("756 sq.ft., or so", 0, "a.b") == "@a.b, or so"
+  expect link("(756 S.F.).", 1, "a.b") == "(@a.b)."
+  expect link("756 s.f.", 0, "a.b") == "@a.b."
+  expect link("756 sq.ft. It is low.", 0, "a.b") == "@a.b. It is low."
+  expect link("756 s.f.\n2. Height", 0, "a.b") == "@a.b.\n2. Height"
+  expect link("756 sf. It is low.", 0, "a.b") == "@a.b. It is low."
+}
+
 // A saved report stays final only while its references are found as they were when it was saved.
 test "no measurement hides a reference or makes one" (picks: [u8; 12]) {
   hooks = ["@", "@a.b", "7", "7'", "7’", "7 s.f.", "7\u{a0}SQ.FT.", "7 sf", "7%", ".", " ", "é"]
