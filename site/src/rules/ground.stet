@@ -1,5 +1,6 @@
 // Rectangles of ground. x runs from the left lot line and y from the front one, as seen from the
 // street. A spot is a square of ground that's a hundredth of a foot each way.
+part proofs/ground
 
 pub data Spot { x: Int, y: Int }
 pub data Rect { left: Int, right: Int, front: Int, rear: Int }
@@ -83,5 +84,30 @@ pub fn merge(rects: [Rect]) -> List<Rect> {
   pieces
 }
 
+// This is what an area means: the number of spots in `field` that are under any of the rectangles.
+pub spec fn spots_under(rects: [Rect], field: Rect) -> Int {
+  range_list(field.left, field.right).sum(x => {
+    range_list(field.front, field.rear).count(y => rects.any(it => is_over(it, x, y)))
+  })
+}
+
+spec fn is_over(rect: Rect, x: Int, y: Int) -> Bool {
+  rect.left <= x < rect.right and rect.front <= y < rect.rear
+}
+
+pub spec fn Rect.encloses(self, rects: [Rect]) -> Bool {
+  every spot: Spot {
+    if covers(rects, spot) { @has(spot) }
+  }
+}
+
 // Ground that's under several of the rectangles counts once.
-pub fn area_under(rects: [Rect]) -> Int { merge(rects).sum(piece => piece.area()) }
+pub fn area_under(rects: [Rect]) -> Int {
+  claim every field: Rect {
+    if field.encloses(rects) { result == spots_under(rects, field) }
+  } by {
+    pieces_add_up(rects, merge(rects), field)
+  }
+
+  merge(rects).sum(piece => piece.area())
+}

@@ -1,7 +1,7 @@
 // What the applicant submits: a rectangular lot, and the structures on it.
 import json { Json }
 import ./ground { Rect }
-import ./units { Distance, Extent }
+import ./units { Distance, Extent, longest }
 
 pub table Fate | label: Str {
   kept         | "Existing"
@@ -26,7 +26,11 @@ pub data Structure is Json {
 
 pub data Plans is Json { lot: Lot, structures: List<Structure> }
 
-pub fn Lot.area(self) -> Int { @width * @depth }
+pub fn Lot.area(self) -> Int {
+  claim result == @ground().area()
+
+  @width * @depth
+}
 
 pub fn Lot.ground(self) -> Rect { Rect { left: 0, right: @width, front: 0, rear: @depth } }
 
@@ -42,6 +46,11 @@ pub fn Plans.proposed(self) -> List<Structure> { @structures.filter(it => it.fat
 
 pub fn Plans.new_work(self) -> List<Structure> { @structures.filter(it => it.fate == :added) }
 
+// No structure can reach beyond this, however far it runs over its lot lines.
+pub const all_ground = Rect { left: 0, right: 2 * longest, front: 0, rear: 2 * longest }
+
 pub fn covered_area(structures: [Structure]) -> Int {
+  claim result == ground.spots_under(structures.map(it => it.footprint()), all_ground)
+
   ground.area_under(structures.map(it => it.footprint()))
 }
