@@ -40,8 +40,16 @@ pub fn Standard.miss(self, figure: Int, limit: Int) -> Int {
   max(0, if @is_setback() { limit - figure } else { figure - limit })
 }
 
+// A reader would take exactly this figure from the text, in the standard's unit.
+pub spec fn Standard.reads_as(self, text: [u8], figure: Int?) -> Bool {
+  amount = figure else return text == "none"
+  units.amount_in(text, if self == :coverage { "%" } else { " ft" }) == amount
+}
+
 // The text, the table and the drawing all write a standard's figures with this.
 pub fn Standard.show(self, figure: Int?) -> Text {
+  claim @reads_as(result, figure)
+
   amount = figure else return "none"
   if self == :coverage { units.percent(amount) } else { units.feet(amount) }
 }

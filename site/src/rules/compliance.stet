@@ -1,5 +1,5 @@
 // The verdict on each standard. The text, the table and the drawing all take theirs from here.
-import ./code { Standard }
+import ./code { District, Standard }
 import ./envelope { Site, is_built_up, measure, offends_at }
 import ./ground { Rect, Spot }
 import ./plans { Structure, covered_area }
@@ -11,8 +11,29 @@ pub table Verdict | label: Str {
   variance        | "Variance needed"
 }
 
-// Returns the nearest distance, the greatest height or the share of the lot that's covered.
+// The amount is the nearest distance, the greatest height, or the share of the lot that's covered,
+// rounded up. With no structures, there's no distance or height.
+pub spec fn is_figure_of(
+  site: Site,
+  structures: [Structure],
+  standard: Standard,
+  found: Int?,
+) -> Bool {
+  lot = site.plans.lot
+  amount = found else return standard != :coverage and structures.is_empty()
+  if standard == :coverage {
+    return (amount - 1) * lot.area() < covered_area(structures) * 10_000 <= amount * lot.area()
+  }
+
+  (any it in structures { measure(it, standard, lot) == amount }) and every it in structures {
+    measure(it, standard, lot) is some(own)
+      and (if standard == :height { own <= amount } else { own >= amount })
+  }
+}
+
 pub fn figure(site: Site, structures: [Structure], standard: Standard) -> Int? {
+  claim is_figure_of(site, structures, standard, result)
+
   lot = site.plans.lot
   if standard == :coverage { return units.share_of(covered_area(structures), lot.area()) }
   figures = structures.filter_map(it => measure(it, standard, lot))
@@ -20,10 +41,16 @@ pub fn figure(site: Site, structures: [Structure], standard: Standard) -> Int? {
 }
 
 pub fn existing(site: Site, standard: Standard) -> Int? {
+  spec today = site.plans.structures.filter(it => it.fate != :added)
+  claim is_figure_of(site, today, standard, result)
+
   figure(site, site.plans.existing(), standard)
 }
 
 pub fn proposed(site: Site, standard: Standard) -> Int? {
+  spec once_built = site.plans.structures.filter(it => it.fate != :removed)
+  claim is_figure_of(site, once_built, standard, result)
+
   figure(site, site.plans.proposed(), standard)
 }
 
@@ -32,8 +59,19 @@ pub fn miss(site: Site, standard: Standard) -> Int {
   standard.miss(proposed(site, standard) else return 0, site.district.limit(standard))
 }
 
+// The structure is new, and breaks the standard somewhere that nothing as tall stands today.
+pub spec fn worsens(site: Site, work: Structure, standard: Standard) -> Bool {
+  work.fate == :added and any spot: Spot {
+    offends_at(site, work, standard, spot) and not is_built_up(site, spot, work.height)
+  }
+}
+
 // Returns the new structures that create or worsen a breach of a setback or the height limit.
 pub fn offenders(site: Site, standard: Standard) -> List<Structure> {
+  claim every it: Structure {
+    result.has(it) == (site.plans.structures.has(it) and worsens(site, it, standard))
+  }
+
   site.plans.new_work().filter(it => not site.new_crossing(it, standard).is_empty())
 }
 
@@ -60,6 +98,14 @@ fn added_coverage(site: Site) -> Int {
 
 // Returns the ground that's newly in a yard, newly over the height limit or newly covered.
 pub fn new_area(site: Site, standard: Standard) -> Int {
+  spec gained = covered_area(site.plans.proposed()) - covered_area(site.plans.existing())
+  claim result
+    == if standard == :coverage {
+      max(0, gained)
+    } else {
+      ground.spots_under(new_ground(site, standard), plans.all_ground)
+    }
+
   if standard == :coverage { return max(0, added_coverage(site)) }
   ground.area_under(new_ground(site, standard))
 }
@@ -81,21 +127,65 @@ pub fn standards_with(site: Site, wanted: Verdict) -> List<Standard> {
 // Returns the figure that a variance would allow. That's the new work's own, since an old wall
 // that's nearer the line needs no variance and shouldn't be granted one.
 pub fn sought(site: Site, standard: Standard) -> Int? {
+  claim (result is none) == (verdict(site, standard) != :variance)
+  claim if result is not none {
+    among = if standard == :coverage { site.plans.proposed() } else { offenders(site, standard) }
+    is_figure_of(site, among, standard, result)
+  }
+
   if verdict(site, standard) != :variance { return none }
   if standard == :coverage { return proposed(site, standard) }
   figure(site, offenders(site, standard), standard)
 }
 
 pub fn relief(site: Site, standard: Standard) -> Int {
+  // A variance never looks like a request for nothing.
+  claim if verdict(site, standard) == :variance { result > 0 } else { result == 0 }
+  claim if sought(site, standard) is some(asked) {
+    result == match standard {
+      :front => site.district.front - asked
+      :left | :right => site.district.side - asked
+      :rear => site.district.rear - asked
+      :height => asked - site.district.height
+      :coverage => asked - site.district.coverage
+    }
+  }
+
   standard.miss(sought(site, standard) else return 0, site.district.limit(standard))
 }
 
 // Returns the structures whose old breaches are reported beside a standard's variance. One that's
 // wholly under ground that needs the variance has nothing left to report.
 pub fn reported_apart(site: Site, standard: Standard) -> List<Structure> {
+  claim every it: Structure {
+    result.has(it)
+      == (verdict(site, standard) == :variance
+        and site.plans.structures.has(it)
+        and it.fate != :removed
+        and not worsens(site, it, standard)
+        and any spot: Spot {
+          offends_at(site, it, standard, spot) and not needs_variance_at(site, standard, spot)
+        })
+  }
+
   if verdict(site, standard) != :variance { return [] }
   worsened = new_ground(site, standard)
   blamed = offenders(site, standard)
+
+  // The corner of any piece that's left is such a spot.
+  prove every it in site.plans.proposed() {
+    if not site.crossing(it, standard).without(worsened).is_empty() {
+      any spot: Spot {
+        offends_at(site, it, standard, spot) and not needs_variance_at(site, standard, spot)
+      }
+    }
+  } by {
+    pieces = site.crossing(it, standard).without(worsened)
+    corner = Spot { x: pieces[0].left, y: pieces[0].front }
+    prove ground.covers(pieces, corner)
+    prove offends_at(site, it, standard, corner) and not needs_variance_at(site, standard, corner)
+  }
+
   site.plans.proposed().filter(it => {
     not blamed.has(it) and not site.crossing(it, standard).without(worsened).is_empty()
   })
@@ -137,6 +227,27 @@ pub proof fn old_work_is_never_blamed(site: Site, standard: Standard) {
   prove ground.covers(pieces, corner)
   prove offends_at(site, offender, standard, corner)
   prove not is_built_up(site, corner, offender.height)
+}
+
+// If the board grants what's sought, it has granted enough: were that figure the district's limit,
+// the project would need no variance.
+pub proof fn what_is_sought_is_enough(site: Site, standard: Standard, eased: District) {
+  require sought(site, standard) == eased.limit(standard)
+
+  spec granted = Site { ..site, district: eased }
+  claim verdict(granted, standard) != :variance
+
+  if standard == :coverage {
+    prove proposed(granted, standard) == proposed(site, standard)
+  } else if offenders(granted, standard).first() is some(work) {
+    prove relief(site, standard) > 0
+    prove worsens(granted, work, standard)
+    prove every spot: Spot {
+      if offends_at(granted, work, standard, spot) { offends_at(site, work, standard, spot) }
+    }
+
+    prove offenders(site, standard).has(work)
+  }
 }
 
 // Coverage is judged as if nothing had been rounded.

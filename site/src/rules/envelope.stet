@@ -78,6 +78,7 @@ pub fn Site.new_crossing(self, structure: Structure, standard: Standard) -> List
   }
 
   claim every piece in result { not piece.is_empty() }
+  claim if result.first() is some(piece) { covers(result, Spot { x: piece.left, y: piece.front }) }
 
   as_tall = @plans.existing().filter(other => other.height >= structure.height)
   @crossing(structure, standard).without(as_tall.map(other => other.footprint()))

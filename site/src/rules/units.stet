@@ -20,20 +20,76 @@ pub fn share_of(part: Int, whole: Int) -> Int {
   (part * whole_share).ceil_div(whole)
 }
 
-// Writes a count of hundredths in full, as in "1,204.5".
-pub fn number(hundredths: Int) -> Text {
-  sign = if hundredths < 0 { "−" } else { "" }
-  size = hundredths.abs()
-  digits = "{size / 100}.{(size % 100).zero_pad(2)}"
-  "{sign}{digits.without_trailing_zeros().with_commas()}"
+// Returns the count of hundredths that a reader takes from a text such as "−1,204.5 ft".
+pub spec fn amount_in(text: [u8], unit: [u8]) -> Int? {
+  signed = try text.strip_suffix(unit)
+  digits = signed.strip_prefix("−") else return hundredths_in(signed)
+  -(try hundredths_in(digits))
 }
 
-pub fn feet(length: Int) -> Text { "{number(length)} ft" }
+spec fn hundredths_in(digits: [u8]) -> Int? {
+  (before, after) = digits.cut('.')
+  whole = try parsed_int(before.filter(c => c != ','))
+  decimals = after else return 100 * whole
+  match decimals.size {
+    1 => 100 * whole + 10 * (try parsed_int(decimals))
+    2 => 100 * whole + (try parsed_int(decimals))
+    else => none
+  }
+}
 
-pub fn percent(share: Int) -> Text { "{number(share)}%" }
+// Writes a count of hundredths in full, as in "1,204.5".
+pub fn number(hundredths: Int) -> Text {
+  claim amount_in(result, "") == hundredths
+
+  if hundredths < 0 { "−{unsigned(-hundredths)}" } else { unsigned(hundredths) }
+}
+
+fn unsigned(hundredths: Int) -> Text {
+  require hundredths >= 0
+  claim hundredths_in(result) == hundredths and not result.starts_with("−")
+
+  whole = (hundredths / 100).with_commas()
+  rest = hundredths % 100
+  proof decimal_without_commas(hundredths / 100)
+  proof int_reads_back(hundredths / 100, 0)
+  proof int_reads_back(rest / 10, 0)
+  proof int_reads_back(rest, 2)
+  proof number_reads_back(rest, 2)
+  if rest == 0 { return whole }
+  if rest % 10 == 0 { "{whole}.{rest / 10}" } else { "{whole}.{rest.zero_pad(2)}" }
+}
+
+pub fn feet(length: Int) -> Text {
+  claim amount_in(result, " ft") == length
+
+  "{number(length)} ft"
+}
+
+pub fn percent(share: Int) -> Text {
+  claim amount_in(result, "%") == share
+
+  "{number(share)}%"
+}
 
 // What's built is rounded up and land is rounded down, so a reader who divides one by the other
 // never gets less than the true coverage.
-pub fn built_area(area: Int) -> Text { "{number(area.ceil_div(100))} sq ft" }
+pub fn built_area(area: Int) -> Text {
+  claim amount_in(result, " sq ft") is some(shown) and area <= 100 * shown < area + 100
 
-pub fn land_area(area: Int) -> Text { "{number(area.floor_div(100))} sq ft" }
+  "{number(area.ceil_div(100))} sq ft"
+}
+
+pub fn land_area(area: Int) -> Text {
+  claim amount_in(result, " sq ft") is some(shown) and area - 100 < 100 * shown <= area
+
+  "{number(area.floor_div(100))} sq ft"
+}
+
+// If the buildings cover too much, so do the areas as they're printed.
+pub proof fn printed_areas_hide_no_excess(built: Int, land: Int, limit: Share) {
+  require built * 10_000 > limit * land
+  claim amount_in(built_area(built), " sq ft") is some(shown_built)
+    and amount_in(land_area(land), " sq ft") is some(shown_land)
+    and shown_built * 10_000 > limit * shown_land
+}

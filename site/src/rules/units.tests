@@ -23,3 +23,17 @@ test "a length is never rounded" (length: Distance) {
   (whole, fraction) = number(length).replace(",", "").cut('.')
   expect "{whole}{(fraction else "").pad_end(2, '0')}".to_int() == length
 }
+
+// A saved paragraph holds its figures' text, so a new spelling of the same number would flag it.
+fn as_first_written(hundredths: Int) -> Text {
+  size = hundredths.abs()
+  digits = "{size / 100}.{(size % 100).zero_pad(2)}"
+  "{if hundredths < 0 { "−" } else { "" }}{digits.without_trailing_zeros().with_commas()}"
+}
+
+test "a number is spelled as it is in saved cases" (whole: i32) {
+  for rest in -99..=99 {
+    hundredths = Int(whole) * 100 + rest
+    expect number(hundredths) == as_first_written(hundredths)
+  }
+}
