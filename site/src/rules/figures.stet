@@ -6,15 +6,71 @@ import ./envelope { Site, measure }
 import ./plans { Structure, covered_area }
 import ./units
 
+part proofs/figures
+
 // `exact` has the numbers behind a rounded text, so that a change too small to show still counts.
 pub data Value is Json { text: Text, exact: List<Int> = [] }
 pub data Figure { key name: Text, label: Text, value: Value }
 pub type Figures = Map<Text, Figure>
 
+// Each standard has these figures, as in "rear.sought".
+pub type Aspect = limit | existing | proposed | sought | relief | new_area
+
+pub spec fn Aspect.name_for(self, standard: Standard) -> Text {
+  opaque
+
+  "{standard.name}.{@name}"
+}
+
+// Returns the words that have to take the place of a reference.
+pub spec fn Aspect.words(self, site: Site, standard: Standard) -> Text {
+  opaque
+
+  match self {
+    :limit => standard.show(site.district.limit(standard))
+    :existing => standard.show(compliance.existing(site, standard))
+    :proposed => standard.show(compliance.proposed(site, standard))
+    :sought => standard.show(compliance.sought(site, standard))
+    :relief => standard.show(compliance.relief(site, standard))
+    :new_area => units.built_area(compliance.new_area(site, standard))
+  }
+}
+
 pub fn of(site: Site) -> Figures {
+  claim every name, figure in result { figure.name == name }
+
+  // This holds whatever the structures are called.
+  claim every standard: Standard {
+    every aspect: Aspect {
+      result.get(aspect.name_for(standard))?.value.text == aspect.words(site, standard)
+    }
+  }
+
+  // The lot's areas are each rounded against the applicant. The editor gives no structure this
+  // handle.
+  claim if every it in site.plans.structures { it.handle != "lot" } {
+    result.get("lot.area")?.value.text == units.land_area(site.plans.lot.area())
+      and result.get("lot.covered")?.value.text
+        == units.built_area(covered_area(site.plans.proposed()))
+  }
+
   all = Standard.all.flat_map(standard => of_standard(site, standard))
     + of_lot(site)
     + site.plans.structures.flat_map(structure => of_structure(site, structure))
+
+  spec of_standards = Standard.all.flat_map(standard => of_standard(site, standard))
+  spec of_structures = site.plans.structures.flat_map(structure => of_structure(site, structure))
+  prove every standard: Standard {
+    every aspect: Aspect {
+      any it in of_standards { it.name == aspect.name_for(standard) }
+    }
+  } by {
+    prove of_standards.has(of_standard(site, standard)[Int(aspect)])
+  }
+
+  proof structures_keep_to_their_names(site)
+  proof none_is_shadowed(site, of_standards, of_lot(site), of_structures)
+
   Map.of(all, figure => (figure.name, figure))
 }
 
@@ -36,6 +92,9 @@ fn built_area(name: Str, label: Str, area: Int) -> Figure {
 }
 
 fn of_lot(site: Site) -> List<Figure> {
+  claim every it in result { not is_of_a_standard(it.name) }
+  claim gives_lot_areas(result, site)
+
   lot = site.plans.lot
   [
     Figure("lot.width", "Lot width", units.feet(lot.width)),
@@ -53,6 +112,14 @@ fn of_lot(site: Site) -> List<Figure> {
 }
 
 fn of_standard(site: Site, standard: Standard) -> List<Figure> {
+  claim result.size == Aspect.all.size
+  claim every at, aspect in Aspect.all {
+    result[at].name == aspect.name_for(standard)
+      and result[at].value.text == aspect.words(site, standard)
+  }
+
+  claim every it in result { is_right(site, it) and not is_a_lot_area(it.name) }
+
   before = unrounded(site, site.plans.existing(), standard)
   after = unrounded(site, site.plans.proposed(), standard)
   sought = compliance.sought(site, standard)
@@ -82,6 +149,11 @@ fn new_area(site: Site, standard: Standard) -> Figure {
 }
 
 fn of_structure(site: Site, structure: Structure) -> List<Figure> {
+  claim every it in result { not is_of_a_standard(it.name) }
+  claim every it in result {
+    if is_a_lot_area(it.name) { structure.handle == "lot" }
+  }
+
   (handle, name) = (structure.handle, structure.name)
   var figures: List<Figure> = [
     Figure("{handle}.width", "{name}, width", units.feet(structure.width)),

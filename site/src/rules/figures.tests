@@ -35,3 +35,17 @@ test "a change too small to show is still a change" {
   expect before?.text == "26.01%" and after?.text == "26.01%"
   expect before != after
 }
+
+test "areas that aren't whole hundredths are cited against the applicant" {
+  var site = site_with([
+    Structure { ..house, width: 3001, depth: 4001 },
+    Structure { ..wing, width: 2001, depth: 1801 },
+  ])
+  site.plans.lot = plans.Lot { width: 6001, depth: 10_099 }
+  now = of(site)
+  names = ["lot.area", "lot.covered_now", "lot.covered", "wing.area", "rear.new_area"]
+
+  // In full, these are 6,060.4099, 1,200.7001, 1,560.8801, 360.3801 and 80.4402 square feet.
+  expect names.filter_map(it => now.get(it)?.value.text)
+    == ["6,060.4 sq ft", "1,200.71 sq ft", "1,560.89 sq ft", "360.39 sq ft", "80.45 sq ft"]
+}
