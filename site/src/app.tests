@@ -76,6 +76,16 @@ test "only what's above the height limit is hatched" {
   expect (heights[0] / heights[1] * 32.5).to_fixed(2) == "2.50"
 }
 
+test "a roof that's too high is hatched as new or as old, unless it's coming down" {
+  tab = open_tab("/")
+  tab.click("Plans C")
+  enter(tab, "House height", "35")
+  enter(tab, "Shed height", "35")
+  expect tab.count(css(".heights .hatch")) == 2
+  expect tab.attribute(css(".heights .hatch.new"), "x")
+    == tab.attribute(css(".heights .added"), "x")
+}
+
 test "an old breach that the project eases is reported with both figures" {
   tab = open_tab("/")
   enter(tab, "Garage from left", "45")

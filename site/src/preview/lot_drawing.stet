@@ -1,6 +1,5 @@
 // The lot drawing, which is the plan with its key and the structures' heights.
 import extra/zoomable { Zoomable }
-import ../rules/compliance
 import ../rules/drawing { Point }
 import ../rules/envelope { Site }
 import ../rules/units { feet }
@@ -34,7 +33,6 @@ view Heights(site: Site) {
   factor = 72.0 / F64(tallest)
   limit_y = ground_y - F64(limit) * factor
   pitch = heights_width / F64(site.plans.structures.size)
-  offenders = compliance.offenders(site, :height)
 
   <svg
     class="heights"
@@ -46,14 +44,14 @@ view Heights(site: Site) {
       (x, width, height) = (pitch * (F64(at) + 0.2), pitch * 0.6, F64(it.height) * factor)
       y = ground_y - height
       <rect class="structure {it.fate.name}" x={x} y={y} width={width} height={height}/>
-      if it.fate != :removed and not site.crossing(it, :height).is_empty() {
+      if drawing.roof_hatch(site, it) is some(hatch) {
         <rect
           class="hatch height"
-          class.new={offenders.has(it)}
+          class.new={hatch.is_new}
           x={x}
           y={y}
           width={width}
-          height={limit_y - y}
+          height={F64(hatch.excess) * factor}
         />
       }
       <Balloon at={Point { x: x + width / 2.0, y: ground_y + 14.0 }} number={at + 1}/>

@@ -23,7 +23,11 @@ pub view LotPlan(site: Site) {
       />
     }
     for at, hatch in drawing.hatches(site) key at {
-      <Rectangle frame={hatch.frame} class="hatch {hatch.standard.name}" class.new={hatch.is_new}/>
+      <Rectangle
+        frame={scale.frame(hatch.ground)}
+        class="hatch {hatch.standard.name}"
+        class.new={hatch.is_new}
+      />
     }
     if not site.buildable().is_empty() {
       <Rectangle frame={scale.frame(site.buildable())} class="limit"/>

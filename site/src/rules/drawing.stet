@@ -1,9 +1,10 @@
 // Lays the lot drawing out on paper, with the street at the bottom. Only positions are floats. The
 // labels and the hatching come from the same exact figures as the table.
 import ./code { Standard }
-import ./compliance { Verdict }
-import ./envelope { Site, measure }
-import ./ground { Rect }
+import ./compliance { Verdict, needs_variance_at }
+import ./envelope { Site, measure, offends_at }
+import ./ground { Rect, Spot }
+import ./plans { Structure }
 
 pub const paper_width = 470.0
 const side_margin = 84.0
@@ -18,7 +19,8 @@ pub data Frame { x: F64, y: F64, width: F64, height: F64 }
 // `origin` is where the lot's front left corner is on the paper.
 pub data Scale { factor: F64, origin: Point }
 
-pub data Hatch { standard: Standard, frame: Frame, is_new: Bool }
+pub data Hatch { standard: Standard, ground: Rect, is_new: Bool }
+pub data RoofHatch { excess: Int, is_new: Bool }
 
 // A dimension runs from a wall to a lot line.
 pub data Dimension {
@@ -66,22 +68,73 @@ fn Frame.edge(self, side: Standard, across: Point) -> Point {
   }
 }
 
-// The new crossings come last, so they're drawn over the old.
-pub fn hatches(site: Site) -> List<Hatch> {
-  scale = Scale(site)
-  var found = List<Hatch>()
-  for standard in code.setbacks {
-    crossings = site.plans.proposed().map(it => site.crossing(it, standard))
-    for rect in crossings.filter(it => not it.is_empty()) {
-      found.push(Hatch { standard, frame: scale.frame(rect), is_new: false })
-    }
+spec fn is_hatched(all: [Hatch], standard: Standard, spot: Spot, is_new: Bool) -> Bool {
+  any it in all {
+    it.standard == standard and it.is_new == is_new and it.ground.has(spot)
+  }
+}
 
-    for rect in compliance.new_ground(site, standard) {
-      found.push(Hatch { standard, frame: scale.frame(rect), is_new: true })
+spec fn will_offend_at(site: Site, standard: Standard, spot: Spot) -> Bool {
+  any it in site.plans.structures { it.fate != :removed and offends_at(site, it, standard, spot) }
+}
+
+pub fn hatches(site: Site) -> List<Hatch> {
+  // All that will stand in a required yard is hatched, and again as new if it needs the variance.
+  claim every side: Standard {
+    every spot: Spot {
+      is_hatched(result, side, spot, false)
+        == (side.is_setback() and will_offend_at(site, side, spot))
     }
   }
 
-  found.sorted_by(it => it.is_new)
+  claim every side: Standard {
+    every spot: Spot {
+      is_hatched(result, side, spot, true)
+        == (side.is_setback() and needs_variance_at(site, side, spot))
+    }
+  }
+
+  // The new crossings come last, so they're drawn over the old.
+  claim every at in 1..result.size {
+    if result[at - 1].is_new { result[at].is_new }
+  }
+
+  code.setbacks.flat_map(side => hatching(site, side, is_new: false))
+    + code.setbacks.flat_map(side => hatching(site, side, is_new: true))
+}
+
+fn hatching(site: Site, side: Standard, is_new: Bool) -> List<Hatch> {
+  claim every it in result { it.standard == side and it.is_new == is_new }
+  claim every spot: Spot {
+    is_hatched(result, side, spot, is_new)
+      == if is_new { needs_variance_at(site, side, spot) } else { will_offend_at(site, side, spot) }
+  }
+
+  rects = if is_new { compliance.new_ground(site, side) } else { crossings(site, side) }
+  rects.map(rect => Hatch { standard: side, ground: rect, is_new })
+}
+
+fn crossings(site: Site, side: Standard) -> List<Rect> {
+  claim every spot: Spot {
+    ground.covers(result, spot) == will_offend_at(site, side, spot)
+  }
+
+  site.plans.proposed().map(it => site.crossing(it, side)).filter(it => not it.is_empty())
+}
+
+// Returns the hatching for the top of one of the site's structures, if it will be too high.
+pub fn roof_hatch(site: Site, structure: Structure) -> RoofHatch? {
+  claim (result is none) == (structure.fate == :removed or structure.height <= site.district.height)
+  claim if result is some(hatch) {
+    hatch.excess == structure.height - site.district.height
+      and hatch.is_new == compliance.worsens(site, structure, :height)
+  }
+
+  if structure.fate == :removed or site.crossing(structure, :height).is_empty() { return none }
+  RoofHatch {
+    excess: structure.height - site.district.height,
+    is_new: structure.fate == :added and not site.new_crossing(structure, :height).is_empty(),
+  }
 }
 
 // Each setback is dimensioned to the nearest wall, and to the new work if that needs a variance.

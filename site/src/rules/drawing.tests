@@ -7,9 +7,11 @@ test "new work behind an old wall gets its own dimension" {
   expect left.map(it => "{it.label} {it.verdict.name}") == ["7 ft variance", "6 ft existing"]
 }
 
+type Shapes = [(Fate, u8, u8, u8, u8, u8); 4]
+
 // The structures are of a size to land in and around the fixture's lot.
-test "the drawing agrees with the table" (shapes: [(Fate, u8, u8, u8, u8, u8); 4]) {
-  site = site_with(shapes.map(((fate, left, front, width, depth, height)) => Structure {
+fn site_of(shapes: Shapes) -> Site {
+  site_with(shapes.map(((fate, left, front, width, depth, height)) => Structure {
     ..wing,
     fate,
     left: Int(left) * 20,
@@ -18,7 +20,25 @@ test "the drawing agrees with the table" (shapes: [(Fate, u8, u8, u8, u8, u8); 4
     depth: Int(depth) * 20 + 1,
     height: Int(height) * 15 + 1,
   }))
+}
 
+test "ground is drawn to scale, and on the paper" (shapes: Shapes) {
+  site = site_of(shapes)
+  scale = Scale(site)
+  lot = scale.frame(site.plans.lot.ground())
+  for rect in site.plans.structures.map(it => it.footprint()) + [site.plans.lot.ground()] {
+    frame = scale.frame(rect)
+    (left, rear) = (frame.x - lot.x, lot.y + lot.height - frame.y)
+    edges = [left, left + frame.width, rear - frame.height, rear]
+    expect edges.map(it => (it * 6000.0 / lot.width).round())
+      == [rect.left, rect.right, rect.front, rect.rear].map(it => F64(it))
+    expect frame.x > 0.0 and frame.x + frame.width < paper_width
+    expect frame.y > 0.0 and frame.y + frame.height < scale.paper_height()
+  }
+}
+
+test "the drawing agrees with the table" (shapes: Shapes) {
+  site = site_of(shapes)
   for side in code.setbacks {
     verdict = compliance.verdict(site, side)
     hatched = hatches(site).filter(it => it.standard == side)
