@@ -5,6 +5,7 @@ import ./compliance { Verdict, needs_variance_at }
 import ./envelope { Site, measure, offends_at }
 import ./ground { Rect, Spot }
 import ./plans { Structure }
+import ./tabulation
 
 pub const paper_width = 470.0
 const side_margin = 84.0
@@ -139,21 +140,60 @@ pub fn roof_hatch(site: Site, structure: Structure) -> RoofHatch? {
 
 // Each setback is dimensioned to the nearest wall, and to the new work if that needs a variance.
 pub fn dimensions(site: Site) -> List<Dimension> {
-  var found = List<Dimension>()
-  for side in code.setbacks {
-    nearest = compliance.proposed(site, side) else continue
-    sought = compliance.sought(site, side) else nearest
-    main = dimension(site, side, sought, compliance.verdict(site, side))
-    found.push(main)
-    if nearest != sought {
-      found.push(dimension(site, side, nearest, :existing).clear_of(main))
+  claim every it in result { is_in_the_table(site, it) }
+  claim every side in code.setbacks {
+    if compliance.verdict(site, side) == :variance {
+      any it in result {
+        it.standard == side
+          and it.verdict == :variance
+          and it.label == side.show(compliance.sought(site, side))
+      }
     }
   }
 
-  found
+  claim every side in code.setbacks {
+    if compliance.proposed(site, side) is some(nearest) {
+      any it in result { it.standard == side and it.label == side.show(nearest) }
+    }
+  }
+
+  code.setbacks.flat_map(side => dimensions_of(site, side))
+}
+
+// The table has a row for the same setback, with the same figure and the same verdict.
+spec fn is_in_the_table(site: Site, drawn: Dimension) -> Bool {
+  any row in tabulation.rows(site, drawn.standard) {
+    row.verdict == drawn.verdict and drawn.standard.reads_as(drawn.label, row.proposed)
+  }
+}
+
+fn dimensions_of(site: Site, side: Standard) -> List<Dimension> {
+  require side.is_setback()
+  claim every it in result { it.standard == side and is_in_the_table(site, it) }
+  claim if compliance.verdict(site, side) == :variance {
+    result.first() is some(it)
+      and it.verdict == :variance
+      and it.label == side.show(compliance.sought(site, side))
+  }
+
+  claim if compliance.proposed(site, side) is some(nearest) {
+    result.last()?.label == side.show(nearest)
+  }
+
+  nearest = compliance.proposed(site, side) else return []
+  sought = compliance.sought(site, side) else nearest
+  main = dimension(site, side, sought, compliance.verdict(site, side))
+  if nearest == sought { return [main] }
+  proof tabulation.a_nearer_wall_has_its_row(site, side)
+  old_wall = dimension(site, side, nearest, :existing).clear_of(main)
+  [main, old_wall]
 }
 
 fn dimension(site: Site, side: Standard, distance: Int, verdict: Verdict) -> Dimension {
+  claim result.standard == side
+    and result.verdict == verdict
+    and result.label == side.show(distance)
+
   scale = Scale(site)
   among = if verdict == :variance {
     compliance.offenders(site, side)

@@ -35,6 +35,28 @@ pub fn rows(site: Site, standard: Standard) -> List<Row> {
     }
   }
 
+  // A row says that it complies exactly when its own figure meets its own limit.
+  claim every row in result {
+    row.standard == standard
+      and row.limit == site.district.limit(standard)
+      and (row.verdict == :complies) == (row.miss() == 0)
+  }
+
+  claim every row in result {
+    row.existing == if row.part == :new_work { none } else { compliance.existing(site, standard) }
+  }
+
+  claim if compliance.verdict(site, standard) != :variance {
+    result.size == 1 and result[0].proposed == compliance.proposed(site, standard)
+  }
+
+  // A variance has a second row exactly when structures are reported apart, with their figure.
+  spec beside = compliance.reported_apart(site, standard)
+  claim result.size == (if beside.is_empty() { 1 } else { 2 })
+  claim if result.get(1) is some(row) {
+    row.verdict == :existing and compliance.is_figure_of(site, beside, standard, row.proposed)
+  }
+
   verdict = compliance.verdict(site, standard)
   whole = Row {
     standard,
@@ -51,6 +73,9 @@ pub fn rows(site: Site, standard: Standard) -> List<Row> {
 
   apart = compliance.reported_apart(site, standard)
   if apart.is_empty() { return [whole] }
+  prove apart.has(apart[0]) and verdict == :variance
+  prove not site.crossing(apart[0], standard).is_empty()
+  prove compliance.relief(site, standard) > 0
   [
     Row { ..whole, part: :new_work, existing: none },
     Row {
@@ -80,5 +105,36 @@ pub proof fn old_breaches_are_never_hidden(
 
   if compliance.verdict(site, standard) == :variance {
     prove compliance.reported_apart(site, standard).has(standing)
+  }
+}
+
+// A wall that's nearer the line than the figure sought is the table's existing breach.
+pub proof fn a_nearer_wall_has_its_row(site: Site, side: Standard) {
+  require side.is_setback() and compliance.verdict(site, side) == :variance
+  require compliance.proposed(site, side) != compliance.sought(site, side)
+  claim rows(site, side).get(1) is some(row)
+    and row.verdict == :existing
+    and row.proposed == compliance.proposed(site, side)
+
+  // No new work reaches that wall's outer corner.
+  nearest = compliance.proposed(site, side)
+  if site.plans.proposed().first_where(it => measure(it, side, site.plans.lot) == nearest)
+      is some(wall) {
+    whole = wall.footprint()
+    corner = if side is :front | :left {
+      Spot { x: whole.left, y: whole.front }
+    } else {
+      Spot { x: whole.right - 1, y: whole.rear - 1 }
+    }
+
+    prove offends_at(site, wall, side, corner)
+    prove every work in site.plans.structures {
+      if compliance.worsens(site, work, side) { not offends_at(site, work, side, corner) }
+    } by {
+      prove compliance.offenders(site, side).has(work)
+    }
+
+    prove not needs_variance_at(site, side, corner)
+    prove compliance.reported_apart(site, side).has(wall)
   }
 }
