@@ -1,6 +1,5 @@
 import fields
 import extra/data_table
-import ../rules/code { Standard }
 import ../rules/compliance { Verdict }
 import ../rules/envelope { Site }
 import ../rules/tabulation
@@ -40,7 +39,7 @@ fn shown(row: tabulation.Row) -> Row {
 }
 
 pub view ComplianceTable(site: Site) {
-  live rows = Standard.all.flat_map(standard => tabulation.rows(site, standard)).map(shown)
+  live rows = tabulation.all_rows(site).map(shown)
   live table = data_table.table(@rows, row => row.standard, columns)
 
   <div class="compliance">

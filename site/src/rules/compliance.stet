@@ -121,6 +121,10 @@ pub fn verdict(site: Site, standard: Standard) -> Verdict {
 }
 
 pub fn standards_with(site: Site, wanted: Verdict) -> List<Standard> {
+  claim every standard: Standard {
+    result.count_of(standard) == (if verdict(site, standard) == wanted { 1 } else { 0 })
+  }
+
   Standard.all.filter(standard => verdict(site, standard) == wanted)
 }
 

@@ -53,8 +53,11 @@ pub fn rows(site: Site, standard: Standard) -> List<Row> {
   // A variance has a second row exactly when structures are reported apart, with their figure.
   spec beside = compliance.reported_apart(site, standard)
   claim result.size == (if beside.is_empty() { 1 } else { 2 })
+  claim result[0].part == (if beside.is_empty() { Part.whole } else { :new_work })
   claim if result.get(1) is some(row) {
-    row.verdict == :existing and compliance.is_figure_of(site, beside, standard, row.proposed)
+    row.part == :existing
+      and row.verdict == :existing
+      and compliance.is_figure_of(site, beside, standard, row.proposed)
   }
 
   verdict = compliance.verdict(site, standard)
@@ -85,6 +88,12 @@ pub fn rows(site: Site, standard: Standard) -> List<Row> {
       verdict: :existing,
     },
   ]
+}
+
+pub fn all_rows(site: Site) -> List<Row> {
+  claim every row: Row { result.has(row) == rows(site, row.standard).has(row) }
+
+  Standard.all.flat_map(standard => rows(site, standard))
 }
 
 // Where the project leaves an old crossing alone, the table has an existing breach that's at least

@@ -5,7 +5,14 @@ import ./envelope { Site, measure }
 import ./tabulation { Row }
 import ./units
 
+const no_existing_breach: Text = "There is no existing breach to report separately."
+
 pub fn request(site: Site) -> List<Text> {
+  // After its opening, it asks for each variance with the figure sought, and for nothing else.
+  spec variances = compliance.standards_with(site, :variance)
+  claim result.size == 1 + variances.size
+  claim every at, standard in variances { asks_for(result[1 + at], site, standard) }
+
   needed = compliance.standards_with(site, :variance)
   need: Text = if needed.is_empty() {
     "no variance"
@@ -17,7 +24,14 @@ pub fn request(site: Site) -> List<Text> {
   [opening] + needed.map(standard => relief(site, standard))
 }
 
+spec fn asks_for(clause: Str, site: Site, standard: Standard) -> Bool {
+  sought = standard.show(compliance.sought(site, standard))
+  clause.starts_with("{standard.title}: to allow {sought}, ")
+}
+
 fn relief(site: Site, standard: Standard) -> Text {
+  claim asks_for(result, site, standard)
+
   sought = standard.show(compliance.sought(site, standard))
   "{standard.title}: to allow {sought}, where {rule(site, standard)}."
 }
@@ -39,30 +53,45 @@ pub fn breach(site: Site, standard: Standard) -> Text {
 }
 
 pub fn existing_breaches(site: Site) -> List<Text> {
-  clauses = Standard.all.filter_map(standard => match compliance.verdict(site, standard) {
-    :complies => none
-    :existing => some(existing_breach(site, standard))
-    :variance => breach_beside_variance(site, standard)
-  })
+  // There's a clause for each existing breach in the table, in the same order, and no other.
+  spec old_rows = tabulation.all_rows(site).filter(row => row.verdict == :existing)
+  claim if old_rows.is_empty() {
+    result == [no_existing_breach]
+  } else {
+    result.size == old_rows.size
+  }
 
-  if clauses.is_empty() { return ["There is no existing breach to report separately."] }
-  clauses
+  claim every at, row in old_rows { reports(result[at], row) }
+
+  breaches = tabulation.all_rows(site).filter(row => row.verdict == :existing)
+  if breaches.is_empty() { return [no_existing_breach] }
+  breaches.map(row => existing_breach(site, row))
 }
 
-fn breach_beside_variance(site: Site, standard: Standard) -> Text? {
+// Beside a variance, a clause goes on to name structures, which is only tested.
+spec fn reports(clause: Str, row: Row) -> Bool {
+  if row.part != :whole { return clause.starts_with("{row.standard.title}: ") }
+  (before, after) = (row.standard.show(row.existing), row.standard.show(row.proposed))
+  clause.starts_with("{row.standard.title}: {before} today and {after} as proposed, ")
+}
+
+fn existing_breach(site: Site, row: Row) -> Text {
+  claim reports(result, row)
+
+  standard = row.standard
+  if row.part != :whole { return breach_beside_variance(site, standard) }
+  (before, after) = (standard.show(row.existing), standard.show(row.proposed))
+  "{standard.title}: {before} today and {after} as proposed, where {rule(site, standard)}. "
+    + "The project does not worsen this, so it needs no variance."
+}
+
+fn breach_beside_variance(site: Site, standard: Standard) -> Text {
   var named = compliance.reported_apart(site, standard)
     .map(it => "{it.name} at {standard.show(measure(it, standard, site.plans.lot))}")
-  last = try named.pop()
+  last = named.pop() else panic("a row beside a variance is always some structure's")
   all: Text = if named.is_empty() { last } else { "{named.join(", ")} and {last}" }
   "{standard.title}: {all}, where {rule(site, standard)}. "
     + "This is no worse than today, and is no part of the variance."
-}
-
-fn existing_breach(site: Site, standard: Standard) -> Text {
-  before = standard.show(compliance.existing(site, standard))
-  after = standard.show(compliance.proposed(site, standard))
-  "{standard.title}: {before} today and {after} as proposed, where {rule(site, standard)}. "
-    + "The project does not worsen this, so it needs no variance."
 }
 
 fn rule(site: Site, standard: Standard) -> Text {
