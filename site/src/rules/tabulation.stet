@@ -144,6 +144,11 @@ pub proof fn a_nearer_wall_has_its_row(site: Site, side: Standard) {
     }
 
     prove not needs_variance_at(site, side, corner)
-    prove compliance.reported_apart(site, side).has(wall)
+    apart = compliance.reported_apart(site, side)
+    prove apart.has(wall)
+
+    // And nothing that's reported with it is nearer.
+    prove every it in apart { site.plans.proposed().has(it) } by { prove apart.has(it) }
+    prove compliance.is_figure_of(site, apart, side, nearest)
   }
 }

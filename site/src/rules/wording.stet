@@ -38,6 +38,8 @@ fn relief(site: Site, standard: Standard) -> Text {
 
 // This opens a standard's findings.
 pub fn breach(site: Site, standard: Standard) -> Text {
+  claim result.contains(" {standard.show(compliance.sought(site, standard))} ")
+
   sought = standard.show(compliance.sought(site, standard))
   area = units.built_area(compliance.new_area(site, standard))
   (fact, extent) = match standard {

@@ -45,6 +45,14 @@ pub fn Writing.at(self, place: Place) -> List<Paragraph> {
 }
 
 pub fn Writing.findings(self, standard: Standard) -> List<Paragraph> {
+  claim every it: Paragraph {
+    result.has(it) == (@paragraphs.has(it) and it.place is :finding(own, _) and own == standard)
+  }
+
+  prove every it in @paragraphs {
+    if it.place is :finding(_, criterion) { Criterion.all.has(criterion) }
+  }
+
   Criterion.all.flat_map(criterion => @at(:finding(standard, criterion)))
 }
 
