@@ -33,6 +33,16 @@ test "a flag says what changed, outlasts typing and a reload, and goes on reread
   expect tab.count(css(".sheet .flagged")) == 0
 }
 
+test "typing in one paragraph, and rereading it, leaves the other flags up" {
+  tab = open_text()
+  tab.click("Apply plans B")
+  flags = css(".clause:has(.flagged) .clause-number")
+  tab.type("Analysis, paragraph 2", "It is smaller now.")
+  expect tab.texts(flags) == ["3.2", "3.3", "5.2", "5.3", "5.4", "5.5", "6.1"]
+  tab.click("Mark reread: Analysis, paragraph 2")
+  expect tab.texts(flags) == ["3.3", "5.2", "5.3", "5.4", "5.5", "6.1"]
+}
+
 test "a measurement that's typed out can be made a reference" {
   tab = open_text()
   tab.type(first, "A 3 ft fence runs for 110 feet.")

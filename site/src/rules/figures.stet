@@ -75,6 +75,8 @@ pub fn of(site: Site) -> Figures {
 }
 
 pub fn reading_as(text: Str, among: Figures) -> List<Figure> {
+  claim every _, figure in among { result.has(figure) == (figure.value.text == text) }
+
   among.values().filter(figure => figure.value.text == text)
 }
 

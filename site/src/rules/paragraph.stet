@@ -51,6 +51,9 @@ pub fn Paragraph.broken_references(self, now: Figures) -> List<Text> {
 
 // Rereading clears a stale figure, but a broken reference has to be mended.
 pub fn Paragraph.is_flagged(self, now: Figures) -> Bool {
+  spec has_changed = any it in @readings { it.value != now.get(it.name)?.value }
+  claim result == (has_changed or any name in prose.references(@text) { not now.has(name) })
+
   @is_stale(now) or not @broken_references(now).is_empty()
 }
 
@@ -64,20 +67,32 @@ pub fn Paragraph.as_last_read(self) -> Text {
   pieces.join("")
 }
 
-spec fn Paragraph.relies_on(self, name: Str, now: Figures) -> Bool {
+pub spec fn Paragraph.relies_on(self, name: Str, now: Figures) -> Bool {
   any reading in @readings {
     reading.name == name and reading.value == now.get(name)?.value
   }
+}
+
+// The paragraph holds today's value of each figure that it cites, each that reads like a
+// measurement that's typed out in it, and once it's written, each in `basis`.
+pub spec fn Paragraph.watches(self, basis: [Text], now: Figures) -> Bool {
+  cited = every name in prose.references(@text) { @relies_on(name, now) }
+  typed = every _, figure in now {
+    if prose.typed_measurements(@text).has(figure.value.text) { @relies_on(figure.name, now) }
+  }
+
+  cited
+    and typed
+    and if @is_written() {
+      every name in basis { @relies_on(name, now) }
+    }
 }
 
 // `basis` names the figures that the paragraph rests on whether or not it cites them.
 pub fn Paragraph.reread(edit self, basis: [Text], now: Figures) {
   claim identical(self, Paragraph { ..old self, readings: @readings })
   claim not @is_stale(now)
-  claim every name in prose.references(@text) { @relies_on(name, now) }
-  claim if @is_written() {
-    every name in basis { @relies_on(name, now) }
-  }
+  claim @watches(basis, now)
 
   var names = prose.references(@text) + typed_matches(@text, now)
   if @is_written() { names.extend(basis) }
@@ -88,10 +103,7 @@ pub fn Paragraph.reread(edit self, basis: [Text], now: Figures) {
 pub fn Paragraph.write(edit self, text: Str, basis: [Text], now: Figures) {
   claim identical(self, Paragraph { ..old self, text, readings: @readings })
   claim @is_stale(now) == old @is_stale(now)
-  claim every name in prose.references(text) { @relies_on(name, now) }
-  claim if @is_written() {
-    every name in basis { @relies_on(name, now) }
-  }
+  claim @watches(basis, now)
 
   stale = @stale_readings(now)
   @text = text
@@ -101,6 +113,10 @@ pub fn Paragraph.write(edit self, text: Str, basis: [Text], now: Figures) {
 
 // A measurement that was typed out may have been copied from any figure that reads the same.
 fn typed_matches(text: Str, now: Figures) -> List<Text> {
+  claim every _, figure in now {
+    if prose.typed_measurements(text).has(figure.value.text) { result.has(figure.name) }
+  }
+
   prose.typed_measurements(text)
     .flat_map(usual => figures.reading_as(usual, now))
     .map(it => it.name)

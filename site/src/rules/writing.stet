@@ -73,18 +73,48 @@ pub fn Writing.label(self, paragraph: Paragraph) -> Text {
 
 // Returns the new paragraph's id.
 pub fn Writing.add(edit self, place: Place) -> Int {
+  claim every it in old @paragraphs { it.id != result }
+  claim @paragraphs == old @paragraphs + [Paragraph { id: result, place }]
+  claim identical(@sections, old @sections)
+
   id = (@paragraphs.map(it => it.id).max() else 0) + 1
   @paragraphs.push(Paragraph { id, place })
   id
 }
 
+// Nothing differs but the paragraph at `edited`. A flag depends only on its own paragraph and the
+// figures, so no other flag differs either.
+spec fn Writing.differs_only_at(self, before: Writing, edited: Int?) -> Bool {
+  identical(@sections, before.sections)
+    and @paragraphs.size == before.paragraphs.size
+    and every at, it in before.paragraphs { at == edited or identical(@paragraphs[at], it) }
+}
+
 pub fn Writing.write(edit self, id: Int, text: Str, site: Site) {
+  spec edited = (old @paragraphs).find_where(it => it.id == id)
+  claim @differs_only_at(old self, edited)
+  claim if edited is some(at) {
+    (before, after) = ((old @paragraphs)[at], @paragraphs[at])
+    identical(after, Paragraph { ..before, text, readings: after.readings })
+      and after.is_stale(figures.of(site)) == before.is_stale(figures.of(site))
+      and after.watches(basis(site, after.place), figures.of(site))
+  }
+
   if edit @paragraphs.first_where(it => it.id == id) is some(paragraph) {
     paragraph.write(text, basis(site, paragraph.place), figures.of(site))
   }
 }
 
 pub fn Writing.reread(edit self, id: Int, site: Site) {
+  spec edited = (old @paragraphs).find_where(it => it.id == id)
+  claim @differs_only_at(old self, edited)
+  claim if edited is some(at) {
+    (before, after) = ((old @paragraphs)[at], @paragraphs[at])
+    identical(after, Paragraph { ..before, readings: after.readings })
+      and not after.is_stale(figures.of(site))
+      and after.watches(basis(site, after.place), figures.of(site))
+  }
+
   if edit @paragraphs.first_where(it => it.id == id) is some(paragraph) {
     paragraph.reread(basis(site, paragraph.place), figures.of(site))
   }
@@ -92,6 +122,13 @@ pub fn Writing.reread(edit self, id: Int, site: Site) {
 
 // A finding can be emptied, but it always has its place.
 pub fn Writing.remove(edit self, id: Int) {
+  claim every it: Paragraph {
+    @paragraphs.has(it)
+      == ((old @paragraphs).has(it) and (it.id != id or it.place is :finding(_, _)))
+  }
+
+  claim identical(@sections, old @sections)
+
   @paragraphs.retain(it => it.id != id or it.place is :finding(_, _))
 }
 
@@ -112,6 +149,11 @@ pub fn Writing.rename_section(edit self, id: Int, title: Str) {
 
 // The generated sections stay, so a report can't leave out its table or a breach.
 pub fn Writing.remove_section(edit self, id: Int) {
+  claim every it in old @paragraphs { it.place == :section(id) or @paragraphs.has(it) }
+  claim if (old @sections).all_distinct(it => it.id) {
+    every it in old @sections { @sections.has(it) == (it.id != id or it.kind != :prose) }
+  }
+
   if not @sections.any(it => it.id == id and it.kind == :prose) { return }
   @sections.retain(it => it.id != id)
   @paragraphs.retain(it => it.place != :section(id))
