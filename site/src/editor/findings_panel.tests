@@ -37,3 +37,16 @@ test "worsening an old breach opens findings for it" {
     "Condition of approval. Plant a hedge.",
   ]
 }
+
+test "another story on the addition flags the rear findings, and the flag says why" {
+  tab = open_tab("/")
+  enter(tab, "Name of a new structure", "Loft")
+  enter(tab, "Loft height", "26")
+  enter(tab, "Loft from left", "11")
+  enter(tab, "Loft from front", "81.5")
+  expect tab.texts(css(".clause:has(.flagged) .clause-number")) == ["5.2", "5.3", "5.4", "5.5"]
+  expect tab.is_disabled("Mark final")
+  tab.click("Findings")
+  expect tab.texts(css(".flag li"))
+    == List.filled(4, "Rear setback, new work: 1 structure → 2 structures")
+}

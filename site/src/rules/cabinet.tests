@@ -41,3 +41,20 @@ test "an earlier paragraph's shorthand is watched from its next edit or rereadin
   site.plans.structures[0].depth = 3700
   expect readiness.flagged(site, writing).map(it => it.id) == [19]
 }
+
+test "findings saved before they watched the new work stay final, and watch it once reread" {
+  sample = samples.quince_lane()
+  var writing = copy sample.writing, site = sample.facts.site()
+  for edit paragraph in writing.paragraphs {
+    paragraph.readings.retain(it => not it.name.ends_with(".new_work"))
+  }
+
+  var report = Report(sample.details, sample.facts, writing)
+  report.mark_final()
+  expect read_file(write_file(report))?.is_final == true
+
+  id = writing.findings(:rear)[0].id
+  writing.reread(id, site)
+  site.plans.structures.push(plans.Structure { ..site.plans.new_work()[0], handle: "story" })
+  expect readiness.flagged(site, writing).map(it => it.id) == [id]
+}

@@ -14,7 +14,12 @@ pub data Figure { key name: Text, label: Text, value: Value }
 pub type Figures = Map<Text, Figure>
 
 // Each standard has these figures, as in "rear.sought".
-pub type Aspect = limit | existing | proposed | sought | relief | new_area
+pub type Aspect = limit | existing | proposed | sought | relief | new_area | new_work
+
+// Coverage belongs to the whole lot, so no structure is singled out for it.
+pub spec fn Aspect.applies_to(self, standard: Standard) -> Bool {
+  self != :new_work or standard != :coverage
+}
 
 pub spec fn Aspect.name_for(self, standard: Standard) -> Text {
   opaque
@@ -33,6 +38,7 @@ pub spec fn Aspect.words(self, site: Site, standard: Standard) -> Text {
     :sought => standard.show(compliance.sought(site, standard))
     :relief => standard.show(compliance.relief(site, standard))
     :new_area => units.built_area(compliance.new_area(site, standard))
+    :new_work => compliance.offenders(site, standard).size.with_noun("structure")
   }
 }
 
@@ -42,7 +48,9 @@ pub fn of(site: Site) -> Figures {
   // This holds whatever the structures are called.
   claim every standard: Standard {
     every aspect: Aspect {
-      result.get(aspect.name_for(standard))?.value.text == aspect.words(site, standard)
+      if aspect.applies_to(standard) {
+        result.get(aspect.name_for(standard))?.value.text == aspect.words(site, standard)
+      }
     }
   }
 
@@ -62,7 +70,9 @@ pub fn of(site: Site) -> Figures {
   spec of_structures = site.plans.structures.flat_map(structure => of_structure(site, structure))
   prove every standard: Standard {
     every aspect: Aspect {
-      any it in of_standards { it.name == aspect.name_for(standard) }
+      if aspect.applies_to(standard) {
+        any it in of_standards { it.name == aspect.name_for(standard) }
+      }
     }
   } by {
     prove of_standards.has(of_standard(site, standard)[Int(aspect)])
@@ -114,10 +124,10 @@ fn of_lot(site: Site) -> List<Figure> {
 }
 
 fn of_standard(site: Site, standard: Standard) -> List<Figure> {
-  claim result.size == Aspect.all.size
   claim every at, aspect in Aspect.all {
-    result[at].name == aspect.name_for(standard)
-      and result[at].value.text == aspect.words(site, standard)
+    if aspect.applies_to(standard) {
+      at < result.size and result[at].name == aspect.name_for(standard)
+    }
   }
 
   claim every it in result { is_right(site, it) and not is_a_lot_area(it.name) }
@@ -137,7 +147,8 @@ fn of_standard(site: Site, standard: Standard) -> List<Figure> {
     Figure("{standard.name}.{aspect}", "{standard.title}, {aspect}", standard.show(amount), exact)
   })
 
-  figures + [new_area(site, standard)]
+  if standard == :coverage { return figures + [new_area(site, standard)] }
+  figures + [new_area(site, standard), new_work(site, standard)]
 }
 
 // Coverage is the only standard whose figure is rounded.
@@ -148,6 +159,19 @@ fn unrounded(site: Site, structures: [Structure], standard: Standard) -> List<In
 fn new_area(site: Site, standard: Standard) -> Figure {
   name = "{standard.name}.new_area"
   built_area(name, "{standard.title}, new area", compliance.new_area(site, standard))
+}
+
+// Counts the structures that need the variance. Their handles stand behind the count, so that it's
+// a change if one takes another's place.
+fn new_work(site: Site, standard: Standard) -> Figure {
+  offenders = compliance.offenders(site, standard)
+  handles = offenders.map(it => it.handle).sorted().join(" ")
+  Figure(
+    "{standard.name}.new_work",
+    "{standard.title}, new work",
+    offenders.size.with_noun("structure"),
+    exact: handles.bytes.map(it => Int(it)),
+  )
 }
 
 fn of_structure(site: Site, structure: Structure) -> List<Figure> {

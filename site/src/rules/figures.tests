@@ -8,7 +8,7 @@ fn texts(structures: List<Structure>, prefix: Str) -> List<Text> {
 test "a standard's figures" {
   expect texts([house, wing], "rear.") == [
     "limit 25 ft", "existing 38 ft", "proposed 20 ft", "sought 20 ft", "relief 5 ft",
-    "new_area 100 sq ft",
+    "new_area 100 sq ft", "new_work 1 structure",
   ]
   expect texts([house, wing], "coverage.") == [
     "limit 30%", "existing 20%", "proposed 26%", "sought none", "relief 0%", "new_area 360 sq ft",

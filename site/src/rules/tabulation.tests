@@ -1,29 +1,7 @@
 // Compares the table and Existing breaches with a survey of a tiny lot, made one spot at a time.
-import ./code { District }
 import ./drawing
-import ./plans { Fate, Lot, Plans }
+import ./tiny_lot { Shape, site_of }
 import ./wording
-
-const district = District { name: "Tiny", front: 2, side: 2, rear: 2, height: 1, coverage: 3000 }
-
-// With so few sizes, structures often tie, touch and cover each other.
-type Step = Int where 0 <= it <= 3
-data Shape { fate: Fate, left: Step, front: Step, width: Step, depth: Step, height: Step }
-
-fn site_of(shapes: [Shape]) -> Site {
-  structures = List.filled_by(shapes.size, at => Structure {
-    handle: "s{at}",
-    name: "S{at}",
-    fate: shapes[at].fate,
-    left: shapes[at].left,
-    front: shapes[at].front,
-    width: shapes[at].width + 1,
-    depth: shapes[at].depth + 1,
-    height: shapes[at].height + 1,
-  })
-
-  Site { plans: Plans { lot: Lot { width: 5, depth: 5 }, structures }, district }
-}
 
 fn spots_under(it: Structure) -> List<Spot> {
   List.filled_by(it.width * it.depth, at => Spot {

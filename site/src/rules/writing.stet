@@ -4,7 +4,7 @@ import json { Json }
 import ./code { Criterion, Standard }
 import ./compliance
 import ./envelope { Site }
-import ./figures
+import ./figures { Aspect }
 import ./paragraph { Paragraph, Place }
 
 // Any kind but `prose` opens with matter that's generated from the measurements.
@@ -162,13 +162,65 @@ pub fn Writing.remove_section(edit self, id: Int) {
 // A finding argues for one particular breach, so it rests on that breach's measurements even if it
 // cites none. The same goes for a condition.
 fn basis(site: Site, place: Place) -> List<Text> {
+  claim result.is_empty() == (place is :section(_))
+
+  // The relief follows from the limit and the figure sought.
+  claim if place.standard() is some(own) {
+    every aspect: Aspect {
+      if aspect != :relief and aspect.applies_to(own) { result.has(aspect.name_for(own)) }
+    }
+  }
+
+  claim if place.standard() is some(own) {
+    every it in compliance.offenders(site, own) { has_place_and_size(result, it.handle) }
+  }
+
   standard = place.standard() else return []
-  var names = ["limit", "existing", "proposed", "new_area"].map(it => "{standard.name}.{it}")
+  var names =
+    ["limit", "existing", "proposed", "sought", "new_area"].map(it => "{standard.name}.{it}")
+  if standard != :coverage { names.push("{standard.name}.new_work") }
   for offender in compliance.offenders(site, standard) {
     names.append(["left", "front", "width", "depth", "height"].map(it => "{offender.handle}.{it}"))
   }
 
   names
+}
+
+spec fn has_place_and_size(names: [Text], handle: Str) -> Bool {
+  names.has("{handle}.left")
+    and names.has("{handle}.front")
+    and names.has("{handle}.width")
+    and names.has("{handle}.depth")
+    and names.has("{handle}.height")
+}
+
+// The board is never asked for one variance on findings that were argued for another. `write` and
+// `reread` each leave their paragraph watching its basis.
+pub proof fn unflagged_findings_argue_the_same_variance(
+  paragraph: Paragraph,
+  standard: Standard,
+  before: Site,
+  after: Site,
+) {
+  require paragraph.place.standard() == standard and paragraph.is_written()
+  require paragraph.watches(basis(before, paragraph.place), figures.of(before))
+  require not paragraph.is_flagged(figures.of(after))
+  claim after.district.limit(standard) == before.district.limit(standard)
+  claim compliance.sought(after, standard) == compliance.sought(before, standard)
+  claim compliance.relief(after, standard) == compliance.relief(before, standard)
+
+  prove every aspect: Aspect {
+    if aspect is :limit | :sought {
+      aspect.words(after, standard) == aspect.words(before, standard)
+    }
+  } by {
+    name = aspect.name_for(standard)
+    prove paragraph.relies_on(name, figures.of(before))
+    prove figures.of(after).get(name)?.value == figures.of(before).get(name)?.value
+  }
+
+  prove Aspect.limit.words(after, standard) == Aspect.limit.words(before, standard)
+  prove Aspect.sought.words(after, standard) == Aspect.sought.words(before, standard)
 }
 
 // No id is shared, no paragraph is without its section, and nothing that can't be removed is gone.

@@ -56,7 +56,9 @@ proof fn structures_keep_to_their_names(site: Site) {
 proof fn none_is_shadowed(site: Site, standards: [Figure], lot: [Figure], structures: [Figure]) {
   require every standard: Standard {
     every aspect: Aspect {
-      any it in standards { it.name == aspect.name_for(standard) }
+      if aspect.applies_to(standard) {
+        any it in standards { it.name == aspect.name_for(standard) }
+      }
     }
   }
 
@@ -68,7 +70,9 @@ proof fn none_is_shadowed(site: Site, standards: [Figure], lot: [Figure], struct
   spec all = standards + lot + structures
   claim every standard: Standard {
     every aspect: Aspect {
-      gives(all, aspect.name_for(standard), aspect.words(site, standard))
+      if aspect.applies_to(standard) {
+        gives(all, aspect.name_for(standard), aspect.words(site, standard))
+      }
     }
   }
 

@@ -1,0 +1,25 @@
+// Generated sites on a lot that's five spots each way.
+import ./code { District }
+import ./envelope { Site }
+import ./plans { Fate, Lot, Plans, Structure }
+
+const district = District { name: "Tiny", front: 2, side: 2, rear: 2, height: 1, coverage: 3000 }
+
+// With so few sizes, structures often tie, touch and cover each other.
+pub type Step = Int where 0 <= it <= 3
+pub data Shape { fate: Fate, left: Step, front: Step, width: Step, depth: Step, height: Step }
+
+pub fn site_of(shapes: [Shape]) -> Site {
+  structures = List.filled_by(shapes.size, at => Structure {
+    handle: "s{at}",
+    name: "S{at}",
+    fate: shapes[at].fate,
+    left: shapes[at].left,
+    front: shapes[at].front,
+    width: shapes[at].width + 1,
+    depth: shapes[at].depth + 1,
+    height: shapes[at].height + 1,
+  })
+
+  Site { plans: Plans { lot: Lot { width: 5, depth: 5 }, structures }, district }
+}

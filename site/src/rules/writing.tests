@@ -1,0 +1,88 @@
+// A finding is flagged when its breach changes, even if it cites nothing.
+import ./fixtures { house, site_with, wing }
+import ./plans { Fate, Structure }
+import ./readiness
+import ./tabulation
+import ./tiny_lot { Shape, site_of }
+import ./wording
+
+// This is 3 feet from the rear line, so it's nearer than any new work.
+const shed = Structure { ..house, handle: "shed", left: 4000, front: 8900, width: 1000, depth: 800 }
+
+// This is wholly in the rear yard.
+const studio = Structure { ..wing, handle: "studio", front: 8000, depth: 1000 }
+
+fn is_flagged_by(before: Site, after: Site, standard: Standard) -> Bool {
+  var writing = Writing()
+  writing.write(writing.findings(standard)[0].id, "It is modest.", before)
+  not readiness.flagged(after, writing).is_empty()
+}
+
+test "a survey that brings the line nearer flags the findings, though an old wall is nearer still" {
+  var resurveyed = site_with([Structure { ..shed, front: 8700 }, studio])
+  resurveyed.plans.lot.depth = 9800
+  expect is_flagged_by(site_with([shed, studio]), resurveyed, :rear)
+}
+
+test "a turret on the new work flags the height findings, though an old roof is higher still" {
+  standing: List<Structure> = [
+    Structure { ..house, height: 4000 },
+    Structure { ..wing, height: 3100 },
+  ]
+  turret = Structure { ..wing, handle: "turret", width: 500, depth: 500, height: 3900 }
+  expect is_flagged_by(site_with(standing), site_with(standing + [turret]), :height)
+}
+
+test "another story on new work in a yard flags that yard's findings" {
+  story = Structure { ..wing, handle: "story", height: 2800 }
+  expect is_flagged_by(site_with([house, wing]), site_with([house, wing, story]), :rear)
+}
+
+test "a change that leaves the breach as it was flags nothing" {
+  porch = Structure { ..wing, handle: "porch", front: 1000, depth: 1200 }
+  revised: List<Structure> = each(
+    [wing, studio, shed],
+    [house, Structure { ..wing, name: "Bedroom" }, studio, shed],
+    [house, studio, wing, shed],
+    [porch, house, wing, studio, shed],
+  )
+  expect not is_flagged_by(site_with([house, wing, studio, shed]), site_with(revised), :rear)
+}
+
+test "a story on what turns out to be standing already isn't the work that was argued" {
+  revised: List<Structure> = [
+    shed,
+    Structure { ..wing, fate: :kept },
+    Structure { ..wing, handle: "story", height: 2800 },
+  ]
+  expect is_flagged_by(site_with([shed, wing]), site_with(revised), :rear)
+}
+
+// Returns what the board is shown of a variance: its sentence, its figures and the work behind it.
+fn as_shown(site: Site, standard: Standard) -> (Text, Int?, Int, List<Structure>) {
+  row = tabulation.rows(site, standard)[0]
+  (wording.breach(site, standard), row.proposed, row.miss(), compliance.offenders(site, standard))
+}
+
+test "whatever changes a variance flags its findings" (
+  shapes: [Shape; 4],
+  other: Shape,
+  fate: Fate,
+) {
+  before = site_of(shapes)
+  var resurveyed = copy before
+  resurveyed.plans.lot = plans.Lot { width: 4, depth: 6 }
+  revisions = [
+    resurveyed,
+    site_of(shapes[..3]),
+    site_of(shapes[..] + [other]),
+    site_of(shapes[..3] + [other]),
+    site_of(shapes[..3] + [Shape { ..shapes[3], fate }, other]),
+  ]
+  for after in revisions {
+    for standard in compliance.standards_with(after, :variance) {
+      if as_shown(after, standard) == as_shown(before, standard) { continue }
+      expect is_flagged_by(before, after, standard)
+    }
+  }
+}
