@@ -35,6 +35,10 @@ pub live is_unreadable = @saved.is_unreadable
 pub live can_undo = @history.can_undo()
 pub live can_redo = @history.can_redo()
 
+// The claims about chapters and flags take it that the generated sections are there, and that no id
+// or handle is shared. Some handlers edit these lists directly.
+tested claim @report.writing.is_sound() and @report.facts.is_sound()
+
 pub fn change(make_change: fn(edit Cabinet), field: Str = "") {
   before = copy @saved.value
   var after = copy before

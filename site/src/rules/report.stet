@@ -63,6 +63,8 @@ pub fn Report.rewrite(edit self, writing: Writing) {
 }
 
 pub fn Report.describe(edit self, details: Details) {
+  claim identical(self, Report { ..old self, details: @details, is_final: @is_final })
+    and @details == details
   claim @is_final == (old @is_final and details == old @details)
 
   if details == @details { return }

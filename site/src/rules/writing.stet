@@ -134,6 +134,9 @@ pub fn Writing.remove(edit self, id: Int) {
 
 // The section goes just before the findings. Returns its id.
 pub fn Writing.add_section(edit self) -> Int {
+  claim every it in old @sections { it.id != result and @sections.has(it) }
+  claim (old @paragraphs).is_prefix_of(@paragraphs)
+
   id = (@sections.map(it => it.id).max() else 0) + 1
   position = @sections.find_where(it => it.kind == :findings) else @sections.size
   @sections.insert(position, Section { id, title: "New section", kind: :prose })
@@ -142,6 +145,8 @@ pub fn Writing.add_section(edit self) -> Int {
 }
 
 pub fn Writing.rename_section(edit self, id: Int, title: Str) {
+  claim identical(@paragraphs, old @paragraphs)
+
   for edit section in @sections {
     if section.id == id and not title.is_blank() { section.title = title.trim() }
   }
