@@ -39,6 +39,7 @@ fn relief(site: Site, standard: Standard) -> Text {
 // This opens a standard's findings.
 pub fn breach(site: Site, standard: Standard) -> Text {
   claim result.contains(" {standard.show(compliance.sought(site, standard))} ")
+  claim result.contains(" adds {units.built_area(compliance.new_area(site, standard))} ")
 
   sought = standard.show(compliance.sought(site, standard))
   area = units.built_area(compliance.new_area(site, standard))
