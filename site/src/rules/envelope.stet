@@ -78,6 +78,8 @@ pub fn Site.new_crossing(self, structure: Structure, standard: Standard) -> List
   }
 
   claim every piece in result { not piece.is_empty() }
+
+  // This gives other proofs a spot to point to.
   claim if result.first() is some(piece) { covers(result, Spot { x: piece.left, y: piece.front }) }
 
   as_tall = @plans.existing().filter(other => other.height >= structure.height)

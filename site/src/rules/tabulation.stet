@@ -76,6 +76,8 @@ pub fn rows(site: Site, standard: Standard) -> List<Row> {
 
   apart = compliance.reported_apart(site, standard)
   if apart.is_empty() { return [whole] }
+
+  // Both rows miss the standard.
   prove apart.has(apart[0]) and verdict == :variance
   prove not site.crossing(apart[0], standard).is_empty()
   prove compliance.relief(site, standard) > 0
@@ -110,10 +112,6 @@ pub proof fn old_breaches_are_never_hidden(
   spec own = measure(standing, standard, site.plans.lot) else 0
   claim any row in rows(site, standard) {
     row.verdict == :existing and row.miss() >= standard.miss(own, site.district.limit(standard))
-  }
-
-  if compliance.verdict(site, standard) == :variance {
-    prove compliance.reported_apart(site, standard).has(standing)
   }
 }
 

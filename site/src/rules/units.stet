@@ -52,10 +52,6 @@ fn unsigned(hundredths: Int) -> Text {
   whole = (hundredths / 100).with_commas()
   rest = hundredths % 100
   proof decimal_without_commas(hundredths / 100)
-  proof int_reads_back(hundredths / 100, 0)
-  proof int_reads_back(rest / 10, 0)
-  proof int_reads_back(rest, 2)
-  proof number_reads_back(rest, 2)
   if rest == 0 { return whole }
   if rest % 10 == 0 { "{whole}.{rest / 10}" } else { "{whole}.{rest.zero_pad(2)}" }
 }

@@ -49,10 +49,6 @@ pub fn Writing.findings(self, standard: Standard) -> List<Paragraph> {
     result.has(it) == (@paragraphs.has(it) and it.place is :finding(own, _) and own == standard)
   }
 
-  prove every it in @paragraphs {
-    if it.place is :finding(_, criterion) { Criterion.all.has(criterion) }
-  }
-
   Criterion.all.flat_map(criterion => @at(:finding(standard, criterion)))
 }
 
