@@ -8,7 +8,8 @@ import ./units
 
 part proofs/figures
 
-// `exact` has the numbers behind a rounded text, so that a change too small to show still counts.
+// `exact` has the numbers behind a rounded text or a count, so that a change which doesn't show is
+// still noticed.
 pub data Value is Json { text: Text, exact: List<Int> = [] }
 pub data Figure { key name: Text, label: Text, value: Value }
 pub type Figures = Map<Text, Figure>

@@ -29,6 +29,12 @@ test "the lot's figures, and a structure's" {
   ]
 }
 
+test "the variances that are cited leave out an old breach" {
+  expect texts([house], "report.") == ["variances no standard"]
+  expect texts([house, Structure { ..wing, height: 3001 }], "report.")
+    == ["variances the rear setback and height standards"]
+}
+
 test "a change too small to show is still a change" {
   before = of(site_with([house, Structure { ..wing, depth: 1801 }])).get("coverage.proposed")?.value
   after = of(site_with([house, Structure { ..wing, depth: 1802 }])).get("coverage.proposed")?.value
