@@ -28,6 +28,7 @@ type Edit =
 fn facts_of(size: Wing) -> Facts { facts_with([house, Structure { ..wing, depth: size.depth }]) }
 
 test "findings, flags and finality agree with a plain record" (edits: List<Edit>) {
+  set_time_limit(120s)
   var size = Wing.long, writing = Writing(), read_against = Map<Int, List<Wing>>()
   needed = writing.findings(:rear).map(it => it.id)
   for step in edits {

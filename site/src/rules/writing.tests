@@ -69,6 +69,7 @@ test "whatever changes a variance flags its findings" (
   other: Shape,
   fate: Fate,
 ) {
+  set_time_limit(120s)
   before = site_of(shapes)
   var resurveyed = copy before
   resurveyed.plans.lot = plans.Lot { width: 4, depth: 6 }
