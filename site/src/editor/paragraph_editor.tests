@@ -75,6 +75,26 @@ test "measurements in a planner's shorthand can be made references" {
   expect clauses(tab, 3)[0] == "The addition covers 648 sq ft and stands 23 ft from the rear line."
 }
 
+test "an old breach's shortfall, copied from the table, is flagged when it changes" {
+  tab = open_text()
+  text = "The house is 2.5 ft short of its side yard."
+  tab.type(first, text)
+  tab.click("Plans")
+  enter(tab, "House from left", "4")
+  expect tab.texts(css(".sheet .flagged")).has(text)
+}
+
+test "a distance over a lot line is flagged when it changes, however its sign is written" {
+  tab = open_tab("/")
+  enter(tab, "Garage from left", "52.25")
+  tab.click("Text")
+  text = each("It is at −1.25 ft.", "It is at -1.25 ft.", "It is 1.25 ft over.")
+  tab.type(first, text)
+  tab.click("Plans")
+  enter(tab, "Garage from left", "54")
+  expect tab.texts(css(".sheet .flagged")).has(text)
+}
+
 test "a decade and a word that begins like a unit get no hint and no flag" {
   tab = open_text()
   text = "Built in the 1920's on 12 Footings."
