@@ -1,5 +1,8 @@
 import ./fixtures { house, site_with, wing }
 import ./plans { Structure }
+import ./tabulation
+import ./tiny_lot { Shape, site_of }
+import ./wording
 
 fn first() -> Figures { figures.of(site_with([house, wing])) }
 
@@ -42,6 +45,22 @@ test "a broken reference can't be cleared by rereading" {
   without_wing = figures.of(site_with([house]))
   paragraph.reread([], without_wing)
   expect paragraph.is_flagged(without_wing) and paragraph.is_flagged(first())
+}
+
+test "any figure that's copied from the table is watched, under its own standard" (
+  shapes: [Shape; 4],
+) {
+  site = site_of(shapes)
+  now = figures.of(site)
+  for row in tabulation.all_rows(site) {
+    own = row.standard
+    cells = [own.show(row.limit), own.show(row.existing), own.show(row.proposed), wording.miss(row)]
+    for cell in cells.filter(it => it != "none" and it != "—") {
+      var paragraph = Paragraph { id: 1, place: :section(1) }
+      paragraph.write("It is {cell}.", [], now)
+      expect paragraph.readings.any(it => it.name.split('.').list().has(own.name))
+    }
+  }
 }
 
 // These are the forms that README.md lists, each with a figure that's in its unit.
