@@ -4,6 +4,7 @@ import ./code { Standard }
 import ./compliance
 import ./envelope { Site, measure }
 import ./plans { Structure, covered_area }
+import ./tabulation
 import ./units
 
 part proofs/figures
@@ -15,7 +16,15 @@ pub data Figure { key name: Text, label: Text, value: Value }
 pub type Figures = Map<Text, Figure>
 
 // Each standard has these figures, as in "rear.sought".
-pub type Aspect = limit | existing | proposed | sought | relief | new_area | new_work
+pub type Aspect =
+  | limit
+  | existing
+  | proposed
+  | sought
+  | relief
+  | existing_breach
+  | new_area
+  | new_work
 
 // Coverage belongs to the whole lot, so no structure is singled out for it.
 pub spec fn Aspect.applies_to(self, standard: Standard) -> Bool {
@@ -38,6 +47,7 @@ pub spec fn Aspect.words(self, site: Site, standard: Standard) -> Text {
     :proposed => standard.show(compliance.proposed(site, standard))
     :sought => standard.show(compliance.sought(site, standard))
     :relief => standard.show(compliance.relief(site, standard))
+    :existing_breach => standard.show(tabulation.existing_breach(site, standard))
     :new_area => units.built_area(compliance.new_area(site, standard))
     :new_work => compliance.offenders(site, standard).size.with_noun("structure")
   }
@@ -137,15 +147,18 @@ fn of_standard(site: Site, standard: Standard) -> List<Figure> {
   after = unrounded(site, site.plans.proposed(), standard)
   sought = compliance.sought(site, standard)
   asked = if sought is none { List<Int>() } else { after }
+  old_breach = tabulation.existing_breach(site, standard)
   rows: List<(Str, Int?, List<Int>)> = [
     ("limit", site.district.limit(standard), []),
     ("existing", compliance.existing(site, standard), before),
     ("proposed", compliance.proposed(site, standard), after),
     ("sought", sought, asked),
     ("relief", compliance.relief(site, standard), asked),
+    ("existing_breach", old_breach, if old_breach is none { [] } else { after }),
   ]
   figures = rows.map(((aspect, amount, exact)) => {
-    Figure("{standard.name}.{aspect}", "{standard.title}, {aspect}", standard.show(amount), exact)
+    label = "{standard.title}, {aspect.replace("_", " ")}"
+    Figure("{standard.name}.{aspect}", label, standard.show(amount), exact)
   })
 
   if standard == :coverage { return figures + [new_area(site, standard)] }

@@ -8,11 +8,17 @@ fn texts(structures: List<Structure>, prefix: Str) -> List<Text> {
 test "a standard's figures" {
   expect texts([house, wing], "rear.") == [
     "limit 25 ft", "existing 38 ft", "proposed 20 ft", "sought 20 ft", "relief 5 ft",
-    "new_area 100 sq ft", "new_work 1 structure",
+    "existing_breach none", "new_area 100 sq ft", "new_work 1 structure",
   ]
   expect texts([house, wing], "coverage.") == [
-    "limit 30%", "existing 20%", "proposed 26%", "sought none", "relief 0%", "new_area 360 sq ft",
+    "limit 30%", "existing 20%", "proposed 26%", "sought none", "relief 0%",
+    "existing_breach none", "new_area 360 sq ft",
   ]
+}
+
+test "an existing breach has the table's figure, alone or beside a variance" {
+  structures: List<Structure> = [house, Structure { ..wing, left: each(1000, 700, 100) }]
+  expect texts(structures, "left.").has("existing_breach 2 ft")
 }
 
 test "the lot's figures, and a structure's" {

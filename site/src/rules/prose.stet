@@ -49,8 +49,11 @@ pub fn references(text: Str) -> List<Text> {
   parse(text).filter_map(piece => if piece is :reference(name) { some(name) } else { none })
 }
 
+// Each comes with both signs, since a setback of −2 ft may be written as "-2 ft" or "2 ft over".
 pub fn typed_measurements(text: Str) -> List<Text> {
-  parse(text).filter_map(piece => if piece is :typed(_, usual) { some(usual) } else { none })
+  found =
+    parse(text).filter_map(piece => if piece is :typed(_, usual) { some(usual) } else { none })
+  found + found.map(usual => "−{usual}")
 }
 
 // Returns the text with a reference in place of the piece at `position`.

@@ -98,6 +98,16 @@ pub fn all_rows(site: Site) -> List<Row> {
   Standard.all.flat_map(standard => rows(site, standard))
 }
 
+// Returns how far the standard's existing breach is from the limit, if the table has one.
+pub fn existing_breach(site: Site, standard: Standard) -> Int? {
+  claim (result is none) == rows(site, standard).all(row => row.verdict != :existing)
+  claim every row in rows(site, standard) {
+    if row.verdict == :existing { result == row.miss() }
+  }
+
+  rows(site, standard).first_where(row => row.verdict == :existing)?.miss()
+}
+
 // Where the project leaves an old crossing alone, the table has an existing breach that's at least
 // as large, whatever else needs a variance.
 pub proof fn old_breaches_are_never_hidden(

@@ -165,10 +165,13 @@ pub fn Writing.remove_section(edit self, id: Int) {
 fn basis(site: Site, place: Place) -> List<Text> {
   claim result.is_empty() == (place is :section(_))
 
-  // The relief follows from the limit and the figure sought.
+  // The relief follows from the limit and the figure sought, and an existing breach is no part of
+  // the variance.
   claim if place.standard() is some(own) {
     every aspect: Aspect {
-      if aspect != :relief and aspect.applies_to(own) { result.has(aspect.name_for(own)) }
+      if aspect != :relief and aspect != :existing_breach and aspect.applies_to(own) {
+        result.has(aspect.name_for(own))
+      }
     }
   }
 
