@@ -95,6 +95,16 @@ test "a distance over a lot line is flagged when it changes, however its sign is
   expect tab.texts(css(".sheet .flagged")).has(text)
 }
 
+test "the depth in a size such as 24'x31.5' can be cited, and is flagged by a revision" {
+  tab = open_text()
+  tab.type(first, "It is 24'x31.5'.")
+  tab.click("Apply plans B")
+  expect tab.texts(css(".sheet .flagged")).has("It is 24'x31.5'.")
+  tab.click("Plans A")
+  tab.click("Cite @addition.depth")
+  expect clauses(tab, 3)[0] == "It is 24'x 31.5 ft."
+}
+
 test "a decade and a word that begins like a unit get no hint and no flag" {
   tab = open_text()
   text = "Built in the 1920's on 12 Footings."

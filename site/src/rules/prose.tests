@@ -10,6 +10,7 @@ test "typed measurements are recognized however they're spelled" {
   expect parse("12.50 feet") == [:typed("12.50 feet", "12.5 ft")]
   expect parse("20-foot") == [:typed("20-foot", "20 ft")]
   expect parse("6000 square feet") == [:typed("6000 square feet", "6,000 sq ft")]
+  expect parse(".5 ft") == [:typed(".5 ft", "0.5 ft")]
   expect parse("30.0%") == [:typed("30.0%", "30%")]
 }
 
