@@ -1,3 +1,5 @@
+import ./units
+
 expect parse("") == []
 
 expect parse("It is @rear.proposed.")
@@ -12,6 +14,24 @@ test "typed measurements are recognized however they're spelled" {
   expect parse("6000 square feet") == [:typed("6000 square feet", "6,000 sq ft")]
   expect parse(".5 ft") == [:typed(".5 ft", "0.5 ft")]
   expect parse("30.0%") == [:typed("30.0%", "30%")]
+}
+
+test "a number is read whole or not at all, whatever comes before it" (hundredths: u16) {
+  for amount in [hundredths % 100, hundredths] {
+    usual = units.feet(amount)
+    written = if usual.starts_with("0.") { usual[1..] } else { usual[..] }
+    for lead in ["", "about ", "(", "−", "24x", "24.5X", "24'x", "24′x", "24 x", "24×"] {
+      text = "{lead}{written}"
+      pieces = parse(text)
+      expect pieces.last() == Piece.typed(written, usual)
+      expect references(link(text, pieces.size - 1, "a.b")) == ["a.b"]
+    }
+
+    for word in ["R", "box", "R1,"] { expect typed_measurements("{word}{usual}").is_empty() }
+    for stop in ["So.", "so...", "so,"] {
+      expect parse("{stop}{usual}") == [:words(stop), :typed(usual, usual)]
+    }
+  }
 }
 
 test "other numbers are only words" {
@@ -37,8 +57,22 @@ test "citing an abbreviation keeps its last dot only where that ends the sentenc
 
 // A saved report stays final only while its references are found as they were when it was saved.
 test "no measurement hides a reference or makes one" (picks: [u8; 12]) {
-  hooks = ["@", "@a.b", "7", "7'", "7’", "7 s.f.", "7\u{a0}SQ.FT.", "7 sf", "7%", ".", " ", "é"]
-  text = picks.map(pick => hooks[pick % 12]).join("")
+  hooks = [
+    "@",
+    "@a.b",
+    "7",
+    "7'",
+    "7’",
+    "7 s.f.",
+    "7\u{a0}SQ.FT.",
+    "7 sf",
+    "7%",
+    ".",
+    " ",
+    "é",
+    "x",
+  ]
+  text = picks.map(pick => hooks[pick % 13]).join("")
   var expected = List<Text>()
   for at, byte in text.bytes {
     if byte != '@' or (at > 0 and name_letters.has(text[at - 1])) { continue }
