@@ -63,7 +63,9 @@ pub fn link(text: Str, position: Int, name: Str) -> Text {
 
   // The last dot of "756 s.f." may be the sentence's full stop too, and then it has to stay.
   stop = if sources[position].ends_with(".") and follows_full_stop(rest) { "." } else { "" }
-  "{sources[..position].join("")}@{name}{stop}{after_reference(rest)}"
+  before = sources[..position].join("")
+  gap = if ends_in(before, name_letters) { " " } else { "" }
+  "{before}{gap}@{name}{stop}{after_reference(rest)}"
 }
 
 // A dot is taken to end its sentence if it ends the line, or if the next word has a capital.
@@ -79,16 +81,32 @@ pub fn after_reference(text: Str) -> Text {
 
 // Nothing begins in the middle of a word, so an email address isn't a reference.
 fn piece_at(text: Str, at: Int) -> Piece? {
-  if at > 0 and name_letters.has(text[at - 1]) { return none }
-  if text[at].is_digit() { return typed_measurement(text[at..]) }
-  if text[at] != '@' { return none }
+  if begins_number(text, at) { return typed_measurement(text[at..]) }
+  if text[at] != '@' or ends_in(text.bytes[..at], name_letters) { return none }
   name = joined_runs(text[at + 1..], name_letters, ".")
   if name.is_empty() { none } else { Piece.reference(name) }
 }
 
+fn ends_in(text: [u8], letters: AsciiSet) -> Bool { letters.has(text.last() else return false) }
+
+// A number may begin with its point, or follow the x of "24x31.5". It's never the end of another.
+fn begins_number(text: [u8], at: Int) -> Bool {
+  has_point = text[at] == '.'
+  if not digits.has(text.get(at + Int(has_point)) else return false) { return false }
+  if at == 0 { return true }
+  earlier = text[..at - 1]
+  match text[at - 1] {
+    'x' | 'X' => ends_in(earlier, digits) or not ends_in(earlier, name_letters)
+    '.' | ',' => not has_point and not ends_in(earlier, digits)
+    else => not name_letters.has(text[at - 1])
+  }
+}
+
 fn typed_measurement(text: Str) -> Piece? {
-  number = joined_runs(text, digits, ".,")
-  (unit, rest) = try read_unit(text[number.size..])
+  from_digits = text.trim_prefix(".")
+  runs = joined_runs(from_digits, digits, ".,")
+  (unit, rest) = try read_unit(from_digits[runs.size..])
+  number = if text.starts_with(".") { "0.{runs}" } else { runs }
   usual = number.replace(",", "").without_trailing_zeros().with_commas()
   Piece.typed(text[..text.size - rest.size], "{usual}{unit}")
 }
