@@ -50,4 +50,7 @@
 
 @media print {
   .drawing button { display: none; }
+
+  /* Paper has the whole lot, whatever part of it the screen is zoomed in on. */
+  .drawing .zoomable-picture { scale: none !important; translate: none !important; transition: none !important; }
 }
