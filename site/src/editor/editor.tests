@@ -12,6 +12,13 @@ test "another district brings its own limits and verdicts" {
   expect clauses(tab, 1) == ["The lot is zoned M-1 Millrace. The project needs no variance."]
 }
 
+test "a double click deletes one district" {
+  tab = open_tab("/")
+  tab.click("Code")
+  tab.double_click("Delete R-2 Orchard")
+  expect tab.is_visible("Zone the lot M-1 Millrace")
+}
+
 test "a new district can have every limit amended" {
   tab = open_tab("/")
   tab.click("Code")

@@ -31,3 +31,10 @@ test "a new revision is recorded with what it changed, and can be withdrawn" {
   tab.click("Withdraw")
   expect clauses(tab, 7).size == 3 and tab.value("Lot width") == "64"
 }
+
+test "a double click withdraws one set of plans" {
+  tab = open_tab("/")
+  tab.click("Plans C")
+  tab.double_click("Withdraw")
+  expect tab.texts(css(".plan-sets .segmented button")) == ["A", "B"]
+}
