@@ -1,4 +1,4 @@
-import test_tabs { open_tab, role }
+import test_tabs { open_tab, role, wait }
 import ./reading { enter }
 
 with test_tabs
@@ -11,6 +11,31 @@ test "a change can be undone and redone, and outlasts a reload" {
   tab.press_in("Redo", "ctrl+shift+z")
   tab.reload()
   expect tab.value("Lot width") == "70"
+}
+
+test "a double click on any button makes at most one change, unless it adds a blank" {
+  set_time_limit(180s)
+  (plans, panel) = each(("C", "Plans"), ("A", "Code"), ("B", "Text"), ("B", "Findings"))
+  tab = open_tab("/")
+  tab.click("Plans {plans}")
+  tab.reload()
+  tab.click(role(:tab, panel))
+
+  // The screen lists each control in brackets, with its state if it's chosen or disabled.
+  labels = tab.screen().split('[').list()[1..].map(it => "{it.cut(']').0}")
+  expect labels.has("New revision")
+  for label in labels {
+    button = role(:button, label)
+    if label.starts_with("Add ") or label is "Cases" | "Print" or tab.count(button) == 0 {
+      continue
+    }
+
+    tab.double_click(button)
+    wait(1s)
+    if tab.is_enabled("Undo") { tab.click("Undo") }
+    expect (label, tab.is_disabled("Undo")) == (label, true)
+    tab.click(role(:tab, panel))
+  }
 }
 
 test "two tabs keep each other's changes, and neither can undo the other's" {
