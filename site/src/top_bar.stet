@@ -2,6 +2,7 @@ import icons { Icon }
 import ./case_menu { CaseMenu }
 import ./desk
 import ./navigation
+import ./once_button { OnceButton }
 
 pub view TopBar() {
   <header class="top-bar dark">
@@ -48,12 +49,11 @@ view Finality() {
     </button>
   }
 
-  // The second half of a double click would take back the first.
-  <button
+  <OnceButton
     class.primary={not desk.report.is_final}
     disabled={not desk.is_ready}
-    on.click={if event.click_count <= 1 { desk.set_final(not desk.report.is_final) }}
+    on.press={desk.set_final(not desk.report.is_final)}
   >
     if desk.report.is_final { "Reopen" } else { "Mark final" }
-  </button>
+  </OnceButton>
 }

@@ -1,6 +1,7 @@
 // The districts of the code, and which of them the lot is in.
 import icons { Icon }
 import ../desk
+import ../once_button { OnceButton }
 import ../rules/code { District }
 import ../rules/units
 import ./amount_field { AmountField }
@@ -46,13 +47,13 @@ view DistrictCard(at: Size, district: District) {
       if @is_zoned {
         <span class="badge primary">"This lot"</span>
       } else {
-        <button
+        <OnceButton
           class="ghost icon small"
           aria-label="Delete {@name}"
-          on.click={desk.revise(it => it.remove_district(at))}
+          on.press={desk.revise(it => it.remove_district(at))}
         >
           <Icon name={icons.trash_2}/>
-        </button>
+        </OnceButton>
       }
     </div>
     <div class="amounts">

@@ -2,6 +2,7 @@
 import icons { Icon }
 import ../desk
 import ../navigation
+import ../once_button { OnceButton }
 import ../rules/facts { letter }
 import ../rules/revision
 
@@ -29,9 +30,9 @@ pub view PlanSets() {
         </button>
       }
     </div>
-    <button class="ghost small" on.click={start_revision()}>
+    <OnceButton class="new-revision ghost small" on.press={start_revision()}>
       <Icon name={icons.plus}/>"New revision"
-    </button>
+    </OnceButton>
   </div>
   if in_force + 1 < count { <LaterPlans at={in_force + 1}/> }
 }
@@ -42,7 +43,9 @@ view LaterPlans(at: Size) {
       <b>"Revised plans {letter(at)} are on file. "</b>
       <span>"{revision.consequences(desk.report, at).join(". ")}."</span>
     </p>
-    <button class="small" on.click={put_in_force(at)}>"Apply plans {letter(at)}"</button>
+    <OnceButton class="apply small" on.press={put_in_force(at)}>
+      "Apply plans {letter(at)}"
+    </OnceButton>
   </div>
 }
 
@@ -60,9 +63,9 @@ pub view PlansNote() {
         on.input={desk.revise(it => it.plan_sets[at].note = value, field: "note")}
       />
       if at > 0 and at == sets.size - 1 {
-        <button class="ghost small" on.click={desk.revise(it => it.withdraw_latest())}>
+        <OnceButton class="ghost small" on.press={desk.revise(it => it.withdraw_latest())}>
           "Withdraw"
-        </button>
+        </OnceButton>
       }
     </header>
   </section>
