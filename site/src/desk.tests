@@ -46,6 +46,15 @@ test "two tabs keep each other's changes, and neither can undo the other's" {
   expect first.is_disabled("Undo")
 }
 
+test "a half-entered width doesn't go to the case that another tab opens" {
+  (first, second) = (open_tab("/"), open_tab("/"))
+  first.type("Lot width", "70")
+  second.click("Cases")
+  second.click("3 Tannery Row")
+  first.press("enter")
+  expect second.value("Lot width") == "45"
+}
+
 test "damaged storage is reported" {
   tab = open_tab("/")
   tab.store(:unsent, "cabinet", `{"reports":[],"open":0}`)
