@@ -55,6 +55,34 @@ test "a half-entered width doesn't go to the case that another tab opens" {
   expect second.value("Lot width") == "45"
 }
 
+test "no half-made entry outlasts the case, the plans or the district that it was for" {
+  set_time_limit(120s)
+  other_case = "Cases > 3 Tannery Row"
+  (panel, field, presses) = each(
+    ("Plans", "Name of structure 1", "Plans B"),
+    ("Plans", "Addition height", "New revision"),
+    ("Plans", "Lot depth", "Case > Delete case > Delete"),
+    ("Code", "R-1 Village min rear", other_case),
+    ("Code", "R-2 Orchard min rear", "Code > Delete R-2 Orchard"),
+    ("Text", "Title of Analysis", other_case),
+  )
+  (first, second) = (open_tab("/"), open_tab("/"))
+  first.click(role(:tab, panel))
+  first.type(field, "7")
+  for target in presses.split_text(" > ") { second.click(target) }
+  before = second.stored(:unsent, "cabinet")
+  first.focus("Print")
+  expect before is not none and first.stored(:unsent, "cabinet") == before
+}
+
+test "a half-made entry outlasts another tab's change to the same plans" {
+  (first, second) = (open_tab("/"), open_tab("/"))
+  first.type("Lot width", "70")
+  enter(second, "Lot depth", "120")
+  first.press("enter")
+  expect second.value("Lot width") == "70"
+}
+
 test "damaged storage is reported" {
   tab = open_tab("/")
   tab.store(:unsent, "cabinet", `{"reports":[],"open":0}`)
