@@ -12,7 +12,9 @@ pub view CodePanel() {
     <p class="hint">
       "Pick the lot's district, or amend its limits. Each case has its own copy of the code, so this alters no other report."
     </p>
-    for at, district in desk.report.facts.districts key at {
+    // A deletion moves the districts up, so it mustn't leave a half-made entry where it was.
+    districts = desk.report.facts.districts
+    for at, district in districts key (at, districts.size) {
       <DistrictCard at={at} district={district}/>
     }
     <button on.click={desk.revise(it => it.add_district())}>

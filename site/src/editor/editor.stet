@@ -26,10 +26,16 @@ pub view Editor() {
       }
     }
   </tabs.Tabs>
-  <tabs.Panel id="panels" class="panel" key={navigation.panel}>
+
+  // The keys drop a half-made entry once its field would stand for another case or other plans.
+  <tabs.Panel
+    id="panels"
+    class="panel"
+    key={(navigation.panel, desk.cases.open, desk.cases.reports.size)}
+  >
     match navigation.panel {
       :case => <CasePanel/>
-      :plans => <PlansPanel/>
+      :plans => <PlansPanel key={desk.report.facts.in_force}/>
       :code => <CodePanel/>
       :text => <TextPanel/>
       :findings => <FindingsPanel/>
