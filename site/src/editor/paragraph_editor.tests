@@ -132,3 +132,13 @@ test "a run of typing is one step to undo, and so is a deletion" {
   tab.click("Undo")
   expect clauses(tab, 3).size == 3
 }
+
+test "Undo brings back words that were typed and then wiped out" {
+  tab = open_text()
+  tab.type(first, "My case.")
+  tab.press("ctrl+a")
+  tab.press(each("backspace", "x"))
+  tab.click("Plans")
+  tab.click("Undo")
+  expect clauses(tab, 3)[0] == "My case."
+}
