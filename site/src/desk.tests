@@ -13,6 +13,29 @@ test "a change can be undone and redone, and outlasts a reload" {
   expect tab.value("Lot width") == "70"
 }
 
+test "typing over a selection is a step of its own, in every field that saves each key" {
+  set_time_limit(120s)
+  tab = open_tab("/")
+  fields = [
+    ("Case", "Address"),
+    ("Case", "Project"),
+    ("Case", "Applicant"),
+    ("Case", "Case number"),
+    ("Case", "Prepared by"),
+    ("Plans", "Note on these plans"),
+    ("Text", "Analysis, paragraph 1"),
+    ("Findings", "Rear setback, hardship"),
+    ("Findings", "Rear setback, condition 1"),
+  ]
+  for (panel, field) in fields {
+    tab.click(role(:tab, panel))
+    tab.type(field, "Mine")
+    tab.type(field, "oops")
+    tab.click("Undo")
+    expect tab.value(field) == "Mine"
+  }
+}
+
 test "a double click on any button makes at most one change, unless it adds a blank" {
   set_time_limit(180s)
   (plans, panel) = each(("C", "Plans"), ("A", "Code"), ("B", "Text"), ("B", "Findings"))
