@@ -23,7 +23,11 @@ view Page() {
     }
   }
 
-  <div class="page" on.keydown={press(event)}>
+  <div
+    class="page"
+    on.keydown={press(event)}
+    on.beforeinput={if event.selection is some((from, to)) and from < to { desk.end_typing() }}
+  >
     <TopBar/>
     if desk.is_unreadable {
       <p class="alert warning" role="alert">

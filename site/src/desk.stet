@@ -50,6 +50,9 @@ pub fn change(make_change: fn(edit Cabinet), field: Str = "") {
   @saved.set(after)
 }
 
+// Typing over a selection begins a new step, or Undo couldn't bring back what it replaced.
+pub fn end_typing() { @typing_in = "" }
+
 fn change_report(make_change: fn(edit Report), field: Str = "") {
   was_final = @report.is_final
   change(it => make_change(edit it.report()), field: field)

@@ -125,7 +125,7 @@ test "a run of typing is one step to undo, and so is a deletion" {
   tab.click("Add a paragraph to Analysis")
   expect tab.is_focused("Analysis, paragraph 4")
   tab.type("Analysis, paragraph 4", "One")
-  tab.type("Analysis, paragraph 4", "One more")
+  for key in ["space", "m", "o", "r", "e"] { tab.press(key) }
   tab.click("Delete Analysis, paragraph 4")
   tab.click("Undo")
   expect clauses(tab, 3)[3] == "One more"
