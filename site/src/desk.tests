@@ -1,4 +1,4 @@
-import test_tabs { open_tab, role, wait }
+import test_tabs { css, open_tab, role, wait }
 import ./reading { enter }
 
 with test_tabs
@@ -11,6 +11,16 @@ test "a change can be undone and redone, and outlasts a reload" {
   tab.press_in("Redo", "ctrl+shift+z")
   tab.reload()
   expect tab.value("Lot width") == "70"
+}
+
+test "Redo shows the case that it changes" {
+  tab = open_tab("/")
+  enter(tab, "Lot width", "70")
+  tab.click("Cases")
+  tab.click("3 Tannery Row")
+  tab.click("Undo")
+  tab.click("Redo")
+  expect tab.texts(css("h1")) == ["14 Quince Lane"] and tab.value("Lot width") == "70"
 }
 
 test "typing over a selection is a step of its own, in every field that saves each key" {
