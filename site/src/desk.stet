@@ -99,12 +99,12 @@ pub fn open_case(position: Size) { show(Cabinet { ..@cases, open: position }) }
 
 pub fn step_back() {
   var cabinet = copy @saved.value
-  if @history.undo(edit cabinet) { show(cabinet) }
+  if @history.undo(edit cabinet) { show(cabinet.open_at_change(@cases)) }
 }
 
 pub fn step_forward() {
   var cabinet = copy @saved.value
-  if @history.redo(edit cabinet) { show(cabinet) }
+  if @history.redo(edit cabinet) { show(cabinet.open_at_change(@cases)) }
 }
 
 fn show(cabinet: Cabinet) {

@@ -36,6 +36,16 @@ pub fn Cabinet.remove_open(edit self) {
   _ = @reports.remove(position)
 }
 
+// Undo and Redo never change a case out of sight.
+pub fn Cabinet.open_at_change(self, before: Cabinet) -> Cabinet {
+  claim identical(result.reports, @reports)
+  claim if @reports.size == before.reports.size and @reports != before.reports {
+    @reports[result.open] != before.reports[result.open]
+  }
+
+  self
+}
+
 pub fn write_file(report: Report) -> Text { json.encode(report) }
 
 // A file may have been edited by hand, so this refuses one that the editor couldn't have written.
