@@ -43,6 +43,11 @@ pub fn Cabinet.open_at_change(self, before: Cabinet) -> Cabinet {
     @reports[result.open] != before.reports[result.open]
   }
 
+  if @reports.size != before.reports.size { return self }
+  for at, report in @reports {
+    if report != before.reports[at] { return Cabinet { ..self, open: at } }
+  }
+
   self
 }
 
