@@ -19,6 +19,15 @@ test "@ offers figures, and the one that's picked is live in the report" {
   expect tab.value(first) == "It is @garage.height" and clauses(tab, 3)[0] == "It is 13 ft"
 }
 
+test "Tab after mending a reference leaves it mended" {
+  tab = open_text()
+  tab.type(first, "It is @rear.prposed away.")
+  for _ in "posed away.".bytes { tab.press("left") }
+  tab.press("o")
+  tab.press("tab")
+  expect clauses(tab, 3)[0] == "It is 18.5 ft away."
+}
+
 test "a flag says what changed, outlasts typing and a reload, and goes on rereading" {
   tab = open_tab("/")
   enter(tab, "House from left", "6")
