@@ -28,6 +28,19 @@ test "Tab after mending a reference leaves it mended" {
   expect clauses(tab, 3)[0] == "It is 18.5 ft away."
 }
 
+test "a reference can be mended at any of its letters" {
+  set_time_limit(120s)
+  tab = open_text()
+  name = "lot.area"
+  for at in 0..name.size {
+    tab.type(first, "@{name[..at]}{name[at + 1..]}.")
+    for _ in at..name.size { tab.press("left") }
+    tab.press(name[at..at + 1])
+    tab.press("tab")
+    expect tab.value(first) == "@lot.area."
+  }
+}
+
 test "a flag says what changed, outlasts typing and a reload, and goes on rereading" {
   tab = open_tab("/")
   enter(tab, "House from left", "6")
