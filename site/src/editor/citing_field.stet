@@ -13,10 +13,22 @@ fn figures_matching(word: Str) -> List<Figure> {
   found.sorted_by(it => (it.name != word, not it.name.starts_with(word)))
 }
 
+// The caret is in the middle of a figure's name, so there's nothing to complete.
+fn is_within_a_reference(typed: combobox.Word) -> Bool {
+  prose.parse("@{typed.word}{typed.after}")[0] is :reference(name)
+    and name.size > typed.word.size
+    and desk.now.has(name)
+}
+
 pub view CitingField(paragraph: Paragraph, label: Str, placeholder: Str) {
   var caret = 0
   live mention = combobox.word_at(paragraph.text, @caret, "@")
-  live offered = if @mention is some(typed) { figures_matching(typed.word) } else { [] }
+  live offered = if @mention is some(typed) and not is_within_a_reference(typed) {
+    figures_matching(typed.word)
+  } else {
+    []
+  }
+
   live list = combobox.choices(@offered, mode: :in_text, on.pick: cite(value))
 
   fn cite(figure: Figure) {
