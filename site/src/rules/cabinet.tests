@@ -42,14 +42,28 @@ test "an earlier paragraph's shorthand is watched from its next edit or rereadin
   expect readiness.flagged(site, writing).map(it => it.id) == [19]
 }
 
-test "findings saved before they watched the new work stay final, and watch it once reread" {
+// This is a sample as it was saved before findings watched the new work.
+fn earlier_report() -> Report {
   sample = samples.quince_lane()
-  var writing = copy sample.writing, site = sample.facts.site()
+  var writing = copy sample.writing
   for edit paragraph in writing.paragraphs {
     paragraph.readings.retain(it => not it.name.ends_with(".new_work"))
   }
 
-  var report = Report(sample.details, sample.facts, writing)
+  Report(sample.details, sample.facts, writing)
+}
+
+test "another story flags findings that were saved before they watched the new work" {
+  var report = earlier_report(), facts = earlier_report().facts
+  story = plans.Structure { ..facts.plans().new_work()[0], handle: "story", height: 26_00 }
+  facts.plans().structures.push(story)
+  report.revise(facts)
+  expect readiness.flagged(facts.site(), report.writing) == report.writing.about(:rear)
+}
+
+test "findings saved before they watched the new work stay final, and watch it once reread" {
+  var report = earlier_report()
+  var writing = copy report.writing, site = report.facts.site()
   report.mark_final()
   expect read_file(write_file(report))?.is_final == true
 
