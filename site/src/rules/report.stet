@@ -48,6 +48,9 @@ pub fn Report.revise(edit self, facts: Facts) {
   claim identical(@writing, old @writing) and @facts == facts
   claim @is_final == (old @is_final and facts == old @facts)
 
+  // This holds whichever version of the editor saved the findings.
+  claim if facts != old @facts { @writing.watches_breaches(old @facts.site()) }
+
   if facts == @facts { return }
   @is_final = false
   @facts = facts

@@ -190,6 +190,16 @@ fn basis(site: Site, place: Place) -> List<Text> {
   names
 }
 
+// Each written finding or condition holds all of its breach's figures, unless it's flagged already.
+pub spec fn Writing.watches_breaches(self, site: Site) -> Bool {
+  now = figures.of(site)
+  every it in @paragraphs {
+    if it.is_written() and not it.is_stale(now) {
+      every name in basis(site, it.place) { it.relies_on(name, now) }
+    }
+  }
+}
+
 spec fn has_place_and_size(names: [Text], handle: Str) -> Bool {
   names.has("{handle}.left")
     and names.has("{handle}.front")
