@@ -111,6 +111,25 @@ pub fn Paragraph.write(edit self, text: Str, basis: [Text], now: Figures) {
   @readings = stale + @readings
 }
 
+// Nothing differs but that more of today's figures are recorded, so no flag differs today.
+pub spec fn Paragraph.only_watches_more(self, before: Paragraph, now: Figures) -> Bool {
+  identical(self, Paragraph { ..before, readings: @readings })
+    and before.readings.is_prefix_of(@readings)
+    and @is_stale(now) == before.is_stale(now)
+}
+
+// An earlier version recorded less of `basis`. If the rest is unchanged, today's figures stand in.
+pub fn Paragraph.catch_up(edit self, basis: [Text], now: Figures) {
+  claim @only_watches_more(old self, now)
+  claim if @is_written() and not @is_stale(now) {
+    every name in basis { @relies_on(name, now) }
+  }
+
+  if not @is_written() or @is_stale(now) { return }
+  missing = basis.filter(name => @readings.all(it => it.name != name))
+  @readings.append(missing.map(name => Reading { name, value: value_of(name, now) }))
+}
+
 // A measurement that was typed out may have been copied from any figure that reads the same.
 fn typed_matches(text: Str, now: Figures) -> List<Text> {
   claim every _, figure in now {

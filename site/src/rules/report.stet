@@ -45,7 +45,7 @@ pub fn Report.reopen(edit self) { @is_final = false }
 
 // This and the two below return a final report to draft, if they change anything.
 pub fn Report.revise(edit self, facts: Facts) {
-  claim identical(@writing, old @writing) and @facts == facts
+  claim @writing.only_watches_more(old @writing, old @facts.site()) and @facts == facts
   claim @is_final == (old @is_final and facts == old @facts)
 
   // This holds whichever version of the editor saved the findings.
@@ -53,6 +53,7 @@ pub fn Report.revise(edit self, facts: Facts) {
 
   if facts == @facts { return }
   @is_final = false
+  @writing.catch_up(@facts.site())
   @facts = facts
 }
 

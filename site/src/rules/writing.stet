@@ -116,6 +116,22 @@ pub fn Writing.reread(edit self, id: Int, site: Site) {
   }
 }
 
+pub spec fn Writing.only_watches_more(self, before: Writing, site: Site) -> Bool {
+  identical(@sections, before.sections)
+    and @paragraphs.size == before.paragraphs.size
+    and every at, it in before.paragraphs {
+      @paragraphs[at].only_watches_more(it, figures.of(site))
+    }
+}
+
+// Has findings that an earlier version saved watch all that they would if they were written today.
+pub fn Writing.catch_up(edit self, site: Site) {
+  claim @only_watches_more(old self, site) and @watches_breaches(site)
+
+  now = figures.of(site)
+  for edit paragraph in @paragraphs { paragraph.catch_up(basis(site, paragraph.place), now) }
+}
+
 // A finding can be emptied, but it always has its place.
 pub fn Writing.remove(edit self, id: Int) {
   claim every it: Paragraph {
