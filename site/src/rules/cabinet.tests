@@ -20,6 +20,22 @@ test "a file that breaks the editor's rules is refused" {
   expect read_file(write_file(samples.tannery_row()).replace(part, forged)) is none
 }
 
+test "a file is refused if it has a paragraph that would be neither printed nor editable" {
+  sample = samples.tannery_row()
+  for section in sample.writing.sections {
+    var writing = copy sample.writing
+    _ = writing.add(:section(section.id))
+    file = write_file(Report(sample.details, sample.facts, writing))
+    expect (read_file(file) is none) == (section.kind == :findings)
+  }
+}
+
+test "a file is refused if it leaves no id for the next paragraph or section" {
+  text = write_file(samples.tannery_row())
+  (id, next) = each((`"id":19`, `,"place"`), (`"id":7`, `,"title"`))
+  expect read_file(text.replace("{id}{next}", "\"id\":{Int.max_value()}{next}")) is none
+}
+
 test "an earlier file opens as it was, final or draft" {
   text = earlier_file.utf8_lossy()
     .trim()
