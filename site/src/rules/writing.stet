@@ -255,6 +255,21 @@ pub proof fn unflagged_findings_argue_the_same_variance(
 
 // No id is shared, no paragraph is without its section, and nothing that can't be removed is gone.
 pub fn Writing.is_sound(self) -> Bool {
+  // `document.chapters` prints only the paragraphs that are in such a section.
+  claim if result {
+    every it in @paragraphs {
+      if it.place is :section(id) {
+        any section in @sections { section.id == id and section.kind != :findings }
+      }
+    }
+  }
+
+  // There's room for the next id.
+  claim if result {
+    (every it in @paragraphs { it.id < Int.max_value() })
+      and every it in @sections { it.id < Int.max_value() }
+  }
+
   section_ids = Set.of(@sections.map(it => it.id))
   blank = Writing()
   section_ids.size == @sections.size
