@@ -270,13 +270,17 @@ pub fn Writing.is_sound(self) -> Bool {
       and every it in @sections { it.id < Int.max_value() }
   }
 
-  section_ids = Set.of(@sections.map(it => it.id))
+  with_prose = @sections.filter(it => it.kind != :findings).map(it => it.id)
   blank = Writing()
-  section_ids.size == @sections.size
-    and Set.of(@paragraphs.map(it => it.id)).size == @paragraphs.size
-    and @paragraphs.all(it => if it.place is :section(id) { section_ids.has(id) } else { true })
+  are_sound_ids(@sections.map(it => it.id))
+    and are_sound_ids(@paragraphs.map(it => it.id))
+    and @paragraphs.all(it => if it.place is :section(id) { with_prose.has(id) } else { true })
     and blank.paragraphs.all(finding => @at(finding.place).size == 1)
     and blank.sections.all(
       usual => usual.kind == :prose or @sections.count(it => it.kind == usual.kind) == 1
     )
+}
+
+fn are_sound_ids(ids: [Int]) -> Bool {
+  Set.of(ids).size == ids.size and ids.all(id => Size.of(id) is not none)
 }
