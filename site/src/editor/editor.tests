@@ -52,3 +52,12 @@ test "the title block follows its fields" {
   expect tab.texts(css(".sheet dd"))
     == ["My Case number", "My Applicant", "May 4, 2027", "A", "R-1 Village", "My Prepared by"]
 }
+
+test "no tip is out of the keyboard's reach" {
+  tab = open_tab("/")
+  for panel in Panel.all {
+    tab.click(role(:tab, panel.label))
+    expect tab.count(css("button[data-tip]")) > 0
+    expect tab.texts(css("[data-tip]:not(button)")) == []
+  }
+}
