@@ -30,7 +30,8 @@ pub view TextPanel() {
   <p class="hint">
     "Type "
     <kbd>"@"</kbd>
-    " to cite a figure, and it will follow every revision. Click a paragraph in the report to edit it."
+    " to cite a figure, and it will follow every revision. Click a paragraph in the report to edit it. "
+    "A section marked Auto writes its own clauses, and yours follow them."
   </p>
   for at, section in @sections {
     <section class="group">
@@ -83,9 +84,7 @@ view Heading(section: Section) {
         <Icon name={icons.trash_2}/>
       </button>
     } else {
-      <span class="badge" data-tip="This section writes its own clauses. Yours follow them.">
-        "Auto"
-      </span>
+      <span class="badge">"Auto"</span>
     }
   </header>
 }
