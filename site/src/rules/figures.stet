@@ -91,6 +91,7 @@ pub fn of(site: Site) -> Figures {
 
   proof structures_keep_to_their_names(site)
   proof none_is_shadowed(site, of_standards, of_lot(site), of_structures)
+  proof lot_areas_are_found(site, all)
 
   Map.of(all, figure => (figure.name, figure))
 }

@@ -78,3 +78,12 @@ proof fn none_is_shadowed(site: Site, standards: [Figure], lot: [Figure], struct
 
   claim if every it in site.plans.structures { it.handle != "lot" } { gives_lot_areas(all, site) }
 }
+
+proof fn lot_areas_are_found(site: Site, all: [Figure]) {
+  spec by_name = Map.of(all, figure => (figure.name, figure))
+  claim if gives_lot_areas(all, site) {
+    by_name.get("lot.area")?.value.text == units.land_area(site.plans.lot.area())
+      and by_name.get("lot.covered")?.value.text
+        == units.built_area(covered_area(site.plans.proposed()))
+  }
+}
