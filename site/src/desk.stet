@@ -8,6 +8,7 @@ import ./rules/figures
 import ./rules/paragraph { Place }
 import ./rules/readiness
 import ./rules/report { Details, Report }
+import ./rules/salvage
 import ./rules/samples
 import ./rules/writing { Writing }
 
@@ -19,6 +20,7 @@ var typing_in = ""
 live saved = storage.slot(
   "cabinet",
   Cabinet { reports: samples.all(), open: 0 },
+  from_text: salvage.read_cabinet,
   area: :unsent,
   on.outside_change: forget_history(),
 )
