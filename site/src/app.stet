@@ -3,6 +3,7 @@ import widgets/shortcuts { Command }
 import widgets/toasts
 import widgets/tooltips
 import ./desk
+import ./notices { Notices }
 import ./top_bar { TopBar }
 import ./workspace { Workspace }
 
@@ -29,11 +30,7 @@ view Page() {
     on.beforeinput={if event.selection is some((from, to)) and from < to { desk.end_typing() }}
   >
     <TopBar/>
-    if desk.is_unreadable {
-      <p class="alert warning" role="alert">
-        "The cases saved in this browser couldn't be read, so these are the samples."
-      </p>
-    }
+    <Notices/>
     <Workspace/>
     <dialog.ConfirmDialog/>
     <toasts.ToastList/>

@@ -24,7 +24,7 @@ pub view CaseMenu() {
     <menus.Submenu>
       view label() { "Fresh copy of a sample" }
       for at, sample in samples.all() key at {
-        <menus.MenuItem on.click={desk.change(it => it.add(sample))}>
+        <menus.MenuItem on.click={desk.change(it => it.add(sample.saved()))}>
           "Copy {sample.details.title()}"
         </menus.MenuItem>
       }

@@ -19,27 +19,29 @@ var typing_in = ""
 
 live saved = storage.slot(
   "cabinet",
-  Cabinet { reports: samples.all(), open: 0 },
-  from_text: salvage.read_cabinet,
+  samples.in_cabinet(),
+  from_text: read_saved,
   area: :unsent,
   on.outside_change: forget_history(),
 )
 
 pub live cases = @saved.value
-pub live report: Report = @cases.report()
+pub live report: Report = @cases.report().open()
+pub live has_lost_finality = @cases.report().is_final and not @report.is_final
 pub live site = @report.facts.site()
 pub live now = figures.of(@site)
 pub live flagged = readiness.flagged(@site, @report.writing)
 pub live unwritten = readiness.blank_findings(@site, @report.writing)
 pub live left_to_do = @flagged.size + @unwritten.size
 pub live is_ready = readiness.is_ready(@site, @report.writing)
-pub live is_unreadable = @saved.is_unreadable
 pub live can_undo = @history.can_undo()
 pub live can_redo = @history.can_redo()
 
 // The claims about chapters and flags take it that the generated sections are there, and that no id
 // or handle is shared. Some handlers edit these lists directly.
 tested claim @report.writing.is_sound() and @report.facts.is_sound()
+
+fn read_saved(text: Str) -> Cabinet? { salvage.read_cabinet(text) }
 
 pub fn change(make_change: fn(edit Cabinet), field: Str = "") {
   before = copy @saved.value
@@ -55,16 +57,22 @@ pub fn change(make_change: fn(edit Cabinet), field: Str = "") {
 // Typing over a selection begins a new step, or Undo couldn't bring back what it replaced.
 pub fn end_typing() { @typing_in = "" }
 
+fn store_report(make_change: fn(edit Report), field: Str = "") {
+  var changed = copy @report
+  make_change(edit changed)
+  if changed != @report { change(it => it.report() = changed.saved(), field: field) }
+}
+
 fn change_report(make_change: fn(edit Report), field: Str = "") {
   was_final = @report.is_final
-  change(it => make_change(edit it.report()), field: field)
+  store_report(make_change, field: field)
   if was_final and not @report.is_final {
     toasts.show("The report has changed, so it's a draft again.")
   }
 }
 
 pub fn set_final(is_final: Bool) {
-  change(it => if is_final { it.report().mark_final() } else { it.report().reopen() })
+  store_report(it => if is_final { it.mark_final() } else { it.reopen() })
 }
 
 pub fn revise(make_change: fn(edit Facts), field: Str = "") {

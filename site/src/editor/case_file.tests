@@ -7,7 +7,7 @@ test "a case file is downloaded and opened, and any other file is refused" {
   tab = open_tab("/")
   tab.click(role(:tab, "Case"))
   tab.click("Download")
-  expect cabinet.read_file(tab.downloads()[0].body.utf8_lossy()) == samples.quince_lane()
+  expect cabinet.read_file(tab.downloads()[0].body.utf8_lossy()) == samples.quince_lane().saved()
 
   tab.add_file("notes.json", "application/json", "[]".bytes)
   tab.type(css("input[type=file]"), "notes.json")

@@ -2,14 +2,16 @@
 import json { Json }
 import ./facts { Facts, PlanSet }
 import ./plans { Lot, Plans }
-import ./report { Details, Report }
+import ./report { Details, Report, SavedCase }
 import ./writing { Writing, analysis, recommendation }
 
-pub data Cabinet is Json { reports: List<Report>, open: Size } where open < reports.size
+// `unread` has the text of each case that couldn't be read, until the planner discards it.
+pub data Cabinet is Json { reports: List<SavedCase>, open: Size, unread: List<Text> = [] }
+  where open < reports.size
 
-pub fn Cabinet.report(self) -> edit Report { @reports[@open] }
+pub fn Cabinet.report(self) -> edit SavedCase { @reports[@open] }
 
-pub fn Cabinet.add(edit self, report: Report) {
+pub fn Cabinet.add(edit self, report: SavedCase) {
   @reports.push(report)
   @open = @reports.size - 1
 }
@@ -25,7 +27,7 @@ pub fn Cabinet.add_blank(edit self) {
 
   var writing = Writing()
   for place in [analysis, recommendation] { _ = writing.add(place) }
-  @add(Report(Details { planner: @report().details.planner }, facts, writing))
+  @add(SavedCase { details: Details { planner: @report().details.planner }, facts, writing })
 }
 
 // A blank case takes the place of the last one.
@@ -51,10 +53,10 @@ pub fn Cabinet.open_at_change(self, before: Cabinet) -> Cabinet {
   self
 }
 
-pub fn write_file(report: Report) -> Text { json.encode(report) }
+pub fn write_file(report: Report) -> Text { json.encode(report.saved()) }
 
 // A file may have been edited by hand, so this refuses one that the editor couldn't have written.
-pub fn read_file(text: Str) -> Report? {
-  report = try json.try_decode<Report>(text)
-  if report.facts.is_sound() and report.writing.is_sound() { report } else { none }
+pub fn read_file(text: Str) -> SavedCase? {
+  report = try json.try_decode<SavedCase>(text)
+  if report.is_sound() { report } else { none }
 }

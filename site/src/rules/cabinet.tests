@@ -5,11 +5,10 @@ import ./samples
 // neither.
 const earlier_file: [u8] = embed "golden/final_case.json"
 
-expect samples.all().all(report => read_file(write_file(report)) == report)
+expect samples.all().all(report => read_file(write_file(report)) == report.saved())
 
 test "a file that breaks the editor's rules is refused" {
   (part, forged) = each(
-    (`"is_final":false`, `"is_final":true`),
     (`"handle":"lofts"`, `"handle":"rear"`),
     (`"handle":"lofts"`, `"handle":"workshop"`),
     (`"kind":"compliance"`, `"kind":"prose"`),
@@ -18,6 +17,11 @@ test "a file that breaks the editor's rules is refused" {
     (`"in_force":0`, `"in_force":1`),
   )
   expect read_file(write_file(samples.tannery_row()).replace(part, forged)) is none
+}
+
+test "a file that says it's final and isn't ready opens as a draft" {
+  text = write_file(samples.tannery_row()).replace(`"is_final":false`, `"is_final":true`)
+  expect read_file(text)?.is_final == true and read_file(text)?.open() == samples.tannery_row()
 }
 
 test "a file is refused if it has a paragraph that would be neither printed nor editable" {
@@ -40,13 +44,13 @@ test "an earlier file opens as it was, final or draft" {
   text = earlier_file.utf8_lossy()
     .trim()
     .replace(`"is_final":true`, each(`"is_final":true`, `"is_final":false`))
-  report = read_file(text) else panic("the file was refused")
+  report = read_file(text)?.open() else panic("the file was refused")
   expect write_file(report) == text
   expect readiness.flagged(report.facts.site(), report.writing).is_empty()
 }
 
 test "an earlier paragraph's shorthand is watched from its next edit or rereading" {
-  report = read_file(earlier_file.utf8_lossy()) else panic("the file was refused")
+  report = read_file(earlier_file.utf8_lossy())?.open() else panic("the file was refused")
   var writing = copy report.writing, site = report.facts.site()
   if each(true, false) {
     writing.reread(19, site)
@@ -81,7 +85,7 @@ test "findings saved before they watched the new work stay final, and watch it o
   var report = earlier_report()
   var writing = copy report.writing, site = report.facts.site()
   report.mark_final()
-  expect read_file(write_file(report))?.is_final == true
+  expect read_file(write_file(report))?.open().is_final == true
 
   id = writing.findings(:rear)[0].id
   writing.reread(id, site)

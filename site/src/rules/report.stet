@@ -23,11 +23,31 @@ pub type Report {
   pub readonly facts: Facts,
   pub readonly writing: Writing,
   pub readonly is_final: Bool = false,
-}
-  // This is also tested as a report is read from a file.
-  where not is_final or is_ready(facts.site(), writing)
+} where not is_final or is_ready(facts.site(), writing)
 
-pub Report is Json
+// A report as it's kept in the browser or in a file. It may say that it's final and not be ready,
+// since it may have been edited by hand, or saved under other rules.
+pub data SavedCase is Json {
+  details: Details,
+  facts: Facts,
+  writing: Writing,
+  is_final: Bool = false,
+}
+
+pub fn SavedCase.is_sound(self) -> Bool { @facts.is_sound() and @writing.is_sound() }
+
+pub fn SavedCase.open(self) -> Report {
+  claim result.is_final == (@is_final and is_ready(@facts.site(), @writing))
+  claim identical(result.saved(), SavedCase { ..self, is_final: result.is_final })
+
+  var report = Report(@details, @facts, @writing)
+  if @is_final { report.mark_final() }
+  report
+}
+
+pub fn Report.saved(self) -> SavedCase {
+  SavedCase { details: @details, facts: @facts, writing: @writing, is_final: @is_final }
+}
 
 pub fn Report.new(details: Details, facts: Facts, writing: Writing) -> Report {
   Report { details, facts, writing }

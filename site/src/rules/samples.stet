@@ -1,5 +1,6 @@
 // An invented town's code, and three cases to try the editor on.
 import time
+import ./cabinet { Cabinet }
 import ./code { District }
 import ./facts { Facts, PlanSet }
 import ./paragraph { Place }
@@ -35,6 +36,8 @@ pub const districts: List<District> = [
 ]
 
 pub fn all() -> List<Report> { [quince_lane(), tannery_row(), orchard_road()] }
+
+pub fn in_cabinet() -> Cabinet { Cabinet { reports: all().map(it => it.saved()), open: 0 } }
 
 // The plans shrink until a breach goes away, and then trade their last one for another.
 pub fn quince_lane() -> Report {

@@ -52,3 +52,17 @@ test "a case that says it's final and isn't ready opens as a draft, and says so"
   expect tab.texts(css(".stamp")) == ["Draft"]
   expect tab.has_text(role(:alert), "opened as a draft")
 }
+
+test "the text is offered until it's discarded, whichever tab saves" {
+  first = with_tannery_row(`"width":4500`, `"width":wide`)
+  second = open_tab("/")
+  enter(second, "Lot width", "70")
+  first.click("Discard the text")
+  first.click("Cancel")
+  expect first.value("Lot width") == "70" and first.count(role(:alert)) == 1
+  first.click("Discard the text")
+  first.click("Discard")
+  first.reload()
+  expect first.count(role(:alert)) == 0 and second.count(role(:alert)) == 0
+  expect listed_cases(second) == ["14 Quince Lane", "220 Orchard Road"]
+}
