@@ -28,3 +28,16 @@ test "deleting every case leaves a blank one" {
     expect tab.texts(css("h1")) == [next]
   }
 }
+
+test "a final case file with a dot for a finding opens as a draft, with its words intact" {
+  sample = samples.quince_lane()
+  hardship = sample.writing.findings(:rear)[0].text
+  draft = cabinet.write_file(sample).replace(hardship, ".")
+  tab = open_tab("/")
+  tab.click(role(:tab, "Case"))
+  tab.add_file("case.json", "application/json", draft.replace(`final":false`, `final":true`).bytes)
+  tab.type(css("input[type=file]"), "case.json")
+  expect tab.texts(css(".stamp")) == ["Draft"] and tab.has_text(role(:alert), "opened as a draft")
+  tab.click("Download")
+  expect tab.downloads()[0].body.utf8_lossy() == draft
+}

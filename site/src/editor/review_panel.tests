@@ -68,3 +68,14 @@ test "a double click doesn't also clear the flag that moves up under the pointer
   expect tab.bounding_box("Mark reread: Analysis, paragraph 2") == under_pointer
   expect tab.is_visible("1 to do")
 }
+
+test "a finding with no letter or digit is unwritten, and one character of any alphabet writes it" {
+  tab = open_tab("/")
+  tab.click("Findings")
+  tab.type("Rear setback, hardship", each("\u{200b}", "."))
+  tab.click("1 to do")
+  expect tab.is_disabled("Mark final")
+  tab.click("Write: Rear setback, hardship")
+  tab.type("Rear setback, hardship", "難")
+  expect tab.is_enabled("Mark final")
+}
