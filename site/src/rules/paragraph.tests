@@ -109,3 +109,21 @@ test "a figure that's typed out in any listed form can be cited, and is flagged 
     expect not paragraph.is_flagged(before) and paragraph.is_flagged(after)
   }
 }
+
+test "a finding is written by any letter or digit that shows, and by no other character" {
+  for code in 0..0x32000 {
+    c = Char.of(code) else continue
+    kind = unicode.category(c).label
+    counts = (kind.starts_with("L") or kind == "Nd") and not unicode.is_default_ignorable(c)
+    finding = Paragraph { id: 1, place: :finding(:rear, :hardship), text: " {c} " }
+    expect (code, finding.is_written()) == (code, counts)
+  }
+}
+
+test "any other paragraph is printed even if it has no letter" {
+  expect Paragraph {
+    id: 1,
+    place: each(:section(1), :condition(:rear)),
+    text: "* * *",
+  }.is_written()
+}
