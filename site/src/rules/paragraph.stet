@@ -37,7 +37,16 @@ fn value_of(name: Str, now: Figures) -> Value? { now.get(name)?.value }
 
 pub fn Reading.is_stale(self, now: Figures) -> Bool { @value != value_of(@name, now) }
 
-pub fn Paragraph.is_written(self) -> Bool { not unicode.trim(@text).is_empty() }
+// A finding needs a letter or a digit, though another paragraph may be just a row of stars.
+pub fn Paragraph.is_written(self) -> Bool {
+  if @place is not :finding(_, _) { return not unicode.trim(@text).is_empty() }
+  not unicode.trim_where(@text, c => not is_letter_or_digit(c)).is_empty()
+}
+
+// Unicode counts a few invisible fillers as letters.
+fn is_letter_or_digit(c: Char) -> Bool {
+  (unicode.is_letter(c) or unicode.is_digit(c)) and not unicode.is_default_ignorable(c)
+}
 
 pub fn Paragraph.is_stale(self, now: Figures) -> Bool { @readings.any(it => it.is_stale(now)) }
 
