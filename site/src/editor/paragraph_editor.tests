@@ -136,10 +136,31 @@ test "a decade and a word that begins like a unit get no hint and no flag" {
   expect clauses(tab, 3)[0] == text and not tab.texts(css(".sheet .flagged")).has(text)
 }
 
+test "@@ prints one @, and the @ of 24x@ begins a reference" {
+  tab = open_text()
+  tab.type(
+    first,
+    "Write josé@@town.example or pat@town.example @@7pm about the 24x@addition.depth room.",
+  )
+  expect clauses(tab, 3)[0]
+    == "Write josé@town.example or pat@town.example @7pm about the 24x31.5 ft room."
+  expect tab.count(css(".flagged")) == 0
+}
+
+test "figures are offered after 24x@, and not after @@ or in an address" {
+  tab = open_text()
+  (lead, offers) = each(("24x@", 1), ("@@@", 1), ("@@", 0), ("josé@@", 0), ("alex@", 0))
+  tab.type(first, "See {lead}garage.h")
+  expect tab.count(css("[role=option]")) == offers
+  tab.press("tab")
+  expect tab.value(first) == "See {lead}garage.h{"eight".repeat(offers)}"
+}
+
 test "a misspelled reference shows no number, and is flagged" {
   tab = open_text()
   tab.type(first, "It is @lot.widht.")
   expect tab.texts(css(".sheet .flagged")) == ["It is [no figure @lot.widht]."]
+  expect tab.has_text(css(".problem"), "For a plain @, type @@.")
 }
 
 test "a run of typing is one step to undo, and so is a deletion" {
