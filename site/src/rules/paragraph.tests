@@ -63,6 +63,18 @@ test "any figure that's copied from the table is watched, under its own standard
   }
 }
 
+test "any words are printed as they are once each @ is doubled, and a size cites its figure" (
+  parts: List<(Text, u8)>,
+) {
+  hooks = ["@", "@@", "@wing.depth", "é@a", "a@b", "24x", "7", "'", " ft", "."]
+  words = parts.map(((text, pick)) => "{text}{hooks[pick % hooks.size]}").join("")
+  for lead in [" ", " @", " 24x", " 24.5X", " 24'x", " 24 x", " 24×"] {
+    paragraph = written("{words}{lead}".replace("@", "@@") + "@wing.depth")
+    expect paragraph.as_last_read() == "{words}{lead}18 ft"
+    expect not paragraph.is_flagged(first()) and paragraph.is_flagged(revised())
+  }
+}
+
 // These are the forms that README.md lists, each with a figure that's in its unit.
 fn forms(gap: Str) -> List<(Text, Text)> {
   lengths: List<Text> = ["'", "’", "′", "{gap}feet", "{gap}foot", "{gap}ft"]
