@@ -13,6 +13,14 @@ fn figures_matching(word: Str) -> List<Figure> {
   found.sorted_by(it => (it.name != word, not it.name.starts_with(word)))
 }
 
+// Returns the reference that's being typed. The report's own rule says which @ begins one.
+fn mention_at(text: Str, caret: Int) -> combobox.Word? {
+  sign = try text.first_bytes(caret).find_last('@')
+  typed = try combobox.word_at(text[sign..], caret - sign, "@")
+  if text[sign..].starts_with("@@") or not prose.can_cite_after(text[..sign]) { return none }
+  combobox.Word { ..typed, before: text[..sign] }
+}
+
 // The caret is in the middle of a figure's name, so there's nothing to complete.
 fn is_within_a_reference(typed: combobox.Word) -> Bool {
   prose.parse("@{typed.word}{typed.after}")[0] is :reference(name)
@@ -22,7 +30,7 @@ fn is_within_a_reference(typed: combobox.Word) -> Bool {
 
 pub view CitingField(paragraph: Paragraph, label: Str, placeholder: Str) {
   var caret = 0
-  live mention = combobox.word_at(paragraph.text, @caret, "@")
+  live mention = mention_at(paragraph.text, @caret)
   live offered = if @mention is some(typed) and not is_within_a_reference(typed) {
     figures_matching(typed.word)
   } else {
@@ -75,6 +83,7 @@ view Highlights(text: Str) {
     for at, piece in prose.parse(text) key at {
       match piece {
         :words(words) => "{words}"
+        :at_sign => "@@"
         :reference(name) => <mark class.broken={not desk.now.has(name)}>"@{name}"</mark>
         :typed(written, _) => <mark class="typed">{written}</mark>
       }

@@ -43,7 +43,9 @@ pub view Flag(paragraph: Paragraph, label: Str) {
   broken = paragraph.broken_references(desk.now)
 
   for at, name in broken key at {
-    <p class="problem">"There's no figure @{name}. Mend it or take it out."</p>
+    <p class="problem">
+      "There's no figure @{name}. Mend it or take it out. For a plain @, type @@."
+    </p>
   }
   if broken.is_empty() and paragraph.is_stale(desk.now) {
     <Changes paragraph={paragraph} label={label}/>

@@ -156,6 +156,15 @@ test "figures are offered after 24x@, and not after @@ or in an address" {
   expect tab.value(first) == "See {lead}garage.h{"eight".repeat(offers)}"
 }
 
+test "an @ can be doubled from in front, without picking a figure" {
+  tab = open_text()
+  tab.type(first, "At @7pm")
+  for _ in "@7pm".bytes { tab.press("left") }
+  tab.press("@")
+  tab.press("tab")
+  expect clauses(tab, 3)[0] == "At @7pm"
+}
+
 test "a misspelled reference shows no number, and is flagged" {
   tab = open_text()
   tab.type(first, "It is @lot.widht.")

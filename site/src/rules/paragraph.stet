@@ -69,6 +69,7 @@ pub fn Paragraph.is_flagged(self, now: Figures) -> Bool {
 // Returns the text with the figures that it had when it was last written or reread.
 pub fn Paragraph.as_last_read(self) -> Text {
   pieces = prose.parse(@text).map(piece => {
+    if piece == :at_sign { return "@" }
     :reference(name) = piece else return piece.source()
     @readings.last_where(it => it.name == name)?.value?.text else piece.source()
   })

@@ -2,8 +2,8 @@
 import unicode
 
 // A `typed` piece is a measurement as it was written, such as "12.50 feet", and then as the report
-// would write it, "12.5 ft".
-pub type Piece = words(Text) | reference(Text) | typed(written: Text, usual: Text)
+// would write it, "12.5 ft". An `at_sign` is written "@@".
+pub type Piece = words(Text) | at_sign | reference(Text) | typed(written: Text, usual: Text)
 
 const name_letters = ascii_set_where(c => c is 'a'..='z' | 'A'..='Z' | '0'..='9' | '_')
 const digits = ascii_set("0123456789")
@@ -23,6 +23,7 @@ const spellings: List<(Text, Text)> = [
 pub fn Piece.source(self) -> Text {
   match self {
     :words(text) | :typed(text, _) => text
+    :at_sign => "@@"
     :reference(name) => "@{name}"
   }
 }
@@ -64,9 +65,12 @@ pub fn link(text: Str, position: Int, name: Str) -> Text {
   // The last dot of "756 s.f." may be the sentence's full stop too, and then it has to stay.
   stop = if sources[position].ends_with(".") and follows_full_stop(rest) { "." } else { "" }
   before = sources[..position].join("")
-  gap = if ends_in(before, name_letters) { " " } else { "" }
+  gap = if ends_in(before, name_letters) or not can_cite_after(before) { " " } else { "" }
   "{before}{gap}@{name}{stop}{after_reference(rest)}"
 }
+
+// An @ after this text would begin a reference.
+pub fn can_cite_after(text: Str) -> Bool { parse("{text}@a").last() == Piece.reference("a") }
 
 // A dot is taken to end its sentence if it ends the line, or if the next word has a capital.
 fn follows_full_stop(text: Str) -> Bool {
@@ -82,9 +86,17 @@ pub fn after_reference(text: Str) -> Text {
 // Nothing begins in the middle of a word, so an email address isn't a reference.
 fn piece_at(text: Str, at: Int) -> Piece? {
   if begins_number(text, at) { return typed_measurement(text[at..]) }
-  if text[at] != '@' or ends_in(text.bytes[..at], name_letters) { return none }
+  if text[at] != '@' { return none }
+  if text[at..].starts_with("@@") { return :at_sign }
+  if ends_in_word(text[..at]) { return none }
   name = joined_runs(text[at + 1..], name_letters, ".")
   if name.is_empty() { none } else { Piece.reference(name) }
+}
+
+// The x of "24x" or "24'x" stands for "by", and isn't a word.
+fn ends_in_word(text: Str) -> Bool {
+  last = text[text.trim_end_chars(name_letters).size..]
+  not last.is_empty() and last.trim_start_chars(digits) is not ("x" | "X")
 }
 
 fn ends_in(text: [u8], letters: AsciiSet) -> Bool { letters.has(text.last() else return false) }

@@ -7,6 +7,7 @@ expect parse("It is @rear.proposed.")
 
 expect references("(@lot.width×@lot.depth) @oops") == ["lot.width", "lot.depth", "oops"]
 expect references("Write to clerk@town.example, or meet @ noon. @") == []
+expect references("Or to alex@town.example, r2x@town.example or 24@town.example.") == []
 
 test "typed measurements are recognized however they're spelled" {
   expect parse("12.50 feet") == [:typed("12.50 feet", "12.5 ft")]
@@ -20,7 +21,9 @@ test "a number is read whole or not at all, whatever comes before it" (hundredth
   for amount in [hundredths % 100, hundredths] {
     usual = units.feet(amount)
     written = if usual.starts_with("0.") { usual[1..] } else { usual[..] }
-    for lead in ["", "about ", "(", "−", "24x", "24.5X", "24'x", "24′x", "24 x", "24×"] {
+    for lead in [
+      "", "about ", "(", "−", "24x", "24.5X", "24'x", "24′x", "24 x", "24×", "a@", "@@",
+    ] {
       text = "{lead}{written}"
       pieces = parse(text)
       expect pieces.last() == Piece.typed(written, usual)
@@ -74,9 +77,10 @@ test "no measurement hides a reference or makes one" (picks: [u8; 12]) {
   ]
   text = picks.map(pick => hooks[pick % 13]).join("")
   var expected = List<Text>()
-  for at, byte in text.bytes {
-    if byte != '@' or (at > 0 and name_letters.has(text[at - 1])) { continue }
-    expected.push(joined_runs(text[at + 1..], name_letters, "."))
+  unescaped = text.replace("@@", "  ")
+  for at, byte in unescaped.bytes {
+    if byte != '@' or ends_in_word(unescaped[..at]) { continue }
+    expected.push(joined_runs(unescaped[at + 1..], name_letters, "."))
   }
 
   expect references(text) == expected.filter(name => not name.is_empty())
