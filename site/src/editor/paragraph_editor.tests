@@ -72,6 +72,26 @@ test "a measurement that's typed out can be made a reference" {
   expect tab.value(first) == "A 3 ft fence runs for @lot.depth."
 }
 
+test "citing leaves no stray dot, and doesn't run into the next sentence" {
+  (text, name, printed) = each(
+    ("It is 110 feet.The end.", "lot.depth", "It is 110 ft. The end."),
+    ("It adds 756 sq. ft. of floor.", "addition.area", "It adds 756 sq ft of floor."),
+  )
+  tab = open_text()
+  tab.type(first, text)
+  tab.click("Cite @{name}")
+  expect clauses(tab, 3)[0] == printed
+}
+
+test "a figure that's picked just before a full stop doesn't run into the next sentence" {
+  tab = open_text()
+  tab.type(first, "It is @lot.d.The end.")
+  for _ in ".The end.".bytes { tab.press("left") }
+  tab.press("e")
+  tab.press("enter")
+  expect clauses(tab, 3)[0] == "It is 110 ft. The end."
+}
+
 fn as_planners_write() -> Text {
   (area, distance) = each(("756 sf", "18.5'"), ("756 SF", "18.5’"), ("756 sq.ft.", "18.5 Feet"))
   "The addition covers {area} and stands {distance} from the rear line."
