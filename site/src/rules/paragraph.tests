@@ -88,6 +88,22 @@ fn forms(gap: Str) -> List<(Text, Text)> {
   all
 }
 
+test "citing any form keeps the next words apart, and a dot only where it ends the sentence" {
+  for (unit, _) in forms(" ") + [(" sq. ft.", "wing.area")] {
+    stop = if unit.ends_with(".") { "" } else { "." }
+    for gap in ["", " "] {
+      for next in ["The end", "A.B", "I"] {
+        expect prose.link("5{unit}{stop}{gap}{next}", 0, "a.b") == "@a.b. {next}"
+      }
+
+      expect prose.references(prose.link("5{unit}.{gap}2_a", 0, "a.b")) == ["a.b"]
+      if stop == "" {
+        expect prose.link("5{unit}{gap}of it", 0, "a.b") == "@a.b of it"
+      }
+    }
+  }
+}
+
 // Each bit of `capitals` says whether one character is a capital.
 fn in_mixed_case(text: Str, capitals: u16) -> Text {
   var mixed = ""
