@@ -79,7 +79,8 @@ test "any words are printed as they are once each @ is doubled, and a size cites
 fn forms(gap: Str) -> List<(Text, Text)> {
   lengths: List<Text> = ["'", "’", "′", "{gap}feet", "{gap}foot", "{gap}ft"]
   areas = [
-    "square feet", "square foot", "square-foot", "sq ft", "sq. ft", "sq.ft.", "sqft", "sf", "s.f.",
+    "square feet", "square foot", "square-foot", "sq ft", "sq. ft", "sq. ft.", "sq.ft.", "sqft",
+    "sf", "s.f.",
   ]
   var all = List<(Text, Text)>()
   for unit in lengths { all.push((unit, "wing.depth")) }
@@ -89,7 +90,7 @@ fn forms(gap: Str) -> List<(Text, Text)> {
 }
 
 test "citing any form keeps the next words apart, and a dot only where it ends the sentence" {
-  for (unit, _) in forms(" ") + [(" sq. ft.", "wing.area")] {
+  for (unit, _) in forms(" ") {
     stop = if unit.ends_with(".") { "" } else { "." }
     for gap in ["", " "] {
       for next in ["The end", "A.B", "I"] {

@@ -11,11 +11,11 @@ const digits = ascii_set("0123456789")
 const foot_marks = ['\'', '’', '′']
 const spaces = [' ', '\u{a0}', '\u{202f}']  // The last two are no-break spaces.
 
-// Each way to spell a unit, and the report's own.
+// Each way to spell a unit, and the report's own. The first that fits is taken.
 const spellings: List<(Text, Text)> = [
   ("square feet", " sq ft"), ("square foot", " sq ft"), ("square-foot", " sq ft"),
-  ("sq ft", " sq ft"), ("sq. ft", " sq ft"), ("sq.ft.", " sq ft"), ("sqft", " sq ft"),
-  ("sf", " sq ft"), ("s.f.", " sq ft"),
+  ("sq ft", " sq ft"), ("sq. ft.", " sq ft"), ("sq. ft", " sq ft"), ("sq.ft.", " sq ft"),
+  ("sqft", " sq ft"), ("sf", " sq ft"), ("s.f.", " sq ft"),
   ("feet", " ft"), ("foot", " ft"), ("ft", " ft"),
   ("percent", "%"), ("%", "%"),
 ]
@@ -66,7 +66,7 @@ pub fn link(text: Str, position: Int, name: Str) -> Text {
   stop = if sources[position].ends_with(".") and follows_full_stop(rest) { "." } else { "" }
   before = sources[..position].join("")
   gap = if ends_in(before, name_letters) or not can_cite_after(before) { " " } else { "" }
-  "{before}{gap}@{name}{stop}{after_reference(rest)}"
+  "{before}{gap}@{name}{after_reference(stop + rest)}"
 }
 
 // An @ after this text would begin a reference.
@@ -80,7 +80,9 @@ fn follows_full_stop(text: Str) -> Bool {
 
 // Adds a space if the text would otherwise run into the name before it.
 pub fn after_reference(text: Str) -> Text {
-  if not text.is_empty() and name_letters.has(text[0]) { " {text}" } else { text }
+  rest = text.trim_prefix(".")
+  if rest.is_empty() or not name_letters.has(rest[0]) { return text }
+  if text.starts_with(".") { ". {rest}" } else { " {rest}" }
 }
 
 // Nothing begins in the middle of a word, so an email address isn't a reference.
@@ -152,7 +154,7 @@ fn after_word(text: Str, word: Str) -> Str? {
     }
   }
 
-  if rest.is_empty() or not name_letters.has(rest[0]) { rest } else { none }
+  if word.ends_with(".") or rest.is_empty() or not name_letters.has(rest[0]) { rest } else { none }
 }
 
 fn after_one_of(text: Str, choices: [Char]) -> Str? {
