@@ -147,6 +147,32 @@ test "the depth in a size such as 24'x31.5' can be cited, and is flagged by a re
   expect clauses(tab, 3)[0] == "It is 24'x 31.5 ft."
 }
 
+test "any change of figures flags every typed-out measurement and says why, after rereading too" {
+  set_time_limit(120s)
+  tab = open_text()
+  texts = [
+    `It stands 18'-6" from the line.`,
+    "It adds 756 sq.ft of floor.",
+    "It is about 32 feet deep.",
+    "It is 24 by 31.5 feet.",
+  ]
+  for at, text in texts {
+    tab.click("Add a paragraph to Analysis")
+    tab.paste("Analysis, paragraph {4 + at}", text)
+  }
+
+  flags = css(".sheet section:nth-of-type(3) .clause:has(.flagged) .clause-number")
+  tab.click("Plans")
+  enter(tab, "Addition width", "22")
+  expect tab.texts(flags) == ["3.2", "3.3", "3.4", "3.5", "3.6", "3.7"]
+  tab.click("Text")
+  expect tab.texts(css(".flag")).count(it => it.contains("typed out")) == 4
+  for number in 2..=7 { tab.click("Mark reread: Analysis, paragraph {number}") }
+  expect tab.texts(flags) == []
+  tab.click("Apply plans B")
+  expect tab.texts(flags) == ["3.2", "3.3", "3.4", "3.5", "3.6", "3.7"]
+}
+
 test "a decade and a word that begins like a unit get no hint and no flag" {
   tab = open_text()
   text = "Built in the 1920's on 12 Footings."

@@ -62,6 +62,14 @@ test "an earlier paragraph's shorthand is watched from its next edit or rereadin
   expect readiness.flagged(site, writing).map(it => it.id) == [19]
 }
 
+test "an earlier paragraph's typed-out measurements are watched from the next revision" {
+  var report = read_file(earlier_file.utf8_lossy())?.open() else panic("the file was refused")
+  var facts = copy report.facts
+  facts.plans().structures[0].height = 2800
+  report.revise(facts)
+  expect readiness.flagged(facts.site(), report.writing).map(it => it.id) == [19]
+}
+
 // This is a sample as it was saved before findings watched the new work.
 fn earlier_report() -> Report {
   sample = samples.quince_lane()
