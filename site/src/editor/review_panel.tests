@@ -46,7 +46,9 @@ test "a paragraph that cites a deleted structure has to be rewritten" {
   tab = open_tab("/")
   tab.click("Delete Addition")
   tab.click("3 to do")
-  expect tab.is_visible("There's no figure @addition.width. Mend it or take it out. For a plain @, type @@.")
+  expect tab.is_visible(
+    "There's no figure @addition.width. Mend it or take it out. For a plain @, type @@."
+  )
   expect tab.is_visible("Mark reread: Analysis, paragraph 3")
   expect not tab.is_visible("Mark reread: Analysis, paragraph 2")
 }

@@ -48,6 +48,10 @@ fn is_letter_or_digit(c: Char) -> Bool {
   (unicode.is_letter(c) or unicode.is_digit(c)) and not unicode.is_default_ignorable(c)
 }
 
+pub fn Paragraph.has_typed_measurement(self) -> Bool {
+  prose.parse(@text).any(it => it is :typed(_, _))
+}
+
 pub fn Paragraph.is_stale(self, now: Figures) -> Bool { @readings.any(it => it.is_stale(now)) }
 
 pub fn Paragraph.stale_readings(self, now: Figures) -> List<Reading> {
@@ -158,6 +162,19 @@ pub proof fn a_revision_flags_what_relied_on_it(
   after: Figures,
 ) {
   require paragraph.relies_on(name, before)
+  require before.get(name)?.value != after.get(name)?.value
+  claim paragraph.is_flagged(after)
+}
+
+// It makes no difference which figure the measurement stood for, or whether the one that differs
+// has changed, come or gone. `write` and `reread` each leave their paragraph watching.
+pub proof fn no_typed_measurement_goes_stale_unflagged(
+  paragraph: Paragraph,
+  name: Text,
+  before: Figures,
+  after: Figures,
+) {
+  require paragraph.has_typed_measurement() and paragraph.watches([], before)
   require before.get(name)?.value != after.get(name)?.value
   claim paragraph.is_flagged(after)
 }

@@ -2,6 +2,7 @@
 import json { Json }
 import time
 import ./facts { Facts }
+import ./figures
 import ./readiness { has_every_finding, has_no_flag, is_ready }
 import ./writing { Writing }
 
@@ -70,6 +71,18 @@ pub fn Report.revise(edit self, facts: Facts) {
 
   // This holds whichever version of the editor saved the findings.
   claim if facts != old @facts { @writing.watches_breaches(old @facts.site()) }
+
+  // So does this. A revision that changes any figure flags each typed-out measurement, unless its
+  // paragraph was flagged already.
+  spec before = figures.of(old @facts.site())
+  spec after = figures.of(facts.site())
+  claim every name: Text {
+    every it in @writing.paragraphs {
+      if it.has_typed_measurement() and before.get(name)?.value != after.get(name)?.value {
+        it.is_stale(before) or it.is_stale(after)
+      }
+    }
+  }
 
   if facts == @facts { return }
   @is_final = false
