@@ -4,7 +4,7 @@ import ../desk
 import ../rules/figures
 import ../rules/paragraph { Paragraph }
 import ../rules/prose
-import ../rules/revision
+import ../rules/revision { Change }
 import ./citing_field { CitingField }
 
 pub view ParagraphEditor(paragraph: Paragraph) {
@@ -53,19 +53,21 @@ pub view Flag(paragraph: Paragraph, label: Str) {
 }
 
 view Changes(paragraph: Paragraph, label: Str) {
+  live since_typed = revision.since_typed(paragraph, desk.now)
+
   <div class="flag">
-    <ul>
-      for change in revision.since_read(paragraph, desk.now) {
-        <li>
-          "{change.label}: "
-          if change.before == change.after {
-            "still shown as {change.after}, but from changed measurements"
-          } else {
-            <del>{change.before}</del>" → "<b>{change.after}</b>
-          }
-        </li>
+    <div>
+      <ChangeList changes={revision.since_read(paragraph, desk.now)}/>
+      if not @since_typed.is_empty() {
+        <p>
+          "A measurement was typed out here, so any change in the figures may have left it wrong."
+        </p>
+        <details>
+          <summary>"{@since_typed.size.with_noun("figure", "figures")} changed"</summary>
+          <ChangeList changes={@since_typed}/>
+        </details>
       }
-    </ul>
+    </div>
     <button
       class="small"
       aria-label="Mark reread: {label}"
@@ -74,6 +76,21 @@ view Changes(paragraph: Paragraph, label: Str) {
       <Icon name={icons.check}/>"Mark reread"
     </button>
   </div>
+}
+
+view ChangeList(changes: [Change]) {
+  <ul>
+    for change in changes {
+      <li>
+        "{change.label}: "
+        if change.before == change.after {
+          "still shown as {change.after}, but from changed measurements"
+        } else {
+          <del>{change.before}</del>" → "<b>{change.after}</b>
+        }
+      </li>
+    }
+  </ul>
 }
 
 // `at` is the measurement's position among the paragraph's pieces.

@@ -173,6 +173,16 @@ test "any change of figures flags every typed-out measurement and says why, afte
   expect tab.texts(flags) == ["3.2", "3.3", "3.4", "3.5", "3.6", "3.7"]
 }
 
+test "the flag of a typed-out measurement lists the figures that changed" {
+  tab = open_text()
+  tab.type(first, "It is 12 ft high.")
+  tab.click("Plans")
+  enter(tab, "Garage height", "14")
+  tab.click("1 to do")
+  tab.click("1 figure changed")
+  expect tab.texts(css(".flag li")) == ["Garage, height: 13 ft → 14 ft"]
+}
+
 test "a decade and a word that begins like a unit get no hint and no flag" {
   tab = open_text()
   text = "Built in the 1920's on 12 Footings."

@@ -1,4 +1,5 @@
 import ./readiness
+import ./revision
 import ./samples
 
 // An earlier version wrote this file. Its paragraph 19 has "1,140 sf" and "50'", and watches
@@ -45,7 +46,7 @@ test "an earlier file opens as it was, final or draft" {
     .trim()
     .replace(`"is_final":true`, each(`"is_final":true`, `"is_final":false`))
   report = read_file(text)?.open() else panic("the file was refused")
-  expect write_file(report) == text
+  expect write_file(report).replace(`,"snapshots":[]`, "") == text
   expect readiness.flagged(report.facts.site(), report.writing).is_empty()
 }
 
@@ -68,6 +69,16 @@ test "an earlier paragraph's typed-out measurements are watched from the next re
   facts.plans().structures[0].height = 2800
   report.revise(facts)
   expect readiness.flagged(facts.site(), report.writing).map(it => it.id) == [19]
+}
+
+test "the notice of later plans counts an earlier paragraph's typed-out measurements" {
+  saved = read_file(earlier_file.utf8_lossy()) else panic("the file was refused")
+  var facts = copy saved.facts
+  facts.add_plan_set()
+  facts.plans().lot.width = 7000
+  facts.in_force = 0
+  expect revision.consequences(SavedCase { ..saved, facts }.open(), 1)
+    == ["Leaves 1 paragraph to reread"]
 }
 
 // This is a sample as it was saved before findings watched the new work.

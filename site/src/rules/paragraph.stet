@@ -5,17 +5,20 @@ import unicode
 import ./code { Criterion, Standard }
 import ./figures { Figures, Value }
 import ./prose
+import ./snapshot { Snapshot }
 
 pub type Place = section(Int) | finding(Standard, Criterion) | condition(Standard)
 
 // `value` is none if there was no such figure.
 pub data Reading is Json { name: Text, value: Value? }
 
+// It has `snapshots` if it was read with a measurement typed out in it.
 pub data Paragraph is Json {
   key id: Int,
   place: Place,
   text: Text = "",
   readings: List<Reading> = [],
+  snapshots: List<Snapshot> = [],
 }
 
 pub fn Place.standard(self) -> Standard? {
@@ -52,7 +55,9 @@ pub fn Paragraph.has_typed_measurement(self) -> Bool {
   prose.parse(@text).any(it => it is :typed(_, _))
 }
 
-pub fn Paragraph.is_stale(self, now: Figures) -> Bool { @readings.any(it => it.is_stale(now)) }
+pub fn Paragraph.is_stale(self, now: Figures) -> Bool {
+  @readings.any(it => it.is_stale(now)) or @snapshots.any(it => it.is_stale(now))
+}
 
 pub fn Paragraph.stale_readings(self, now: Figures) -> List<Reading> {
   @readings.filter(it => it.is_stale(now))
@@ -65,7 +70,9 @@ pub fn Paragraph.broken_references(self, now: Figures) -> List<Text> {
 // Rereading clears a stale figure, but a broken reference has to be mended.
 pub fn Paragraph.is_flagged(self, now: Figures) -> Bool {
   spec has_changed = any it in @readings { it.value != now.get(it.name)?.value }
-  claim result == (has_changed or any name in prose.references(@text) { not now.has(name) })
+  spec is_outdated = any it in @snapshots { it.is_stale(now) }
+  claim result
+    == (has_changed or is_outdated or any name in prose.references(@text) { not now.has(name) })
 
   @is_stale(now) or not @broken_references(now).is_empty()
 }
@@ -87,16 +94,18 @@ pub spec fn Paragraph.relies_on(self, name: Str, now: Figures) -> Bool {
   }
 }
 
-// The paragraph holds today's value of each figure that it cites, each that reads like a
-// measurement that's typed out in it, and once it's written, each in `basis`.
+pub spec fn Paragraph.watches_typed(self, now: Figures) -> Bool {
+  if @has_typed_measurement() {
+    any it in @snapshots { not it.is_stale(now) }
+  }
+}
+
+// The paragraph holds today's value of each figure that it cites, of every figure if a measurement
+// is typed out in it, and once it's written, of each in `basis`.
 pub spec fn Paragraph.watches(self, basis: [Text], now: Figures) -> Bool {
   cited = every name in prose.references(@text) { @relies_on(name, now) }
-  typed = every _, figure in now {
-    if prose.typed_measurements(@text).has(figure.value.text) { @relies_on(figure.name, now) }
-  }
-
   cited
-    and typed
+    and @watches_typed(now)
     and if @is_written() {
       every name in basis { @relies_on(name, now) }
     }
@@ -104,55 +113,52 @@ pub spec fn Paragraph.watches(self, basis: [Text], now: Figures) -> Bool {
 
 // `basis` names the figures that the paragraph rests on whether or not it cites them.
 pub fn Paragraph.reread(edit self, basis: [Text], now: Figures) {
-  claim identical(self, Paragraph { ..old self, readings: @readings })
+  claim identical(self, Paragraph { ..old self, readings: @readings, snapshots: @snapshots })
   claim not @is_stale(now)
   claim @watches(basis, now)
 
-  var names = prose.references(@text) + typed_matches(@text, now)
+  var names = prose.references(@text)
   if @is_written() { names.extend(basis) }
   @readings = names.map(name => Reading { name, value: value_of(name, now) })
+  @snapshots = if @has_typed_measurement() { [Snapshot(now)] } else { [] }
 }
 
 // Typing never clears a flag, since fixing a comma isn't rereading.
 pub fn Paragraph.write(edit self, text: Str, basis: [Text], now: Figures) {
-  claim identical(self, Paragraph { ..old self, text, readings: @readings })
+  claim identical(self, Paragraph { ..old self, text, readings: @readings, snapshots: @snapshots })
   claim @is_stale(now) == old @is_stale(now)
   claim @watches(basis, now)
 
   stale = @stale_readings(now)
+  outdated = @snapshots.filter(it => it.is_stale(now))
   @text = text
   @reread(basis, now)
   @readings = stale + @readings
+  @snapshots = outdated + @snapshots
 }
 
 // Nothing differs but that more of today's figures are recorded, so no flag differs today.
 pub spec fn Paragraph.only_watches_more(self, before: Paragraph, now: Figures) -> Bool {
-  identical(self, Paragraph { ..before, readings: @readings })
+  identical(self, Paragraph { ..before, readings: @readings, snapshots: @snapshots })
     and before.readings.is_prefix_of(@readings)
+    and before.snapshots.is_prefix_of(@snapshots)
     and @is_stale(now) == before.is_stale(now)
 }
 
-// An earlier version recorded less of `basis`. If the rest is unchanged, today's figures stand in.
+// An earlier version took no snapshots, and recorded less of `basis`. Today's figures stand in,
+// though for `basis` only if the rest of it is unchanged.
 pub fn Paragraph.catch_up(edit self, basis: [Text], now: Figures) {
   claim @only_watches_more(old self, now)
   claim if @is_written() and not @is_stale(now) {
     every name in basis { @relies_on(name, now) }
   }
 
+  claim @is_stale(now) or @watches_typed(now)
+
+  if @snapshots.is_empty() and @has_typed_measurement() { @snapshots.push(Snapshot(now)) }
   if not @is_written() or @is_stale(now) { return }
   missing = basis.filter(name => @readings.all(it => it.name != name))
   @readings.append(missing.map(name => Reading { name, value: value_of(name, now) }))
-}
-
-// A measurement that was typed out may have been copied from any figure that reads the same.
-fn typed_matches(text: Str, now: Figures) -> List<Text> {
-  claim every _, figure in now {
-    if prose.typed_measurements(text).has(figure.value.text) { result.has(figure.name) }
-  }
-
-  prose.typed_measurements(text)
-    .flat_map(usual => figures.reading_as(usual, now))
-    .map(it => it.name)
 }
 
 pub proof fn a_revision_flags_what_relied_on_it(

@@ -40,6 +40,26 @@ test "a paragraph that was reworded for new plans is flagged if the old ones com
   expect paragraph.is_flagged(first())
 }
 
+test "a typed-out measurement is flagged when any figure changes, comes or goes, and only then" {
+  closet = Structure { ..house, handle: "closet", left: 1000, width: 100, depth: 100, height: 100 }
+  (with_closet, paragraph) = (figures.of(site_with([house, wing, closet])), written("A 3 ft fence"))
+  expect paragraph.is_flagged(revised()) and paragraph.is_flagged(with_closet)
+  expect not paragraph.is_flagged(figures.of(site_with([
+    wing,
+    Structure { ..house, name: "Home" },
+  ])))
+
+  var reread = copy paragraph
+  reread.reread([], with_closet)
+  expect not reread.is_flagged(with_closet) and reread.is_flagged(first())
+}
+
+test "typing doesn't clear the flag of a typed-out measurement, even by taking it out" {
+  var paragraph = written("A 3 ft fence")
+  paragraph.write(each("A 4 ft fence", "A fence"), [], revised())
+  expect paragraph.is_flagged(revised())
+}
+
 test "a broken reference can't be cleared by rereading" {
   var paragraph = written("@wing.depth")
   without_wing = figures.of(site_with([house]))
@@ -47,7 +67,7 @@ test "a broken reference can't be cleared by rereading" {
   expect paragraph.is_flagged(without_wing) and paragraph.is_flagged(first())
 }
 
-test "any figure that's copied from the table is watched, under its own standard" (
+test "any figure that's copied from the table is watched, and can be cited under its own standard" (
   shapes: [Shape; 4],
 ) {
   site = site_of(shapes)
@@ -58,7 +78,9 @@ test "any figure that's copied from the table is watched, under its own standard
     for cell in cells.filter(it => it != "none" and it != "—") {
       var paragraph = Paragraph { id: 1, place: :section(1) }
       paragraph.write("It is {cell}.", [], now)
-      expect paragraph.readings.any(it => it.name.split('.').list().has(own.name))
+      expect paragraph.snapshots == [Snapshot(now)]
+      offers = figures.reading_as(cell.trim_suffix(" short").trim_suffix(" over"), now)
+      expect offers.any(it => it.name.split('.').list().has(own.name))
     }
   }
 }
@@ -79,8 +101,8 @@ test "any words are printed as they are once each @ is doubled, and a size cites
 fn forms(gap: Str) -> List<(Text, Text)> {
   lengths: List<Text> = ["'", "’", "′", "{gap}feet", "{gap}foot", "{gap}ft"]
   areas = [
-    "square feet", "square foot", "square-foot", "sq ft", "sq. ft", "sq. ft.", "sq.ft.", "sqft",
-    "sf", "s.f.",
+    "square feet", "square foot", "square-foot", "sq ft", "sq. ft", "sq. ft.", "sq.ft", "sq.ft.",
+    "sqft", "sf", "s.f.",
   ]
   var all = List<(Text, Text)>()
   for unit in lengths { all.push((unit, "wing.depth")) }

@@ -15,7 +15,7 @@ const spaces = [' ', '\u{a0}', '\u{202f}']  // The last two are no-break spaces.
 const spellings: List<(Text, Text)> = [
   ("square feet", " sq ft"), ("square foot", " sq ft"), ("square-foot", " sq ft"),
   ("sq ft", " sq ft"), ("sq. ft.", " sq ft"), ("sq. ft", " sq ft"), ("sq.ft.", " sq ft"),
-  ("sqft", " sq ft"), ("sf", " sq ft"), ("s.f.", " sq ft"),
+  ("sq.ft", " sq ft"), ("sqft", " sq ft"), ("sf", " sq ft"), ("s.f.", " sq ft"),
   ("feet", " ft"), ("foot", " ft"), ("ft", " ft"),
   ("percent", "%"), ("%", "%"),
 ]
@@ -48,13 +48,6 @@ pub fn parse(text: Str) -> List<Piece> {
 
 pub fn references(text: Str) -> List<Text> {
   parse(text).filter_map(piece => if piece is :reference(name) { some(name) } else { none })
-}
-
-// Each comes with both signs, since a setback of −2 ft may be written as "-2 ft" or "2 ft over".
-pub fn typed_measurements(text: Str) -> List<Text> {
-  found =
-    parse(text).filter_map(piece => if piece is :typed(_, usual) { some(usual) } else { none })
-  found + found.map(usual => "−{usual}")
 }
 
 // Returns the text with a reference in place of the piece at `position`.

@@ -30,7 +30,7 @@ test "a number is read whole or not at all, whatever comes before it" (hundredth
       expect references(link(text, pieces.size - 1, "a.b")) == ["a.b"]
     }
 
-    for word in ["R", "box", "R1,"] { expect typed_measurements("{word}{usual}").is_empty() }
+    for word in ["R", "box", "R1,"] { expect parse("{word}{usual}") == [:words("{word}{usual}")] }
     for stop in ["So.", "so...", "so,"] {
       expect parse("{stop}{usual}") == [:words(stop), :typed(usual, usual)]
     }

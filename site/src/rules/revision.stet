@@ -3,7 +3,7 @@ import ./code { Standard }
 import ./compliance
 import ./facts { Facts }
 import ./figures { Figure, Figures }
-import ./paragraph { Paragraph }
+import ./paragraph { Paragraph, Reading }
 import ./plans { Plans, Structure }
 import ./readiness
 import ./report { Report }
@@ -56,9 +56,22 @@ pub data Change { key name: Text, label: Text, before: Text, after: Text }
 
 // Returns each figure that has changed since the paragraph was last read, once.
 pub fn since_read(paragraph: Paragraph, now: Figures) -> List<Change> {
+  changes_in(paragraph.readings, now)
+}
+
+// Returns each figure that has changed, come or gone since a typed-out measurement was last read.
+pub fn since_typed(paragraph: Paragraph, now: Figures) -> List<Change> {
+  readings = paragraph.snapshots.flat_map(then => {
+    (now.keys() + then.values.keys()).map(name => Reading { name, value: then.values.get(name) })
+  })
+
+  changes_in(readings, now)
+}
+
+fn changes_in(readings: [Reading], now: Figures) -> List<Change> {
   var found = List<Change>()
-  for reading in paragraph.stale_readings(now) {
-    if found.any(it => it.name == reading.name) { continue }
+  for reading in readings {
+    if not reading.is_stale(now) or found.any(it => it.name == reading.name) { continue }
     figure: read Figure? = now.get(reading.name)
     found.push(Change {
       name: reading.name,
@@ -73,8 +86,10 @@ pub fn since_read(paragraph: Paragraph, now: Figures) -> List<Change> {
 
 // Says what would happen to the report if another set of plans were put in force.
 pub fn consequences(report: Report, in_force: Size) -> List<Text> {
-  (before, after) = (report.facts.site(), Facts { ..report.facts, in_force }.site())
-  flags = readiness.flagged(after, report.writing).size
+  var revised = copy report
+  revised.revise(Facts { ..report.facts, in_force })
+  (before, after) = (report.facts.site(), revised.facts.site())
+  flags = readiness.flagged(after, revised.writing).size
   var found: List<Text> = ["Leaves {flags.with_noun("paragraph", "paragraphs")} to reread"]
   for standard in Standard.all {
     was_needed = compliance.verdict(before, standard) == :variance

@@ -91,7 +91,12 @@ pub fn Writing.write(edit self, id: Int, text: Str, site: Site) {
   claim @differs_only_at(old self, edited)
   claim if edited is some(at) {
     (before, after) = ((old @paragraphs)[at], @paragraphs[at])
-    identical(after, Paragraph { ..before, text, readings: after.readings })
+    identical(after, Paragraph {
+      ..before,
+      text,
+      readings: after.readings,
+      snapshots: after.snapshots,
+    })
       and after.is_stale(figures.of(site)) == before.is_stale(figures.of(site))
       and after.watches(basis(site, after.place), figures.of(site))
   }
@@ -106,7 +111,7 @@ pub fn Writing.reread(edit self, id: Int, site: Site) {
   claim @differs_only_at(old self, edited)
   claim if edited is some(at) {
     (before, after) = ((old @paragraphs)[at], @paragraphs[at])
-    identical(after, Paragraph { ..before, readings: after.readings })
+    identical(after, Paragraph { ..before, readings: after.readings, snapshots: after.snapshots })
       and not after.is_stale(figures.of(site))
       and after.watches(basis(site, after.place), figures.of(site))
   }
@@ -124,9 +129,13 @@ pub spec fn Writing.only_watches_more(self, before: Writing, site: Site) -> Bool
     }
 }
 
-// Has findings that an earlier version saved watch all that they would if they were written today.
+// Has paragraphs that an earlier version saved watch all that they would if they were written
+// today.
 pub fn Writing.catch_up(edit self, site: Site) {
   claim @only_watches_more(old self, site) and @watches_breaches(site)
+  claim every it in @paragraphs {
+    it.is_stale(figures.of(site)) or it.watches_typed(figures.of(site))
+  }
 
   now = figures.of(site)
   for edit paragraph in @paragraphs { paragraph.catch_up(basis(site, paragraph.place), now) }
