@@ -61,3 +61,18 @@ test "the largest and the smallest lots are still judged exactly" {
   for field in ["Lot width", "Lot depth"] { enter(tab, field, "0.01") }
   expect rows_of(tab, "Lot coverage")[0].contains("| 100,000,000,315,000% |")
 }
+
+test "a change of status flags the paragraph that cites the structure, and a new name doesn't" {
+  tab = open_tab("/")
+  tab.type("House status", "To be removed")
+  expect tab.texts(css(".sheet .flagged")).any(it => it.starts_with("The house has stood"))
+  tab.click("Review")
+  expect tab.texts(css(".flag li")).count(it => it == "House, status: Existing → To be removed")
+    == 1
+
+  tab.click("Plans")
+  tab.type("House status", "Existing")
+  expect tab.count(css(".flagged")) == 0
+  enter(tab, "Name of structure 1", "Cottage")
+  expect tab.count(css(".flagged")) == 0 and tab.is_enabled("Mark final")
+}
