@@ -1,6 +1,7 @@
 import ./fixtures { facts_with, house, wing }
-import ./plans { Structure }
+import ./plans { Fate, Structure }
 import ./units
+import ./writing { analysis }
 
 fn wing_of(depth: units.Extent) -> Facts { facts_with([house, Structure { ..wing, depth }]) }
 
@@ -61,4 +62,33 @@ test "findings and generated sections can't be removed" {
   expect writing.paragraphs == Writing().paragraphs
   expect writing.sections.map(it => it.kind)
     == [:summary, :compliance, :existing, :findings, :revisions]
+}
+
+// Returns the report as an earlier version would have saved it, with no status recorded.
+fn without_statuses(report: Report) -> Report {
+  var text = json.encode(report.saved())
+  for fate in Fate.all { text = text.replace(",\"status\":\"{fate.name}\"", "") }
+  json.decode<SavedCase>(text).open()
+}
+
+test "any change of status flags what cites that structure and nothing else, whoever saved it" {
+  (was, fate, is_earlier) = (each(Fate.all), each(Fate.all), each(false, true))
+  before = facts_with([Structure { ..house, fate: was }, wing])
+  var writing = Writing()
+  for name in figures.of(before.site()).keys() {
+    if name.cut('.').0 is "house" | "wing" {
+      id = writing.add(analysis)
+      writing.write(id, "It is @{name}.", before.site())
+    }
+  }
+
+  var report = Report(Details {}, before, writing)
+  if is_earlier { report = without_statuses(report) }
+  report.revise(facts_with([Structure { ..house, fate, name: "Cottage" }, wing]))
+  flags = readiness.flagged(report.facts.site(), report.writing)
+  expect flags.size == (if fate == was { 0 } else { 8 })
+  expect flags.all(it => it.text.contains("@house."))
+
+  report.revise(before)
+  expect readiness.flagged(before.site(), report.writing).is_empty()
 }
