@@ -66,7 +66,7 @@ test "a change of status flags the paragraph that cites the structure, and a new
   tab = open_tab("/")
   tab.type("House status", "To be removed")
   expect tab.texts(css(".sheet .flagged")).any(it => it.starts_with("The house has stood"))
-  tab.click("Review")
+  tab.click("3 to do")
   expect tab.texts(css(".flag li")).count(it => it == "House, status: Existing → To be removed")
     == 1
 

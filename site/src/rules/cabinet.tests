@@ -81,6 +81,15 @@ test "the notice of later plans counts an earlier paragraph's typed-out measurem
     == ["Leaves 1 paragraph to reread"]
 }
 
+test "a reference that an earlier version printed as typed is watched from the next revision" {
+  text = earlier_file.utf8_lossy().replace("1,140 sf and stands 50'", "30x@house.depth")
+  var report = read_file(text)?.open() else panic("the file was refused")
+  var facts = copy report.facts
+  facts.plans().structures[0].depth = 3700
+  report.revise(facts)
+  expect readiness.flagged(facts.site(), report.writing).map(it => it.id) == [19]
+}
+
 // This is a sample as it was saved before findings watched the new work.
 fn earlier_report() -> Report {
   sample = samples.quince_lane()

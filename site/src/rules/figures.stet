@@ -12,7 +12,9 @@ part proofs/figures
 // `exact` has the numbers behind a rounded text or a count, so that a change which doesn't show is
 // still noticed.
 pub data Value is Json { text: Text, exact: List<Int> = [] }
-pub data Figure { key name: Text, label: Text, value: Value }
+
+// `owner` is the structure that a figure such as "garage.height" measures.
+pub data Figure { key name: Text, label: Text, value: Value, owner: Structure? = none }
 pub type Figures = Map<Text, Figure>
 
 // Each standard has these figures, as in "rear.sought".
@@ -207,5 +209,5 @@ fn of_structure(site: Site, structure: Structure) -> List<Figure> {
     figures.push(Figure("{handle}.{side.name}", "{name}, to {side.name} line", distance))
   }
 
-  figures
+  figures.map(it => Figure { ..it, owner: structure })
 }

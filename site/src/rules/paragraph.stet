@@ -4,13 +4,14 @@ import json { Json }
 import unicode
 import ./code { Criterion, Standard }
 import ./figures { Figures, Value }
+import ./plans { Fate }
 import ./prose
 import ./snapshot { Snapshot }
 
 pub type Place = section(Int) | finding(Standard, Criterion) | condition(Standard)
 
-// `value` is none if there was no such figure.
-pub data Reading is Json { name: Text, value: Value? }
+// `value` is none if there was no such figure. `status` is that of the structure that it measures.
+pub data Reading is Json { name: Text, value: Value?, status: Fate? = none }
 
 // It has `snapshots` if it was read with a measurement typed out in it.
 pub data Paragraph is Json {
@@ -38,7 +39,15 @@ pub fn Place.heading(self) -> Text {
 
 fn value_of(name: Str, now: Figures) -> Value? { now.get(name)?.value }
 
-pub fn Reading.is_stale(self, now: Figures) -> Bool { @value != value_of(@name, now) }
+fn status_of(name: Str, now: Figures) -> Fate? { now.get(name)?.owner?.fate }
+
+fn Reading.new(name: Str, now: Figures) -> Reading {
+  Reading { name, value: value_of(name, now), status: status_of(name, now) }
+}
+
+fn Reading.is_stale(self, now: Figures) -> Bool {
+  @value != value_of(@name, now) or (@status is not none and @status != status_of(@name, now))
+}
 
 // A finding needs a letter or a digit, though another paragraph may be just a row of stars.
 pub fn Paragraph.is_written(self) -> Bool {
@@ -59,7 +68,7 @@ pub fn Paragraph.is_stale(self, now: Figures) -> Bool {
   @readings.any(it => it.is_stale(now)) or @snapshots.any(it => it.is_stale(now))
 }
 
-pub fn Paragraph.stale_readings(self, now: Figures) -> List<Reading> {
+fn Paragraph.stale_readings(self, now: Figures) -> List<Reading> {
   @readings.filter(it => it.is_stale(now))
 }
 
@@ -69,7 +78,11 @@ pub fn Paragraph.broken_references(self, now: Figures) -> List<Text> {
 
 // Rereading clears a stale figure, but a broken reference has to be mended.
 pub fn Paragraph.is_flagged(self, now: Figures) -> Bool {
-  spec has_changed = any it in @readings { it.value != now.get(it.name)?.value }
+  spec has_changed = any it in @readings {
+    it.value != now.get(it.name)?.value
+      or (it.status is some(fate) and fate != now.get(it.name)?.owner?.fate)
+  }
+
   spec is_outdated = any it in @snapshots { it.is_stale(now) }
   claim result
     == (has_changed or is_outdated or any name in prose.references(@text) { not now.has(name) })
@@ -90,7 +103,9 @@ pub fn Paragraph.as_last_read(self) -> Text {
 
 pub spec fn Paragraph.relies_on(self, name: Str, now: Figures) -> Bool {
   any reading in @readings {
-    reading.name == name and reading.value == now.get(name)?.value
+    reading.name == name
+      and reading.value == now.get(name)?.value
+      and reading.status == now.get(name)?.owner?.fate
   }
 }
 
@@ -100,8 +115,8 @@ pub spec fn Paragraph.watches_typed(self, now: Figures) -> Bool {
   }
 }
 
-// The paragraph holds today's value of each figure that it cites, of every figure if a measurement
-// is typed out in it, and once it's written, of each in `basis`.
+// The paragraph holds today's value and status of each figure that it cites, of every figure if a
+// measurement is typed out in it, and once it's written, of each in `basis`.
 pub spec fn Paragraph.watches(self, basis: [Text], now: Figures) -> Bool {
   cited = every name in prose.references(@text) { @relies_on(name, now) }
   cited
@@ -119,7 +134,7 @@ pub fn Paragraph.reread(edit self, basis: [Text], now: Figures) {
 
   var names = prose.references(@text)
   if @is_written() { names.extend(basis) }
-  @readings = names.map(name => Reading { name, value: value_of(name, now) })
+  @readings = names.map(name => Reading(name, now))
   @snapshots = if @has_typed_measurement() { [Snapshot(now)] } else { [] }
 }
 
@@ -140,25 +155,29 @@ pub fn Paragraph.write(edit self, text: Str, basis: [Text], now: Figures) {
 // Nothing differs but that more of today's figures are recorded, so no flag differs today.
 pub spec fn Paragraph.only_watches_more(self, before: Paragraph, now: Figures) -> Bool {
   identical(self, Paragraph { ..before, readings: @readings, snapshots: @snapshots })
-    and before.readings.is_prefix_of(@readings)
+    and before.readings.size <= @readings.size
+    and (every at, it in before.readings {
+      @readings[at] == Reading { ..it, status: it.status else status_of(it.name, now) }
+    })
     and before.snapshots.is_prefix_of(@snapshots)
     and @is_stale(now) == before.is_stale(now)
 }
 
-// An earlier version took no snapshots, and recorded less of `basis`. Today's figures stand in,
-// though for `basis` only if the rest of it is unchanged.
+// An earlier version recorded no statuses or snapshots, and fewer figures. Today's stand in, though
+// for `basis` only if the paragraph isn't stale.
 pub fn Paragraph.catch_up(edit self, basis: [Text], now: Figures) {
   claim @only_watches_more(old self, now)
-  claim if @is_written() and not @is_stale(now) {
-    every name in basis { @relies_on(name, now) }
+  claim @is_stale(now) or @watches(basis, now)
+
+  for edit reading in @readings {
+    reading.status = reading.status else status_of(reading.name, now)
   }
 
-  claim @is_stale(now) or @watches_typed(now)
-
   if @snapshots.is_empty() and @has_typed_measurement() { @snapshots.push(Snapshot(now)) }
-  if not @is_written() or @is_stale(now) { return }
-  missing = basis.filter(name => @readings.all(it => it.name != name))
-  @readings.append(missing.map(name => Reading { name, value: value_of(name, now) }))
+  var names = prose.references(@text)
+  if @is_written() and not @is_stale(now) { names.extend(basis) }
+  missing = names.filter(name => @readings.all(it => it.name != name))
+  @readings.append(missing.map(name => Reading(name, now)))
 }
 
 pub proof fn a_revision_flags_what_relied_on_it(
@@ -169,6 +188,7 @@ pub proof fn a_revision_flags_what_relied_on_it(
 ) {
   require paragraph.relies_on(name, before)
   require before.get(name)?.value != after.get(name)?.value
+    or (before.get(name)?.owner is some(cited) and cited.fate != after.get(name)?.owner?.fate)
   claim paragraph.is_flagged(after)
 }
 

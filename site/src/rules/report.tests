@@ -92,3 +92,12 @@ test "any change of status flags what cites that structure and nothing else, who
   report.revise(before)
   expect readiness.flagged(before.site(), report.writing).is_empty()
 }
+
+test "an earlier paragraph that's flagged already still notices a change of status" {
+  var writing = Writing()
+  id = writing.add(analysis)
+  writing.write(id, "@house.left and @wing.depth", wing_of(1800).site())
+  var report = without_statuses(Report(Details {}, wing_of(1700), writing))
+  report.revise(facts_with([Structure { ..house, fate: :removed }, wing]))
+  expect readiness.flagged(report.facts.site(), report.writing).map(it => it.id) == [id]
+}

@@ -54,9 +54,21 @@ fn lengths_changed(owner: Str, lengths: [(Str, Int, Int)]) -> List<Text> {
 
 pub data Change { key name: Text, label: Text, before: Text, after: Text }
 
-// Returns each figure that has changed since the paragraph was last read, once.
+// Returns each status and figure that has changed since the paragraph was last read, once.
 pub fn since_read(paragraph: Paragraph, now: Figures) -> List<Change> {
-  changes_in(paragraph.readings, now)
+  var statuses = List<Change>()
+  for reading in paragraph.readings {
+    (before, owner) = (reading.status else continue, now.get(reading.name)?.owner else continue)
+    if before == owner.fate or statuses.any(it => it.name == owner.handle) { continue }
+    statuses.push(Change {
+      name: owner.handle,
+      label: "{owner.name}, status",
+      before: before.label,
+      after: owner.fate.label,
+    })
+  }
+
+  statuses + changes_in(paragraph.readings, now)
 }
 
 // Returns each figure that has changed, come or gone since a typed-out measurement was last read.
@@ -71,8 +83,8 @@ pub fn since_typed(paragraph: Paragraph, now: Figures) -> List<Change> {
 fn changes_in(readings: [Reading], now: Figures) -> List<Change> {
   var found = List<Change>()
   for reading in readings {
-    if not reading.is_stale(now) or found.any(it => it.name == reading.name) { continue }
     figure: read Figure? = now.get(reading.name)
+    if reading.value == figure?.value or found.any(it => it.name == reading.name) { continue }
     found.push(Change {
       name: reading.name,
       label: figure?.label else "@{reading.name}",
