@@ -4,6 +4,7 @@ import time
 import ./facts { Facts }
 import ./figures
 import ./readiness { has_every_finding, has_no_flag, is_ready }
+import ./survey
 import ./writing { Writing }
 
 pub data Details is Json {
@@ -25,6 +26,8 @@ pub type Report {
   pub readonly writing: Writing,
   pub readonly is_final: Bool = false,
 } where not is_final or is_ready(facts.site(), writing)
+  // New work never reaches the board as something that stood there all along.
+  claim if @is_final { survey.is_kept_to(@facts) }
 
 // A report as it's kept in the browser or in a file. It may say that it's final and not be ready,
 // since it may have been edited by hand, or saved under other rules.
