@@ -10,6 +10,7 @@ import ./rules/readiness
 import ./rules/report { Details, Report }
 import ./rules/salvage
 import ./rules/samples
+import ./rules/survey
 import ./rules/writing { Writing }
 
 var history = undo.History<Cabinet>.new(max_steps: 100)
@@ -32,8 +33,9 @@ pub live site = @report.facts.site()
 pub live now = figures.of(@site)
 pub live flagged = readiness.flagged(@site, @report.writing)
 pub live unwritten = readiness.blank_findings(@site, @report.writing)
-pub live left_to_do = @flagged.size + @unwritten.size
-pub live is_ready = readiness.is_ready(@site, @report.writing)
+pub live departures = survey.departures(@report.facts)
+pub live left_to_do = @flagged.size + @unwritten.size + @departures.size
+pub live is_ready = readiness.is_ready(@report.facts, @report.writing)
 pub live can_undo = @history.can_undo()
 pub live can_redo = @history.can_redo()
 

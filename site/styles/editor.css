@@ -21,6 +21,10 @@ input.title:not(:hover, :focus) { border-color: transparent; }
 .amounts { display: grid; grid-template-columns: repeat(auto-fit, minmax(4.8rem, 1fr)); align-items: end; gap: 0.5rem; }
 .amounts .hint { grid-column: span 3; font-size: 0.75rem; }
 
+.flag { display: flex; align-items: end; justify-content: space-between; gap: 0.5rem; padding: 0.4rem 0.5rem; border-inline-start: 4px solid var(--flag-edge); background: var(--flag-wash); font-size: 0.8125rem; }
+.flag :is(ul, li, p, details, summary) { margin: 0; padding: 0; border: 0; font-size: inherit; list-style: none; }
+.flag button { flex: none; }
+
 .figure-list { width: min(28rem, 92vw); }
 
 @media (width < 30rem) {

@@ -4,8 +4,10 @@ import ../desk
 import ../rules/code
 import ../rules/envelope { measure }
 import ../rules/plans { Fate, Structure }
+import ../rules/survey
 import ./amount_field { AmountField }
 import ./plan_sets { PlansNote }
+import ./survey_flag { SurveyFlag }
 
 pub view PlansPanel() {
   lot = desk.site.plans.lot
@@ -35,6 +37,9 @@ pub view PlansPanel() {
   </section>
   <section class="group">
     <h2>"Structures"</h2>
+    <p class="hint">
+      "Enter an enlargement as a New structure, and leave what stands today as it was surveyed."
+    </p>
     for at, structure in desk.site.plans.structures {
       <StructureCard at={at} structure={structure}/>
     }
@@ -49,7 +54,9 @@ view StructureCard(at: Int, structure: Structure) {
   live name = structure.name
 
   fn change(make_change: fn(edit Structure)) {
-    desk.revise(it => make_change(edit it.plans().structures[at]))
+    var entered = copy desk.site.plans.structures[at]
+    make_change(edit entered)
+    desk.revise(it => survey.enter(edit it, at, entered))
   }
 
   <div class="slip">
@@ -112,6 +119,9 @@ view StructureCard(at: Int, structure: Structure) {
         on.set={change(it => it.front = value)}
       />
     </div>
+    if desk.departures.first_where(it => it.entered == structure) is some(departure) {
+      <SurveyFlag departure={departure}/>
+    }
     for side in code.setbacks {
       if measure(structure, side, desk.site.plans.lot) is some(distance) and distance < 0 {
         <p class="problem">

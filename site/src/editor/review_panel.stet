@@ -5,6 +5,7 @@ import ../navigation
 import ../preview/prose_view { Prose }
 import ../rules/paragraph { Paragraph }
 import ./paragraph_editor { Flag }
+import ./survey_flag { SurveyFlag }
 
 pub view ReviewPanel() {
   if desk.left_to_do == 0 {
@@ -18,6 +19,17 @@ pub view ReviewPanel() {
         <p>"Every needed finding is written, and nothing is flagged."</p>
       }
     </div>
+  }
+  if not desk.departures.is_empty() {
+    <section class="group" tabindex="-1">
+      <h2>"{desk.departures.size.with_noun("structure", "structures")} to check"</h2>
+      for departure in desk.departures key departure.entered.handle {
+        <div class="slip">
+          <header><b>{departure.entered.name}</b></header>
+          <SurveyFlag departure={departure}/>
+        </div>
+      }
+    </section>
   }
   if not desk.unwritten.is_empty() {
     <section class="group">

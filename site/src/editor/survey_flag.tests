@@ -5,14 +5,6 @@ with test_tabs
 
 fn flags(tab: BrowserTab) -> List<Text> { tab.texts(css(".flag li")) }
 
-fn with_wider_garage() -> BrowserTab {
-  tab = open_tab("/")
-  tab.click("Plans C")
-  tab.click("New revision")
-  enter(tab, "Garage width", "20")
-  tab
-}
-
 test "a garage that's raised in later plans is flagged, and keeps the report from being final" {
   tab = open_tab("/")
   tab.click("New revision")
@@ -29,4 +21,14 @@ test "a garage that's raised in later plans is flagged, and keeps the report fro
   tab.click("Plans")
   enter(tab, "Garage height", "13")
   expect flags(tab) == [] and tab.is_enabled("Mark final")
+}
+
+test "an edit of the survey carries into the later plans, and flags nothing" {
+  tab = open_tab("/")
+  expect tab.has_text(css(".panel"), "Enter an enlargement as a New structure")
+  enter(tab, "Garage width", "20")
+  for set in ["A", "B", "C"] {
+    tab.click("Plans {set}")
+    expect tab.value("Garage width") == "20" and flags(tab) == []
+  }
 }

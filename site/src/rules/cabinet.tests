@@ -120,3 +120,11 @@ test "findings saved before they watched the new work stay final, and watch it o
   site.plans.structures.push(plans.Structure { ..site.plans.new_work()[0], handle: "story" })
   expect readiness.flagged(site, writing).map(it => it.id) == [id]
 }
+
+test "a case that was saved as final with an enlarged house opens as a draft" {
+  var saved = read_file(earlier_file.utf8_lossy()) else panic("the file was refused")
+  saved.facts.add_plan_set()
+  expect saved.open().is_final
+  saved.facts.plans().structures[0].height = 3500
+  expect not saved.open().is_final
+}

@@ -38,6 +38,15 @@ pub fn Structure.footprint(self) -> Rect {
   Rect { left: @left, right: @left + @width, front: @front, rear: @front + @depth }
 }
 
+pub fn Structure.stands_today_as(self, handle: Str) -> Bool { @handle == handle and @fate != :added }
+
+// Returns this structure with the other's five measurements.
+pub fn Structure.measured_as(self, other: Structure) -> Structure {
+  Structure { ..other, handle: @handle, name: @name, fate: @fate }
+}
+
+pub fn Structure.agrees_with(self, other: Structure) -> Bool { @measured_as(other) == self }
+
 // These stand on the lot today.
 pub fn Plans.existing(self) -> List<Structure> { @structures.filter(it => it.fate != :added) }
 

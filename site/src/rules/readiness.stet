@@ -2,8 +2,10 @@
 import ./code { Criterion, Standard }
 import ./compliance
 import ./envelope { Site }
+import ./facts { Facts }
 import ./figures
 import ./paragraph { Paragraph, Place }
+import ./survey
 import ./writing { Writing }
 
 pub fn is_set_aside(site: Site, place: Place) -> Bool {
@@ -72,9 +74,11 @@ pub spec fn has_no_flag(site: Site, writing: Writing) -> Bool {
   }
 }
 
-pub fn is_ready(site: Site, writing: Writing) -> Bool {
-  claim result == (has_every_finding(site, writing) and has_no_flag(site, writing))
+pub fn is_ready(facts: Facts, writing: Writing) -> Bool {
+  claim result == (has_every_finding(facts.site(), writing) and has_no_flag(facts.site(), writing) and survey.is_kept_to(facts))
 
+  site = facts.site()
   Standard.all.all(standard => unwritten(site, writing, standard).is_empty())
     and flagged(site, writing).is_empty()
+    and survey.departures(facts).is_empty()
 }

@@ -25,7 +25,7 @@ pub type Report {
   pub readonly facts: Facts,
   pub readonly writing: Writing,
   pub readonly is_final: Bool = false,
-} where not is_final or is_ready(facts.site(), writing)
+} where not is_final or is_ready(facts, writing)
   // New work never reaches the board as something that stood there all along.
   claim if @is_final { survey.is_kept_to(@facts) }
 
@@ -41,7 +41,7 @@ pub data SavedCase is Json {
 pub fn SavedCase.is_sound(self) -> Bool { @facts.is_sound() and @writing.is_sound() }
 
 pub fn SavedCase.open(self) -> Report {
-  claim result.is_final == (@is_final and is_ready(@facts.site(), @writing))
+  claim result.is_final == (@is_final and is_ready(@facts, @writing))
   claim identical(result.saved(), SavedCase { ..self, is_final: result.is_final })
 
   var report = Report(@details, @facts, @writing)
@@ -59,10 +59,10 @@ pub fn Report.new(details: Details, facts: Facts, writing: Writing) -> Report {
 
 pub fn Report.mark_final(edit self) {
   spec site = old @facts.site()
-  claim @is_final == (has_every_finding(site, @writing) and has_no_flag(site, @writing))
+  claim @is_final == (has_every_finding(site, @writing) and has_no_flag(site, @writing) and survey.is_kept_to(@facts))
   claim identical(self, Report { ..old self, is_final: @is_final })
 
-  @is_final = is_ready(@facts.site(), @writing)
+  @is_final = is_ready(@facts, @writing)
 }
 
 pub fn Report.reopen(edit self) { @is_final = false }

@@ -30,14 +30,18 @@ pub fn changes(before: Plans, after: Plans) -> List<Text> {
   found
 }
 
-fn structure_changes(before: Structure, after: Structure) -> List<Text> {
-  var found = lengths_changed(after.name, [
+pub fn measurement_changes(before: Structure, after: Structure) -> List<Text> {
+  lengths_changed(after.name, [
     ("width", before.width, after.width),
     ("depth", before.depth, after.depth),
     ("height", before.height, after.height),
     ("from left line", before.left, after.left),
     ("from front line", before.front, after.front),
   ])
+}
+
+fn structure_changes(before: Structure, after: Structure) -> List<Text> {
+  var found = measurement_changes(before, after)
   if before.fate != after.fate {
     found.push("{after.name} now marked {after.fate.label.lower_ascii()}")
   }

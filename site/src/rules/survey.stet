@@ -29,3 +29,87 @@ pub spec fn is_kept_to(facts: Facts) -> Bool {
     }
   }
 }
+
+// `surveyed_in` is the position of the plans that have the survey.
+pub data Departure { entered: Structure, surveyed: Structure, surveyed_in: Int }
+
+fn first_plans_with(facts: Facts, handle: Str) -> Int? {
+  claim every at in 0..facts.plan_sets.size { (result == at) == is_surveyed_in(facts, at, handle) }
+  claim if result is some(at) { 0 <= at < facts.plan_sets.size }
+
+  facts.plan_sets.find_where(filed => filed.plans.structures.any(it => it.stands_today_as(handle)))
+}
+
+// Returns the structures that differ from their surveys in the plans in force.
+pub fn departures(facts: Facts) -> List<Departure> {
+  claim result.is_empty() == is_kept_to(facts)
+
+  facts.site().plans.existing().flat_map(entered => {
+    surveyed_in =
+      first_plans_with(facts, entered.handle) else panic("it stands in the plans in force")
+    facts.plan_sets[surveyed_in].plans.structures
+      .filter(it => it.stands_today_as(entered.handle) and not it.agrees_with(entered))
+      .map(surveyed => Departure { entered, surveyed, surveyed_in })
+  })
+}
+
+// Puts `entered` in place of a structure of the plans in force. If that was the survey, the later
+// sets that agreed with it follow.
+pub fn enter(edit facts: Facts, position: Int, entered: Structure) {
+  spec was = (old facts).site().plans.structures[position]
+  claim differs_only_in_structures(facts, old facts)
+  claim every at, filed in (old facts).plan_sets {
+    every place, it in filed.plans.structures {
+      follows = is_surveyed_in(old facts, facts.in_force, was.handle)
+        and at > facts.in_force
+        and it.stands_today_as(was.handle)
+        and measure_alike(it, was)
+      facts.plan_sets[at].plans.structures[place]
+        == if at == facts.in_force and place == position {
+          entered
+        } else if follows {
+          it.measured_as(entered)
+        } else {
+          it
+        }
+    }
+  }
+
+  before = copy facts.plans().structures[position]
+  if first_plans_with(facts, before.handle) == facts.in_force {
+    remeasure(
+      edit facts,
+      facts.in_force + 1,
+      entered,
+      it => it.stands_today_as(before.handle) and it.agrees_with(before),
+    )
+  }
+
+  facts.plans().structures[position] = entered
+}
+
+// Gives the measurements of `model` to the chosen structures, in each set from `first` on.
+fn remeasure(
+  edit facts: Facts,
+  first: Int,
+  model: Structure,
+  is_chosen: pure fn(Structure) -> Bool,
+) {
+  for at in first..facts.plan_sets.size {
+    edit plans = facts.plan_sets[at].plans
+    plans.structures =
+      plans.structures.map(it => if is_chosen(it) { it.measured_as(model) } else { it })
+  }
+}
+
+// The code, the notes and the lots are as they were, and so is the number of structures in each
+// set.
+spec fn differs_only_in_structures(facts: Facts, before: Facts) -> Bool {
+  facts == Facts { ..before, plan_sets: facts.plan_sets }
+    and facts.plan_sets.size == before.plan_sets.size
+    and every at, was in before.plan_sets {
+      filed = facts.plan_sets[at]
+      (filed.note, filed.plans.lot, filed.plans.structures.size)
+        == (was.note, was.plans.lot, was.plans.structures.size)
+    }
+}

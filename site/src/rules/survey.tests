@@ -1,0 +1,55 @@
+import ./facts { PlanSet }
+import ./fixtures { facts_with, house, site_with, wing }
+import ./plans { Fate }
+import ./units
+
+// Each set has the wing, and the house if it's given. The last is in force.
+fn filed(houses: [Structure?]) -> Facts {
+  plan_sets = houses.map(own => {
+    PlanSet { note: "", plans: site_with([some(wing), own].filter_map(it => it)).plans }
+  })
+
+  Facts { ..facts_with([]), plan_sets, in_force: houses.size - 1 }
+}
+
+fn wide(width: units.Extent, fate: Fate = :kept) -> Structure { Structure { ..house, width, fate } }
+
+test "each of the five measurements counts, whether the structure is staying or going" {
+  moved = each(
+    Structure { ..house, left: 601 },
+    Structure { ..house, front: 2199 },
+    Structure { ..house, width: 3001 },
+    Structure { ..house, depth: 3999 },
+    Structure { ..house, height: 2601 },
+  )
+  entered = Structure { ..moved, fate: each(:kept, :removed) }
+  expect departures(filed([house, entered]))
+    == [Departure { entered, surveyed: house, surveyed_in: 0 }]
+}
+
+test "the survey is in the first plans where the structure stands today" {
+  expect departures(filed([none, wide(100, fate: :added), wide(200), wide(200)])) == []
+  expect departures(filed([wide(100, fate: :removed), none, wide(200), wide(200)])).size == 1
+  expect departures(filed([house, wide(100, fate: :added)])) == []
+  expect departures(filed([house, Structure { ..house, name: "Cottage", fate: :removed }])) == []
+}
+
+test "an edit of the survey carries into the later sets that agreed with it, and no other edit does" {
+  (going, other, new) = (wide(100, fate: :removed), wide(200), wide(100, fate: :added))
+  var facts = Facts { ..filed([new, wide(100), going, other, new, none, wide(100)]), in_force: 1 }
+  enter(edit facts, 1, Structure { ..wide(300), name: "Cottage" })
+  expect facts.plan_sets
+    == filed([
+      new,
+      Structure { ..wide(300), name: "Cottage" },
+      wide(300, fate: :removed),
+      other,
+      new,
+      none,
+      wide(300),
+    ]).plan_sets
+
+  facts = Facts { ..filed([house, house, house]), in_force: 1 }
+  enter(edit facts, 1, other)
+  expect facts.plan_sets == filed([house, other, house]).plan_sets
+}
