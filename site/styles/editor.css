@@ -24,6 +24,7 @@ input.title:not(:hover, :focus) { border-color: transparent; }
 .flag { display: flex; align-items: end; justify-content: space-between; gap: 0.5rem; padding: 0.4rem 0.5rem; border-inline-start: 4px solid var(--flag-edge); background: var(--flag-wash); font-size: 0.8125rem; }
 .flag :is(ul, li, p, details, summary) { margin: 0; padding: 0; border: 0; font-size: inherit; list-style: none; }
 .flag button { flex: none; }
+.flag .answers { display: flex; flex: none; flex-direction: column; gap: 0.3rem; }
 
 .figure-list { width: min(28rem, 92vw); }
 

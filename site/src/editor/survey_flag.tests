@@ -32,3 +32,69 @@ test "an edit of the survey carries into the later plans, and flags nothing" {
     expect tab.value("Garage width") == "20" and flags(tab) == []
   }
 }
+
+fn with_wider_garage() -> BrowserTab {
+  tab = open_tab("/")
+  tab.click("Plans C")
+  tab.click("New revision")
+  enter(tab, "Garage width", "20")
+  tab
+}
+
+fn card(tab: BrowserTab, name: Str) -> List<Text> {
+  fields = ["status", "width", "depth", "height", "from left", "from front"]
+  fields.map(field => tab.value("{name} {field}"))
+}
+
+test "proposed work in a yard needs a variance, and is one step to undo" {
+  tab = with_wider_garage()
+  tab.click("Proposed work: Garage")
+  expect card(tab, "Garage") == ["kept", "13", "22", "13", "42", "44"] and flags(tab) == []
+  expect card(tab, "Altered Garage") == ["added", "20", "22", "13", "42", "44"]
+  expect rows_of(tab, "Right")
+    == ["Right side setback | min 8 ft | 2 ft | 2 ft | 6 ft short | Variance needed"]
+  expect clauses(tab, 5)[0].ends_with("adds 132 sq ft of building in the required yard.")
+  expect rows_of(tab, "Lot coverage")[0].contains("| 21.4% | 29.95% |")
+
+  tab.click("Undo")
+  expect flags(tab) == ["Garage width 13 ft → 20 ft"] and not tab.is_visible("Altered Garage width")
+  enter(tab, "Garage width", "10")
+  tab.click("Proposed work: Garage")
+  expect card(tab, "Garage")[..2] == ["removed", "13"]
+  expect rows_of(tab, "Right")[0].ends_with("| 12 ft | — | Complies")
+  expect rows_of(tab, "Lot coverage")[0].contains("| 26.82% |")
+}
+
+test "a corrected survey is in all the plans, isn't a revision, and is one step to undo" {
+  tab = with_wider_garage()
+  tab.click("Survey corrected: Garage")
+  tab.click("Undo")
+  expect flags(tab) == ["Garage width 13 ft → 20 ft"]
+  tab.click("Redo")
+  for set in ["D", "C", "B", "A"] {
+    tab.click("Plans {set}")
+    expect tab.value("Garage width") == "20" and flags(tab) == []
+  }
+
+  expect clauses(tab, 8).size == 4 and not clauses(tab, 8).any(it => it.contains("Garage"))
+  expect rows_of(tab, "Right")[0].ends_with("| 2 ft | 6 ft short | Existing, not worsened")
+  expect rows_of(tab, "Lot coverage")[0].contains("| 23.58% | 33.19% |")
+}
+
+test "what's to be removed can only have its survey corrected" {
+  tab = with_wider_garage()
+  enter(tab, "Shed height", "10")
+  expect tab.texts(css(".flag button")) == ["Survey corrected", "Proposed work", "Survey corrected"]
+}
+
+test "a double click in Review answers for one structure" {
+  set_time_limit(120s)
+  tab = with_wider_garage()
+  tab.resize(1440, 900)
+  enter(tab, "House height", "28")
+  tab.click(css(".to-do"))
+  answer = each("Survey corrected", "Proposed work")
+  under_pointer = tab.bounding_box("{answer}: House")
+  tab.double_click("{answer}: House")
+  expect tab.bounding_box("{answer}: Garage") == under_pointer
+}

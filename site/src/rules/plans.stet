@@ -47,6 +47,16 @@ pub fn Structure.measured_as(self, other: Structure) -> Structure {
 
 pub fn Structure.agrees_with(self, other: Structure) -> Bool { @measured_as(other) == self }
 
+// This covers the other's whole footprint, and is at least as tall.
+pub fn Structure.encloses(self, other: Structure) -> Bool {
+  claim result == (@height >= other.height and @footprint().encloses([other.footprint()]))
+
+  (outer, inner) = (@footprint(), other.footprint())
+  @height >= other.height
+    and outer.left <= inner.left and inner.right <= outer.right
+    and outer.front <= inner.front and inner.rear <= outer.rear
+}
+
 // These stand on the lot today.
 pub fn Plans.existing(self) -> List<Structure> { @structures.filter(it => it.fate != :added) }
 

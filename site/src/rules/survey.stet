@@ -1,7 +1,7 @@
 // A structure's survey is its measurements in the first plans where it stands today. If later plans
 // give it others, only the planner knows whether that's a corrected survey or proposed work.
 import ./facts { Facts }
-import ./plans { Structure }
+import ./plans { Fate, Structure }
 
 spec fn stands_in(facts: Facts, at: Int, handle: Str) -> Bool {
   any it in facts.plan_sets[at].plans.structures { it.handle == handle and it.fate != :added }
@@ -86,6 +86,62 @@ pub fn enter(edit facts: Facts, position: Int, entered: Structure) {
   }
 
   facts.plans().structures[position] = entered
+}
+
+// The survey was wrong, so every set in which the structure stands today gets what was entered.
+pub fn correct(edit facts: Facts, entered: Structure) {
+  claim differs_only_in_structures(facts, old facts)
+  claim every at, filed in (old facts).plan_sets {
+    every place, it in filed.plans.structures {
+      facts.plan_sets[at].plans.structures[place]
+        == if it.stands_today_as(entered.handle) { it.measured_as(entered) } else { it }
+    }
+  }
+
+  remeasure(edit facts, 0, entered, it => it.stands_today_as(entered.handle))
+}
+
+// The survey was right, so it's put back, and what was entered becomes new work.
+pub fn propose(edit facts: Facts, departure: Departure) {
+  claim facts.in_force == (old facts).in_force
+    and facts.plan_sets.size == (old facts).plan_sets.size
+  claim every at, filed in (old facts).plan_sets {
+    at == facts.in_force or facts.plan_sets[at] == filed
+  }
+
+  claim shows_as_new_work(
+    facts.site().plans.structures,
+    (old facts).site().plans.structures,
+    departure,
+  )
+
+  (entered, surveyed) = (departure.entered, departure.surveyed)
+  fate: Fate = if entered.encloses(surveyed) { :kept } else { :removed }
+  for edit structure in facts.plans().structures {
+    if structure == entered {
+      structure = Structure { ..entered.measured_as(surveyed), fate }
+    }
+  }
+
+  facts.add_structure("Altered {entered.name}")
+  edit structures = facts.plans().structures
+  structures[structures.size - 1] = structures[structures.size - 1].measured_as(entered)
+}
+
+spec fn shows_as_new_work(after: [Structure], before: [Structure], departure: Departure) -> Bool {
+  (entered, surveyed) = (departure.entered, departure.surveyed)
+  after.size == before.size + 1
+    and after[before.size].fate == :added
+    and measure_alike(after[before.size], entered)
+    and every at, it in before {
+      if it == entered {
+        after[at].stands_today_as(it.handle)
+          and measure_alike(after[at], surveyed)
+          and (after[at].fate == :kept) == entered.encloses(surveyed)
+      } else {
+        after[at] == it
+      }
+    }
 }
 
 // Gives the measurements of `model` to the chosen structures, in each set from `first` on.

@@ -53,3 +53,43 @@ test "an edit of the survey carries into the later sets that agreed with it, and
   enter(edit facts, 1, other)
   expect facts.plan_sets == filed([house, other, house]).plan_sets
 }
+
+test "a corrected survey is in every set where the structure stands today, earlier or later" {
+  new = wide(100, fate: :added)
+  var facts = Facts {
+    ..filed([new, wide(100), wide(300), none, wide(200, fate: :removed)]),
+    in_force: 2,
+  }
+
+  correct(edit facts, departures(facts)[0].entered)
+  expect facts.plan_sets
+    == filed([new, wide(300), wide(300), none, wide(300, fate: :removed)]).plan_sets
+}
+
+test "proposed work keeps the old structure only if the new one holds all of it" {
+  (entered, fate) = each(
+    (Structure { ..house, height: 2601 }, Fate.kept),
+    (Structure { ..house, left: 599, width: 3001, front: 2199, depth: 4001 }, Fate.kept),
+    (Structure { ..house, width: 4000, height: 2599 }, Fate.removed),
+    (Structure { ..house, left: 601, width: 4000 }, Fate.removed),
+    (Structure { ..house, left: 599 }, Fate.removed),
+    (Structure { ..house, front: 2201, depth: 5000 }, Fate.removed),
+    (Structure { ..house, depth: 3999 }, Fate.removed),
+  )
+  var facts = filed([house, entered])
+  propose(edit facts, departures(facts)[0])
+  altered = Structure { ..entered, handle: "altered_house", name: "Altered House", fate: :added }
+  expect facts.site().plans.structures == [wing, Structure { ..house, fate }, altered]
+  expect facts.plan_sets[0] == filed([house]).plan_sets[0] and departures(facts) == []
+}
+
+test "a structure can be altered twice, and each alteration has a handle of its own" {
+  var facts = filed([house, house])
+  for width in [3100, 3200] {
+    enter(edit facts, 1, wide(width))
+    propose(edit facts, departures(facts)[0])
+  }
+
+  expect facts.site().plans.new_work().map(it => it.handle)
+    == ["wing", "altered_house", "altered_house_2"]
+}
