@@ -145,5 +145,9 @@ fn plan_set(facts: Facts, at: Int) -> Text {
 fn generated(sentences: [Text]) -> List<Matter> { sentences.map(it => Matter.generated(it)) }
 
 fn written(paragraphs: [Paragraph]) -> List<Matter> {
+  claim every it: Paragraph {
+    result.has(:written(it)) == (paragraphs.has(it) and it.is_written())
+  }
+
   paragraphs.filter(it => it.is_written()).map(it => Matter.written(it))
 }

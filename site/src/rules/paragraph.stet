@@ -45,6 +45,13 @@ fn Reading.new(name: Str, now: Figures) -> Reading {
   Reading { name, value: value_of(name, now), status: status_of(name, now) }
 }
 
+// An earlier version recorded no status.
+fn Reading.with_status(self, now: Figures) -> Reading {
+  claim result.is_stale(now) == @is_stale(now)
+
+  Reading { ..self, status: @status else status_of(@name, now) }
+}
+
 fn Reading.is_stale(self, now: Figures) -> Bool {
   @value != value_of(@name, now) or (@status is not none and @status != status_of(@name, now))
 }
@@ -157,7 +164,7 @@ pub spec fn Paragraph.only_watches_more(self, before: Paragraph, now: Figures) -
   identical(self, Paragraph { ..before, readings: @readings, snapshots: @snapshots })
     and before.readings.size <= @readings.size
     and (every at, it in before.readings {
-      @readings[at] == Reading { ..it, status: it.status else status_of(it.name, now) }
+      @readings[at] == it or @readings[at] == it.with_status(now)
     })
     and before.snapshots.is_prefix_of(@snapshots)
     and @is_stale(now) == before.is_stale(now)
@@ -169,11 +176,10 @@ pub fn Paragraph.catch_up(edit self, basis: [Text], now: Figures) {
   claim @only_watches_more(old self, now)
   claim @is_stale(now) or @watches(basis, now)
 
-  for edit reading in @readings {
-    reading.status = reading.status else status_of(reading.name, now)
-  }
-
+  @readings = @readings.map(it => it.with_status(now))
   if @snapshots.is_empty() and @has_typed_measurement() { @snapshots.push(Snapshot(now)) }
+  prove if @snapshots.first() is some(first) { first.is_stale(now) or @watches_typed(now) }
+
   var names = prose.references(@text)
   if @is_written() and not @is_stale(now) { names.extend(basis) }
   missing = names.filter(name => @readings.all(it => it.name != name))

@@ -1,6 +1,6 @@
 // What the applicant submits: a rectangular lot, and the structures on it.
 import json { Json }
-import ./ground { Rect }
+import ./ground { Rect, Spot }
 import ./units { Distance, Extent, longest }
 
 pub table Fate | label: Str {
@@ -38,7 +38,9 @@ pub fn Structure.footprint(self) -> Rect {
   Rect { left: @left, right: @left + @width, front: @front, rear: @front + @depth }
 }
 
-pub fn Structure.stands_today_as(self, handle: Str) -> Bool { @handle == handle and @fate != :added }
+pub fn Structure.stands_today_as(self, handle: Str) -> Bool {
+  @handle == handle and @fate != :added
+}
 
 // Returns this structure with the other's five measurements.
 pub fn Structure.measured_as(self, other: Structure) -> Structure {
@@ -52,9 +54,16 @@ pub fn Structure.encloses(self, other: Structure) -> Bool {
   claim result == (@height >= other.height and @footprint().encloses([other.footprint()]))
 
   (outer, inner) = (@footprint(), other.footprint())
+
+  // Two opposite corners decide it.
+  prove ground.covers([inner], Spot { x: inner.left, y: inner.front })
+  prove ground.covers([inner], Spot { x: inner.right - 1, y: inner.rear - 1 })
+
   @height >= other.height
-    and outer.left <= inner.left and inner.right <= outer.right
-    and outer.front <= inner.front and inner.rear <= outer.rear
+    and outer.left <= inner.left
+    and inner.right <= outer.right
+    and outer.front <= inner.front
+    and inner.rear <= outer.rear
 }
 
 // These stand on the lot today.

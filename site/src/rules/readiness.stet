@@ -75,7 +75,10 @@ pub spec fn has_no_flag(site: Site, writing: Writing) -> Bool {
 }
 
 pub fn is_ready(facts: Facts, writing: Writing) -> Bool {
-  claim result == (has_every_finding(facts.site(), writing) and has_no_flag(facts.site(), writing) and survey.is_kept_to(facts))
+  claim result
+    == (has_every_finding(facts.site(), writing)
+      and has_no_flag(facts.site(), writing)
+      and survey.is_kept_to(facts))
 
   site = facts.site()
   Standard.all.all(standard => unwritten(site, writing, standard).is_empty())

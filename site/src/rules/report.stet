@@ -59,7 +59,10 @@ pub fn Report.new(details: Details, facts: Facts, writing: Writing) -> Report {
 
 pub fn Report.mark_final(edit self) {
   spec site = old @facts.site()
-  claim @is_final == (has_every_finding(site, @writing) and has_no_flag(site, @writing) and survey.is_kept_to(@facts))
+  claim @is_final
+    == (has_every_finding(site, @writing)
+      and has_no_flag(site, @writing)
+      and survey.is_kept_to(@facts))
   claim identical(self, Report { ..old self, is_final: @is_final })
 
   @is_final = is_ready(@facts, @writing)

@@ -117,11 +117,9 @@ pub fn propose(edit facts: Facts, departure: Departure) {
 
   (entered, surveyed) = (departure.entered, departure.surveyed)
   fate: Fate = if entered.encloses(surveyed) { :kept } else { :removed }
-  for edit structure in facts.plans().structures {
-    if structure == entered {
-      structure = Structure { ..entered.measured_as(surveyed), fate }
-    }
-  }
+  restored = Structure { ..entered.measured_as(surveyed), fate }
+  facts.plans().structures =
+    facts.plans().structures.map(it => if it == entered { restored } else { it })
 
   facts.add_structure("Altered {entered.name}")
   edit structures = facts.plans().structures
