@@ -98,3 +98,10 @@ test "a double click in Review answers for one structure" {
   tab.double_click("{answer}: House")
   expect tab.bounding_box("{answer}: Garage") == under_pointer
 }
+
+test "a measurement that's typed and not yet entered is part of the answer" {
+  tab = with_wider_garage()
+  tab.type("Garage width", "21")
+  tab.click("Proposed work: Garage")
+  expect tab.value("Garage width") == "13" and tab.value("Altered Garage width") == "21"
+}

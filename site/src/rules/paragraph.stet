@@ -47,6 +47,7 @@ fn Reading.new(name: Str, now: Figures) -> Reading {
 
 // An earlier version recorded no status.
 fn Reading.with_status(self, now: Figures) -> Reading {
+  claim (result.name, result.value) == (@name, @value) and (@status is none or result == self)
   claim result.is_stale(now) == @is_stale(now)
 
   Reading { ..self, status: @status else status_of(@name, now) }

@@ -44,6 +44,9 @@ pub fn Structure.stands_today_as(self, handle: Str) -> Bool {
 
 // Returns this structure with the other's five measurements.
 pub fn Structure.measured_as(self, other: Structure) -> Structure {
+  claim (result.handle, result.name, result.fate) == (@handle, @name, @fate)
+  claim result.footprint() == other.footprint() and result.height == other.height
+
   Structure { ..other, handle: @handle, name: @name, fate: @fate }
 }
 

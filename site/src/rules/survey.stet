@@ -43,6 +43,13 @@ fn first_plans_with(facts: Facts, handle: Str) -> Int? {
 // Returns the structures that differ from their surveys in the plans in force.
 pub fn departures(facts: Facts) -> List<Departure> {
   claim result.is_empty() == is_kept_to(facts)
+  claim every it in result {
+    facts.site().plans.existing().has(it.entered)
+      and is_surveyed_in(facts, it.surveyed_in, it.entered.handle)
+      and facts.plan_sets[it.surveyed_in].plans.existing().has(it.surveyed)
+      and it.surveyed.handle == it.entered.handle
+      and not measure_alike(it.entered, it.surveyed)
+  }
 
   facts.site().plans.existing().flat_map(entered => {
     surveyed_in =
