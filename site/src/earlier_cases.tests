@@ -1,0 +1,51 @@
+// A case that was saved before structures had kinds opens as it was.
+import test_tabs { BrowserTab, css, open_tab, role }
+import ./reading { table_rows }
+
+with test_tabs
+
+// That version wrote this file. It's Quince Lane, marked final, with "It is about 32 feet deep."
+// added. So it's flagged if any figure at all has changed, come or gone.
+const earlier_file: [u8] = embed "rules/golden/before_kinds.json"
+
+// Opens the case both as a file and as the browser's own copy.
+fn opened(text: Str) -> BrowserTab {
+  tab = open_tab("/")
+  if each("file", "browser") == "file" {
+    tab.click(role(:tab, "Case"))
+    tab.add_file("case.json", "application/json", text.bytes)
+    tab.type(css("input[type=file]"), "case.json")
+  } else {
+    tab.store(:unsent, "cabinet", `{"reports":[` + text + `],"open":0,"unread":[]}`)
+    tab.reload()
+  }
+
+  expect tab.has_text(css(".sheet"), "It is about 32 feet deep.")
+  tab
+}
+
+test "a final case opens final, with nothing flagged and the same six rows" {
+  tab = opened(earlier_file.utf8_lossy())
+  expect tab.texts(css(".stamp")) == ["Final"] and tab.count(css(".flagged")) == 0
+  expect table_rows(tab) == [
+    "Front setback | min 20 ft | 22 ft | 22 ft | — | Complies",
+    "Left side setback | min 8 ft | 5.5 ft | 5.5 ft | 2.5 ft short | Existing, not worsened",
+    "Right side setback | min 8 ft | 2 ft | 9 ft | — | Complies",
+    "Rear setback | min 25 ft | 28 ft | 18.5 ft | 6.5 ft short | Variance needed",
+    "Height | max 30 ft | 27 ft | 27 ft | — | Complies",
+    "Lot coverage | max 30% | 21.4% | 31% | 1% over | Variance needed",
+  ]
+}
+
+test "a flagged draft opens with the same flags" {
+  draft = earlier_file.utf8_lossy().replace(`"is_final":true`, `"is_final":false`)
+  tab = opened(draft.replace(`"in_force":0`, `"in_force":1`))
+  expect tab.texts(css(".clause:has(.flagged) .clause-number"))
+    == ["3.2", "3.3", "3.4", "5.2", "5.3", "5.4", "5.5", "6.1"]
+}
+
+test "a structure that's named like a kind or one of its standards is still a good one" {
+  handle = each("porch", "accessory", "porch_front")
+  tab = opened(earlier_file.utf8_lossy().replace("garage", handle))
+  expect tab.texts(css(".stamp")) == ["Final"]
+}
