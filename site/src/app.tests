@@ -55,7 +55,7 @@ test "the drawing has the table's figures" {
   expect tab.texts(css(".plan .dimension text"))
     == ["64 ft", "110 ft", "22 ft", "5.5 ft", "9 ft", "18.5 ft"]
   expect tab.texts(css(".plan .dimension.variance text")) == ["18.5 ft"]
-  expect tab.texts(css(".key li"))[3] == "Addition, new 24 ft × 31.5 ft, 16 ft high"
+  expect tab.texts(css(".key li"))[3] == "Addition, principal, new 24 ft × 31.5 ft, 16 ft high"
   expect tab.texts(css(".legend li"))[2] == "Setbacks: front 20 ft, sides 8 ft, rear 25 ft"
 }
 

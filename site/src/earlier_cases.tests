@@ -49,3 +49,12 @@ test "a structure that's named like a kind or one of its standards is still a go
   tab = opened(earlier_file.utf8_lossy().replace("garage", handle))
   expect tab.texts(css(".stamp")) == ["Final"]
 }
+
+test "its structures are Principal, and a change of kind flags what cites them" {
+  tab = opened(earlier_file.utf8_lossy())
+  tab.click("Plans")
+  expect tab.value("Garage kind") == "principal"
+  tab.type("Shed kind", "Accessory")
+  tab.click(css(".to-do"))
+  expect tab.texts(css(".flag li")).has("Shed, kind: Principal → Accessory")
+}

@@ -1,7 +1,7 @@
 // The measurements of the lot and its structures, in the plans that are in force.
 import icons { Icon }
 import ../desk
-import ../rules/code
+import ../rules/code { Kind }
 import ../rules/envelope { measure }
 import ../rules/plans { Fate, Structure }
 import ../rules/survey
@@ -40,6 +40,10 @@ pub view PlansPanel() {
     <p class="hint">
       "Enter an enlargement as a New structure, and leave what stands today as it was surveyed."
     </p>
+    <p class="hint">
+      for kind in Kind.all { <b>{kind.label}</b>" is {kind.meaning}. " }
+      "Each kind has its own setbacks and height limit."
+    </p>
     for at, structure in desk.site.plans.structures {
       <StructureCard at={at} structure={structure}/>
     }
@@ -68,6 +72,13 @@ view StructureCard(at: Int, structure: Structure) {
         value={@name}
         on.change={if not value.is_blank() { change(it => it.name = value.trim()) }}
       />
+      <select
+        aria-label="{@name} kind"
+        value={structure.kind}
+        on.change={change(it => it.kind = value)}
+      >
+        for kind in Kind.all { <option value={kind.name}>{kind.label}</option> }
+      </select>
       <select
         aria-label="{@name} status"
         value={structure.fate}

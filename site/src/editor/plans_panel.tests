@@ -76,3 +76,21 @@ test "a change of status flags the paragraph that cites the structure, and a new
   enter(tab, "Name of structure 1", "Cottage")
   expect tab.count(css(".flagged")) == 0 and tab.is_enabled("Mark final")
 }
+
+test "Plans explains the kinds, and a structure starts as Principal" {
+  tab = open_tab("/")
+  expect tab.has_text(css(".panel"), "Accessory is a detached garage or shed. Porch is an open")
+  enter(tab, "Name of a new structure", "Deck")
+  expect tab.value("Deck kind") == "principal"
+}
+
+test "a change of kind in later plans goes in the record of revisions, and in the key" {
+  tab = open_tab("/")
+  tab.click("Plans B")
+  tab.type("Addition kind", "Porch")
+  expect tab.has_text(
+    css(".sheet"),
+    "Addition depth 31.5 ft → 27 ft. Addition kind Principal → Porch.",
+  )
+  expect tab.texts(css(".key li"))[3].starts_with("Addition, porch, new")
+}

@@ -11,7 +11,7 @@ pub view SurveyFlag(departure: Departure) {
     <div>
       <p>"This differs from its survey in plans {letter(departure.surveyed_in)}."</p>
       <ul>
-        for change in revision.measurement_changes(departure.surveyed, departure.entered) {
+        for change in revision.survey_changes(departure.surveyed, departure.entered) {
           <li>{change}</li>
         }
       </ul>

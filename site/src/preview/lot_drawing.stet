@@ -12,7 +12,9 @@ pub view LotDrawing(site: Site) {
       <ol class="key">
         for it in site.plans.structures {
           <li>
-            <span><b>{it.name}</b>", {it.fate.label.lower_ascii()} "</span>
+            <span>
+              <b>{it.name}</b>", {it.kind.label.lower_ascii()}, {it.fate.label.lower_ascii()} "
+            </span>
             <small>"{feet(it.width)} × {feet(it.depth)}, {feet(it.height)} high"</small>
           </li>
         }

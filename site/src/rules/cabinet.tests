@@ -46,7 +46,8 @@ test "an earlier file opens as it was, final or draft" {
     .trim()
     .replace(`"is_final":true`, each(`"is_final":true`, `"is_final":false`))
   report = read_file(text)?.open() else panic("the file was refused")
-  expect write_file(report).replace(`,"snapshots":[]`, "") == text
+  expect write_file(report).replace(`,"snapshots":[]`, "").replace(`,"kind":"principal"`, "")
+    == text
   expect readiness.flagged(report.facts.site(), report.writing).is_empty()
 }
 

@@ -2,6 +2,12 @@
 import json { Json }
 import ./units { Distance, Share }
 
+pub table Kind | label: Str  | meaning: Str {
+  principal    | "Principal" | "the house and its additions"
+  accessory    | "Accessory" | "a detached garage or shed"
+  porch        | "Porch"     | "an open porch or deck"
+}
+
 pub table Standard | title: Str           | clause: Str {
   front            | "Front setback"      | "§ 4.1"
   left             | "Left side setback"  | "§ 4.2"

@@ -2,7 +2,7 @@
 // flagged for as long as any of them differs, so no kind of revision can forget to raise a flag.
 import json { Json }
 import unicode
-import ./code { Criterion, Standard }
+import ./code { Criterion, Kind, Standard }
 import ./figures { Figures, Value }
 import ./plans { Fate }
 import ./prose
@@ -10,8 +10,9 @@ import ./snapshot { Snapshot }
 
 pub type Place = section(Int) | finding(Standard, Criterion) | condition(Standard)
 
-// `value` is none if there was no such figure. `status` is that of the structure that it measures.
-pub data Reading is Json { name: Text, value: Value?, status: Fate? = none }
+// `value` is none if there was no such figure. `status` and `kind` are those of the structure that
+// it measures.
+pub data Reading is Json { name: Text, value: Value?, status: Fate? = none, kind: Kind? = none }
 
 // It has `snapshots` if it was read with a measurement typed out in it.
 pub data Paragraph is Json {
@@ -41,20 +42,34 @@ fn value_of(name: Str, now: Figures) -> Value? { now.get(name)?.value }
 
 fn status_of(name: Str, now: Figures) -> Fate? { now.get(name)?.owner?.fate }
 
+fn kind_of(name: Str, now: Figures) -> Kind? { now.get(name)?.owner?.kind }
+
 fn Reading.new(name: Str, now: Figures) -> Reading {
-  Reading { name, value: value_of(name, now), status: status_of(name, now) }
+  Reading {
+    name,
+    value: value_of(name, now),
+    status: status_of(name, now),
+    kind: kind_of(name, now),
+  }
 }
 
-// An earlier version recorded no status.
-fn Reading.with_status(self, now: Figures) -> Reading {
-  claim (result.name, result.value) == (@name, @value) and (@status is none or result == self)
+// An earlier version recorded no status or kind.
+fn Reading.with_owner(self, now: Figures) -> Reading {
+  claim (result.name, result.value) == (@name, @value)
+  claim (@status is none or result.status == @status) and (@kind is none or result.kind == @kind)
   claim result.is_stale(now) == @is_stale(now)
 
-  Reading { ..self, status: @status else status_of(@name, now) }
+  Reading {
+    ..self,
+    status: @status else status_of(@name, now),
+    kind: @kind else kind_of(@name, now),
+  }
 }
 
 fn Reading.is_stale(self, now: Figures) -> Bool {
-  @value != value_of(@name, now) or (@status is not none and @status != status_of(@name, now))
+  @value != value_of(@name, now)
+    or (@status is not none and @status != status_of(@name, now))
+    or (@kind is not none and @kind != kind_of(@name, now))
 }
 
 // A finding needs a letter or a digit, though another paragraph may be just a row of stars.
@@ -89,6 +104,7 @@ pub fn Paragraph.is_flagged(self, now: Figures) -> Bool {
   spec has_changed = any it in @readings {
     it.value != now.get(it.name)?.value
       or (it.status is some(fate) and fate != now.get(it.name)?.owner?.fate)
+      or (it.kind is some(kind) and kind != now.get(it.name)?.owner?.kind)
   }
 
   spec is_outdated = any it in @snapshots { it.is_stale(now) }
@@ -114,6 +130,7 @@ pub spec fn Paragraph.relies_on(self, name: Str, now: Figures) -> Bool {
     reading.name == name
       and reading.value == now.get(name)?.value
       and reading.status == now.get(name)?.owner?.fate
+      and reading.kind == now.get(name)?.owner?.kind
   }
 }
 
@@ -123,8 +140,8 @@ pub spec fn Paragraph.watches_typed(self, now: Figures) -> Bool {
   }
 }
 
-// The paragraph holds today's value and status of each figure that it cites, of every figure if a
-// measurement is typed out in it, and once it's written, of each in `basis`.
+// The paragraph holds today's value, status and kind of each figure that it cites, of every figure
+// if a measurement is typed out in it, and once it's written, of each in `basis`.
 pub spec fn Paragraph.watches(self, basis: [Text], now: Figures) -> Bool {
   cited = every name in prose.references(@text) { @relies_on(name, now) }
   cited
@@ -165,19 +182,19 @@ pub spec fn Paragraph.only_watches_more(self, before: Paragraph, now: Figures) -
   identical(self, Paragraph { ..before, readings: @readings, snapshots: @snapshots })
     and before.readings.size <= @readings.size
     and (every at, it in before.readings {
-      @readings[at] == it or @readings[at] == it.with_status(now)
+      @readings[at] == it or @readings[at] == it.with_owner(now)
     })
     and before.snapshots.is_prefix_of(@snapshots)
     and @is_stale(now) == before.is_stale(now)
 }
 
-// An earlier version recorded no statuses or snapshots, and fewer figures. Today's stand in, though
-// for `basis` only if the paragraph isn't stale.
+// An earlier version recorded no statuses, kinds or snapshots, and fewer figures. Today's stand in,
+// though for `basis` only if the paragraph isn't stale.
 pub fn Paragraph.catch_up(edit self, basis: [Text], now: Figures) {
   claim @only_watches_more(old self, now)
   claim @is_stale(now) or @watches(basis, now)
 
-  @readings = @readings.map(it => it.with_status(now))
+  @readings = @readings.map(it => it.with_owner(now))
   if @snapshots.is_empty() and @has_typed_measurement() { @snapshots.push(Snapshot(now)) }
   prove if @snapshots.first() is some(first) { first.is_stale(now) or @watches_typed(now) }
 
@@ -196,6 +213,7 @@ pub proof fn a_revision_flags_what_relied_on_it(
   require paragraph.relies_on(name, before)
   require before.get(name)?.value != after.get(name)?.value
     or (before.get(name)?.owner is some(cited) and cited.fate != after.get(name)?.owner?.fate)
+    or (before.get(name)?.owner is some(cited) and cited.kind != after.get(name)?.owner?.kind)
   claim paragraph.is_flagged(after)
 }
 

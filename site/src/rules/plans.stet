@@ -1,5 +1,6 @@
 // What the applicant submits: a rectangular lot, and the structures on it.
 import json { Json }
+import ./code { Kind }
 import ./ground { Rect, Spot }
 import ./units { Distance, Extent, longest }
 
@@ -17,6 +18,7 @@ pub data Structure is Json {
   key handle: Text,
   name: Text,
   fate: Fate,
+  kind: Kind = :principal,
   left: Distance,
   front: Distance,
   width: Extent,
@@ -42,10 +44,11 @@ pub fn Structure.stands_today_as(self, handle: Str) -> Bool {
   @handle == handle and @fate != :added
 }
 
-// Returns this structure with the other's five measurements.
+// Returns this structure with all that a survey has of the other: its kind and five measurements.
 pub fn Structure.measured_as(self, other: Structure) -> Structure {
   claim (result.handle, result.name, result.fate) == (@handle, @name, @fate)
   claim result.footprint() == other.footprint() and result.height == other.height
+  claim result.kind == other.kind
 
   Structure { ..other, handle: @handle, name: @name, fate: @fate }
 }

@@ -1,3 +1,4 @@
+import ./code { Kind }
 import ./fixtures { facts_with, house, wing }
 import ./plans { Fate, Structure }
 import ./units
@@ -64,16 +65,22 @@ test "findings and generated sections can't be removed" {
     == [:summary, :compliance, :existing, :findings, :revisions]
 }
 
-// Returns the report as an earlier version would have saved it, with no status recorded.
+// Returns the report as an earlier version would have saved it, with no status or kind recorded.
 fn without_statuses(report: Report) -> Report {
-  var text = json.encode(report.saved())
-  for fate in Fate.all { text = text.replace(",\"status\":\"{fate.name}\"", "") }
-  json.decode<SavedCase>(text).open()
+  var saved = report.saved()
+  for edit paragraph in saved.writing.paragraphs {
+    for edit reading in paragraph.readings {
+      reading.status = none
+      reading.kind = none
+    }
+  }
+
+  saved.open()
 }
 
-test "any change of status flags what cites that structure and nothing else, whoever saved it" {
-  (was, fate, is_earlier) = (each(Fate.all), each(Fate.all), each(false, true))
-  before = facts_with([Structure { ..house, fate: was }, wing])
+// The house changes from `was` to `revised`, and has a new name too.
+fn expect_flags_for(was: Structure, revised: Structure) {
+  before = facts_with([was, wing])
   var writing = Writing()
   for name in figures.of(before.site()).keys() {
     if name.cut('.').0 is "house" | "wing" {
@@ -83,14 +90,28 @@ test "any change of status flags what cites that structure and nothing else, who
   }
 
   var report = Report(Details {}, before, writing)
-  if is_earlier { report = without_statuses(report) }
-  report.revise(facts_with([Structure { ..house, fate, name: "Cottage" }, wing]))
+  if each(false, true) { report = without_statuses(report) }
+  report.revise(facts_with([Structure { ..revised, name: "Cottage" }, wing]))
   flags = readiness.flagged(report.facts.site(), report.writing)
-  expect flags.size == (if fate == was { 0 } else { 8 })
+  expect flags.size == (if revised == was { 0 } else { 8 })
   expect flags.all(it => it.text.contains("@house."))
 
   report.revise(before)
   expect readiness.flagged(before.site(), report.writing).is_empty()
+}
+
+test "any change of status flags what cites that structure and nothing else, whoever saved it" {
+  expect_flags_for(
+    Structure { ..house, fate: each(Fate.all) },
+    Structure { ..house, fate: each(Fate.all) },
+  )
+}
+
+test "any change of kind flags what cites that structure and nothing else, whoever saved it" {
+  expect_flags_for(
+    Structure { ..house, kind: each(Kind.all) },
+    Structure { ..house, kind: each(Kind.all) },
+  )
 }
 
 test "an earlier paragraph that's flagged already still notices a change of status" {

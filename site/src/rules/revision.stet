@@ -30,18 +30,24 @@ pub fn changes(before: Plans, after: Plans) -> List<Text> {
   found
 }
 
-pub fn measurement_changes(before: Structure, after: Structure) -> List<Text> {
-  lengths_changed(after.name, [
+// Returns the changes in what a survey has of a structure.
+pub fn survey_changes(before: Structure, after: Structure) -> List<Text> {
+  var found = lengths_changed(after.name, [
     ("width", before.width, after.width),
     ("depth", before.depth, after.depth),
     ("height", before.height, after.height),
     ("from left line", before.left, after.left),
     ("from front line", before.front, after.front),
   ])
+  if before.kind != after.kind {
+    found.push("{after.name} kind {before.kind.label} → {after.kind.label}")
+  }
+
+  found
 }
 
 fn structure_changes(before: Structure, after: Structure) -> List<Text> {
-  var found = measurement_changes(before, after)
+  var found = survey_changes(before, after)
   if before.fate != after.fate {
     found.push("{after.name} now marked {after.fate.label.lower_ascii()}")
   }
@@ -58,21 +64,23 @@ fn lengths_changed(owner: Str, lengths: [(Str, Int, Int)]) -> List<Text> {
 
 pub data Change { key name: Text, label: Text, before: Text, after: Text }
 
-// Returns each status and figure that has changed since the paragraph was last read, once.
+// Returns each status, kind and figure that has changed since the paragraph was last read, once.
 pub fn since_read(paragraph: Paragraph, now: Figures) -> List<Change> {
-  var statuses = List<Change>()
+  var found = List<Change>()
   for reading in paragraph.readings {
-    (before, owner) = (reading.status else continue, now.get(reading.name)?.owner else continue)
-    if before == owner.fate or statuses.any(it => it.name == owner.handle) { continue }
-    statuses.push(Change {
-      name: owner.handle,
-      label: "{owner.name}, status",
-      before: before.label,
-      after: owner.fate.label,
-    })
+    owner = now.get(reading.name)?.owner else continue
+    labels: List<(Str, Str?, Str)> = [
+      ("status", reading.status?.label, owner.fate.label),
+      ("kind", reading.kind?.label, owner.kind.label),
+    ]
+    for (what, recorded, after) in labels {
+      (name, before) = ("{owner.handle} {what}", recorded else continue)
+      if before == after or found.any(it => it.name == name) { continue }
+      found.push(Change { name, label: "{owner.name}, {what}", before, after })
+    }
   }
 
-  statuses + changes_in(paragraph.readings, now)
+  found + changes_in(paragraph.readings, now)
 }
 
 // Returns each figure that has changed, come or gone since a typed-out measurement was last read.

@@ -1,5 +1,6 @@
-// A structure's survey is its measurements in the first plans where it stands today. If later plans
-// give it others, only the planner knows whether that's a corrected survey or proposed work.
+// A structure's survey is its kind and measurements in the first plans where it stands today. If
+// later plans give it others, only the planner knows whether that's a corrected survey or proposed
+// work.
 import ./facts { Facts }
 import ./plans { Fate, Structure }
 
@@ -12,10 +13,12 @@ spec fn is_surveyed_in(facts: Facts, at: Int, handle: Str) -> Bool {
 }
 
 spec fn measure_alike(a: Structure, b: Structure) -> Bool {
-  (a.left, a.front, a.width, a.depth, a.height) == (b.left, b.front, b.width, b.depth, b.height)
+  a.kind == b.kind
+    and (a.left, a.front, a.width, a.depth, a.height)
+      == (b.left, b.front, b.width, b.depth, b.height)
 }
 
-// Each structure that stands today in the plans in force has the measurements of its survey.
+// Each structure that stands today in the plans in force is as it was surveyed.
 pub spec fn is_kept_to(facts: Facts) -> Bool {
   every it in facts.site().plans.structures {
     every at, filed in facts.plan_sets {
@@ -123,7 +126,8 @@ pub fn propose(edit facts: Facts, departure: Departure) {
   )
 
   (entered, surveyed) = (departure.entered, departure.surveyed)
-  fate: Fate = if entered.encloses(surveyed) { :kept } else { :removed }
+  is_built_over = entered.kind == surveyed.kind and entered.encloses(surveyed)
+  fate: Fate = if is_built_over { :kept } else { :removed }
   restored = Structure { ..entered.measured_as(surveyed), fate }
   facts.plans().structures =
     facts.plans().structures.map(it => if it == entered { restored } else { it })
@@ -142,14 +146,15 @@ spec fn shows_as_new_work(after: [Structure], before: [Structure], departure: De
       if it == entered {
         after[at].stands_today_as(it.handle)
           and measure_alike(after[at], surveyed)
-          and (after[at].fate == :kept) == entered.encloses(surveyed)
+          and (after[at].fate == :kept)
+            == (entered.kind == surveyed.kind and entered.encloses(surveyed))
       } else {
         after[at] == it
       }
     }
 }
 
-// Gives the measurements of `model` to the chosen structures, in each set from `first` on.
+// Gives the kind and measurements of `model` to the chosen structures, in each set from `first` on.
 fn remeasure(
   edit facts: Facts,
   first: Int,

@@ -14,13 +14,14 @@ fn filed(houses: [Structure?]) -> Facts {
 
 fn wide(width: units.Extent, fate: Fate = :kept) -> Structure { Structure { ..house, width, fate } }
 
-test "each of the five measurements counts, whether the structure is staying or going" {
+test "the kind and each of the five measurements count, whether the structure is staying or going" {
   moved = each(
     Structure { ..house, left: 601 },
     Structure { ..house, front: 2199 },
     Structure { ..house, width: 3001 },
     Structure { ..house, depth: 3999 },
     Structure { ..house, height: 2601 },
+    Structure { ..house, kind: :porch },
   )
   entered = Structure { ..moved, fate: each(:kept, :removed) }
   expect departures(filed([house, entered]))
@@ -66,7 +67,7 @@ test "a corrected survey is in every set where the structure stands today, earli
     == filed([new, wide(300), wide(300), none, wide(300, fate: :removed)]).plan_sets
 }
 
-test "proposed work keeps the old structure only if the new one holds all of it" {
+test "proposed work keeps the old structure only if the new one holds all of it, and is of its kind" {
   (entered, fate) = each(
     (Structure { ..house, height: 2601 }, Fate.kept),
     (Structure { ..house, left: 599, width: 3001, front: 2199, depth: 4001 }, Fate.kept),
@@ -75,6 +76,8 @@ test "proposed work keeps the old structure only if the new one holds all of it"
     (Structure { ..house, left: 599 }, Fate.removed),
     (Structure { ..house, front: 2201, depth: 5000 }, Fate.removed),
     (Structure { ..house, depth: 3999 }, Fate.removed),
+    (Structure { ..house, kind: :accessory }, Fate.removed),
+    (Structure { ..house, kind: :porch, height: 2601 }, Fate.removed),
   )
   var facts = filed([house, entered])
   propose(edit facts, departures(facts)[0])
@@ -92,4 +95,13 @@ test "a structure can be altered twice, and each alteration has a handle of its 
 
   expect facts.site().plans.new_work().map(it => it.handle)
     == ["wing", "altered_house", "altered_house_2"]
+}
+
+test "a kind is carried and corrected as a measurement is" {
+  (porch, shed) = (Structure { ..house, kind: :porch }, Structure { ..house, kind: :accessory })
+  var facts = Facts { ..filed([house, house, shed]), in_force: 0 }
+  enter(edit facts, 1, porch)
+  expect facts.plan_sets == filed([porch, porch, shed]).plan_sets
+  correct(edit facts, shed)
+  expect facts.plan_sets == filed([shed, shed, shed]).plan_sets
 }
