@@ -1,6 +1,6 @@
 // A case that was saved before structures had kinds opens as it was.
 import test_tabs { BrowserTab, css, open_tab, role }
-import ./reading { table_rows }
+import ./reading { enter, limits_of, table_rows }
 
 with test_tabs
 
@@ -57,4 +57,17 @@ test "its structures are Principal, and a change of kind flags what cites them" 
   tab.type("Shed kind", "Accessory")
   tab.click(css(".to-do"))
   expect tab.texts(css(".flag li")).has("Shed, kind: Principal → Accessory")
+}
+
+test "its new limits start as Principal's, and are their own from then on" {
+  tab = opened(earlier_file.utf8_lossy())
+  tab.click("Code")
+  enter(tab, "R-1 Village min rear", "20")
+  enter(tab, "R-1 Village porch min side", "4")
+  tab.reload()
+  tab.click("Code")
+  expect limits_of(tab, "R-1 Village") == ["20", "8", "20", "30"]
+  expect limits_of(tab, "R-1 Village accessory") == ["20", "8", "25", "30"]
+  expect limits_of(tab, "R-1 Village porch") == ["20", "4", "25", "30"]
+  expect limits_of(tab, "R-2 Orchard porch") == ["30", "12", "35", "32"]
 }

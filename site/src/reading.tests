@@ -37,3 +37,9 @@ pub fn enter(tab: BrowserTab, field: Str, text: Str) {
   tab.type(field, text)
   tab.press("enter")
 }
+
+pub const limit_fields = ["min front", "min side", "min rear", "max height"]
+
+pub fn limits_of(tab: BrowserTab, owner: Str) -> List<Text> {
+  limit_fields.map(field => tab.value("{owner} {field}"))
+}

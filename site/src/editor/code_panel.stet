@@ -2,7 +2,7 @@
 import icons { Icon }
 import ../desk
 import ../once_button { OnceButton }
-import ../rules/code { District }
+import ../rules/code { District, Kind, Limits }
 import ../rules/units
 import ./amount_field { AmountField }
 
@@ -58,31 +58,16 @@ view DistrictCard(at: Size, district: District) {
         </OnceButton>
       }
     </div>
+    for kind in Kind.all {
+      <KindLimits
+        owner={if kind == :principal { @name } else { "{@name} {kind.name}" }}
+        kind={kind}
+        at={at}
+        limits={district.limits(kind)}
+      />
+    }
+    <h3>"Whole lot"</h3>
     <div class="amounts">
-      <AmountField
-        owner={@name}
-        label="Min front"
-        amount={district.front}
-        on.set={change(it => it.front = value)}
-      />
-      <AmountField
-        owner={@name}
-        label="Min side"
-        amount={district.side}
-        on.set={change(it => it.side = value)}
-      />
-      <AmountField
-        owner={@name}
-        label="Min rear"
-        amount={district.rear}
-        on.set={change(it => it.rear = value)}
-      />
-      <AmountField
-        owner={@name}
-        label="Max height"
-        amount={district.height}
-        on.set={change(it => it.height = value)}
-      />
       <AmountField
         owner={@name}
         label="Max coverage"
@@ -92,5 +77,40 @@ view DistrictCard(at: Size, district: District) {
         on.set={change(it => it.coverage = value)}
       />
     </div>
+  </div>
+}
+
+// `at` is the district's position.
+view KindLimits(owner: Str, kind: Kind, at: Size, limits: Limits) {
+  fn change(make_change: fn(edit Limits)) {
+    desk.revise(it => make_change(edit it.districts[at].limits(kind)))
+  }
+
+  <h3>{kind.label}</h3>
+  <div class="amounts">
+    <AmountField
+      owner={owner}
+      label="Min front"
+      amount={limits.front}
+      on.set={change(it => it.front = value)}
+    />
+    <AmountField
+      owner={owner}
+      label="Min side"
+      amount={limits.side}
+      on.set={change(it => it.side = value)}
+    />
+    <AmountField
+      owner={owner}
+      label="Min rear"
+      amount={limits.rear}
+      on.set={change(it => it.rear = value)}
+    />
+    <AmountField
+      owner={owner}
+      label="Max height"
+      amount={limits.height}
+      on.set={change(it => it.height = value)}
+    />
   </div>
 }

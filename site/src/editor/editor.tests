@@ -1,5 +1,5 @@
 import test_tabs { css, open_tab, role }
-import ../reading { clauses, enter, table_rows }
+import ../reading { clauses, enter, limit_fields, limits_of, table_rows }
 
 with test_tabs
 
@@ -37,6 +37,23 @@ test "a new district can have every limit amended" {
     "max 13.5 ft", "max 14.5%",
   ]
   expect tab.count(css(".hatch.height")) == 2 and tab.count(css(".hatch.height.new")) == 1
+}
+
+test "each kind has four limits of its own, which are saved" {
+  tab = open_tab("/")
+  tab.click("Code")
+  expect limits_of(tab, "R-1 Village accessory") == ["40", "3", "5", "15"]
+  expect limits_of(tab, "R-1 Village porch") == ["14", "5", "15", "12"]
+  for at, field in limit_fields {
+    enter(tab, "R-1 Village accessory {field}", "5{at}")
+    enter(tab, "R-1 Village porch {field}", "6{at}")
+  }
+
+  tab.reload()
+  tab.click("Code")
+  expect limits_of(tab, "R-1 Village") == ["20", "8", "25", "30"]
+  expect limits_of(tab, "R-1 Village accessory") == ["50", "51", "52", "53"]
+  expect limits_of(tab, "R-1 Village porch") == ["60", "61", "62", "63"]
 }
 
 test "the title block follows its fields" {

@@ -30,7 +30,7 @@ const ground_y = 92.0
 
 // The structures stand side by side under the height limit.
 view Heights(site: Site) {
-  limit = site.district.height
+  limit = site.district.principal.height
   tallest = max(limit, site.plans.structures.map(it => Int(it.height)).max() else 1)
   factor = 72.0 / F64(tallest)
   limit_y = ground_y - F64(limit) * factor
@@ -72,7 +72,7 @@ view Legend(site: Site) {
     <li><Swatch class="hatch"/>"Existing crossing"</li>
     <li>
       <Swatch class="limit"/>
-      "Setbacks: front {feet(district.front)}, sides {feet(district.side)}, rear {feet(district.rear)}"
+      "Setbacks: front {feet(district.principal.front)}, sides {feet(district.principal.side)}, rear {feet(district.principal.rear)}"
     </li>
   </ul>
 }

@@ -6,8 +6,10 @@ import ./report { Details, Report, SavedCase }
 import ./writing { Writing, analysis, recommendation }
 
 // `unread` has the text of each case that couldn't be read, until the planner discards it.
-pub data Cabinet is Json { reports: List<SavedCase>, open: Size, unread: List<Text> = [] }
+pub data Cabinet { reports: List<SavedCase>, open: Size, unread: List<Text> = [] }
   where open < reports.size
+
+pub Cabinet is Json { is_saved = true }
 
 pub fn Cabinet.report(self) -> edit SavedCase { @reports[@open] }
 

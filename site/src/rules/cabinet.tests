@@ -41,13 +41,25 @@ test "a file is refused if it leaves no id for the next paragraph or section" {
   expect read_file(text.replace("{id}{next}", "\"id\":{Int.max_value()}{next}")) is none
 }
 
+// Takes out just what has been added to a case file since the earlier one was written.
+fn as_earlier_file(report: Report) -> Text {
+  limits = `"front":2000,"side":800,"rear":2500,"height":3000`
+  write_file(report)
+    .replace(`,"snapshots":[]`, "")
+    .replace(`,"kind":"principal"`, "")
+    .replace(`"stet_version":2,`, "")
+    .replace(
+      ["principal", "accessory", "porch"].map(kind => "\"{kind}\":\{{limits}}").join(","),
+      limits,
+    )
+}
+
 test "an earlier file opens as it was, final or draft" {
   text = earlier_file.utf8_lossy()
     .trim()
     .replace(`"is_final":true`, each(`"is_final":true`, `"is_final":false`))
   report = read_file(text)?.open() else panic("the file was refused")
-  expect write_file(report).replace(`,"snapshots":[]`, "").replace(`,"kind":"principal"`, "")
-    == text
+  expect as_earlier_file(report) == text
   expect readiness.flagged(report.facts.site(), report.writing).is_empty()
 }
 

@@ -19,7 +19,26 @@ pub table Standard | title: Str           | clause: Str {
 
 pub const setbacks: List<Standard> = [:front, :left, :right, :rear]
 
-pub data District is Json {
+pub data Limits is Json { front: Distance, side: Distance, rear: Distance, height: Distance }
+
+pub data District {
+  name: Text,
+  principal: Limits,
+  accessory: Limits,
+  porch: Limits,
+  coverage: Share,
+}
+
+pub District is Json {
+  version = 2
+  fn upgrade(take old: DistrictV1) -> District {
+    limits = Limits { front: old.front, side: old.side, rear: old.rear, height: old.height }
+    District { name: old.name, principal: limits, accessory: limits, porch: limits, coverage: old.coverage }
+  }
+}
+
+// This is a district as it was saved before structures had kinds.
+data DistrictV1 {
   name: Text,
   front: Distance,
   side: Distance,
@@ -28,12 +47,22 @@ pub data District is Json {
   coverage: Share,
 }
 
+pub DistrictV1 is Json
+
+pub fn District.limits(self, kind: Kind) -> edit Limits {
+  match kind {
+    :principal => @principal
+    :accessory => @accessory
+    :porch => @porch
+  }
+}
+
 pub fn District.limit(self, standard: Standard) -> Int {
   match standard {
-    :front => @front
-    :left | :right => @side
-    :rear => @rear
-    :height => @height
+    :front => @principal.front
+    :left | :right => @principal.side
+    :rear => @principal.rear
+    :height => @principal.height
     :coverage => @coverage
   }
 }

@@ -147,10 +147,10 @@ pub fn relief(site: Site, standard: Standard) -> Int {
   claim if verdict(site, standard) == :variance { result > 0 } else { result == 0 }
   claim if sought(site, standard) is some(asked) {
     result == match standard {
-      :front => site.district.front - asked
-      :left | :right => site.district.side - asked
-      :rear => site.district.rear - asked
-      :height => asked - site.district.height
+      :front => site.district.principal.front - asked
+      :left | :right => site.district.principal.side - asked
+      :rear => site.district.principal.rear - asked
+      :height => asked - site.district.principal.height
       :coverage => asked - site.district.coverage
     }
   }

@@ -125,15 +125,16 @@ fn crossings(site: Site, side: Standard) -> List<Rect> {
 
 // Returns the hatching for the top of one of the site's structures, if it will be too high.
 pub fn roof_hatch(site: Site, structure: Structure) -> RoofHatch? {
-  claim (result is none) == (structure.fate == :removed or structure.height <= site.district.height)
+  claim (result is none)
+    == (structure.fate == :removed or structure.height <= site.district.principal.height)
   claim if result is some(hatch) {
-    hatch.excess == structure.height - site.district.height
+    hatch.excess == structure.height - site.district.principal.height
       and hatch.is_new == compliance.worsens(site, structure, :height)
   }
 
   if structure.fate == :removed or site.crossing(structure, :height).is_empty() { return none }
   RoofHatch {
-    excess: structure.height - site.district.height,
+    excess: structure.height - site.district.principal.height,
     is_new: structure.fate == :added and not site.new_crossing(structure, :height).is_empty(),
   }
 }

@@ -9,10 +9,10 @@ pub data Site { plans: Plans, district: District }
 // Returns the ground that's clear of every required yard. A small lot may have none.
 pub fn Site.buildable(self) -> Rect {
   Rect {
-    left: @district.side,
-    right: @plans.lot.width - @district.side,
-    front: @district.front,
-    rear: @plans.lot.depth - @district.rear,
+    left: @district.principal.side,
+    right: @plans.lot.width - @district.principal.side,
+    front: @district.principal.front,
+    rear: @plans.lot.depth - @district.principal.rear,
   }
 }
 
@@ -34,11 +34,11 @@ pub spec fn offends_at(site: Site, structure: Structure, standard: Standard, spo
   is_under = structure.left <= spot.x < structure.left + structure.width
     and structure.front <= spot.y < structure.front + structure.depth
   is_under and match standard {
-    :front => spot.y < site.district.front
-    :left => spot.x < site.district.side
-    :right => spot.x >= site.plans.lot.width - site.district.side
-    :rear => spot.y >= site.plans.lot.depth - site.district.rear
-    :height => structure.height > site.district.height
+    :front => spot.y < site.district.principal.front
+    :left => spot.x < site.district.principal.side
+    :right => spot.x >= site.plans.lot.width - site.district.principal.side
+    :rear => spot.y >= site.plans.lot.depth - site.district.principal.rear
+    :height => structure.height > site.district.principal.height
     :coverage => false
   }
 }
@@ -59,11 +59,11 @@ pub fn Site.crossing(self, structure: Structure, standard: Standard) -> Rect {
   whole = structure.footprint()
   nothing = Rect { ..whole, right: whole.left }
   match standard {
-    :front => Rect { ..whole, rear: min(whole.rear, @district.front) }
-    :left => Rect { ..whole, right: min(whole.right, @district.side) }
-    :right => Rect { ..whole, left: max(whole.left, @plans.lot.width - @district.side) }
-    :rear => Rect { ..whole, front: max(whole.front, @plans.lot.depth - @district.rear) }
-    :height => if structure.height > @district.height { whole } else { nothing }
+    :front => Rect { ..whole, rear: min(whole.rear, @district.principal.front) }
+    :left => Rect { ..whole, right: min(whole.right, @district.principal.side) }
+    :right => Rect { ..whole, left: max(whole.left, @plans.lot.width - @district.principal.side) }
+    :rear => Rect { ..whole, front: max(whole.front, @plans.lot.depth - @district.principal.rear) }
+    :height => if structure.height > @district.principal.height { whole } else { nothing }
     :coverage => nothing
   }
 }

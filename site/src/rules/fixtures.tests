@@ -1,15 +1,14 @@
 // A site for the rules' tests: a 60 by 100 foot lot, whose house is 2 feet into the left yard.
-import ./code { District }
+import ./code { District, Limits }
 import ./envelope { Site }
 import ./facts { Facts, PlanSet }
 import ./plans { Lot, Plans, Structure }
 
 pub const district = District {
   name: "R-1",
-  front: 2000,
-  side: 800,
-  rear: 2500,
-  height: 3000,
+  principal: Limits { front: 2000, side: 800, rear: 2500, height: 3000 },
+  accessory: Limits { front: 4000, side: 300, rear: 500, height: 1500 },
+  porch: Limits { front: 1400, side: 600, rear: 1600, height: 1200 },
   coverage: 3000,
 }
 

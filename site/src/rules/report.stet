@@ -31,12 +31,9 @@ pub type Report {
 
 // A report as it's kept in the browser or in a file. It may say that it's final and not be ready,
 // since it may have been edited by hand, or saved under other rules.
-pub data SavedCase is Json {
-  details: Details,
-  facts: Facts,
-  writing: Writing,
-  is_final: Bool = false,
-}
+pub data SavedCase { details: Details, facts: Facts, writing: Writing, is_final: Bool = false }
+
+pub SavedCase is Json { is_saved = true }
 
 pub fn SavedCase.is_sound(self) -> Bool { @facts.is_sound() and @writing.is_sound() }
 

@@ -1,7 +1,7 @@
 // An invented town's code, and three cases to try the editor on.
 import time
 import ./cabinet { Cabinet }
-import ./code { District }
+import ./code { District, Limits }
 import ./facts { Facts, PlanSet }
 import ./paragraph { Place }
 import ./plans { Fate, Lot, Plans, Structure }
@@ -11,26 +11,23 @@ import ./writing { Writing, analysis, existing_breaches, recommendation }
 pub const districts: List<District> = [
   District {
     name: "R-1 Village",
-    front: 20_00,
-    side: 8_00,
-    rear: 25_00,
-    height: 30_00,
+    principal: Limits { front: 20_00, side: 8_00, rear: 25_00, height: 30_00 },
+    accessory: Limits { front: 40_00, side: 3_00, rear: 5_00, height: 15_00 },
+    porch: Limits { front: 14_00, side: 5_00, rear: 15_00, height: 12_00 },
     coverage: 30_00,
   },
   District {
     name: "R-2 Orchard",
-    front: 30_00,
-    side: 12_00,
-    rear: 35_00,
-    height: 32_00,
+    principal: Limits { front: 30_00, side: 12_00, rear: 35_00, height: 32_00 },
+    accessory: Limits { front: 50_00, side: 10_00, rear: 20_00, height: 25_00 },
+    porch: Limits { front: 22_00, side: 10_00, rear: 25_00, height: 14_00 },
     coverage: 22_00,
   },
   District {
     name: "M-1 Millrace",
-    front: 5_00,
-    side: 4_00,
-    rear: 15_00,
-    height: 40_00,
+    principal: Limits { front: 5_00, side: 4_00, rear: 15_00, height: 40_00 },
+    accessory: Limits { front: 20_00, side: 2_00, rear: 3_00, height: 18_00 },
+    porch: Limits { front: 2_00, side: 2_00, rear: 10_00, height: 14_00 },
     coverage: 55_00,
   },
 ]

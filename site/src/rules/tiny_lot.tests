@@ -1,9 +1,15 @@
 // Generated sites on a lot that's five spots each way.
-import ./code { District }
+import ./code { District, Limits }
 import ./envelope { Site }
 import ./plans { Fate, Lot, Plans, Structure }
 
-const district = District { name: "Tiny", front: 2, side: 2, rear: 2, height: 1, coverage: 3000 }
+const district = District {
+  name: "Tiny",
+  principal: Limits { front: 2, side: 2, rear: 2, height: 1 },
+  accessory: Limits { front: 3, side: 1, rear: 1, height: 2 },
+  porch: Limits { front: 1, side: 3, rear: 3, height: 3 },
+  coverage: 3000,
+}
 
 // With so few sizes, structures often tie, touch and cover each other.
 pub type Step = Int where 0 <= it <= 3
