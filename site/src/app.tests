@@ -1,5 +1,5 @@
 import test_tabs { css, open_tab }
-import ./reading { clauses, enter, ground_of, headings, table_rows }
+import ./reading { as_principal, clauses, enter, ground_of, headings, table_rows }
 
 with test_tabs
 
@@ -7,9 +7,14 @@ test "the table has the figures that were worked out by hand" {
   expect table_rows(open_tab("/")) == [
     "Front setback | min 20 ft | 22 ft | 22 ft | — | Complies",
     "Left side setback | min 8 ft | 5.5 ft | 5.5 ft | 2.5 ft short | Existing, not worsened",
-    "Right side setback | min 8 ft | 2 ft | 9 ft | — | Complies",
-    "Rear setback | min 25 ft | 28 ft | 18.5 ft | 6.5 ft short | Variance needed",
+    "Right side setback | min 8 ft | 28.5 ft | 28.5 ft | — | Complies",
+    "Rear setback | min 25 ft | 50 ft | 18.5 ft | 6.5 ft short | Variance needed",
     "Height | max 30 ft | 27 ft | 27 ft | — | Complies",
+    "Accessory front setback | min 40 ft | 44 ft | 44 ft | — | Complies",
+    "Accessory left side setback | min 3 ft | 42 ft | 42 ft | — | Complies",
+    "Accessory right side setback | min 3 ft | 2 ft | 9 ft | — | Complies",
+    "Accessory rear setback | min 5 ft | 28 ft | 44 ft | — | Complies",
+    "Accessory height | max 15 ft | 13 ft | 13 ft | — | Complies",
     "Lot coverage | max 30% | 21.4% | 31% | 1% over | Variance needed",
   ]
 }
@@ -53,7 +58,7 @@ test "each new breach has its findings, and the old one is reported apart" {
 test "the drawing has the table's figures" {
   tab = open_tab("/")
   expect tab.texts(css(".plan .dimension text"))
-    == ["64 ft", "110 ft", "22 ft", "5.5 ft", "9 ft", "18.5 ft"]
+    == ["64 ft", "110 ft", "22 ft", "5.5 ft", "28.5 ft", "18.5 ft"]
   expect tab.texts(css(".plan .dimension.variance text")) == ["18.5 ft"]
   expect tab.texts(css(".key li"))[3] == "Addition, principal, new 24 ft × 31.5 ft, 16 ft high"
   expect tab.texts(css(".legend li"))[2] == "Setbacks: front 20 ft, sides 8 ft, rear 25 ft"
@@ -88,6 +93,7 @@ test "a roof that's too high is hatched as new or as old, unless it's coming dow
 
 test "an old breach that the project eases is reported with both figures" {
   tab = open_tab("/")
+  as_principal(tab)
   enter(tab, "Garage from left", "45")
   expect clauses(tab, 4)[1].starts_with("Right side setback: 2 ft today and 6 ft as proposed")
 }

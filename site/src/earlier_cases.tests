@@ -1,6 +1,6 @@
 // A case that was saved before structures had kinds opens as it was.
 import test_tabs { BrowserTab, css, open_tab, role }
-import ./reading { enter, limits_of, table_rows }
+import ./reading { clauses, enter, limits_of, table_rows }
 
 with test_tabs
 
@@ -70,4 +70,14 @@ test "its new limits start as Principal's, and are their own from then on" {
   expect limits_of(tab, "R-1 Village accessory") == ["20", "8", "25", "30"]
   expect limits_of(tab, "R-1 Village porch") == ["20", "4", "25", "30"]
   expect limits_of(tab, "R-2 Orchard porch") == ["30", "12", "35", "32"]
+}
+
+test "it has a place for each of the new findings" {
+  tab = opened(earlier_file.utf8_lossy())
+  tab.click("Plans")
+  tab.type("Addition kind", "Porch")
+  tab.click("Findings")
+  tab.type("Porch rear setback, hardship", "It is @rear.porch_sought.")
+  tab.reload()
+  expect clauses(tab, 5)[1] == "Hardship (§ 9.1). It is 18.5 ft."
 }

@@ -43,3 +43,20 @@ pub const limit_fields = ["min front", "min side", "min rear", "max height"]
 pub fn limits_of(tab: BrowserTab, owner: Str) -> List<Text> {
   limit_fields.map(field => tab.value("{owner} {field}"))
 }
+
+pub fn move(tab: BrowserTab, name: Str, left: Str, front: Str) {
+  enter(tab, "{name} from left", left)
+  enter(tab, "{name} from front", front)
+}
+
+pub fn add(tab: BrowserTab, name: Str, width: Str, depth: Str, height: Str) {
+  enter(tab, "Name of a new structure", name)
+  enter(tab, "{name} width", width)
+  enter(tab, "{name} depth", depth)
+  enter(tab, "{name} height", height)
+}
+
+// Holds Quince Lane's garage and shed to the same standards as its house.
+pub fn as_principal(tab: BrowserTab) {
+  for name in ["Garage", "Shed"] { tab.type("{name} kind", "Principal") }
+}

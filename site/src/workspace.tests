@@ -9,7 +9,7 @@ test "a phone shows the editor or the report, and each fits" {
   expect not tab.overflows_horizontally(css(".panel")) and not tab.is_visible(css(".sheet"))
   tab.click("Preview")
   expect tab.is_visible(css(".sheet")) and not tab.overflows_horizontally(css(".preview"))
-  tab.click(css("#clause-19"))
+  tab.click(css("#clause-49"))
   expect tab.is_focused("Analysis, paragraph 1") and not tab.overflows_horizontally(css("html"))
 }
 

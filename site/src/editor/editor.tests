@@ -34,7 +34,7 @@ test "a new district can have every limit amended" {
   // The house and the addition both break the left setback and the height, so each has two rows.
   expect tab.texts(css(".compliance td:nth-child(2)")) == [
     "min 10.5 ft", "min 11.5 ft", "min 11.5 ft", "min 11.5 ft", "min 12.5 ft", "max 13.5 ft",
-    "max 13.5 ft", "max 14.5%",
+    "max 13.5 ft", "min 40 ft", "min 3 ft", "min 3 ft", "min 5 ft", "max 15 ft", "max 14.5%",
   ]
   expect tab.count(css(".hatch.height")) == 2 and tab.count(css(".hatch.height.new")) == 1
 }

@@ -179,8 +179,12 @@ test "the flag of a typed-out measurement lists the figures that changed" {
   tab.click("Plans")
   enter(tab, "Garage height", "14")
   tab.click("1 to do")
-  tab.click("1 figure changed")
-  expect tab.texts(css(".flag li")) == ["Garage, height: 13 ft → 14 ft"]
+  tab.click("3 figures changed")
+  expect tab.texts(css(".flag li")) == [
+    "Accessory height, existing: 13 ft → 14 ft",
+    "Accessory height, proposed: 13 ft → 14 ft",
+    "Garage, height: 13 ft → 14 ft",
+  ]
 }
 
 test "a decade and a word that begins like a unit get no hint and no flag" {

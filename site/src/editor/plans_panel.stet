@@ -133,10 +133,10 @@ view StructureCard(at: Int, structure: Structure) {
     if desk.departures.first_where(it => it.entered == structure) is some(departure) {
       <SurveyFlag departure={departure}/>
     }
-    for side in code.setbacks {
+    for side in structure.kind.setbacks() {
       if measure(structure, side, desk.site.plans.lot) is some(distance) and distance < 0 {
         <p class="problem">
-          "This runs {side.show(-distance)} over the {side.name} lot line. Check the measurements."
+          "This runs {side.show(-distance)} over the {side.measure.name} lot line. Check the measurements."
         </p>
       }
     }

@@ -51,9 +51,9 @@ test "proposed work in a yard needs a variance, and is one step to undo" {
   tab.click("Proposed work: Garage")
   expect card(tab, "Garage") == ["kept", "13", "22", "13", "42", "44"] and flags(tab) == []
   expect card(tab, "Altered Garage") == ["added", "20", "22", "13", "42", "44"]
-  expect rows_of(tab, "Right")
-    == ["Right side setback | min 8 ft | 2 ft | 2 ft | 6 ft short | Variance needed"]
-  expect clauses(tab, 5)[0].ends_with("adds 132 sq ft of building in the required yard.")
+  expect rows_of(tab, "Accessory right")
+    == ["Accessory right side setback | min 3 ft | 2 ft | 2 ft | 1 ft short | Variance needed"]
+  expect clauses(tab, 6)[0].ends_with("adds 22 sq ft of building in the required yard.")
   expect rows_of(tab, "Lot coverage")[0].contains("| 21.4% | 29.95% |")
 
   tab.click("Undo")
@@ -61,7 +61,7 @@ test "proposed work in a yard needs a variance, and is one step to undo" {
   enter(tab, "Garage width", "10")
   tab.click("Proposed work: Garage")
   expect card(tab, "Garage")[..2] == ["removed", "13"]
-  expect rows_of(tab, "Right")[0].ends_with("| 12 ft | — | Complies")
+  expect rows_of(tab, "Accessory right")[0].ends_with("| 12 ft | — | Complies")
   expect rows_of(tab, "Lot coverage")[0].contains("| 26.82% |")
 }
 
@@ -77,7 +77,8 @@ test "a corrected survey is in all the plans, isn't a revision, and is one step 
   }
 
   expect clauses(tab, 8).size == 4 and not clauses(tab, 8).any(it => it.contains("Garage"))
-  expect rows_of(tab, "Right")[0].ends_with("| 2 ft | 6 ft short | Existing, not worsened")
+  expect rows_of(tab, "Accessory right")[0]
+    .ends_with("| 2 ft | 1 ft short | Existing, not worsened")
   expect rows_of(tab, "Lot coverage")[0].contains("| 23.58% | 33.19% |")
 }
 

@@ -1,6 +1,6 @@
 // An old breach and new work under one standard, in the table and in Existing breaches.
 import test_tabs { BrowserTab, css, open_tab }
-import ../reading { clauses, enter, rows_of, table_rows }
+import ../reading { add, as_principal, clauses, enter, move, rows_of, table_rows }
 
 with test_tabs
 
@@ -18,20 +18,9 @@ fn old_breaches(tab: BrowserTab) -> List<Text> {
   all[..all.size - 1]
 }
 
-fn move(tab: BrowserTab, name: Str, left: Str, front: Str) {
-  enter(tab, "{name} from left", left)
-  enter(tab, "{name} from front", front)
-}
-
-fn add(tab: BrowserTab, name: Str, width: Str, depth: Str, height: Str) {
-  enter(tab, "Name of a new structure", name)
-  enter(tab, "{name} width", width)
-  enter(tab, "{name} depth", depth)
-  enter(tab, "{name} height", height)
-}
-
 test "an old shed that's nearer the line is no part of the addition's variance" {
   tab = open_tab("/")
+  as_principal(tab)
   tab.type("Shed status", "Existing")
   move(tab, "Shed", "44", "99")
   expect rows_of(tab, "Rear") == rear_rows
@@ -55,6 +44,7 @@ test "an old shed that's nearer the line is no part of the addition's variance" 
 
 test "an old breach that's the smaller has its own row, which is the only one once the variance goes" {
   tab = open_tab("/")
+  as_principal(tab)
   enter(tab, "Garage from front", "68")
   figures = "min 25 ft | 20 ft | 20 ft | 5 ft short | Existing, not worsened"
   expect rows_of(tab, "Rear") == [rear_rows[0], "Rear setback, existing | {figures}"]
@@ -111,6 +101,7 @@ test "an old crossing is reported apart only while some of it isn't raised" {
 
 test "what's rebuilt in place is reported apart, until it's any taller" {
   tab = open_tab("/")
+  as_principal(tab)
   move(tab, "Shed", "44", "99")
   add(tab, "Studio", "10", "8", "9")
   move(tab, "Studio", "44", "99")
@@ -125,6 +116,7 @@ test "what's rebuilt in place is reported apart, until it's any taller" {
 
 test "today's figure counts what's to be removed, and the clauses keep the table's order" {
   tab = open_tab("/")
+  as_principal(tab)
   enter(tab, "Shed from front", "4")
   enter(tab, "Garage from front", "15")
   add(tab, "Porch", "10", "5", "9")
@@ -140,6 +132,7 @@ test "today's figure counts what's to be removed, and the clauses keep the table
 test "the longest title doesn't push the table off the sheet" {
   set_time_limit(120s)
   tab = open_tab("/")
+  as_principal(tab)
   tab.resize(1240, 900)
   tab.type("Shed status", "Existing")
   enter(tab, "Addition from left", "33.25")

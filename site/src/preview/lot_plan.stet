@@ -25,12 +25,12 @@ pub view LotPlan(site: Site) {
     for at, hatch in drawing.hatches(site) key at {
       <Rectangle
         frame={scale.frame(hatch.ground)}
-        class="hatch {hatch.standard.name}"
+        class="hatch {hatch.standard.measure.name} {hatch.standard.kind?.name else ""}"
         class.new={hatch.is_new}
       />
     }
-    if not site.buildable().is_empty() {
-      <Rectangle frame={scale.frame(site.buildable())} class="limit"/>
+    if not site.buildable(:principal).is_empty() {
+      <Rectangle frame={scale.frame(site.buildable(:principal))} class="limit"/>
     }
     <LotDimensions lot={site.plans.lot} frame={lot}/>
     for at, dimension in drawing.dimensions(site) key at { <Setback dimension={dimension}/> }
@@ -84,7 +84,7 @@ view LotDimensions(lot: Lot, frame: Frame) {
 }
 
 view Setback(dimension: Dimension) {
-  <g class="dimension {dimension.standard.name} {dimension.verdict.name}">
+  <g class="dimension {dimension.standard.measure.name} {dimension.verdict.name}">
     <Span from={dimension.wall} to={dimension.line}/>
     <text x={dimension.label_at.x} y={dimension.label_at.y}>{dimension.label}</text>
   </g>

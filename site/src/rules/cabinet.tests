@@ -13,7 +13,7 @@ test "a file that breaks the editor's rules is refused" {
     (`"handle":"lofts"`, `"handle":"rear"`),
     (`"handle":"lofts"`, `"handle":"workshop"`),
     (`"kind":"compliance"`, `"kind":"prose"`),
-    (`"id":19`, `"id":18`),
+    (`"id":49`, `"id":18`),
     (`"hardship"`, `"minimum"`),
     (`"in_force":0`, `"in_force":1`),
   )
@@ -37,14 +37,18 @@ test "a file is refused if it has a paragraph that would be neither printed nor 
 
 test "a file is refused if it leaves no id for the next paragraph or section" {
   text = write_file(samples.tannery_row())
-  (id, next) = each((`"id":19`, `,"place"`), (`"id":7`, `,"title"`))
+  (id, next) = each((`"id":49`, `,"place"`), (`"id":7`, `,"title"`))
   expect read_file(text.replace("{id}{next}", "\"id\":{Int.max_value()}{next}")) is none
 }
 
 // Takes out just what has been added to a case file since the earlier one was written.
 fn as_earlier_file(report: Report) -> Text {
   limits = `"front":2000,"side":800,"rear":2500,"height":3000`
-  write_file(report)
+  var saved = report.saved()
+  saved.writing.paragraphs.retain(
+    it => it.is_written() or it.place.standard()?.kind is not some(:accessory | :porch)
+  )
+  json.encode(saved)
     .replace(`,"snapshots":[]`, "")
     .replace(`,"kind":"principal"`, "")
     .replace(`"stet_version":2,`, "")
@@ -61,6 +65,11 @@ test "an earlier file opens as it was, final or draft" {
   report = read_file(text)?.open() else panic("the file was refused")
   expect as_earlier_file(report) == text
   expect readiness.flagged(report.facts.site(), report.writing).is_empty()
+}
+
+test "an earlier file is refused if it leaves no ids for the new findings" {
+  text = earlier_file.utf8_lossy().replace(`"id":19`, "\"id\":{Int.max_value()}")
+  expect read_file(text) is none
 }
 
 test "an earlier paragraph's shorthand is watched from its next edit or rereading" {

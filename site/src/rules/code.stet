@@ -8,16 +8,41 @@ pub table Kind | label: Str  | meaning: Str {
   porch        | "Porch"     | "an open porch or deck"
 }
 
-pub table Standard | title: Str           | clause: Str {
-  front            | "Front setback"      | "§ 4.1"
-  left             | "Left side setback"  | "§ 4.2"
-  right            | "Right side setback" | "§ 4.2"
-  rear             | "Rear setback"       | "§ 4.3"
-  height           | "Height"             | "§ 4.4"
-  coverage         | "Lot coverage"       | "§ 4.5"
+pub type Measure = front | left | right | rear | height | coverage
+
+// Coverage belongs to the whole lot, and so to no kind.
+pub table Standard | kind: Kind? | measure: Measure | title: Str                     | clause: Str {
+  front            | :principal  | :front           | "Front setback"                | "§ 4.1"
+  left             | :principal  | :left            | "Left side setback"            | "§ 4.2"
+  right            | :principal  | :right           | "Right side setback"           | "§ 4.2"
+  rear             | :principal  | :rear            | "Rear setback"                 | "§ 4.3"
+  height           | :principal  | :height          | "Height"                       | "§ 4.4"
+  accessory_front  | :accessory  | :front           | "Accessory front setback"      | "§ 5.1"
+  accessory_left   | :accessory  | :left            | "Accessory left side setback"  | "§ 5.2"
+  accessory_right  | :accessory  | :right           | "Accessory right side setback" | "§ 5.2"
+  accessory_rear   | :accessory  | :rear            | "Accessory rear setback"       | "§ 5.3"
+  accessory_height | :accessory  | :height          | "Accessory height"             | "§ 5.4"
+  porch_front      | :porch      | :front           | "Porch front setback"          | "§ 6.1"
+  porch_left       | :porch      | :left            | "Porch left side setback"      | "§ 6.2"
+  porch_right      | :porch      | :right           | "Porch right side setback"     | "§ 6.2"
+  porch_rear       | :porch      | :rear            | "Porch rear setback"           | "§ 6.3"
+  porch_height     | :porch      | :height          | "Porch height"                 | "§ 6.4"
+  coverage         | none        | :coverage        | "Lot coverage"                 | "§ 4.5"
 }
 
-pub const setbacks: List<Standard> = [:front, :left, :right, :rear]
+pub table Kind.setbacks(self) -> List<Standard> {
+  :principal => [:front, :left, :right, :rear]
+  :accessory => [:accessory_front, :accessory_left, :accessory_right, :accessory_rear]
+  :porch     => [:porch_front, :porch_left, :porch_right, :porch_rear]
+}
+
+pub table Kind.height(self) -> Standard {
+  :principal => :height
+  :accessory => :accessory_height
+  :porch     => :porch_height
+}
+
+pub const setbacks: List<Standard> = Standard.all.filter(it => it.is_setback())
 
 pub data Limits is Json { front: Distance, side: Distance, rear: Distance, height: Distance }
 
@@ -33,7 +58,13 @@ pub District is Json {
   version = 2
   fn upgrade(take old: DistrictV1) -> District {
     limits = Limits { front: old.front, side: old.side, rear: old.rear, height: old.height }
-    District { name: old.name, principal: limits, accessory: limits, porch: limits, coverage: old.coverage }
+    District {
+      name: old.name,
+      principal: limits,
+      accessory: limits,
+      porch: limits,
+      coverage: old.coverage,
+    }
   }
 }
 
@@ -58,17 +89,18 @@ pub fn District.limits(self, kind: Kind) -> edit Limits {
 }
 
 pub fn District.limit(self, standard: Standard) -> Int {
-  match standard {
-    :front => @principal.front
-    :left | :right => @principal.side
-    :rear => @principal.rear
-    :height => @principal.height
+  limits = @limits(standard.kind else return @coverage)
+  match standard.measure {
+    :front => limits.front
+    :left | :right => limits.side
+    :rear => limits.rear
+    :height => limits.height
     :coverage => @coverage
   }
 }
 
 // A setback's limit is a minimum, and the others are maximums.
-pub fn Standard.is_setback(self) -> Bool { self != :height and self != :coverage }
+pub fn Standard.is_setback(self) -> Bool { @measure != :height and @measure != :coverage }
 
 // Returns how far a figure is on the wrong side of the limit, or 0 if it complies.
 pub fn Standard.miss(self, figure: Int, limit: Int) -> Int {
@@ -87,6 +119,15 @@ pub fn Standard.show(self, figure: Int?) -> Text {
 
   amount = figure else return "none"
   if self == :coverage { units.percent(amount) } else { units.feet(amount) }
+}
+
+// Gives a name such as "rear.sought" or "rear.accessory_sought".
+pub fn Standard.figure_name(self, aspect: Str) -> Text {
+  match @kind {
+    some(:accessory) => "{@measure.name}.accessory_{aspect}"
+    some(:porch) => "{@measure.name}.porch_{aspect}"
+    else => "{@measure.name}.{aspect}"
+  }
 }
 
 // Gives a phrase such as "the rear setback and height standards".

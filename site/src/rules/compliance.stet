@@ -27,7 +27,7 @@ pub spec fn is_figure_of(
 
   (any it in structures { measure(it, standard, lot) == amount }) and every it in structures {
     measure(it, standard, lot) is some(own)
-      and (if standard == :height { own <= amount } else { own >= amount })
+      and (if standard.measure == :height { own <= amount } else { own >= amount })
   }
 }
 
@@ -41,17 +41,18 @@ pub fn figure(site: Site, structures: [Structure], standard: Standard) -> Int? {
 }
 
 pub fn existing(site: Site, standard: Standard) -> Int? {
-  spec today = site.plans.structures.filter(it => it.fate != :added)
+  spec today = site.plans.structures.filter(it => it.fate != :added and site.counts(it, standard))
   claim is_figure_of(site, today, standard, result)
 
-  figure(site, site.plans.existing(), standard)
+  figure(site, site.existing(standard), standard)
 }
 
 pub fn proposed(site: Site, standard: Standard) -> Int? {
-  spec once_built = site.plans.structures.filter(it => it.fate != :removed)
+  spec once_built =
+    site.plans.structures.filter(it => it.fate != :removed and site.counts(it, standard))
   claim is_figure_of(site, once_built, standard, result)
 
-  figure(site, site.plans.proposed(), standard)
+  figure(site, site.proposed(standard), standard)
 }
 
 // Returns how far the finished project is from meeting the standard.
@@ -59,10 +60,10 @@ pub fn miss(site: Site, standard: Standard) -> Int {
   standard.miss(proposed(site, standard) else return 0, site.district.limit(standard))
 }
 
-// The structure is new, and breaks the standard somewhere that nothing as tall stands today.
+// The structure is new, and breaks the standard where nothing of its kind and as tall stands today.
 pub spec fn worsens(site: Site, work: Structure, standard: Standard) -> Bool {
   work.fate == :added and any spot: Spot {
-    offends_at(site, work, standard, spot) and not is_built_up(site, spot, work.height)
+    offends_at(site, work, standard, spot) and not is_built_up(site, spot, work)
   }
 }
 
@@ -75,12 +76,13 @@ pub fn offenders(site: Site, standard: Standard) -> List<Structure> {
   site.plans.new_work().filter(it => not site.new_crossing(it, standard).is_empty())
 }
 
-// New work breaks the standard on this spot, and nothing as tall stands there today.
+// New work breaks the standard on this spot, and nothing of its kind and as tall stands there
+// today.
 pub spec fn needs_variance_at(site: Site, standard: Standard, spot: Spot) -> Bool {
   any work in site.plans.structures {
     work.fate == :added
       and offends_at(site, work, standard, spot)
-      and not is_built_up(site, spot, work.height)
+      and not is_built_up(site, spot, work)
   }
 }
 
@@ -93,12 +95,12 @@ pub fn new_ground(site: Site, standard: Standard) -> List<Rect> {
 }
 
 fn added_coverage(site: Site) -> Int {
-  covered_area(site.plans.proposed()) - covered_area(site.plans.existing())
+  covered_area(site.proposed(:coverage)) - covered_area(site.existing(:coverage))
 }
 
 // Returns the ground that's newly in a yard, newly over the height limit or newly covered.
 pub fn new_area(site: Site, standard: Standard) -> Int {
-  spec gained = covered_area(site.plans.proposed()) - covered_area(site.plans.existing())
+  spec gained = covered_area(site.proposed(standard)) - covered_area(site.existing(standard))
   claim result
     == if standard == :coverage {
       max(0, gained)
@@ -133,7 +135,7 @@ pub fn standards_with(site: Site, wanted: Verdict) -> List<Standard> {
 pub fn sought(site: Site, standard: Standard) -> Int? {
   claim (result is none) == (verdict(site, standard) != :variance)
   claim if result is not none {
-    among = if standard == :coverage { site.plans.proposed() } else { offenders(site, standard) }
+    among = if standard == :coverage { site.proposed(standard) } else { offenders(site, standard) }
     is_figure_of(site, among, standard, result)
   }
 
@@ -146,11 +148,12 @@ pub fn relief(site: Site, standard: Standard) -> Int {
   // A variance never looks like a request for nothing.
   claim if verdict(site, standard) == :variance { result > 0 } else { result == 0 }
   claim if sought(site, standard) is some(asked) {
-    result == match standard {
-      :front => site.district.principal.front - asked
-      :left | :right => site.district.principal.side - asked
-      :rear => site.district.principal.rear - asked
-      :height => asked - site.district.principal.height
+    limits = site.district.limits(standard.kind else :principal)
+    result == match standard.measure {
+      :front => limits.front - asked
+      :left | :right => limits.side - asked
+      :rear => limits.rear - asked
+      :height => asked - limits.height
       :coverage => asked - site.district.coverage
     }
   }
@@ -177,7 +180,7 @@ pub fn reported_apart(site: Site, standard: Standard) -> List<Structure> {
   blamed = offenders(site, standard)
 
   // The corner of any piece that's left is such a spot.
-  prove every it in site.plans.proposed() {
+  prove every it in site.proposed(standard) {
     if not site.crossing(it, standard).without(worsened).is_empty() {
       any spot: Spot {
         offends_at(site, it, standard, spot) and not needs_variance_at(site, standard, spot)
@@ -190,7 +193,7 @@ pub fn reported_apart(site: Site, standard: Standard) -> List<Structure> {
     prove offends_at(site, it, standard, corner) and not needs_variance_at(site, standard, corner)
   }
 
-  site.plans.proposed().filter(it => {
+  site.proposed(standard).filter(it => {
     not blamed.has(it) and not site.crossing(it, standard).without(worsened).is_empty()
   })
 }
@@ -211,7 +214,7 @@ pub proof fn new_work_is_never_excused(
   spot: Spot,
 ) {
   require site.plans.structures.has(work) and work.fate == :added
-  require offends_at(site, work, standard, spot) and not is_built_up(site, spot, work.height)
+  require offends_at(site, work, standard, spot) and not is_built_up(site, spot, work)
   claim verdict(site, standard) == :variance
 }
 
@@ -220,7 +223,7 @@ pub proof fn old_work_is_never_blamed(site: Site, standard: Standard) {
   require standard != :coverage and verdict(site, standard) == :variance
   claim any work in site.plans.structures {
     work.fate == :added and any spot: Spot {
-      offends_at(site, work, standard, spot) and not is_built_up(site, spot, work.height)
+      offends_at(site, work, standard, spot) and not is_built_up(site, spot, work)
     }
   }
 }
@@ -243,8 +246,8 @@ pub proof fn what_is_sought_is_enough(site: Site, standard: Standard, eased: Dis
 
 // Coverage is judged as if nothing had been rounded.
 pub proof fn coverage_is_exact(site: Site) {
-  spec before = covered_area(site.plans.existing())
-  spec after = covered_area(site.plans.proposed())
+  spec before = covered_area(site.existing(:coverage))
+  spec after = covered_area(site.proposed(:coverage))
   spec is_over = after * 10_000 > site.district.coverage * site.plans.lot.area()
   claim (verdict(site, :coverage) == :complies) == not is_over
   claim (verdict(site, :coverage) == :variance) == (is_over and after > before)

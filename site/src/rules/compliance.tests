@@ -1,7 +1,7 @@
 import ./fixtures { house, site_with, wing }
 
 fn verdicts(structures: List<Structure>) -> List<Verdict> {
-  Standard.all.map(standard => verdict(site_with(structures), standard))
+  site_with(structures).standards().map(standard => verdict(site_with(structures), standard))
 }
 
 test "an old breach is told apart from a new one" {

@@ -61,7 +61,7 @@ pub fn Frame.middle(self) -> Point { Point { x: @x + @width / 2.0, y: @y + @heig
 
 // Returns the point on one of the frame's sides that's in line with `across`.
 fn Frame.edge(self, side: Standard, across: Point) -> Point {
-  match side {
+  match side.measure {
     :left => Point { ..across, x: @x }
     :right => Point { ..across, x: @x + @width }
     :rear => Point { ..across, y: @y }
@@ -120,26 +120,28 @@ fn crossings(site: Site, side: Standard) -> List<Rect> {
     ground.covers(result, spot) == will_offend_at(site, side, spot)
   }
 
-  site.plans.proposed().map(it => site.crossing(it, side)).filter(it => not it.is_empty())
+  site.proposed(side).map(it => site.crossing(it, side)).filter(it => not it.is_empty())
 }
 
 // Returns the hatching for the top of one of the site's structures, if it will be too high.
 pub fn roof_hatch(site: Site, structure: Structure) -> RoofHatch? {
-  claim (result is none)
-    == (structure.fate == :removed or structure.height <= site.district.principal.height)
+  spec own_limit = site.district.limits(structure.kind).height
+  claim (result is none) == (structure.fate == :removed or structure.height <= own_limit)
   claim if result is some(hatch) {
-    hatch.excess == structure.height - site.district.principal.height
-      and hatch.is_new == compliance.worsens(site, structure, :height)
+    hatch.excess == structure.height - own_limit
+      and hatch.is_new == compliance.worsens(site, structure, structure.kind.height())
   }
 
-  if structure.fate == :removed or site.crossing(structure, :height).is_empty() { return none }
+  standard = structure.kind.height()
+  if structure.fate == :removed or site.crossing(structure, standard).is_empty() { return none }
   RoofHatch {
-    excess: structure.height - site.district.principal.height,
-    is_new: structure.fate == :added and not site.new_crossing(structure, :height).is_empty(),
+    excess: structure.height - site.district.limit(standard),
+    is_new: structure.fate == :added and not site.new_crossing(structure, standard).is_empty(),
   }
 }
 
-// Each setback is dimensioned to the nearest wall, and to the new work if that needs a variance.
+// A setback is dimensioned to the nearest wall, and to the new work if that needs a variance. To
+// keep the plan readable, Accessory's and Porch's are left out where they comply.
 pub fn dimensions(site: Site) -> List<Dimension> {
   claim every it in result { is_in_the_table(site, it) }
   claim every side in code.setbacks {
@@ -153,12 +155,15 @@ pub fn dimensions(site: Site) -> List<Dimension> {
   }
 
   claim every side in code.setbacks {
-    if compliance.proposed(site, side) is some(nearest) {
+    is_owed = side.kind == :principal or compliance.verdict(site, side) != :complies
+    if is_owed and compliance.proposed(site, side) is some(nearest) {
       any it in result { it.standard == side and it.label == side.show(nearest) }
     }
   }
 
-  code.setbacks.flat_map(side => dimensions_of(site, side))
+  shown =
+    code.setbacks.filter(it => it.kind == :principal or compliance.verdict(site, it) != :complies)
+  shown.flat_map(side => dimensions_of(site, side))
 }
 
 // The table has a row for the same setback, with the same figure and the same verdict.
@@ -196,11 +201,7 @@ fn dimension(site: Site, side: Standard, distance: Int, verdict: Verdict) -> Dim
     and result.label == side.show(distance)
 
   scale = Scale(site)
-  among = if verdict == :variance {
-    compliance.offenders(site, side)
-  } else {
-    site.plans.proposed()
-  }
+  among = if verdict == :variance { compliance.offenders(site, side) } else { site.proposed(side) }
 
   structure = among.first_where(it => measure(it, side, site.plans.lot) == distance)
     else panic("a setback is always some structure's")
@@ -220,7 +221,7 @@ fn dimension(site: Site, side: Standard, distance: Int, verdict: Verdict) -> Dim
 // A label goes outside the lot, unless it fits in a front or rear yard.
 fn label_point(side: Standard, wall: Point, line: Point) -> Point {
   has_room = (wall.y - line.y).abs() > 2.0 * line_height
-  match side {
+  match side.measure {
     :left => Point { ..line, x: line.x - 7.0 }
     :right => Point { ..line, x: max(line.x, wall.x) + 7.0 }
     _ if has_room => Point { ..line, y: (wall.y + line.y) / 2.0 }
@@ -232,7 +233,8 @@ fn label_point(side: Standard, wall: Point, line: Point) -> Point {
 fn Dimension.clear_of(take self, other: Dimension) -> Dimension {
   if (@label_at.x - other.label_at.x).abs() < 4.0 * line_height
       and (@label_at.y - other.label_at.y).abs() < line_height {
-    @label_at.y = other.label_at.y + (if @standard == :rear { -line_height } else { line_height })
+    @label_at.y =
+      other.label_at.y + (if @standard.measure == :rear { -line_height } else { line_height })
   }
 
   self

@@ -1,3 +1,4 @@
+import ./code { Kind }
 import ./fixtures { house, site_with, wing }
 import ./plans { Fate, Structure }
 
@@ -7,13 +8,14 @@ test "new work behind an old wall gets its own dimension" {
   expect left.map(it => "{it.label} {it.verdict.name}") == ["7 ft variance", "6 ft existing"]
 }
 
-type Shapes = [(Fate, u8, u8, u8, u8, u8); 4]
+type Shapes = [(Fate, Kind, u8, u8, u8, u8, u8); 4]
 
 // The structures are of a size to land in and around the fixture's lot.
 fn site_of(shapes: Shapes) -> Site {
-  site_with(shapes.map(((fate, left, front, width, depth, height)) => Structure {
+  site_with(shapes.map(((fate, kind, left, front, width, depth, height)) => Structure {
     ..wing,
     fate,
+    kind,
     left: Int(left) * 20,
     front: Int(front) * 35,
     width: Int(width) * 15 + 1,
@@ -44,6 +46,11 @@ test "the drawing agrees with the table" (shapes: Shapes) {
     hatched = hatches(site).filter(it => it.standard == side)
     expect hatched.is_empty() == (verdict == :complies)
     expect hatched.any(it => it.is_new) == (verdict == :variance)
+
+    if side.kind != :principal and verdict == :complies {
+      expect dimensions(site).all(it => it.standard != side)
+      continue
+    }
 
     nearest = compliance.proposed(site, side) else continue
     drawn = dimensions(site).last_where(it => it.standard == side) else panic("no dimension")

@@ -1,25 +1,50 @@
 // How one structure stands against the setbacks and the height limit.
-import ./code { District, Standard }
+import ./code { District, Kind, Standard }
 import ./ground { Rect, Spot, covers }
 import ./plans { Lot, Plans, Structure }
 
 // Everything that a verdict depends on.
 pub data Site { plans: Plans, district: District }
 
-// Returns the ground that's clear of every required yard. A small lot may have none.
-pub fn Site.buildable(self) -> Rect {
+// Principal always has its rows and references. Another kind has them while it's in the plans.
+pub fn Site.has_rows_for(self, kind: Kind) -> Bool {
+  kind == :principal or @plans.structures.any(it => it.kind == kind)
+}
+
+pub fn Site.is_held_to(self, standard: Standard) -> Bool {
+  @has_rows_for(standard.kind else return true)
+}
+
+pub fn Site.standards(self) -> List<Standard> { Standard.all.filter(it => @is_held_to(it)) }
+
+// A standard is judged as if the structures that count toward it were alone on the lot.
+pub fn Site.counts(self, structure: Structure, standard: Standard) -> Bool {
+  structure.kind == (standard.kind else return true)
+}
+
+pub fn Site.existing(self, standard: Standard) -> List<Structure> {
+  @plans.structures.filter(it => it.fate != :added and @counts(it, standard))
+}
+
+pub fn Site.proposed(self, standard: Standard) -> List<Structure> {
+  @plans.structures.filter(it => it.fate != :removed and @counts(it, standard))
+}
+
+// Returns the ground that's clear of all of a kind's required yards. A small lot may have none.
+pub fn Site.buildable(self, kind: Kind) -> Rect {
+  limits = @district.limits(kind)
   Rect {
-    left: @district.principal.side,
-    right: @plans.lot.width - @district.principal.side,
-    front: @district.principal.front,
-    rear: @plans.lot.depth - @district.principal.rear,
+    left: limits.side,
+    right: @plans.lot.width - limits.side,
+    front: limits.front,
+    rear: @plans.lot.depth - limits.rear,
   }
 }
 
 // Returns the structure's distance from a lot line, or its height. Coverage belongs to the whole
 // lot, so one structure has no figure for it.
 pub fn measure(structure: Structure, standard: Standard, lot: Lot) -> Int? {
-  match standard {
+  match standard.measure {
     :front => Int(structure.front)
     :left => Int(structure.left)
     :right => lot.width - structure.left - structure.width
@@ -29,24 +54,29 @@ pub fn measure(structure: Structure, standard: Standard, lot: Lot) -> Int? {
   }
 }
 
-// The structure stands on this spot, and the spot is in a required yard or is built too high.
+// The standard is for the structure's kind, and the structure stands on this spot, which is in one
+// of that kind's required yards or is built too high.
 pub spec fn offends_at(site: Site, structure: Structure, standard: Standard, spot: Spot) -> Bool {
+  limits = site.district.limits(structure.kind)
   is_under = structure.left <= spot.x < structure.left + structure.width
     and structure.front <= spot.y < structure.front + structure.depth
-  is_under and match standard {
-    :front => spot.y < site.district.principal.front
-    :left => spot.x < site.district.principal.side
-    :right => spot.x >= site.plans.lot.width - site.district.principal.side
-    :rear => spot.y >= site.plans.lot.depth - site.district.principal.rear
-    :height => structure.height > site.district.principal.height
+  standard.kind == structure.kind and is_under and match standard.measure {
+    :front => spot.y < limits.front
+    :left => spot.x < limits.side
+    :right => spot.x >= site.plans.lot.width - limits.side
+    :rear => spot.y >= site.plans.lot.depth - limits.rear
+    :height => structure.height > limits.height
     :coverage => false
   }
 }
 
-// Something at least this tall stands on the spot today.
-pub spec fn is_built_up(site: Site, spot: Spot, height: Int) -> Bool {
+// Something of the same kind as the work, and at least as tall, stands on the spot today.
+pub spec fn is_built_up(site: Site, spot: Spot, work: Structure) -> Bool {
   any other in site.plans.structures {
-    other.fate != :added and other.height >= height and other.footprint().has(spot)
+    other.fate != :added
+      and other.kind == work.kind
+      and other.height >= work.height
+      and other.footprint().has(spot)
   }
 }
 
@@ -58,23 +88,25 @@ pub fn Site.crossing(self, structure: Structure, standard: Standard) -> Rect {
 
   whole = structure.footprint()
   nothing = Rect { ..whole, right: whole.left }
-  match standard {
-    :front => Rect { ..whole, rear: min(whole.rear, @district.principal.front) }
-    :left => Rect { ..whole, right: min(whole.right, @district.principal.side) }
-    :right => Rect { ..whole, left: max(whole.left, @plans.lot.width - @district.principal.side) }
-    :rear => Rect { ..whole, front: max(whole.front, @plans.lot.depth - @district.principal.rear) }
-    :height => if structure.height > @district.principal.height { whole } else { nothing }
+  if standard.kind != structure.kind { return nothing }
+  limits = @district.limits(structure.kind)
+  match standard.measure {
+    :front => Rect { ..whole, rear: min(whole.rear, limits.front) }
+    :left => Rect { ..whole, right: min(whole.right, limits.side) }
+    :right => Rect { ..whole, left: max(whole.left, @plans.lot.width - limits.side) }
+    :rear => Rect { ..whole, front: max(whole.front, @plans.lot.depth - limits.rear) }
+    :height => if structure.height > limits.height { whole } else { nothing }
     :coverage => nothing
   }
 }
 
-// Returns the part of the crossing that makes matters worse, because nothing as tall stands there
-// today. So extending or raising a wall in a yard counts, and rebuilding in place doesn't.
+// Returns the part of the crossing that makes matters worse, because nothing of its kind and as
+// tall stands there today. So extending or raising a wall in a yard counts, and rebuilding in place
+// doesn't.
 pub fn Site.new_crossing(self, structure: Structure, standard: Standard) -> List<Rect> {
   claim every spot: Spot {
     covers(result, spot)
-      == (offends_at(self, structure, standard, spot)
-        and not is_built_up(self, spot, structure.height))
+      == (offends_at(self, structure, standard, spot) and not is_built_up(self, spot, structure))
   }
 
   claim every piece in result { not piece.is_empty() }
@@ -82,6 +114,7 @@ pub fn Site.new_crossing(self, structure: Structure, standard: Standard) -> List
   // This gives other proofs a spot to point to.
   claim if result.first() is some(piece) { covers(result, Spot { x: piece.left, y: piece.front }) }
 
-  as_tall = @plans.existing().filter(other => other.height >= structure.height)
+  as_tall = @plans.existing()
+    .filter(other => other.kind == structure.kind and other.height >= structure.height)
   @crossing(structure, standard).without(as_tall.map(other => other.footprint()))
 }

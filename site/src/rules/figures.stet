@@ -1,6 +1,6 @@
 // Everything that a paragraph can cite, under names such as "rear.proposed" and "garage.height".
 import json { Json }
-import ./code { Standard }
+import ./code { Measure, Standard }
 import ./compliance
 import ./envelope { Site, measure }
 import ./plans { Structure, covered_area }
@@ -36,7 +36,7 @@ pub spec fn Aspect.applies_to(self, standard: Standard) -> Bool {
 pub spec fn Aspect.name_for(self, standard: Standard) -> Text {
   opaque
 
-  "{standard.name}.{@name}"
+  standard.figure_name(@name)
 }
 
 // Returns the words that have to take the place of a reference.
@@ -61,7 +61,9 @@ pub fn of(site: Site) -> Figures {
   // This holds whatever the structures are called.
   claim every standard: Standard {
     every aspect: Aspect {
-      if aspect.applies_to(standard) {
+      if not site.is_held_to(standard) {
+        not result.has(aspect.name_for(standard))
+      } else if aspect.applies_to(standard) {
         result.get(aspect.name_for(standard))?.value.text == aspect.words(site, standard)
       }
     }
@@ -72,18 +74,18 @@ pub fn of(site: Site) -> Figures {
   claim if every it in site.plans.structures { it.handle != "lot" } {
     result.get("lot.area")?.value.text == units.land_area(site.plans.lot.area())
       and result.get("lot.covered")?.value.text
-        == units.built_area(covered_area(site.plans.proposed()))
+        == units.built_area(covered_area(site.proposed(:coverage)))
   }
 
-  all = Standard.all.flat_map(standard => of_standard(site, standard))
+  all = site.standards().flat_map(standard => of_standard(site, standard))
     + of_lot(site)
     + site.plans.structures.flat_map(structure => of_structure(site, structure))
 
-  spec of_standards = Standard.all.flat_map(standard => of_standard(site, standard))
+  spec of_standards = site.standards().flat_map(standard => of_standard(site, standard))
   spec of_structures = site.plans.structures.flat_map(structure => of_structure(site, structure))
   prove every standard: Standard {
     every aspect: Aspect {
-      if aspect.applies_to(standard) {
+      if site.is_held_to(standard) and aspect.applies_to(standard) {
         any it in of_standards { it.name == aspect.name_for(standard) }
       }
     }
@@ -106,7 +108,7 @@ pub fn reading_as(text: Str, among: Figures) -> List<Figure> {
 
 // No structure may take one of these as its handle.
 pub fn is_reserved(word: Str) -> Bool {
-  word is "lot" | "district" | "report" or Standard.from_name(word) is not none
+  word is "lot" | "district" | "report" or Measure.from_name(word) is not none
 }
 
 fn Figure.new(name: Str, label: Str, text: Str, exact: List<Int> = []) -> Figure {
@@ -126,8 +128,8 @@ fn of_lot(site: Site) -> List<Figure> {
     Figure("lot.width", "Lot width", units.feet(lot.width)),
     Figure("lot.depth", "Lot depth", units.feet(lot.depth)),
     Figure("lot.area", "Lot area", units.land_area(lot.area()), exact: [lot.area()]),
-    built_area("lot.covered_now", "Ground covered now", covered_area(site.plans.existing())),
-    built_area("lot.covered", "Ground covered, proposed", covered_area(site.plans.proposed())),
+    built_area("lot.covered_now", "Ground covered now", covered_area(site.existing(:coverage))),
+    built_area("lot.covered", "Ground covered, proposed", covered_area(site.proposed(:coverage))),
     Figure("district.name", "District", site.district.name),
     Figure(
       "report.variances",
@@ -138,6 +140,7 @@ fn of_lot(site: Site) -> List<Figure> {
 }
 
 fn of_standard(site: Site, standard: Standard) -> List<Figure> {
+  require site.is_held_to(standard)
   claim every at, aspect in Aspect.all {
     if aspect.applies_to(standard) {
       at < result.size and result[at].name == aspect.name_for(standard)
@@ -146,8 +149,8 @@ fn of_standard(site: Site, standard: Standard) -> List<Figure> {
 
   claim every it in result { is_right(site, it) and not is_a_lot_area(it.name) }
 
-  before = unrounded(site, site.plans.existing(), standard)
-  after = unrounded(site, site.plans.proposed(), standard)
+  before = unrounded(site, site.existing(standard), standard)
+  after = unrounded(site, site.proposed(standard), standard)
   sought = compliance.sought(site, standard)
   asked = if sought is none { List<Int>() } else { after }
   old_breach = tabulation.existing_breach(site, standard)
@@ -161,7 +164,7 @@ fn of_standard(site: Site, standard: Standard) -> List<Figure> {
   ]
   figures = rows.map(((aspect, amount, exact)) => {
     label = "{standard.title}, {aspect.replace("_", " ")}"
-    Figure("{standard.name}.{aspect}", label, standard.show(amount), exact)
+    Figure(standard.figure_name(aspect), label, standard.show(amount), exact)
   })
 
   if standard == :coverage { return figures + [new_area(site, standard)] }
@@ -174,7 +177,7 @@ fn unrounded(site: Site, structures: [Structure], standard: Standard) -> List<In
 }
 
 fn new_area(site: Site, standard: Standard) -> Figure {
-  name = "{standard.name}.new_area"
+  name = standard.figure_name("new_area")
   built_area(name, "{standard.title}, new area", compliance.new_area(site, standard))
 }
 
@@ -184,7 +187,7 @@ fn new_work(site: Site, standard: Standard) -> Figure {
   offenders = compliance.offenders(site, standard)
   handles = offenders.map(it => it.handle).sorted().join(" ")
   Figure(
-    "{standard.name}.new_work",
+    standard.figure_name("new_work"),
     "{standard.title}, new work",
     offenders.size.with_noun("structure"),
     exact: handles.bytes.map(it => Int(it)),
@@ -204,9 +207,10 @@ fn of_structure(site: Site, structure: Structure) -> List<Figure> {
     Figure("{handle}.height", "{name}, height", units.feet(structure.height)),
     built_area("{handle}.area", "{name}, footprint", structure.footprint().area()),
   ]
-  for side in code.setbacks {
+  for side in structure.kind.setbacks() {
     distance = side.show(measure(structure, side, site.plans.lot))
-    figures.push(Figure("{handle}.{side.name}", "{name}, to {side.name} line", distance))
+    line = side.measure.name
+    figures.push(Figure("{handle}.{line}", "{name}, to {line} line", distance))
   }
 
   figures.map(it => Figure { ..it, owner: structure })

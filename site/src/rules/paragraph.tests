@@ -80,7 +80,9 @@ test "any figure that's copied from the table is watched, and can be cited under
       paragraph.write("It is {cell}.", [], now)
       expect paragraph.snapshots == [Snapshot(now)]
       offers = figures.reading_as(cell.trim_suffix(" short").trim_suffix(" over"), now)
-      expect offers.any(it => it.name.split('.').list().has(own.name))
+      expect offers.any(
+        it => it.name.starts_with(own.figure_name("")) and it.label.starts_with(own.title)
+      )
     }
   }
 }

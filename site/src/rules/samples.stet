@@ -1,7 +1,7 @@
 // An invented town's code, and three cases to try the editor on.
 import time
 import ./cabinet { Cabinet }
-import ./code { District, Limits }
+import ./code { District, Kind, Limits }
 import ./facts { Facts, PlanSet }
 import ./paragraph { Place }
 import ./plans { Fate, Lot, Plans, Structure }
@@ -41,8 +41,8 @@ pub fn quince_lane() -> Report {
   lot = Lot { width: 64_00, depth: 110_00 }
   standing: List<Structure> = [
     structure("House", :kept, (5_50, 22_00), (30_00, 38_00, 27_00)),
-    structure("Garage", :kept, (42_00, 44_00), (13_00, 22_00, 13_00)),
-    structure("Shed", :removed, (52_00, 74_00), (10_00, 8_00, 9_00)),
+    structure("Garage", :kept, (42_00, 44_00), (13_00, 22_00, 13_00), kind: :accessory),
+    structure("Shed", :removed, (52_00, 74_00), (10_00, 8_00, 9_00), kind: :accessory),
   ]
   addition = structure("Addition", :added, (11_00, 60_00), (24_00, 31_50, 16_00))
   sets: List<PlanSet> = [
@@ -151,9 +151,9 @@ pub fn orchard_road() -> Report {
   lot = Lot { width: 120_00, depth: 130_00 }
   standing: List<Structure> = [
     structure("Farmhouse", :kept, (22_00, 24_00), (42_00, 34_00, 29_00)),
-    structure("Barn", :removed, (88_00, 74_00), (26_00, 40_00, 20_00)),
+    structure("Barn", :removed, (88_00, 74_00), (26_00, 40_00, 20_00), kind: :accessory),
   ]
-  studio = structure("Studio", :added, (88_00, 88_00), (26_00, 26_00, 20_00))
+  studio = structure("Studio", :added, (88_00, 88_00), (26_00, 26_00, 20_00), kind: :accessory)
   sets: List<PlanSet> = [
     plan_set("As first filed", lot, standing + [studio]),
     plan_set(
@@ -180,11 +180,17 @@ pub fn orchard_road() -> Report {
 }
 
 // `corner` is from the left and front lines, and `size` is the width, depth and height.
-fn structure(name: Str, fate: Fate, corner: (Int, Int), size: (Int, Int, Int)) -> Structure {
+fn structure(
+  name: Str,
+  fate: Fate,
+  corner: (Int, Int),
+  size: (Int, Int, Int),
+  kind: Kind = :principal,
+) -> Structure {
   (left, front) = corner
   (width, depth, height) = size
   handle = name.lower_ascii().replace(" ", "_")
-  Structure { handle, name, fate, left, front, width, depth, height }
+  Structure { handle, name, fate, kind, left, front, width, depth, height }
 }
 
 fn plan_set(note: Str, lot: Lot, structures: List<Structure>) -> PlanSet {

@@ -15,7 +15,7 @@ test "each sample's plans tell the story that they're meant to" {
   ]
   expect variances_by_set(tannery_row()) == ["the height and lot coverage standards"]
   expect variances_by_set(orchard_road())
-    == ["no standard", "the right side setback and rear setback standards"]
+    == ["no standard", "the accessory right side setback and accessory rear setback standards"]
 }
 
 expect all().all(report => readiness.flagged(report.facts.site(), report.writing).is_empty())

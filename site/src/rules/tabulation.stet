@@ -93,9 +93,11 @@ pub fn rows(site: Site, standard: Standard) -> List<Row> {
 }
 
 pub fn all_rows(site: Site) -> List<Row> {
-  claim every row: Row { result.has(row) == rows(site, row.standard).has(row) }
+  claim every row: Row {
+    result.has(row) == (site.is_held_to(row.standard) and rows(site, row.standard).has(row))
+  }
 
-  Standard.all.flat_map(standard => rows(site, standard))
+  site.standards().flat_map(standard => rows(site, standard))
 }
 
 // Returns how far the standard's existing breach is from the limit, if the table has one.
@@ -135,10 +137,10 @@ pub proof fn a_nearer_wall_has_its_row(site: Site, side: Standard) {
 
   // No new work reaches that wall's outer corner.
   nearest = compliance.proposed(site, side)
-  if site.plans.proposed().first_where(it => measure(it, side, site.plans.lot) == nearest)
+  if site.proposed(side).first_where(it => measure(it, side, site.plans.lot) == nearest)
       is some(wall) {
     whole = wall.footprint()
-    corner = if side is :front | :left {
+    corner = if side.measure is :front | :left {
       Spot { x: whole.left, y: whole.front }
     } else {
       Spot { x: whole.right - 1, y: whole.rear - 1 }
@@ -156,7 +158,7 @@ pub proof fn a_nearer_wall_has_its_row(site: Site, side: Standard) {
     prove apart.has(wall)
 
     // And nothing that's reported with it is nearer.
-    prove every it in apart { site.plans.proposed().has(it) } by { prove apart.has(it) }
+    prove every it in apart { site.proposed(side).has(it) } by { prove apart.has(it) }
     prove compliance.is_figure_of(site, apart, side, nearest)
   }
 }

@@ -1,6 +1,7 @@
 // Compares the table and Existing breaches with a survey of a tiny lot, made one spot at a time.
+import ./code { Kind }
 import ./drawing
-import ./tiny_lot { Shape, site_of }
+import ./tiny_lot { Shape, mixed_or_alike, site_of }
 import ./wording
 
 fn spots_under(it: Structure) -> List<Spot> {
@@ -10,18 +11,26 @@ fn spots_under(it: Structure) -> List<Spot> {
   })
 }
 
+// These are the tiny district's front, yard at the sides and rear, and height.
+table limits(kind: Kind) -> (Int, Int, Int) {
+  :principal => (2, 2, 1)
+  :accessory => (3, 1, 2)
+  :porch     => (1, 3, 3)
+}
+
 fn crossing(it: Structure, standard: Standard) -> List<Spot> {
-  spots_under(it).filter(spot => match standard {
-    :front => spot.y < 2
-    :left => spot.x < 2
-    :right => spot.x >= 3
-    :rear => spot.y >= 3
-    else => it.height > 1
+  (front, yard, height) = limits(it.kind)
+  spots_under(it).filter(spot => match standard.measure {
+    :front => spot.y < front
+    :left => spot.x < yard
+    :right => spot.x >= 5 - yard
+    :rear => spot.y >= 5 - yard
+    else => it.height > height
   })
 }
 
 fn figure(it: Structure, standard: Standard) -> Int {
-  match standard {
+  match standard.measure {
     :front => it.front
     :left => it.left
     :right => 5 - it.left - it.width
@@ -34,7 +43,12 @@ fn figure(it: Structure, standard: Standard) -> Int {
 fn worst(among: [Structure], standard: Standard) -> (Int?, Int) {
   figures = among.map(it => figure(it, standard)).sorted()
   (least, most) = (figures[0], figures[figures.size - 1])
-  if standard == :height { (some(most), most - 1) } else { (some(least), 2 - least) }
+  (front, yard, height) = limits(among[0].kind)
+  match standard.measure {
+    :height => (some(most), most - height)
+    :front => (some(least), front - least)
+    else => (some(least), yard - least)
+  }
 }
 
 fn worsened(it: Structure, all: [Structure], standard: Standard) -> List<Spot> {
@@ -47,12 +61,18 @@ fn worsened(it: Structure, all: [Structure], standard: Standard) -> List<Spot> {
 test "each variance has its own figures, and every old breach beside it is named" (
   shapes: [Shape; 6],
 ) {
-  site = site_of(shapes)
-  all = site.plans.structures
+  site = site_of(mixed_or_alike(shapes))
   expect rows(site, :coverage).size == 1
 
   for standard in Standard.all.filter(it => it != :coverage) {
-    found = rows(site, standard)
+    // Each kind is judged as if it were alone on the lot.
+    all = site.plans.structures.filter(it => it.kind == standard.kind)
+    found = all_rows(site).filter(it => it.standard == standard)
+    if all.is_empty() and standard.kind != :principal {
+      expect found.is_empty()
+      continue
+    }
+
     offenders = all.filter(it => not worsened(it, all, standard).is_empty())
     if offenders.is_empty() {
       expect found.size == 1 and found[0].verdict != :variance

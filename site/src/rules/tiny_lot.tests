@@ -1,5 +1,5 @@
 // Generated sites on a lot that's five spots each way.
-import ./code { District, Limits }
+import ./code { District, Kind, Limits }
 import ./envelope { Site }
 import ./plans { Fate, Lot, Plans, Structure }
 
@@ -13,13 +13,29 @@ const district = District {
 
 // With so few sizes, structures often tie, touch and cover each other.
 pub type Step = Int where 0 <= it <= 3
-pub data Shape { fate: Fate, left: Step, front: Step, width: Step, depth: Step, height: Step }
+
+pub data Shape {
+  fate: Fate,
+  kind: Kind,
+  left: Step,
+  front: Step,
+  width: Step,
+  depth: Step,
+  height: Step,
+}
+
+// Returns the shapes as they are, or all of the first one's kind, so that more of them interact.
+pub fn mixed_or_alike(shapes: [Shape]) -> List<Shape> {
+  is_mixed = each(true, false)
+  shapes.map(it => Shape { ..it, kind: if is_mixed { it.kind } else { shapes[0].kind } })
+}
 
 pub fn site_of(shapes: [Shape]) -> Site {
   structures = List.filled_by(shapes.size, at => Structure {
     handle: "s{at}",
     name: "S{at}",
     fate: shapes[at].fate,
+    kind: shapes[at].kind,
     left: shapes[at].left,
     front: shapes[at].front,
     width: shapes[at].width + 1,

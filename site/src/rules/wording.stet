@@ -43,11 +43,11 @@ pub fn breach(site: Site, standard: Standard) -> Text {
 
   sought = standard.show(compliance.sought(site, standard))
   area = units.built_area(compliance.new_area(site, standard))
-  (fact, extent) = match standard {
+  (fact, extent) = match standard.measure {
     :coverage => ("Buildings would cover {sought} of the lot", "to the ground that is covered")
     :height => ("The new work would be {sought} high", "of building that is too high")
     else => (
-      "The new work would stand {sought} from the {standard.name} line",
+      "The new work would stand {sought} from the {standard.measure.name} line",
       "of building in the required yard",
     )
   }

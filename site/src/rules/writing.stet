@@ -11,7 +11,37 @@ import ./paragraph { Paragraph, Place }
 pub type Kind = prose | summary | compliance | existing | findings | revisions
 
 pub data Section is Json { key id: Int, title: Text, kind: Kind }
-pub data Writing is Json { sections: List<Section>, paragraphs: List<Paragraph> }
+pub data Writing { sections: List<Section>, paragraphs: List<Paragraph> }
+
+pub Writing is Json {
+  version = 2
+  fn upgrade(take old: WritingV1) -> Writing { old.with_new_findings() }
+}
+
+// This was saved before structures had kinds, so it has no findings for Accessory or Porch.
+data WritingV1 { sections: List<Section>, paragraphs: List<Paragraph> }
+
+pub WritingV1 is Json
+
+// If an id is out of range then none are added, and `is_sound` refuses the case as it always did.
+fn WritingV1.with_new_findings(self) -> Writing {
+  claim result.sections == @sections and @paragraphs.is_prefix_of(result.paragraphs)
+  claim every it in result.paragraphs[@paragraphs.size..] {
+    it == Paragraph { id: it.id, place: it.place } and it.place is :finding(_, _)
+  }
+
+  var writing = Writing { sections: @sections, paragraphs: @paragraphs }
+  last_id = Size.of(@paragraphs.map(it => it.id).max() else 0) else return writing
+  for at, place in findings_since_kinds {
+    writing.paragraphs.push(Paragraph { id: last_id + 1 + at, place })
+  }
+
+  writing
+}
+
+const findings_since_kinds: List<Place> = Standard.all
+  .filter(it => it.kind == :accessory or it.kind == :porch)
+  .flat_map(standard => Criterion.all.map(it => Place.finding(standard, it)))
 
 const usual_sections: List<(Text, Kind)> = [
   ("Request", :summary),
@@ -206,8 +236,8 @@ fn basis(site: Site, place: Place) -> List<Text> {
 
   standard = place.standard() else return []
   var names =
-    ["limit", "existing", "proposed", "sought", "new_area"].map(it => "{standard.name}.{it}")
-  if standard != :coverage { names.push("{standard.name}.new_work") }
+    ["limit", "existing", "proposed", "sought", "new_area"].map(it => standard.figure_name(it))
+  if standard != :coverage { names.push(standard.figure_name("new_work")) }
   for offender in compliance.offenders(site, standard) {
     names.append(["left", "front", "width", "depth", "height"].map(it => "{offender.handle}.{it}"))
   }
@@ -244,7 +274,11 @@ pub proof fn unflagged_findings_argue_the_same_variance(
   require paragraph.place.standard() == standard and paragraph.is_written()
   require paragraph.watches(basis(before, paragraph.place), figures.of(before))
   require not paragraph.is_flagged(figures.of(after))
-  claim after.district.limit(standard) == before.district.limit(standard)
+  claim after.is_held_to(standard) == before.is_held_to(standard)
+  claim if before.is_held_to(standard) {
+    after.district.limit(standard) == before.district.limit(standard)
+  }
+
   claim compliance.sought(after, standard) == compliance.sought(before, standard)
   claim compliance.relief(after, standard) == compliance.relief(before, standard)
 

@@ -3,7 +3,7 @@ import ./fixtures { house, site_with, wing }
 import ./plans { Fate, Structure }
 import ./readiness
 import ./tabulation
-import ./tiny_lot { Shape, site_of }
+import ./tiny_lot { Shape, mixed_or_alike, site_of }
 import ./wording
 
 // This is 3 feet from the rear line, so it's nearer than any new work.
@@ -76,11 +76,13 @@ test "findings that this version wrote have nothing to catch up on" (shapes: [Sh
 }
 
 test "whatever changes a variance flags its findings" (
-  shapes: [Shape; 4],
-  other: Shape,
+  drawn: [Shape; 5],
   fate: Fate,
+  kind: code.Kind,
 ) {
   set_time_limit(120s)
+  all = mixed_or_alike(drawn)
+  (shapes, other) = (all[..4], all[4])
   before = site_of(shapes)
   var resurveyed = copy before
   resurveyed.plans.lot = plans.Lot { width: 4, depth: 6 }
@@ -90,6 +92,7 @@ test "whatever changes a variance flags its findings" (
     site_of(shapes[..] + [other]),
     site_of(shapes[..3] + [other]),
     site_of(shapes[..3] + [Shape { ..shapes[3], fate }, other]),
+    site_of(shapes[..3] + [Shape { ..shapes[3], kind }]),
   ]
   for after in revisions {
     for standard in compliance.standards_with(after, :variance) {

@@ -18,7 +18,7 @@ spec fn is_right(site: Site, figure: Figure) -> Bool {
   every standard: Standard {
     every aspect: Aspect {
       if figure.name == aspect.name_for(standard) {
-        figure.value.text == aspect.words(site, standard)
+        site.is_held_to(standard) and figure.value.text == aspect.words(site, standard)
       }
     }
   }
@@ -28,7 +28,7 @@ spec fn is_a_lot_area(name: Str) -> Bool { name is "lot.area" | "lot.covered" }
 
 spec fn gives_lot_areas(all: [Figure], site: Site) -> Bool {
   gives(all, "lot.area", units.land_area(site.plans.lot.area()))
-    and gives(all, "lot.covered", units.built_area(covered_area(site.plans.proposed())))
+    and gives(all, "lot.covered", units.built_area(covered_area(site.proposed(:coverage))))
 }
 
 spec fn are_only_of_structures(all: [Figure], site: Site) -> Bool {
@@ -56,7 +56,7 @@ proof fn structures_keep_to_their_names(site: Site) {
 proof fn none_is_shadowed(site: Site, standards: [Figure], lot: [Figure], structures: [Figure]) {
   require every standard: Standard {
     every aspect: Aspect {
-      if aspect.applies_to(standard) {
+      if site.is_held_to(standard) and aspect.applies_to(standard) {
         any it in standards { it.name == aspect.name_for(standard) }
       }
     }
@@ -70,7 +70,7 @@ proof fn none_is_shadowed(site: Site, standards: [Figure], lot: [Figure], struct
   spec all = standards + lot + structures
   claim every standard: Standard {
     every aspect: Aspect {
-      if aspect.applies_to(standard) {
+      if site.is_held_to(standard) and aspect.applies_to(standard) {
         gives(all, aspect.name_for(standard), aspect.words(site, standard))
       }
     }
@@ -84,6 +84,6 @@ proof fn lot_areas_are_found(site: Site, all: [Figure]) {
   claim if gives_lot_areas(all, site) {
     by_name.get("lot.area")?.value.text == units.land_area(site.plans.lot.area())
       and by_name.get("lot.covered")?.value.text
-        == units.built_area(covered_area(site.plans.proposed()))
+        == units.built_area(covered_area(site.proposed(:coverage)))
   }
 }

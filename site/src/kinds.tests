@@ -1,0 +1,130 @@
+// Sheds, garages and porches under their own limits, starting from Quince Lane's plans A.
+import test_tabs { BrowserTab, css, open_tab, role }
+import ./reading { add, clauses, enter, ground_of, headings, move, rows_of, table_rows }
+
+with test_tabs
+
+// `size` is the width, depth and height, and `corner` is from the left and front lines.
+fn build(tab: BrowserTab, kind: Str, name: Str, size: [Str], corner: [Str]) {
+  add(tab, name, size[0], size[1], size[2])
+  move(tab, name, corner[0], corner[1])
+  tab.type("{name} kind", kind)
+}
+
+// Returns what the report prints for these words, and takes them out again.
+fn printed(tab: BrowserTab, words: Str) -> Text {
+  tab.click("Text")
+  tab.paste("Analysis, paragraph 1", "[{words}]")
+  clause = clauses(tab, 3)[0]
+  tab.click("Undo")
+  tab.click("Plans")
+  clause.cut('[').1?.cut_last(']').0 else panic("they weren't printed")
+}
+
+// Returns how many paragraphs are flagged in a standard's findings.
+fn flags_in(tab: BrowserTab, title: Str) -> Int {
+  at = headings(tab).find_where(it => it.ends_with("Findings: {title}")) else panic("no chapter")
+  tab.count(css(".sheet section:nth-of-type({at + 1}) .flagged"))
+}
+
+test "a kind that isn't in the plans has no rows and no references" {
+  tab = open_tab("/")
+  expect table_rows(tab).size == 11 and tab.is_enabled("Mark final")
+  expect printed(tab, "@front.porch_limit, @front.accessory_limit")
+    == "[no figure @front.porch_limit], 40 ft"
+
+  // The shed is to be removed, and still keeps its kind's rows.
+  tab.click("Delete Garage")
+  expect rows_of(tab, "Accessory right")
+    == ["Accessory right side setback | min 3 ft | 2 ft | none | — | Complies"]
+  tab.click("Undo")
+  for name in ["Garage", "Shed"] { tab.type("{name} kind", "Porch") }
+  expect rows_of(tab, "Accessory") == [] and rows_of(tab, "Porch").size == 5
+}
+
+test "a bike shed is held to its own limits, and its findings leave and return with its kind" {
+  set_time_limit(120s)
+  title = "Accessory right side setback"
+  tab = open_tab("/")
+  hatches = tab.count(css(".hatch"))
+  build(tab, "Accessory", "Bike shed", ["8", "10", "9"], ["53", "95"])
+  expect clauses(tab, 1)[0].ends_with("2 variances.") and tab.count(css(".hatch")) == hatches
+
+  enter(tab, "Bike shed from left", "53.01")
+  expect clauses(tab, 1)[2] == "{title}: to allow 2.99 ft, where § 5.2 requires at least 3 ft."
+  expect clauses(tab, 6)[0]
+    == "The new work would stand 2.99 ft from the right line, where § 5.2 requires at least 3 ft. "
+      + "The project adds 0.1 sq ft of building in the required yard."
+
+  tab.click("Findings")
+  for criterion in ["hardship", "character", "least relief"] {
+    tab.type("{title}, {criterion}", "Only @right.accessory_relief.")
+  }
+
+  tab.click("Add a condition to {title}")
+  tab.type("{title}, condition 1", "Plant a hedge.")
+  argued = clauses(tab, 6)
+  tab.click("Plans")
+  tab.type("Bike shed kind", "Principal")
+  expect clauses(tab, 1)[1].starts_with("Right side setback: to allow 2.99 ft,")
+  expect clauses(tab, 1)[2].starts_with("Rear setback: to allow 5 ft,")
+  tab.click("Findings")
+  expect tab.texts(css(".set-aside h2")) == [title]
+
+  tab.click("Plans")
+  tab.type("Bike shed kind", "Accessory")
+  expect clauses(tab, 6) == argued and flags_in(tab, title) == 0
+  tab.type("Shed status", "Existing")
+  expect rows_of(tab, title) == [
+    "{title}, new work | min 3 ft | — | 2.99 ft | 0.01 ft short | Variance needed",
+    "{title}, existing | min 3 ft | 2 ft | 2 ft | 1 ft short | Existing, not worsened",
+  ]
+  expect clauses(tab, 4)[1].starts_with("{title}: Shed at 2 ft, where § 5.2 requires")
+  enter(tab, "Bike shed height", "10")
+  expect flags_in(tab, title) == 4
+}
+
+test "a studio's variances stand beside the addition's, and leave its findings alone" {
+  tab = open_tab("/")
+  build(tab, "Accessory", "Studio", ["12", "12", "16"], ["45", "95"])
+  expect clauses(tab, 1)[1..] == [
+    "Rear setback: to allow 18.5 ft, where § 4.3 requires at least 25 ft.",
+    "Accessory rear setback: to allow 3 ft, where § 5.3 requires at least 5 ft.",
+    "Accessory height: to allow 16 ft, where § 5.4 allows at most 15 ft.",
+    "Lot coverage: to allow 33.04%, where § 4.5 allows at most 30%.",
+  ]
+  expect printed(tab, "@rear.sought, @rear.accessory_sought, @rear.accessory_new_area")
+    == "18.5 ft, 3 ft, 24 sq ft"
+  expect tab.texts(css(".plan .dimension.variance text")) == ["18.5 ft", "3 ft"]
+  expect ground_of(tab, ".hatch.new.accessory") == [45.0, 57.0, 105.0, 107.0]
+  expect ground_of(tab, ".hatch.accessory:not(.new)") == [45.0, 57.0, 105.0, 107.0]
+  expect flags_in(tab, "Rear setback") == 0 and flags_in(tab, "Lot coverage") == 4
+}
+
+test "an old shed's place excuses a new shed, and not a new part of the house" {
+  tab = open_tab("/")
+  build(tab, "Accessory", "Workshop", ["10", "8", "9"], ["52", "74"])
+  expect rows_of(tab, "Accessory right") == [
+    "Accessory right side setback | min 3 ft | 2 ft | 2 ft | 1 ft short | Existing, not worsened",
+  ]
+  tab.type("Workshop kind", "Principal")
+  expect rows_of(tab, "Right")
+    == ["Right side setback | min 8 ft | 28.5 ft | 2 ft | 6 ft short | Variance needed"]
+  expect clauses(tab, 5)[0].ends_with("adds 48 sq ft of building in the required yard.")
+}
+
+test "a change of the surveyed kind carries into later plans, and flags what cites the structure" {
+  tab = open_tab("/")
+  tab.type("Shed kind", "Principal")
+  for set in ["B", "C", "A"] {
+    tab.click("Plans {set}")
+    expect tab.value("Shed kind") == "principal" and tab.count(css(".flag")) == 0
+  }
+
+  // The rear findings are flagged too, since the shed is now today's nearest Principal wall.
+  expect tab.texts(css(".sheet .flagged"))[4].contains("Removing the shed gives back")
+  tab.click("5 to do")
+  nearer = "Rear setback, existing: 50 ft → 28 ft"
+  expect tab.texts(css(".flag li"))
+    == [nearer, nearer, nearer, "Shed, kind: Accessory → Principal", nearer]
+}
