@@ -70,6 +70,7 @@ test "its new limits start as Principal's, and are their own from then on" {
   expect limits_of(tab, "R-1 Village accessory") == ["20", "8", "25", "30"]
   expect limits_of(tab, "R-1 Village porch") == ["20", "4", "25", "30"]
   expect limits_of(tab, "R-2 Orchard porch") == ["30", "12", "35", "32"]
+  expect tab.is_checked("Porches count as coverage in R-1 Village")
 }
 
 test "it has a place for each of the new findings" {

@@ -128,3 +128,54 @@ test "a change of the surveyed kind carries into later plans, and flags what cit
   expect tab.texts(css(".flag li"))
     == [nearer, nearer, nearer, "Shed, kind: Accessory → Principal", nearer]
 }
+
+fn with_veranda() -> BrowserTab {
+  tab = open_tab("/")
+  build(tab, "Porch", "Veranda", ["20", "8", "10"], ["8", "14"])
+  tab
+}
+
+test "a porch is left out of coverage, and the table says so, until the district counts it" {
+  tab = with_veranda()
+  expect rows_of(tab, "Porch front")
+    == ["Porch front setback | min 14 ft | none | 14 ft | — | Complies"]
+  expect table_rows(tab)[15]
+    == "Lot coverage, porches left out | max 30% | 21.4% | 31% | 1% over | Variance needed"
+  expect tab.is_enabled("Mark final")
+
+  tab.type("Veranda status", "Existing")
+  expect printed(tab, "@lot.covered_now, @lot.covered") == "1,506 sq ft, 2,182 sq ft"
+  expect tab.is_enabled("Mark final")
+  tab.type("Veranda status", "New")
+
+  tab.click("Code")
+  tab.click("Porches count as coverage in R-1 Village")
+  expect table_rows(tab)[15]
+    == "Lot coverage | max 30% | 21.4% | 33.27% | 3.27% over | Variance needed"
+  expect printed(tab, "@lot.covered") == "2,342 sq ft" and flags_in(tab, "Lot coverage") == 4
+}
+
+test "enclosing a porch in later plans is either proposed work or a corrected survey" {
+  tab = with_veranda()
+  tab.type("Veranda status", "Existing")
+  tab.click("New revision")
+  tab.type("Veranda kind", "Principal")
+  expect tab.texts(css(".flag li")) == ["Veranda kind Porch → Principal"]
+  expect tab.is_disabled("Mark final")
+
+  tab.click("Proposed work: Veranda")
+  fields = ["Veranda kind", "Veranda status", "Altered Veranda kind", "Altered Veranda status"]
+  expect fields.map(it => tab.value(it)) == ["porch", "removed", "principal", "added"]
+  expect rows_of(tab, "Front")
+    == ["Front setback | min 20 ft | 22 ft | 14 ft | 6 ft short | Variance needed"]
+  expect clauses(tab, 5)[0].ends_with("adds 120 sq ft of building in the required yard.")
+  expect rows_of(tab, "Lot coverage")[0].contains("| 21.4% | 33.27% |")
+
+  tab.click("Undo")
+  tab.click("Survey corrected: Veranda")
+  for set in ["A", "D"] {
+    tab.click("Plans {set}")
+    expect tab.value("Veranda kind") == "principal"
+    expect rows_of(tab, "Front")[0].ends_with("| 14 ft | 6 ft short | Existing, not worsened")
+  }
+}

@@ -19,6 +19,7 @@ input.title:not(:hover, :focus) { border-color: transparent; }
 .part-number { flex: none; width: 1.4rem; border: 1px solid; border-radius: 50%; font: 700 0.75rem/calc(1.4rem - 2px) var(--font-sans); text-align: center; }
 
 .amounts { display: grid; grid-template-columns: repeat(auto-fit, minmax(4.8rem, 1fr)); align-items: end; gap: 0.5rem; }
+.amounts .choice { grid-column: span 2; margin-bottom: 0.4rem; font-size: 0.8125rem; font-weight: 400; }
 .amounts .hint { grid-column: span 3; font-size: 0.75rem; }
 
 .flag { display: flex; align-items: end; justify-content: space-between; gap: 0.5rem; padding: 0.4rem 0.5rem; border-inline-start: 4px solid var(--flag-edge); background: var(--flag-wash); font-size: 0.8125rem; }

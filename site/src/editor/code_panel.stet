@@ -76,6 +76,15 @@ view DistrictCard(at: Size, district: District) {
         amount={district.coverage}
         on.set={change(it => it.coverage = value)}
       />
+      <label class="choice">
+        <input
+          type="checkbox"
+          aria-label="Porches count as coverage in {@name}"
+          checked={district.counts_porches}
+          on.change={change(it => it.counts_porches = checked)}
+        />
+        "Porches count as coverage"
+      </label>
     </div>
   </div>
 }

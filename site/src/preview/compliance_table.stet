@@ -25,11 +25,12 @@ const columns = [
   data_table.column("verdict", "Result", sortable: false, cell_class: "wrap"),
 ]
 
-fn shown(row: tabulation.Row) -> Row {
+fn shown(site: Site, row: tabulation.Row) -> Row {
   standard = row.standard
   bound = if standard.is_setback() { "min" } else { "max" }
+  note = if standard == :coverage and site.leaves_porches_out() { ", porches left out" } else { "" }
   Row {
-    standard: "{standard.title}{row.part.suffix}",
+    standard: "{standard.title}{row.part.suffix}{note}",
     limit: "{bound} {standard.show(row.limit)}",
     existing: if row.part == :new_work { "—" } else { standard.show(row.existing) },
     proposed: standard.show(row.proposed),
@@ -39,7 +40,7 @@ fn shown(row: tabulation.Row) -> Row {
 }
 
 pub view ComplianceTable(site: Site) {
-  live rows = tabulation.all_rows(site).map(shown)
+  live rows = tabulation.all_rows(site).map(row => shown(site, row))
   live table = data_table.table(@rows, row => row.standard, columns)
 
   <div class="compliance">

@@ -52,6 +52,7 @@ fn as_earlier_file(report: Report) -> Text {
     .replace(`,"snapshots":[]`, "")
     .replace(`,"kind":"principal"`, "")
     .replace(`"stet_version":2,`, "")
+    .replace(`,"counts_porches":true`, "")
     .replace(
       ["principal", "accessory", "porch"].map(kind => "\"{kind}\":\{{limits}}").join(","),
       limits,

@@ -52,6 +52,7 @@ pub data District {
   accessory: Limits,
   porch: Limits,
   coverage: Share,
+  counts_porches: Bool = true,
 }
 
 pub District is Json {

@@ -232,6 +232,7 @@ pub proof fn old_work_is_never_blamed(site: Site, standard: Standard) {
 // the project would need no variance.
 pub proof fn what_is_sought_is_enough(site: Site, standard: Standard, eased: District) {
   require sought(site, standard) == eased.limit(standard)
+  require eased.counts_porches == site.district.counts_porches
 
   spec granted = Site { ..site, district: eased }
   claim verdict(granted, standard) != :variance
@@ -244,10 +245,12 @@ pub proof fn what_is_sought_is_enough(site: Site, standard: Standard, eased: Dis
   }
 }
 
-// Coverage is judged as if nothing had been rounded.
+// Coverage is judged as if nothing had been rounded, and without porches where they don't count.
 pub proof fn coverage_is_exact(site: Site) {
-  spec before = covered_area(site.existing(:coverage))
-  spec after = covered_area(site.proposed(:coverage))
+  spec counted =
+    site.plans.structures.filter(it => site.district.counts_porches or it.kind != :porch)
+  spec before = covered_area(counted.filter(it => it.fate != :added))
+  spec after = covered_area(counted.filter(it => it.fate != :removed))
   spec is_over = after * 10_000 > site.district.coverage * site.plans.lot.area()
   claim (verdict(site, :coverage) == :complies) == not is_over
   claim (verdict(site, :coverage) == :variance) == (is_over and after > before)

@@ -49,3 +49,12 @@ test "a structure over the lot line has a negative setback" {
   site = site_with([Structure { ..wing, depth: 4000 }])
   expect proposed(site, :rear) == -200 and relief(site, :rear) == 2700
 }
+
+test "a porch that doesn't count is no excuse for building on its ground" {
+  large = Structure { ..house, width: 4700 }
+  porch = Structure { ..wing, handle: "porch", kind: :porch, fate: each(:kept, :removed) }
+  var site = site_with([large, porch, wing])
+  expect verdict(site, :coverage) == :existing
+  site.district.counts_porches = false
+  expect verdict(site, :coverage) == :variance and new_area(site, :coverage) == 2000 * 1800
+}

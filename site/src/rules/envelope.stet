@@ -19,7 +19,15 @@ pub fn Site.standards(self) -> List<Standard> { Standard.all.filter(it => @is_he
 
 // A standard is judged as if the structures that count toward it were alone on the lot.
 pub fn Site.counts(self, structure: Structure, standard: Standard) -> Bool {
-  structure.kind == (standard.kind else return true)
+  kind = standard.kind else return structure.kind != :porch or @district.counts_porches
+  structure.kind == kind
+}
+
+// There's a porch, and coverage doesn't count it.
+pub fn Site.leaves_porches_out(self) -> Bool {
+  claim result == any it in @plans.structures { not @counts(it, :coverage) }
+
+  @has_rows_for(:porch) and not @district.counts_porches
 }
 
 pub fn Site.existing(self, standard: Standard) -> List<Structure> {

@@ -15,6 +15,7 @@ pub const districts: List<District> = [
     accessory: Limits { front: 40_00, side: 3_00, rear: 5_00, height: 15_00 },
     porch: Limits { front: 14_00, side: 5_00, rear: 15_00, height: 12_00 },
     coverage: 30_00,
+    counts_porches: false,
   },
   District {
     name: "R-2 Orchard",
