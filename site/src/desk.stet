@@ -2,6 +2,7 @@
 import storage
 import extra/undo
 import widgets/toasts
+import ./rules/attachment
 import ./rules/cabinet { Cabinet }
 import ./rules/facts { Facts }
 import ./rules/figures
@@ -34,7 +35,8 @@ pub live now = figures.of(@site)
 pub live flagged = readiness.flagged(@site, @report.writing)
 pub live unwritten = readiness.blank_findings(@site, @report.writing)
 pub live departures = survey.departures(@report.facts)
-pub live left_to_do = @flagged.size + @unwritten.size + @departures.size
+pub live attachments = attachment.all(@site.plans)
+pub live left_to_do = @flagged.size + @unwritten.size + @departures.size + @attachments.size
 pub live is_ready = readiness.is_ready(@report.facts, @report.writing)
 pub live can_undo = @history.can_undo()
 pub live can_redo = @history.can_redo()

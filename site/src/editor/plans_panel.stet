@@ -6,6 +6,7 @@ import ../rules/envelope { measure }
 import ../rules/plans { Fate, Structure }
 import ../rules/survey
 import ./amount_field { AmountField }
+import ./attached_flag { AttachedFlag }
 import ./plan_sets { PlansNote }
 import ./survey_flag { SurveyFlag }
 
@@ -132,6 +133,9 @@ view StructureCard(at: Int, structure: Structure) {
     </div>
     if desk.departures.first_where(it => it.entered == structure) is some(departure) {
       <SurveyFlag departure={departure}/>
+    }
+    if desk.attachments.first_where(it => it.accessory == structure) is some(attachment) {
+      <AttachedFlag attachment={attachment}/>
     }
     for side in structure.kind.setbacks() {
       if measure(structure, side, desk.site.plans.lot) is some(distance) and distance < 0 {

@@ -4,6 +4,7 @@ import ../desk
 import ../navigation
 import ../preview/prose_view { Prose }
 import ../rules/paragraph { Paragraph }
+import ./attached_flag { AttachedFlag }
 import ./paragraph_editor { Flag }
 import ./survey_flag { SurveyFlag }
 
@@ -28,6 +29,14 @@ pub view ReviewPanel() {
           <header><b>{departure.entered.name}</b></header>
           <SurveyFlag departure={departure}/>
         </div>
+      }
+    </section>
+  }
+  if not desk.attachments.is_empty() {
+    <section class="group">
+      <h2>{desk.attachments.size.with_noun("attached structure", "attached structures")}</h2>
+      for attachment in desk.attachments key attachment.accessory.handle {
+        <AttachedFlag attachment={attachment}/>
       }
     </section>
   }

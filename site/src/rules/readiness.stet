@@ -1,4 +1,5 @@
 // What stands between a report and being final.
+import ./attachment
 import ./code { Criterion, Standard }
 import ./compliance
 import ./envelope { Site }
@@ -78,10 +79,12 @@ pub fn is_ready(facts: Facts, writing: Writing) -> Bool {
   claim result
     == (has_every_finding(facts.site(), writing)
       and has_no_flag(facts.site(), writing)
-      and survey.is_kept_to(facts))
+      and survey.is_kept_to(facts)
+      and attachment.are_detached(facts.site().plans))
 
   site = facts.site()
   Standard.all.all(standard => unwritten(site, writing, standard).is_empty())
     and flagged(site, writing).is_empty()
     and survey.departures(facts).is_empty()
+    and attachment.all(site.plans).is_empty()
 }

@@ -1,6 +1,7 @@
 // One case's staff report, and whether it's final.
 import json { Json }
 import time
+import ./attachment
 import ./facts { Facts }
 import ./figures
 import ./readiness { has_every_finding, has_no_flag, is_ready }
@@ -28,6 +29,8 @@ pub type Report {
 } where not is_final or is_ready(facts, writing)
   // New work never reaches the board as something that stood there all along.
   claim if @is_final { survey.is_kept_to(@facts) }
+  // Nor does a part of the house reach it under a shed's limits.
+  claim if @is_final { attachment.are_detached(@facts.site().plans) }
 
 // A report as it's kept in the browser or in a file. It may say that it's final and not be ready,
 // since it may have been edited by hand, or saved under other rules.
@@ -59,7 +62,8 @@ pub fn Report.mark_final(edit self) {
   claim @is_final
     == (has_every_finding(site, @writing)
       and has_no_flag(site, @writing)
-      and survey.is_kept_to(@facts))
+      and survey.is_kept_to(@facts)
+      and attachment.are_detached(site.plans))
   claim identical(self, Report { ..old self, is_final: @is_final })
 
   @is_final = is_ready(@facts, @writing)

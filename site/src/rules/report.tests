@@ -122,3 +122,16 @@ test "an earlier paragraph that's flagged already still notices a change of stat
   report.revise(facts_with([Structure { ..house, fate: :removed }, wing]))
   expect readiness.flagged(report.facts.site(), report.writing).map(it => it.id) == [id]
 }
+
+test "a case that says it's final, and has an attached shed, opens as a draft" {
+  (left, is_final) = each((3600, false), (3601, true))
+  shed = Structure { ..wing, kind: :accessory, left, front: 5000, width: 500 }
+  saved = SavedCase {
+    details: Details {},
+    facts: facts_with([house, shed]),
+    writing: Writing(),
+    is_final: true,
+  }
+
+  expect saved.open().is_final == is_final
+}

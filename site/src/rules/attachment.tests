@@ -1,0 +1,34 @@
+import ./code { Kind }
+import ./fixtures { house, site_with, wing }
+import ./plans { Fate }
+
+// The house runs from 6 to 36 feet across the lot, and from 22 to 62 feet back.
+fn shed_at(left: Int, front: Int) -> Structure {
+  Structure { ..wing, handle: "shed", kind: :accessory, left, front, width: 500, depth: 500 }
+}
+
+fn is_attached(structures: List<Structure>) -> Bool {
+  not all(site_with(structures).plans).is_empty()
+}
+
+test "a wall or a corner attaches, and a hundredth of a foot between them doesn't" {
+  (left, is_near_across) = each((99, false), (100, true), (2000, true), (3600, true), (3601, false))
+  (front, is_near_back) =
+    each((1699, false), (1700, true), (3000, true), (6200, true), (6201, false))
+  expect is_attached([house, shed_at(left, front)]) == (is_near_across and is_near_back)
+}
+
+test "only an Accessory and a Principal structure that will both stand are attached" {
+  one = Structure { ..house, kind: each(Kind.all), fate: each(Fate.all) }
+  other = Structure { ..wing, kind: each(Kind.all), fate: each(Fate.all) }
+  kinds = [one, other].filter(it => it.fate != :removed).map(it => it.kind)
+  expect is_attached([one, other]) == (kinds.has(:principal) and kinds.has(:accessory))
+}
+
+test "each attached structure is listed once, with all that it touches" {
+  (between, beside) = (shed_at(3000, 6200), shed_at(3600, 3000))
+  expect all(site_with([between, house, wing, beside]).plans) == [
+    Attachment { accessory: between, principals: [house, wing] },
+    Attachment { accessory: beside, principals: [house] },
+  ]
+}
