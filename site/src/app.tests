@@ -61,12 +61,13 @@ test "the drawing has the table's figures" {
     == ["64 ft", "110 ft", "22 ft", "5.5 ft", "28.5 ft", "18.5 ft"]
   expect tab.texts(css(".plan .dimension.variance text")) == ["18.5 ft"]
   expect tab.texts(css(".key li"))[3] == "Addition, principal, new 24 ft × 31.5 ft, 16 ft high"
-  expect tab.texts(css(".legend li"))[2] == "Setbacks: front 20 ft, sides 8 ft, rear 25 ft"
+  expect tab.texts(css(".legend li"))[2]
+    == "Principal setbacks: front 20 ft, sides 8 ft, rear 25 ft"
 }
 
 test "the hatching is on the ground that crosses a setback" {
   tab = open_tab("/")
-  expect ground_of(tab, ".limit") == [8.0, 56.0, 20.0, 85.0]
+  expect ground_of(tab, ".limit.principal") == [8.0, 56.0, 20.0, 85.0]
   expect ground_of(tab, ".structure.added") == [11.0, 35.0, 60.0, 91.5]
   expect ground_of(tab, ".hatch.new") == [11.0, 35.0, 85.0, 91.5]
   expect ground_of(tab, ".hatch.left") == [5.5, 8.0, 22.0, 60.0]

@@ -179,3 +179,26 @@ test "enclosing a porch in later plans is either proposed work or a corrected su
     expect rows_of(tab, "Front")[0].ends_with("| 14 ft | 6 ft short | Existing, not worsened")
   }
 }
+
+test "the drawing has the lines of each kind that has rows" {
+  expect open_tab("/").count(css(".limit.porch")) == 0
+  tab = with_veranda()
+  expect ground_of(tab, ".limit.accessory") == [3.0, 61.0, 40.0, 105.0]
+  expect ground_of(tab, ".limit.porch") == [5.0, 59.0, 14.0, 95.0]
+  expect tab.texts(css(".legend li"))[3..] == [
+    "Accessory setbacks: front 40 ft, sides 3 ft, rear 5 ft",
+    "Porch setbacks: front 14 ft, sides 5 ft, rear 15 ft",
+  ]
+  expect tab.texts(css(".limit-label"))
+    == ["Height limit 30 ft", "Accessory height limit 15 ft", "Porch height limit 12 ft"]
+}
+
+test "a roof is hatched down to its own kind's height limit" {
+  tab = open_tab("/")
+  kind = each("Accessory", "Porch")
+  tab.type("Addition kind", kind)
+  sizes =
+    ["y", "height"].filter_map(it => tab.attribute(css(".heights .hatch.new"), it)?.to_float())
+  line = tab.attribute(css(".heights .limit.{kind.lower_ascii()}:not(.sample)"), "d") else ""
+  expect line.cut(' ').1?.cut('h').0.to_float()?.to_fixed(2) == sizes.sum().to_fixed(2)
+}

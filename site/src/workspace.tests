@@ -33,3 +33,12 @@ fn printed_plan(tab: BrowserTab) -> List<F64> {
   tab.set_printing(false)
   [plan.x - frame.x, plan.y - frame.y, plan.width].map(it => it.round())
 }
+
+test "a phone has room for a structure's name, and for every limit" {
+  set_time_limit(120s)
+  tab = open_tab("/")
+  tab.resize(390, 800)
+  expect tab.bounding_box("Name of structure 2").width > 150.0
+  tab.click("Code")
+  expect not tab.overflows_horizontally(css(".panel"))
+}

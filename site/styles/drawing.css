@@ -24,10 +24,15 @@
 .drawing text { fill: currentColor; font: 13.5px var(--font-sans); text-anchor: middle; dominant-baseline: central; }
 .drawing .lot { fill: #f5f2e4; stroke: var(--ink); stroke-width: 2; }
 .drawing .limit { fill: none; stroke: var(--cited); stroke-dasharray: 9 3 2 3; }
-.drawing .limit-label { fill: var(--cited); text-anchor: start; }
+
+/* The kinds' lines differ in pattern and weight, so they can be told apart on a photocopy. */
+.drawing .limit.accessory { stroke-width: 1.75; stroke-dasharray: 8 5; }
+.drawing .limit.porch { stroke-width: 2.25; stroke-dasharray: 0 5; stroke-linecap: round; }
+.drawing .limit-label { fill: var(--cited); font-size: 12px; text-anchor: start; }
 .drawing .structure { stroke: var(--ink); stroke-width: 1.25; }
 .drawing .kept { fill: #d8d3c7; }
 .drawing .added { fill: white; stroke-width: 2.25; }
+.drawing .outline { fill: none; stroke: var(--ink); stroke-width: 1.25; }
 .drawing .removed { fill: none; stroke: var(--faint-ink); stroke-dasharray: 3 3; }
 
 /* The outline keeps a crossing in view, however thin it is. */

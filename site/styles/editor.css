@@ -12,14 +12,15 @@
 .slip { display: flex; flex-direction: column; gap: 0.4rem; padding: 0.55rem 0.7rem 0.7rem; border: 1px solid var(--border); border-radius: var(--radius); background: var(--card); }
 .slip.chosen { border-color: var(--cited); }
 .slip-head, .adder { display: flex; flex-direction: row; align-items: center; gap: 0.5rem; max-width: none; }
-.slip-head select { flex: none; width: auto; }
+.choices { display: grid; grid-template-columns: 1fr 1fr; gap: 0.5rem; }
 .adder input, input.title { flex: 1; width: 0; }
 input.title { padding-inline: 0.35rem; background: none; box-shadow: none; font-weight: 700; }
 input.title:not(:hover, :focus) { border-color: transparent; }
 .part-number { flex: none; width: 1.4rem; border: 1px solid; border-radius: 50%; font: 700 0.75rem/calc(1.4rem - 2px) var(--font-sans); text-align: center; }
 
 .amounts { display: grid; grid-template-columns: repeat(auto-fit, minmax(4.8rem, 1fr)); align-items: end; gap: 0.5rem; }
-.amounts .choice { grid-column: span 2; margin-bottom: 0.4rem; font-size: 0.8125rem; font-weight: 400; }
+.amounts.limits { grid-template-columns: repeat(4, 1fr); }
+.amounts .choice { grid-column: span 3; margin-bottom: 0.4rem; font-size: 0.8125rem; font-weight: 400; }
 .amounts .hint { grid-column: span 3; font-size: 0.75rem; }
 
 .flag { display: flex; align-items: end; justify-content: space-between; gap: 0.5rem; padding: 0.4rem 0.5rem; border-inline-start: 4px solid var(--flag-edge); background: var(--flag-wash); font-size: 0.8125rem; }

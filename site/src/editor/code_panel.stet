@@ -67,7 +67,7 @@ view DistrictCard(at: Size, district: District) {
       />
     }
     <h3>"Whole lot"</h3>
-    <div class="amounts">
+    <div class="amounts limits">
       <AmountField
         owner={@name}
         label="Max coverage"
@@ -96,7 +96,7 @@ view KindLimits(owner: Str, kind: Kind, at: Size, limits: Limits) {
   }
 
   <h3>{kind.label}</h3>
-  <div class="amounts">
+  <div class="amounts limits">
     <AmountField
       owner={owner}
       label="Min front"

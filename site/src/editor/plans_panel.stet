@@ -73,6 +73,16 @@ view StructureCard(at: Int, structure: Structure) {
         value={@name}
         on.change={if not value.is_blank() { change(it => it.name = value.trim()) }}
       />
+      <button
+        class="ghost icon small"
+        aria-label="Delete {@name}"
+        data-tip="Delete from these plans"
+        on.click={desk.revise(it => _ = it.plans().structures.remove(at))}
+      >
+        <Icon name={icons.trash_2}/>
+      </button>
+    </div>
+    <div class="choices">
       <select
         aria-label="{@name} kind"
         value={structure.kind}
@@ -87,14 +97,6 @@ view StructureCard(at: Int, structure: Structure) {
       >
         for fate in Fate.all { <option value={fate.name}>{fate.label}</option> }
       </select>
-      <button
-        class="ghost icon small"
-        aria-label="Delete {@name}"
-        data-tip="Delete from these plans"
-        on.click={desk.revise(it => _ = it.plans().structures.remove(at))}
-      >
-        <Icon name={icons.trash_2}/>
-      </button>
     </div>
     <div class="amounts">
       <AmountField

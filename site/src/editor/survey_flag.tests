@@ -1,5 +1,5 @@
 import test_tabs { BrowserTab, css, open_tab }
-import ../reading { clauses, enter, rows_of }
+import ../reading { clauses, enter, ground_of, rows_of }
 
 with test_tabs
 
@@ -105,4 +105,11 @@ test "a measurement that's typed and not yet entered is part of the answer" {
   tab.type("Garage width", "21")
   tab.click("Proposed work: Garage")
   expect tab.value("Garage width") == "13" and tab.value("Altered Garage width") == "21"
+}
+
+test "the old garage's outline is drawn over the proposed work" {
+  tab = with_wider_garage()
+  expect tab.count(css(".plan .outline")) == 0
+  tab.click("Proposed work: Garage")
+  expect ground_of(tab, ".hatch.new ~ .outline") == [42.0, 55.0, 44.0, 66.0]
 }

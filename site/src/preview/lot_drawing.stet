@@ -1,5 +1,6 @@
 // The lot drawing, which is the plan with its key and the structures' heights.
 import extra/zoomable { Zoomable }
+import ../rules/code { Kind }
 import ../rules/drawing { Point }
 import ../rules/envelope { Site }
 import ../rules/units { feet }
@@ -27,20 +28,22 @@ pub view LotDrawing(site: Site) {
 
 const heights_width = 220.0
 const ground_y = 92.0
+const label_pitch = 15.0
 
-// The structures stand side by side under the height limit.
+// The structures stand side by side under the height limits.
 view Heights(site: Site) {
-  limit = site.district.principal.height
-  tallest = max(limit, site.plans.structures.map(it => Int(it.height)).max() else 1)
+  kinds = site.kinds()
+  limits = kinds.map(kind => site.district.limit(kind.height()))
+  tallest = (limits + site.plans.structures.map(it => Int(it.height))).max() else 1
   factor = 72.0 / F64(tallest)
-  limit_y = ground_y - F64(limit) * factor
+  top = 10.0 - label_pitch * F64(kinds.size)
   pitch = heights_width / F64(site.plans.structures.size)
 
   <svg
     class="heights"
-    viewBox="0 0 {heights_width} 118"
+    viewBox="0 {top} {heights_width} {118.0 - top}"
     role="img"
-    aria-label="Heights against the limit"
+    aria-label="Heights against their limits"
   >
     for at, it in site.plans.structures {
       (x, width, height) = (pitch * (F64(at) + 0.2), pitch * 0.6, F64(it.height) * factor)
@@ -58,22 +61,29 @@ view Heights(site: Site) {
       }
       <Balloon at={Point { x: x + width / 2.0, y: ground_y + 14.0 }} number={at + 1}/>
     }
-    <path class="limit" d="M0 {limit_y}h{heights_width}"/>
+    for at, kind in kinds key at {
+      label_y = top + 8.0 + label_pitch * F64(at)
+      <path class="limit {kind.name}" d="M0 {ground_y - F64(limits[at]) * factor}h{heights_width}"/>
+      <path class="limit sample {kind.name}" d="M0 {label_y}h30"/>
+      <text class="limit-label" x="35" y={label_y}>
+        "{kind.height().title} limit {feet(limits[at])}"
+      </text>
+    }
     <path class="lot" d="M0 {ground_y}h{heights_width}"/>
-    <text class="limit-label" x="0" y="8">"Height limit {feet(limit)}"</text>
   </svg>
 }
 
 view Legend(site: Site) {
-  district = site.district
-
   <ul class="legend">
     <li><Swatch class="hatch new"/>"Crossing that needs a variance"</li>
     <li><Swatch class="hatch"/>"Existing crossing"</li>
-    <li>
-      <Swatch class="limit"/>
-      "Setbacks: front {feet(district.principal.front)}, sides {feet(district.principal.side)}, rear {feet(district.principal.rear)}"
-    </li>
+    for kind in site.kinds() {
+      limits = site.district.limits(kind)
+      <li>
+        <Swatch class="limit {kind.name}"/>
+        "{kind.label} setbacks: front {feet(limits.front)}, sides {feet(limits.side)}, rear {feet(limits.rear)}"
+      </li>
+    }
   </ul>
 }
 

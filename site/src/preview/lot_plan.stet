@@ -7,6 +7,7 @@ import ../rules/units
 pub view LotPlan(site: Site) {
   scale = Scale(site)
   lot = scale.frame(site.plans.lot.ground())
+  dimensions = drawing.dimensions(site)
 
   <svg
     class="plan"
@@ -29,11 +30,19 @@ pub view LotPlan(site: Site) {
         class.new={hatch.is_new}
       />
     }
-    if not site.buildable(:principal).is_empty() {
-      <Rectangle frame={scale.frame(site.buildable(:principal))} class="limit"/>
+    for structure in drawing.built_over(site) {
+      <Rectangle frame={scale.frame(structure.footprint())} class="outline"/>
+    }
+    for kind in site.kinds() {
+      if not site.buildable(kind).is_empty() {
+        <Rectangle frame={scale.frame(site.buildable(kind))} class="limit {kind.name}"/>
+      }
     }
     <LotDimensions lot={site.plans.lot} frame={lot}/>
-    for at, dimension in drawing.dimensions(site) key at { <Setback dimension={dimension}/> }
+    for at, dimension in dimensions key at { <Setback dimension={dimension}/> }
+    for at, point in drawing.labels(site, dimensions) key at {
+      <Label dimension={dimensions[at]} at={point}/>
+    }
     for at, point in drawing.balloons(site) key at { <Balloon at={point} number={at + 1}/> }
     <Street y={scale.origin.y + 24.0}/>
   </svg>
@@ -86,7 +95,13 @@ view LotDimensions(lot: Lot, frame: Frame) {
 view Setback(dimension: Dimension) {
   <g class="dimension {dimension.standard.measure.name} {dimension.verdict.name}">
     <Span from={dimension.wall} to={dimension.line}/>
-    <text x={dimension.label_at.x} y={dimension.label_at.y}>{dimension.label}</text>
+  </g>
+}
+
+// The labels are drawn after all of the lines, so that no line runs through one.
+view Label(dimension: Dimension, at: Point) {
+  <g class="dimension {dimension.standard.measure.name} {dimension.verdict.name}">
+    <text x={at.x} y={at.y}>{dimension.label}</text>
   </g>
 }
 

@@ -74,7 +74,7 @@ view Clause(number: Str, matter: Matter, site: Site, now: Figures) {
       :drawing => {
         <p>
           <b class="lead">"Lot drawing."</b>
-          " Whatever crosses a setback or the height limit is hatched."
+          " Whatever crosses a setback or the height limit for its own kind is hatched."
         </p>
         <div id="drawing" class="exhibit"><LotDrawing site={site}/></div>
       }

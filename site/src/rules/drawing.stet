@@ -1,6 +1,6 @@
 // Lays the lot drawing out on paper, with the street at the bottom. Only positions are floats. The
 // labels and the hatching come from the same exact figures as the table.
-import ./code { Standard }
+import ./code { Kind, Standard }
 import ./compliance { Verdict, needs_variance_at }
 import ./envelope { Site, measure, offends_at }
 import ./ground { Rect, Spot }
@@ -12,6 +12,7 @@ const side_margin = 84.0
 const end_margin = 46.0
 const tallest_lot = 370.0
 const balloon_width = 20.0
+const letter_width = 7.0
 const line_height = 15.0
 
 pub data Point { x: F64, y: F64 }
@@ -23,7 +24,7 @@ pub data Scale { factor: F64, origin: Point }
 pub data Hatch { standard: Standard, ground: Rect, is_new: Bool }
 pub data RoofHatch { excess: Int, is_new: Bool }
 
-// A dimension runs from a wall to a lot line.
+// A dimension runs from a wall to a lot line. Its label goes at `label_at` if there's room.
 pub data Dimension {
   standard: Standard,
   wall: Point,
@@ -58,6 +59,19 @@ pub fn Scale.frame(self, rect: Rect) -> Frame {
 }
 
 pub fn Frame.middle(self) -> Point { Point { x: @x + @width / 2.0, y: @y + @height / 2.0 } }
+
+fn Frame.around(middle: Point, width: F64, height: F64) -> Frame {
+  Frame { x: middle.x - width / 2.0, y: middle.y - height / 2.0, width, height }
+}
+
+fn Frame.meets(self, other: Frame) -> Bool {
+  max(@x, other.x) < min(@x + @width, other.x + other.width)
+    and max(@y, other.y) < min(@y + @height, other.y + other.height)
+}
+
+fn Scale.has_on_paper(self, frame: Frame) -> Bool {
+  0.0 <= frame.x <= paper_width - frame.width and 0.0 <= frame.y <= @paper_height() - frame.height
+}
 
 // Returns the point on one of the frame's sides that's in line with `across`.
 fn Frame.edge(self, side: Standard, across: Point) -> Point {
@@ -191,8 +205,7 @@ fn dimensions_of(site: Site, side: Standard) -> List<Dimension> {
   main = dimension(site, side, sought, compliance.verdict(site, side))
   if nearest == sought { return [main] }
   proof tabulation.a_nearer_wall_has_its_row(site, side)
-  old_wall = dimension(site, side, nearest, :existing).clear_of(main)
-  [main, old_wall]
+  [main, dimension(site, side, nearest, :existing)]
 }
 
 fn dimension(site: Site, side: Standard, distance: Int, verdict: Verdict) -> Dimension {
@@ -206,7 +219,9 @@ fn dimension(site: Site, side: Standard, distance: Int, verdict: Verdict) -> Dim
   structure = among.first_where(it => measure(it, side, site.plans.lot) == distance)
     else panic("a setback is always some structure's")
   frame = scale.frame(structure.footprint())
-  wall = frame.edge(side, frame.middle())
+  along = along_wall(structure.kind)
+  wall =
+    frame.edge(side, Point { x: frame.x + frame.width * along, y: frame.y + frame.height * along })
   line = scale.frame(site.plans.lot.ground()).edge(side, wall)
   Dimension {
     standard: side,
@@ -218,26 +233,87 @@ fn dimension(site: Site, side: Standard, distance: Int, verdict: Verdict) -> Dim
   }
 }
 
+// The kinds are dimensioned from different parts of a wall, or a porch that's centered on the house
+// would share the house's line.
+table along_wall(kind: Kind) -> F64 {
+  :principal => 0.5
+  :accessory => 0.75
+  :porch     => 0.25
+}
+
 // A label goes outside the lot, unless it fits in a front or rear yard.
 fn label_point(side: Standard, wall: Point, line: Point) -> Point {
   has_room = (wall.y - line.y).abs() > 2.0 * line_height
+  if has_room {
+    Point { ..line, y: (wall.y + line.y) / 2.0 }
+  } else {
+    outside_point(side, wall, line)
+  }
+}
+
+fn outside_point(side: Standard, wall: Point, line: Point) -> Point {
   match side.measure {
     :left => Point { ..line, x: line.x - 7.0 }
     :right => Point { ..line, x: max(line.x, wall.x) + 7.0 }
-    _ if has_room => Point { ..line, y: (wall.y + line.y) / 2.0 }
     :rear => Point { ..line, y: min(line.y, wall.y) - 11.0 }
     else => Point { ..line, y: line.y + 12.0 }
   }
 }
 
-fn Dimension.clear_of(take self, other: Dimension) -> Dimension {
-  if (@label_at.x - other.label_at.x).abs() < 4.0 * line_height
-      and (@label_at.y - other.label_at.y).abs() < line_height {
-    @label_at.y =
-      other.label_at.y + (if @standard.measure == :rear { -line_height } else { line_height })
+// Returns a place for each dimension's label, where it hides no structure, number or other label.
+pub fn labels(site: Site, drawn: [Dimension]) -> List<Point> {
+  scale = Scale(site)
+  var taken = site.plans.proposed().map(it => scale.frame(it.footprint()))
+    + balloons(site).map(it => Frame.around(it, balloon_width, balloon_width))
+  var points = List<Point>()
+  for dimension in drawn {
+    clear = dimension.places_for_label().first_where(place => {
+      frame = dimension.label_frame(place)
+      scale.has_on_paper(frame) and not taken.any(it => it.meets(frame))
+    })
+
+    point = clear else dimension.label_at
+    taken.push(dimension.label_frame(point))
+    points.push(point)
   }
 
-  self
+  points
+}
+
+// The best place is first. The rest are outside the lot, further and further along its line.
+fn Dimension.places_for_label(self) -> List<Point> {
+  outside = outside_point(@standard, @wall, @line)
+  var places: List<Point> = [@label_at, outside]
+  for step in 1..=40 {
+    for shift in [5.0 * F64(step), -5.0 * F64(step)] {
+      places.push(match @standard.measure {
+        :left | :right => Point { ..outside, y: outside.y + shift }
+        else => Point { ..outside, x: outside.x + shift }
+      })
+    }
+  }
+
+  places
+}
+
+// A side's label runs away from the lot, and the others are centered.
+fn Dimension.label_frame(self, at: Point) -> Frame {
+  width = letter_width * F64(@label.char_count())
+  centered = Frame.around(at, width, line_height)
+  match @standard.measure {
+    :left => Frame { ..centered, x: at.x - width }
+    :right => Frame { ..centered, x: at.x }
+    else => centered
+  }
+}
+
+// Returns the Existing structures that new work would hide, at least in part.
+pub fn built_over(site: Site) -> List<Structure> {
+  new_work = site.plans.new_work()
+  site.plans.structures.filter(it => {
+    it.fate == :kept
+      and new_work.any(work => not work.footprint().overlap(it.footprint()).is_empty())
+  })
 }
 
 // Returns a place for each structure's number, on the part that no later structure hides.

@@ -59,3 +59,15 @@ test "the drawing agrees with the table" (shapes: Shapes) {
     expect (length / Scale(site).factor).round() == F64(nearest.abs())
   }
 }
+
+test "no label hides another, or a structure" (shapes: Shapes) {
+  site = site_of(shapes)
+  drawn = dimensions(site)
+  var frames = List<Frame>()
+  for at, point in labels(site, drawn) {
+    frame = drawn[at].label_frame(point)
+    expect not frames.any(it => it.meets(frame))
+    expect not site.plans.proposed().any(it => Scale(site).frame(it.footprint()).meets(frame))
+    frames.push(frame)
+  }
+}

@@ -11,6 +11,8 @@ pub fn Site.has_rows_for(self, kind: Kind) -> Bool {
   kind == :principal or @plans.structures.any(it => it.kind == kind)
 }
 
+pub fn Site.kinds(self) -> List<Kind> { Kind.all.filter(it => @has_rows_for(it)) }
+
 pub fn Site.is_held_to(self, standard: Standard) -> Bool {
   @has_rows_for(standard.kind else return true)
 }
