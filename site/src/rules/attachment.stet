@@ -38,21 +38,25 @@ pub spec fn are_detached(plans: Plans) -> Bool {
   }
 }
 
+// Returns the Principal structures that this one will be attached to, if it's Accessory.
+fn principals_of(plans: Plans, accessory: Structure) -> List<Structure> {
+  claim every it: Structure {
+    result.has(it) == (plans.structures.has(it) and will_be_attached(accessory, it))
+  }
+
+  if accessory.kind != :accessory or accessory.fate == :removed { return [] }
+  plans.proposed().filter(it => it.kind == :principal and touch(accessory, it))
+}
+
 pub fn all(plans: Plans) -> List<Attachment> {
   claim result.is_empty() == are_detached(plans)
   claim every it in result {
-    plans.structures.has(it.accessory) and not it.principals.is_empty() and every other: Structure {
-      it.principals.has(other)
-        == (plans.structures.has(other) and will_be_attached(it.accessory, other))
-    }
+    plans.structures.has(it.accessory)
+      and it.principals == principals_of(plans, it.accessory)
+      and not it.principals.is_empty()
   }
 
-  principals = plans.proposed().filter(it => it.kind == :principal)
-  plans.proposed()
-    .filter(it => it.kind == :accessory)
-    .map(accessory => Attachment {
-      accessory,
-      principals: principals.filter(it => touch(accessory, it)),
-    })
+  plans.structures
+    .map(accessory => Attachment { accessory, principals: principals_of(plans, accessory) })
     .filter(it => not it.principals.is_empty())
 }

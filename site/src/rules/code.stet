@@ -30,6 +30,13 @@ pub table Standard | kind: Kind? | measure: Measure | title: Str                
   coverage         | none        | :coverage        | "Lot coverage"                 | "§ 4.5"
 }
 
+// Each kind has one standard for each setback, and one for height.
+claim every kind: Kind {
+  every measure: Measure {
+    Standard.all.count(it => it.kind == kind and it.measure == measure) == Int(measure != :coverage)
+  }
+}
+
 pub table Kind.setbacks(self) -> List<Standard> {
   :principal => [:front, :left, :right, :rear]
   :accessory => [:accessory_front, :accessory_left, :accessory_right, :accessory_rear]
@@ -58,6 +65,13 @@ pub data District {
 pub District is Json {
   version = 2
   fn upgrade(take old: DistrictV1) -> District {
+    claim every kind: Kind {
+      own = result.limits(kind)
+      (own.front, own.side, own.rear, own.height) == (old.front, old.side, old.rear, old.height)
+    }
+
+    claim result.name == old.name and result.coverage == old.coverage and result.counts_porches
+
     limits = Limits { front: old.front, side: old.side, rear: old.rear, height: old.height }
     District {
       name: old.name,

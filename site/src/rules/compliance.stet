@@ -1,5 +1,5 @@
 // The verdict on each standard. The text, the table and the drawing all take theirs from here.
-import ./code { District, Standard }
+import ./code { District, Kind, Standard }
 import ./envelope { Site, is_built_up, measure, offends_at }
 import ./ground { Rect, Spot }
 import ./plans { Structure, covered_area }
@@ -218,6 +218,97 @@ pub proof fn new_work_is_never_excused(
   claim verdict(site, standard) == :variance
 }
 
+// The same, without the helpers: new work is held to its own kind's limits, and only a structure of
+// that kind can excuse it.
+pub proof fn no_other_kind_excuses_new_work(
+  site: Site,
+  standard: Standard,
+  work: Structure,
+  spot: Spot,
+) {
+  require site.plans.structures.has(work) and work.fate == :added and work.footprint().has(spot)
+  require standard.kind == work.kind
+
+  spec own = match work.kind {
+    :principal => site.district.principal
+    :accessory => site.district.accessory
+    :porch => site.district.porch
+  }
+
+  require match standard.measure {
+    :front => spot.y < own.front
+    :left => spot.x < own.side
+    :right => spot.x >= site.plans.lot.width - own.side
+    :rear => spot.y >= site.plans.lot.depth - own.rear
+    :height => work.height > own.height
+    :coverage => false
+  }
+
+  require every it in site.plans.structures {
+    if it.kind == work.kind and it.fate != :added and it.footprint().has(spot) {
+      it.height < work.height
+    }
+  }
+
+  claim verdict(site, standard) == :variance
+
+  new_work_is_never_excused(site, standard, work, spot)
+}
+
+// A kind's verdicts and figures are the same whatever else is on the lot, and whatever the other
+// kinds' limits are.
+pub proof fn each_kind_is_judged_alone(site: Site, other: Site, kind: Kind, standard: Standard) {
+  require standard.kind == kind and other.plans.lot == site.plans.lot
+  require other.district.limits(kind) == site.district.limits(kind)
+  require every it: Structure {
+    if it.kind == kind {
+      other.plans.structures.has(it) == site.plans.structures.has(it)
+    }
+  }
+
+  claim existing(other, standard) == existing(site, standard)
+  claim proposed(other, standard) == proposed(site, standard)
+  claim verdict(other, standard) == verdict(site, standard)
+  claim sought(other, standard) == sought(site, standard)
+
+  prove standard != :coverage
+  prove other.district.limit(standard) == site.district.limit(standard)
+  prove proposed(other, standard) == proposed(site, standard)
+  prove miss(other, standard) == miss(site, standard)
+  proof offends_alike(site, other, kind, standard)
+  proof offends_alike(other, site, kind, standard)
+  prove every it: Structure {
+    offenders(other, standard).has(it) == offenders(site, standard).has(it)
+  }
+
+  prove if offenders(site, standard).first() is some(it) { offenders(other, standard).has(it) }
+  prove if offenders(other, standard).first() is some(it) { offenders(site, standard).has(it) }
+  prove offenders(other, standard).is_empty() == offenders(site, standard).is_empty()
+  prove verdict(other, standard) == verdict(site, standard)
+  prove figure(other, offenders(other, standard), standard)
+    == figure(site, offenders(site, standard), standard)
+}
+
+proof fn offends_alike(site: Site, other: Site, kind: Kind, standard: Standard) {
+  require standard.kind == kind and other.plans.lot == site.plans.lot
+  require other.district.limits(kind) == site.district.limits(kind)
+  require every it: Structure {
+    if it.kind == kind {
+      other.plans.structures.has(it) == site.plans.structures.has(it)
+    }
+  }
+
+  claim every it: Structure {
+    if worsens(site, it, standard) { it.kind == kind and worsens(other, it, standard) }
+  }
+}
+
+// The table leaves out no breach by leaving out a kind.
+pub proof fn a_standard_without_rows_complies(site: Site, standard: Standard) {
+  require not site.is_held_to(standard)
+  claim verdict(site, standard) == :complies
+}
+
 // Nobody is sent for a variance over what stands there already.
 pub proof fn old_work_is_never_blamed(site: Site, standard: Standard) {
   require standard != :coverage and verdict(site, standard) == :variance
@@ -245,12 +336,10 @@ pub proof fn what_is_sought_is_enough(site: Site, standard: Standard, eased: Dis
   }
 }
 
-// Coverage is judged as if nothing had been rounded, and without porches where they don't count.
+// Coverage is judged as if nothing had been rounded.
 pub proof fn coverage_is_exact(site: Site) {
-  spec counted =
-    site.plans.structures.filter(it => site.district.counts_porches or it.kind != :porch)
-  spec before = covered_area(counted.filter(it => it.fate != :added))
-  spec after = covered_area(counted.filter(it => it.fate != :removed))
+  spec before = covered_area(site.existing(:coverage))
+  spec after = covered_area(site.proposed(:coverage))
   spec is_over = after * 10_000 > site.district.coverage * site.plans.lot.area()
   claim (verdict(site, :coverage) == :complies) == not is_over
   claim (verdict(site, :coverage) == :variance) == (is_over and after > before)

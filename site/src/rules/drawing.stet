@@ -168,22 +168,22 @@ pub fn dimensions(site: Site) -> List<Dimension> {
     }
   }
 
-  claim every side in code.setbacks {
-    is_owed = side.kind == :principal or compliance.verdict(site, side) != :complies
-    if is_owed and compliance.proposed(site, side) is some(nearest) {
-      any it in result { it.standard == side and it.label == side.show(nearest) }
-    }
-  }
+  claim every side in code.setbacks { has_nearest_wall(result, site, side) }
 
-  shown =
-    code.setbacks.filter(it => it.kind == :principal or compliance.verdict(site, it) != :complies)
-  shown.flat_map(side => dimensions_of(site, side))
+  code.setbacks.flat_map(side => dimensions_of(site, side))
 }
 
 // The table has a row for the same setback, with the same figure and the same verdict.
 spec fn is_in_the_table(site: Site, drawn: Dimension) -> Bool {
   any row in tabulation.rows(site, drawn.standard) {
     row.verdict == drawn.verdict and drawn.standard.reads_as(drawn.label, row.proposed)
+  }
+}
+
+spec fn has_nearest_wall(all: [Dimension], site: Site, side: Standard) -> Bool {
+  is_owed = side.kind == :principal or compliance.verdict(site, side) != :complies
+  if is_owed and compliance.proposed(site, side) is some(nearest) {
+    any it in all { it.standard == side and it.label == side.show(nearest) }
   }
 }
 
@@ -196,10 +196,9 @@ fn dimensions_of(site: Site, side: Standard) -> List<Dimension> {
       and it.label == side.show(compliance.sought(site, side))
   }
 
-  claim if compliance.proposed(site, side) is some(nearest) {
-    result.last()?.label == side.show(nearest)
-  }
+  claim has_nearest_wall(result, site, side)
 
+  if side.kind != :principal and compliance.verdict(site, side) == :complies { return [] }
   nearest = compliance.proposed(site, side) else return []
   sought = compliance.sought(site, side) else nearest
   main = dimension(site, side, sought, compliance.verdict(site, side))

@@ -17,12 +17,34 @@ pub fn Site.is_held_to(self, standard: Standard) -> Bool {
   @has_rows_for(standard.kind else return true)
 }
 
-pub fn Site.standards(self) -> List<Standard> { Standard.all.filter(it => @is_held_to(it)) }
+pub fn Site.standards(self) -> List<Standard> {
+  claim every standard: Standard { result.has(standard) == @is_held_to(standard) }
+
+  Standard.all.filter(it => @is_held_to(it))
+}
 
 // A standard is judged as if the structures that count toward it were alone on the lot.
 pub fn Site.counts(self, structure: Structure, standard: Standard) -> Bool {
   kind = standard.kind else return structure.kind != :porch or @district.counts_porches
   structure.kind == kind
+}
+
+// Coverage takes in every structure, apart from porches where the district doesn't count them.
+pub proof fn only_porches_are_left_out(site: Site, structure: Structure) {
+  spec is_counted = site.plans.structures.has(structure)
+    and (site.district.counts_porches or structure.kind != :porch)
+  claim site.existing(:coverage).has(structure) == (is_counted and structure.fate != :added)
+  claim site.proposed(:coverage).has(structure) == (is_counted and structure.fate != :removed)
+}
+
+// A case that was saved before there were kinds has only Principal structures. So it has the same
+// six standards, and each takes in all that it did.
+pub proof fn principal_alone_is_as_before(site: Site) {
+  require every it in site.plans.structures { it.kind == :principal }
+  claim site.standards() == [:front, :left, :right, :rear, :height, :coverage]
+  claim every standard in site.standards() {
+    every it in site.plans.structures { site.counts(it, standard) }
+  }
 }
 
 // There's a porch, and coverage doesn't count it.

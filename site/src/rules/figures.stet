@@ -83,19 +83,12 @@ pub fn of(site: Site) -> Figures {
 
   spec of_standards = site.standards().flat_map(standard => of_standard(site, standard))
   spec of_structures = site.plans.structures.flat_map(structure => of_structure(site, structure))
-  prove every standard: Standard {
-    every aspect: Aspect {
-      if site.is_held_to(standard) and aspect.applies_to(standard) {
-        any it in of_standards { it.name == aspect.name_for(standard) }
-      }
-    }
-  } by {
-    prove of_standards.has(of_standard(site, standard)[Int(aspect)])
-  }
-
+  proof standards_have_their_figures(site)
   proof structures_keep_to_their_names(site)
   proof none_is_shadowed(site, of_standards, of_lot(site), of_structures)
+  prove all == of_standards + of_lot(site) + of_structures
   proof lot_areas_are_found(site, all)
+  proof standards_are_found(site, all)
 
   Map.of(all, figure => (figure.name, figure))
 }

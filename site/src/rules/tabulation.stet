@@ -97,7 +97,18 @@ pub fn all_rows(site: Site) -> List<Row> {
     result.has(row) == (site.is_held_to(row.standard) and rows(site, row.standard).has(row))
   }
 
-  site.standards().flat_map(standard => rows(site, standard))
+  prove every standard in site.standards() {
+    every row in rows(site, standard) { row.standard == standard }
+  }
+
+  all = site.standards().flat_map(standard => rows(site, standard))
+  prove every row: Row {
+    if site.is_held_to(row.standard) and rows(site, row.standard).has(row) { all.has(row) }
+  } by {
+    prove site.standards().has(row.standard)
+  }
+
+  all
 }
 
 // Returns how far the standard's existing breach is from the limit, if the table has one.

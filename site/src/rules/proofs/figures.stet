@@ -45,6 +45,26 @@ proof fn names_differ(a: Standard, x: Aspect, b: Standard, y: Aspect) {
   claim (x.name_for(a) == y.name_for(b)) == (a == b and x == y)
 }
 
+proof fn standards_have_their_figures(site: Site) {
+  require every standard in site.standards() { of_standard(site, standard) returns _ }
+
+  spec all = site.standards().flat_map(standard => of_standard(site, standard))
+  claim every it in all { is_right(site, it) and not is_a_lot_area(it.name) }
+  claim every standard: Standard {
+    every aspect: Aspect {
+      if site.is_held_to(standard) and aspect.applies_to(standard) {
+        any it in all { it.name == aspect.name_for(standard) }
+      }
+    }
+  } by {
+    prove site.standards().has(standard)
+    own = of_standard(site, standard)
+    prove Aspect.all[Int(aspect)] == aspect
+    prove own.has(own[Int(aspect)]) and own[Int(aspect)].name == aspect.name_for(standard)
+    prove all.has(own[Int(aspect)])
+  }
+}
+
 proof fn structures_keep_to_their_names(site: Site) {
   require every structure in site.plans.structures { of_structure(site, structure) returns _ }
   claim are_only_of_structures(
@@ -76,6 +96,14 @@ proof fn none_is_shadowed(site: Site, standards: [Figure], lot: [Figure], struct
     }
   }
 
+  claim every standard: Standard {
+    every aspect: Aspect {
+      if not site.is_held_to(standard) {
+        every it in all { it.name != aspect.name_for(standard) }
+      }
+    }
+  }
+
   claim if every it in site.plans.structures { it.handle != "lot" } { gives_lot_areas(all, site) }
 }
 
@@ -85,5 +113,16 @@ proof fn lot_areas_are_found(site: Site, all: [Figure]) {
     by_name.get("lot.area")?.value.text == units.land_area(site.plans.lot.area())
       and by_name.get("lot.covered")?.value.text
         == units.built_area(covered_area(site.proposed(:coverage)))
+  }
+}
+
+proof fn standards_are_found(site: Site, all: [Figure]) {
+  spec by_name = Map.of(all, figure => (figure.name, figure))
+  claim every standard: Standard {
+    every aspect: Aspect {
+      if gives(all, aspect.name_for(standard), aspect.words(site, standard)) {
+        by_name.get(aspect.name_for(standard))?.value.text == aspect.words(site, standard)
+      }
+    }
   }
 }
