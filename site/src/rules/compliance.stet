@@ -272,9 +272,6 @@ pub proof fn each_kind_is_judged_alone(site: Site, other: Site, kind: Kind, stan
   claim sought(other, standard) == sought(site, standard)
 
   prove standard != :coverage
-  prove other.district.limit(standard) == site.district.limit(standard)
-  prove proposed(other, standard) == proposed(site, standard)
-  prove miss(other, standard) == miss(site, standard)
   proof offends_alike(site, other, kind, standard)
   proof offends_alike(other, site, kind, standard)
   prove every it: Structure {
@@ -284,7 +281,6 @@ pub proof fn each_kind_is_judged_alone(site: Site, other: Site, kind: Kind, stan
   prove if offenders(site, standard).first() is some(it) { offenders(other, standard).has(it) }
   prove if offenders(other, standard).first() is some(it) { offenders(site, standard).has(it) }
   prove offenders(other, standard).is_empty() == offenders(site, standard).is_empty()
-  prove verdict(other, standard) == verdict(site, standard)
   prove figure(other, offenders(other, standard), standard)
     == figure(site, offenders(site, standard), standard)
 }
