@@ -7,7 +7,8 @@ import ../rules/units
 pub view LotPlan(site: Site) {
   scale = Scale(site)
   lot = scale.frame(site.plans.lot.ground())
-  dimensions = drawing.dimensions(site)
+  live dimensions = drawing.dimensions(site)
+  live balloons = drawing.balloons(site)
 
   <svg
     class="plan"
@@ -39,11 +40,11 @@ pub view LotPlan(site: Site) {
       }
     }
     <LotDimensions lot={site.plans.lot} frame={lot}/>
-    for at, dimension in dimensions key at { <Setback dimension={dimension}/> }
-    for at, point in drawing.labels(site, dimensions) key at {
-      <Label dimension={dimensions[at]} at={point}/>
+    for at, dimension in @dimensions key at { <Setback dimension={dimension}/> }
+    for at, point in drawing.labels(site, @dimensions, @balloons) key at {
+      <Label dimension={@dimensions[at]} at={point}/>
     }
-    for at, point in drawing.balloons(site) key at { <Balloon at={point} number={at + 1}/> }
+    for at, point in @balloons key at { <Balloon at={point} number={at + 1}/> }
     <Street y={scale.origin.y + 24.0}/>
   </svg>
 }

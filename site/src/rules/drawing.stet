@@ -260,10 +260,10 @@ fn outside_point(side: Standard, wall: Point, line: Point) -> Point {
 }
 
 // Returns a place for each dimension's label, where it hides no structure, number or other label.
-pub fn labels(site: Site, drawn: [Dimension]) -> List<Point> {
+pub fn labels(site: Site, drawn: [Dimension], numbers: [Point]) -> List<Point> {
   scale = Scale(site)
   var taken = site.plans.proposed().map(it => scale.frame(it.footprint()))
-    + balloons(site).map(it => Frame.around(it, balloon_width, balloon_width))
+    + numbers.map(it => Frame.around(it, balloon_width, balloon_width))
   var points = List<Point>()
   for dimension in drawn {
     clear = dimension.places_for_label().first_where(place => {

@@ -64,7 +64,7 @@ test "no label hides another, or a structure" (shapes: Shapes) {
   site = site_of(shapes)
   drawn = dimensions(site)
   var frames = List<Frame>()
-  for at, point in labels(site, drawn) {
+  for at, point in labels(site, drawn, balloons(site)) {
     frame = drawn[at].label_frame(point)
     expect not frames.any(it => it.meets(frame))
     expect not site.plans.proposed().any(it => Scale(site).frame(it.footprint()).meets(frame))
