@@ -80,9 +80,12 @@ test "any figure that's copied from the table is watched, and can be cited under
       paragraph.write("It is {cell}.", [], now)
       expect paragraph.snapshots == [Snapshot(now)]
       offers = figures.reading_as(cell.trim_suffix(" short").trim_suffix(" over"), now)
-      expect offers.any(
-        it => it.name.starts_with(own.figure_name("")) and it.label.starts_with(own.title)
-      )
+
+      // An old wall's row beside a variance is cited by that structure's own figure.
+      expect offers.any(it => match it.owner {
+        some(owner) => own.kind == owner.kind and it.name == "{owner.handle}.{own.measure.name}"
+        none => it.name.starts_with(own.figure_name("")) and it.label.starts_with(own.title)
+      })
     }
   }
 }
