@@ -279,20 +279,20 @@ pub fn labels(site: Site, drawn: [Dimension], numbers: [Point]) -> List<Point> {
   points
 }
 
-// The best place is first. The rest are outside the lot, further and further along its line.
+// The best place is first. The rest are outside the lot, further and further along its line. A
+// crowded front or rear has a second row.
 fn Dimension.places_for_label(self) -> List<Point> {
   outside = outside_point(@standard, @wall, @line)
-  var places: List<Point> = [@label_at, outside]
-  for step in 1..=40 {
-    for shift in [5.0 * F64(step), -5.0 * F64(step)] {
-      places.push(match @standard.measure {
-        :left | :right => Point { ..outside, y: outside.y + shift }
-        else => Point { ..outside, x: outside.x + shift }
-      })
-    }
+  shifts = List.filled_by(180, at => F64((at + 1) / 2) * (if at % 2 == 1 { 5.0 } else { -5.0 }))
+  if @standard.measure is :left | :right {
+    return shifts.map(it => Point { ..outside, y: outside.y + it })
   }
 
-  places
+  outward = if @standard.measure == :rear { -line_height } else { line_height }
+  [@label_at] + [outside.y, outside.y + outward].flat_map(y => shifts.map(it => Point {
+    x: outside.x + it,
+    y,
+  }))
 }
 
 // A side's label runs away from the lot, and the others are centered.

@@ -60,7 +60,7 @@ test "the drawing agrees with the table" (shapes: Shapes) {
   }
 }
 
-test "no label hides another, or a structure" (shapes: Shapes) {
+fn expect_clear_labels(shapes: Shapes) {
   site = site_of(shapes)
   drawn = dimensions(site)
   var frames = List<Frame>()
@@ -70,4 +70,13 @@ test "no label hides another, or a structure" (shapes: Shapes) {
     expect not site.plans.proposed().any(it => Scale(site).frame(it.footprint()).meets(frame))
     frames.push(frame)
   }
+}
+
+test "no label hides another, or a structure" (shapes: Shapes) { expect_clear_labels(shapes) }
+
+test "the labels are clear when every kind crowds one corner" {
+  expect_clear_labels([
+    (:added, :principal, 65, 1, 245, 0, 0), (:added, :accessory, 0, 0, 0, 0, 0),
+    (:added, :accessory, 1, 0, 1, 0, 0), (:kept, :porch, 0, 1, 0, 0, 0),
+  ])
 }
