@@ -1,12 +1,15 @@
-// A case that was saved before structures had kinds opens as it was.
+// A case that was saved before structures had kinds, or lengths had inches, opens as it was.
 import test_tabs { BrowserTab, css, open_tab, role }
 import ./reading { clauses, enter, limits_of, table_rows }
 
 with test_tabs
 
-// That version wrote this file. It's Quince Lane, marked final, with "It is about 32 feet deep."
-// added. So it's flagged if any figure at all has changed, come or gone.
+// Those versions wrote these files. Each is Quince Lane, marked final, with "It is about 32 feet
+// deep." added. So it's flagged if any figure at all has changed, come or gone.
 const earlier_file: [u8] = embed "rules/golden/before_kinds.json"
+
+// This one has some odd hundredths too, so its areas are rounded.
+const file_in_hundredths: [u8] = embed "rules/golden/before_inches.json"
 
 // Opens the case both as a file and as the browser's own copy.
 fn opened(text: Str) -> BrowserTab {
@@ -38,7 +41,8 @@ test "a final case opens final, with nothing flagged and the same six rows" {
 }
 
 test "a flagged draft opens with the same flags" {
-  draft = earlier_file.utf8_lossy().replace(`"is_final":true`, `"is_final":false`)
+  file = each(earlier_file, file_in_hundredths)
+  draft = file.utf8_lossy().replace(`"is_final":true`, `"is_final":false`)
   tab = opened(draft.replace(`"in_force":0`, `"in_force":1`))
   expect tab.texts(css(".clause:has(.flagged) .clause-number"))
     == ["3.2", "3.3", "3.4", "5.2", "5.3", "5.4", "5.5", "6.1"]
@@ -81,4 +85,29 @@ test "it has a place for each of the new findings" {
   tab.type("Porch rear setback, hardship", "It is @rear.porch_sought.")
   tab.reload()
   expect clauses(tab, 5)[1] == "Hardship (§ 9.1). It is 18.5 ft."
+}
+
+test "a final case in hundredths opens final and unflagged, and stays so once it's saved again" {
+  tab = opened(file_in_hundredths.utf8_lossy())
+  if each(false, true) {
+    tab.click("Plans B")
+    tab.click("Plans A")
+    tab.click("Mark final")
+    tab.reload()
+  }
+
+  expect tab.texts(css(".stamp")) == ["Final"] and tab.count(css(".flagged")) == 0
+  expect table_rows(tab) == [
+    "Front setback | min 20 ft | 22 ft | 22 ft | — | Complies",
+    "Left side setback | min 8 ft | 5.5 ft | 5.5 ft | 2.5 ft short | Existing, not worsened",
+    "Right side setback | min 8 ft | 28.51 ft | 28.51 ft | — | Complies",
+    "Rear setback | min 25 ft | 50.07 ft | 18.57 ft | 6.43 ft short | Variance needed",
+    "Height | max 30 ft | 27 ft | 27 ft | — | Complies",
+    "Accessory front setback | min 40 ft | 44 ft | 44 ft | — | Complies",
+    "Accessory left side setback | min 3.33 ft | 42 ft | 42 ft | — | Complies",
+    "Accessory right side setback | min 3.33 ft | 2.01 ft | 9.01 ft | — | Complies",
+    "Accessory rear setback | min 5 ft | 28.07 ft | 44.07 ft | — | Complies",
+    "Accessory height | max 15 ft | 13 ft | 13 ft | — | Complies",
+    "Lot coverage | max 30% | 21.38% | 30.98% | 0.98% over | Variance needed",
+  ]
 }
