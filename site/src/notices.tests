@@ -28,8 +28,8 @@ fn listed_cases(tab: BrowserTab) -> List<Text> {
 
 test "a damaged case costs no other, and its text is offered across saves and reloads" {
   (part, damaged) = each(
-    (`"width":4500`, `"width":"wide"`),
-    (`"width":4500`, `"width":wide`),
+    (`"width":13500`, `"width":"wide"`),
+    (`"width":13500`, `"width":wide`),
     (`{"id":5,"title":"Findings","kind":"findings"},`, ""),
   )
   tab = with_tannery_row(part, damaged)
@@ -54,7 +54,7 @@ test "a case that says it's final and isn't ready opens as a draft, and says so"
 }
 
 test "the text is offered until it's discarded, whichever tab saves" {
-  first = with_tannery_row(`"width":4500`, `"width":wide`)
+  first = with_tannery_row(`"width":13500`, `"width":wide`)
   second = open_tab("/")
   enter(second, "Lot width", "70")
   first.click("Discard the text")

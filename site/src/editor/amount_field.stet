@@ -6,7 +6,7 @@ type Amount = Decimal(2)
 
 fn plain(hundredths: Int) -> Text { units.number(hundredths).replace(",", "") }
 
-// A field for a count of hundredths. An entry that's finer than that is refused, and never rounded.
+// A field for a length or a share. An entry finer than a hundredth is refused, and never rounded.
 // `owner` tells a screen reader whose measurement it is.
 pub view AmountField(
   owner: Str,
@@ -14,12 +14,13 @@ pub view AmountField(
   amount: Int,
   on.set: Int,
   least: Int = 0,
-  most: Int = units.longest,
+  most: Int = units.longest / units.hundredth,
   unit: Str = "ft",
+  hundredth: Int = units.hundredth,
 ) {
   fn set(typed: Str) {
     if Amount.read(typed.trim()) is some(entry) and least <= entry.units <= most {
-      return on.set(entry.units)
+      return on.set(entry.units * hundredth)
     }
 
     range = "from {plain(least)} to {plain(most)}"
@@ -30,8 +31,8 @@ pub view AmountField(
   }
 
   fn nudge(typed: Str, step: Int) {
-    from = (Amount.read(typed.trim())?.units else amount).clamp(least, most)
-    if least <= from + step <= most { on.set(from + step) }
+    from = (Amount.read(typed.trim())?.units else amount / hundredth).clamp(least, most)
+    if least <= from + step <= most { on.set((from + step) * hundredth) }
   }
 
   <label>
@@ -41,7 +42,7 @@ pub view AmountField(
         inputmode="decimal"
         autocomplete="off"
         aria-label="{owner} {label.lower_ascii()}"
-        value={plain(amount)}
+        value={plain(amount / hundredth)}
         on.focus={navigation.reveal_drawing()}
         on.change={set(value)}
         on.keydown.up.prevent={nudge(value, 100)}

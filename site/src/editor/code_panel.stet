@@ -73,6 +73,7 @@ view DistrictCard(at: Size, district: District) {
         label="Max coverage"
         unit="%"
         most={units.whole_share}
+        hundredth={1}
         amount={district.coverage}
         on.set={change(it => it.coverage = value)}
       />

@@ -3,6 +3,7 @@ import json { Json }
 import ./facts { Facts, PlanSet }
 import ./plans { Lot, Plans }
 import ./report { Details, Report, SavedCase }
+import ./units { ft }
 import ./writing { Writing, analysis, recommendation }
 
 // `unread` has the text of each case that couldn't be read, until the planner discards it.
@@ -20,7 +21,7 @@ pub fn Cabinet.add(edit self, report: SavedCase) {
 
 // A new case takes its code and its planner from the one that's open.
 pub fn Cabinet.add_blank(edit self) {
-  plans = Plans { lot: Lot { width: 60_00, depth: 100_00 }, structures: [] }
+  plans = Plans { lot: Lot { width: ft(60), depth: ft(100) }, structures: [] }
   facts = Facts {
     ..@report().facts,
     plan_sets: [PlanSet { note: "As first filed", plans }],

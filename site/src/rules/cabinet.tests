@@ -41,6 +41,23 @@ test "a file is refused if it leaves no id for the next paragraph or section" {
   expect read_file(text.replace("{id}{next}", "\"id\":{Int.max_value()}{next}")) is none
 }
 
+fn in_hundredths(text: Str) -> Text {
+  var converted: Text = text
+  for field in ["front", "side", "rear", "left", "width", "depth", "height"] {
+    parts = converted.split_text("\"{field}\":")
+    rest = parts[1..].map(part => {
+      after = part.trim_start_chars(ascii_set("0123456789"))
+      length = part[..part.size - after.size].to_int() else panic("{field} isn't a number")
+      expect length % 3 == 0
+      "\"{field}\":{length / 3}{after}"
+    })
+
+    converted = "{parts[0]}{rest.join("")}"
+  }
+
+  converted
+}
+
 // Takes out just what has been added to a case file since the earlier one was written.
 fn as_earlier_file(report: Report) -> Text {
   limits = `"front":2000,"side":800,"rear":2500,"height":3000`
@@ -48,7 +65,7 @@ fn as_earlier_file(report: Report) -> Text {
   saved.writing.paragraphs.retain(
     it => it.is_written() or it.place.standard()?.kind is not some(:accessory | :porch)
   )
-  json.encode(saved)
+  in_hundredths(json.encode(saved))
     .replace(`,"snapshots":[]`, "")
     .replace(`,"kind":"principal"`, "")
     .replace(`"stet_version":2,`, "")
@@ -82,14 +99,14 @@ test "an earlier paragraph's shorthand is watched from its next edit or rereadin
     writing.write(19, "{report.writing.at(analysis)[0].text} So it is.", site)
   }
 
-  site.plans.structures[0].depth = 3700
+  site.plans.structures[0].depth = ft(37)
   expect readiness.flagged(site, writing).map(it => it.id) == [19]
 }
 
 test "an earlier paragraph's typed-out measurements are watched from the next revision" {
   var report = read_file(earlier_file.utf8_lossy())?.open() else panic("the file was refused")
   var facts = copy report.facts
-  facts.plans().structures[0].height = 2800
+  facts.plans().structures[0].height = ft(28)
   report.revise(facts)
   expect readiness.flagged(facts.site(), report.writing).map(it => it.id) == [19]
 }
@@ -98,7 +115,7 @@ test "the notice of later plans counts an earlier paragraph's typed-out measurem
   saved = read_file(earlier_file.utf8_lossy()) else panic("the file was refused")
   var facts = copy saved.facts
   facts.add_plan_set()
-  facts.plans().lot.width = 7000
+  facts.plans().lot.width = ft(70)
   facts.in_force = 0
   expect revision.consequences(SavedCase { ..saved, facts }.open(), 1)
     == ["Leaves 1 paragraph to reread"]
@@ -108,7 +125,7 @@ test "a reference that an earlier version printed as typed is watched from the n
   text = earlier_file.utf8_lossy().replace("1,140 sf and stands 50'", "30x@house.depth")
   var report = read_file(text)?.open() else panic("the file was refused")
   var facts = copy report.facts
-  facts.plans().structures[0].depth = 3700
+  facts.plans().structures[0].depth = ft(37)
   report.revise(facts)
   expect readiness.flagged(facts.site(), report.writing).map(it => it.id) == [19]
 }
@@ -126,7 +143,7 @@ fn earlier_report() -> Report {
 
 test "another story flags findings that were saved before they watched the new work" {
   var report = earlier_report(), facts = earlier_report().facts
-  story = plans.Structure { ..facts.plans().new_work()[0], handle: "story", height: 26_00 }
+  story = plans.Structure { ..facts.plans().new_work()[0], handle: "story", height: ft(26) }
   facts.plans().structures.push(story)
   report.revise(facts)
   expect readiness.flagged(facts.site(), report.writing) == report.writing.about(:rear)
@@ -148,6 +165,6 @@ test "a case that was saved as final with an enlarged house opens as a draft" {
   var saved = read_file(earlier_file.utf8_lossy()) else panic("the file was refused")
   saved.facts.add_plan_set()
   expect saved.open().is_final
-  saved.facts.plans().structures[0].height = 3500
+  saved.facts.plans().structures[0].height = ft(35)
   expect not saved.open().is_final
 }

@@ -1,6 +1,6 @@
 // The zoning code: the standards that a project is held to, and each district's limits.
 import json { Json }
-import ./units { Distance, Share }
+import ./units { Distance, DistanceV1, Share, hundredth }
 
 pub table Kind | label: Str  | meaning: Str {
   principal    | "Principal" | "the house and its additions"
@@ -51,7 +51,29 @@ pub table Kind.height(self) -> Standard {
 
 pub const setbacks: List<Standard> = Standard.all.filter(it => it.is_setback())
 
-pub data Limits is Json { front: Distance, side: Distance, rear: Distance, height: Distance }
+pub data Limits { front: Distance, side: Distance, rear: Distance, height: Distance }
+
+pub Limits is Json {
+  version = 2
+  fn upgrade(take old: LimitsV1) -> Limits { old.converted() }
+}
+
+// These were saved in hundredths of a foot.
+data LimitsV1 { front: DistanceV1, side: DistanceV1, rear: DistanceV1, height: DistanceV1 }
+
+pub LimitsV1 is Json
+
+fn LimitsV1.converted(self) -> Limits {
+  claim (result.front, result.side, result.rear, result.height)
+    == (3 * @front, 3 * @side, 3 * @rear, 3 * @height)
+
+  Limits {
+    front: @front * hundredth,
+    side: @side * hundredth,
+    rear: @rear * hundredth,
+    height: @height * hundredth,
+  }
+}
 
 pub data District {
   name: Text,
@@ -67,12 +89,14 @@ pub District is Json {
   fn upgrade(take old: DistrictV1) -> District {
     claim every kind: Kind {
       own = result.limits(kind)
-      (own.front, own.side, own.rear, own.height) == (old.front, old.side, old.rear, old.height)
+      (own.front, own.side, own.rear, own.height)
+        == (3 * old.front, 3 * old.side, 3 * old.rear, 3 * old.height)
     }
 
     claim result.name == old.name and result.coverage == old.coverage and result.counts_porches
 
-    limits = Limits { front: old.front, side: old.side, rear: old.rear, height: old.height }
+    limits =
+      LimitsV1 { front: old.front, side: old.side, rear: old.rear, height: old.height }.converted()
     District {
       name: old.name,
       principal: limits,
@@ -86,10 +110,10 @@ pub District is Json {
 // This is a district as it was saved before structures had kinds.
 data DistrictV1 {
   name: Text,
-  front: Distance,
-  side: Distance,
-  rear: Distance,
-  height: Distance,
+  front: DistanceV1,
+  side: DistanceV1,
+  rear: DistanceV1,
+  height: DistanceV1,
   coverage: Share,
 }
 
@@ -122,10 +146,11 @@ pub fn Standard.miss(self, figure: Int, limit: Int) -> Int {
   max(0, if @is_setback() { limit - figure } else { figure - limit })
 }
 
-// A reader would take exactly this figure from the text, in the standard's unit.
+// A reader would take this figure from the text and no other, in the standard's unit.
 pub spec fn Standard.reads_as(self, text: [u8], figure: Int?) -> Bool {
   amount = figure else return text == "none"
-  units.amount_in(text, if self == :coverage { "%" } else { " ft" }) == amount
+  if self == :coverage { return units.amount_in(text, "%") == 10 * amount }
+  units.reads_as_length(text, amount)
 }
 
 // The text, the table and the drawing all write a standard's figures with this.

@@ -4,13 +4,14 @@ import ./fixtures { facts_with, house, wing }
 import ./plans { Structure }
 import ./readiness
 import ./report { Details }
+import ./units { ft }
 import ./writing { Writing, existing_breaches }
 
 // Only the short wing keeps out of the rear yard.
 table Wing | depth: Int {
-  short    | 1300
-  middling | 1600
-  long     | 1800
+  short    | ft(13)
+  middling | ft(16)
+  long     | ft(18)
 }
 
 type Edit =

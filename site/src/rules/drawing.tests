@@ -1,9 +1,10 @@
 import ./code { Kind }
 import ./fixtures { house, site_with, wing }
 import ./plans { Fate, Structure }
+import ./units { ft }
 
 test "new work behind an old wall gets its own dimension" {
-  left = dimensions(site_with([house, Structure { ..wing, left: 700 }]))
+  left = dimensions(site_with([house, Structure { ..wing, left: ft(7) }]))
     .filter(it => it.standard == :left)
   expect left.map(it => "{it.label} {it.verdict.name}") == ["7 ft variance", "6 ft existing"]
 }
@@ -16,11 +17,11 @@ fn site_of(shapes: Shapes) -> Site {
     ..wing,
     fate,
     kind,
-    left: Int(left) * 20,
-    front: Int(front) * 35,
-    width: Int(width) * 15 + 1,
-    depth: Int(depth) * 20 + 1,
-    height: Int(height) * 15 + 1,
+    left: Int(left) * ft(0.2),
+    front: Int(front) * ft(0.35),
+    width: Int(width) * ft(0.15) + 1,
+    depth: Int(depth) * ft(0.2) + 1,
+    height: Int(height) * ft(0.15) + 1,
   }))
 }
 
@@ -32,7 +33,7 @@ test "ground is drawn to scale, and on the paper" (shapes: Shapes) {
     frame = scale.frame(rect)
     (left, rear) = (frame.x - lot.x, lot.y + lot.height - frame.y)
     edges = [left, left + frame.width, rear - frame.height, rear]
-    expect edges.map(it => (it * 6000.0 / lot.width).round())
+    expect edges.map(it => (it * F64(ft(60)) / lot.width).round())
       == [rect.left, rect.right, rect.front, rect.rear].map(it => F64(it))
     expect frame.x > 0.0 and frame.x + frame.width < paper_width
     expect frame.y > 0.0 and frame.y + frame.height < scale.paper_height()

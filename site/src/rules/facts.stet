@@ -5,6 +5,7 @@ import ./code { District }
 import ./envelope { Site }
 import ./figures
 import ./plans { Plans, Structure }
+import ./units { ft, hundredth }
 
 pub data PlanSet is Json { note: Text, plans: Plans }
 
@@ -38,7 +39,7 @@ pub fn Facts.withdraw_latest(edit self) {
   _ = @plan_sets.pop()
 }
 
-// The structure starts as a 10 foot cube in the middle of the lot.
+// The structure starts as a 10 foot cube in the middle of the lot, to a hundredth of a foot.
 pub fn Facts.add_structure(edit self, name: Str) {
   handle = @unused_handle(name)
   edit current = @plans()
@@ -46,13 +47,15 @@ pub fn Facts.add_structure(edit self, name: Str) {
     handle,
     name,
     fate: :added,
-    left: max(0, current.lot.width / 2 - 500),
-    front: max(0, current.lot.depth / 2 - 500),
-    width: 1000,
-    depth: 1000,
-    height: 1000,
+    left: centered(current.lot.width),
+    front: centered(current.lot.depth),
+    width: ft(10),
+    depth: ft(10),
+    height: ft(10),
   })
 }
+
+fn centered(across: Int) -> Int { max(0, across / 2 / hundredth * hundredth - ft(5)) }
 
 fn Facts.unused_handle(self, name: Str) -> Text {
   var spaced = ""

@@ -5,8 +5,8 @@ expect [0, 1, 25, 26].map(letter) == ["A", "B", "Z", "AA"]
 test "revising a new set of plans leaves the earlier one as it was" {
   var facts = facts_with([house])
   facts.add_plan_set()
-  facts.plans().lot.width = 7000
-  expect facts.site().plans.lot.width == 7000
+  facts.plans().lot.width = ft(70)
+  expect facts.site().plans.lot.width == ft(70)
   facts.withdraw_latest()
   facts.withdraw_latest()
   expect facts == facts_with([house])

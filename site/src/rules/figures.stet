@@ -108,8 +108,16 @@ fn Figure.new(name: Str, label: Str, text: Str, exact: List<Int> = []) -> Figure
   Figure { name, label, value: Value { text, exact } }
 }
 
+// Saved paragraphs hold areas in squares of a hundredth of a foot, and any other count would flag
+// them. What inches leave over follows, if there is any.
+fn exact_areas(areas: [Int]) -> List<Int> {
+  square = units.hundredth * units.hundredth
+  (whole, over) = (areas.map(it => it / square), areas.map(it => it % square))
+  if over.all(it => it == 0) { whole } else { whole + over }
+}
+
 fn built_area(name: Str, label: Str, area: Int) -> Figure {
-  Figure(name, label, units.built_area(area), exact: [area])
+  Figure(name, label, units.built_area(area), exact: exact_areas([area]))
 }
 
 fn of_lot(site: Site) -> List<Figure> {
@@ -120,7 +128,7 @@ fn of_lot(site: Site) -> List<Figure> {
   [
     Figure("lot.width", "Lot width", units.feet(lot.width)),
     Figure("lot.depth", "Lot depth", units.feet(lot.depth)),
-    Figure("lot.area", "Lot area", units.land_area(lot.area()), exact: [lot.area()]),
+    Figure("lot.area", "Lot area", units.land_area(lot.area()), exact: exact_areas([lot.area()])),
     built_area("lot.covered_now", "Ground covered now", covered_area(site.existing(:coverage))),
     built_area("lot.covered", "Ground covered, proposed", covered_area(site.proposed(:coverage))),
     Figure("district.name", "District", site.district.name),
@@ -164,9 +172,10 @@ fn of_standard(site: Site, standard: Standard) -> List<Figure> {
   figures + [new_area(site, standard), new_work(site, standard)]
 }
 
-// Coverage is the only standard whose figure is rounded.
+// Coverage is the only standard whose text can be the same for two figures.
 fn unrounded(site: Site, structures: [Structure], standard: Standard) -> List<Int> {
-  if standard == :coverage { [covered_area(structures), site.plans.lot.area()] } else { [] }
+  if standard != :coverage { return [] }
+  exact_areas([covered_area(structures), site.plans.lot.area()])
 }
 
 fn new_area(site: Site, standard: Standard) -> Figure {

@@ -3,12 +3,13 @@ import ./code { District, Limits }
 import ./envelope { Site }
 import ./facts { Facts, PlanSet }
 import ./plans { Lot, Plans, Structure }
+import ./units { ft }
 
 pub const district = District {
   name: "R-1",
-  principal: Limits { front: 2000, side: 800, rear: 2500, height: 3000 },
-  accessory: Limits { front: 4000, side: 300, rear: 500, height: 1500 },
-  porch: Limits { front: 1400, side: 600, rear: 1600, height: 1200 },
+  principal: Limits { front: ft(20), side: ft(8), rear: ft(25), height: ft(30) },
+  accessory: Limits { front: ft(40), side: ft(3), rear: ft(5), height: ft(15) },
+  porch: Limits { front: ft(14), side: ft(6), rear: ft(16), height: ft(12) },
   coverage: 3000,
 }
 
@@ -16,11 +17,11 @@ pub const house = Structure {
   handle: "house",
   name: "House",
   fate: :kept,
-  left: 600,
-  front: 2200,
-  width: 3000,
-  depth: 4000,
-  height: 2600,
+  left: ft(6),
+  front: ft(22),
+  width: ft(30),
+  depth: ft(40),
+  height: ft(26),
 }
 
 // This is 5 feet into the rear yard.
@@ -28,15 +29,15 @@ pub const wing = Structure {
   handle: "wing",
   name: "Wing",
   fate: :added,
-  left: 1000,
-  front: 6200,
-  width: 2000,
-  depth: 1800,
-  height: 1400,
+  left: ft(10),
+  front: ft(62),
+  width: ft(20),
+  depth: ft(18),
+  height: ft(14),
 }
 
 pub fn site_with(structures: List<Structure>) -> Site {
-  Site { plans: Plans { lot: Lot { width: 6000, depth: 10_000 }, structures }, district }
+  Site { plans: Plans { lot: Lot { width: ft(60), depth: ft(100) }, structures }, district }
 }
 
 pub fn facts_with(structures: List<Structure>) -> Facts {

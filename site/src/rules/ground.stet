@@ -1,5 +1,5 @@
 // Rectangles of ground. x runs from the left lot line and y from the front one, as seen from the
-// street. A spot is a square of ground that's a hundredth of a foot each way.
+// street. A spot is a square of ground that's a 300th of a foot each way.
 part proofs/ground
 
 pub data Spot { x: Int, y: Int }

@@ -2,12 +2,13 @@ import ./fixtures { house, site_with, wing }
 import ./plans { Structure }
 import ./tabulation
 import ./tiny_lot { Shape, site_of }
+import ./units { ft }
 import ./wording
 
 fn first() -> Figures { figures.of(site_with([house, wing])) }
 
 fn revised() -> Figures {
-  figures.of(site_with([house, Structure { ..wing, depth: 1600 }]))
+  figures.of(site_with([house, Structure { ..wing, depth: ft(16) }]))
 }
 
 fn written(text: Str, basis: [Text] = []) -> Paragraph {
@@ -41,7 +42,15 @@ test "a paragraph that was reworded for new plans is flagged if the old ones com
 }
 
 test "a typed-out measurement is flagged when any figure changes, comes or goes, and only then" {
-  closet = Structure { ..house, handle: "closet", left: 1000, width: 100, depth: 100, height: 100 }
+  closet = Structure {
+    ..house,
+    handle: "closet",
+    left: ft(10),
+    width: ft(1),
+    depth: ft(1),
+    height: ft(1),
+  }
+
   (with_closet, paragraph) = (figures.of(site_with([house, wing, closet])), written("A 3 ft fence"))
   expect paragraph.is_flagged(revised()) and paragraph.is_flagged(with_closet)
   expect not paragraph.is_flagged(figures.of(site_with([

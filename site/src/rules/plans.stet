@@ -2,7 +2,7 @@
 import json { Json }
 import ./code { Kind }
 import ./ground { Rect, Spot }
-import ./units { Distance, Extent, longest }
+import ./units { Distance, DistanceV1, Extent, ExtentV1, hundredth, longest }
 
 pub table Fate | label: Str {
   kept         | "Existing"
@@ -10,11 +10,11 @@ pub table Fate | label: Str {
   removed      | "To be removed"
 }
 
-pub data Lot is Json { width: Extent, depth: Extent }
+pub data Lot { width: Extent, depth: Extent }
 
 // `handle` names the structure in references. It stays the same when the structure is renamed, and
 // from one set of plans to the next. `left` and `front` are its distances from those lot lines.
-pub data Structure is Json {
+pub data Structure {
   key handle: Text,
   name: Text,
   fate: Fate,
@@ -27,6 +27,55 @@ pub data Structure is Json {
 }
 
 pub data Plans is Json { lot: Lot, structures: List<Structure> }
+
+pub Lot is Json {
+  version = 2
+  fn upgrade(take old: LotV1) -> Lot {
+    claim (result.width, result.depth) == (3 * old.width, 3 * old.depth)
+
+    Lot { width: old.width * hundredth, depth: old.depth * hundredth }
+  }
+}
+
+pub Structure is Json {
+  version = 2
+  fn upgrade(take old: StructureV1) -> Structure {
+    claim (result.handle, result.name, result.fate, result.kind)
+      == (old.handle, old.name, old.fate, old.kind)
+    claim (result.left, result.front, result.width, result.depth, result.height)
+      == (3 * old.left, 3 * old.front, 3 * old.width, 3 * old.depth, 3 * old.height)
+
+    Structure {
+      handle: old.handle,
+      name: old.name,
+      fate: old.fate,
+      kind: old.kind,
+      left: old.left * hundredth,
+      front: old.front * hundredth,
+      width: old.width * hundredth,
+      depth: old.depth * hundredth,
+      height: old.height * hundredth,
+    }
+  }
+}
+
+// These two were saved in hundredths of a foot.
+data LotV1 { width: ExtentV1, depth: ExtentV1 }
+
+data StructureV1 {
+  key handle: Text,
+  name: Text,
+  fate: Fate,
+  kind: Kind = :principal,
+  left: DistanceV1,
+  front: DistanceV1,
+  width: ExtentV1,
+  depth: ExtentV1,
+  height: ExtentV1,
+}
+
+pub LotV1 is Json
+pub StructureV1 is Json
 
 pub fn Lot.area(self) -> Int {
   claim result == @ground().area()

@@ -19,7 +19,7 @@ test "typed measurements are recognized however they're spelled" {
 
 test "a number is read whole or not at all, whatever comes before it" (hundredths: u16) {
   for amount in [hundredths % 100, hundredths] {
-    usual = units.feet(amount)
+    usual = units.feet(Int(amount) * units.hundredth)
     written = if usual.starts_with("0.") { usual[1..] } else { usual[..] }
     for lead in [
       "", "about ", "(", "−", "24x", "24.5X", "24'x", "24′x", "24 x", "24×", "a@", "@@",

@@ -1,14 +1,14 @@
 import ./code { Kind }
 import ./fixtures { facts_with, house, wing }
 import ./plans { Fate, Structure }
-import ./units
+import ./units { ft }
 import ./writing { analysis }
 
 fn wing_of(depth: units.Extent) -> Facts { facts_with([house, Structure { ..wing, depth }]) }
 
 // The rear setback is argued, in words that cite no figure.
 fn argued(words: Str = "It is so.") -> Report {
-  facts = wing_of(1800)
+  facts = wing_of(ft(18))
   var writing = Writing()
   _ = writing.add(:condition(:rear))
   for paragraph in copy writing.paragraphs {
@@ -32,7 +32,7 @@ test "a variance needs its findings, and an old breach needs none" {
 test "a changed breach flags its findings and its condition, and reopens the report" {
   var report = argued()
   report.mark_final()
-  report.revise(wing_of(1700))
+  report.revise(wing_of(ft(17)))
   site = report.facts.site()
   flags = readiness.flagged(site, report.writing)
   expect flags.size == 4 and not report.is_final
@@ -49,9 +49,9 @@ test "a changed breach flags its findings and its condition, and reopens the rep
 
 test "findings are set aside with their breach, and come back with it" {
   var report = argued()
-  report.revise(wing_of(1300))
+  report.revise(wing_of(ft(13)))
   expect readiness.is_set_aside(report.facts.site(), :condition(:rear)) and can_be_final(report)
-  report.revise(wing_of(1800))
+  report.revise(wing_of(ft(18)))
   expect report == argued()
 }
 
@@ -117,15 +117,15 @@ test "any change of kind flags what cites that structure and nothing else, whoev
 test "an earlier paragraph that's flagged already still notices a change of status" {
   var writing = Writing()
   id = writing.add(analysis)
-  writing.write(id, "@house.left and @wing.depth", wing_of(1800).site())
-  var report = without_statuses(Report(Details {}, wing_of(1700), writing))
+  writing.write(id, "@house.left and @wing.depth", wing_of(ft(18)).site())
+  var report = without_statuses(Report(Details {}, wing_of(ft(17)), writing))
   report.revise(facts_with([Structure { ..house, fate: :removed }, wing]))
   expect readiness.flagged(report.facts.site(), report.writing).map(it => it.id) == [id]
 }
 
 test "a case that says it's final, and has an attached shed, opens as a draft" {
-  (left, is_final) = each((3600, false), (3601, true))
-  shed = Structure { ..wing, kind: :accessory, left, front: 5000, width: 500 }
+  (left, is_final) = each((ft(36), false), (ft(36.01), true))
+  shed = Structure { ..wing, kind: :accessory, left, front: ft(50), width: ft(5) }
   saved = SavedCase {
     details: Details {},
     facts: facts_with([house, shed]),

@@ -43,8 +43,8 @@ expect read_cabinet(stored()).unread == [earlier] and read_cabinet(stored()).ope
 
 test "a damaged case's text is kept as it was, and the same case stays open" {
   (part, damaged) = each(
-    (`"width":4500`, `"width":"wide"`),
-    (`"width":4500`, `"width":wide`),
+    (`"width":13500`, `"width":"wide"`),
+    (`"width":13500`, `"width":wide`),
     (`"handle":"lofts"`, `"handle":"rear"`),
     (`"3 Tannery Row"`, `"3 Tannery Row`),
   )
@@ -69,7 +69,7 @@ test "a copy that was cut short keeps the cases before the cut" {
 }
 
 test "a copy that was laid out by hand keeps its good cases" {
-  opened = read_cabinet(json.pretty(stored()).replace("4500", each("wide", `"wide"`)))
+  opened = read_cabinet(json.pretty(stored()).replace("13500", each("wide", `"wide"`)))
   expect opened.reports.size == 2 and opened.unread.size == 2 and opened.open == 1
 }
 

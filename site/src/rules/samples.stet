@@ -6,29 +6,30 @@ import ./facts { Facts, PlanSet }
 import ./paragraph { Place }
 import ./plans { Fate, Lot, Plans, Structure }
 import ./report { Details, Report }
+import ./units { ft }
 import ./writing { Writing, analysis, existing_breaches, recommendation }
 
 pub const districts: List<District> = [
   District {
     name: "R-1 Village",
-    principal: Limits { front: 20_00, side: 8_00, rear: 25_00, height: 30_00 },
-    accessory: Limits { front: 40_00, side: 3_00, rear: 5_00, height: 15_00 },
-    porch: Limits { front: 14_00, side: 5_00, rear: 15_00, height: 12_00 },
+    principal: Limits { front: ft(20), side: ft(8), rear: ft(25), height: ft(30) },
+    accessory: Limits { front: ft(40), side: ft(3), rear: ft(5), height: ft(15) },
+    porch: Limits { front: ft(14), side: ft(5), rear: ft(15), height: ft(12) },
     coverage: 30_00,
     counts_porches: false,
   },
   District {
     name: "R-2 Orchard",
-    principal: Limits { front: 30_00, side: 12_00, rear: 35_00, height: 32_00 },
-    accessory: Limits { front: 50_00, side: 10_00, rear: 20_00, height: 25_00 },
-    porch: Limits { front: 22_00, side: 10_00, rear: 25_00, height: 14_00 },
+    principal: Limits { front: ft(30), side: ft(12), rear: ft(35), height: ft(32) },
+    accessory: Limits { front: ft(50), side: ft(10), rear: ft(20), height: ft(25) },
+    porch: Limits { front: ft(22), side: ft(10), rear: ft(25), height: ft(14) },
     coverage: 22_00,
   },
   District {
     name: "M-1 Millrace",
-    principal: Limits { front: 5_00, side: 4_00, rear: 15_00, height: 40_00 },
-    accessory: Limits { front: 20_00, side: 2_00, rear: 3_00, height: 18_00 },
-    porch: Limits { front: 2_00, side: 2_00, rear: 10_00, height: 14_00 },
+    principal: Limits { front: ft(5), side: ft(4), rear: ft(15), height: ft(40) },
+    accessory: Limits { front: ft(20), side: ft(2), rear: ft(3), height: ft(18) },
+    porch: Limits { front: ft(2), side: ft(2), rear: ft(10), height: ft(14) },
     coverage: 55_00,
   },
 ]
@@ -39,24 +40,24 @@ pub fn in_cabinet() -> Cabinet { Cabinet { reports: all().map(it => it.saved()),
 
 // The plans shrink until a breach goes away, and then trade their last one for another.
 pub fn quince_lane() -> Report {
-  lot = Lot { width: 64_00, depth: 110_00 }
+  lot = Lot { width: ft(64), depth: ft(110) }
   standing: List<Structure> = [
-    structure("House", :kept, (5_50, 22_00), (30_00, 38_00, 27_00)),
-    structure("Garage", :kept, (42_00, 44_00), (13_00, 22_00, 13_00), kind: :accessory),
-    structure("Shed", :removed, (52_00, 74_00), (10_00, 8_00, 9_00), kind: :accessory),
+    structure("House", :kept, (ft(5.5), ft(22)), (ft(30), ft(38), ft(27))),
+    structure("Garage", :kept, (ft(42), ft(44)), (ft(13), ft(22), ft(13)), kind: :accessory),
+    structure("Shed", :removed, (ft(52), ft(74)), (ft(10), ft(8), ft(9)), kind: :accessory),
   ]
-  addition = structure("Addition", :added, (11_00, 60_00), (24_00, 31_50, 16_00))
+  addition = structure("Addition", :added, (ft(11), ft(60)), (ft(24), ft(31.5), ft(16)))
   sets: List<PlanSet> = [
     plan_set("As first filed", lot, standing + [addition]),
     plan_set(
       "Addition shortened after the neighbors' meeting",
       lot,
-      standing + [Structure { ..addition, depth: 27_00 }],
+      standing + [Structure { ..addition, depth: ft(27) }],
     ),
     plan_set(
       "Addition pulled out of the rear yard and built upward",
       lot,
-      standing + [Structure { ..addition, depth: 22_00, height: 32_50 }],
+      standing + [Structure { ..addition, depth: ft(22), height: ft(32.5) }],
     ),
   ]
   details = Details {
@@ -125,10 +126,10 @@ const quince_words: List<(Place, Text)> = [
 
 // Both breaches are so small that ordinary rounding would hide them.
 pub fn tannery_row() -> Report {
-  filed = plan_set("As first filed", Lot { width: 45_00, depth: 80_00 }, [
-    structure("Workshop", :kept, (4_00, 2_00), (36_00, 40_00, 24_00)),
-    structure("Lofts", :added, (4_00, 20_00), (36_00, 22_00, 40_25)),
-    structure("Stair hall", :added, (4_00, 42_00), (23_48, 23_00, 36_00)),
+  filed = plan_set("As first filed", Lot { width: ft(45), depth: ft(80) }, [
+    structure("Workshop", :kept, (ft(4), ft(2)), (ft(36), ft(40), ft(24))),
+    structure("Lofts", :added, (ft(4), ft(20)), (ft(36), ft(22), ft(40.25))),
+    structure("Stair hall", :added, (ft(4), ft(42)), (ft(23.48), ft(23), ft(36))),
   ])
   details = Details {
     number: "V-27-005",
@@ -149,18 +150,18 @@ pub fn tannery_row() -> Report {
 
 // Rebuilding in place needs no variance, until the new roof is higher than the old one.
 pub fn orchard_road() -> Report {
-  lot = Lot { width: 120_00, depth: 130_00 }
+  lot = Lot { width: ft(120), depth: ft(130) }
   standing: List<Structure> = [
-    structure("Farmhouse", :kept, (22_00, 24_00), (42_00, 34_00, 29_00)),
-    structure("Barn", :removed, (88_00, 74_00), (26_00, 40_00, 20_00), kind: :accessory),
+    structure("Farmhouse", :kept, (ft(22), ft(24)), (ft(42), ft(34), ft(29))),
+    structure("Barn", :removed, (ft(88), ft(74)), (ft(26), ft(40), ft(20)), kind: :accessory),
   ]
-  studio = structure("Studio", :added, (88_00, 88_00), (26_00, 26_00, 20_00), kind: :accessory)
+  studio = structure("Studio", :added, (ft(88), ft(88)), (ft(26), ft(26), ft(20)), kind: :accessory)
   sets: List<PlanSet> = [
     plan_set("As first filed", lot, standing + [studio]),
     plan_set(
       "Studio roof raised for a north light",
       lot,
-      standing + [Structure { ..studio, height: 24_00 }],
+      standing + [Structure { ..studio, height: ft(24) }],
     ),
   ]
   details = Details {

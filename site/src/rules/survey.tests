@@ -1,7 +1,7 @@
 import ./facts { PlanSet }
 import ./fixtures { facts_with, house, site_with, wing }
 import ./plans { Fate }
-import ./units
+import ./units { ft }
 
 // Each set has the wing, and the house if it's given. The last is in force.
 fn filed(houses: [Structure?]) -> Facts {
@@ -16,11 +16,11 @@ fn wide(width: units.Extent, fate: Fate = :kept) -> Structure { Structure { ..ho
 
 test "the kind and each of the five measurements count, whether the structure is staying or going" {
   moved = each(
-    Structure { ..house, left: 601 },
-    Structure { ..house, front: 2199 },
-    Structure { ..house, width: 3001 },
-    Structure { ..house, depth: 3999 },
-    Structure { ..house, height: 2601 },
+    Structure { ..house, left: ft(6.01) },
+    Structure { ..house, front: ft(21.99) },
+    Structure { ..house, width: ft(30.01) },
+    Structure { ..house, depth: ft(39.99) },
+    Structure { ..house, height: ft(26.01) },
     Structure { ..house, kind: :porch },
   )
   entered = Structure { ..moved, fate: each(:kept, :removed) }
@@ -29,25 +29,29 @@ test "the kind and each of the five measurements count, whether the structure is
 }
 
 test "the survey is in the first plans where the structure stands today" {
-  expect departures(filed([none, wide(100, fate: :added), wide(200), wide(200)])) == []
-  expect departures(filed([wide(100, fate: :removed), none, wide(200), wide(200)])).size == 1
-  expect departures(filed([house, wide(100, fate: :added)])) == []
+  expect departures(filed([none, wide(ft(1), fate: :added), wide(ft(2)), wide(ft(2))])) == []
+  expect departures(filed([wide(ft(1), fate: :removed), none, wide(ft(2)), wide(ft(2))])).size == 1
+  expect departures(filed([house, wide(ft(1), fate: :added)])) == []
   expect departures(filed([house, Structure { ..house, name: "Cottage", fate: :removed }])) == []
 }
 
 test "an edit of the survey carries into the later sets that agreed with it, and no other edit does" {
-  (going, other, new) = (wide(100, fate: :removed), wide(200), wide(100, fate: :added))
-  var facts = Facts { ..filed([new, wide(100), going, other, new, none, wide(100)]), in_force: 1 }
-  enter(edit facts, 1, Structure { ..wide(300), name: "Cottage" })
+  (going, other, new) = (wide(ft(1), fate: :removed), wide(ft(2)), wide(ft(1), fate: :added))
+  var facts = Facts {
+    ..filed([new, wide(ft(1)), going, other, new, none, wide(ft(1))]),
+    in_force: 1,
+  }
+
+  enter(edit facts, 1, Structure { ..wide(ft(3)), name: "Cottage" })
   expect facts.plan_sets
     == filed([
       new,
-      Structure { ..wide(300), name: "Cottage" },
-      wide(300, fate: :removed),
+      Structure { ..wide(ft(3)), name: "Cottage" },
+      wide(ft(3), fate: :removed),
       other,
       new,
       none,
-      wide(300),
+      wide(ft(3)),
     ]).plan_sets
 
   facts = Facts { ..filed([house, house, house]), in_force: 1 }
@@ -56,28 +60,31 @@ test "an edit of the survey carries into the later sets that agreed with it, and
 }
 
 test "a corrected survey is in every set where the structure stands today, earlier or later" {
-  new = wide(100, fate: :added)
+  new = wide(ft(1), fate: :added)
   var facts = Facts {
-    ..filed([new, wide(100), wide(300), none, wide(200, fate: :removed)]),
+    ..filed([new, wide(ft(1)), wide(ft(3)), none, wide(ft(2), fate: :removed)]),
     in_force: 2,
   }
 
   correct(edit facts, departures(facts)[0].entered)
   expect facts.plan_sets
-    == filed([new, wide(300), wide(300), none, wide(300, fate: :removed)]).plan_sets
+    == filed([new, wide(ft(3)), wide(ft(3)), none, wide(ft(3), fate: :removed)]).plan_sets
 }
 
 test "proposed work keeps the old structure only if the new one holds all of it, and is of its kind" {
   (entered, fate) = each(
-    (Structure { ..house, height: 2601 }, Fate.kept),
-    (Structure { ..house, left: 599, width: 3001, front: 2199, depth: 4001 }, Fate.kept),
-    (Structure { ..house, width: 4000, height: 2599 }, Fate.removed),
-    (Structure { ..house, left: 601, width: 4000 }, Fate.removed),
-    (Structure { ..house, left: 599 }, Fate.removed),
-    (Structure { ..house, front: 2201, depth: 5000 }, Fate.removed),
-    (Structure { ..house, depth: 3999 }, Fate.removed),
+    (Structure { ..house, height: ft(26.01) }, Fate.kept),
+    (
+      Structure { ..house, left: ft(5.99), width: ft(30.01), front: ft(21.99), depth: ft(40.01) },
+      Fate.kept,
+    ),
+    (Structure { ..house, width: ft(40), height: ft(25.99) }, Fate.removed),
+    (Structure { ..house, left: ft(6.01), width: ft(40) }, Fate.removed),
+    (Structure { ..house, left: ft(5.99) }, Fate.removed),
+    (Structure { ..house, front: ft(22.01), depth: ft(50) }, Fate.removed),
+    (Structure { ..house, depth: ft(39.99) }, Fate.removed),
     (Structure { ..house, kind: :accessory }, Fate.removed),
-    (Structure { ..house, kind: :porch, height: 2601 }, Fate.removed),
+    (Structure { ..house, kind: :porch, height: ft(26.01) }, Fate.removed),
   )
   var facts = filed([house, entered])
   propose(edit facts, departures(facts)[0])
@@ -88,7 +95,7 @@ test "proposed work keeps the old structure only if the new one holds all of it,
 
 test "a structure can be altered twice, and each alteration has a handle of its own" {
   var facts = filed([house, house])
-  for width in [3100, 3200] {
+  for width in [ft(31), ft(32)] {
     enter(edit facts, 1, wide(width))
     propose(edit facts, departures(facts)[0])
   }

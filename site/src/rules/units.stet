@@ -1,14 +1,26 @@
 // Every measurement is a whole number of small units, so no verdict rests on a rounded figure.
-// Lengths are in hundredths of a foot, areas in the squares of those, and shares in hundredths of a
-// percent.
+// Lengths are in 300ths of a foot, so that a hundredth and an inch are both whole. Areas are in the
+// squares of those, and shares in hundredths of a percent.
+pub const foot = 300
+pub const inch = foot / 12
+pub const hundredth = foot / 100
 
-// This is 10,000 feet, which keeps an area times a share well within an Int.
-pub const longest = 1_000_000
+// This keeps an area times a share well within an Int.
+pub const longest = 10_000 * foot
 pub const whole_share = 10_000
 
 pub type Distance = Int where 0 <= it <= longest
 pub type Extent = Int where 1 <= it <= longest
 pub type Share = Int where 0 <= it <= whole_share
+
+// Lengths were saved in hundredths of a foot, before they could have inches.
+pub type DistanceV1 = Int where 0 <= it <= 1_000_000
+pub type ExtentV1 = Int where 1 <= it <= 1_000_000
+
+pub type Feet = Decimal(2)
+
+// Gives a length that's written in the source, as in `ft(31.5)`.
+pub fn ft(amount: Feet) -> Int { amount.units * hundredth }
 
 // The share is rounded up. A limit is a whole number of the same units, so the rounded share is
 // over a limit exactly when the true one is.
@@ -20,66 +32,88 @@ pub fn share_of(part: Int, whole: Int) -> Int {
   (part * whole_share).ceil_div(whole)
 }
 
-// Returns the count of hundredths that a reader takes from a text such as "−1,204.5 ft".
+// Returns the count of thousandths that a reader takes from a text such as "−1,204.5 ft".
 pub spec fn amount_in(text: [u8], unit: [u8]) -> Int? {
   signed = try text.strip_suffix(unit)
-  digits = signed.strip_prefix("−") else return hundredths_in(signed)
-  -(try hundredths_in(digits))
+  digits = signed.strip_prefix("−") else return thousandths_in(signed)
+  -(try thousandths_in(digits))
 }
 
-spec fn hundredths_in(digits: [u8]) -> Int? {
+spec fn thousandths_in(digits: [u8]) -> Int? {
   (before, after) = digits.cut('.')
   whole = try parsed_int(before.filter(c => c != ','))
-  decimals = after else return 100 * whole
+  decimals = after else return 1000 * whole
   match decimals.size {
-    1 => 100 * whole + 10 * (try parsed_int(decimals))
-    2 => 100 * whole + (try parsed_int(decimals))
+    1 => 1000 * whole + 100 * (try parsed_int(decimals))
+    2 => 1000 * whole + 10 * (try parsed_int(decimals))
+    3 => 1000 * whole + (try parsed_int(decimals))
     else => none
   }
 }
 
-// Writes a count of hundredths in full, as in "1,204.5".
-pub fn number(hundredths: Int) -> Text {
-  claim amount_in(result, "") == hundredths
+// Writes a count of thousandths in full, as in "1,204.5".
+fn in_full(thousandths: Int) -> Text {
+  claim amount_in(result, "") == thousandths
 
-  if hundredths < 0 { "−{unsigned(-hundredths)}" } else { unsigned(hundredths) }
+  if thousandths < 0 { "−{unsigned(-thousandths)}" } else { unsigned(thousandths) }
 }
 
-fn unsigned(hundredths: Int) -> Text {
-  require hundredths >= 0
-  claim hundredths_in(result) == hundredths and not result.starts_with("−")
+fn unsigned(thousandths: Int) -> Text {
+  require thousandths >= 0
+  claim thousandths_in(result) == thousandths and not result.starts_with("−")
 
-  whole = (hundredths / 100).with_commas()
-  rest = hundredths % 100
-  proof decimal_without_commas(hundredths / 100)
+  whole = (thousandths / 1000).with_commas()
+  rest = thousandths % 1000
+  proof decimal_without_commas(thousandths / 1000)
   if rest == 0 { return whole }
-  if rest % 10 == 0 { "{whole}.{rest / 10}" } else { "{whole}.{rest.zero_pad(2)}" }
+  if rest % 100 == 0 { return "{whole}.{rest / 100}" }
+  if rest % 10 == 0 { "{whole}.{(rest / 10).zero_pad(2)}" } else { "{whole}.{rest.zero_pad(3)}" }
+}
+
+pub fn number(hundredths: Int) -> Text {
+  claim amount_in(result, "") == 10 * hundredths
+
+  in_full(10 * hundredths)
+}
+
+// The text has the length to the nearest thousandth of a foot, which is 0.3 of a length's unit. So
+// it's exact for a whole number of hundredths, and no text stands for two lengths.
+pub spec fn reads_as_length(text: [u8], length: Int) -> Bool {
+  amount_in(text, " ft") is some(shown) and -1 <= 3 * shown - 10 * length <= 1
 }
 
 pub fn feet(length: Int) -> Text {
-  claim amount_in(result, " ft") == length
+  claim reads_as_length(result, length)
 
-  "{number(length)} ft"
+  "{in_full((10 * length + 1).floor_div(3))} ft"
 }
 
 pub fn percent(share: Int) -> Text {
-  claim amount_in(result, "%") == share
+  claim amount_in(result, "%") == 10 * share
 
   "{number(share)}%"
 }
 
-// What's built is rounded up and land is rounded down, so a reader who divides one by the other
-// never gets less than the true coverage.
+// What's built is rounded up to a hundredth and land is rounded down, so a reader who divides one
+// by the other never gets less than the true coverage.
 pub fn built_area(area: Int) -> Text {
-  claim amount_in(result, " sq ft") is some(shown) and area <= 100 * shown < area + 100
+  claim amount_in(result, " sq ft") is some(shown) and area <= 90 * shown < area + 900
 
-  "{number(area.ceil_div(100))} sq ft"
+  "{number(area.ceil_div(foot * hundredth))} sq ft"
 }
 
 pub fn land_area(area: Int) -> Text {
-  claim amount_in(result, " sq ft") is some(shown) and area - 100 < 100 * shown <= area
+  claim amount_in(result, " sq ft") is some(shown) and area - 900 < 90 * shown <= area
 
-  "{number(area.floor_div(100))} sq ft"
+  "{number(area.floor_div(foot * hundredth))} sq ft"
+}
+
+// A length that falls short of another, by however little, is printed as less than it.
+pub proof fn printed_lengths_hide_no_shortfall(length: Int, limit: Int) {
+  claim amount_in(feet(length), " ft") is some(shown)
+    and amount_in(feet(limit), " ft") is some(shown_limit)
+    and (shown < shown_limit) == (length < limit)
+    and (shown > 0) == (length > 0)
 }
 
 // If the buildings cover too much, so do the areas as they're printed.

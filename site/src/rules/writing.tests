@@ -4,13 +4,21 @@ import ./plans { Fate, Structure }
 import ./readiness
 import ./tabulation
 import ./tiny_lot { Shape, mixed_or_alike, site_of }
+import ./units { ft }
 import ./wording
 
 // This is 3 feet from the rear line, so it's nearer than any new work.
-const shed = Structure { ..house, handle: "shed", left: 4000, front: 8900, width: 1000, depth: 800 }
+const shed = Structure {
+  ..house,
+  handle: "shed",
+  left: ft(40),
+  front: ft(89),
+  width: ft(10),
+  depth: ft(8),
+}
 
 // This is wholly in the rear yard.
-const studio = Structure { ..wing, handle: "studio", front: 8000, depth: 1000 }
+const studio = Structure { ..wing, handle: "studio", front: ft(80), depth: ft(10) }
 
 fn is_flagged_by(before: Site, after: Site, standard: Standard) -> Bool {
   var writing = Writing()
@@ -19,27 +27,27 @@ fn is_flagged_by(before: Site, after: Site, standard: Standard) -> Bool {
 }
 
 test "a survey that brings the line nearer flags the findings, though an old wall is nearer still" {
-  var resurveyed = site_with([Structure { ..shed, front: 8700 }, studio])
-  resurveyed.plans.lot.depth = 9800
+  var resurveyed = site_with([Structure { ..shed, front: ft(87) }, studio])
+  resurveyed.plans.lot.depth = ft(98)
   expect is_flagged_by(site_with([shed, studio]), resurveyed, :rear)
 }
 
 test "a turret on the new work flags the height findings, though an old roof is higher still" {
   standing: List<Structure> = [
-    Structure { ..house, height: 4000 },
-    Structure { ..wing, height: 3100 },
+    Structure { ..house, height: ft(40) },
+    Structure { ..wing, height: ft(31) },
   ]
-  turret = Structure { ..wing, handle: "turret", width: 500, depth: 500, height: 3900 }
+  turret = Structure { ..wing, handle: "turret", width: ft(5), depth: ft(5), height: ft(39) }
   expect is_flagged_by(site_with(standing), site_with(standing + [turret]), :height)
 }
 
 test "another story on new work in a yard flags that yard's findings" {
-  story = Structure { ..wing, handle: "story", height: 2800 }
+  story = Structure { ..wing, handle: "story", height: ft(28) }
   expect is_flagged_by(site_with([house, wing]), site_with([house, wing, story]), :rear)
 }
 
 test "a change that leaves the breach as it was flags nothing" {
-  porch = Structure { ..wing, handle: "porch", front: 1000, depth: 1200 }
+  porch = Structure { ..wing, handle: "porch", front: ft(10), depth: ft(12) }
   revised: List<Structure> = each(
     [wing, studio, shed],
     [house, Structure { ..wing, name: "Bedroom" }, studio, shed],
@@ -53,7 +61,7 @@ test "a story on what turns out to be standing already isn't the work that was a
   revised: List<Structure> = [
     shed,
     Structure { ..wing, fate: :kept },
-    Structure { ..wing, handle: "story", height: 2800 },
+    Structure { ..wing, handle: "story", height: ft(28) },
   ]
   expect is_flagged_by(site_with([shed, wing]), site_with(revised), :rear)
 }
