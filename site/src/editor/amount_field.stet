@@ -1,54 +1,86 @@
 import widgets/toasts
 import ../navigation
+import ../rules/entry
 import ../rules/units
 
-type Amount = Decimal(2)
+// An arrow key moves an amount by `step`. A phone's decimal pad has no marks or letters.
+pub table Unit | symbol: Str | most: Int         | step: Int  | keyboard: Str {
+  feet         | "ft"        | units.longest     | units.foot | "text"
+  percent      | "%"         | units.whole_share | 100        | "decimal"
+}
 
-fn plain(hundredths: Int) -> Text { units.number(hundredths).replace(",", "") }
+fn Unit.read(self, typed: Str) -> Int? {
+  if self == :feet { entry.read_length(typed) } else { entry.read_number(typed) }
+}
 
-// A field for a length or a share. An entry finer than a hundredth is refused, and never rounded.
-// `owner` tells a screen reader whose measurement it is.
+fn Unit.write(self, amount: Int) -> Text {
+  if self == :feet { entry.write_length(amount) } else { entry.write_number(amount) }
+}
+
+fn Unit.advice(self, least: Int) -> Text {
+  number = "a number from {@write(least)} to {@write(@most)}, with at most two decimals"
+  if self == :feet { "{number}, or feet and whole inches, such as 18'-6\"" } else { number }
+}
+
+// A field for a length or a share. An entry that's too fine is refused, and never rounded. `owner`
+// tells a screen reader whose measurement it is.
 pub view AmountField(
   owner: Str,
   label: Str,
   amount: Int,
   on.set: Int,
   least: Int = 0,
-  most: Int = units.longest / units.hundredth,
-  unit: Str = "ft",
-  hundredth: Int = units.hundredth,
+  unit: Unit = :feet,
 ) {
-  fn set(typed: Str) {
-    if Amount.read(typed.trim()) is some(entry) and least <= entry.units <= most {
-      return on.set(entry.units * hundredth)
-    }
+  // An arrow key may leave the amount as it was, and the field would then keep what was typed.
+  var draft: Text? = none
+  live shown = unit.write(amount)
 
-    range = "from {plain(least)} to {plain(most)}"
+  task drop_draft {
+    restart on amount
+
+    @draft = none
+  }
+
+  fn refuse() {
     toasts.show(
-      "{owner} {label.lower_ascii()} wasn't changed. Enter a number {range}, with at most two decimals.",
+      "{owner} {label.lower_ascii()} wasn't changed. Enter {unit.advice(least)}.",
       kind: :error,
     )
   }
 
+  fn set(typed: Str) {
+    @draft = none
+    entered = unit.read(typed) else return refuse()
+    if least <= entered <= unit.most { on.set(entered) } else { refuse() }
+  }
+
   fn nudge(typed: Str, step: Int) {
-    from = (Amount.read(typed.trim())?.units else amount / hundredth).clamp(least, most)
-    if least <= from + step <= most { on.set((from + step) * hundredth) }
+    @draft = none
+    is_untouched = typed.is_blank() or typed == @shown
+    from = if is_untouched { amount } else { unit.read(typed) else return refuse() }
+    if least - step <= from <= unit.most - step { return on.set(from + step) }
+    if from < least or from > unit.most { refuse() }
   }
 
   <label>
     {label}
     <span class="input">
       <input
-        inputmode="decimal"
+        inputmode={unit.keyboard}
         autocomplete="off"
+        autocorrect="off"
+        autocapitalize="off"
+        spellcheck="false"
         aria-label="{owner} {label.lower_ascii()}"
-        value={plain(amount / hundredth)}
+        value={@draft else @shown}
         on.focus={navigation.reveal_drawing()}
+        on.input={@draft = value}
         on.change={set(value)}
-        on.keydown.up.prevent={nudge(value, 100)}
-        on.keydown.down.prevent={nudge(value, -100)}
+        on.keydown.up.prevent={nudge(value, unit.step)}
+        on.keydown.down.prevent={nudge(value, -unit.step)}
       />
-      <span class="muted">{unit}</span>
+      if not @shown.has('\'') { <span class="muted">{unit.symbol}</span> }
     </span>
   </label>
 }

@@ -3,7 +3,6 @@ import icons { Icon }
 import ../desk
 import ../once_button { OnceButton }
 import ../rules/code { District, Kind, Limits }
-import ../rules/units
 import ./amount_field { AmountField }
 
 pub view CodePanel() {
@@ -71,9 +70,7 @@ view DistrictCard(at: Size, district: District) {
       <AmountField
         owner={@name}
         label="Max coverage"
-        unit="%"
-        most={units.whole_share}
-        hundredth={1}
+        unit={:percent}
         amount={district.coverage}
         on.set={change(it => it.coverage = value)}
       />

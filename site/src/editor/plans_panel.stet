@@ -5,6 +5,7 @@ import ../rules/code { Kind }
 import ../rules/envelope { measure }
 import ../rules/plans { Fate, Structure }
 import ../rules/survey
+import ../rules/units { hundredth }
 import ./amount_field { AmountField }
 import ./attached_flag { AttachedFlag }
 import ./plan_sets { PlansNote }
@@ -20,19 +21,20 @@ pub view PlansPanel() {
       <AmountField
         owner="Lot"
         label="Width"
-        least={1}
+        least={hundredth}
         amount={lot.width}
         on.set={desk.revise(it => it.plans().lot.width = value)}
       />
       <AmountField
         owner="Lot"
         label="Depth"
-        least={1}
+        least={hundredth}
         amount={lot.depth}
         on.set={desk.revise(it => it.plans().lot.depth = value)}
       />
       <p class="hint">
-        "Left and right are as seen from the street. Enter applies a figure, and ↑ ↓ move it by a foot."
+        "Left and right are as seen from the street. Type a length as 18.5 or 18'-6\". "
+        "Enter applies it, and ↑ ↓ move it by a foot."
       </p>
     </div>
   </section>
@@ -102,21 +104,21 @@ view StructureCard(at: Int, structure: Structure) {
       <AmountField
         owner={@name}
         label="Width"
-        least={1}
+        least={hundredth}
         amount={structure.width}
         on.set={change(it => it.width = value)}
       />
       <AmountField
         owner={@name}
         label="Depth"
-        least={1}
+        least={hundredth}
         amount={structure.depth}
         on.set={change(it => it.depth = value)}
       />
       <AmountField
         owner={@name}
         label="Height"
-        least={1}
+        least={hundredth}
         amount={structure.height}
         on.set={change(it => it.height = value)}
       />
