@@ -80,7 +80,13 @@ view Clause(number: Str, matter: Matter, site: Site, now: Figures) {
       }
       :compliance_table => {
         <p>
-          <b class="lead">"Compliance table."</b>" Lengths are exact, and coverage is rounded up."
+          <b class="lead">"Compliance table."</b>
+          if site.has_uneven_inches() {
+            " Lengths are judged exactly, and shown to the nearest thousandth of a foot."
+            " Coverage is rounded up."
+          } else {
+            " Lengths are exact, and coverage is rounded up."
+          }
         </p>
         <div class="exhibit"><ComplianceTable site={site}/></div>
       }

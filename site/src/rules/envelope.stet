@@ -2,6 +2,7 @@
 import ./code { District, Kind, Standard }
 import ./ground { Rect, Spot, covers }
 import ./plans { Lot, Plans, Structure }
+import ./units
 
 // Everything that a verdict depends on.
 pub data Site { plans: Plans, district: District }
@@ -21,6 +22,14 @@ pub fn Site.standards(self) -> List<Standard> {
   claim every standard: Standard { result.has(standard) == @is_held_to(standard) }
 
   Standard.all.filter(it => @is_held_to(it))
+}
+
+// Some length, such as 18'7", has no end in decimal feet.
+pub fn Site.has_uneven_inches(self) -> Bool {
+  lengths: List<Int> = [Int(@plans.lot.width), Int(@plans.lot.depth)]
+  limits = @standards().filter(it => it != :coverage).map(it => @district.limit(it))
+  built = @plans.structures.flat_map(it => [Int(it.left), it.front, it.width, it.depth, it.height])
+  (lengths + limits + built).any(it => it % units.hundredth != 0)
 }
 
 // A standard is judged as if the structures that count toward it were alone on the lot.
