@@ -150,7 +150,7 @@ pub fn Standard.miss(self, figure: Int, limit: Int) -> Int {
 pub spec fn Standard.reads_as(self, text: [u8], figure: Int?) -> Bool {
   amount = figure else return text == "none"
   if self == :coverage { return units.amount_in(text, "%") == 10 * amount }
-  units.reads_as_length(text, amount)
+  units.length_in(text) == amount
 }
 
 // The text, the table and the drawing all write a standard's figures with this.

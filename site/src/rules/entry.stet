@@ -51,3 +51,45 @@ pub fn write_length(length: Int) -> Text {
 
   units.feet(length).trim_suffix(" ft").replace(",", "")
 }
+
+// Once its marks are straight, a length is worth the same however it's written. Twelve inches or
+// more are refused after feet.
+pub proof fn inches_are_twelfths(feet: u16, inches: u16) {
+  spec length = if inches < 12 { some(300 * Int(feet) + 25 * Int(inches)) } else { none }
+  claim read_marked("{feet}'{inches}\"") == length
+  claim read_marked("{feet}'-{inches}\"") == length
+  claim read_marked("{feet}' {inches}\"") == length
+  claim read_marked("{feet}'{inches}") == length
+
+  digits_are_read(feet)
+  digits_are_read(inches)
+  prove "{feet}'{inches}\"".cut('\'') == ("{feet}", some("{inches}\""))
+  prove "{feet}'-{inches}\"".cut('\'') == ("{feet}", some("-{inches}\""))
+  prove "{feet}' {inches}\"".cut('\'') == ("{feet}", some(" {inches}\""))
+  prove "{feet}'{inches}".cut('\'') == ("{feet}", some("{inches}"))
+  prove "{inches}\"".trim() == "{inches}\""
+  prove "-{inches}\"".trim() == "-{inches}\""
+  prove " {inches}\"".trim() == "{inches}\""
+  prove "{inches}\"".trim_prefix("-").trim_suffix("\"") == "{inches}"
+  prove "-{inches}\"".trim_prefix("-").trim_suffix("\"") == "{inches}"
+  prove "{inches}".trim_prefix("-").trim_suffix("\"") == "{inches}"
+}
+
+proof fn digits_are_read(count: u16) {
+  claim "{count}".trim() == "{count}"
+  claim read_whole("{count}", foot) == 300 * Int(count)
+  claim read_whole("{count}", inch) == 25 * Int(count)
+}
+
+pub proof fn inches_alone_are_twelfths(inches: u32) {
+  claim read_marked("{inches}\"") == 25 * Int(inches)
+}
+
+pub proof fn a_foot_mark_changes_nothing(number: Str) {
+  require number.size < Size.max_items()
+  require every c in number.bytes { c is '0'..='9' | '.' }
+  claim read_marked("{number}'") == read_number(number)?.checked_mul(3)
+
+  prove "{number}'".cut('\'') == (number, some(""))
+  prove number.trim() == number
+}

@@ -43,49 +43,57 @@ spec fn thousandths_in(digits: [u8]) -> Int? {
   (before, after) = digits.cut('.')
   whole = try parsed_int(before.filter(c => c != ','))
   decimals = after else return 1000 * whole
-  match decimals.size {
-    1 => 1000 * whole + 100 * (try parsed_int(decimals))
-    2 => 1000 * whole + 10 * (try parsed_int(decimals))
-    3 => 1000 * whole + (try parsed_int(decimals))
+  1000 * whole + (try decimals_in(decimals))
+}
+
+spec fn decimals_in(digits: [u8]) -> Int? {
+  match digits.size {
+    1 => 100 * (try parsed_int(digits))
+    2 => 10 * (try parsed_int(digits))
+    3 => parsed_int(digits)
     else => none
   }
 }
 
-// Writes a count of thousandths in full, as in "1,204.5".
-fn in_full(thousandths: Int) -> Text {
-  claim amount_in(result, "") == thousandths
-
-  if thousandths < 0 { "−{unsigned(-thousandths)}" } else { unsigned(thousandths) }
-}
-
-fn unsigned(thousandths: Int) -> Text {
-  require thousandths >= 0
-  claim thousandths_in(result) == thousandths and not result.starts_with("−")
-
-  whole = (thousandths / 1000).with_commas()
-  rest = thousandths % 1000
-  proof decimal_without_commas(thousandths / 1000)
-  if rest == 0 { return whole }
-  if rest % 100 == 0 { return "{whole}.{rest / 100}" }
-  if rest % 10 == 0 { "{whole}.{(rest / 10).zero_pad(2)}" } else { "{whole}.{rest.zero_pad(3)}" }
-}
-
+// Writes a count of hundredths in full, as in "1,204.5".
 pub fn number(hundredths: Int) -> Text {
   claim amount_in(result, "") == 10 * hundredths
 
-  in_full(10 * hundredths)
+  digits = unsigned((hundredths / 100).abs(), (hundredths % 100).abs() * 10)
+  if hundredths < 0 { "−{digits}" } else { digits }
 }
 
-// The text has the length to the nearest thousandth of a foot, which is 0.3 of a length's unit. So
-// it's exact for a whole number of hundredths, and no text stands for two lengths.
-pub spec fn reads_as_length(text: [u8], length: Int) -> Bool {
-  amount_in(text, " ft") is some(shown) and -1 <= 3 * shown - 10 * length <= 1
+fn unsigned(whole: Int, thousandths: Int) -> Text {
+  require whole >= 0 and 0 <= thousandths < 1000
+  claim thousandths_in(result) == 1000 * whole + thousandths and not result.starts_with("−")
+
+  proof decimal_without_commas(whole)
+  before = whole.with_commas()
+  if thousandths == 0 { before } else { "{before}.{after_point(thousandths)}" }
+}
+
+fn after_point(thousandths: Int) -> Text {
+  require 0 < thousandths < 1000
+  claim decimals_in(result) == thousandths
+
+  if thousandths % 100 == 0 { return "{thousandths / 100}" }
+  if thousandths % 10 == 0 { return (thousandths / 10).zero_pad(2) }
+  thousandths.zero_pad(3)
+}
+
+// Returns the length that the text gives to the nearest thousandth of a foot, which is 0.3 of a
+// length's unit. That's exact for a whole number of hundredths.
+pub spec fn length_in(text: [u8]) -> Int? {
+  shown = try amount_in(text, " ft")
+  length = (3 * shown + 1).floor_div(10)
+  if 3 * shown - 10 * length <= 1 { length } else { none }
 }
 
 pub fn feet(length: Int) -> Text {
-  claim reads_as_length(result, length)
+  claim length_in(result) == length
 
-  "{in_full((10 * length + 1).floor_div(3))} ft"
+  digits = unsigned((length / foot).abs(), ((length % foot).abs() * 10 + 1) / 3)
+  if length < 0 { "−{digits} ft" } else { "{digits} ft" }
 }
 
 pub fn percent(share: Int) -> Text {
