@@ -68,9 +68,6 @@ pub proof fn inches_are_twelfths(feet: u16, inches: u16) {
   prove "{feet}' {inches}\"".cut('\'') == ("{feet}", some(" {inches}\""))
   prove "{feet}'{inches}".cut('\'') == ("{feet}", some("{inches}"))
   prove "{inches}\"".trim() == "{inches}\""
-  prove "-{inches}\"".trim() == "-{inches}\""
-  prove " {inches}\"".trim() == "{inches}\""
-  prove "{inches}\"".trim_prefix("-").trim_suffix("\"") == "{inches}"
   prove "-{inches}\"".trim_prefix("-").trim_suffix("\"") == "{inches}"
   prove "{inches}".trim_prefix("-").trim_suffix("\"") == "{inches}"
 }
@@ -89,7 +86,4 @@ pub proof fn a_foot_mark_changes_nothing(number: Str) {
   require number.size < Size.max_items()
   require every c in number.bytes { c is '0'..='9' | '.' }
   claim read_marked("{number}'") == read_number(number)?.checked_mul(3)
-
-  prove "{number}'".cut('\'') == (number, some(""))
-  prove number.trim() == number
 }
