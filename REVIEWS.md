@@ -68,3 +68,61 @@ Each input starts from 14 Quince Lane as supplied, unless it says otherwise.
   findings are flagged, and those for coverage aren't, though they may argue from its place.
 - **Ctrl+Z inside a field is the browser's, and not the page's Undo.** After `25'3"` and Enter, or after ↑, it
   does nothing. After `25` and Enter, it puts 31.5 in the field while the report keeps 25 until she leaves it.
+
+## 2027-01-08, second review, at fb206b3
+
+The code is as it was for the review above, so its three bugs stand and aren't repeated here. I drove the
+released page in Chromium, and looked where that review didn't: the drawing as it's seen, real PDFs on Letter
+and A4, switching tabs in the middle of an entry, the hearing date, the `@` list, composed and right-to-left
+text, moving paragraphs by keyboard, full storage, a killed browser, the Back button, and a case file that's
+opened twice or resaved with a byte-order mark. 2,100 random actions gave no error, and the report was the
+same after each of 60 reloads among them. With 64 structures, 30 sets of plans and a 10 KB paragraph, a key
+takes about 0.3 s. I didn't try a real phone or another browser.
+
+Each input starts from 14 Quince Lane as supplied, unless it says otherwise.
+
+### Bugs, worst first
+
+**1. A look at another tab in the middle of an entry turns 25'3" into 21'1", and a variance disappears.**
+- Input: in Addition depth, type `25'` over the old figure. Switch to another browser tab, as she would to
+  read the inches off the plans, and switch back. The caret is still in the field. Type `3"` and press Enter.
+- Right: 25.25 ft, with the rear setback 0.25 ft short and needing its variance. Those are the keys of the
+  ticket's case 1, and the hint says "Enter applies it".
+- Seen: on her return the field has `25`, without its foot mark, so the entry becomes `253"`. The field then
+  shows `21'1"`, and the table has "28.917 ft | — | Complies". There's no message, so she has to notice the
+  figure herself.
+- The same happens with `25 ft ` and then `3 in`. With `25.` and then `25`, the depth is 2,525 ft.
+
+**2. A small structure's number hides the structure and all of its hatching.**
+- Input: a new case, zoned R-1 Village, with a lot 200 wide and 300 deep. Add a New Accessory shed, 8 wide,
+  10 deep and 9 high, 1 from the left and 200 from the front.
+- Right: the plan shows the shed, with the 2 ft that's in the side yard hatched. SPEC.md has a drawing "that
+  hatches anything crossing a setback", and clause 2.1 tells the board so.
+- Seen: the table has "2 ft short | Variance needed", but the plan has no shed and no hatching, only a white
+  circle with a 1 in it and the label "1 ft". The PDF is the same, and zooming in enlarges the circle too.
+- A second shed, 8 × 10 and 2 ft from the line, isn't the nearest and so has no label. Nothing on the plan
+  then shows that it's in breach.
+- It doesn't take a large lot. On 220 Orchard Road, a New Accessory shed of 6 × 6, 2 from the left and 100
+  from the front, is wholly in the side yard, and only its four corners show.
+
+### Gaps for the owner to decide
+
+- **Failed saves are announced only once.** With the browser's storage full, typing brings "Your changes
+  couldn't be saved on this device." After Dismiss, I typed for over a minute more with no other warning,
+  and a reload lost all of it.
+- **The recommendation isn't flagged when a variance grows.** Set Addition depth to 49, so that the rear
+  setback sought goes from 18.5 ft to 1 ft. The findings are flagged, but "Staff recommends that the board
+  grant relief from the rear setback and lot coverage standards" isn't, since it cites only their names.
+- **Arrow keys in plans A can erase a figure in plans B.** In plans B, set Garage height to 14, and leave its
+  survey flag unanswered. In plans A, press ↑ ↑ ↓ ↓ in Garage height, which ends at 13 as it began. Plans B
+  now has 13 too. Each step keeps README.md's rule for carrying a survey's edit forward.
+- **Two dimensions can share one line.** Add a New Porch, 12 wide, 8 deep and 3 high, 20 from the left and
+  91.5 from the front. The rear has "18.5 ft" and "10.5 ft" one above the other, both red and on the same
+  line, and nothing says which belongs to which wall.
+- **Changing a reference's structure from the list garbles it.** In `It is @addition.height high.`, erase
+  `addition`, type `gar` and press Enter. The report prints "It is 13 ft. height high.", which is the garage's
+  width, with no flag.
+- **A date that doesn't exist leaves another in its place.** Type 04/31/2027 as Hearing, and click Mark final.
+  A message says that the date is invalid, but the report goes final with April 3, 2027.
+- **Only looking at a case in a second tab ends Undo in the first.** Delete a case, and then pick another from
+  the menu in a second tab. Undo is disabled, so the deleted case can't be brought back.
