@@ -38,6 +38,20 @@ pub fn enter(tab: BrowserTab, field: Str, text: Str) {
   tab.press("enter")
 }
 
+// Types at the caret, where `tab.type` would replace the whole text.
+pub fn type_on(tab: BrowserTab, text: Str) {
+  for key in text.chars { tab.press(if key == ' ' { "space" } else { "{key}" }) }
+}
+
+// Goes to another browser tab and back. Chromium then sends a field these events, though it's still
+// the page's focused element. `tab.hide` alone sends none of them.
+pub fn look_away(tab: BrowserTab, field: Str) {
+  for event in ["change", "blur", "focusout"] { tab.fire_event(field, event) }
+  tab.hide()
+  tab.show()
+  for event in ["focus", "focusin"] { tab.fire_event(field, event) }
+}
+
 pub const limit_fields = ["min front", "min side", "min rear", "max height"]
 
 pub fn limits_of(tab: BrowserTab, owner: Str) -> List<Text> {
