@@ -1,6 +1,8 @@
 // When an entry ends, and what happens to it until then.
-import test_tabs { css, open_tab }
+import test_tabs { BrowserTab, css, open_tab }
 import ../reading { enter, look_away, rows_of, type_on }
+import ../rules/entry
+import ../rules/units
 
 with test_tabs
 
@@ -48,4 +50,133 @@ test "an entry after an arrow key reaches the coverage limit, and a final report
   tab.click("Mark final")
   expect tab.texts(css(".stamp")) == ["Final"]
   expect tab.texts(css(".key li"))[1].ends_with("13 ft high")
+}
+
+// Both fields begin at 30. The texts join up into entries that are good, half made or out of range.
+table Keys | text: Str {
+  first    | "30"
+  other    | "24"
+  half     | ".5"
+  feet     | "25'"
+  inches   | `3"`
+  most     | "100"
+  blank    | " "
+}
+
+type Step = type_over(Keys) | type_more(Keys) | up | down | away | enter | shift_enter | move_on
+type Steps = List<Step> where it.size <= 10
+
+// What the planner expects of a field. `amounts` has each figure that the report has had.
+data Model { is_length: Bool, text: Text = "30", amounts: List<Int>, is_refused: Bool = false }
+
+fn Model.amount(self) -> Int { @amounts[@amounts.size - 1] }
+
+fn Model.written(self, amount: Int) -> Text {
+  if @is_length { entry.write_length(amount) } else { entry.write_number(amount) }
+}
+
+fn Model.typed(self) -> Int? {
+  if @is_length { entry.read_length(@text) } else { entry.read_number(@text) }
+}
+
+fn Model.allows(self, amount: Int) -> Bool {
+  if @is_length { 0 < amount <= units.ft(10_000) } else { 0 <= amount <= 100_00 }
+}
+
+fn Model.apply_or_refuse(edit self, entered: Int?) {
+  if entered is some(amount) and @allows(amount) {
+    if amount != @amount() { @amounts.push(amount) }
+  } else {
+    @is_refused = true
+  }
+
+  @text = @written(@amount())
+}
+
+// A move from a good figure to one that's out of range changes nothing, not even the text.
+fn Model.move(edit self, by: Int) {
+  from =
+    (if @text.is_blank() { some(@amount()) } else { @typed() }) else return @apply_or_refuse(none)
+  to = from + by * (if @is_length { units.foot } else { 100 })
+  if @allows(to) or not @allows(from) { @apply_or_refuse(to) }
+}
+
+fn Model.follow(edit self, step: Step) {
+  match step {
+    :type_over(keys) => @text = keys.text
+    :type_more(keys) => @text += keys.text
+    :up => @move(1)
+    :down => @move(-1)
+    :away => {}
+    :enter | :shift_enter | :move_on => @apply_or_refuse(@typed())
+  }
+}
+
+fn perform(tab: BrowserTab, field: Str, step: Step) {
+  match step {
+    :type_over(keys) => tab.type(field, keys.text)
+    :type_more(keys) => {
+      tab.press("end")
+      type_on(tab, keys.text)
+    }
+    :up | :down | :enter =>
+      tab.press(if step == :up { "up" } else if step == :down { "down" } else { "enter" })
+    :shift_enter => tab.press("shift+enter")
+    :away => look_away(tab, field)
+    :move_on => {
+      tab.press("tab")
+      tab.focus(field)
+    }
+  }
+}
+
+fn expect_model(is_length: Bool, steps: [Step]) {
+  tab = open_tab("/")
+  if not is_length { tab.click("Code") }
+  field = if is_length { "House width" } else { "R-1 Village max coverage" }
+  var model = Model { is_length, amounts: [if is_length { units.ft(30) } else { 30_00 }] }
+  tab.focus(field)
+  for step in steps {
+    perform(tab, field, step)
+    model.follow(step)
+    expect tab.value(field) == model.text
+    expect (tab.count(css(".toast")) > 0) == model.is_refused
+    if is_length {
+      expect tab.texts(css(".key small"))[0].starts_with("{units.feet(model.amount())} × ")
+    } else {
+      expect rows_of(tab, "Lot coverage")[0].contains("max {units.percent(model.amount())} |")
+    }
+  }
+
+  // Each figure that was applied is one step to undo.
+  tab.press("enter")
+  model.follow(:enter)
+  for amount in reverse model.amounts[..model.amounts.size - 1] {
+    tab.click("Undo")
+    expect tab.value(field) == model.written(amount)
+  }
+
+  expect tab.is_disabled("Undo")
+}
+
+test "whatever keys came before, what a field shows is kept, applied or refused" (
+  is_length: Bool,
+  steps: Steps,
+) {
+  set_time_limit(120s)
+  expect_model(is_length, steps)
+}
+
+test "any one step in the middle of an entry leaves the field and the report as expected" {
+  set_time_limit(120s)
+  step = each(Step.up, :down, :away, :enter, :shift_enter, :move_on)
+  expect_model(
+    each(true, false),
+    [Keys.half, :most, :feet, :blank].flat_map(keys => [
+      Step.type_over(keys),
+      step,
+      :type_over(:first),
+      :enter,
+    ]),
+  )
 }
