@@ -2,6 +2,7 @@ import widgets/toasts
 import ../navigation
 import ../rules/entry
 import ../rules/units
+import ./entry_field { EntryField }
 
 // An arrow key moves an amount by `step`. A phone's decimal pad has no marks or letters.
 pub table Unit | symbol: Str | most: Int         | step: Int  | keyboard: Str {
@@ -32,17 +33,11 @@ pub view AmountField(
   least: Int = 0,
   unit: Unit = :feet,
 ) {
-  // An arrow key may leave the amount as it was, and the field would then keep what was typed.
   var draft: Text? = none
   live shown = unit.write(amount)
 
-  task drop_draft {
-    restart on amount
-
-    @draft = none
-  }
-
   fn refuse() {
+    @draft = none
     toasts.show(
       "{owner} {label.lower_ascii()} wasn't changed. Enter {unit.advice(least)}.",
       kind: :error,
@@ -50,33 +45,35 @@ pub view AmountField(
   }
 
   fn set(typed: Str) {
-    @draft = none
     entered = unit.read(typed) else return refuse()
     if least <= entered <= unit.most { on.set(entered) } else { refuse() }
   }
 
   fn nudge(typed: Str, step: Int) {
-    @draft = none
     is_untouched = typed.is_blank() or typed == @shown
     from = if is_untouched { amount } else { unit.read(typed) else return refuse() }
-    if least - step <= from <= unit.most - step { return on.set(from + step) }
-    if from < least or from > unit.most { refuse() }
+    if least - step <= from <= unit.most - step {
+      @draft = none
+      on.set(from + step)
+    } else if from < least or from > unit.most {
+      refuse()
+    }
   }
 
   <label>
     {label}
     <span class="input">
-      <input
+      <EntryField
+        shown={@shown}
+        draft={edit @draft}
+        on.enter={set(value)}
         inputmode={unit.keyboard}
         autocomplete="off"
         autocorrect="off"
         autocapitalize="off"
         spellcheck="false"
         aria-label="{owner} {label.lower_ascii()}"
-        value={@draft else @shown}
         on.focus={navigation.reveal_drawing()}
-        on.input={@draft = value}
-        on.change={set(value)}
         on.keydown.up.prevent={nudge(value, unit.step)}
         on.keydown.down.prevent={nudge(value, -unit.step)}
       />
