@@ -180,3 +180,36 @@ test "any one step in the middle of an entry leaves the field and the report as 
     ]),
   )
 }
+
+// Each name's panel, its field, and the part of the report that has it.
+const names: List<(Text, Text, Text)> = [
+  ("Plans", "Name of structure 1", ".key li:first-child b"),
+  ("Code", "Name of district 1", ".sheet dl > div:nth-child(5) dd"),
+  ("Text", "Title of Analysis", ".sheet section:nth-of-type(3) h2"),
+]
+
+test "a look at another tab in the middle of a name changes nothing" {
+  (panel, field, in_report) = names[each(0..3)]
+  (before, after) = each(("Old ", "mill"), (" ", "Old mill"))
+  tab = open_tab("/")
+  tab.click(panel)
+  tab.type(field, before)
+  look_away(tab, field)
+  expect tab.value(field) == before
+  type_on(tab, after)
+  tab.press("enter")
+  expect tab.texts(css(in_report))[0].trim_prefix("3 ") == "Old mill"
+  expect tab.count(css(".toast")) == 0
+  tab.click("Undo")
+  expect tab.is_disabled("Undo")
+}
+
+test "a blank name is refused with a message" {
+  (panel, field, _) = names[each(0..3)]
+  tab = open_tab("/")
+  tab.click(panel)
+  name = tab.value(field)
+  enter(tab, field, " ")
+  expect tab.value(field) == name and tab.is_disabled("Undo")
+  expect tab.has_text(css(".toast"), "{name} wasn't renamed. Enter a name that isn't blank.")
+}
