@@ -4,6 +4,7 @@ import ../desk
 import ../once_button { OnceButton }
 import ../rules/code { District, Kind, Limits }
 import ./amount_field { AmountField }
+import ./name_field { NameField }
 
 pub view CodePanel() {
   <section class="group">
@@ -39,11 +40,10 @@ view DistrictCard(at: Size, district: District) {
         checked={@is_zoned}
         on.change={desk.revise(it => it.zoned = at)}
       />
-      <input
-        class="title"
+      <NameField
         aria-label="Name of district {at + 1}"
-        value={@name}
-        on.change={if not value.is_blank() { change(it => it.name = value.trim()) }}
+        current={@name}
+        on.rename={change(it => it.name = value)}
       />
       if @is_zoned {
         <span class="badge primary">"This lot"</span>

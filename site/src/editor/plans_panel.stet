@@ -8,6 +8,7 @@ import ../rules/survey
 import ../rules/units { hundredth }
 import ./amount_field { AmountField }
 import ./attached_flag { AttachedFlag }
+import ./name_field { NameField }
 import ./plan_sets { PlansNote }
 import ./survey_flag { SurveyFlag }
 
@@ -69,11 +70,10 @@ view StructureCard(at: Int, structure: Structure) {
   <div class="slip">
     <div class="slip-head">
       <span class="part-number">"{at + 1}"</span>
-      <input
-        class="title"
+      <NameField
         aria-label="Name of structure {at + 1}"
-        value={@name}
-        on.change={if not value.is_blank() { change(it => it.name = value.trim()) }}
+        current={@name}
+        on.rename={change(it => it.name = value)}
       />
       <button
         class="ghost icon small"

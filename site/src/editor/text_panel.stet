@@ -4,6 +4,7 @@ import extra/sortable { Move }
 import ../desk
 import ../navigation
 import ../rules/writing { Section }
+import ./name_field { NameField }
 import ./outline { Outline }
 import ./paragraph_editor { ParagraphEditor }
 
@@ -61,12 +62,11 @@ fn add_section() {
 
 view Heading(section: Section) {
   <header>
-    <input
+    <NameField
       id="section-{section.id}"
-      class="title"
       aria-label="Title of {section.title}"
-      value={section.title}
-      on.change={desk.rewrite(it => it.rename_section(section.id, value))}
+      current={section.title}
+      on.rename={desk.rewrite(it => it.rename_section(section.id, value))}
     />
     <button
       class="ghost small"
