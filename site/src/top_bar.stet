@@ -49,11 +49,28 @@ view Finality() {
     </button>
   }
 
+  // These are two buttons, so a press that begins on one can't end as the other. The press itself
+  // may make the report a draft, by ending a half-made entry.
+  if desk.report.is_final {
+    <FinalityButton makes_final={false}>"Reopen"</FinalityButton>
+  } else {
+    <FinalityButton makes_final={true}>"Mark final"</FinalityButton>
+  }
+}
+
+view FinalityButton(makes_final: Bool, children: view()) {
+  fn press() {
+    desk.set_final(makes_final)
+    Window.focus("finality")
+  }
+
   <OnceButton
-    class.primary={not desk.report.is_final}
-    disabled={not desk.is_ready}
-    on.press={desk.set_final(not desk.report.is_final)}
+    id="finality"
+    class.primary={makes_final}
+    disabled={makes_final and not desk.is_ready}
+    data-allow-double-press=""
+    on.press={press()}
   >
-    if desk.report.is_final { "Reopen" } else { "Mark final" }
+    children()
   </OnceButton>
 }
