@@ -1,6 +1,20 @@
 // Helpers for the page tests, most of which read the report back.
-import test_tabs { BrowserTab, css }
+import json
+import test_tabs { BrowserTab, css, open_tab }
 import ./rules/drawing { Frame }
+import ./rules/plans { Plans }
+import ./rules/samples
+
+// Opens the page at a new case with these plans. `zoned` is the position of a sample district.
+pub fn open_plans(plans: Plans, zoned: Size) -> BrowserTab {
+  var cabinet = samples.in_cabinet()
+  cabinet.add_blank()
+  cabinet.report().facts.zoned = zoned
+  cabinet.report().facts.plans() = plans
+  tab = open_tab("/")
+  tab.store(:unsent, "cabinet", json.encode(cabinet))
+  tab
+}
 
 pub fn headings(tab: BrowserTab) -> List<Text> { tab.texts(css(".sheet h2")) }
 

@@ -1,6 +1,7 @@
-// An old breach and new work under one standard, in the table and in Existing breaches.
+// The rows of the table, and above all an old breach and new work under one standard.
 import test_tabs { BrowserTab, css, open_tab }
-import ../reading { add, as_principal, clauses, enter, move, rows_of, table_rows }
+import ../reading { add, as_principal, clauses, enter, move, open_plans, rows_of, table_rows }
+import ../rules/fixtures
 
 with test_tabs
 
@@ -139,4 +140,10 @@ test "the longest title doesn't push the table off the sheet" {
   expect rows_of(tab, "Right side setback, new work").size == 1
   expect tab.bounding_box(css(".compliance table")).width
     <= tab.bounding_box(css(".compliance")).width
+}
+
+test "a crowded lot has all 26 of its rows" {
+  rows = table_rows(open_plans(fixtures.crowded, 1))
+  expect rows.size == 26 and rows.count(it => it.ends_with("Variance needed")) == 12
+  expect rows[25] == "Lot coverage | max 22% | 44.95% | 62.11% | 40.11% over | Variance needed"
 }

@@ -1,8 +1,8 @@
 // A site for the rules' tests: a 60 by 100 foot lot, whose house is 2 feet into the left yard.
-import ./code { District, Limits }
+import ./code { District, Kind, Limits }
 import ./envelope { Site }
 import ./facts { Facts, PlanSet }
-import ./plans { Lot, Plans, Structure }
+import ./plans { Fate, Lot, Plans, Structure }
 import ./units { ft }
 
 pub const district = District {
@@ -34,6 +34,26 @@ pub const wing = Structure {
   width: ft(20),
   depth: ft(18),
   height: ft(14),
+}
+
+// `feet` has the width, depth and height, and then the distances from the left and the front.
+pub fn built(name: Str, kind: Kind, fate: Fate, feet: [Int; 5]) -> Structure {
+  [width, depth, height, left, front] = feet.map(it => it * units.foot) else panic("there are five")
+  Structure { handle: name.lower_ascii(), name, kind, fate, width, depth, height, left, front }
+}
+
+// Nearly everything here is in a required yard of R-2 Orchard.
+pub const crowded = Plans {
+  lot: Lot { width: ft(25), depth: ft(55) },
+  structures: [
+    built("House", :principal, :kept, [18, 20, 10, 3, 8]),
+    built("Addition", :principal, :added, [18, 6, 10, 3, 28]),
+    built("Garage", :accessory, :kept, [14, 12, 10, 2, 40]),
+    built("Shed", :accessory, :added, [6, 8, 10, 17, 42]),
+    built("Porch", :porch, :kept, [18, 5, 10, 3, 3]),
+    built("Steps", :porch, :added, [4, 2, 10, 10, 1]),
+    built("Deck", :porch, :added, [18, 4, 10, 3, 34]),
+  ],
 }
 
 pub fn site_with(structures: List<Structure>) -> Site {
