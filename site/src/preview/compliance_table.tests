@@ -1,7 +1,10 @@
 // The rows of the table, and above all an old breach and new work under one standard.
 import test_tabs { BrowserTab, css, open_tab }
 import ../reading { add, as_principal, clauses, enter, move, open_plans, rows_of, table_rows }
-import ../rules/fixtures
+import ../rules/code { Standard }
+import ../rules/fixtures { built }
+import ../rules/plans { Fate, Lot, Plans, Structure }
+import ../rules/units { ft }
 
 with test_tabs
 
@@ -146,4 +149,50 @@ test "a crowded lot has all 26 of its rows" {
   rows = table_rows(open_plans(fixtures.crowded, 1))
   expect rows.size == 26 and rows.count(it => it.ends_with("Variance needed")) == 12
   expect rows[25] == "Lot coverage | max 22% | 44.95% | 62.11% | 40.11% over | Variance needed"
+}
+
+// On a lot that's 200 feet each way, this breaks the one standard, away from any of another fate.
+fn breaking(standard: Standard, fate: Fate) -> Structure {
+  along = if fate == :kept { 60 } else { 80 }
+  (left, front, height) = match standard.measure {
+    :front => (along, 0, 9)
+    :left => (0, along, 9)
+    :right => (198, along, 9)
+    :rear => (along, 198, 9)
+    else => (along, along, 50)
+  }
+
+  kind = standard.kind else panic("one structure can't be made to break coverage")
+  built("{standard.name}_{fate.name}", kind, fate, [2, 2, height, left, front])
+}
+
+// The first `count` standards have two rows each, and the last row is a variance for coverage.
+fn with_doubled_rows(count: Size) -> BrowserTab {
+  standards = Standard.all.filter(it => it != :coverage)
+  structures = standards.map(it => breaking(it, :added))
+    + standards[..count].map(it => breaking(it, :kept))
+    + [built("Hall", :principal, :added, [100, 100, 9, 85, 60])]
+  open_plans(Plans { lot: Lot { width: ft(200), depth: ft(200) }, structures }, 1)
+}
+
+test "however long the table is, every variance that the text asks for has its row" {
+  set_time_limit(120s)
+  doubled = each(0..=15)
+  tab = with_doubled_rows(doubled)
+  rows = table_rows(tab)
+  expect rows.size == 16 + doubled
+  asked = clauses(tab, 1)[1..].map(it => "{it.cut(':').0}")
+  listed = rows.filter(it => it.ends_with("Variance needed"))
+  expect asked.size == 16
+  expect listed.map(it => "{it.cut_text(" |").0.trim_suffix(", new work")}") == asked
+}
+
+test "the longest table shows all at once, on screen and on paper" {
+  set_time_limit(120s)
+  tab = with_doubled_rows(15)
+  tab.set_printing(each(false, true))
+  (frame, rows) =
+    (tab.bounding_box(css(".compliance")), tab.bounding_boxes(css(".compliance tbody tr")))
+  expect rows.size == 31
+  expect rows.all(it => frame.y <= it.y and it.y + it.height <= frame.y + frame.height)
 }
