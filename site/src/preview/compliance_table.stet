@@ -41,7 +41,10 @@ fn shown(site: Site, row: tabulation.Row) -> Row {
 
 pub view ComplianceTable(site: Site) {
   live rows = tabulation.all_rows(site).map(row => shown(site, row))
-  live table = data_table.table(@rows, row => row.standard, columns)
+
+  // One page holds every row. A table with no pages would draw only the rows that are in view.
+  live query = data_table.Query { page_size: @rows.size }
+  live table = data_table.table(@rows, row => row.standard, columns, query: @query)
 
   <div class="compliance">
     <data_table.Table table={@table} label="Compliance" cards={false}>
