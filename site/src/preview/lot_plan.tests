@@ -1,0 +1,83 @@
+// The plan as the browser draws it: what its numbers and labels cover.
+import test_tabs { BrowserTab, css, open_tab }
+import ../reading { add, move, open_plans }
+import ../rules/fixtures { built }
+import ../rules/plans { Lot, Plans }
+import ../rules/units { ft }
+
+with test_tabs
+
+fn boxes(tab: BrowserTab, selector: Str) -> List<test_tabs.BoundingBox> {
+  tab.bounding_boxes(css(".plan {selector}"))
+}
+
+fn overlap(tab: BrowserTab, upper: Str, lower: Str) -> Bool {
+  under = boxes(tab, lower)
+  boxes(tab, upper).any(it => under.any(other => it.overlaps(other)))
+}
+
+// Says of each number whether it's wholly inside some structure.
+fn are_inside(tab: BrowserTab) -> List<Bool> {
+  structures = boxes(tab, ".structure")
+  boxes(tab, ".balloon circle").map(it => structures.any(outer => {
+    outer.x <= it.x <= outer.x + outer.width - it.width
+      and outer.y <= it.y <= outer.y + outer.height - it.height
+  }))
+}
+
+fn expect_all_in_view(tab: BrowserTab) {
+  expect not overlap(tab, ".balloon circle", ".hatch")
+  expect not overlap(tab, ".balloon circle", "text:not(.balloon text)")
+  expect not overlap(tab, "text", ".hatch")
+}
+
+test "two small sheds on a large lot show whole, with their numbers beside them" {
+  set_time_limit(120s)
+  tab = open_plans(
+    Plans {
+      lot: Lot { width: ft(200), depth: ft(300) },
+      structures: [
+        built("Shed", :accessory, :added, [8, 10, 9, 1, 200]),
+        built("Hut", :accessory, :added, [8, 10, 9, 2, 120]),
+      ],
+    },
+    0,
+  )
+  tab.set_printing(each(false, true))
+  expect_all_in_view(tab)
+  expect not overlap(tab, ".balloon circle", ".structure")
+    and not overlap(tab, "text", ".structure")
+  expect tab.count(css(".plan .hatch.new")) == 2 and tab.count(css(".plan .pointer")) == 2
+  expect tab.texts(css(".plan .dimension.variance text")) == ["1 ft"]
+}
+
+test "a coop that's all hatched has its number beside it, and the other numbers stay inside" {
+  set_time_limit(120s)
+  tab = open_tab("/")
+  tab.click("Cases")
+  tab.click("220 Orchard Road")
+  add(tab, "Coop", "6", "6", "9")
+  tab.type("Coop kind", "Accessory")
+  move(tab, "Coop", "2", "100")
+  expect_all_in_view(tab)
+  expect are_inside(tab) == [true, true, true, false] and tab.count(css(".plan .pointer")) == 1
+}
+
+test "no number covers the hatching of a porch, or of the addition next to it" {
+  set_time_limit(120s)
+  tab = open_tab("/")
+  add(tab, "Porch", "12", "8", "3")
+  tab.type("Porch kind", "Porch")
+  move(tab, "Porch", "20", "91.5")
+  expect_all_in_view(tab)
+  expect reading.ground_of(tab, ".hatch.new.porch") == [20.0, 32.0, 95.0, 99.5]
+  expect are_inside(tab) == [true, true, true, true, false]
+}
+
+test "the lot's width doesn't hide the hatching of what runs over the rear line" {
+  set_time_limit(120s)
+  tab = open_tab("/")
+  add(tab, "Hut", "10", "8", "9")
+  move(tab, "Hut", "27", "116")
+  expect not overlap(tab, ".overall text", ".hatch")
+}
