@@ -317,6 +317,13 @@ pub fn built_over(site: Site) -> List<Structure> {
 
 // Returns a place for each structure's number, on the part that no later structure hides.
 pub fn balloons(site: Site) -> List<Point> {
+  // The board can see all that it's asked to allow.
+  claim every it in result {
+    every hatch in hatches(site) {
+      not Frame.around(it, balloon_width, balloon_width).meets(Scale(site).frame(hatch.ground))
+    }
+  }
+
   footprints = site.plans.structures.map(it => it.footprint())
   var points = List<Point>()
   for at, footprint in footprints {

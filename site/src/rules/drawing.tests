@@ -1,6 +1,6 @@
 import ./code { Kind }
 import ./fixtures { house, site_with, wing }
-import ./plans { Fate, Structure }
+import ./plans { Fate, Lot, Structure }
 import ./units { ft }
 
 test "new work behind an old wall gets its own dimension" {
@@ -80,4 +80,79 @@ test "the labels are clear when every kind crowds one corner" {
     (:added, :principal, 65, 1, 245, 0, 0), (:added, :accessory, 0, 0, 0, 0, 0),
     (:added, :accessory, 1, 0, 1, 0, 0), (:kept, :porch, 0, 1, 0, 0, 0),
   ])
+}
+
+table LotSize | width: Int | depth: Int {
+  narrow      | 25         | 55
+  ordinary    | 60         | 100
+  large       | 200        | 300
+  flat        | 1000       | 20
+  deep        | 30         | 2000
+  vast        | 8000       | 8000
+}
+
+// Each measurement is in 200ths of the lot, so some structures run over its lines. A small one is
+// an eighth of the size.
+data Sketch { fate: Fate, kind: Kind, is_small: Bool, left: u8, front: u8, width: u8, depth: u8 }
+
+type Sketches = List<Sketch> where it.size <= 12
+
+fn sketched(size: LotSize, sketches: [Sketch]) -> Site {
+  lot = Lot { width: size.width * units.foot, depth: size.depth * units.foot }
+  var site = site_with(sketches.map(it => Structure {
+    ..wing,
+    fate: it.fate,
+    kind: it.kind,
+    left: min(lot.width * it.left / 200, units.longest),
+    front: min(lot.depth * it.front / 200, units.longest),
+    width: lot.width * it.width / (if it.is_small { 2048 } else { 256 }) + 1,
+    depth: lot.depth * it.depth / (if it.is_small { 2048 } else { 256 }) + 1,
+  }))
+
+  site.plans.lot = lot
+  site
+}
+
+// These are what the style sheet inks: a circle with its rim, and hatching with its outline.
+fn inked_circle(at: Point) -> Frame { Frame.around(at, 19.0, 19.0) }
+
+fn inked_hatching(site: Site) -> List<Frame> {
+  hatches(site)
+    .map(it => Scale(site).frame(it.ground))
+    .map(it => Frame.around(it.middle(), it.width + 2.25, it.height + 2.25))
+}
+
+// A label's figures are 10 high and at most 8 wide on average, inside a halo of 3.5.
+fn inked_label(drawn: Dimension, at: Point) -> Frame {
+  width = 8.0 * F64(drawn.label.char_count())
+  x = match drawn.standard.measure {
+    :left => at.x - width / 2.0
+    :right => at.x + width / 2.0
+    else => at.x
+  }
+
+  Frame.around(Point { ..at, x }, width + 7.0, 17.0)
+}
+
+test "no number hides hatching, a small structure or another number" (
+  size: LotSize,
+  sketches: Sketches,
+) {
+  site = sketched(size, sketches)
+  small = site.plans.structures
+    .map(it => Scale(site).frame(it.footprint()))
+    .filter(it => min(it.width, it.height) < 21.0)
+  var in_view = inked_hatching(site) + small
+  for point in balloons(site) {
+    expect not in_view.any(it => it.meets(inked_circle(point)))
+    in_view.push(inked_circle(point))
+  }
+}
+
+test "no label hides hatching" (size: LotSize, sketches: Sketches) {
+  site = sketched(size, sketches)
+  drawn = dimensions(site)
+  for at, point in labels(site, drawn, balloons(site)) {
+    expect not inked_hatching(site).any(it => it.meets(inked_label(drawn[at], point)))
+  }
 }
