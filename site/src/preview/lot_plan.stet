@@ -39,7 +39,7 @@ pub view LotPlan(site: Site) {
         <Rectangle frame={scale.frame(site.buildable(kind))} class="limit {kind.name}"/>
       }
     }
-    <LotDimensions lot={site.plans.lot} frame={lot}/>
+    <LotDimensions lot={site.plans.lot} frame={lot} corner={scale.overall_corner()}/>
     for at, dimension in @dimensions key at { <Setback dimension={dimension}/> }
     for at, point in drawing.labels(site, @dimensions, @balloons) key at {
       <Label dimension={@dimensions[at]} at={point}/>
@@ -78,13 +78,13 @@ view Rectangle(frame: Frame, ...rect) {
   <rect x={frame.x} y={frame.y} width={frame.width} height={frame.height} .../>
 }
 
-view LotDimensions(lot: Lot, frame: Frame) {
-  (top, right, bottom) = (frame.y - 32.0, frame.x + frame.width, frame.y + frame.height)
-  side = frame.x - 72.0
+view LotDimensions(lot: Lot, frame: Frame, corner: Point) {
+  (side, top) = (corner.x, corner.y)
+  (right, bottom) = (frame.x + frame.width, frame.y + frame.height)
   middle = frame.middle()
 
   <g class="dimension overall">
-    <path class="leader" d="M{frame.x} {top - 4.0}v32 M{right} {top - 4.0}v32"/>
+    <path class="leader" d="M{frame.x} {top - 4.0}V{frame.y - 4.0} M{right} {top - 4.0}V{frame.y - 4.0}"/>
     <path class="leader" d="M{side - 4.0} {frame.y}h72 M{side - 4.0} {bottom}h72"/>
     <Span from={Point { x: frame.x, y: top }} to={Point { x: right, y: top }}/>
     <Span from={Point { x: side, y: frame.y }} to={Point { x: side, y: bottom }}/>

@@ -49,6 +49,10 @@ pub fn Scale.new(site: Site) -> Scale {
 
 pub fn Scale.paper_height(self) -> F64 { @origin.y + end_margin }
 
+// The lot's width and depth are dimensioned along the two lines that meet here, which are clear of
+// whatever runs over a lot line.
+pub fn Scale.overall_corner(self) -> Point { Point { x: @origin.x - 72.0, y: end_margin - 32.0 } }
+
 pub fn Scale.frame(self, rect: Rect) -> Frame {
   Frame {
     x: @origin.x + F64(rect.left) * @factor,
@@ -64,10 +68,16 @@ fn Frame.around(middle: Point, width: F64, height: F64) -> Frame {
   Frame { x: middle.x - width / 2.0, y: middle.y - height / 2.0, width, height }
 }
 
+fn Frame.grown(self, across: F64, down: F64) -> Frame {
+  Frame.around(@middle(), @width + 2.0 * across, @height + 2.0 * down)
+}
+
 fn Frame.meets(self, other: Frame) -> Bool {
   max(@x, other.x) < min(@x + @width, other.x + other.width)
     and max(@y, other.y) < min(@y + @height, other.y + other.height)
 }
+
+fn Frame.is_clear_of(self, others: [Frame]) -> Bool { not others.any(it => @meets(it)) }
 
 fn Scale.has_on_paper(self, frame: Frame) -> Bool {
   0.0 <= frame.x <= paper_width - frame.width and 0.0 <= frame.y <= @paper_height() - frame.height
@@ -259,19 +269,21 @@ fn outside_point(side: Standard, wall: Point, line: Point) -> Point {
   }
 }
 
-// Returns a place for each dimension's label, where it hides no structure, number or other label.
+// Returns a place for each dimension's label, where it hides no hatching, structure, number or
+// other label. One that has no such place goes in the margin, where it can only hide a label.
 pub fn labels(site: Site, drawn: [Dimension], numbers: [Point]) -> List<Point> {
   scale = Scale(site)
   var taken = site.plans.proposed().map(it => scale.frame(it.footprint()))
     + numbers.map(it => Frame.around(it, balloon_width, balloon_width))
+  hatched = hatches(site).map(it => scale.frame(it.ground))
   var points = List<Point>()
   for dimension in drawn {
     clear = dimension.places_for_label().first_where(place => {
-      frame = dimension.label_frame(place)
-      scale.has_on_paper(frame) and not taken.any(it => it.meets(frame))
+      (frame, halo) = (dimension.label_frame(place), dimension.halo_frame(place))
+      scale.has_on_paper(frame) and frame.is_clear_of(taken) and halo.is_clear_of(hatched)
     })
 
-    point = clear else dimension.label_at
+    point = clear else dimension.margin_point(scale)
     taken.push(dimension.label_frame(point))
     points.push(point)
   }
@@ -295,9 +307,19 @@ fn Dimension.places_for_label(self) -> List<Point> {
   }))
 }
 
+// This is outside the lot and all that runs over its lines.
+fn Dimension.margin_point(self, scale: Scale) -> Point {
+  outside_point(@standard, Point { x: paper_width - scale.origin.x, y: end_margin }, @line)
+}
+
+// This is all that a label can paint over, in bold and with the halo round its letters.
+fn Dimension.halo_frame(self, at: Point) -> Frame {
+  @label_frame(at, letter: letter_width + 1.0).grown(5.0, 2.5)
+}
+
 // A side's label runs away from the lot, and the others are centered.
-fn Dimension.label_frame(self, at: Point) -> Frame {
-  width = letter_width * F64(@label.char_count())
+fn Dimension.label_frame(self, at: Point, letter: F64 = letter_width) -> Frame {
+  width = letter * F64(@label.char_count())
   centered = Frame.around(at, width, line_height)
   match @standard.measure {
     :left => Frame { ..centered, x: at.x - width }
