@@ -54,7 +54,9 @@ pub fn enter(tab: BrowserTab, field: Str, text: Str) {
 
 // Types at the caret, where `tab.type` would replace the whole text.
 pub fn type_on(tab: BrowserTab, text: Str) {
-  for key in text.chars { tab.press(if key == ' ' { "space" } else { "{key}" }) }
+  for key in text.chars {
+    tab.press(if key == ' ' { "space" } else { "{key}" })
+  }
 }
 
 // Goes to another browser tab and back. Chromium then sends a field these events, though it's still

@@ -50,6 +50,7 @@
 .dimension.variance { color: var(--breach); }
 .dimension.variance text, .drawing .balloon text { font-weight: 700; }
 .balloon circle { fill: white; stroke: var(--ink); }
+.drawing .pointer { stroke: var(--ink); }
 .street { color: var(--faint-ink); letter-spacing: 0.5em; }
 .street path { stroke: currentColor; }
 

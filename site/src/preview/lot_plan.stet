@@ -1,4 +1,5 @@
 // The lot from above.
+import ../rules/balloons
 import ../rules/drawing { Dimension, Frame, Point, Scale, paper_width }
 import ../rules/envelope { Site }
 import ../rules/plans { Lot }
@@ -8,11 +9,12 @@ pub view LotPlan(site: Site) {
   scale = Scale(site)
   lot = scale.frame(site.plans.lot.ground())
   live dimensions = drawing.dimensions(site)
-  live balloons = drawing.balloons(site)
+  live labels = drawing.labels(site, @dimensions)
+  live numbers = balloons.place(site, @dimensions, drawing.lettering(site, @dimensions, @labels))
 
   <svg
     class="plan"
-    viewBox="0 0 {paper_width} {scale.paper_height()}"
+    viewBox="0 0 {paper_width} {balloons.paper_height(scale, @numbers)}"
     role="img"
     aria-label="The lot from above. The compliance table has the same figures."
   >
@@ -41,11 +43,16 @@ pub view LotPlan(site: Site) {
     }
     <LotDimensions lot={site.plans.lot} frame={lot} corner={scale.overall_corner()}/>
     for at, dimension in @dimensions key at { <Setback dimension={dimension}/> }
-    for at, point in drawing.labels(site, @dimensions, @balloons) key at {
+    for it in @numbers {
+      if it.points_to is some(wall) {
+        <line class="pointer" x1={it.at.x} y1={it.at.y} x2={wall.x} y2={wall.y}/>
+      }
+    }
+    for at, point in @labels key at {
       <Label dimension={@dimensions[at]} at={point}/>
     }
-    for at, point in @balloons key at { <Balloon at={point} number={at + 1}/> }
-    <Street y={scale.origin.y + 24.0}/>
+    for it in @numbers { <Balloon at={it.at} number={it.number}/> }
+    <Street y={scale.street_y()}/>
   </svg>
 }
 
@@ -84,7 +91,10 @@ view LotDimensions(lot: Lot, frame: Frame, corner: Point) {
   middle = frame.middle()
 
   <g class="dimension overall">
-    <path class="leader" d="M{frame.x} {top - 4.0}V{frame.y - 4.0} M{right} {top - 4.0}V{frame.y - 4.0}"/>
+    <path
+      class="leader"
+      d="M{frame.x} {top - 4.0}V{frame.y - 4.0} M{right} {top - 4.0}V{frame.y - 4.0}"
+    />
     <path class="leader" d="M{side - 4.0} {frame.y}h72 M{side - 4.0} {bottom}h72"/>
     <Span from={Point { x: frame.x, y: top }} to={Point { x: right, y: top }}/>
     <Span from={Point { x: side, y: frame.y }} to={Point { x: side, y: bottom }}/>

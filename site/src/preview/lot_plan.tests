@@ -1,5 +1,5 @@
 // The plan as the browser draws it: what its numbers and labels cover.
-import test_tabs { BrowserTab, css, open_tab }
+import test_tabs { BoundingBox, BrowserTab, css, open_tab }
 import ../reading { add, move, open_plans }
 import ../rules/fixtures { built }
 import ../rules/plans { Lot, Plans }
@@ -7,7 +7,7 @@ import ../rules/units { ft }
 
 with test_tabs
 
-fn boxes(tab: BrowserTab, selector: Str) -> List<test_tabs.BoundingBox> {
+fn boxes(tab: BrowserTab, selector: Str) -> List<BoundingBox> {
   tab.bounding_boxes(css(".plan {selector}"))
 }
 
@@ -49,6 +49,18 @@ test "two small sheds on a large lot show whole, with their numbers beside them"
     and not overlap(tab, "text", ".structure")
   expect tab.count(css(".plan .hatch.new")) == 2 and tab.count(css(".plan .pointer")) == 2
   expect tab.texts(css(".plan .dimension.variance text")) == ["1 ft"]
+  (lines, circles, sheds) =
+    (boxes(tab, ".pointer"), boxes(tab, ".balloon circle"), boxes(tab, ".structure"))
+  for at, line in lines {
+    ends = BoundingBox {
+      x: line.x - 1.0,
+      y: line.y - 1.0,
+      width: line.width + 2.0,
+      height: line.height + 2.0,
+    }
+
+    expect ends.overlaps(circles[at]) and ends.overlaps(sheds[at])
+  }
 }
 
 test "a coop that's all hatched has its number beside it, and the other numbers stay inside" {
@@ -80,4 +92,15 @@ test "the lot's width doesn't hide the hatching of what runs over the rear line"
   add(tab, "Hut", "10", "8", "9")
   move(tab, "Hut", "27", "116")
   expect not overlap(tab, ".overall text", ".hatch")
+}
+
+test "a plan that's too crowded grows at its foot, and shows every number" {
+  set_time_limit(120s)
+  sheds = List.filled_by(40, at => built("Shed{at}", :accessory, :added, [8, 10, 9, at * 25, 5]))
+  tab = open_plans(Plans { lot: Lot { width: ft(1000), depth: ft(20) }, structures: sheds }, 0)
+  (plan, street) = (tab.bounding_box(css(".plan")), tab.bounding_box(css(".street text")))
+  circles = boxes(tab, ".balloon circle")
+  expect circles.size == 40 and circles.any(it => it.y > street.y + street.height)
+  expect circles.all(it => it.y + it.height <= plan.y + plan.height)
+  expect_all_in_view(tab)
 }

@@ -11,7 +11,6 @@ pub const paper_width = 470.0
 const side_margin = 84.0
 const end_margin = 46.0
 const tallest_lot = 370.0
-const balloon_width = 20.0
 const letter_width = 7.0
 const line_height = 15.0
 
@@ -53,6 +52,8 @@ pub fn Scale.paper_height(self) -> F64 { @origin.y + end_margin }
 // whatever runs over a lot line.
 pub fn Scale.overall_corner(self) -> Point { Point { x: @origin.x - 72.0, y: end_margin - 32.0 } }
 
+pub fn Scale.street_y(self) -> F64 { @origin.y + 24.0 }
+
 pub fn Scale.frame(self, rect: Rect) -> Frame {
   Frame {
     x: @origin.x + F64(rect.left) * @factor,
@@ -64,20 +65,30 @@ pub fn Scale.frame(self, rect: Rect) -> Frame {
 
 pub fn Frame.middle(self) -> Point { Point { x: @x + @width / 2.0, y: @y + @height / 2.0 } }
 
-fn Frame.around(middle: Point, width: F64, height: F64) -> Frame {
+pub fn Frame.around(middle: Point, width: F64, height: F64) -> Frame {
   Frame { x: middle.x - width / 2.0, y: middle.y - height / 2.0, width, height }
 }
 
-fn Frame.grown(self, across: F64, down: F64) -> Frame {
+pub fn Frame.grown(self, across: F64, down: F64) -> Frame {
   Frame.around(@middle(), @width + 2.0 * across, @height + 2.0 * down)
 }
 
-fn Frame.meets(self, other: Frame) -> Bool {
+pub fn Frame.meets(self, other: Frame) -> Bool {
   max(@x, other.x) < min(@x + @width, other.x + other.width)
     and max(@y, other.y) < min(@y + @height, other.y + other.height)
 }
 
-fn Frame.is_clear_of(self, others: [Frame]) -> Bool { not others.any(it => @meets(it)) }
+pub fn Frame.is_clear_of(self, others: [Frame]) -> Bool { not others.any(it => @meets(it)) }
+
+// They're apart exactly if there's a gap between them across the paper, down it or square to the
+// line.
+pub fn Frame.is_crossed(self, from: Point, to: Point) -> Bool {
+  (dx, dy) = (to.x - from.x, to.y - from.y)
+  (x, y) = (@middle().x - (from.x + to.x) / 2.0, @middle().y - (from.y + to.y) / 2.0)
+  2.0 * x.abs() < @width + dx.abs()
+    and 2.0 * y.abs() < @height + dy.abs()
+    and 2.0 * (dx * y - dy * x).abs() < @width * dy.abs() + @height * dx.abs()
+}
 
 fn Scale.has_on_paper(self, frame: Frame) -> Bool {
   0.0 <= frame.x <= paper_width - frame.width and 0.0 <= frame.y <= @paper_height() - frame.height
@@ -269,16 +280,15 @@ fn outside_point(side: Standard, wall: Point, line: Point) -> Point {
   }
 }
 
-// Returns a place for each dimension's label, where it hides no hatching, structure, number or
-// other label. One that has no such place goes in the margin, where it can only hide a label.
-pub fn labels(site: Site, drawn: [Dimension], numbers: [Point]) -> List<Point> {
+// Returns a place for each dimension's label, where it hides no hatching, structure or other label.
+// One that has no such place goes in the margin, where it can only hide a label.
+pub fn labels(site: Site, drawn: [Dimension]) -> List<Point> {
   scale = Scale(site)
-  var taken = site.plans.proposed().map(it => scale.frame(it.footprint()))
-    + numbers.map(it => Frame.around(it, balloon_width, balloon_width))
+  var taken = site.plans.structures.map(it => scale.frame(it.footprint()))
   hatched = hatches(site).map(it => scale.frame(it.ground))
   var points = List<Point>()
   for dimension in drawn {
-    clear = dimension.places_for_label().first_where(place => {
+    clear = dimension.places_for_label(scale).first_where(place => {
       (frame, halo) = (dimension.label_frame(place), dimension.halo_frame(place))
       scale.has_on_paper(frame) and frame.is_clear_of(taken) and halo.is_clear_of(hatched)
     })
@@ -291,17 +301,29 @@ pub fn labels(site: Site, drawn: [Dimension], numbers: [Point]) -> List<Point> {
   points
 }
 
+// Returns the room that all of the plan's words take: these labels, the lot's own and the street's.
+pub fn lettering(site: Site, drawn: [Dimension], labeled_at: [Point]) -> List<Frame> {
+  scale = Scale(site)
+  (corner, middle) = (scale.overall_corner(), scale.frame(site.plans.lot.ground()).middle())
+  (length, height) = (90.0, 20.0)
+  List.filled_by(drawn.size, at => drawn[at].halo_frame(labeled_at[at])) + [
+    Frame.around(Point { ..middle, y: corner.y }, length, height),
+    Frame.around(Point { ..middle, x: corner.x }, height, length),
+    Frame.around(Point { x: paper_width / 2.0, y: scale.street_y() + 12.0 }, length + 20.0, height),
+  ]
+}
+
 // The best place is first. The rest are outside the lot, further and further along its line. A
-// crowded front or rear has a second row.
-fn Dimension.places_for_label(self) -> List<Point> {
-  outside = outside_point(@standard, @wall, @line)
+// crowded front or rear has a second row, and the margin comes last.
+fn Dimension.places_for_label(self, scale: Scale) -> List<Point> {
+  (outside, margin) = (outside_point(@standard, @wall, @line), @margin_point(scale))
   shifts = List.filled_by(180, at => F64((at + 1) / 2) * (if at % 2 == 1 { 5.0 } else { -5.0 }))
   if @standard.measure is :left | :right {
-    return shifts.map(it => Point { ..outside, y: outside.y + it })
+    return [outside.x, margin.x].flat_map(x => shifts.map(it => Point { x, y: outside.y + it }))
   }
 
   outward = if @standard.measure == :rear { -line_height } else { line_height }
-  [@label_at] + [outside.y, outside.y + outward].flat_map(y => shifts.map(it => Point {
+  [@label_at] + [outside.y, outside.y + outward, margin.y].flat_map(y => shifts.map(it => Point {
     x: outside.x + it,
     y,
   }))
@@ -335,30 +357,4 @@ pub fn built_over(site: Site) -> List<Structure> {
     it.fate == :kept
       and new_work.any(work => not work.footprint().overlap(it.footprint()).is_empty())
   })
-}
-
-// Returns a place for each structure's number, on the part that no later structure hides.
-pub fn balloons(site: Site) -> List<Point> {
-  // The board can see all that it's asked to allow.
-  claim every it in result {
-    every hatch in hatches(site) {
-      not Frame.around(it, balloon_width, balloon_width).meets(Scale(site).frame(hatch.ground))
-    }
-  }
-
-  footprints = site.plans.structures.map(it => it.footprint())
-  var points = List<Point>()
-  for at, footprint in footprints {
-    in_view = footprint.without(footprints[at + 1..]).max_by(it => it.area()) else footprint
-    var point = Scale(site).frame(in_view).middle()
-    while points.any(
-      it => max((it.x - point.x).abs(), (it.y - point.y).abs()) < balloon_width - 1.0
-    ) {
-      point.x += balloon_width
-    }
-
-    points.push(point)
-  }
-
-  points
 }

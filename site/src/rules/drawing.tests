@@ -65,7 +65,7 @@ fn expect_clear_labels(shapes: Shapes) {
   site = site_of(shapes)
   drawn = dimensions(site)
   var frames = List<Frame>()
-  for at, point in labels(site, drawn, balloons(site)) {
+  for at, point in labels(site, drawn) {
     frame = drawn[at].label_frame(point)
     expect not frames.any(it => it.meets(frame))
     expect not site.plans.proposed().any(it => Scale(site).frame(it.footprint()).meets(frame))
@@ -82,22 +82,39 @@ test "the labels are clear when every kind crowds one corner" {
   ])
 }
 
-table LotSize | width: Int | depth: Int {
-  narrow      | 25         | 55
-  ordinary    | 60         | 100
-  large       | 200        | 300
-  flat        | 1000       | 20
-  deep        | 30         | 2000
-  vast        | 8000       | 8000
+test "the labels are clear when every kind runs over the rear line" {
+  expect_clear_labels([
+    (:added, :porch, 226, 187, 0, 93, 0),
+    (:kept, :accessory, 0, 241, 0, 79, 0),
+    (:kept, :principal, 186, 230, 199, 233, 0),
+    (:kept, :principal, 0, 218, 59, 146, 0),
+  ])
+}
+
+pub table LotSize | width: Int | depth: Int {
+  narrow          | 25         | 55
+  ordinary        | 60         | 100
+  large           | 200        | 300
+  flat            | 1000       | 20
+  deep            | 30         | 2000
+  vast            | 8000       | 8000
 }
 
 // Each measurement is in 200ths of the lot, so some structures run over its lines. A small one is
 // an eighth of the size.
-data Sketch { fate: Fate, kind: Kind, is_small: Bool, left: u8, front: u8, width: u8, depth: u8 }
+pub data Sketch {
+  fate: Fate,
+  kind: Kind,
+  is_small: Bool,
+  left: u8,
+  front: u8,
+  width: u8,
+  depth: u8,
+}
 
-type Sketches = List<Sketch> where it.size <= 12
+pub type Sketches = List<Sketch> where it.size <= 12
 
-fn sketched(size: LotSize, sketches: [Sketch]) -> Site {
+pub fn sketched(size: LotSize, sketches: [Sketch]) -> Site {
   lot = Lot { width: size.width * units.foot, depth: size.depth * units.foot }
   var site = site_with(sketches.map(it => Structure {
     ..wing,
@@ -113,17 +130,15 @@ fn sketched(size: LotSize, sketches: [Sketch]) -> Site {
   site
 }
 
-// These are what the style sheet inks: a circle with its rim, and hatching with its outline.
-fn inked_circle(at: Point) -> Frame { Frame.around(at, 19.0, 19.0) }
-
-fn inked_hatching(site: Site) -> List<Frame> {
+// The style sheet draws hatching with an outline.
+pub fn inked_hatching(site: Site) -> List<Frame> {
   hatches(site)
     .map(it => Scale(site).frame(it.ground))
     .map(it => Frame.around(it.middle(), it.width + 2.25, it.height + 2.25))
 }
 
 // A label's figures are 10 high and at most 8 wide on average, inside a halo of 3.5.
-fn inked_label(drawn: Dimension, at: Point) -> Frame {
+pub fn inked_label(drawn: Dimension, at: Point) -> Frame {
   width = 8.0 * F64(drawn.label.char_count())
   x = match drawn.standard.measure {
     :left => at.x - width / 2.0
@@ -134,25 +149,10 @@ fn inked_label(drawn: Dimension, at: Point) -> Frame {
   Frame.around(Point { ..at, x }, width + 7.0, 17.0)
 }
 
-test "no number hides hatching, a small structure or another number" (
-  size: LotSize,
-  sketches: Sketches,
-) {
-  site = sketched(size, sketches)
-  small = site.plans.structures
-    .map(it => Scale(site).frame(it.footprint()))
-    .filter(it => min(it.width, it.height) < 21.0)
-  var in_view = inked_hatching(site) + small
-  for point in balloons(site) {
-    expect not in_view.any(it => it.meets(inked_circle(point)))
-    in_view.push(inked_circle(point))
-  }
-}
-
 test "no label hides hatching" (size: LotSize, sketches: Sketches) {
   site = sketched(size, sketches)
   drawn = dimensions(site)
-  for at, point in labels(site, drawn, balloons(site)) {
+  for at, point in labels(site, drawn) {
     expect not inked_hatching(site).any(it => it.meets(inked_label(drawn[at], point)))
   }
 }
