@@ -1,5 +1,7 @@
 # Reviews
 
+The five bugs in these two reviews have been mended. The gaps that they leave to the owner stay as they are.
+
 ## 2027-01-08, at 4a3f071
 
 I drove the built page in Chromium with real keys and clicks. I tried 38 odd ways to type a length, the
