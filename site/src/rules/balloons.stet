@@ -58,8 +58,6 @@ pub fn place(site: Site, drawn: [Dimension], words: [Frame]) -> List<Balloon> {
     invariant every it in free { square(it).is_clear_of(hatched) }
 
     while free.is_empty() {
-      invariant every it in free { square(it).is_clear_of(hatched) }
-
       bottom = max(scale.paper_height(), searched_to + room)
       free = places_between(searched_to, bottom, taken, drawn)
         .filter(it => square(it).is_clear_of(hatched))
