@@ -1,5 +1,6 @@
 import test_tabs { css, open_tab }
-import ./reading { as_principal, clauses, enter, ground_of, headings, table_rows }
+import ./driving { as_principal, enter }
+import ./reading { clauses, ground_of, headings, table_rows }
 
 with test_tabs
 

@@ -1,12 +1,12 @@
 import test_tabs { BrowserTab, css, open_tab }
+import ./driving { choose_from_cases }
 import ./reading { clauses, table_rows }
 
 with test_tabs
 
 fn choose(item: Str) -> BrowserTab {
   tab = open_tab("/")
-  tab.click("Cases")
-  tab.click(item)
+  choose_from_cases(tab, item)
   tab
 }
 

@@ -1,5 +1,5 @@
 import test_tabs { css, open_tab, role, wait }
-import ./reading { enter }
+import ./driving { choose_from_cases, enter }
 
 with test_tabs
 
@@ -16,8 +16,7 @@ test "a change can be undone and redone, and outlasts a reload" {
 test "Redo shows the case that it changes" {
   tab = open_tab("/")
   enter(tab, "Lot width", "70")
-  tab.click("Cases")
-  tab.click("3 Tannery Row")
+  choose_from_cases(tab, "3 Tannery Row")
   tab.click("Undo")
   tab.click("Redo")
   expect tab.texts(css("h1")) == ["14 Quince Lane"] and tab.value("Lot width") == "70"
@@ -82,8 +81,7 @@ test "two tabs keep each other's changes, and neither can undo the other's" {
 test "a half-entered width doesn't go to the case that another tab opens" {
   (first, second) = (open_tab("/"), open_tab("/"))
   first.type("Lot width", "70")
-  second.click("Cases")
-  second.click("3 Tannery Row")
+  choose_from_cases(second, "3 Tannery Row")
   first.press("enter")
   expect second.value("Lot width") == "45"
 }

@@ -1,6 +1,7 @@
 // A case that was saved before structures had kinds, or lengths had inches, opens as it was.
-import test_tabs { BrowserTab, css, open_tab, role }
-import ./reading { clauses, enter, limits_of, table_rows }
+import test_tabs { BrowserTab, css, open_tab }
+import ./driving { enter, open_case_file }
+import ./reading { clauses, limits_of, table_rows }
 
 with test_tabs
 
@@ -15,9 +16,7 @@ const file_in_hundredths: [u8] = embed "rules/golden/before_inches.json"
 fn opened(text: Str) -> BrowserTab {
   tab = open_tab("/")
   if each("file", "browser") == "file" {
-    tab.click(role(:tab, "Case"))
-    tab.add_file("case.json", "application/json", text.bytes)
-    tab.type(css("input[type=file]"), "case.json")
+    open_case_file(tab, text)
   } else {
     tab.store(:unsent, "cabinet", `{"reports":[` + text + `],"open":0,"unread":[]}`)
     tab.reload()

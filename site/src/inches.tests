@@ -1,6 +1,7 @@
 // Inches that aren't a whole number of hundredths are still judged exactly.
 import test_tabs { BrowserTab, css, open_tab }
-import ./reading { clauses, enter, move, rows_of }
+import ./driving { enter, move_structure }
+import ./reading { clauses, rows_of }
 
 with test_tabs
 
@@ -52,7 +53,7 @@ test "a garage that meets the house in inches is attached" {
   enter(tab, "House from left", `5'4"`)
   enter(tab, "House width", `30'4"`)
   (left, count) = each((`35'8"`, 1), ("35.67", 0))
-  move(tab, "Garage", left, "30")
+  move_structure(tab, "Garage", left, "30")
   tab.click(css(".to-do"))
   expect tab.texts(css(".panel h2")).count(it => it == "1 attached structure") == count
 }
@@ -93,7 +94,7 @@ test "a new structure starts on a hundredth of a foot, whatever the lot" {
 test "the largest lengths in inches are still judged exactly" {
   tab = open_tab("/")
   for field in ["Lot width", "Lot depth"] { enter(tab, field, `0'1"`) }
-  move(tab, "Addition", `9999'11"`, `9999'11"`)
+  move_structure(tab, "Addition", `9999'11"`, `9999'11"`)
   for field in ["House width", "House depth", "Addition width", "Addition depth"] {
     enter(tab, field, `9999'11"`)
   }

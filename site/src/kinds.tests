@@ -1,15 +1,9 @@
 // Sheds, garages and porches under their own limits, starting from Quince Lane's plans A.
-import test_tabs { BrowserTab, css, open_tab, role }
-import ./reading { add, clauses, enter, ground_of, headings, move, rows_of, table_rows }
+import test_tabs { BrowserTab, css, open_tab }
+import ./driving { build, enter }
+import ./reading { clauses, ground_of, headings, rows_of, table_rows }
 
 with test_tabs
-
-// `size` is the width, depth and height, and `corner` is from the left and front lines.
-fn build(tab: BrowserTab, kind: Str, name: Str, size: [Str], corner: [Str]) {
-  add(tab, name, size[0], size[1], size[2])
-  move(tab, name, corner[0], corner[1])
-  tab.type("{name} kind", kind)
-}
 
 // Returns what the report prints for these words, and takes them out again.
 fn printed(tab: BrowserTab, words: Str) -> Text {

@@ -1,5 +1,5 @@
 import test_tabs { BrowserTab, css, open_tab, role }
-import ./reading { enter }
+import ./driving { choose_from_cases, enter }
 
 with test_tabs
 
@@ -47,8 +47,7 @@ test "a damaged case costs no other, and its text is offered across saves and re
 test "a case that says it's final and isn't ready opens as a draft, and says so" {
   tab = with_tannery_row(`"is_final":false`, `"is_final":true`)
   expect tab.count(role(:alert)) == 0
-  tab.click("Cases")
-  tab.click("3 Tannery Row")
+  choose_from_cases(tab, "3 Tannery Row")
   expect tab.texts(css(".stamp")) == ["Draft"]
   expect tab.has_text(role(:alert), "opened as a draft")
 }

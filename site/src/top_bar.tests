@@ -1,7 +1,6 @@
 // A report becomes final only when the planner asks for that.
 import test_tabs { BrowserTab, css, open_tab }
-
-import ./reading { enter }
+import ./driving { enter }
 
 with test_tabs
 

@@ -1,5 +1,6 @@
 import test_tabs { BrowserTab, css, open_tab }
-import ../reading { clauses, enter, headings, limit_fields, rows_of }
+import ../driving { enter }
+import ../reading { clauses, headings, limit_fields, rows_of }
 
 with test_tabs
 

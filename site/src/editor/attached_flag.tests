@@ -1,5 +1,5 @@
 import test_tabs { BrowserTab, css, open_tab }
-import ../reading { add, enter, move }
+import ../driving { build, enter }
 
 with test_tabs
 
@@ -10,8 +10,7 @@ const flag: Text =
 // The mudroom runs from the house's wall to the garage's.
 fn with_mudroom() -> BrowserTab {
   tab = open_tab("/")
-  add(tab, "Mudroom", "6.5", "10", "10")
-  move(tab, "Mudroom", "35.5", "46")
+  build(tab, "Principal", "Mudroom", ["6.5", "10", "10"], ["35.5", "46"])
   tab
 }
 

@@ -1,4 +1,5 @@
 import test_tabs { css, open_tab, role }
+import ../driving { open_case_file }
 import ../rules/samples
 
 with test_tabs
@@ -9,11 +10,9 @@ test "a case file is downloaded and opened, and any other file is refused" {
   tab.click("Download")
   expect cabinet.read_file(tab.downloads()[0].body.utf8_lossy()) == samples.quince_lane().saved()
 
-  tab.add_file("notes.json", "application/json", "[]".bytes)
-  tab.type(css("input[type=file]"), "notes.json")
+  open_case_file(tab, "[]")
   expect tab.has_text(css(".toast"), "isn't a case file")
-  tab.add_file("case.json", "application/json", cabinet.write_file(samples.tannery_row()).bytes)
-  tab.type(css("input[type=file]"), "case.json")
+  open_case_file(tab, cabinet.write_file(samples.tannery_row()))
   expect tab.texts(css("h1")) == ["3 Tannery Row"]
 }
 
@@ -34,9 +33,7 @@ test "a final case file with a dot for a finding opens as a draft, with its word
   hardship = sample.writing.findings(:rear)[0].text
   draft = cabinet.write_file(sample).replace(hardship, ".")
   tab = open_tab("/")
-  tab.click(role(:tab, "Case"))
-  tab.add_file("case.json", "application/json", draft.replace(`final":false`, `final":true`).bytes)
-  tab.type(css("input[type=file]"), "case.json")
+  open_case_file(tab, draft.replace(`final":false`, `final":true`))
   expect tab.texts(css(".stamp")) == ["Draft"] and tab.has_text(role(:alert), "opened as a draft")
   tab.click("Download")
   expect tab.downloads()[0].body.utf8_lossy() == draft

@@ -1,5 +1,6 @@
 import test_tabs { css, open_tab, role }
-import ../reading { clauses, enter, limit_fields, limits_of, table_rows }
+import ../driving { enter }
+import ../reading { clauses, limit_fields, limits_of, table_rows }
 
 with test_tabs
 

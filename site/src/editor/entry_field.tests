@@ -1,6 +1,7 @@
 // When an entry ends, and what happens to it until then.
 import test_tabs { BrowserTab, css, open_tab }
-import ../reading { enter, look_away, rows_of, type_on }
+import ../driving { enter, look_away, type_on }
+import ../reading { rows_of }
 import ../rules/entry
 import ../rules/units
 
@@ -93,8 +94,8 @@ fn Model.apply_or_refuse(edit self, entered: Int?) {
   @text = @written(@amount())
 }
 
-// A move from a good figure to one that's out of range changes nothing, not even the text.
-fn Model.move(edit self, by: Int) {
+// A nudge from a good figure to one that's out of range changes nothing, not even the text.
+fn Model.nudge(edit self, by: Int) {
   from =
     (if @text.is_blank() { some(@amount()) } else { @typed() }) else return @apply_or_refuse(none)
   to = from + by * (if @is_length { units.foot } else { 100 })
@@ -105,8 +106,8 @@ fn Model.follow(edit self, step: Step) {
   match step {
     :type_over(keys) => @text = keys.text
     :type_more(keys) => @text += keys.text
-    :up => @move(1)
-    :down => @move(-1)
+    :up => @nudge(1)
+    :down => @nudge(-1)
     :away => {}
     :enter | :shift_enter | :move_on => @apply_or_refuse(@typed())
   }

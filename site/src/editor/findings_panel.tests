@@ -1,5 +1,6 @@
 import test_tabs { css, open_tab }
-import ../reading { clauses, enter, headings }
+import ../driving { enter }
+import ../reading { clauses, headings }
 
 with test_tabs
 

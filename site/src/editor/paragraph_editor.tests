@@ -1,5 +1,6 @@
 import test_tabs { BrowserTab, css, open_tab }
-import ../reading { clauses, enter }
+import ../driving { enter }
+import ../reading { clauses }
 
 with test_tabs
 

@@ -1,5 +1,6 @@
 import test_tabs { css, open_tab }
-import ../reading { clauses, enter, ground_of, rows_of, table_rows }
+import ../driving { enter }
+import ../reading { clauses, ground_of, rows_of, table_rows }
 
 with test_tabs
 

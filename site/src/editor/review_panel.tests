@@ -1,5 +1,5 @@
 import test_tabs { css, open_tab }
-import ../reading { enter }
+import ../driving { enter }
 
 with test_tabs
 

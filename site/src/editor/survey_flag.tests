@@ -1,5 +1,6 @@
 import test_tabs { BrowserTab, css, open_tab }
-import ../reading { clauses, enter, ground_of, rows_of }
+import ../driving { enter }
+import ../reading { clauses, ground_of, rows_of }
 
 with test_tabs
 

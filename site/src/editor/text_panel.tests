@@ -1,5 +1,6 @@
 import test_tabs { BrowserTab, css, open_tab }
-import ../reading { clauses, enter, headings }
+import ../driving { enter }
+import ../reading { clauses, headings }
 
 with test_tabs
 
@@ -15,7 +16,7 @@ test "a section is added, named and deleted, and the numbers follow" {
   expect headings(tab)[3] == "4 Public comment" and clauses(tab, 4) == ["Two letters came."]
 }
 
-fn move(tab: BrowserTab, name: Str, arrow: Str) {
+fn reorder(tab: BrowserTab, name: Str, arrow: Str) {
   tab.press_in(css("li > button[aria-label*='{name}']"), "space")
   tab.press(arrow)
   tab.press("space")
@@ -26,11 +27,11 @@ test "a paragraph moves to the next section, and a section down the report" {
   tab = open_tab("/")
   tab.resize(1440, 900)
   tab.click("Text")
-  move(tab, "Analysis, paragraph 1", "down")
+  reorder(tab, "Analysis, paragraph 1", "down")
   expect clauses(tab, 3)[1].starts_with("The lot is 64 ft")
-  move(tab, "Analysis, paragraph 2", "right")
+  reorder(tab, "Analysis, paragraph 2", "right")
   expect clauses(tab, 3).size == 2 and clauses(tab, 4)[2].starts_with("The lot is 64 ft")
   tab.click("Order of sections")
-  move(tab, "Request", "down")
+  reorder(tab, "Request", "down")
   expect headings(tab)[..2] == ["1 Site and compliance", "2 Request"]
 }

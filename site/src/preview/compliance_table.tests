@@ -1,6 +1,7 @@
 // The rows of the table, and above all an old breach and new work under one standard.
 import test_tabs { BrowserTab, css, open_tab }
-import ../reading { add, as_principal, clauses, enter, move, open_plans, rows_of, table_rows }
+import ../driving { as_principal, build, enter, move_structure, open_plans }
+import ../reading { clauses, rows_of, table_rows }
 import ../rules/code { Standard }
 import ../rules/fixtures { built }
 import ../rules/plans { Fate, Lot, Plans, Structure }
@@ -26,7 +27,7 @@ test "an old shed that's nearer the line is no part of the addition's variance" 
   tab = open_tab("/")
   as_principal(tab)
   tab.type("Shed status", "Existing")
-  move(tab, "Shed", "44", "99")
+  move_structure(tab, "Shed", "44", "99")
   expect rows_of(tab, "Rear") == rear_rows
   expect clauses(tab, 1)[1].starts_with("Rear setback: to allow 18.5 ft,")
   expect clauses(tab, 5)[3].contains("Relief of 6.5 ft")
@@ -89,8 +90,7 @@ test "an old roof that's higher is no part of the height variance" {
 
 test "an old crossing is reported apart only while some of it isn't raised" {
   tab = open_tab("/")
-  add(tab, "Upper", "30", "38", "29")
-  move(tab, "Upper", "5.5", "22")
+  build(tab, "Principal", "Upper", ["30", "38", "29"], ["5.5", "22"])
   expect rows_of(tab, "Left")
     == ["Left side setback | min 8 ft | 5.5 ft | 5.5 ft | 2.5 ft short | Variance needed"]
   expect old_breaches(tab) == ["There is no existing breach to report separately."]
@@ -106,9 +106,8 @@ test "an old crossing is reported apart only while some of it isn't raised" {
 test "what's rebuilt in place is reported apart, until it's any taller" {
   tab = open_tab("/")
   as_principal(tab)
-  move(tab, "Shed", "44", "99")
-  add(tab, "Studio", "10", "8", "9")
-  move(tab, "Studio", "44", "99")
+  move_structure(tab, "Shed", "44", "99")
+  build(tab, "Principal", "Studio", ["10", "8", "9"], ["44", "99"])
   expect rows_of(tab, "Rear") == rear_rows
   expect old_breaches(tab)[1].starts_with("Rear setback: Studio at 3 ft, where")
 
@@ -123,8 +122,7 @@ test "today's figure counts what's to be removed, and the clauses keep the table
   as_principal(tab)
   enter(tab, "Shed from front", "4")
   enter(tab, "Garage from front", "15")
-  add(tab, "Porch", "10", "5", "9")
-  move(tab, "Porch", "12", "17")
+  build(tab, "Principal", "Porch", ["10", "5", "9"], ["12", "17"])
   expect table_rows(tab)[..2] == [
     "Front setback, new work | min 20 ft | — | 17 ft | 3 ft short | Variance needed",
     "Front setback, existing | min 20 ft | 4 ft | 15 ft | 5 ft short | Existing, not worsened",

@@ -1,6 +1,7 @@
 // The plan as the browser draws it: what its numbers and labels cover.
 import test_tabs { BoundingBox, BrowserTab, css, open_tab }
-import ../reading { add, move, open_plans }
+import ../driving { build, choose_from_cases, open_plans }
+import ../reading { ground_of }
 import ../rules/fixtures { built }
 import ../rules/plans { Lot, Plans }
 import ../rules/units { ft }
@@ -66,11 +67,8 @@ test "two small sheds on a large lot show whole, with their numbers beside them"
 test "a coop that's all hatched has its number beside it, and the other numbers stay inside" {
   set_time_limit(120s)
   tab = open_tab("/")
-  tab.click("Cases")
-  tab.click("220 Orchard Road")
-  add(tab, "Coop", "6", "6", "9")
-  tab.type("Coop kind", "Accessory")
-  move(tab, "Coop", "2", "100")
+  choose_from_cases(tab, "220 Orchard Road")
+  build(tab, "Accessory", "Coop", ["6", "6", "9"], ["2", "100"])
   expect_all_in_view(tab)
   expect are_inside(tab) == [true, true, true, false] and tab.count(css(".plan .pointer")) == 1
 }
@@ -78,19 +76,16 @@ test "a coop that's all hatched has its number beside it, and the other numbers 
 test "no number covers the hatching of a porch, or of the addition next to it" {
   set_time_limit(120s)
   tab = open_tab("/")
-  add(tab, "Porch", "12", "8", "3")
-  tab.type("Porch kind", "Porch")
-  move(tab, "Porch", "20", "91.5")
+  build(tab, "Porch", "Porch", ["12", "8", "3"], ["20", "91.5"])
   expect_all_in_view(tab)
-  expect reading.ground_of(tab, ".hatch.new.porch") == [20.0, 32.0, 95.0, 99.5]
+  expect ground_of(tab, ".hatch.new.porch") == [20.0, 32.0, 95.0, 99.5]
   expect are_inside(tab) == [true, true, true, true, false]
 }
 
 test "the lot's width doesn't hide the hatching of what runs over the rear line" {
   set_time_limit(120s)
   tab = open_tab("/")
-  add(tab, "Hut", "10", "8", "9")
-  move(tab, "Hut", "27", "116")
+  build(tab, "Principal", "Hut", ["10", "8", "9"], ["27", "116"])
   expect not overlap(tab, ".overall text", ".hatch")
 }
 
