@@ -1,6 +1,6 @@
 import test_tabs { css, open_tab }
 import ./driving { as_principal, enter }
-import ./reading { clauses, ground_of, headings, table_rows }
+import ./reading { clauses, flagged_clauses, ground_of, headings, table_rows }
 
 with test_tabs
 
@@ -111,5 +111,5 @@ test "the variance that's asked for is the new work's, and not the old wall's" {
 test "raising what stands in a yard flags that yard's findings, though none cites its height" {
   tab = open_tab("/")
   enter(tab, "Addition height", "24")
-  expect tab.texts(css(".clause:has(.flagged) .clause-number")) == ["5.2", "5.3", "5.4", "5.5"]
+  expect flagged_clauses(tab) == ["5.2", "5.3", "5.4", "5.5"]
 }

@@ -1,7 +1,7 @@
 // A case that was saved before structures had kinds, or lengths had inches, opens as it was.
 import test_tabs { BrowserTab, css, open_tab }
 import ./driving { enter, open_case_file }
-import ./reading { clauses, limits_of, table_rows }
+import ./reading { clauses, flagged_clauses, limits_of, stamp, table_rows }
 
 with test_tabs
 
@@ -28,7 +28,7 @@ fn opened(text: Str) -> BrowserTab {
 
 test "a final case opens final, with nothing flagged and the same six rows" {
   tab = opened(earlier_file.utf8_lossy())
-  expect tab.texts(css(".stamp")) == ["Final"] and tab.count(css(".flagged")) == 0
+  expect stamp(tab) == "Final" and tab.count(css(".flagged")) == 0
   expect table_rows(tab) == [
     "Front setback | min 20 ft | 22 ft | 22 ft | — | Complies",
     "Left side setback | min 8 ft | 5.5 ft | 5.5 ft | 2.5 ft short | Existing, not worsened",
@@ -43,14 +43,13 @@ test "a flagged draft opens with the same flags" {
   file = each(earlier_file, file_in_hundredths)
   draft = file.utf8_lossy().replace(`"is_final":true`, `"is_final":false`)
   tab = opened(draft.replace(`"in_force":0`, `"in_force":1`))
-  expect tab.texts(css(".clause:has(.flagged) .clause-number"))
-    == ["3.2", "3.3", "3.4", "5.2", "5.3", "5.4", "5.5", "6.1"]
+  expect flagged_clauses(tab) == ["3.2", "3.3", "3.4", "5.2", "5.3", "5.4", "5.5", "6.1"]
 }
 
 test "a structure that's named like a kind or one of its standards is still a good one" {
   handle = each("porch", "accessory", "porch_front")
   tab = opened(earlier_file.utf8_lossy().replace("garage", handle))
-  expect tab.texts(css(".stamp")) == ["Final"]
+  expect stamp(tab) == "Final"
 }
 
 test "its structures are Principal, and a change of kind flags what cites them" {
@@ -95,7 +94,7 @@ test "a final case in hundredths opens final and unflagged, and stays so once it
     tab.reload()
   }
 
-  expect tab.texts(css(".stamp")) == ["Final"] and tab.count(css(".flagged")) == 0
+  expect stamp(tab) == "Final" and tab.count(css(".flagged")) == 0
   expect table_rows(tab) == [
     "Front setback | min 20 ft | 22 ft | 22 ft | — | Complies",
     "Left side setback | min 8 ft | 5.5 ft | 5.5 ft | 2.5 ft short | Existing, not worsened",

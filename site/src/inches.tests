@@ -1,18 +1,16 @@
 // Inches that aren't a whole number of hundredths are still judged exactly.
-import test_tabs { BrowserTab, css, open_tab }
+import test_tabs { css, open_tab }
 import ./driving { enter, move_structure }
-import ./reading { clauses, rows_of }
+import ./reading { clauses, first_row, stamp }
 
 with test_tabs
-
-fn rear_row(tab: BrowserTab) -> Text { rows_of(tab, "Rear setback")[0] }
 
 test "the text, the table and the drawing show a third decimal, and the field keeps its inches" {
   tab = open_tab("/")
   enter(tab, "Addition depth", each(`25'-4"`, "304 in"))
   tab.reload()
   expect tab.value("Addition depth") == `25'4"`
-  expect rear_row(tab)
+  expect first_row(tab, "Rear setback")
     == "Rear setback | min 25 ft | 50 ft | 24.667 ft | 0.333 ft short | Variance needed"
   expect clauses(tab, 3)[1].contains("24 ft by 25.333 ft and stand 24.667 ft from the rear line")
   expect clauses(tab, 5)[0].ends_with("adds 8 sq ft of building in the required yard.")
@@ -25,7 +23,7 @@ test "inches that add up to the limit comply" {
   enter(tab, "Addition from front", `60'8"`)
   enter(tab, "Addition depth", `24'8"`)
   enter(tab, "Lot depth", `110'4"`)
-  expect rear_row(tab).ends_with("| 25 ft | — | Complies")
+  expect first_row(tab, "Rear setback").ends_with("| 25 ft | — | Complies")
 }
 
 test "a shortfall of less than a hundredth needs a variance, and shows" {
@@ -33,7 +31,7 @@ test "a shortfall of less than a hundredth needs a variance, and shows" {
   tab = open_tab("/")
   enter(tab, "Addition from front", "60.67")
   enter(tab, "Addition depth", `24'4"`)
-  expect rear_row(tab).ends_with("| 24.997 ft | 0.003 ft short | Variance needed")
+  expect first_row(tab, "Rear setback").ends_with("| 24.997 ft | 0.003 ft short | Variance needed")
   expect tab.count(css(".plan .hatch.new")) == 1
 }
 
@@ -42,10 +40,11 @@ test "a limit in inches is met by the same inches, and not by the hundredth belo
   enter(tab, "Addition depth", `31'5"`)
   tab.click("Code")
   enter(tab, "R-1 Village min rear", `18'7"`)
-  expect rear_row(tab) == "Rear setback | min 18.583 ft | 50 ft | 18.583 ft | — | Complies"
+  expect first_row(tab, "Rear setback")
+    == "Rear setback | min 18.583 ft | 50 ft | 18.583 ft | — | Complies"
   tab.click("Plans")
   enter(tab, "Addition depth", "31.42")
-  expect rear_row(tab).ends_with("| 18.58 ft | 0.003 ft short | Variance needed")
+  expect first_row(tab, "Rear setback").ends_with("| 18.58 ft | 0.003 ft short | Variance needed")
 }
 
 test "a garage that meets the house in inches is attached" {
@@ -66,9 +65,9 @@ test "the least change flags what cites it, and the same inches again don't" {
   tab.click("Mark final")
   tab.click("Plans")
   enter(tab, "House from left", "67 in")
-  expect tab.texts(css(".stamp")) == ["Final"]
+  expect stamp(tab) == "Final"
   enter(tab, "House from left", "5.58")
-  expect tab.texts(css(".stamp")) == ["Draft"] and tab.count(css(".sheet .flagged")) == 1
+  expect stamp(tab) == "Draft" and tab.count(css(".sheet .flagged")) == 1
 }
 
 test "the table's note says that lengths are rounded, only while one is" {
@@ -99,5 +98,6 @@ test "the largest lengths in inches are still judged exactly" {
     enter(tab, field, `9999'11"`)
   }
 
-  expect rear_row(tab).ends_with("| −19,999.75 ft | 20,024.75 ft short | Variance needed")
+  expect first_row(tab, "Rear setback")
+    .ends_with("| −19,999.75 ft | 20,024.75 ft short | Variance needed")
 }

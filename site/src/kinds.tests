@@ -1,7 +1,9 @@
 // Sheds, garages and porches under their own limits, starting from Quince Lane's plans A.
 import test_tabs { BrowserTab, css, open_tab }
 import ./driving { build, enter }
-import ./reading { clauses, ground_of, headings, rows_of, table_rows }
+import ./reading {
+  clauses, first_row, flagged_in, flagged_words, ground_of, headings, rows_of, table_rows,
+}
 
 with test_tabs
 
@@ -18,7 +20,7 @@ fn printed(tab: BrowserTab, words: Str) -> Text {
 // Returns how many paragraphs are flagged in a standard's findings.
 fn flags_in(tab: BrowserTab, title: Str) -> Int {
   at = headings(tab).find_where(it => it.ends_with("Findings: {title}")) else panic("no chapter")
-  tab.count(css(".sheet section:nth-of-type({at + 1}) .flagged"))
+  flagged_in(tab, at + 1).size
 }
 
 test "a kind that isn't in the plans has no rows and no references" {
@@ -116,7 +118,7 @@ test "a change of the surveyed kind carries into later plans, and flags what cit
   }
 
   // The rear findings are flagged too, since the shed is now today's nearest Principal wall.
-  expect tab.texts(css(".sheet .flagged"))[4].contains("Removing the shed gives back")
+  expect flagged_words(tab)[4].contains("Removing the shed gives back")
   tab.click("5 to do")
   nearer = "Rear setback, existing: 50 ft → 28 ft"
   expect tab.texts(css(".flag li"))
@@ -163,14 +165,14 @@ test "enclosing a porch in later plans is either proposed work or a corrected su
   expect rows_of(tab, "Front")
     == ["Front setback | min 20 ft | 22 ft | 14 ft | 6 ft short | Variance needed"]
   expect clauses(tab, 5)[0].ends_with("adds 120 sq ft of building in the required yard.")
-  expect rows_of(tab, "Lot coverage")[0].contains("| 21.4% | 33.27% |")
+  expect first_row(tab, "Lot coverage").contains("| 21.4% | 33.27% |")
 
   tab.click("Undo")
   tab.click("Survey corrected: Veranda")
   for set in ["A", "D"] {
     tab.click("Plans {set}")
     expect tab.value("Veranda kind") == "principal"
-    expect rows_of(tab, "Front")[0].ends_with("| 14 ft | 6 ft short | Existing, not worsened")
+    expect first_row(tab, "Front").ends_with("| 14 ft | 6 ft short | Existing, not worsened")
   }
 }
 

@@ -1,5 +1,6 @@
 import test_tabs { BrowserTab, css, open_tab, role }
 import ./driving { choose_from_cases, enter }
+import ./reading { stamp }
 
 with test_tabs
 
@@ -48,7 +49,7 @@ test "a case that says it's final and isn't ready opens as a draft, and says so"
   tab = with_tannery_row(`"is_final":false`, `"is_final":true`)
   expect tab.count(role(:alert)) == 0
   choose_from_cases(tab, "3 Tannery Row")
-  expect tab.texts(css(".stamp")) == ["Draft"]
+  expect stamp(tab) == "Draft"
   expect tab.has_text(role(:alert), "opened as a draft")
 }
 

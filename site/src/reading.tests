@@ -2,11 +2,28 @@
 import test_tabs { BrowserTab, css }
 import ./rules/drawing { Frame }
 
+// This is "Draft" or "Final".
+pub fn stamp(tab: BrowserTab) -> Text {
+  [only] = tab.texts(css(".stamp")) else panic("a report has one stamp")
+  only
+}
+
 pub fn headings(tab: BrowserTab) -> List<Text> { tab.texts(css(".sheet h2")) }
 
 pub fn clauses(tab: BrowserTab, chapter: Int) -> List<Text> {
   tab.texts(css(".sheet section:nth-of-type({chapter}) .clause > p"))
 }
+
+// Returns the numbers of the clauses that are flagged, such as "3.2".
+pub fn flagged_clauses(tab: BrowserTab) -> List<Text> {
+  tab.texts(css(".clause:has(.flagged) .clause-number"))
+}
+
+pub fn flagged_in(tab: BrowserTab, chapter: Int) -> List<Text> {
+  flagged_clauses(tab).filter(it => it.starts_with("{chapter}."))
+}
+
+pub fn flagged_words(tab: BrowserTab) -> List<Text> { tab.texts(css(".sheet .flagged")) }
 
 pub fn table_rows(tab: BrowserTab) -> List<Text> {
   cells = tab.texts(css(".compliance tbody td"))
@@ -16,6 +33,8 @@ pub fn table_rows(tab: BrowserTab) -> List<Text> {
 pub fn rows_of(tab: BrowserTab, title: Str) -> List<Text> {
   table_rows(tab).filter(it => it.starts_with(title))
 }
+
+pub fn first_row(tab: BrowserTab, title: Str) -> Text { rows_of(tab, title)[0] }
 
 // Measures a rectangle on the drawing of Quince Lane, whose lot is 64 feet wide. Returns its left,
 // right, front and rear in feet.

@@ -1,10 +1,9 @@
 // A report becomes final only when the planner asks for that.
 import test_tabs { BrowserTab, css, open_tab }
 import ./driving { enter }
+import ./reading { stamp }
 
 with test_tabs
-
-fn stamp(tab: BrowserTab) -> Text { tab.texts(css(".stamp"))[0] }
 
 fn garage(tab: BrowserTab) -> Text { tab.texts(css(".key li"))[1] }
 

@@ -1,10 +1,8 @@
-import test_tabs { BrowserTab, css, open_tab }
+import test_tabs { css, open_tab }
 import ../driving { enter }
-import ../reading { clauses, headings, limit_fields, rows_of }
+import ../reading { clauses, first_row, headings, limit_fields, stamp }
 
 with test_tabs
-
-fn row(tab: BrowserTab, title: Str) -> Text { rows_of(tab, title)[0] }
 
 test "every spelling of a length gives the same report, and is one step to undo" {
   set_time_limit(120s)
@@ -15,10 +13,10 @@ test "every spelling of a length gives the same report, and is one step to undo"
   ] {
     enter(tab, "Addition depth", typed)
     expect (typed, tab.value("Addition depth")) == (typed, "25.25")
-    expect row(tab, "Rear setback")
+    expect first_row(tab, "Rear setback")
       == "Rear setback | min 25 ft | 50 ft | 24.75 ft | 0.25 ft short | Variance needed"
     expect clauses(tab, 5)[0].ends_with("adds 6 sq ft of building in the required yard.")
-    expect row(tab, "Lot coverage").ends_with("28.87% | — | Complies")
+    expect first_row(tab, "Lot coverage").ends_with("28.87% | — | Complies")
     tab.click("Undo")
     expect tab.value("Addition depth") == "31.5" and tab.is_disabled("Undo")
   }
@@ -27,7 +25,7 @@ test "every spelling of a length gives the same report, and is one step to undo"
 test "findings are set aside at the limit, and return unflagged with the same length in inches" {
   tab = open_tab("/")
   enter(tab, "Addition depth", each("25'", "25 ft", `25'-0"`, "300 in"))
-  expect row(tab, "Rear setback").ends_with("| 25 ft | — | Complies")
+  expect first_row(tab, "Rear setback").ends_with("| 25 ft | — | Complies")
   expect not headings(tab).has("5 Findings: Rear setback")
   enter(tab, "Addition depth", `31'6"`)
   expect headings(tab).has("5 Findings: Rear setback") and tab.count(css(".flagged")) == 0
@@ -40,7 +38,7 @@ test "the same length typed another way leaves a final report final" {
   enter(tab, "Addition depth", `31'-6"`)
   enter(tab, "House from left", `66"`)
   expect tab.value("Addition depth") == "31.5" and tab.value("House from left") == "5.5"
-  expect tab.texts(css(".stamp")) == ["Final"] and tab.count(css(".flagged, .flag")) == 0
+  expect stamp(tab) == "Final" and tab.count(css(".flagged, .flag")) == 0
   expect saved is not none and tab.stored(:unsent, "cabinet") == saved
 }
 
@@ -49,27 +47,27 @@ test "a place and a height in inches outlast a reload" {
   enter(tab, "Addition from left", `7'9"`)
   enter(tab, "Addition height", "30 ft 9 in")
   if each(false, true) { tab.reload() }
-  expect row(tab, "Left side setback")
+  expect first_row(tab, "Left side setback")
     == "Left side setback, new work | min 8 ft | — | 7.75 ft | 0.25 ft short | Variance needed"
-  expect row(tab, "Height")
+  expect first_row(tab, "Height")
     == "Height | max 30 ft | 27 ft | 30.75 ft | 0.75 ft over | Variance needed"
 }
 
 test "the lot's depth takes inches" {
   tab = open_tab("/")
   enter(tab, "Lot depth", `116'-6"`)
-  expect row(tab, "Rear setback").ends_with("| 25 ft | — | Complies")
-  expect row(tab, "Lot coverage").ends_with("29.27% | — | Complies")
+  expect first_row(tab, "Rear setback").ends_with("| 25 ft | — | Complies")
+  expect first_row(tab, "Lot coverage").ends_with("29.27% | — | Complies")
 }
 
 test "a district's limits take inches, and its coverage doesn't" {
   tab = open_tab("/")
   tab.click("Code")
   enter(tab, "R-1 Village min rear", `18'9"`)
-  expect row(tab, "Rear setback")
+  expect first_row(tab, "Rear setback")
     == "Rear setback | min 18.75 ft | 50 ft | 18.5 ft | 0.25 ft short | Variance needed"
   enter(tab, "R-1 Village min rear", `18'6"`)
-  expect row(tab, "Rear setback").ends_with("| 18.5 ft | — | Complies")
+  expect first_row(tab, "Rear setback").ends_with("| 18.5 ft | — | Complies")
   enter(tab, "R-1 Village max coverage", each("30'", "31'", "31 in"))
   expect tab.value("R-1 Village max coverage") == "30"
   expect tab.has_text(

@@ -1,5 +1,6 @@
 import test_tabs { css, open_tab, role }
 import ../driving { open_case_file }
+import ../reading { stamp }
 import ../rules/samples
 
 with test_tabs
@@ -34,7 +35,7 @@ test "a final case file with a dot for a finding opens as a draft, with its word
   draft = cabinet.write_file(sample).replace(hardship, ".")
   tab = open_tab("/")
   open_case_file(tab, draft.replace(`final":false`, `final":true`))
-  expect tab.texts(css(".stamp")) == ["Draft"] and tab.has_text(role(:alert), "opened as a draft")
+  expect stamp(tab) == "Draft" and tab.has_text(role(:alert), "opened as a draft")
   tab.click("Download")
   expect tab.downloads()[0].body.utf8_lossy() == draft
 }

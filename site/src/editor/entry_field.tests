@@ -1,7 +1,7 @@
 // When an entry ends, and what happens to it until then.
 import test_tabs { BrowserTab, css, open_tab }
 import ../driving { enter, look_away, type_on }
-import ../reading { rows_of }
+import ../reading { first_row, rows_of, stamp }
 import ../rules/entry
 import ../rules/units
 
@@ -49,7 +49,7 @@ test "an entry after an arrow key reaches the coverage limit, and a final report
   tab.press("down")
   enter(tab, "Garage height", "13")
   tab.click("Mark final")
-  expect tab.texts(css(".stamp")) == ["Final"]
+  expect stamp(tab) == "Final"
   expect tab.texts(css(".key li"))[1].ends_with("13 ft high")
 }
 
@@ -145,7 +145,7 @@ fn expect_model(is_length: Bool, steps: [Step]) {
     if is_length {
       expect tab.texts(css(".key small"))[0].starts_with("{units.feet(model.amount())} × ")
     } else {
-      expect rows_of(tab, "Lot coverage")[0].contains("max {units.percent(model.amount())} |")
+      expect first_row(tab, "Lot coverage").contains("max {units.percent(model.amount())} |")
     }
   }
 

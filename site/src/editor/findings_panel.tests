@@ -1,6 +1,6 @@
 import test_tabs { css, open_tab }
 import ../driving { enter }
-import ../reading { clauses, headings }
+import ../reading { clauses, flagged_clauses, headings }
 
 with test_tabs
 
@@ -45,7 +45,7 @@ test "another story on the addition flags the rear findings, and the flag says w
   enter(tab, "Loft height", "26")
   enter(tab, "Loft from left", "11")
   enter(tab, "Loft from front", "81.5")
-  expect tab.texts(css(".clause:has(.flagged) .clause-number")) == ["5.2", "5.3", "5.4", "5.5"]
+  expect flagged_clauses(tab) == ["5.2", "5.3", "5.4", "5.5"]
   expect tab.is_disabled("Mark final")
   tab.click("Findings")
   expect tab.texts(css(".flag li"))

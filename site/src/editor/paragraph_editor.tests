@@ -1,6 +1,6 @@
 import test_tabs { BrowserTab, css, open_tab }
 import ../driving { enter }
-import ../reading { clauses }
+import ../reading { clauses, flagged_clauses, flagged_in, flagged_words }
 
 with test_tabs
 
@@ -45,7 +45,7 @@ test "a reference can be mended at any of its letters" {
 test "a flag says what changed, outlasts typing and a reload, and goes on rereading" {
   tab = open_tab("/")
   enter(tab, "House from left", "6")
-  expect tab.texts(css(".clause:has(.flagged) .clause-number")) == ["4.2"]
+  expect flagged_clauses(tab) == ["4.2"]
   tab.click(css(".sheet .flagged"))
   expect tab.is_focused("Existing breaches, paragraph 1")
   tab.type("Existing breaches, paragraph 1", "Now @house.left, yes @house.left.")
@@ -59,11 +59,10 @@ test "a flag says what changed, outlasts typing and a reload, and goes on reread
 test "typing in one paragraph, and rereading it, leaves the other flags up" {
   tab = open_text()
   tab.click("Apply plans B")
-  flags = css(".clause:has(.flagged) .clause-number")
   tab.type("Analysis, paragraph 2", "It is smaller now.")
-  expect tab.texts(flags) == ["3.2", "3.3", "5.2", "5.3", "5.4", "5.5", "6.1"]
+  expect flagged_clauses(tab) == ["3.2", "3.3", "5.2", "5.3", "5.4", "5.5", "6.1"]
   tab.click("Mark reread: Analysis, paragraph 2")
-  expect tab.texts(flags) == ["3.3", "5.2", "5.3", "5.4", "5.5", "6.1"]
+  expect flagged_clauses(tab) == ["3.3", "5.2", "5.3", "5.4", "5.5", "6.1"]
 }
 
 test "a measurement that's typed out can be made a reference" {
@@ -106,7 +105,7 @@ test "measurements in a planner's shorthand get hints, and are flagged by a revi
   expect hints.size == 2
   expect hints[0].contains("Cite @addition.area") and hints[1].contains("Cite @addition.rear")
   tab.click("Apply plans B")
-  expect tab.texts(css(".sheet .flagged")).has(text)
+  expect flagged_words(tab).has(text)
 }
 
 test "measurements in a planner's shorthand can be made references" {
@@ -124,7 +123,7 @@ test "an old breach's shortfall, copied from the table, is flagged when it chang
   tab.type(first, text)
   tab.click("Plans")
   enter(tab, "House from left", "4")
-  expect tab.texts(css(".sheet .flagged")).has(text)
+  expect flagged_words(tab).has(text)
 }
 
 test "a distance over a lot line is flagged when it changes, however its sign is written" {
@@ -135,14 +134,14 @@ test "a distance over a lot line is flagged when it changes, however its sign is
   tab.type(first, text)
   tab.click("Plans")
   enter(tab, "Garage from left", "54")
-  expect tab.texts(css(".sheet .flagged")).has(text)
+  expect flagged_words(tab).has(text)
 }
 
 test "the depth in a size such as 24'x31.5' can be cited, and is flagged by a revision" {
   tab = open_text()
   tab.type(first, "It is 24'x31.5'.")
   tab.click("Apply plans B")
-  expect tab.texts(css(".sheet .flagged")).has("It is 24'x31.5'.")
+  expect flagged_words(tab).has("It is 24'x31.5'.")
   tab.click("Plans A")
   tab.click("Cite @addition.depth")
   expect clauses(tab, 3)[0] == "It is 24'x 31.5 ft."
@@ -162,16 +161,15 @@ test "any change of figures flags every typed-out measurement and says why, afte
     tab.paste("Analysis, paragraph {4 + at}", text)
   }
 
-  flags = css(".sheet section:nth-of-type(3) .clause:has(.flagged) .clause-number")
   tab.click("Plans")
   enter(tab, "Addition width", "22")
-  expect tab.texts(flags) == ["3.2", "3.3", "3.4", "3.5", "3.6", "3.7"]
+  expect flagged_in(tab, 3) == ["3.2", "3.3", "3.4", "3.5", "3.6", "3.7"]
   tab.click("Text")
   expect tab.texts(css(".flag")).count(it => it.contains("typed out")) == 4
   for number in 2..=7 { tab.click("Mark reread: Analysis, paragraph {number}") }
-  expect tab.texts(flags) == []
+  expect flagged_in(tab, 3) == []
   tab.click("Apply plans B")
-  expect tab.texts(flags) == ["3.2", "3.3", "3.4", "3.5", "3.6", "3.7"]
+  expect flagged_in(tab, 3) == ["3.2", "3.3", "3.4", "3.5", "3.6", "3.7"]
 }
 
 test "the flag of a typed-out measurement lists the figures that changed" {
@@ -194,7 +192,7 @@ test "a decade and a word that begins like a unit get no hint and no flag" {
   tab.type(first, text)
   expect tab.count(css(".typed-out")) == 0
   tab.click("Apply plans B")
-  expect clauses(tab, 3)[0] == text and not tab.texts(css(".sheet .flagged")).has(text)
+  expect clauses(tab, 3)[0] == text and not flagged_words(tab).has(text)
 }
 
 test "@@ prints one @, and the @ of 24x@ begins a reference" {
@@ -229,7 +227,7 @@ test "an @ can be doubled from in front, without picking a figure" {
 test "a misspelled reference shows no number, and is flagged" {
   tab = open_text()
   tab.type(first, "It is @lot.widht.")
-  expect tab.texts(css(".sheet .flagged")) == ["It is [no figure @lot.widht]."]
+  expect flagged_words(tab) == ["It is [no figure @lot.widht]."]
   expect tab.has_text(css(".problem"), "For a plain @, type @@.")
 }
 

@@ -1,6 +1,6 @@
 import test_tabs { css, open_tab }
 import ../driving { enter }
-import ../reading { clauses, headings }
+import ../reading { clauses, flagged_clauses, headings }
 
 with test_tabs
 
@@ -8,8 +8,7 @@ test "revised plans do what their notice says" {
   tab = open_tab("/")
   expect tab.is_visible("Leaves 7 paragraphs to reread. Sets aside the lot coverage findings.")
   tab.click("Apply plans B")
-  expect tab.texts(css(".clause:has(.flagged) .clause-number"))
-    == ["3.2", "3.3", "5.2", "5.3", "5.4", "5.5", "6.1"]
+  expect flagged_clauses(tab) == ["3.2", "3.3", "5.2", "5.3", "5.4", "5.5", "6.1"]
   expect tab.has_text(
     css(".later"),
     "Leaves 3 paragraphs to reread. Sets aside the rear setback findings. Opens the height findings.",

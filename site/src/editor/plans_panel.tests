@@ -1,6 +1,6 @@
 import test_tabs { css, open_tab }
 import ../driving { enter }
-import ../reading { clauses, ground_of, rows_of, table_rows }
+import ../reading { clauses, first_row, flagged_words, ground_of, table_rows }
 
 with test_tabs
 
@@ -58,15 +58,15 @@ test "the largest and the smallest lots are still judged exactly" {
   }
 
   enter(tab, "Addition from left", "5.49")
-  expect rows_of(tab, "Lot coverage")[0].ends_with("100% | 100.01% | 70.01% over | Variance needed")
+  expect first_row(tab, "Lot coverage").ends_with("100% | 100.01% | 70.01% over | Variance needed")
   for field in ["Lot width", "Lot depth"] { enter(tab, field, "0.01") }
-  expect rows_of(tab, "Lot coverage")[0].contains("| 100,000,000,315,000% |")
+  expect first_row(tab, "Lot coverage").contains("| 100,000,000,315,000% |")
 }
 
 test "a change of status flags the paragraph that cites the structure, and a new name doesn't" {
   tab = open_tab("/")
   tab.type("House status", "To be removed")
-  expect tab.texts(css(".sheet .flagged")).any(it => it.starts_with("The house has stood"))
+  expect flagged_words(tab).any(it => it.starts_with("The house has stood"))
   tab.click("3 to do")
   expect tab.texts(css(".flag li")).count(it => it == "House, status: Existing → To be removed")
     == 1

@@ -1,5 +1,6 @@
 import test_tabs { css, open_tab }
 import ../driving { enter }
+import ../reading { stamp }
 
 with test_tabs
 
@@ -23,23 +24,23 @@ test "the report can't be final until the last finding is written and the last f
   expect tab.is_visible("Ready to be marked final")
   tab.click("Mark final")
   tab.reload()
-  expect tab.texts(css(".stamp")) == ["Final"]
+  expect stamp(tab) == "Final"
 
   tab.click("Findings")
   tab.type("Height, hardship", " ")
-  expect tab.texts(css(".stamp")) == ["Draft"] and tab.is_disabled("Mark final")
+  expect stamp(tab) == "Draft" and tab.is_disabled("Mark final")
 }
 
 test "a change returns a final report to draft and says so, and Undo makes it final again" {
   tab = open_tab("/")
   tab.double_click("Mark final")
   enter(tab, "Garage height", "13.00")
-  expect tab.texts(css(".stamp")) == ["Final"]
+  expect stamp(tab) == "Final"
   enter(tab, "Garage height", "14")
-  expect tab.texts(css(".stamp")) == ["Draft"] and tab.has_text(css(".toast"), "a draft again")
+  expect stamp(tab) == "Draft" and tab.has_text(css(".toast"), "a draft again")
   tab.click("Undo")
   tab.click("Reopen")
-  expect tab.texts(css(".stamp")) == ["Draft"]
+  expect stamp(tab) == "Draft"
 }
 
 test "a paragraph that cites a deleted structure has to be rewritten" {

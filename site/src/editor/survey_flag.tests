@@ -1,6 +1,6 @@
 import test_tabs { BrowserTab, css, open_tab }
 import ../driving { enter }
-import ../reading { clauses, ground_of, rows_of }
+import ../reading { clauses, first_row, ground_of, rows_of }
 
 with test_tabs
 
@@ -55,15 +55,15 @@ test "proposed work in a yard needs a variance, and is one step to undo" {
   expect rows_of(tab, "Accessory right")
     == ["Accessory right side setback | min 3 ft | 2 ft | 2 ft | 1 ft short | Variance needed"]
   expect clauses(tab, 6)[0].ends_with("adds 22 sq ft of building in the required yard.")
-  expect rows_of(tab, "Lot coverage")[0].contains("| 21.4% | 29.95% |")
+  expect first_row(tab, "Lot coverage").contains("| 21.4% | 29.95% |")
 
   tab.click("Undo")
   expect flags(tab) == ["Garage width 13 ft → 20 ft"] and not tab.is_visible("Altered Garage width")
   enter(tab, "Garage width", "10")
   tab.click("Proposed work: Garage")
   expect card(tab, "Garage")[..2] == ["removed", "13"]
-  expect rows_of(tab, "Accessory right")[0].ends_with("| 12 ft | — | Complies")
-  expect rows_of(tab, "Lot coverage")[0].contains("| 26.82% |")
+  expect first_row(tab, "Accessory right").ends_with("| 12 ft | — | Complies")
+  expect first_row(tab, "Lot coverage").contains("| 26.82% |")
 }
 
 test "a corrected survey is in all the plans, isn't a revision, and is one step to undo" {
@@ -78,9 +78,8 @@ test "a corrected survey is in all the plans, isn't a revision, and is one step 
   }
 
   expect clauses(tab, 8).size == 4 and not clauses(tab, 8).any(it => it.contains("Garage"))
-  expect rows_of(tab, "Accessory right")[0]
-    .ends_with("| 2 ft | 1 ft short | Existing, not worsened")
-  expect rows_of(tab, "Lot coverage")[0].contains("| 23.58% | 33.19% |")
+  expect first_row(tab, "Accessory right").ends_with("| 2 ft | 1 ft short | Existing, not worsened")
+  expect first_row(tab, "Lot coverage").contains("| 23.58% | 33.19% |")
 }
 
 test "what's to be removed can only have its survey corrected" {
