@@ -1,8 +1,8 @@
 import icons { Icon }
 import ./case_menu { CaseMenu }
 import ./desk
+import ./finality { Finality }
 import ./navigation
-import ./once_button { OnceButton }
 
 pub view TopBar() {
   <header class="top-bar dark">
@@ -37,40 +37,16 @@ pub view TopBar() {
       >
         <Icon name={icons.printer}/>
       </button>
+      <LeftToDo/>
       <Finality/>
     </div>
   </header>
 }
 
-view Finality() {
+view LeftToDo() {
   if desk.left_to_do > 0 {
     <button class="ghost to-do" on.click={navigation.show(:review)}>
       <Icon name={icons.flag}/>"{desk.left_to_do} to do"
     </button>
   }
-
-  // These are two buttons, so a press that begins on one can't end as the other. The press itself
-  // may make the report a draft, by ending a half-made entry.
-  if desk.report.is_final {
-    <FinalityButton makes_final={false}>"Reopen"</FinalityButton>
-  } else {
-    <FinalityButton makes_final={true}>"Mark final"</FinalityButton>
-  }
-}
-
-view FinalityButton(makes_final: Bool, children: view()) {
-  fn press() {
-    desk.set_final(makes_final)
-    Window.focus("finality")
-  }
-
-  <OnceButton
-    id="finality"
-    class.primary={makes_final}
-    disabled={makes_final and not desk.is_ready}
-    data-allow-double-press=""
-    on.press={press()}
-  >
-    children()
-  </OnceButton>
 }
