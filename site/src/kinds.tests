@@ -1,7 +1,9 @@
 // Sheds, garages and porches under their own limits, starting from Quince Lane's plans A.
 import test_tabs { BrowserTab, css, open_tab }
-import ./driving { build, enter }
-import ./reading { clauses, first_row, flagged_in, flagged_words, ground_of, headings, rows_of, table_rows }
+import ./driving { build, choose_from_cases, enter }
+import ./reading {
+  clauses, first_row, flagged_in, flagged_words, ground_of, headings, rows_of, table_rows,
+}
 
 with test_tabs
 
@@ -195,4 +197,19 @@ test "a roof is hatched down to its own kind's height limit" {
     ["y", "height"].filter_map(it => tab.attribute(css(".heights .hatch.new"), it)?.to_float())
   line = tab.attribute(css(".heights .limit.{kind.lower_ascii()}:not(.sample)"), "d") else ""
   expect line.cut(' ').1?.cut('h').0.to_float()?.to_fixed(2) == sizes.sum().to_fixed(2)
+}
+
+test "a kind with no ground left to build on has no lines in the plan, but is in the legend" {
+  tab = open_tab("/")
+  choose_from_cases(tab, "New case")
+  tab.click("Code")
+  tab.click("Zone the lot R-2 Orchard")
+  tab.click("Plans")
+  enter(tab, "Lot width", "25")
+  enter(tab, "Lot depth", "55")
+  build(tab, "Porch", "Porch", ["5", "5", "3"], ["10", "23"])
+  expect clauses(tab, 1) == ["The lot is zoned R-2 Orchard. The project needs no variance."]
+  expect tab.count(css(".plan .limit.porch")) == 1 and tab.count(css(".plan .limit")) == 1
+  expect tab.texts(css(".legend li"))[2]
+    == "Principal setbacks: front 30 ft, sides 12 ft, rear 35 ft"
 }

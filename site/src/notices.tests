@@ -1,6 +1,6 @@
 import test_tabs { BrowserTab, css, open_tab, role }
 import ./driving { choose_from_cases, enter }
-import ./reading { stamp }
+import ./reading { listed_cases, stamp }
 
 with test_tabs
 
@@ -18,13 +18,6 @@ fn with_tannery_row(part: Str, damaged: Str) -> BrowserTab {
   )
   tab.reload()
   tab
-}
-
-fn listed_cases(tab: BrowserTab) -> List<Text> {
-  tab.click("Cases")
-  titles = tab.texts(role(:menuitemradio))
-  tab.press("escape")
-  titles
 }
 
 test "a damaged case costs no other, and its text is offered across saves and reloads" {

@@ -1,5 +1,5 @@
 // What the page tests read back from the page. The steps that they take are in driving.tests.
-import test_tabs { BrowserTab, css }
+import test_tabs { BrowserTab, css, role }
 import ./rules/drawing { Frame }
 
 // This is "Draft" or "Final".
@@ -56,4 +56,11 @@ pub const limit_fields = ["min front", "min side", "min rear", "max height"]
 
 pub fn limits_of(tab: BrowserTab, owner: Str) -> List<Text> {
   limit_fields.map(field => tab.value("{owner} {field}"))
+}
+
+pub fn listed_cases(tab: BrowserTab) -> List<Text> {
+  tab.click("Cases")
+  titles = tab.texts(role(:menuitemradio))
+  tab.press("escape")
+  titles
 }

@@ -39,3 +39,14 @@ test "the flag goes with a gap, or once the garage is Principal or to be removed
 
   expect tab.count(css(".attached")) == 0
 }
+
+test "the flag names each Principal structure that the garage touches" {
+  tab = open_tab("/")
+  for (left, touched) in [("35", "House and Addition"), ("35.5", "House")] {
+    enter(tab, "Garage from left", left)
+    expect tab.texts(css(".attached")) == [flag.replace("Mudroom", touched)]
+  }
+
+  enter(tab, "Garage from left", "35.51")
+  expect tab.count(css(".attached")) == 0
+}

@@ -38,3 +38,23 @@ test "a double click withdraws one set of plans" {
   tab.double_click("Withdraw")
   expect tab.texts(css(".plan-sets .segmented button")) == ["A", "B"]
 }
+
+test "a change of status and an added structure go in the record of revisions" {
+  tab = open_tab("/")
+  tab.click("Plans C")
+  tab.click("New revision")
+  tab.type("Garage status", "To be removed")
+  enter(tab, "Name of a new structure", "Deck")
+  expect clauses(tab, headings(tab).size).last()
+    == "Plans D, on which this report rests. Garage now marked to be removed. Deck added to the plans."
+}
+
+test "a half-made entry goes to the plans that it was typed in, when others are chosen" {
+  tab = open_tab("/")
+  tab.type("Addition depth", "24")
+  tab.click("Plans B")
+  expect tab.value("Addition depth") == "27"
+  expect clauses(tab, headings(tab).size)[1].ends_with("Addition depth 24 ft → 27 ft.")
+  tab.click("Plans A")
+  expect tab.value("Addition depth") == "24"
+}

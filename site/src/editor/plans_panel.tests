@@ -1,6 +1,6 @@
 import test_tabs { css, open_tab }
-import ../driving { enter }
-import ../reading { clauses, first_row, flagged_words, ground_of, table_rows }
+import ../driving { build, enter }
+import ../reading { clauses, first_row, flagged_words, ground_of, stamp, table_rows }
 
 with test_tabs
 
@@ -94,4 +94,17 @@ test "a change of kind in later plans goes in the record of revisions, and in th
     "Addition depth 31.5 ft → 27 ft. Addition kind Principal → Porch.",
   )
   expect tab.texts(css(".key li"))[3].starts_with("Addition, porch, new")
+}
+
+test "a deleted structure that's entered again under its name mends what cited it" {
+  tab = open_tab("/")
+  tab.click("Delete Shed")
+  expect flagged_words(tab).size == 4
+  expect flagged_words(tab).count(it => it.contains("[no figure @shed.area]")) == 1
+  build(tab, "Accessory", "Shed", ["10", "8", "9"], ["52", "74"])
+  tab.type("Shed status", "To be removed")
+  expect clauses(tab, 6)[3].contains("Removing the shed gives back 80 sq ft,")
+  expect flagged_words(tab) == []
+  tab.click("Mark final")
+  expect stamp(tab) == "Final"
 }

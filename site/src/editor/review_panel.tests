@@ -1,5 +1,6 @@
-import test_tabs { open_tab }
+import test_tabs { css, open_tab }
 import ../driving { enter }
+import ../reading { first_row, flagged_clauses }
 
 with test_tabs
 
@@ -30,4 +31,33 @@ test "a double click doesn't also clear the flag that moves up under the pointer
   tab.double_click("Mark reread: Analysis, paragraph 1")
   expect tab.bounding_box("Mark reread: Analysis, paragraph 2") == under_pointer
   expect tab.is_visible("1 to do")
+}
+
+// Selects a paragraph's flag in Review.
+fn flag_of(label: Str) -> Text { ".flag:has([aria-label='Mark reread: {label}'])" }
+
+test "a flag says so when a figure has changed by too little to show" {
+  tab = open_tab("/")
+  enter(tab, "Addition depth", "31.49")
+  expect first_row(tab, "Lot coverage")
+    == "Lot coverage | max 30% | 21.4% | 31% | 1% over | Variance needed"
+  tab.click(css(".to-do"))
+  expect tab.texts(css("{flag_of("Analysis, paragraph 3")} li")) == [
+    "Ground covered, proposed: 2,182 sq ft → 2,181.76 sq ft",
+    "Lot coverage, proposed: still shown as 31%, but from changed measurements",
+  ]
+}
+
+test "the flag of a typed-out measurement lists a deleted structure's figures, until Undo" {
+  tab = open_tab("/")
+  tab.click("Text")
+  tab.type("Analysis, paragraph 1", "A 6 ft fence.")
+  tab.click("Plans")
+  tab.click("Delete Garage")
+  tab.click(css(".to-do"))
+  tab.click("23 figures changed")
+  changes = tab.texts(css("{flag_of("Analysis, paragraph 1")} li"))
+  expect changes.size == 23 and changes.has("@garage.height: 13 ft → not in the plans")
+  tab.click("Undo")
+  expect flagged_clauses(tab) == [] and tab.is_visible("Ready to be marked final")
 }
