@@ -1,16 +1,14 @@
 import ./code { Kind }
-import ./drawing { LotSize, Sketch, Sketches, inked_hatching, inked_label, sketched }
 import ./fixtures { built, house, site_with }
+import ./ink { inked_circle, inked_hatching, inked_label }
 import ./plans { Fate, Lot, Structure }
+import ./sketches { LotSize, Sketch, Sketches, sketched }
 import ./units { ft }
 
 fn numbers(site: Site) -> List<Balloon> {
   drawn = drawing.dimensions(site)
   place(site, drawn, drawing.lettering(site, drawn, drawing.labels(site, drawn)))
 }
-
-// The style sheet draws a circle this wide, with its rim.
-fn inked_circle(at: Point) -> Frame { Frame.around(at, 19.0, 19.0) }
 
 fn holds(outer: Frame, inner: Frame) -> Bool {
   outer.x <= inner.x <= outer.x + outer.width - inner.width
@@ -95,6 +93,7 @@ test "a flat lot whose labels fill the paper still has every number" {
     front,
     width,
     depth,
+    height: 0,
   }))
 
   expect_nothing_hidden(site, numbers(site))

@@ -1,4 +1,5 @@
-// Generated sites on a lot that's five spots each way.
+// Generated sites on a lot that's five spots each way, for the tests of verdicts and flags. The
+// tests of the drawing need lots of a real size, and use sketches.tests.
 import ./code { District, Kind, Limits }
 import ./envelope { Site }
 import ./plans { Fate, Lot, Plans, Structure }
