@@ -3,7 +3,7 @@ import icons { Icon }
 import ../desk
 import ../rules/code { Kind }
 import ../rules/envelope { measure }
-import ../rules/plans { Fate, Structure }
+import ../rules/plans { Status, Structure }
 import ../rules/survey
 import ../rules/units { hundredth }
 import ./amount_field { AmountField }
@@ -94,10 +94,10 @@ view StructureCard(at: Int, structure: Structure) {
       </select>
       <select
         aria-label="{@name} status"
-        value={structure.fate}
-        on.change={change(it => it.fate = value)}
+        value={structure.status}
+        on.change={change(it => it.status = value)}
       >
-        for fate in Fate.all { <option value={fate.name}>{fate.label}</option> }
+        for status in Status.all { <option value={status.name}>{status.label}</option> }
       </select>
     </div>
     <div class="amounts">

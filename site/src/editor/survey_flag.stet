@@ -24,7 +24,7 @@ pub view SurveyFlag(departure: Departure) {
       >
         "Survey corrected"
       </button>
-      if entered.fate == :kept {
+      if entered.status == :kept {
         <button
           class="small"
           aria-label="Proposed work: {entered.name}"

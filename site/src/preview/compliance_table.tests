@@ -4,7 +4,7 @@ import ../driving { as_principal, build, enter, move_structure, open_plans }
 import ../reading { clauses, rows_of, table_rows }
 import ../rules/code { Standard }
 import ../rules/fixtures { built }
-import ../rules/plans { Fate, Lot, Plans, Structure }
+import ../rules/plans { Lot, Plans, Status, Structure }
 import ../rules/units { ft }
 
 with test_tabs
@@ -149,9 +149,9 @@ test "a crowded lot has all 26 of its rows" {
   expect rows[25] == "Lot coverage | max 22% | 44.95% | 62.11% | 40.11% over | Variance needed"
 }
 
-// On a lot that's 200 feet each way, this breaks the one standard, away from any of another fate.
-fn breaking(standard: Standard, fate: Fate) -> Structure {
-  along = if fate == :kept { 60 } else { 80 }
+// On a lot that's 200 feet each way, this breaks the one standard, away from any of another status.
+fn breaking(standard: Standard, status: Status) -> Structure {
+  along = if status == :kept { 60 } else { 80 }
   (left, front, height) = match standard.measure {
     :front => (along, 0, 9)
     :left => (0, along, 9)
@@ -161,7 +161,7 @@ fn breaking(standard: Standard, fate: Fate) -> Structure {
   }
 
   kind = standard.kind else panic("one structure can't be made to break coverage")
-  built("{standard.name}_{fate.name}", kind, fate, [2, 2, height, left, front])
+  built("{standard.name}_{status.name}", kind, status, [2, 2, height, left, front])
 }
 
 // The first `count` standards have two rows each, and the last row is a variance for coverage.

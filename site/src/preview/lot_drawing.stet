@@ -14,7 +14,7 @@ pub view LotDrawing(site: Site) {
         for it in site.plans.structures {
           <li>
             <span>
-              <b>{it.name}</b>", {it.kind.label.lower_ascii()}, {it.fate.label.lower_ascii()} "
+              <b>{it.name}</b>", {it.kind.label.lower_ascii()}, {it.status.label.lower_ascii()} "
             </span>
             <small>"{feet(it.width)} × {feet(it.depth)}, {feet(it.height)} high"</small>
           </li>
@@ -48,7 +48,7 @@ view Heights(site: Site) {
     for at, it in site.plans.structures {
       (x, width, height) = (pitch * (F64(at) + 0.2), pitch * 0.6, F64(it.height) * factor)
       y = ground_y - height
-      <rect class="structure {it.fate.name}" x={x} y={y} width={width} height={height}/>
+      <rect class="structure {it.status.name}" x={x} y={y} width={width} height={height}/>
       if drawing.roof_hatch(site, it) is some(hatch) {
         <rect
           class="hatch height"

@@ -20,10 +20,10 @@ pub view LotPlan(site: Site) {
   >
     <Hatching/>
     <Rectangle frame={lot} class="lot"/>
-    for structure in site.plans.structures.sorted_by(it => (Int(it.fate), it.height)) {
+    for structure in site.plans.structures.sorted_by(it => (Int(it.status), it.height)) {
       <Rectangle
         frame={scale.frame(structure.footprint())}
-        class="structure {structure.fate.name}"
+        class="structure {structure.status.name}"
       />
     }
     for at, hatch in drawing.hatches(site) key at {

@@ -27,8 +27,8 @@ fn touch(a: Structure, b: Structure) -> Bool {
 }
 
 spec fn will_be_attached(accessory: Structure, principal: Structure) -> Bool {
-  (accessory.kind == :accessory and accessory.fate != :removed)
-    and (principal.kind == :principal and principal.fate != :removed)
+  (accessory.kind == :accessory and accessory.status != :removed)
+    and (principal.kind == :principal and principal.status != :removed)
     and share_a_point(accessory, principal)
 }
 
@@ -44,8 +44,8 @@ fn principals_of(plans: Plans, accessory: Structure) -> List<Structure> {
     result.has(it) == (plans.structures.has(it) and will_be_attached(accessory, it))
   }
 
-  if accessory.kind != :accessory or accessory.fate == :removed { return [] }
-  plans.proposed().filter(it => it.kind == :principal and touch(accessory, it))
+  if accessory.kind != :accessory or accessory.status == :removed { return [] }
+  plans.standing_once_built().filter(it => it.kind == :principal and touch(accessory, it))
 }
 
 pub fn all(plans: Plans) -> List<Attachment> {

@@ -1,6 +1,6 @@
 import ./code { Kind }
 import ./fixtures { house, site_with, wing }
-import ./plans { Fate }
+import ./plans { Status }
 import ./units { ft }
 
 // The house runs from 6 to 36 feet across the lot, and from 22 to 62 feet back.
@@ -21,9 +21,9 @@ test "a wall or a corner attaches, and a hundredth of a foot between them doesn'
 }
 
 test "only an Accessory and a Principal structure that will both stand are attached" {
-  one = Structure { ..house, kind: each(Kind.all), fate: each(Fate.all) }
-  other = Structure { ..wing, kind: each(Kind.all), fate: each(Fate.all) }
-  kinds = [one, other].filter(it => it.fate != :removed).map(it => it.kind)
+  one = Structure { ..house, kind: each(Kind.all), status: each(Status.all) }
+  other = Structure { ..wing, kind: each(Kind.all), status: each(Status.all) }
+  kinds = [one, other].filter(it => it.status != :removed).map(it => it.kind)
   expect is_attached([one, other]) == (kinds.has(:principal) and kinds.has(:accessory))
 }
 

@@ -18,7 +18,7 @@ const buttons_width = 40.0
 // `points_to` is the end of its line, if it stands beside its structure.
 pub data Balloon { key number: Int, at: Point, points_to: Point? }
 
-fn square(at: Point) -> Frame { Frame.around(at, room, room) }
+fn square(at: Point) -> Frame { Frame.centered_on(at, room, room) }
 
 // A number goes inside its structure, unless it would hide something there. Then it takes the
 // nearest clear place, and if the paper has none it gets another row at its foot. `words` has

@@ -1,7 +1,7 @@
 import ./code { Kind }
 import ./fixtures { built, house, site_with }
 import ./ink { inked_circle, inked_hatching, inked_label }
-import ./plans { Fate, Lot, Structure }
+import ./plans { Lot, Status, Structure }
 import ./sketches { LotSize, Sketch, Sketches, sketched }
 import ./units { ft }
 
@@ -30,7 +30,7 @@ fn expect_nothing_hidden(site: Site, placed: [Balloon]) {
       circle,
     )
     if it.points_to is some(wall) {
-      expect circle.is_clear_of(frames) and own.meets(Frame.around(wall, 0.01, 0.01))
+      expect circle.is_clear_of(frames) and own.meets(Frame.centered_on(wall, 0.01, 0.01))
       for at, point in labeled_at { expect not circle.meets(inked_label(drawn[at], point)) }
     } else {
       expect holds(own, circle)
@@ -55,7 +55,7 @@ test "a number that hides nothing stays in the middle of its structure" {
 }
 
 test "structures on one footprint keep their numbers inside while there's room" {
-  site = site_with([house, house, Structure { ..house, fate: :removed }])
+  site = site_with([house, house, Structure { ..house, status: :removed }])
   expect numbers(site).map(it => it.points_to is none) == [true, true, true]
   expect_nothing_hidden(site, numbers(site))
 }
@@ -79,14 +79,14 @@ test "the plan grows only once its paper is full, and still hides nothing" {
 }
 
 test "a flat lot whose labels fill the paper still has every number" {
-  sketches: List<(Fate, Kind, u8, u8, u8, u8)> = [
+  sketches: List<(Status, Kind, u8, u8, u8, u8)> = [
     (:kept, :accessory, 58, 0, 185, 0), (:kept, :principal, 0, 0, 0, 0),
     (:removed, :principal, 0, 0, 0, 0), (:added, :principal, 0, 1, 0, 0),
     (:added, :porch, 0, 0, 0, 0), (:kept, :porch, 0, 0, 0, 0),
     (:added, :accessory, 141, 0, 75, 1), (:added, :principal, 105, 1, 191, 0),
   ]
-  site = sketched(:flat, sketches.map(((fate, kind, left, front, width, depth)) => Sketch {
-    fate,
+  site = sketched(:flat, sketches.map(((status, kind, left, front, width, depth)) => Sketch {
+    status,
     kind,
     is_small: false,
     left,

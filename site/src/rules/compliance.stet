@@ -41,18 +41,18 @@ pub fn figure(site: Site, structures: [Structure], standard: Standard) -> Int? {
 }
 
 pub fn existing(site: Site, standard: Standard) -> Int? {
-  spec today = site.plans.structures.filter(it => it.fate != :added and site.counts(it, standard))
+  spec today = site.plans.structures.filter(it => it.status != :added and site.counts(it, standard))
   claim is_figure_of(site, today, standard, result)
 
-  figure(site, site.existing(standard), standard)
+  figure(site, site.standing_today(standard), standard)
 }
 
 pub fn proposed(site: Site, standard: Standard) -> Int? {
   spec once_built =
-    site.plans.structures.filter(it => it.fate != :removed and site.counts(it, standard))
+    site.plans.structures.filter(it => it.status != :removed and site.counts(it, standard))
   claim is_figure_of(site, once_built, standard, result)
 
-  figure(site, site.proposed(standard), standard)
+  figure(site, site.standing_once_built(standard), standard)
 }
 
 // Returns how far the finished project is from meeting the standard.
@@ -62,7 +62,7 @@ pub fn miss(site: Site, standard: Standard) -> Int {
 
 // The structure is new, and breaks the standard where nothing of its kind and as tall stands today.
 pub spec fn worsens(site: Site, work: Structure, standard: Standard) -> Bool {
-  work.fate == :added and any spot: Spot {
+  work.status == :added and any spot: Spot {
     offends_at(site, work, standard, spot) and not is_built_up(site, spot, work)
   }
 }
@@ -80,7 +80,7 @@ pub fn offenders(site: Site, standard: Standard) -> List<Structure> {
 // today.
 pub spec fn needs_variance_at(site: Site, standard: Standard, spot: Spot) -> Bool {
   any work in site.plans.structures {
-    work.fate == :added
+    work.status == :added
       and offends_at(site, work, standard, spot)
       and not is_built_up(site, spot, work)
   }
@@ -95,12 +95,13 @@ pub fn new_ground(site: Site, standard: Standard) -> List<Rect> {
 }
 
 fn added_coverage(site: Site) -> Int {
-  covered_area(site.proposed(:coverage)) - covered_area(site.existing(:coverage))
+  covered_area(site.standing_once_built(:coverage)) - covered_area(site.standing_today(:coverage))
 }
 
 // Returns the ground that's newly in a yard, newly over the height limit or newly covered.
 pub fn new_area(site: Site, standard: Standard) -> Int {
-  spec gained = covered_area(site.proposed(standard)) - covered_area(site.existing(standard))
+  spec gained =
+    covered_area(site.standing_once_built(standard)) - covered_area(site.standing_today(standard))
   claim result
     == if standard == :coverage {
       max(0, gained)
@@ -135,7 +136,12 @@ pub fn standards_with(site: Site, wanted: Verdict) -> List<Standard> {
 pub fn sought(site: Site, standard: Standard) -> Int? {
   claim (result is none) == (verdict(site, standard) != :variance)
   claim if result is not none {
-    among = if standard == :coverage { site.proposed(standard) } else { offenders(site, standard) }
+    among = if standard == :coverage {
+      site.standing_once_built(standard)
+    } else {
+      offenders(site, standard)
+    }
+
     is_figure_of(site, among, standard, result)
   }
 
@@ -168,7 +174,7 @@ pub fn reported_apart(site: Site, standard: Standard) -> List<Structure> {
     result.has(it)
       == (verdict(site, standard) == :variance
         and site.plans.structures.has(it)
-        and it.fate != :removed
+        and it.status != :removed
         and not worsens(site, it, standard)
         and any spot: Spot {
           offends_at(site, it, standard, spot) and not needs_variance_at(site, standard, spot)
@@ -180,7 +186,7 @@ pub fn reported_apart(site: Site, standard: Standard) -> List<Structure> {
   blamed = offenders(site, standard)
 
   // The corner of any piece that's left is such a spot.
-  prove every it in site.proposed(standard) {
+  prove every it in site.standing_once_built(standard) {
     if not site.crossing(it, standard).without(worsened).is_empty() {
       any spot: Spot {
         offends_at(site, it, standard, spot) and not needs_variance_at(site, standard, spot)
@@ -193,7 +199,7 @@ pub fn reported_apart(site: Site, standard: Standard) -> List<Structure> {
     prove offends_at(site, it, standard, corner) and not needs_variance_at(site, standard, corner)
   }
 
-  site.proposed(standard).filter(it => {
+  site.standing_once_built(standard).filter(it => {
     not blamed.has(it) and not site.crossing(it, standard).without(worsened).is_empty()
   })
 }
@@ -202,7 +208,7 @@ pub fn reported_apart(site: Site, standard: Standard) -> List<Structure> {
 pub proof fn breaches_are_hatched(site: Site, standard: Standard) {
   require standard != :coverage
   claim (verdict(site, standard) == :complies) == every it in site.plans.structures {
-    it.fate == :removed or site.crossing(it, standard).is_empty()
+    it.status == :removed or site.crossing(it, standard).is_empty()
   }
 }
 
@@ -213,7 +219,7 @@ pub proof fn new_work_is_never_excused(
   work: Structure,
   spot: Spot,
 ) {
-  require site.plans.structures.has(work) and work.fate == :added
+  require site.plans.structures.has(work) and work.status == :added
   require offends_at(site, work, standard, spot) and not is_built_up(site, spot, work)
   claim verdict(site, standard) == :variance
 }
@@ -226,7 +232,7 @@ pub proof fn no_other_kind_excuses_new_work(
   work: Structure,
   spot: Spot,
 ) {
-  require site.plans.structures.has(work) and work.fate == :added and work.footprint().has(spot)
+  require site.plans.structures.has(work) and work.status == :added and work.footprint().has(spot)
   require standard.kind == work.kind
 
   spec own = match work.kind {
@@ -245,7 +251,7 @@ pub proof fn no_other_kind_excuses_new_work(
   }
 
   require every it in site.plans.structures {
-    if it.kind == work.kind and it.fate != :added and it.footprint().has(spot) {
+    if it.kind == work.kind and it.status != :added and it.footprint().has(spot) {
       it.height < work.height
     }
   }
@@ -309,7 +315,7 @@ pub proof fn a_standard_without_rows_complies(site: Site, standard: Standard) {
 pub proof fn old_work_is_never_blamed(site: Site, standard: Standard) {
   require standard != :coverage and verdict(site, standard) == :variance
   claim any work in site.plans.structures {
-    work.fate == :added and any spot: Spot {
+    work.status == :added and any spot: Spot {
       offends_at(site, work, standard, spot) and not is_built_up(site, spot, work)
     }
   }
@@ -334,8 +340,8 @@ pub proof fn what_is_sought_is_enough(site: Site, standard: Standard, eased: Dis
 
 // Coverage is judged as if nothing had been rounded.
 pub proof fn coverage_is_exact(site: Site) {
-  spec before = covered_area(site.existing(:coverage))
-  spec after = covered_area(site.proposed(:coverage))
+  spec before = covered_area(site.standing_today(:coverage))
+  spec after = covered_area(site.standing_once_built(:coverage))
   spec is_over = after * 10_000 > site.district.coverage * site.plans.lot.area()
   claim (verdict(site, :coverage) == :complies) == not is_over
   claim (verdict(site, :coverage) == :variance) == (is_over and after > before)

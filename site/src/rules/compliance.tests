@@ -34,8 +34,8 @@ test "new work in a yard needs its own variance, even behind an old wall that's 
 }
 
 test "rebuilding in place worsens nothing, unless it's taller" {
-  old_house = Structure { ..house, fate: :removed }
-  rebuilt = Structure { ..house, handle: "rebuilt", fate: :added }
+  old_house = Structure { ..house, status: :removed }
+  rebuilt = Structure { ..house, handle: "rebuilt", status: :added }
   expect verdict(site_with([old_house, rebuilt]), :left) == :existing
   expect verdict(site_with([old_house, Structure { ..rebuilt, height: ft(26.01) }]), :left)
     == :variance
@@ -44,7 +44,7 @@ test "rebuilding in place worsens nothing, unless it's taller" {
 
 test "an upper story adds no coverage, but a sliver of new ground does" {
   large = Structure { ..house, width: ft(47), depth: ft(40.01) }
-  story = Structure { ..large, handle: "story", fate: :added, height: ft(29) }
+  story = Structure { ..large, handle: "story", status: :added, height: ft(29) }
   sliver = site_with([large, Structure { ..wing, front: ft(70), width: 1, depth: 1 }])
   expect verdict(site_with([large, story]), :coverage) == :existing
   expect proposed(sliver, :coverage) == existing(sliver, :coverage)
@@ -58,7 +58,7 @@ test "a structure over the lot line has a negative setback" {
 
 test "a porch that doesn't count is no excuse for building on its ground" {
   large = Structure { ..house, width: ft(47) }
-  porch = Structure { ..wing, handle: "porch", kind: :porch, fate: each(:kept, :removed) }
+  porch = Structure { ..wing, handle: "porch", kind: :porch, status: each(:kept, :removed) }
   var site = site_with([large, porch, wing])
   expect verdict(site, :coverage) == :existing
   site.district.counts_porches = false

@@ -65,12 +65,12 @@ pub fn Scale.frame(self, rect: Rect) -> Frame {
 
 pub fn Frame.middle(self) -> Point { Point { x: @x + @width / 2.0, y: @y + @height / 2.0 } }
 
-pub fn Frame.around(middle: Point, width: F64, height: F64) -> Frame {
+pub fn Frame.centered_on(middle: Point, width: F64, height: F64) -> Frame {
   Frame { x: middle.x - width / 2.0, y: middle.y - height / 2.0, width, height }
 }
 
 pub fn Frame.grown(self, across: F64, down: F64) -> Frame {
-  Frame.around(@middle(), @width + 2.0 * across, @height + 2.0 * down)
+  Frame.centered_on(@middle(), @width + 2.0 * across, @height + 2.0 * down)
 }
 
 pub fn Frame.meets(self, other: Frame) -> Bool {
@@ -111,7 +111,9 @@ spec fn is_hatched(all: [Hatch], standard: Standard, spot: Spot, is_new: Bool) -
 }
 
 spec fn will_offend_at(site: Site, standard: Standard, spot: Spot) -> Bool {
-  any it in site.plans.structures { it.fate != :removed and offends_at(site, it, standard, spot) }
+  any it in site.plans.structures {
+    it.status != :removed and offends_at(site, it, standard, spot)
+  }
 }
 
 pub fn hatches(site: Site) -> List<Hatch> {
@@ -155,23 +157,23 @@ fn crossings(site: Site, side: Standard) -> List<Rect> {
     ground.covers(result, spot) == will_offend_at(site, side, spot)
   }
 
-  site.proposed(side).map(it => site.crossing(it, side)).filter(it => not it.is_empty())
+  site.standing_once_built(side).map(it => site.crossing(it, side)).filter(it => not it.is_empty())
 }
 
 // Returns the hatching for the top of one of the site's structures, if it will be too high.
 pub fn roof_hatch(site: Site, structure: Structure) -> RoofHatch? {
   spec own_limit = site.district.limits(structure.kind).height
-  claim (result is none) == (structure.fate == :removed or structure.height <= own_limit)
+  claim (result is none) == (structure.status == :removed or structure.height <= own_limit)
   claim if result is some(hatch) {
     hatch.excess == structure.height - own_limit
       and hatch.is_new == compliance.worsens(site, structure, structure.kind.height())
   }
 
   standard = structure.kind.height()
-  if structure.fate == :removed or site.crossing(structure, standard).is_empty() { return none }
+  if structure.status == :removed or site.crossing(structure, standard).is_empty() { return none }
   RoofHatch {
     excess: structure.height - site.district.limit(standard),
-    is_new: structure.fate == :added and not site.new_crossing(structure, standard).is_empty(),
+    is_new: structure.status == :added and not site.new_crossing(structure, standard).is_empty(),
   }
 }
 
@@ -234,7 +236,11 @@ fn dimension(site: Site, side: Standard, distance: Int, verdict: Verdict) -> Dim
     and result.label == side.show(distance)
 
   scale = Scale(site)
-  among = if verdict == :variance { compliance.offenders(site, side) } else { site.proposed(side) }
+  among = if verdict == :variance {
+    compliance.offenders(site, side)
+  } else {
+    site.standing_once_built(side)
+  }
 
   structure = among.first_where(it => measure(it, side, site.plans.lot) == distance)
     else panic("a setback is always some structure's")
@@ -307,9 +313,13 @@ pub fn lettering(site: Site, drawn: [Dimension], labeled_at: [Point]) -> List<Fr
   (corner, middle) = (scale.overall_corner(), scale.frame(site.plans.lot.ground()).middle())
   (length, height) = (90.0, 20.0)
   List.filled_by(drawn.size, at => drawn[at].halo_frame(labeled_at[at])) + [
-    Frame.around(Point { ..middle, y: corner.y }, length, height),
-    Frame.around(Point { ..middle, x: corner.x }, height, length),
-    Frame.around(Point { x: paper_width / 2.0, y: scale.street_y() + 12.0 }, length + 20.0, height),
+    Frame.centered_on(Point { ..middle, y: corner.y }, length, height),
+    Frame.centered_on(Point { ..middle, x: corner.x }, height, length),
+    Frame.centered_on(
+      Point { x: paper_width / 2.0, y: scale.street_y() + 12.0 },
+      length + 20.0,
+      height,
+    ),
   ]
 }
 
@@ -342,7 +352,7 @@ fn Dimension.halo_frame(self, at: Point) -> Frame {
 // A side's label runs away from the lot, and the others are centered.
 fn Dimension.label_frame(self, at: Point, letter: F64 = letter_width) -> Frame {
   width = letter * F64(@label.char_count())
-  centered = Frame.around(at, width, line_height)
+  centered = Frame.centered_on(at, width, line_height)
   match @standard.measure {
     :left => Frame { ..centered, x: at.x - width }
     :right => Frame { ..centered, x: at.x }
@@ -354,7 +364,7 @@ fn Dimension.label_frame(self, at: Point, letter: F64 = letter_width) -> Frame {
 pub fn built_over(site: Site) -> List<Structure> {
   new_work = site.plans.new_work()
   site.plans.structures.filter(it => {
-    it.fate == :kept
+    it.status == :kept
       and new_work.any(work => not work.footprint().overlap(it.footprint()).is_empty())
   })
 }

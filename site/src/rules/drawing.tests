@@ -1,7 +1,7 @@
 import ./code { Kind }
 import ./fixtures { house, site_with, wing }
 import ./ink { inked_hatching, inked_label }
-import ./plans { Fate, Structure }
+import ./plans { Status, Structure }
 import ./sketches { LotSize, Sketch, Sketches, sketched }
 import ./units { ft }
 
@@ -53,7 +53,8 @@ fn expect_clear_labels(site: Site) {
   for at, point in labels(site, drawn) {
     frame = drawn[at].label_frame(point)
     expect not frames.any(it => it.meets(frame))
-    expect not site.plans.proposed().any(it => Scale(site).frame(it.footprint()).meets(frame))
+    expect not site.plans.standing_once_built()
+      .any(it => Scale(site).frame(it.footprint()).meets(frame))
     frames.push(frame)
   }
 }
@@ -63,8 +64,8 @@ test "no label hides another, or a structure" (sketches: [Sketch; 4]) {
 }
 
 // The place and the size are in 300ths of a foot, as they were when a generated test found them.
-fn sliver(fate: Fate, kind: Kind, corner: (Int, Int), size: (Int, Int)) -> Structure {
-  Structure { ..wing, fate, kind, left: corner.0, front: corner.1, width: size.0, depth: size.1 }
+fn sliver(status: Status, kind: Kind, corner: (Int, Int), size: (Int, Int)) -> Structure {
+  Structure { ..wing, status, kind, left: corner.0, front: corner.1, width: size.0, depth: size.1 }
 }
 
 test "the labels are clear when every kind crowds one corner" {

@@ -42,8 +42,9 @@ pub fn Site.counts(self, structure: Structure, standard: Standard) -> Bool {
 pub proof fn only_porches_are_left_out(site: Site, structure: Structure) {
   spec is_counted = site.plans.structures.has(structure)
     and (site.district.counts_porches or structure.kind != :porch)
-  claim site.existing(:coverage).has(structure) == (is_counted and structure.fate != :added)
-  claim site.proposed(:coverage).has(structure) == (is_counted and structure.fate != :removed)
+  claim site.standing_today(:coverage).has(structure) == (is_counted and structure.status != :added)
+  claim site.standing_once_built(:coverage).has(structure)
+    == (is_counted and structure.status != :removed)
 }
 
 // A case that was saved before there were kinds has only Principal structures. So it has the same
@@ -63,12 +64,12 @@ pub fn Site.leaves_porches_out(self) -> Bool {
   @has_rows_for(:porch) and not @district.counts_porches
 }
 
-pub fn Site.existing(self, standard: Standard) -> List<Structure> {
-  @plans.structures.filter(it => it.fate != :added and @counts(it, standard))
+pub fn Site.standing_today(self, standard: Standard) -> List<Structure> {
+  @plans.structures.filter(it => it.status != :added and @counts(it, standard))
 }
 
-pub fn Site.proposed(self, standard: Standard) -> List<Structure> {
-  @plans.structures.filter(it => it.fate != :removed and @counts(it, standard))
+pub fn Site.standing_once_built(self, standard: Standard) -> List<Structure> {
+  @plans.structures.filter(it => it.status != :removed and @counts(it, standard))
 }
 
 // Returns the ground that's clear of all of a kind's required yards. A small lot may have none.
@@ -114,7 +115,7 @@ pub spec fn offends_at(site: Site, structure: Structure, standard: Standard, spo
 // Something of the same kind as the work, and at least as tall, stands on the spot today.
 pub spec fn is_built_up(site: Site, spot: Spot, work: Structure) -> Bool {
   any other in site.plans.structures {
-    other.fate != :added
+    other.status != :added
       and other.kind == work.kind
       and other.height >= work.height
       and other.footprint().has(spot)
@@ -155,7 +156,7 @@ pub fn Site.new_crossing(self, structure: Structure, standard: Standard) -> List
   // This gives other proofs a spot to point to.
   claim if result.first() is some(piece) { covers(result, Spot { x: piece.left, y: piece.front }) }
 
-  as_tall = @plans.existing()
+  as_tall = @plans.standing_today()
     .filter(other => other.kind == structure.kind and other.height >= structure.height)
   @crossing(structure, standard).without(as_tall.map(other => other.footprint()))
 }

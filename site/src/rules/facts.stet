@@ -46,7 +46,7 @@ pub fn Facts.add_structure(edit self, name: Str) {
   current.structures.push(Structure {
     handle,
     name,
-    fate: :added,
+    status: :added,
     left: centered(current.lot.width),
     front: centered(current.lot.depth),
     width: ft(10),

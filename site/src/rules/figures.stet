@@ -74,7 +74,7 @@ pub fn of(site: Site) -> Figures {
   claim if every it in site.plans.structures { it.handle != "lot" } {
     result.get("lot.area")?.value.text == units.land_area(site.plans.lot.area())
       and result.get("lot.covered")?.value.text
-        == units.built_area(covered_area(site.proposed(:coverage)))
+        == units.built_area(covered_area(site.standing_once_built(:coverage)))
   }
 
   all = site.standards().flat_map(standard => of_standard(site, standard))
@@ -129,8 +129,16 @@ fn of_lot(site: Site) -> List<Figure> {
     Figure("lot.width", "Lot width", units.feet(lot.width)),
     Figure("lot.depth", "Lot depth", units.feet(lot.depth)),
     Figure("lot.area", "Lot area", units.land_area(lot.area()), exact: exact_areas([lot.area()])),
-    built_area("lot.covered_now", "Ground covered now", covered_area(site.existing(:coverage))),
-    built_area("lot.covered", "Ground covered, proposed", covered_area(site.proposed(:coverage))),
+    built_area(
+      "lot.covered_now",
+      "Ground covered now",
+      covered_area(site.standing_today(:coverage)),
+    ),
+    built_area(
+      "lot.covered",
+      "Ground covered, proposed",
+      covered_area(site.standing_once_built(:coverage)),
+    ),
     Figure("district.name", "District", site.district.name),
     Figure(
       "report.variances",
@@ -150,8 +158,8 @@ fn of_standard(site: Site, standard: Standard) -> List<Figure> {
 
   claim every it in result { is_right(site, it) and not is_a_lot_area(it.name) }
 
-  before = unrounded(site, site.existing(standard), standard)
-  after = unrounded(site, site.proposed(standard), standard)
+  before = unrounded(site, site.standing_today(standard), standard)
+  after = unrounded(site, site.standing_once_built(standard), standard)
   sought = compliance.sought(site, standard)
   asked = if sought is none { List<Int>() } else { after }
   old_breach = tabulation.existing_breach(site, standard)

@@ -2,7 +2,7 @@
 import ./code { District, Kind, Limits }
 import ./envelope { Site }
 import ./facts { Facts, PlanSet }
-import ./plans { Fate, Lot, Plans, Structure }
+import ./plans { Lot, Plans, Status, Structure }
 import ./units { ft }
 
 pub const district = District {
@@ -16,7 +16,7 @@ pub const district = District {
 pub const house = Structure {
   handle: "house",
   name: "House",
-  fate: :kept,
+  status: :kept,
   left: ft(6),
   front: ft(22),
   width: ft(30),
@@ -28,7 +28,7 @@ pub const house = Structure {
 pub const wing = Structure {
   handle: "wing",
   name: "Wing",
-  fate: :added,
+  status: :added,
   left: ft(10),
   front: ft(62),
   width: ft(20),
@@ -37,9 +37,9 @@ pub const wing = Structure {
 }
 
 // `feet` has the width, depth and height, and then the distances from the left and the front.
-pub fn built(name: Str, kind: Kind, fate: Fate, feet: [Int; 5]) -> Structure {
+pub fn built(name: Str, kind: Kind, status: Status, feet: [Int; 5]) -> Structure {
   [width, depth, height, left, front] = feet.map(it => it * units.foot) else panic("there are five")
-  Structure { handle: name.lower_ascii(), name, kind, fate, width, depth, height, left, front }
+  Structure { handle: name.lower_ascii(), name, kind, status, width, depth, height, left, front }
 }
 
 // Nearly everything here is in a required yard of R-2 Orchard.

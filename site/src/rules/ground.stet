@@ -26,8 +26,8 @@ pub spec fn covers(rects: [Rect], spot: Spot) -> Bool { rects.any(rect => rect.h
 
 spec fn layers(rects: [Rect], spot: Spot) -> Int { rects.count(rect => rect.has(spot)) }
 
-// Returns what's left round a hole, in up to four pieces.
-fn Rect.around(self, hole: Rect) -> List<Rect> {
+// Returns what's left, in up to four pieces.
+fn Rect.without_hole(self, hole: Rect) -> List<Rect> {
   claim every spot: Spot {
     layers(result, spot) == (if @has(spot) and not hole.has(spot) { 1 } else { 0 })
   }
@@ -49,7 +49,7 @@ fn cut_out(rects: [Rect], hole: Rect) -> List<Rect> {
   }
 
   var pieces = List<Rect>()
-  for rect in rects { pieces.append(rect.around(hole)) }
+  for rect in rects { pieces.append(rect.without_hole(hole)) }
   pieces
 }
 

@@ -7,7 +7,7 @@ import ./envelope { Site }
 pub fn inked_hatching(site: Site) -> List<Frame> {
   hatches(site)
     .map(it => Scale(site).frame(it.ground))
-    .map(it => Frame.around(it.middle(), it.width + 2.25, it.height + 2.25))
+    .map(it => Frame.centered_on(it.middle(), it.width + 2.25, it.height + 2.25))
 }
 
 // A label's figures are 10 high and at most 8 wide on average, inside a halo of 3.5.
@@ -19,8 +19,8 @@ pub fn inked_label(drawn: Dimension, at: Point) -> Frame {
     else => at.x
   }
 
-  Frame.around(Point { ..at, x }, width + 7.0, 17.0)
+  Frame.centered_on(Point { ..at, x }, width + 7.0, 17.0)
 }
 
 // The style sheet draws a circle this wide, with its rim.
-pub fn inked_circle(at: Point) -> Frame { Frame.around(at, 19.0, 19.0) }
+pub fn inked_circle(at: Point) -> Frame { Frame.centered_on(at, 19.0, 19.0) }

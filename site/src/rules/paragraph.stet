@@ -4,7 +4,7 @@ import json { Json }
 import unicode
 import ./code { Criterion, Kind, Standard }
 import ./figures { Figures, Value }
-import ./plans { Fate }
+import ./plans { Status }
 import ./prose
 import ./snapshot { Snapshot }
 
@@ -12,7 +12,7 @@ pub type Place = section(Int) | finding(Standard, Criterion) | condition(Standar
 
 // `value` is none if there was no such figure. `status` and `kind` are those of the structure that
 // it measures.
-pub data Reading is Json { name: Text, value: Value?, status: Fate? = none, kind: Kind? = none }
+pub data Reading is Json { name: Text, value: Value?, status: Status? = none, kind: Kind? = none }
 
 // It has `snapshots` if it was read with a measurement typed out in it.
 pub data Paragraph is Json {
@@ -40,7 +40,7 @@ pub fn Place.heading(self) -> Text {
 
 fn value_of(name: Str, now: Figures) -> Value? { now.get(name)?.value }
 
-fn status_of(name: Str, now: Figures) -> Fate? { now.get(name)?.owner?.fate }
+fn status_of(name: Str, now: Figures) -> Status? { now.get(name)?.owner?.status }
 
 fn kind_of(name: Str, now: Figures) -> Kind? { now.get(name)?.owner?.kind }
 
@@ -103,7 +103,7 @@ pub fn Paragraph.broken_references(self, now: Figures) -> List<Text> {
 pub fn Paragraph.is_flagged(self, now: Figures) -> Bool {
   spec has_changed = any it in @readings {
     it.value != now.get(it.name)?.value
-      or (it.status is some(fate) and fate != now.get(it.name)?.owner?.fate)
+      or (it.status is some(status) and status != now.get(it.name)?.owner?.status)
       or (it.kind is some(kind) and kind != now.get(it.name)?.owner?.kind)
   }
 
@@ -129,7 +129,7 @@ pub spec fn Paragraph.relies_on(self, name: Str, now: Figures) -> Bool {
   any reading in @readings {
     reading.name == name
       and reading.value == now.get(name)?.value
-      and reading.status == now.get(name)?.owner?.fate
+      and reading.status == now.get(name)?.owner?.status
       and reading.kind == now.get(name)?.owner?.kind
   }
 }
@@ -212,7 +212,7 @@ pub proof fn a_revision_flags_what_relied_on_it(
 ) {
   require paragraph.relies_on(name, before)
   require before.get(name)?.value != after.get(name)?.value
-    or (before.get(name)?.owner is some(cited) and cited.fate != after.get(name)?.owner?.fate)
+    or (before.get(name)?.owner is some(cited) and cited.status != after.get(name)?.owner?.status)
     or (before.get(name)?.owner is some(cited) and cited.kind != after.get(name)?.owner?.kind)
   claim paragraph.is_flagged(after)
 }

@@ -4,10 +4,12 @@ import ./code { Kind }
 import ./ground { Rect, Spot }
 import ./units { Distance, DistanceV1, Extent, ExtentV1, hundredth, longest }
 
-pub table Fate | label: Str {
-  kept         | "Existing"
-  added        | "New"
-  removed      | "To be removed"
+// The cases' names are in saved files. "Existing" is only what's kept: what's to be removed stands
+// today too.
+pub table Status | label: Str {
+  kept           | "Existing"
+  added          | "New"
+  removed        | "To be removed"
 }
 
 pub data Lot { width: Extent, depth: Extent }
@@ -17,7 +19,7 @@ pub data Lot { width: Extent, depth: Extent }
 pub data Structure {
   key handle: Text,
   name: Text,
-  fate: Fate,
+  status: Status,
   kind: Kind = :principal,
   left: Distance,
   front: Distance,
@@ -39,16 +41,17 @@ pub Lot is Json {
 
 pub Structure is Json {
   version = 2
+  status as "fate"
   fn upgrade(take old: StructureV1) -> Structure {
-    claim (result.handle, result.name, result.fate, result.kind)
-      == (old.handle, old.name, old.fate, old.kind)
+    claim (result.handle, result.name, result.status, result.kind)
+      == (old.handle, old.name, old.status, old.kind)
     claim (result.left, result.front, result.width, result.depth, result.height)
       == (3 * old.left, 3 * old.front, 3 * old.width, 3 * old.depth, 3 * old.height)
 
     Structure {
       handle: old.handle,
       name: old.name,
-      fate: old.fate,
+      status: old.status,
       kind: old.kind,
       left: old.left * hundredth,
       front: old.front * hundredth,
@@ -65,7 +68,7 @@ data LotV1 { width: ExtentV1, depth: ExtentV1 }
 data StructureV1 {
   key handle: Text,
   name: Text,
-  fate: Fate,
+  status: Status,
   kind: Kind = :principal,
   left: DistanceV1,
   front: DistanceV1,
@@ -75,7 +78,7 @@ data StructureV1 {
 }
 
 pub LotV1 is Json
-pub StructureV1 is Json
+pub StructureV1 is Json { status as "fate" }
 
 pub fn Lot.area(self) -> Int {
   claim result == @ground().area()
@@ -90,16 +93,16 @@ pub fn Structure.footprint(self) -> Rect {
 }
 
 pub fn Structure.stands_today_as(self, handle: Str) -> Bool {
-  @handle == handle and @fate != :added
+  @handle == handle and @status != :added
 }
 
 // Returns this structure with all that a survey has of the other: its kind and five measurements.
 pub fn Structure.measured_as(self, other: Structure) -> Structure {
-  claim (result.handle, result.name, result.fate) == (@handle, @name, @fate)
+  claim (result.handle, result.name, result.status) == (@handle, @name, @status)
   claim result.footprint() == other.footprint() and result.height == other.height
   claim result.kind == other.kind
 
-  Structure { ..other, handle: @handle, name: @name, fate: @fate }
+  Structure { ..other, handle: @handle, name: @name, status: @status }
 }
 
 pub fn Structure.agrees_with(self, other: Structure) -> Bool { @measured_as(other) == self }
@@ -121,13 +124,15 @@ pub fn Structure.encloses(self, other: Structure) -> Bool {
     and inner.rear <= outer.rear
 }
 
-// These stand on the lot today.
-pub fn Plans.existing(self) -> List<Structure> { @structures.filter(it => it.fate != :added) }
+pub fn Plans.standing_today(self) -> List<Structure> {
+  @structures.filter(it => it.status != :added)
+}
 
-// These will stand on the lot once the project is built.
-pub fn Plans.proposed(self) -> List<Structure> { @structures.filter(it => it.fate != :removed) }
+pub fn Plans.standing_once_built(self) -> List<Structure> {
+  @structures.filter(it => it.status != :removed)
+}
 
-pub fn Plans.new_work(self) -> List<Structure> { @structures.filter(it => it.fate == :added) }
+pub fn Plans.new_work(self) -> List<Structure> { @structures.filter(it => it.status == :added) }
 
 // No structure can reach beyond this, however far it runs over its lot lines.
 pub const all_ground = Rect { left: 0, right: 2 * longest, front: 0, rear: 2 * longest }

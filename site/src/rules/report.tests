@@ -1,6 +1,6 @@
 import ./code { Kind }
 import ./fixtures { facts_with, house, wing }
-import ./plans { Fate, Structure }
+import ./plans { Status, Structure }
 import ./units { ft }
 import ./writing { analysis }
 
@@ -102,8 +102,8 @@ fn expect_flags_for(was: Structure, revised: Structure) {
 
 test "any change of status flags what cites that structure and nothing else, whoever saved it" {
   expect_flags_for(
-    Structure { ..house, fate: each(Fate.all) },
-    Structure { ..house, fate: each(Fate.all) },
+    Structure { ..house, status: each(Status.all) },
+    Structure { ..house, status: each(Status.all) },
   )
 }
 
@@ -119,7 +119,7 @@ test "an earlier paragraph that's flagged already still notices a change of stat
   id = writing.add(analysis)
   writing.write(id, "@house.left and @wing.depth", wing_of(ft(18)).site())
   var report = without_statuses(Report(Details {}, wing_of(ft(17)), writing))
-  report.revise(facts_with([Structure { ..house, fate: :removed }, wing]))
+  report.revise(facts_with([Structure { ..house, status: :removed }, wing]))
   expect readiness.flagged(report.facts.site(), report.writing).map(it => it.id) == [id]
 }
 

@@ -48,8 +48,8 @@ pub fn survey_changes(before: Structure, after: Structure) -> List<Text> {
 
 fn structure_changes(before: Structure, after: Structure) -> List<Text> {
   var found = survey_changes(before, after)
-  if before.fate != after.fate {
-    found.push("{after.name} now marked {after.fate.label.lower_ascii()}")
+  if before.status != after.status {
+    found.push("{after.name} now marked {after.status.label.lower_ascii()}")
   }
 
   found
@@ -70,7 +70,7 @@ pub fn since_read(paragraph: Paragraph, now: Figures) -> List<Change> {
   for reading in paragraph.readings {
     owner = now.get(reading.name)?.owner else continue
     labels: List<(Str, Str?, Str)> = [
-      ("status", reading.status?.label, owner.fate.label),
+      ("status", reading.status?.label, owner.status.label),
       ("kind", reading.kind?.label, owner.kind.label),
     ]
     for (what, recorded, after) in labels {

@@ -4,7 +4,7 @@ import ./cabinet { Cabinet }
 import ./code { District, Kind, Limits }
 import ./facts { Facts, PlanSet }
 import ./paragraph { Place }
-import ./plans { Fate, Lot, Plans, Structure }
+import ./plans { Lot, Plans, Status, Structure }
 import ./report { Details, Report }
 import ./units { ft }
 import ./writing { Writing, analysis, existing_breaches, recommendation }
@@ -184,7 +184,7 @@ pub fn orchard_road() -> Report {
 // `corner` is from the left and front lines, and `size` is the width, depth and height.
 fn structure(
   name: Str,
-  fate: Fate,
+  status: Status,
   corner: (Int, Int),
   size: (Int, Int, Int),
   kind: Kind = :principal,
@@ -192,7 +192,7 @@ fn structure(
   (left, front) = corner
   (width, depth, height) = size
   handle = name.lower_ascii().replace(" ", "_")
-  Structure { handle, name, fate, kind, left, front, width, depth, height }
+  Structure { handle, name, status, kind, left, front, width, depth, height }
 }
 
 fn plan_set(note: Str, lot: Lot, structures: List<Structure>) -> PlanSet {

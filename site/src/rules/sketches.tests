@@ -3,7 +3,7 @@
 import ./code { Kind }
 import ./envelope { Site }
 import ./fixtures { site_with, wing }
-import ./plans { Fate, Lot, Structure }
+import ./plans { Lot, Status, Structure }
 import ./units { ft }
 
 pub table LotSize | width: Int | depth: Int {
@@ -18,7 +18,7 @@ pub table LotSize | width: Int | depth: Int {
 // The place is in 200ths of the lot, so some structures run over its lines. The size is in 256ths,
 // or an eighth of that for a small one. The height goes up to 38 feet, which is over every limit.
 pub data Sketch {
-  fate: Fate,
+  status: Status,
   kind: Kind,
   is_small: Bool,
   left: u8,
@@ -34,7 +34,7 @@ pub fn sketched(size: LotSize, sketches: [Sketch]) -> Site {
   lot = Lot { width: size.width * units.foot, depth: size.depth * units.foot }
   var site = site_with(sketches.map(it => Structure {
     ..wing,
-    fate: it.fate,
+    status: it.status,
     kind: it.kind,
     left: min(lot.width * it.left / 200, units.longest),
     front: min(lot.depth * it.front / 200, units.longest),

@@ -2,10 +2,10 @@
 // later plans give it others, only the planner knows whether that's a corrected survey or proposed
 // work.
 import ./facts { Facts }
-import ./plans { Fate, Structure }
+import ./plans { Status, Structure }
 
 spec fn stands_in(facts: Facts, at: Int, handle: Str) -> Bool {
-  any it in facts.plan_sets[at].plans.structures { it.handle == handle and it.fate != :added }
+  any it in facts.plan_sets[at].plans.structures { it.handle == handle and it.status != :added }
 }
 
 spec fn is_surveyed_in(facts: Facts, at: Int, handle: Str) -> Bool {
@@ -22,9 +22,9 @@ spec fn measure_alike(a: Structure, b: Structure) -> Bool {
 pub spec fn is_kept_to(facts: Facts) -> Bool {
   every it in facts.site().plans.structures {
     every at, filed in facts.plan_sets {
-      if it.fate != :added and is_surveyed_in(facts, at, it.handle) {
+      if it.status != :added and is_surveyed_in(facts, at, it.handle) {
         every surveyed in filed.plans.structures {
-          if surveyed.handle == it.handle and surveyed.fate != :added {
+          if surveyed.handle == it.handle and surveyed.status != :added {
             measure_alike(it, surveyed)
           }
         }
@@ -47,14 +47,14 @@ fn first_plans_with(facts: Facts, handle: Str) -> Int? {
 pub fn departures(facts: Facts) -> List<Departure> {
   claim result.is_empty() == is_kept_to(facts)
   claim every it in result {
-    facts.site().plans.existing().has(it.entered)
+    facts.site().plans.standing_today().has(it.entered)
       and is_surveyed_in(facts, it.surveyed_in, it.entered.handle)
-      and facts.plan_sets[it.surveyed_in].plans.existing().has(it.surveyed)
+      and facts.plan_sets[it.surveyed_in].plans.standing_today().has(it.surveyed)
       and it.surveyed.handle == it.entered.handle
       and not measure_alike(it.entered, it.surveyed)
   }
 
-  facts.site().plans.existing().flat_map(entered => {
+  facts.site().plans.standing_today().flat_map(entered => {
     surveyed_in =
       first_plans_with(facts, entered.handle) else panic("it stands in the plans in force")
     facts.plan_sets[surveyed_in].plans.structures
@@ -127,8 +127,8 @@ pub fn propose(edit facts: Facts, departure: Departure) {
 
   (entered, surveyed) = (departure.entered, departure.surveyed)
   is_built_over = entered.kind == surveyed.kind and entered.encloses(surveyed)
-  fate: Fate = if is_built_over { :kept } else { :removed }
-  restored = Structure { ..entered.measured_as(surveyed), fate }
+  status: Status = if is_built_over { :kept } else { :removed }
+  restored = Structure { ..entered.measured_as(surveyed), status }
   facts.plans().structures =
     facts.plans().structures.map(it => if it == entered { restored } else { it })
 
@@ -140,13 +140,13 @@ pub fn propose(edit facts: Facts, departure: Departure) {
 spec fn shows_as_new_work(after: [Structure], before: [Structure], departure: Departure) -> Bool {
   (entered, surveyed) = (departure.entered, departure.surveyed)
   after.size == before.size + 1
-    and after[before.size].fate == :added
+    and after[before.size].status == :added
     and measure_alike(after[before.size], entered)
     and every at, it in before {
       if it == entered {
         after[at].stands_today_as(it.handle)
           and measure_alike(after[at], surveyed)
-          and (after[at].fate == :kept)
+          and (after[at].status == :kept)
             == (entered.kind == surveyed.kind and entered.encloses(surveyed))
       } else {
         after[at] == it

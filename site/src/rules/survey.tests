@@ -1,6 +1,6 @@
 import ./facts { PlanSet }
 import ./fixtures { facts_with, house, site_with, wing }
-import ./plans { Fate }
+import ./plans { Status }
 import ./units { ft }
 
 // Each set has the wing, and the house if it's given. The last is in force.
@@ -12,7 +12,9 @@ fn filed(houses: [Structure?]) -> Facts {
   Facts { ..facts_with([]), plan_sets, in_force: houses.size - 1 }
 }
 
-fn wide(width: units.Extent, fate: Fate = :kept) -> Structure { Structure { ..house, width, fate } }
+fn wide(width: units.Extent, status: Status = :kept) -> Structure {
+  Structure { ..house, width, status }
+}
 
 test "the kind and each of the five measurements count, whether the structure is staying or going" {
   moved = each(
@@ -23,20 +25,21 @@ test "the kind and each of the five measurements count, whether the structure is
     Structure { ..house, height: ft(26.01) },
     Structure { ..house, kind: :porch },
   )
-  entered = Structure { ..moved, fate: each(:kept, :removed) }
+  entered = Structure { ..moved, status: each(:kept, :removed) }
   expect departures(filed([house, entered]))
     == [Departure { entered, surveyed: house, surveyed_in: 0 }]
 }
 
 test "the survey is in the first plans where the structure stands today" {
-  expect departures(filed([none, wide(ft(1), fate: :added), wide(ft(2)), wide(ft(2))])) == []
-  expect departures(filed([wide(ft(1), fate: :removed), none, wide(ft(2)), wide(ft(2))])).size == 1
-  expect departures(filed([house, wide(ft(1), fate: :added)])) == []
-  expect departures(filed([house, Structure { ..house, name: "Cottage", fate: :removed }])) == []
+  expect departures(filed([none, wide(ft(1), status: :added), wide(ft(2)), wide(ft(2))])) == []
+  expect departures(filed([wide(ft(1), status: :removed), none, wide(ft(2)), wide(ft(2))])).size
+    == 1
+  expect departures(filed([house, wide(ft(1), status: :added)])) == []
+  expect departures(filed([house, Structure { ..house, name: "Cottage", status: :removed }])) == []
 }
 
 test "an edit of the survey carries into the later sets that agreed with it, and no other edit does" {
-  (going, other, new) = (wide(ft(1), fate: :removed), wide(ft(2)), wide(ft(1), fate: :added))
+  (going, other, new) = (wide(ft(1), status: :removed), wide(ft(2)), wide(ft(1), status: :added))
   var facts = Facts {
     ..filed([new, wide(ft(1)), going, other, new, none, wide(ft(1))]),
     in_force: 1,
@@ -47,7 +50,7 @@ test "an edit of the survey carries into the later sets that agreed with it, and
     == filed([
       new,
       Structure { ..wide(ft(3)), name: "Cottage" },
-      wide(ft(3), fate: :removed),
+      wide(ft(3), status: :removed),
       other,
       new,
       none,
@@ -60,36 +63,36 @@ test "an edit of the survey carries into the later sets that agreed with it, and
 }
 
 test "a corrected survey is in every set where the structure stands today, earlier or later" {
-  new = wide(ft(1), fate: :added)
+  new = wide(ft(1), status: :added)
   var facts = Facts {
-    ..filed([new, wide(ft(1)), wide(ft(3)), none, wide(ft(2), fate: :removed)]),
+    ..filed([new, wide(ft(1)), wide(ft(3)), none, wide(ft(2), status: :removed)]),
     in_force: 2,
   }
 
   correct(edit facts, departures(facts)[0].entered)
   expect facts.plan_sets
-    == filed([new, wide(ft(3)), wide(ft(3)), none, wide(ft(3), fate: :removed)]).plan_sets
+    == filed([new, wide(ft(3)), wide(ft(3)), none, wide(ft(3), status: :removed)]).plan_sets
 }
 
 test "proposed work keeps the old structure only if the new one holds all of it, and is of its kind" {
-  (entered, fate) = each(
-    (Structure { ..house, height: ft(26.01) }, Fate.kept),
+  (entered, status) = each(
+    (Structure { ..house, height: ft(26.01) }, Status.kept),
     (
       Structure { ..house, left: ft(5.99), width: ft(30.01), front: ft(21.99), depth: ft(40.01) },
-      Fate.kept,
+      Status.kept,
     ),
-    (Structure { ..house, width: ft(40), height: ft(25.99) }, Fate.removed),
-    (Structure { ..house, left: ft(6.01), width: ft(40) }, Fate.removed),
-    (Structure { ..house, left: ft(5.99) }, Fate.removed),
-    (Structure { ..house, front: ft(22.01), depth: ft(50) }, Fate.removed),
-    (Structure { ..house, depth: ft(39.99) }, Fate.removed),
-    (Structure { ..house, kind: :accessory }, Fate.removed),
-    (Structure { ..house, kind: :porch, height: ft(26.01) }, Fate.removed),
+    (Structure { ..house, width: ft(40), height: ft(25.99) }, Status.removed),
+    (Structure { ..house, left: ft(6.01), width: ft(40) }, Status.removed),
+    (Structure { ..house, left: ft(5.99) }, Status.removed),
+    (Structure { ..house, front: ft(22.01), depth: ft(50) }, Status.removed),
+    (Structure { ..house, depth: ft(39.99) }, Status.removed),
+    (Structure { ..house, kind: :accessory }, Status.removed),
+    (Structure { ..house, kind: :porch, height: ft(26.01) }, Status.removed),
   )
   var facts = filed([house, entered])
   propose(edit facts, departures(facts)[0])
-  altered = Structure { ..entered, handle: "altered_house", name: "Altered House", fate: :added }
-  expect facts.site().plans.structures == [wing, Structure { ..house, fate }, altered]
+  altered = Structure { ..entered, handle: "altered_house", name: "Altered House", status: :added }
+  expect facts.site().plans.structures == [wing, Structure { ..house, status }, altered]
   expect facts.plan_sets[0] == filed([house]).plan_sets[0] and departures(facts) == []
 }
 

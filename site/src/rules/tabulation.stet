@@ -129,7 +129,7 @@ pub proof fn old_breaches_are_never_hidden(
   standing: Structure,
   spot: Spot,
 ) {
-  require site.plans.structures.has(standing) and standing.fate == :kept
+  require site.plans.structures.has(standing) and standing.status == :kept
   require offends_at(site, standing, standard, spot) and not needs_variance_at(site, standard, spot)
 
   spec own = measure(standing, standard, site.plans.lot) else 0
@@ -148,7 +148,7 @@ pub proof fn a_nearer_wall_has_its_row(site: Site, side: Standard) {
 
   // No new work reaches that wall's outer corner.
   nearest = compliance.proposed(site, side)
-  if site.proposed(side).first_where(it => measure(it, side, site.plans.lot) == nearest)
+  if site.standing_once_built(side).first_where(it => measure(it, side, site.plans.lot) == nearest)
       is some(wall) {
     whole = wall.footprint()
     corner = if side.measure is :front | :left {
@@ -169,7 +169,7 @@ pub proof fn a_nearer_wall_has_its_row(site: Site, side: Standard) {
     prove apart.has(wall)
 
     // And nothing that's reported with it is nearer.
-    prove every it in apart { site.proposed(side).has(it) } by { prove apart.has(it) }
+    prove every it in apart { site.standing_once_built(side).has(it) } by { prove apart.has(it) }
     prove compliance.is_figure_of(site, apart, side, nearest)
   }
 }

@@ -52,8 +52,8 @@ fn worst(among: [Structure], standard: Standard) -> (Int?, Int) {
 }
 
 fn worsened(it: Structure, all: [Structure], standard: Standard) -> List<Spot> {
-  if it.fate != :added { return [] }
-  as_tall = all.filter(other => other.fate != :added and other.height >= it.height)
+  if it.status != :added { return [] }
+  as_tall = all.filter(other => other.status != :added and other.height >= it.height)
   built_up = as_tall.flat_map(other => spots_under(other))
   crossing(it, standard).filter(spot => not built_up.has(spot))
 }
@@ -91,12 +91,12 @@ test "each variance has its own figures, and every old breach beside it is named
 
     needy = all.flat_map(it => worsened(it, all, standard))
     apart = all
-      .filter(it => it.fate != :removed and not offenders.has(it))
+      .filter(it => it.status != :removed and not offenders.has(it))
       .filter(it => crossing(it, standard).any(spot => not needy.has(spot)))
     clauses = wording.existing_breaches(site).filter(it => it.starts_with(standard.title))
     if apart.is_empty() {
       expect found.size == 1 and clauses.is_empty()
-      expect asked == worst(all.filter(it => it.fate != :removed), standard)
+      expect asked == worst(all.filter(it => it.status != :removed), standard)
       continue
     }
 

@@ -2,7 +2,7 @@
 // tests of the drawing need lots of a real size, and use sketches.tests.
 import ./code { District, Kind, Limits }
 import ./envelope { Site }
-import ./plans { Fate, Lot, Plans, Structure }
+import ./plans { Lot, Plans, Status, Structure }
 
 const district = District {
   name: "Tiny",
@@ -16,7 +16,7 @@ const district = District {
 pub type Step = Int where 0 <= it <= 3
 
 pub data Shape {
-  fate: Fate,
+  status: Status,
   kind: Kind,
   left: Step,
   front: Step,
@@ -35,7 +35,7 @@ pub fn site_of(shapes: [Shape]) -> Site {
   structures = List.filled_by(shapes.size, at => Structure {
     handle: "s{at}",
     name: "S{at}",
-    fate: shapes[at].fate,
+    status: shapes[at].status,
     kind: shapes[at].kind,
     left: shapes[at].left,
     front: shapes[at].front,

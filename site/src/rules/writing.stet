@@ -8,9 +8,9 @@ import ./figures { Aspect }
 import ./paragraph { Paragraph, Place }
 
 // Any kind but `prose` opens with matter that's generated from the measurements.
-pub type Kind = prose | summary | compliance | existing | findings | revisions
+pub type SectionKind = prose | summary | compliance | existing | findings | revisions
 
-pub data Section is Json { key id: Int, title: Text, kind: Kind }
+pub data Section is Json { key id: Int, title: Text, kind: SectionKind }
 pub data Writing { sections: List<Section>, paragraphs: List<Paragraph> }
 
 pub Writing is Json {
@@ -43,7 +43,7 @@ const findings_since_kinds: List<Place> = Standard.all
   .filter(it => it.kind == :accessory or it.kind == :porch)
   .flat_map(standard => Criterion.all.map(it => Place.finding(standard, it)))
 
-const usual_sections: List<(Text, Kind)> = [
+const usual_sections: List<(Text, SectionKind)> = [
   ("Request", :summary),
   ("Site and compliance", :compliance),
   ("Analysis", :prose),

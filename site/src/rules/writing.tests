@@ -1,6 +1,6 @@
 // A finding is flagged when its breach changes, even if it cites nothing.
 import ./fixtures { house, site_with, wing }
-import ./plans { Fate, Structure }
+import ./plans { Status, Structure }
 import ./readiness
 import ./tabulation
 import ./tiny_lot { Shape, mixed_or_alike, site_of }
@@ -60,7 +60,7 @@ test "a change that leaves the breach as it was flags nothing" {
 test "a story on what turns out to be standing already isn't the work that was argued" {
   revised: List<Structure> = [
     shed,
-    Structure { ..wing, fate: :kept },
+    Structure { ..wing, status: :kept },
     Structure { ..wing, handle: "story", height: ft(28) },
   ]
   expect is_flagged_by(site_with([shed, wing]), site_with(revised), :rear)
@@ -85,7 +85,7 @@ test "findings that this version wrote have nothing to catch up on" (shapes: [Sh
 
 test "whatever changes a variance flags its findings" (
   drawn: [Shape; 5],
-  fate: Fate,
+  status: Status,
   kind: code.Kind,
 ) {
   set_time_limit(120s)
@@ -99,7 +99,7 @@ test "whatever changes a variance flags its findings" (
     site_of(shapes[..3]),
     site_of(shapes[..] + [other]),
     site_of(shapes[..3] + [other]),
-    site_of(shapes[..3] + [Shape { ..shapes[3], fate }, other]),
+    site_of(shapes[..3] + [Shape { ..shapes[3], status }, other]),
     site_of(shapes[..3] + [Shape { ..shapes[3], kind }]),
   ]
   for after in revisions {

@@ -28,7 +28,11 @@ spec fn is_a_lot_area(name: Str) -> Bool { name is "lot.area" | "lot.covered" }
 
 spec fn gives_lot_areas(all: [Figure], site: Site) -> Bool {
   gives(all, "lot.area", units.land_area(site.plans.lot.area()))
-    and gives(all, "lot.covered", units.built_area(covered_area(site.proposed(:coverage))))
+    and gives(
+      all,
+      "lot.covered",
+      units.built_area(covered_area(site.standing_once_built(:coverage))),
+    )
 }
 
 spec fn are_only_of_structures(all: [Figure], site: Site) -> Bool {
@@ -112,7 +116,7 @@ proof fn lot_areas_are_found(site: Site, all: [Figure]) {
   claim if gives_lot_areas(all, site) {
     by_name.get("lot.area")?.value.text == units.land_area(site.plans.lot.area())
       and by_name.get("lot.covered")?.value.text
-        == units.built_area(covered_area(site.proposed(:coverage)))
+        == units.built_area(covered_area(site.standing_once_built(:coverage)))
   }
 }
 
