@@ -1,6 +1,6 @@
 // What the page tests read back from the page. The steps that they take are in driving.tests.
 import test_tabs { BrowserTab, css, role }
-import ./rules/drawing { Frame }
+import ./rules/paper { Frame }
 
 // This is "Draft" or "Final".
 pub fn stamp(tab: BrowserTab) -> Text {

@@ -1,8 +1,9 @@
 // The lot drawing, which is the plan with its key and the structures' heights.
 import extra/zoomable { Zoomable }
 import ../rules/code { Kind }
-import ../rules/drawing { Point }
+import ../rules/drawing
 import ../rules/envelope { Site }
+import ../rules/paper { Point }
 import ../rules/units { feet }
 import ./lot_plan { Balloon, LotPlan }
 

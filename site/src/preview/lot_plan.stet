@@ -1,7 +1,8 @@
 // The lot from above.
 import ../rules/balloons
-import ../rules/drawing { Dimension, Frame, Point, Scale, paper_width }
+import ../rules/drawing { Dimension }
 import ../rules/envelope { Site }
+import ../rules/paper { Frame, Point, Scale, paper_width }
 import ../rules/plans { Lot }
 import ../rules/units
 
@@ -52,7 +53,7 @@ pub view LotPlan(site: Site) {
       <Label dimension={@dimensions[at]} at={point}/>
     }
     for it in @numbers { <Balloon at={it.at} number={it.number}/> }
-    <Street y={scale.street_y()}/>
+    <Street y={scale.street_y()} name_at={scale.street_name_at()}/>
   </svg>
 }
 
@@ -90,12 +91,18 @@ view LotDimensions(lot: Lot, frame: Frame, corner: Point) {
   (right, bottom) = (frame.x + frame.width, frame.y + frame.height)
   middle = frame.middle()
 
+  // A leader stops this far short of the lot, and runs as far past its dimension's line.
+  gap = 4.0
+
   <g class="dimension overall">
     <path
       class="leader"
-      d="M{frame.x} {top - 4.0}V{frame.y - 4.0} M{right} {top - 4.0}V{frame.y - 4.0}"
+      d="M{frame.x} {top - gap}V{frame.y - gap} M{right} {top - gap}V{frame.y - gap}"
     />
-    <path class="leader" d="M{side - 4.0} {frame.y}h72 M{side - 4.0} {bottom}h72"/>
+    <path
+      class="leader"
+      d="M{side - gap} {frame.y}H{frame.x - gap} M{side - gap} {bottom}H{frame.x - gap}"
+    />
     <Span from={Point { x: frame.x, y: top }} to={Point { x: right, y: top }}/>
     <Span from={Point { x: side, y: frame.y }} to={Point { x: side, y: bottom }}/>
     <text x={middle.x} y={top}>{units.feet(lot.width)}</text>
@@ -128,9 +135,9 @@ pub view Balloon(at: Point, number: Int) {
   </g>
 }
 
-view Street(y: F64) {
+view Street(y: F64, name_at: Point) {
   <g class="street">
     <path d="M0 {y}h{paper_width}"/>
-    <text x={paper_width / 2.0} y={y + 12.0}>"STREET"</text>
+    <text x={name_at.x} y={name_at.y}>"STREET"</text>
   </g>
 }

@@ -1,6 +1,7 @@
 // Places the structures' numbers on the plan.
-import ./drawing { Dimension, Frame, Point, Scale, paper_width }
+import ./drawing { Dimension }
 import ./envelope { Site }
+import ./paper { Frame, Point, Scale, paper_width }
 
 // A number needs a square this wide, to be clear of the outlines round it.
 const room = 22.0

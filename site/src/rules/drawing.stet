@@ -1,24 +1,15 @@
-// Lays the lot drawing out on paper, with the street at the bottom. Only positions are floats. The
-// labels and the hatching come from the same exact figures as the table.
+// What the lot drawing says: its hatching and its dimensions, which come from the same exact
+// figures as the table.
 import ./code { Kind, Standard }
 import ./compliance { Verdict, needs_variance_at }
 import ./envelope { Site, measure, offends_at }
 import ./ground { Rect, Spot }
+import ./paper { Frame, Point, Scale }
 import ./plans { Structure }
 import ./tabulation
 
-pub const paper_width = 470.0
-const side_margin = 84.0
-const end_margin = 46.0
-const tallest_lot = 370.0
 const letter_width = 7.0
 const line_height = 15.0
-
-pub data Point { x: F64, y: F64 }
-pub data Frame { x: F64, y: F64, width: F64, height: F64 }
-
-// `origin` is where the lot's front left corner is on the paper.
-pub data Scale { factor: F64, origin: Point }
 
 pub data Hatch { standard: Standard, ground: Rect, is_new: Bool }
 pub data RoofHatch { excess: Int, is_new: Bool }
@@ -31,77 +22,6 @@ pub data Dimension {
   label: Text,
   label_at: Point,
   verdict: Verdict,
-}
-
-// The scale leaves room for a structure that runs over a lot line.
-pub fn Scale.new(site: Site) -> Scale {
-  var width: Int = site.plans.lot.width, depth: Int = site.plans.lot.depth
-  for structure in site.plans.structures {
-    width = max(width, structure.footprint().right)
-    depth = max(depth, structure.footprint().rear)
-  }
-
-  factor = min((paper_width - 2.0 * side_margin) / F64(width), tallest_lot / F64(depth))
-  x = (paper_width - F64(width) * factor) / 2.0
-  Scale { factor, origin: Point { x, y: end_margin + F64(depth) * factor } }
-}
-
-pub fn Scale.paper_height(self) -> F64 { @origin.y + end_margin }
-
-// The lot's width and depth are dimensioned along the two lines that meet here, which are clear of
-// whatever runs over a lot line.
-pub fn Scale.overall_corner(self) -> Point { Point { x: @origin.x - 72.0, y: end_margin - 32.0 } }
-
-pub fn Scale.street_y(self) -> F64 { @origin.y + 24.0 }
-
-pub fn Scale.frame(self, rect: Rect) -> Frame {
-  Frame {
-    x: @origin.x + F64(rect.left) * @factor,
-    y: @origin.y - F64(rect.rear) * @factor,
-    width: F64(rect.right - rect.left) * @factor,
-    height: F64(rect.rear - rect.front) * @factor,
-  }
-}
-
-pub fn Frame.middle(self) -> Point { Point { x: @x + @width / 2.0, y: @y + @height / 2.0 } }
-
-pub fn Frame.centered_on(middle: Point, width: F64, height: F64) -> Frame {
-  Frame { x: middle.x - width / 2.0, y: middle.y - height / 2.0, width, height }
-}
-
-pub fn Frame.grown(self, across: F64, down: F64) -> Frame {
-  Frame.centered_on(@middle(), @width + 2.0 * across, @height + 2.0 * down)
-}
-
-pub fn Frame.meets(self, other: Frame) -> Bool {
-  max(@x, other.x) < min(@x + @width, other.x + other.width)
-    and max(@y, other.y) < min(@y + @height, other.y + other.height)
-}
-
-pub fn Frame.is_clear_of(self, others: [Frame]) -> Bool { not others.any(it => @meets(it)) }
-
-// They're apart exactly if there's a gap between them across the paper, down it or square to the
-// line.
-pub fn Frame.is_crossed(self, from: Point, to: Point) -> Bool {
-  (dx, dy) = (to.x - from.x, to.y - from.y)
-  (x, y) = (@middle().x - (from.x + to.x) / 2.0, @middle().y - (from.y + to.y) / 2.0)
-  2.0 * x.abs() < @width + dx.abs()
-    and 2.0 * y.abs() < @height + dy.abs()
-    and 2.0 * (dx * y - dy * x).abs() < @width * dy.abs() + @height * dx.abs()
-}
-
-fn Scale.has_on_paper(self, frame: Frame) -> Bool {
-  0.0 <= frame.x <= paper_width - frame.width and 0.0 <= frame.y <= @paper_height() - frame.height
-}
-
-// Returns the point on one of the frame's sides that's in line with `across`.
-fn Frame.edge(self, side: Standard, across: Point) -> Point {
-  match side.measure {
-    :left => Point { ..across, x: @x }
-    :right => Point { ..across, x: @x + @width }
-    :rear => Point { ..across, y: @y }
-    else => Point { ..across, y: @y + @height }
-  }
 }
 
 spec fn is_hatched(all: [Hatch], standard: Standard, spot: Spot, is_new: Bool) -> Bool {
@@ -246,9 +166,12 @@ fn dimension(site: Site, side: Standard, distance: Int, verdict: Verdict) -> Dim
     else panic("a setback is always some structure's")
   frame = scale.frame(structure.footprint())
   along = along_wall(structure.kind)
-  wall =
-    frame.edge(side, Point { x: frame.x + frame.width * along, y: frame.y + frame.height * along })
-  line = scale.frame(site.plans.lot.ground()).edge(side, wall)
+  wall = on_edge(frame, side, Point {
+    x: frame.x + frame.width * along,
+    y: frame.y + frame.height * along,
+  })
+
+  line = on_edge(scale.frame(site.plans.lot.ground()), side, wall)
   Dimension {
     standard: side,
     wall,
@@ -256,6 +179,16 @@ fn dimension(site: Site, side: Standard, distance: Int, verdict: Verdict) -> Dim
     label: side.show(distance),
     label_at: label_point(side, wall, line),
     verdict,
+  }
+}
+
+// Returns the point on one of the frame's sides that's in line with `across`.
+fn on_edge(frame: Frame, side: Standard, across: Point) -> Point {
+  match side.measure {
+    :left => Point { ..across, x: frame.x }
+    :right => Point { ..across, x: frame.x + frame.width }
+    :rear => Point { ..across, y: frame.y }
+    else => Point { ..across, y: frame.y + frame.height }
   }
 }
 
@@ -315,11 +248,7 @@ pub fn lettering(site: Site, drawn: [Dimension], labeled_at: [Point]) -> List<Fr
   List.filled_by(drawn.size, at => drawn[at].halo_frame(labeled_at[at])) + [
     Frame.centered_on(Point { ..middle, y: corner.y }, length, height),
     Frame.centered_on(Point { ..middle, x: corner.x }, height, length),
-    Frame.centered_on(
-      Point { x: paper_width / 2.0, y: scale.street_y() + 12.0 },
-      length + 20.0,
-      height,
-    ),
+    Frame.centered_on(scale.street_name_at(), length + 20.0, height),
   ]
 }
 
@@ -341,7 +270,7 @@ fn Dimension.places_for_label(self, scale: Scale) -> List<Point> {
 
 // This is outside the lot and all that runs over its lines.
 fn Dimension.margin_point(self, scale: Scale) -> Point {
-  outside_point(@standard, Point { x: paper_width - scale.origin.x, y: end_margin }, @line)
+  outside_point(@standard, scale.far_corner(), @line)
 }
 
 // This is all that a label can paint over, in bold and with the halo round its letters.

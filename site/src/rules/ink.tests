@@ -1,7 +1,8 @@
 // What the browser really inks on the plan. These sizes come from styles/drawing.css, and not from
 // the code that they check.
-import ./drawing { Dimension, Frame, Point, Scale, hatches }
+import ./drawing { Dimension, hatches }
 import ./envelope { Site }
+import ./paper { Frame, Point, Scale }
 
 // The style sheet draws hatching with an outline.
 pub fn inked_hatching(site: Site) -> List<Frame> {
