@@ -1,7 +1,7 @@
 // The lot from above.
-import ../rules/balloons
 import ../rules/drawing { Dimension }
 import ../rules/envelope { Site }
+import ../rules/layout { Layout }
 import ../rules/paper { Frame, Point, Scale, paper_width }
 import ../rules/plans { Lot }
 import ../rules/units
@@ -9,13 +9,11 @@ import ../rules/units
 pub view LotPlan(site: Site) {
   scale = Scale(site)
   lot = scale.frame(site.plans.lot.ground())
-  live dimensions = drawing.dimensions(site)
-  live labels = drawing.labels(site, @dimensions)
-  live numbers = balloons.place(site, @dimensions, drawing.lettering(site, @dimensions, @labels))
+  live plan = Layout(site)
 
   <svg
     class="plan"
-    viewBox="0 0 {paper_width} {balloons.paper_height(scale, @numbers)}"
+    viewBox="0 0 {paper_width} {@plan.height}"
     role="img"
     aria-label="The lot from above. The compliance table has the same figures."
   >
@@ -43,16 +41,14 @@ pub view LotPlan(site: Site) {
       }
     }
     <LotDimensions lot={site.plans.lot} frame={lot} corner={scale.overall_corner()}/>
-    for at, dimension in @dimensions key at { <Setback dimension={dimension}/> }
-    for it in @numbers {
+    for at, it in @plan.labels key at { <Setback dimension={it.dimension}/> }
+    for it in @plan.numbers {
       if it.points_to is some(wall) {
         <line class="pointer" x1={it.at.x} y1={it.at.y} x2={wall.x} y2={wall.y}/>
       }
     }
-    for at, point in @labels key at {
-      <Label dimension={@dimensions[at]} at={point}/>
-    }
-    for it in @numbers { <Balloon at={it.at} number={it.number}/> }
+    for at, it in @plan.labels key at { <Label dimension={it.dimension} at={it.at}/> }
+    for it in @plan.numbers { <Balloon at={it.at} number={it.number}/> }
     <Street y={scale.street_y()} name_at={scale.street_name_at()}/>
   </svg>
 }

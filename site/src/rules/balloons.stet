@@ -1,6 +1,7 @@
 // Places the structures' numbers on the plan.
-import ./drawing { Dimension }
+import ./drawing
 import ./envelope { Site }
+import ./labels { Label }
 import ./paper { Frame, Point, Scale, paper_width }
 
 // A number needs a square this wide, to be clear of the outlines round it.
@@ -22,9 +23,8 @@ pub data Balloon { key number: Int, at: Point, points_to: Point? }
 fn square(at: Point) -> Frame { Frame.centered_on(at, room, room) }
 
 // A number goes inside its structure, unless it would hide something there. Then it takes the
-// nearest clear place, and if the paper has none it gets another row at its foot. `words` has
-// the plan's lettering.
-pub fn place(site: Site, drawn: [Dimension], words: [Frame]) -> List<Balloon> {
+// nearest clear place, and if the paper has none it gets another row at its foot.
+pub fn place(site: Site, labeled: [Label]) -> List<Balloon> {
   claim result.size == site.plans.structures.size
 
   // The board can see all that it's asked to allow.
@@ -52,6 +52,7 @@ pub fn place(site: Site, drawn: [Dimension], words: [Frame]) -> List<Balloon> {
     }
   }
 
+  words = labels.lettering(site, labeled)
   taken = frames.map(it => it.grown(gap, gap)) + words
   var free = List<Point>(), searched_to = 0.0
   for at in waiting {
@@ -60,7 +61,7 @@ pub fn place(site: Site, drawn: [Dimension], words: [Frame]) -> List<Balloon> {
 
     while free.is_empty() {
       bottom = max(scale.paper_height(), searched_to + room)
-      free = places_between(searched_to, bottom, taken, drawn)
+      free = places_between(searched_to, bottom, taken, labeled)
         .filter(it => square(it).is_clear_of(hatched))
       searched_to = bottom
     }
@@ -110,12 +111,13 @@ fn place_inside(structure: Frame, best: Point, placed: [Balloon]) -> Point? {
 }
 
 // Returns the places in a band of the paper that are clear of `taken` and of the dimensions' lines.
-fn places_between(top: F64, bottom: F64, taken: [Frame], drawn: [Dimension]) -> List<Point> {
+fn places_between(top: F64, bottom: F64, taken: [Frame], labeled: [Label]) -> List<Point> {
   across = steps_between(0.0, paper_width - buttons_width)
   all = steps_between(top, bottom).flat_map(y => across.map(x => Point { x, y }))
   all.filter(place => {
     frame = square(place)
-    frame.is_clear_of(taken) and not drawn.any(it => frame.is_crossed(it.wall, it.line))
+    frame.is_clear_of(taken)
+      and not labeled.any(it => frame.is_crossed(it.dimension.wall, it.dimension.line))
   })
 }
 

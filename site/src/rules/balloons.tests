@@ -1,37 +1,30 @@
 import ./code { Kind }
 import ./fixtures { built, house, site_with }
 import ./ink { inked_circle, inked_hatching, inked_label }
+import ./layout { Layout }
 import ./plans { Lot, Status, Structure }
 import ./sketches { LotSize, Sketch, Sketches, sketched }
 import ./units { ft }
-
-fn numbers(site: Site) -> List<Balloon> {
-  drawn = drawing.dimensions(site)
-  place(site, drawn, drawing.lettering(site, drawn, drawing.labels(site, drawn)))
-}
 
 fn holds(outer: Frame, inner: Frame) -> Bool {
   outer.x <= inner.x <= outer.x + outer.width - inner.width
     and outer.y <= inner.y <= outer.y + outer.height - inner.height
 }
 
-fn expect_nothing_hidden(site: Site, placed: [Balloon]) {
+fn expect_nothing_hidden(site: Site, plan: Layout) {
   scale = Scale(site)
-  drawn = drawing.dimensions(site)
-  labeled_at = drawing.labels(site, drawn)
   frames = site.plans.structures.map(it => scale.frame(it.footprint()))
-  expect placed.map(it => it.number).sorted() == List.filled_by(frames.size, at => at + 1)
+  expect plan.numbers.map(it => it.number).sorted() == List.filled_by(frames.size, at => at + 1)
   var in_view = inked_hatching(site) + frames.filter(it => min(it.width, it.height) < 21.0)
-  for it in placed {
+  for it in plan.numbers {
     (circle, own) = (inked_circle(it.at), frames[it.number - 1])
     expect circle.is_clear_of(in_view)
-    expect holds(
-      Frame { x: 0.0, y: 0.0, width: paper_width, height: paper_height(scale, placed) },
-      circle,
-    )
+    expect holds(Frame { x: 0.0, y: 0.0, width: paper_width, height: plan.height }, circle)
     if it.points_to is some(wall) {
       expect circle.is_clear_of(frames) and own.meets(Frame.centered_on(wall, 0.01, 0.01))
-      for at, point in labeled_at { expect not circle.meets(inked_label(drawn[at], point)) }
+      for label in plan.labels {
+        expect not circle.meets(inked_label(label.dimension, label.at))
+      }
     } else {
       expect holds(own, circle)
     }
@@ -45,19 +38,19 @@ test "each number is in its structure or has a line to it, and hides nothing" (
   sketches: Sketches,
 ) {
   site = sketched(size, sketches)
-  expect_nothing_hidden(site, numbers(site))
+  expect_nothing_hidden(site, Layout(site))
 }
 
 test "a number that hides nothing stays in the middle of its structure" {
   site = site_with([house, fixtures.wing])
-  expect numbers(site).map(it => it.at)
+  expect Layout(site).numbers.map(it => it.at)
     == site.plans.structures.map(it => Scale(site).frame(it.footprint()).middle())
 }
 
 test "structures on one footprint keep their numbers inside while there's room" {
   site = site_with([house, house, Structure { ..house, status: :removed }])
-  expect numbers(site).map(it => it.points_to is none) == [true, true, true]
-  expect_nothing_hidden(site, numbers(site))
+  expect Layout(site).numbers.map(it => it.points_to is none) == [true, true, true]
+  expect_nothing_hidden(site, Layout(site))
 }
 
 // The sheds stand in rows of 20 on a large lot, and those at its edges are hatched.
@@ -73,9 +66,9 @@ fn with_sheds(count: Size) -> Site {
 test "the plan grows only once its paper is full, and still hides nothing" {
   (count, grows) = each((100, false), (300, true))
   site = with_sheds(count)
-  placed = numbers(site)
-  expect (paper_height(Scale(site), placed) > Scale(site).paper_height()) == grows
-  expect_nothing_hidden(site, placed)
+  plan = Layout(site)
+  expect (plan.height > Scale(site).paper_height()) == grows
+  expect_nothing_hidden(site, plan)
 }
 
 test "a flat lot whose labels fill the paper still has every number" {
@@ -96,5 +89,5 @@ test "a flat lot whose labels fill the paper still has every number" {
     height: 0,
   }))
 
-  expect_nothing_hidden(site, numbers(site))
+  expect_nothing_hidden(site, Layout(site))
 }

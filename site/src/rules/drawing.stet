@@ -8,21 +8,11 @@ import ./paper { Frame, Point, Scale }
 import ./plans { Structure }
 import ./tabulation
 
-const letter_width = 7.0
-const line_height = 15.0
-
 pub data Hatch { standard: Standard, ground: Rect, is_new: Bool }
 pub data RoofHatch { excess: Int, is_new: Bool }
 
-// A dimension runs from a wall to a lot line. Its label goes at `label_at` if there's room.
-pub data Dimension {
-  standard: Standard,
-  wall: Point,
-  line: Point,
-  label: Text,
-  label_at: Point,
-  verdict: Verdict,
-}
+// A dimension runs from a wall to a lot line.
+pub data Dimension { standard: Standard, wall: Point, line: Point, label: Text, verdict: Verdict }
 
 spec fn is_hatched(all: [Hatch], standard: Standard, spot: Spot, is_new: Bool) -> Bool {
   any it in all {
@@ -172,14 +162,7 @@ fn dimension(site: Site, side: Standard, distance: Int, verdict: Verdict) -> Dim
   })
 
   line = on_edge(scale.frame(site.plans.lot.ground()), side, wall)
-  Dimension {
-    standard: side,
-    wall,
-    line,
-    label: side.show(distance),
-    label_at: label_point(side, wall, line),
-    verdict,
-  }
+  Dimension { standard: side, wall, line, label: side.show(distance), verdict }
 }
 
 // Returns the point on one of the frame's sides that's in line with `across`.
@@ -198,95 +181,6 @@ table along_wall(kind: Kind) -> F64 {
   :principal => 0.5
   :accessory => 0.75
   :porch     => 0.25
-}
-
-// A label goes outside the lot, unless it fits in a front or rear yard.
-fn label_point(side: Standard, wall: Point, line: Point) -> Point {
-  has_room = (wall.y - line.y).abs() > 2.0 * line_height
-  if has_room {
-    Point { ..line, y: (wall.y + line.y) / 2.0 }
-  } else {
-    outside_point(side, wall, line)
-  }
-}
-
-fn outside_point(side: Standard, wall: Point, line: Point) -> Point {
-  match side.measure {
-    :left => Point { ..line, x: line.x - 7.0 }
-    :right => Point { ..line, x: max(line.x, wall.x) + 7.0 }
-    :rear => Point { ..line, y: min(line.y, wall.y) - 11.0 }
-    else => Point { ..line, y: line.y + 12.0 }
-  }
-}
-
-// Returns a place for each dimension's label, where it hides no hatching, structure or other label.
-// One that has no such place goes in the margin, where it can only hide a label.
-pub fn labels(site: Site, drawn: [Dimension]) -> List<Point> {
-  scale = Scale(site)
-  var taken = site.plans.structures.map(it => scale.frame(it.footprint()))
-  hatched = hatches(site).map(it => scale.frame(it.ground))
-  var points = List<Point>()
-  for dimension in drawn {
-    clear = dimension.places_for_label(scale).first_where(place => {
-      (frame, halo) = (dimension.label_frame(place), dimension.halo_frame(place))
-      scale.has_on_paper(frame) and frame.is_clear_of(taken) and halo.is_clear_of(hatched)
-    })
-
-    point = clear else dimension.margin_point(scale)
-    taken.push(dimension.label_frame(point))
-    points.push(point)
-  }
-
-  points
-}
-
-// Returns the room that all of the plan's words take: these labels, the lot's own and the street's.
-pub fn lettering(site: Site, drawn: [Dimension], labeled_at: [Point]) -> List<Frame> {
-  scale = Scale(site)
-  (corner, middle) = (scale.overall_corner(), scale.frame(site.plans.lot.ground()).middle())
-  (length, height) = (90.0, 20.0)
-  List.filled_by(drawn.size, at => drawn[at].halo_frame(labeled_at[at])) + [
-    Frame.centered_on(Point { ..middle, y: corner.y }, length, height),
-    Frame.centered_on(Point { ..middle, x: corner.x }, height, length),
-    Frame.centered_on(scale.street_name_at(), length + 20.0, height),
-  ]
-}
-
-// The best place is first. The rest are outside the lot, further and further along its line. A
-// crowded front or rear has a second row, and the margin comes last.
-fn Dimension.places_for_label(self, scale: Scale) -> List<Point> {
-  (outside, margin) = (outside_point(@standard, @wall, @line), @margin_point(scale))
-  shifts = List.filled_by(180, at => F64((at + 1) / 2) * (if at % 2 == 1 { 5.0 } else { -5.0 }))
-  if @standard.measure is :left | :right {
-    return [outside.x, margin.x].flat_map(x => shifts.map(it => Point { x, y: outside.y + it }))
-  }
-
-  outward = if @standard.measure == :rear { -line_height } else { line_height }
-  [@label_at] + [outside.y, outside.y + outward, margin.y].flat_map(y => shifts.map(it => Point {
-    x: outside.x + it,
-    y,
-  }))
-}
-
-// This is outside the lot and all that runs over its lines.
-fn Dimension.margin_point(self, scale: Scale) -> Point {
-  outside_point(@standard, scale.far_corner(), @line)
-}
-
-// This is all that a label can paint over, in bold and with the halo round its letters.
-fn Dimension.halo_frame(self, at: Point) -> Frame {
-  @label_frame(at, letter: letter_width + 1.0).grown(5.0, 2.5)
-}
-
-// A side's label runs away from the lot, and the others are centered.
-fn Dimension.label_frame(self, at: Point, letter: F64 = letter_width) -> Frame {
-  width = letter * F64(@label.char_count())
-  centered = Frame.centered_on(at, width, line_height)
-  match @standard.measure {
-    :left => Frame { ..centered, x: at.x - width }
-    :right => Frame { ..centered, x: at.x }
-    else => centered
-  }
 }
 
 // Returns the Existing structures that new work would hide, at least in part.
