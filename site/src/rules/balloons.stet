@@ -66,7 +66,7 @@ pub fn place(site: Site, labeled: [Label]) -> List<Balloon> {
       searched_to = bottom
     }
 
-    point = place_beside(in_view[at], free, placed.map(it => square(it.at)) + words)
+    point = place_beside(in_view[at], free, placed.map(it => square(it.at)) + words[..])
     wall = nearest_wall(in_view[at], point)
     placed.push(Balloon { number: at + 1, at: point, points_to: wall })
     free.retain(

@@ -1,6 +1,7 @@
 // The zoning code: the standards that a project is held to, and each district's limits.
 import json { Json }
-import ./units { Distance, DistanceV1, Share, hundredth }
+import ./old_forms { DistrictBeforeKinds, LimitsBeforeInches }
+import ./units { Distance, Share }
 
 pub table Kind | label: Str  | meaning: Str {
   principal    | "Principal" | "the house and its additions"
@@ -55,24 +56,7 @@ pub data Limits { front: Distance, side: Distance, rear: Distance, height: Dista
 
 pub Limits is Json {
   version = 2
-  fn upgrade(take old: LimitsV1) -> Limits { old.converted() }
-}
-
-// These were saved in hundredths of a foot.
-data LimitsV1 { front: DistanceV1, side: DistanceV1, rear: DistanceV1, height: DistanceV1 }
-
-pub LimitsV1 is Json
-
-fn LimitsV1.converted(self) -> Limits {
-  claim (result.front, result.side, result.rear, result.height)
-    == (3 * @front, 3 * @side, 3 * @rear, 3 * @height)
-
-  Limits {
-    front: @front * hundredth,
-    side: @side * hundredth,
-    rear: @rear * hundredth,
-    height: @height * hundredth,
-  }
+  fn upgrade(take old: LimitsBeforeInches) -> Limits { old.upgraded() }
 }
 
 pub data District {
@@ -86,38 +70,8 @@ pub data District {
 
 pub District is Json {
   version = 2
-  fn upgrade(take old: DistrictV1) -> District {
-    claim every kind: Kind {
-      own = result.limits(kind)
-      (own.front, own.side, own.rear, own.height)
-        == (3 * old.front, 3 * old.side, 3 * old.rear, 3 * old.height)
-    }
-
-    claim result.name == old.name and result.coverage == old.coverage and result.counts_porches
-
-    limits =
-      LimitsV1 { front: old.front, side: old.side, rear: old.rear, height: old.height }.converted()
-    District {
-      name: old.name,
-      principal: limits,
-      accessory: limits,
-      porch: limits,
-      coverage: old.coverage,
-    }
-  }
+  fn upgrade(take old: DistrictBeforeKinds) -> District { old.upgraded() }
 }
-
-// This is a district as it was saved before structures had kinds.
-data DistrictV1 {
-  name: Text,
-  front: DistanceV1,
-  side: DistanceV1,
-  rear: DistanceV1,
-  height: DistanceV1,
-  coverage: Share,
-}
-
-pub DistrictV1 is Json
 
 pub fn District.limits(self, kind: Kind) -> edit Limits {
   match kind {

@@ -1,9 +1,10 @@
-import ./units { DistanceV1, ft }
+import ./units { ft }
 
 const foot_marks: List<Text> = ["'", "’", "‘", "′", "ft", "FT", "Ft"]
 const inch_marks: List<Text> = ["\"", "”", "“", "\u{2033}", "in", "IN", "In"]
 const gaps: List<Text> = ["", " ", "  ", "\u{a0}", "\u{202f}"]
 
+type Hundredths = Int where 0 <= it <= 1_000_000
 type Inches = Int where 0 <= it <= 120_000
 
 fn pick(choices: [Text], at: u8) -> Text { choices[at % choices.size] }
@@ -27,7 +28,7 @@ test "whole inches are the same length, however they're spelled" (total: Inches,
   }
 }
 
-test "decimal feet are the same with a mark or without" (hundredths: DistanceV1, picks: [u8; 4]) {
+test "decimal feet are the same with a mark or without" (hundredths: Hundredths, picks: [u8; 4]) {
   number = "{hundredths / 100}.{(hundredths % 100).zero_pad(2)}"
   expect read_length(number) == 3 * hundredths
   expect read_length(spaced([number, pick(foot_marks, picks[3])], picks)) == 3 * hundredths
@@ -58,7 +59,7 @@ test "a length that's too great to count is refused" {
   expect read_length("30744573456182586'11\"") is none
 }
 
-test "what a field shows can be typed again" (hundredths: DistanceV1, inches: Inches) {
+test "what a field shows can be typed again" (hundredths: Hundredths, inches: Inches) {
   for length in [hundredths * hundredth, inches * inch] {
     expect read_length(write_length(length)) == length
   }

@@ -108,8 +108,8 @@ fn Figure.new(name: Str, label: Str, text: Str, exact: List<Int> = []) -> Figure
   Figure { name, label, value: Value { text, exact } }
 }
 
-// Saved paragraphs hold areas in squares of a hundredth of a foot, and any other count would flag
-// them. What inches leave over follows, if there is any.
+// Paragraphs that were saved before inches hold areas in squares of a hundredth of a foot, and any
+// other count would flag them. What inches leave over follows, if there is any.
 fn exact_areas(areas: [Int]) -> List<Int> {
   square = units.hundredth * units.hundredth
   (whole, over) = (areas.map(it => it / square), areas.map(it => it % square))

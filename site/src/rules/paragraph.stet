@@ -53,7 +53,7 @@ fn Reading.new(name: Str, now: Figures) -> Reading {
   }
 }
 
-// An earlier version recorded no status or kind.
+// Fills in the status or the kind, if the reading was saved before those were recorded.
 fn Reading.with_owner(self, now: Figures) -> Reading {
   claim (result.name, result.value) == (@name, @value)
   claim (@status is none or result.status == @status) and (@kind is none or result.kind == @kind)
@@ -188,8 +188,9 @@ pub spec fn Paragraph.only_watches_more(self, before: Paragraph, now: Figures) -
     and @is_stale(now) == before.is_stale(now)
 }
 
-// An earlier version recorded no statuses, kinds or snapshots, and fewer figures. Today's stand in,
-// though for `basis` only if the paragraph isn't stale.
+// A paragraph may have been saved before kinds, statuses or snapshots, before sizes could cite, or
+// before findings watched the new work (old_forms.stet). Today's figures stand in for what it
+// lacks, though for `basis` only if it isn't stale.
 pub fn Paragraph.catch_up(edit self, basis: [Text], now: Figures) {
   claim @only_watches_more(old self, now)
   claim @is_stale(now) or @watches(basis, now)

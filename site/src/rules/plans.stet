@@ -2,7 +2,8 @@
 import json { Json }
 import ./code { Kind }
 import ./ground { Rect, Spot }
-import ./units { Distance, DistanceV1, Extent, ExtentV1, hundredth, longest }
+import ./old_forms { LotBeforeInches, StructureBeforeInches }
+import ./units { Distance, Extent, longest }
 
 // The cases' names are in saved files. "Existing" is only what's kept: what's to be removed stands
 // today too.
@@ -32,53 +33,14 @@ pub data Plans is Json { lot: Lot, structures: List<Structure> }
 
 pub Lot is Json {
   version = 2
-  fn upgrade(take old: LotV1) -> Lot {
-    claim (result.width, result.depth) == (3 * old.width, 3 * old.depth)
-
-    Lot { width: old.width * hundredth, depth: old.depth * hundredth }
-  }
+  fn upgrade(take old: LotBeforeInches) -> Lot { old.upgraded() }
 }
 
 pub Structure is Json {
   version = 2
   status as "fate"
-  fn upgrade(take old: StructureV1) -> Structure {
-    claim (result.handle, result.name, result.status, result.kind)
-      == (old.handle, old.name, old.status, old.kind)
-    claim (result.left, result.front, result.width, result.depth, result.height)
-      == (3 * old.left, 3 * old.front, 3 * old.width, 3 * old.depth, 3 * old.height)
-
-    Structure {
-      handle: old.handle,
-      name: old.name,
-      status: old.status,
-      kind: old.kind,
-      left: old.left * hundredth,
-      front: old.front * hundredth,
-      width: old.width * hundredth,
-      depth: old.depth * hundredth,
-      height: old.height * hundredth,
-    }
-  }
+  fn upgrade(take old: StructureBeforeInches) -> Structure { old.upgraded() }
 }
-
-// These two were saved in hundredths of a foot.
-data LotV1 { width: ExtentV1, depth: ExtentV1 }
-
-data StructureV1 {
-  key handle: Text,
-  name: Text,
-  status: Status,
-  kind: Kind = :principal,
-  left: DistanceV1,
-  front: DistanceV1,
-  width: ExtentV1,
-  depth: ExtentV1,
-  height: ExtentV1,
-}
-
-pub LotV1 is Json
-pub StructureV1 is Json { status as "fate" }
 
 pub fn Lot.area(self) -> Int {
   claim result == @ground().area()

@@ -76,7 +76,7 @@ pub fn Report.revise(edit self, facts: Facts) {
   claim @writing.only_watches_more(old @writing, old @facts.site()) and @facts == facts
   claim @is_final == (old @is_final and facts == old @facts)
 
-  // This holds whichever version of the editor saved the findings.
+  // This holds even of findings that were saved before they watched the new work.
   claim if facts != old @facts { @writing.watches_breaches(old @facts.site()) }
 
   // So does this. A revision that changes any figure flags each typed-out measurement, unless its

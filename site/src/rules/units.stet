@@ -13,10 +13,6 @@ pub type Distance = Int where 0 <= it <= longest
 pub type Extent = Int where 1 <= it <= longest
 pub type Share = Int where 0 <= it <= whole_share
 
-// Lengths were saved in hundredths of a foot, before they could have inches.
-pub type DistanceV1 = Int where 0 <= it <= 1_000_000
-pub type ExtentV1 = Int where 1 <= it <= 1_000_000
-
 pub type Feet = Decimal(2)
 
 // Gives a length that's written in the source, as in `ft(31.5)`.

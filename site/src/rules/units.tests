@@ -23,7 +23,9 @@ test "the largest measurements are still exact" {
   expect share_of(3 * longest * longest + 1, longest * longest) == 30_001
 }
 
-test "a length in hundredths is never rounded" (hundredths: DistanceV1) {
+type Hundredths = Int where 0 <= it <= 1_000_000
+
+test "a length in hundredths is never rounded" (hundredths: Hundredths) {
   (whole, fraction) = feet(hundredths * hundredth).trim_suffix(" ft").replace(",", "").cut('.')
   expect "{whole}{(fraction else "").pad_end(2, '0')}".to_int() == hundredths
 }

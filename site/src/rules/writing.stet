@@ -5,6 +5,7 @@ import ./code { Criterion, Standard }
 import ./compliance
 import ./envelope { Site }
 import ./figures { Aspect }
+import ./old_forms { WritingBeforeKinds }
 import ./paragraph { Paragraph, Place }
 
 // Any kind but `prose` opens with matter that's generated from the measurements.
@@ -15,33 +16,8 @@ pub data Writing { sections: List<Section>, paragraphs: List<Paragraph> }
 
 pub Writing is Json {
   version = 2
-  fn upgrade(take old: WritingV1) -> Writing { old.with_new_findings() }
+  fn upgrade(take old: WritingBeforeKinds) -> Writing { old.upgraded() }
 }
-
-// This was saved before structures had kinds, so it has no findings for Accessory or Porch.
-data WritingV1 { sections: List<Section>, paragraphs: List<Paragraph> }
-
-pub WritingV1 is Json
-
-// If an id is out of range then none are added, and `is_sound` refuses the case as it always did.
-fn WritingV1.with_new_findings(self) -> Writing {
-  claim result.sections == @sections and @paragraphs.is_prefix_of(result.paragraphs)
-  claim every it in result.paragraphs[@paragraphs.size..] {
-    it == Paragraph { id: it.id, place: it.place } and it.place is :finding(_, _)
-  }
-
-  var writing = Writing { sections: @sections, paragraphs: @paragraphs }
-  last_id = Size.of(@paragraphs.map(it => it.id).max() else 0) else return writing
-  for at, place in findings_since_kinds {
-    writing.paragraphs.push(Paragraph { id: last_id + 1 + at, place })
-  }
-
-  writing
-}
-
-const findings_since_kinds: List<Place> = Standard.all
-  .filter(it => it.kind == :accessory or it.kind == :porch)
-  .flat_map(standard => Criterion.all.map(it => Place.finding(standard, it)))
 
 const usual_sections: List<(Text, SectionKind)> = [
   ("Request", :summary),
@@ -159,8 +135,8 @@ pub spec fn Writing.only_watches_more(self, before: Writing, site: Site) -> Bool
     }
 }
 
-// Has paragraphs that an earlier version saved watch all that they would if they were written
-// today.
+// Has each paragraph watch all that it would if it were written today, whichever of the forms in
+// old_forms.stet it was saved in.
 pub fn Writing.catch_up(edit self, site: Site) {
   claim @only_watches_more(old self, site) and @watches_breaches(site)
   claim every it in @paragraphs {
