@@ -34,7 +34,7 @@ test "decimal feet are the same with a mark or without" (hundredths: Hundredths,
   expect read_length(spaced([number, pick(foot_marks, picks[3])], picks)) == 3 * hundredths
 }
 
-test "a plain number is read as it always was" {
+test "a plain number may have spaces, a sign, spare zeros or an exponent" {
   expect read_length(each("18.5", " 18.5 ", "+18.5", "018.500", "1.85e1", "185E-1")) == ft(18.5)
 }
 

@@ -65,8 +65,8 @@ test "findings and generated sections can't be removed" {
     == [:summary, :compliance, :existing, :findings, :revisions]
 }
 
-// Returns the report as an earlier version would have saved it, with no status or kind recorded.
-fn without_statuses(report: Report) -> Report {
+// Returns the report as it would have been saved before statuses, with no status or kind recorded.
+fn before_statuses(report: Report) -> Report {
   var saved = report.saved()
   for edit paragraph in saved.writing.paragraphs {
     for edit reading in paragraph.readings {
@@ -90,7 +90,7 @@ fn expect_flags_for(was: Structure, revised: Structure) {
   }
 
   var report = Report(Details {}, before, writing)
-  if each(false, true) { report = without_statuses(report) }
+  if each(false, true) { report = before_statuses(report) }
   report.revise(facts_with([Structure { ..revised, name: "Cottage" }, wing]))
   flags = readiness.flagged(report.facts.site(), report.writing)
   expect flags.size == (if revised == was { 0 } else { 8 })
@@ -100,25 +100,25 @@ fn expect_flags_for(was: Structure, revised: Structure) {
   expect readiness.flagged(before.site(), report.writing).is_empty()
 }
 
-test "any change of status flags what cites that structure and nothing else, whoever saved it" {
+test "any change of status flags what cites that structure alone, even if saved before statuses" {
   expect_flags_for(
     Structure { ..house, status: each(Status.all) },
     Structure { ..house, status: each(Status.all) },
   )
 }
 
-test "any change of kind flags what cites that structure and nothing else, whoever saved it" {
+test "any change of kind flags what cites that structure alone, even if saved before statuses" {
   expect_flags_for(
     Structure { ..house, kind: each(Kind.all) },
     Structure { ..house, kind: each(Kind.all) },
   )
 }
 
-test "an earlier paragraph that's flagged already still notices a change of status" {
+test "a paragraph from before statuses that's flagged already still notices a change of status" {
   var writing = Writing()
   id = writing.add(analysis)
   writing.write(id, "@house.left and @wing.depth", wing_of(ft(18)).site())
-  var report = without_statuses(Report(Details {}, wing_of(ft(17)), writing))
+  var report = before_statuses(Report(Details {}, wing_of(ft(17)), writing))
   report.revise(facts_with([Structure { ..house, status: :removed }, wing]))
   expect readiness.flagged(report.facts.site(), report.writing).map(it => it.id) == [id]
 }

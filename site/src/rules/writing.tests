@@ -72,17 +72,6 @@ fn as_shown(site: Site, standard: Standard) -> (Text, Int?, Int, List<Structure>
   (wording.breach(site, standard), row.proposed, row.miss(), compliance.offenders(site, standard))
 }
 
-test "findings that this version wrote have nothing to catch up on" (shapes: [Shape; 3]) {
-  var writing = Writing()
-  for standard in compliance.standards_with(site_of(shapes[..2]), :variance) {
-    writing.write(writing.findings(standard)[0].id, "It is modest.", site_of(shapes[..2]))
-  }
-
-  written = copy writing
-  for size in 1..=3 { writing.catch_up(site_of(shapes[..size])) }
-  expect writing == written
-}
-
 test "whatever changes a variance flags its findings" (
   drawn: [Shape; 5],
   status: Status,

@@ -2,15 +2,9 @@
 import test_tabs { BrowserTab, css, open_tab }
 import ./driving { enter, open_case_file }
 import ./reading { clauses, flagged_clauses, limits_of, stamp, table_rows }
+import ./rules/old_forms { before_inches, before_kinds }
 
 with test_tabs
-
-// Those versions wrote these files. Each is Quince Lane, marked final, with "It is about 32 feet
-// deep." added. So it's flagged if any figure at all has changed, come or gone.
-const earlier_file: [u8] = embed "rules/golden/before_kinds.json"
-
-// This one has some odd hundredths too, so its areas are rounded.
-const file_in_hundredths: [u8] = embed "rules/golden/before_inches.json"
 
 // Opens the case both as a file and as the browser's own copy.
 fn opened(text: Str) -> BrowserTab {
@@ -26,8 +20,8 @@ fn opened(text: Str) -> BrowserTab {
   tab
 }
 
-test "a final case opens final, with nothing flagged and the same six rows" {
-  tab = opened(earlier_file.utf8_lossy())
+test "a final case from before kinds opens final, with nothing flagged and the same six rows" {
+  tab = opened(before_kinds)
   expect stamp(tab) == "Final" and tab.count(css(".flagged")) == 0
   expect table_rows(tab) == [
     "Front setback | min 20 ft | 22 ft | 22 ft | — | Complies",
@@ -39,21 +33,21 @@ test "a final case opens final, with nothing flagged and the same six rows" {
   ]
 }
 
-test "a flagged draft opens with the same flags" {
-  file = each(earlier_file, file_in_hundredths)
-  draft = file.utf8_lossy().replace(`"is_final":true`, `"is_final":false`)
+test "a flagged draft from before kinds or inches opens with the same flags" {
+  file = each(before_kinds, before_inches)
+  draft = file.replace(`"is_final":true`, `"is_final":false`)
   tab = opened(draft.replace(`"in_force":0`, `"in_force":1`))
   expect flagged_clauses(tab) == ["3.2", "3.3", "3.4", "5.2", "5.3", "5.4", "5.5", "6.1"]
 }
 
-test "a structure that's named like a kind or one of its standards is still a good one" {
+test "a structure from before kinds that's named like a kind or one of its standards is still a good one" {
   handle = each("porch", "accessory", "porch_front")
-  tab = opened(earlier_file.utf8_lossy().replace("garage", handle))
+  tab = opened(before_kinds.replace("garage", handle))
   expect stamp(tab) == "Final"
 }
 
-test "its structures are Principal, and a change of kind flags what cites them" {
-  tab = opened(earlier_file.utf8_lossy())
+test "structures from before kinds are Principal, and a change of kind flags what cites them" {
+  tab = opened(before_kinds)
   tab.click("Plans")
   expect tab.value("Garage kind") == "principal"
   tab.type("Shed kind", "Accessory")
@@ -61,8 +55,8 @@ test "its structures are Principal, and a change of kind flags what cites them" 
   expect tab.texts(css(".flag li")).has("Shed, kind: Principal → Accessory")
 }
 
-test "its new limits start as Principal's, and are their own from then on" {
-  tab = opened(earlier_file.utf8_lossy())
+test "a district from before kinds gives each kind Principal's limits, which are then its own" {
+  tab = opened(before_kinds)
   tab.click("Code")
   enter(tab, "R-1 Village min rear", "20")
   enter(tab, "R-1 Village porch min side", "4")
@@ -75,8 +69,8 @@ test "its new limits start as Principal's, and are their own from then on" {
   expect tab.is_checked("Porches count as coverage in R-1 Village")
 }
 
-test "it has a place for each of the new findings" {
-  tab = opened(earlier_file.utf8_lossy())
+test "a case from before kinds has a place for each of the new findings" {
+  tab = opened(before_kinds)
   tab.click("Plans")
   tab.type("Addition kind", "Porch")
   tab.click("Findings")
@@ -85,8 +79,8 @@ test "it has a place for each of the new findings" {
   expect clauses(tab, 5)[1] == "Hardship (§ 9.1). It is 18.5 ft."
 }
 
-test "a final case in hundredths opens final and unflagged, and stays so once it's saved again" {
-  tab = opened(file_in_hundredths.utf8_lossy())
+test "a final case from before inches opens final and unflagged, and stays so once it's saved again" {
+  tab = opened(before_inches)
   if each(false, true) {
     tab.click("Plans B")
     tab.click("Plans A")
