@@ -11,6 +11,7 @@ import ./rules/readiness
 import ./rules/report { Details, Report }
 import ./rules/salvage
 import ./rules/samples
+import ./rules/soundness
 import ./rules/survey
 import ./rules/writing { Writing }
 
@@ -43,7 +44,7 @@ pub live can_redo = @history.can_redo()
 
 // The claims about chapters and flags take it that the generated sections are there, and that no id
 // or handle is shared. Some handlers edit these lists directly.
-tested claim @report.writing.is_sound() and @report.facts.is_sound()
+tested claim soundness.is_sound(@report.facts, @report.writing)
 
 fn read_saved(text: Str) -> Cabinet? { salvage.read_cabinet(text) }
 

@@ -4,6 +4,7 @@ import ./fixtures { facts_with, house, wing }
 import ./plans { Structure }
 import ./readiness
 import ./report { Details }
+import ./soundness
 import ./units { ft }
 import ./writing { Writing, existing_breaches }
 
@@ -63,7 +64,7 @@ test "findings, flags and finality agree with a plain record" (edits: List<Edit>
     read_against.retain((id, _) => writing.paragraphs.any(it => it.id == id))
     var report = Report(Details {}, facts_of(size), writing)
     report.mark_final()
-    expect writing.is_sound()
+    expect soundness.is_sound(report.facts, writing)
 
     is_breached = size != :short
     in_report =

@@ -86,11 +86,3 @@ pub fn Facts.remove_district(edit self, position: Size) {
   if position < @zoned { @zoned -= 1 }
   _ = @districts.remove(position)
 }
-
-// No handle is shared or reserved, so a reference can mean only one figure.
-pub fn Facts.is_sound(self) -> Bool {
-  @plan_sets.all(filed => {
-    handles = filed.plans.structures.map(it => it.handle)
-    Set.of(handles).size == handles.size and not handles.any(it => figures.is_reserved(it))
-  })
-}

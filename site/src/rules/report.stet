@@ -5,6 +5,7 @@ import ./attachment
 import ./facts { Facts }
 import ./figures
 import ./readiness { has_every_finding, has_no_flag, is_ready }
+import ./soundness
 import ./survey
 import ./writing { Writing }
 
@@ -38,7 +39,7 @@ pub data SavedCase { details: Details, facts: Facts, writing: Writing, is_final:
 
 pub SavedCase is Json { is_saved = true }
 
-pub fn SavedCase.is_sound(self) -> Bool { @facts.is_sound() and @writing.is_sound() }
+pub fn SavedCase.is_sound(self) -> Bool { soundness.is_sound(@facts, @writing) }
 
 pub fn SavedCase.open(self) -> Report {
   claim result.is_final == (@is_final and is_ready(@facts, @writing))

@@ -6,6 +6,7 @@ import ./tabulation
 import ./tiny_lot { Shape, mixed_or_alike, site_of }
 import ./units { ft }
 import ./wording
+import ./writing { Writing }
 
 // This is 3 feet from the rear line, so it's nearer than any new work.
 const shed = Structure {
