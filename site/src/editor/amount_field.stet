@@ -4,23 +4,39 @@ import ../rules/entry
 import ../rules/units
 import ./entry_field { EntryField }
 
-// An arrow key moves an amount by `step`. A phone's decimal pad has no marks or letters.
-pub table Unit | symbol: Str | most: Int         | step: Int  | keyboard: Str {
-  feet         | "ft"        | units.longest     | units.foot | "text"
-  percent      | "%"         | units.whole_share | 100        | "decimal"
+// An arrow key moves an amount by `step`. `other_forms` ends the advice on what can be typed.
+pub data Unit {
+  symbol: Text,
+  most: Int,
+  step: Int,
+  keyboard: Text,
+  read: fn(Str) -> Int?,
+  write: fn(Int) -> Text,
+  other_forms: Text = "",
 }
 
-fn Unit.read(self, typed: Str) -> Int? {
-  if self == :feet { entry.read_length(typed) } else { entry.read_number(typed) }
+// A phone's decimal pad has no marks or letters, so a length needs its full keyboard.
+const feet = Unit {
+  symbol: "ft",
+  most: units.longest,
+  step: units.foot,
+  keyboard: "text",
+  read: entry.read_length,
+  write: entry.write_length,
+  other_forms: `, or feet and whole inches, such as 18'-6"`,
 }
 
-fn Unit.write(self, amount: Int) -> Text {
-  if self == :feet { entry.write_length(amount) } else { entry.write_number(amount) }
+pub const percent = Unit {
+  symbol: "%",
+  most: units.whole_share,
+  step: 100,
+  keyboard: "decimal",
+  read: entry.read_number,
+  write: entry.write_number,
 }
 
 fn Unit.advice(self, least: Int) -> Text {
-  number = "a number from {@write(least)} to {@write(@most)}, with at most two decimals"
-  if self == :feet { "{number}, or feet and whole inches, such as 18'-6\"" } else { number }
+  "a number from {@write(least)} to {@write(@most)}, with at most two decimals{@other_forms}"
 }
 
 // A field for a length or a share. An entry that's too fine is refused, and never rounded. `owner`
@@ -31,33 +47,29 @@ pub view AmountField(
   amount: Int,
   on.set: Int,
   least: Int = 0,
-  unit: Unit = :feet,
+  unit: Unit = feet,
 ) {
-  var draft: Text? = none
   live shown = unit.write(amount)
 
-  fn refuse() {
-    @draft = none
+  fn is_good(figure: Int?) -> Bool { figure is some(it) and least <= it <= unit.most }
+
+  fn set(entered: Int?) {
+    if entered is some(figure) and is_good(figure) { return on.set(figure) }
     toasts.show(
       "{owner} {label.lower_ascii()} wasn't changed. Enter {unit.advice(least)}.",
       kind: :error,
     )
   }
 
-  fn set(typed: Str) {
-    entered = unit.read(typed) else return refuse()
-    if least <= entered <= unit.most { on.set(entered) } else { refuse() }
-  }
-
-  fn nudge(typed: Str, step: Int) {
+  // An arrow key enters the figure that's one step from what's typed. But if that would take a good
+  // figure out of range, it does nothing, and the entry goes on.
+  fn nudge(typed: Str, direction: Int) -> Bool {
     is_untouched = typed.is_blank() or typed == @shown
-    from = if is_untouched { amount } else { unit.read(typed) else return refuse() }
-    if least - step <= from <= unit.most - step {
-      @draft = none
-      on.set(from + step)
-    } else if from < least or from > unit.most {
-      refuse()
-    }
+    from = if is_untouched { some(amount) } else { unit.read(typed) }
+    to = from?.checked_add(direction * unit.step)
+    if is_good(from) and not is_good(to) { return false }
+    set(to)
+    true
   }
 
   <label>
@@ -65,8 +77,8 @@ pub view AmountField(
     <span class="input">
       <EntryField
         shown={@shown}
-        draft={edit @draft}
-        on.enter={set(value)}
+        on.enter={set(unit.read(value))}
+        nudge={nudge}
         inputmode={unit.keyboard}
         autocomplete="off"
         autocorrect="off"
@@ -74,8 +86,6 @@ pub view AmountField(
         spellcheck="false"
         aria-label="{owner} {label.lower_ascii()}"
         on.focus={navigation.reveal_drawing()}
-        on.keydown.up.prevent={nudge(value, unit.step)}
-        on.keydown.down.prevent={nudge(value, -unit.step)}
       />
       if not @shown.has('\'') { <span class="muted">{unit.symbol}</span> }
     </span>

@@ -1,6 +1,8 @@
 import test_tabs { css, open_tab }
-import ../driving { enter }
+import ../driving { enter, open_plans }
 import ../reading { clauses, first_row, headings, limit_fields, stamp }
+import ../rules/plans { Lot, Plans }
+import ../rules/units { ft }
 
 with test_tabs
 
@@ -150,10 +152,17 @@ test "the arrow keys move by a foot from whatever is typed" {
 
 test "an arrow key makes no change of an entry that's refused" {
   tab = open_tab("/")
-  tab.type("Addition depth", each(`18'12"`, `20000'`, "-3"))
+  tab.type("Addition depth", each(`18'12"`, `20000'`, "-3", "30744573456182586'"))
   tab.press(each("up", "down"))
   expect tab.value("Addition depth") == "31.5" and tab.is_disabled("Undo")
   expect tab.has_text(css(".toast"), "Addition depth wasn't changed.")
+}
+
+test "the arrow keys move a length that can't be typed, from a file that was edited by hand" {
+  lot = Lot { width: ft(60) + 1, depth: ft(100) }
+  tab = open_plans(Plans { lot, structures: [] }, 0)
+  tab.press_in("Lot width", "up")
+  expect tab.value("Lot width") == "61.003" and tab.count(css(".toast")) == 0
 }
 
 test "the arrow keys move coverage by one percent" {

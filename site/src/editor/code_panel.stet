@@ -3,7 +3,7 @@ import icons { Icon }
 import ../desk
 import ../once_button { OnceButton }
 import ../rules/code { District, Kind, Limits }
-import ./amount_field { AmountField }
+import ./amount_field { AmountField, percent }
 import ./name_field { NameField }
 
 pub view CodePanel() {
@@ -70,7 +70,7 @@ view DistrictCard(at: Size, district: District) {
       <AmountField
         owner={@name}
         label="Max coverage"
-        unit={:percent}
+        unit={percent}
         amount={district.coverage}
         on.set={change(it => it.coverage = value)}
       />

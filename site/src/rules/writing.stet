@@ -185,7 +185,7 @@ pub fn Writing.rename_section(edit self, id: Int, title: Str) {
   claim identical(@paragraphs, old @paragraphs)
 
   for edit section in @sections {
-    if section.id == id and not title.is_blank() { section.title = title.trim() }
+    if section.id == id { section.title = title }
   }
 }
 
