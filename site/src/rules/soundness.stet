@@ -34,10 +34,12 @@ fn is_sound_writing(writing: Writing) -> Bool {
   }
 
   with_prose = writing.sections.filter(it => it.kind != :findings).map(it => it.id)
+  placed_in =
+    writing.paragraphs.filter_map(it => if it.place is :section(id) { some(id) } else { none })
   blank = Writing()
   are_sound_ids(writing.sections.map(it => it.id))
     and are_sound_ids(writing.paragraphs.map(it => it.id))
-    and writing.paragraphs.all(it => if it.place is :section(id) { with_prose.has(id) } else { true })
+    and placed_in.all(id => with_prose.has(id))
     and blank.paragraphs.all(finding => writing.at(finding.place).size == 1)
     and blank.sections.all(
       usual => usual.kind == :prose or writing.sections.count(it => it.kind == usual.kind) == 1
