@@ -12,9 +12,14 @@ pub view Finality() {
   }
 }
 
+// Each button takes the other's place, so Stet would ignore any tap on it for half a second.
+// `data-allow-double-press` turns that off, and OnceButton ignores just the second half of a double
+// click, which would take back the first.
 view FinalityButton(makes_final: Bool, children: view()) {
   fn press() {
     desk.set_final(makes_final)
+
+    // This button has now gone, and the keyboard would be left nowhere. The other has the same id.
     Window.focus("finality")
   }
 

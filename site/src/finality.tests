@@ -109,3 +109,11 @@ test "the keyboard stays on the button as it changes" {
   tab.press("enter")
   expect stamp(tab) == "Draft" and tab.is_focused("Mark final")
 }
+
+test "a tap on Reopen counts, however soon it follows one on Mark final" {
+  tab = open_tab("/")
+  tab.tap("Mark final")
+  expect stamp(tab) == "Final"
+  tab.tap("Reopen")
+  expect stamp(tab) == "Draft"
+}

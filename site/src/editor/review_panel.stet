@@ -8,6 +8,9 @@ import ./attached_flag { AttachedFlag }
 import ./paragraph_editor { Flag }
 import ./survey_flag { SurveyFlag }
 
+// Answering a survey's flag or rereading a paragraph removes the button that has the focus. Those
+// two sections have a `tabindex`, so that they take the focus and a screen reader keeps its place.
+// The other two have no button that removes its own row.
 pub view ReviewPanel() {
   if desk.left_to_do == 0 {
     <div class="empty">

@@ -33,6 +33,19 @@ test "a double click doesn't also clear the flag that moves up under the pointer
   expect tab.is_visible("1 to do")
 }
 
+test "the focus stays in its section when an answer removes its row" {
+  tab = open_tab("/")
+  tab.click("Plans B")
+  for name in ["House", "Garage"] { enter(tab, "{name} height", "14") }
+  tab.click(css(".to-do"))
+  (answer, heading) = each(
+    ("Survey corrected: House", "1 structure to check"),
+    ("Mark reread: Analysis, paragraph 2", "6 paragraphs to reread"),
+  )
+  tab.press_in(answer, "enter")
+  expect tab.texts(css(".panel section:focus h2")) == [heading]
+}
+
 // Selects a paragraph's flag in Review.
 fn flag_of(label: Str) -> Text { ".flag:has([aria-label='Mark reread: {label}'])" }
 
