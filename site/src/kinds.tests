@@ -1,7 +1,9 @@
 // Sheds, garages and porches under their own limits, starting from Quince Lane's plans A.
 import test_tabs { BrowserTab, css, open_tab }
 import ./driving { build, choose_from_cases, enter }
-import ./reading { clauses, first_row, flagged_in, flagged_words, ground_of, headings, rows_of, table_rows }
+import ./reading {
+  clauses, first_row, flagged_in, flagged_words, ground_of, headings, rows_of, table_rows,
+}
 
 with test_tabs
 
